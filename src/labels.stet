@@ -1,0 +1,93 @@
+// Finds the parts of a name that explain themselves, such as 2K, u1_v2 and DirectX.
+import ./properties { Property }
+import ./sizes { Dimensions }
+import ./words { Word }
+
+pub const image_extensions: List<Text> = [
+  "png", "jpg", "jpeg", "tif", "tiff", "exr", "tga", "bmp", "webp", "hdr", "dds", "psd", "tx",
+]
+
+// These leave out 10K, 14K, 18K and 24K, which are kinds of gold.
+const thousands: List<Text> = ["1", "2", "3", "4", "6", "8", "12", "16", "32"]
+
+pub type Label =
+  | size(is_right: Bool)  // whether the list of dimensions agrees
+  | tile(Text)
+  | convention(Property)  // normal_gl or normal_dx
+  | encoding              // a file format, a bit depth or a color space
+
+pub data Labeled { words: List<Word>, labels: List<Label> }
+
+// Sellers call both 2000 and 2048 pixels 2K, and measure either side.
+fn is_about(count: Int, size: Dimensions) -> Bool {
+  [size.width, size.height].any(side => count * 1000 <= side <= count * 1024)
+}
+
+// Reads exactly these words as a label that begins with a number.
+fn measure_label(words: [Word], size: Dimensions?) -> Label? {
+  number = try words[0].text.to_int()
+  match words[1..].map(word => word.text) {
+    ["k"] if thousands.has(words[0].text) => :size(size is some(known) and is_about(number, known))
+    ["px"] => :size(size is some(known) and known.has_side(number))
+    ["bit"] | ["bits"] => :encoding
+    ["x", digits] if digits.to_int() is some(height) => {
+      is_right = size is some(known) and known.width == number and known.height == height
+
+      // Small numbers, as in Tiles_30x60, measure the real thing.
+      if is_right or min(number, height) >= 256 { :size(is_right) } else { none }
+    }
+    else => none
+  }
+}
+
+fn tile_label(words: [Word]) -> Label? {
+  match words.map(word => word.text) {
+    ["udim", number] if words[1].is_number() => :tile(number)
+    ["u", u, "v", v] if words[1].is_number() and words[3].is_number() => :tile("u{u}_v{v}")
+    else => none
+  }
+}
+
+fn word_label(text: Str) -> Label? {
+  match text {
+    "gl" | "ogl" | "opengl" => :convention(:normal_gl)
+    "dx" | "directx" => :convention(:normal_dx)
+    "srgb" | "acescg" => :encoding
+    else => if image_extensions.has(text) { :encoding } else { none }
+  }
+}
+
+// Returns the label that the words begin with, and how many of them it takes.
+fn leading_label(rest: [Word], size: Dimensions?) -> (Label, Size)? {
+  for count in reverse 1..=min(rest.size, 4) {
+    // The 4k in a code such as ab4k7 is no label.
+    if rest.get(count)?.gap == :attached
+        and not rest[count - 1].is_number()
+        and rest[0].gap is :attached {
+      continue
+    }
+
+    span = rest[..count]
+    label = measure_label(span, size) else tile_label(span) else word_label(words.glue(span))
+    if label is some(found) { return (found, count) }
+  }
+
+  none
+}
+
+// Separates a file's or a folder's name into its labels and its other words.
+pub fn separate(name: Str, size: Dimensions?) -> Labeled {
+  all_words = words.split(name)
+  var labeled = Labeled { words: [], labels: [] }, at = 0
+  while at < all_words.size {
+    if leading_label(all_words[at..], size) is some((label, count)) {
+      labeled.labels.push(label)
+      at += count
+    } else {
+      labeled.words.push(all_words[at])
+      at += 1
+    }
+  }
+
+  labeled
+}

@@ -1,0 +1,25 @@
+fn of_2k(name: Str) -> (Text, List<Label>) {
+  labeled = separate(name, Dimensions { width: 2048, height: 2048 })
+  (words.hyphenate(labeled.words), labeled.labels)
+}
+
+test "a resolution is checked against the dimensions" {
+  expect of_2k("Oak{each("_2K", "2k", "-2048px", " 2048x2048")}") == ("oak", [:size(true)])
+  expect of_2k("Oak_{each("4K", "512px", "2048x1024")}") == ("oak", [:size(false)])
+  expect separate("2K", Dimensions { width: 1000, height: 2000 }).labels == [:size(true)]
+}
+
+test "what only looks like a resolution stays in the name" {
+  name = each("24k-gold", "tiles-30x60", "ab4k7", "bricks076k")
+  expect of_2k(name) == (name, [])
+}
+
+test "a tile keeps its digits" {
+  expect of_2k("Robot_U0_V01") == ("robot", [:tile("u0_v01")])
+  expect of_2k("Robot_UDIM1024") == ("robot", [:tile("1024")])
+}
+
+test "conventions and encodings are taken out" {
+  expect of_2k("Oak_NormalDX") == ("oak-normal", [:convention(:normal_dx)])
+  expect of_2k("Oak-JPG_OpenGL_16bit") == ("oak", [:encoding, :convention(:normal_gl), :encoding])
+}

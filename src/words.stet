@@ -1,0 +1,70 @@
+// Splits a seller's name into words, whatever its separators and capitals.
+import unicode
+
+// What came before a word. A number after a dot is the usual way to write a tile.
+pub type Gap = attached | dot | other
+
+// The text is in lower case, and is either all digits or has none.
+pub data Word { text: Text, gap: Gap }
+
+pub fn Word.is_number(self) -> Bool { @text.bytes.all(byte => byte.is_digit()) }
+
+fn is_separator(char: Char) -> Bool {
+  if char.is_unsafe_to_print() { return true }
+  Int(char) < 128 and char is not 'a'..='z' | 'A'..='Z' | '0'..='9'
+}
+
+// Finds the second word of both "BaseColor" and "AOMap".
+fn starts_camel_word(previous: Char, char: Char, next: Char?) -> Bool {
+  unicode.is_upper(char)
+    and (unicode.is_lower(previous) or (next is some(after) and unicode.is_lower(after)))
+}
+
+pub fn split(name: Str) -> List<Word> {
+  chars = name.char_list()
+  var words = List<Word>()
+  for at, char in chars {
+    if is_separator(char) { continue }
+    previous = if at == 0 { ' ' } else { chars[at - 1] }
+    if is_separator(previous) {
+      words.push(Word { text: "", gap: if previous == '.' { :dot } else { :other } })
+    } else if previous.is_digit() != char.is_digit() {
+      words.push(Word { text: "", gap: :attached })
+    } else if starts_camel_word(previous, char, chars.get(at + 1)) {
+      words.push(Word { text: "", gap: :other })
+    }
+
+    words[words.size - 1].text.push_char(char)
+  }
+
+  // Names that one disk would take for the same file have to be the same here.
+  words
+    .map(word => Word { ..word, text: unicode.name_key(word.text) })
+    .filter(word => not word.text.is_empty())
+}
+
+// Returns the words as part of a uniform name, such as "wood-floor01".
+pub fn hyphenate(words: [Word]) -> Text {
+  var name = ""
+  for at, word in words {
+    stays_attached =
+      at > 0 and word.gap is :attached and word.is_number() != words[at - 1].is_number()
+    if at > 0 and not stays_attached { name.push('-') }
+    name.add(word.text)
+  }
+
+  name
+}
+
+// Returns the words with nothing between them, so that "Base_Color" and "basecolor" are alike.
+pub fn glue(words: [Word]) -> Text { words.map(word => word.text).join("") }
+
+pub fn has_any(words: [Word], wanted: [Text]) -> Bool { words.any(word => wanted.has(word.text)) }
+
+expect hyphenate(split("WoodFloor01_AOMap (2).v3")) == "wood-floor01-ao-map-2-v3"
+expect split("CHÊNE") == split("chêne") and split("Che\u{302}ne") == split("chêne")
+expect split("a.1001").map(word => word.gap) == [:other, :dot]
+
+test "a uniform name has no separator but the hyphen" (name: Text) {
+  expect hyphenate(split(name)).char_list().all(char => char == '-' or not is_separator(char))
+}
