@@ -1,0 +1,61 @@
+// Takes an image's path apart, before anything is known about its siblings.
+import ./labels { Label }
+import ./properties { Property }
+import ./sizes { Dimensions }
+import ./vocabulary
+import ./words { Word }
+
+pub data Name {
+  path: Text,         // relative to the source folder
+  size: Dimensions?,  // none if the list of dimensions leaves it out
+  pack: List<Word>,
+  folders: List<List<Word>>,          // those below the pack's that say something about a material
+  folder_properties: List<Property>,  // of folders such as Roughness/
+  stem: List<Word>,
+  labels: List<Label>,
+  extension: Text,
+}
+
+const generic_folders: List<Text> = ["", "textures", "texture", "tex", "maps", "images", "regular"]
+
+fn extension_of(path: Str) -> Text { (path.cut_last('.').1 else "").lower_ascii() }
+
+pub fn is_image(path: Str) -> Bool { labels.image_extensions.has(extension_of(path)) }
+
+// A folder's resolution, as in Mega_4K_Pack, often holds for just some of its images.
+fn folder_labels(found: [Label]) -> List<Label> { found.filter(label => label is not :size(_)) }
+
+// The first folder with a name of its own is the pack. Images outside any such folder belong to a
+// pack that's named after the source folder.
+pub fn parse(path: Str, size: Dimensions?, source_name: Str) -> Name {
+  parts = path.split('/').list()
+  file = labels.separate(parts[parts.size - 1].cut_last('.').0, size)
+  var folders = List<List<Word>>(), folder_properties = List<Property>(), all_labels = file.labels
+  for part in parts[..parts.size - 1] {
+    folder = labels.separate(part, size)
+    all_labels += folder_labels(folder.labels)
+    spelling = words.glue(folder.words)
+    if vocabulary.meaning_of(spelling) is some(meaning) and meaning.is_technical {
+      folder_properties.push(meaning.property)
+    } else if not generic_folders.has(spelling) {
+      folders.push(folder.words)
+    }
+  }
+
+  pack = if folders.is_empty() { source_pack(source_name) } else { folders.remove(0) }
+  Name {
+    path,
+    size,
+    pack,
+    folders,
+    folder_properties,
+    stem: file.words,
+    labels: all_labels,
+    extension: extension_of(path),
+  }
+}
+
+fn source_pack(source_name: Str) -> List<Word> {
+  pack = labels.separate(source_name, none).words
+  if pack.is_empty() { words.split("loose") } else { pack }
+}

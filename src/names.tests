@@ -1,0 +1,19 @@
+fn outline(path: Str) -> Text {
+  name = parse(path, none, "My Downloads")
+  ([name.pack] + name.folders + [name.stem]).map(part => words.hyphenate(part)).join("/")
+}
+
+test "the first folder with a name of its own is the pack" {
+  expect outline("Acme/Wood/Oak_COL.png") == "acme/wood/oak-col"
+  expect outline("Bricks076_2K-JPG/Textures/4K/Color.jpg") == "bricks076/color"
+  expect outline("{each("", "2K/", "textures/")}Oak.png") == "my-downloads/oak"
+  expect words.hyphenate(parse("Oak.png", none, "4K").pack) == "loose"
+}
+
+test "a folder can give a property or a convention, but not a resolution" {
+  name = parse("Acme_4K/DirectX/Normals/Oak.PNG", none, "")
+  expect name.folder_properties == [:normal] and name.folders.is_empty()
+  expect name.labels == [:convention(:normal_dx)] and name.extension == "png"
+}
+
+expect is_image("a/b.EXR") and not is_image("a.png/readme") and not is_image("png")

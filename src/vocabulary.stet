@@ -1,0 +1,91 @@
+// The ways in which sellers spell each property.
+import ./properties { Property }
+import ./words { Word }
+
+// These are seldom part of a material's name.
+table technical_meaning(spelling: Str) -> Property? {
+  "color" or "colour" or "col" or "clr" or "basecolor" or "basecolour" or "basecol" => :color
+  "albedo" or "alb" or "diffuse" or "diff" or "dif" or "diffusecolor" => :color
+  "roughness" or "rgh" or "specularroughness" => :roughness
+  "glossiness" or "smoothness" or "gls"       => :glossiness
+  "metalness" or "metallness" or "mtl"        => :metalness
+  "specular" or "specularity" or "specularcolor" or "specularlevel" => :specular
+  "reflection" or "reflectivity" or "refl"    => :specular
+  "normal" or "normals" or "nrm" or "nrml" or "nor" or "norm" or "nrm16" or "normal16" => :normal
+  "normalgl" or "norgl" or "normalogl" or "normalopengl" => :normal_gl
+  "normaldx" or "nordx" or "normaldirectx"    => :normal_dx
+  "bump16"                                    => :bump
+  "height" or "hgt" or "displacement" or "displace" or "disp" or "disp16" or "height16" => :height
+  "ao" or "occlusion" or "occ" or "ambientocclusion" or "mixedao" => :ao
+  "cavity"                                    => :cavity
+  "curvature"                                 => :curvature
+  "opacity" or "opac"                         => :opacity
+  "transparency"                              => :transparency
+  "emission" or "emissive" or "emit" or "emissioncolor" or "emissivecolor" => :emission
+  "translucency"                              => :translucency
+  "transmission"                              => :transmission
+  "subsurface" or "sss" or "subsurfacecolor"  => :subsurface
+  "orm" or "occlusionroughnessmetallic" or "aoroughnessmetallic" => :orm
+  "metallicsmoothness" or "metalsmoothness"   => :metallic_smoothness
+  "specularglossiness" or "specularsmoothness" or "specgloss" => :specular_glossiness
+  else                                        => none
+}
+
+// These also name materials, as in Rough_Metal and Robot_Arm, so they need siblings to back them.
+table everyday_meaning(spelling: Str) -> Property? {
+  "bc"                            => :color
+  "rough"                         => :roughness
+  "gloss" or "glossy" or "smooth" => :glossiness
+  "metal" or "metallic" or "met"  => :metalness
+  "spec"                          => :specular
+  "bump"                          => :bump
+  "depth"                         => :depth
+  "alpha"                         => :opacity
+  "glow"                          => :emission
+  "mask"                          => :mask
+  "arm"                           => :orm
+  "rma"                           => :rma
+  "mra"                           => :mra
+  "metallicroughness"             => :metallic_roughness
+  else                            => none
+}
+
+pub data Meaning { property: Property, is_technical: Bool }
+
+// Takes a spelling in lower case, with no separators.
+pub fn meaning_of(spelling: Str) -> Meaning? {
+  claim if result is some(meaning) {
+    if spelling.contains("gloss") or spelling.contains("smooth") { meaning.property != :roughness }
+  }
+
+  claim if result is some(meaning) and spelling.contains("rough") {
+    meaning.property != :glossiness
+  }
+
+  bare = spelling.trim_suffix("map")
+  if technical_meaning(bare) is some(property) { return Meaning { property, is_technical: true } }
+  Meaning { property: try everyday_meaning(bare), is_technical: bare != spelling }
+}
+
+// The words from start up to end, which may spell the image's property.
+pub data Term { start: Size, end: Size, meaning: Meaning }
+
+const max_term_words = 4  // As in Occlusion_Roughness_Metallic_Map.
+
+// Returns every reading of the words, even those that overlap.
+pub fn find_terms(stem: [Word]) -> List<Term> {
+  var terms = List<Term>()
+  for start in 0..stem.size {
+    for end in start + 1..=min(start + max_term_words, stem.size) {
+      // The 16 in DISP16 is a bit depth, but the one in Disp_16 may be anything.
+      if stem[end - 1].is_number() and stem[end - 1].gap is not :attached { break }
+      meaning = meaning_of(words.glue(stem[start..end])) else continue
+
+      // "Normal_Map" is one term, and not "Normal" with a word after it.
+      terms.retain(term => term.start != start or term.meaning.property != meaning.property)
+      terms.push(Term { start, end, meaning })
+    }
+  }
+
+  terms
+}
