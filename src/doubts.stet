@@ -1,0 +1,9 @@
+// The reasons for which an image stays unfiled.
+
+pub table Doubt      | reason: Str {
+  no_property        | "its name gives no known property"
+  unbacked_word      | "no sibling shows whether a word is its property or part of its name"
+  several_properties | "its name could mean more than one property"
+  inverted           | "its name says that it's inverted, so it may mean the opposite"
+  preview            | "it looks like a preview"
+}

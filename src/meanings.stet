@@ -1,0 +1,169 @@
+// Works out which words of each name give its property, by comparing it with its siblings.
+//
+// A frame is a name with a blank in it, such as rough_metal_*. A word is a property when siblings
+// put other properties in the same blank. That tells the last word of Rough_Metal_Gloss from the
+// first two, and works just as well for a seller who puts the property first.
+import ./doubts { Doubt }
+import ./names { Name }
+import ./properties { Property, are_opposites }
+import ./vocabulary { Meaning, Term }
+import ./words { Word }
+
+// An image's property, and the words of its stem on either side of it.
+pub data Described { property: Property, before: List<Word>, after: List<Word> }
+
+// What the siblings put in one frame's blank.
+data Frame { properties: Set<Property> = Set(), has_technical_word: Bool = false }
+
+pub type Habits { frames: Map<Text, Frame> }
+
+// Numbers are left out, since they differ between tiles and between resolutions.
+fn frame_key(name: Name, before: [Word], after: [Word]) -> Text {
+  parts = name.folders + [copy before, copy after]
+  parts.map(part => words.glue(part.filter(word => not word.is_number()))).join("/")
+}
+
+fn frame_key_around(name: Name, start: Size, end: Size) -> Text {
+  frame_key(name, name.stem[..start], name.stem[end..])
+}
+
+// Returns the frame that a term would fill without the words after it, if those look like a
+// variant's. So Oak_COL_VAR2 and Oak_NRM back each other.
+fn plain_frame_key(name: Name, term: Term, terms: [Term]) -> Text? {
+  is_last = terms.all(other => other.end <= term.end)
+  if not (is_last and term.meaning.is_technical and term.start > 0) { return none }
+  frame_key(name, name.stem[..term.start], [])
+}
+
+fn Frame.add(edit self, meaning: Meaning) {
+  @properties.add(meaning.property)
+  if meaning.is_technical { @has_technical_word = true }
+}
+
+// Takes the names of one pack.
+pub fn Habits.learn(pack: [Name]) -> Habits {
+  var frames = Map<Text, Frame>()
+  for name in pack {
+    terms = vocabulary.find_terms(name.stem)
+    for term in terms {
+      frames.get_or_insert(frame_key_around(name, term.start, term.end), Frame {}).add(term.meaning)
+      if plain_frame_key(name, term, terms) is some(key) {
+        frames.get_or_insert(key, Frame {}).add(term.meaning)
+      }
+    }
+  }
+
+  Habits { frames }
+}
+
+// Everyday words alone don't show a material, or Rough_Plaster and Smooth_Plaster would be one.
+fn Habits.material_frame(self, key: Str) -> read Frame? {
+  frame = try @frames.get(key)
+  if frame.has_technical_word { frame } else { none }
+}
+
+// How good the case is that a term is the property, weakest first.
+type Support = unbacked | by_itself | as_variant | by_siblings
+
+// Whether `other` makes a term doubtful when no sibling backs it, as in Oak_Metal_Roughness.
+fn clashes(term: Term, other: Term) -> Bool {
+  is_part = term.start <= other.start and other.end <= term.end
+  touches = other.start <= term.end and term.start <= other.end
+  not is_part and (touches or are_opposites(term.meaning.property, other.meaning.property))
+}
+
+fn Habits.has_several_maps(self, key: Str) -> Bool {
+  @material_frame(key) is some(frame) and frame.properties.size >= 2
+}
+
+fn Habits.support(self, name: Name, term: Term, terms: [Term]) -> Support {
+  if @has_several_maps(frame_key_around(name, term.start, term.end)) { return :by_siblings }
+  if plain_frame_key(name, term, terms) is some(key) and @has_several_maps(key) {
+    return :as_variant
+  }
+
+  stands_alone = term.meaning.is_technical and not terms.any(other => clashes(term, other))
+  if stands_alone { :by_itself } else { :unbacked }
+}
+
+// Returns the one term that has the best support, or none if no term has any.
+fn Habits.best_term(self, name: Name, terms: [Term]) -> Term? {
+  ranks = terms.map(term => Int(@support(name, term, terms)))
+  best = try ranks.max()
+  if best == Int(Support.unbacked) { return none }
+  if ranks.count(rank => rank == best) > 1 { fail Doubt.several_properties }
+  terms[try ranks.find(best)]
+}
+
+const inverting_words: List<Text> = [
+  "inv", "invert", "inverted", "inverse", "flip", "flipped", "reversed", "negative", "minus",
+]
+
+const preview_words: List<Text> = ["preview", "previews", "thumbnail", "thumbnails", "thumbs"]
+
+// The last check on a property. `others` has the rest of what the path says about this image: its
+// folders' properties, the words after the property's, and any label such as DirectX.
+fn settle(said: Property, others: [Property], is_inverted: Bool) -> Property {
+  // The property is the one that the seller gave, though a normal map may gain its convention.
+  claim if succeeds {
+    result == said or (said == :normal and result is :normal_gl | :normal_dx and others.has(result))
+  }
+
+  claim if succeeds {
+    every other in others { not are_opposites(result, other) }
+  }
+
+  claim if succeeds and result == :roughness { not others.has(:glossiness) and not is_inverted }
+  claim if succeeds and result == :glossiness { not others.has(:roughness) and not is_inverted }
+  claim if others.is_empty() and not is_inverted { succeeds }
+
+  if is_inverted and said != :color { fail Doubt.inverted }
+  convention = others.first_where(other => other is :normal_gl | :normal_dx)
+  property = if said == :normal { convention else said } else { said }
+  if others.any(other => are_opposites(property, other)) { fail Doubt.several_properties }
+  property
+}
+
+fn is_normal(property: Property) -> Bool { property is :normal | :normal_gl | :normal_dx }
+
+fn agree(first: Property, second: Property) -> Bool {
+  first == second or (is_normal(first) and is_normal(second))
+}
+
+fn describe_as(name: Name, said: Property, start: Size, end: Size, later: [Term]) -> Described {
+  if name.folder_properties.any(folder => not agree(folder, said)) { fail Doubt.several_properties }
+  conventions = name.labels.filter_map(label => if label is :convention(c) { c } else { none })
+  others = name.folder_properties + conventions + later.map(term => term.meaning.property)
+  is_inverted =
+    ([name.pack, name.stem] + name.folders).any(part => words.has_any(part, inverting_words))
+  Described {
+    property: settle(said, others, is_inverted),
+    before: name.stem[..start],
+    after: name.stem[end..],
+  }
+}
+
+pub fn Habits.describe(self, name: Name) -> Described {
+  if (name.folders + [name.stem]).any(part => words.has_any(part, preview_words)) {
+    fail Doubt.preview
+  }
+
+  // A picture that's named after a material, such as Paint_Gloss beside Paint_Gloss_Normal.
+  if name.folder_properties.is_empty() and @has_several_maps(frame_key(name, name.stem, [])) {
+    fail Doubt.preview
+  }
+
+  terms = vocabulary.find_terms(name.stem)
+  if @best_term(name, terms) is some(term) {
+    later = terms.filter(other => other.start >= term.end)
+    return describe_as(name, term.meaning.property, term.start, term.end, later)
+  }
+
+  if name.folder_properties.first() is some(property) {
+    if terms.any(term => term.meaning.is_technical) { fail Doubt.several_properties }
+    return describe_as(name, property, name.stem.size, name.stem.size, terms)
+  }
+
+  if terms.is_empty() { fail Doubt.no_property }
+  fail if terms.size == 1 { Doubt.unbacked_word } else { Doubt.several_properties }
+}

@@ -1,0 +1,70 @@
+// Returns each image's property, or the doubt about it, with spaces between them.
+fn read_pack(stems: Str) -> Text {
+  pack = stems.words().map(stem => names.parse("Pack/{stem}.png", none, ""))
+  habits = Habits.learn(pack)
+  pack.map(name => habits.describe(name).property.label() catch doubt { "?{doubt.name}" }).join(" ")
+}
+
+test "siblings tell a property from a material's name" {
+  expect read_pack("Rough_Metal_COL Rough_Metal_GLOSS Rough_Metal_Metal")
+    == "color glossiness metalness"
+  expect read_pack("Rusty_Metal_Roughness Rusty_Metal_Color") == "roughness color"
+  expect read_pack("Robot_Arm_Color Robot_Arm_ARM") == "color orm"
+  expect read_pack("RustyMetal_COL_VAR1 RustyMetal_NRM") == "color normal"
+}
+
+test "the property may come first, or from a folder" {
+  expect read_pack("albedo_metal_plate rough_metal_plate") == "color roughness"
+  expect read_pack("Color/oak Roughness/oak Normals/oak_nrm") == "color roughness normal"
+}
+
+test "a word that may be part of the name isn't guessed at" {
+  expect read_pack("Rough_Plaster Smooth_Plaster Oak")
+    == "?unbacked_word ?unbacked_word ?no_property"
+  expect read_pack("Oak_Metal_Roughness") == "?several_properties"
+  expect read_pack("Metal_Plate_Color Oak_BaseColor") == "color color"
+}
+
+test "a preview isn't a map" {
+  expect read_pack("Paint_Gloss Paint_Gloss_Color Paint_Gloss_Normal Paint_Color")
+    == "?preview color normal color"
+  expect read_pack("Oak_Color_Preview Thumbs/Oak_Color") == "?preview ?preview"
+}
+
+test "a packed image isn't filed as one of its channels" {
+  expect read_pack("a_BaseColor a_MetallicSmoothness a_OcclusionRoughnessMetallic")
+    == "color metallic-smoothness orm"
+}
+
+test "a normal map keeps its convention" {
+  expect read_pack("a_NormalDX a_nor_gl DirectX/a_normal a_normal a_normalgl_dx")
+    == "normal-dx normal-gl normal-dx normal ?several_properties"
+}
+
+test "an image that may be its own opposite stays unfiled" {
+  expect read_pack("a_color a_roughness_inverted a_InvGloss") == "color ?inverted ?unbacked_word"
+  expect read_pack("a_color a_roughness_gloss") == "color ?several_properties"
+  expect read_pack("Roughness/a_gloss Roughness/a_glossiness")
+    == "?several_properties ?several_properties"
+}
+
+table Tricky | word: Str {
+  oak        | "Oak"
+  rough      | "Rough"
+  roughness  | "Roughness"
+  gloss      | "Gloss"
+  glossiness | "Glossiness"
+  smooth     | "Smooth"
+  normal     | "Normal"
+  metal      | "Metal"
+}
+
+test "whatever its siblings, a name that ends in one of the pair isn't given the other" (
+  stems: List<(Tricky, Tricky, Tricky)>,
+) {
+  answers = read_pack(stems.map(((a, b, c)) => "{a.word}_{b.word}_{c.word}").join(" "))
+  for at, answer in answers.words().list() {
+    if stems[at].2 is :rough | :roughness { expect answer != "glossiness" }
+    if stems[at].2 is :gloss | :glossiness | :smooth { expect answer != "roughness" }
+  }
+}
