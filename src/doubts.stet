@@ -4,6 +4,7 @@ pub table Doubt      | reason: Str {
   no_property        | "its name gives no known property"
   unbacked_word      | "no sibling shows whether a word is its property or part of its name"
   several_properties | "its name could mean more than one property"
+  ambiguous_letter   | "its letter could stand for more than one property"
   inverted           | "its name says that it's inverted, so it may mean the opposite"
   preview            | "it looks like a preview"
 }

@@ -4,6 +4,7 @@
 // put other properties in the same blank. That tells the last word of Rough_Metal_Gloss from the
 // first two, and works just as well for a seller who puts the property first.
 import ./doubts { Doubt }
+import ./letters { Letter, Siblings }
 import ./names { Name }
 import ./properties { Property, are_opposites }
 import ./vocabulary { Meaning, Term }
@@ -13,9 +14,24 @@ import ./words { Word }
 pub data Described { property: Property, before: List<Word>, after: List<Word> }
 
 // What the siblings put in one frame's blank.
-data Frame { properties: Set<Property> = Set(), has_technical_word: Bool = false }
+data Frame {
+  properties: Set<Property> = Set(),
+  has_technical_word: Bool = false,
+  letters: Set<Letter> = Set(),
+  has_other_letter: Bool = false,
+}
 
-pub type Habits { frames: Map<Text, Frame> }
+pub type Habits { frames: Map<Text, Frame>, letter_meanings: Map<Letter, Set<Property>> }
+
+// Every such seller has an N. A letter that's no property's shows a series, such as Leaf_A to
+// Leaf_Z or Sky_N, Sky_E, Sky_S and Sky_W.
+fn Frame.uses_letters(self) -> Bool {
+  @letters.has(:n) and @letters.size + @properties.size >= 2 and not @has_other_letter
+}
+
+fn Frame.siblings(self) -> Siblings { Siblings { letters: @letters, spelled: @properties } }
+
+fn is_letter(word: Word) -> Bool { word.text.size == 1 and not word.is_number() }
 
 // Numbers are left out, since they differ between tiles and between resolutions.
 fn frame_key(name: Name, before: [Word], after: [Word]) -> Text {
@@ -51,15 +67,58 @@ pub fn Habits.learn(pack: [Name]) -> Habits {
         frames.get_or_insert(key, Frame {}).add(term.meaning)
       }
     }
+
+    for at, word in name.stem {
+      if not is_letter(word) { continue }
+      edit frame = frames.get_or_insert(frame_key_around(name, at, at + 1), Frame {})
+      match Letter.from_name(word.text) {
+        some(letter) => { _ = frame.letters.add(letter) }
+        none => frame.has_other_letter = true
+      }
+    }
   }
 
-  Habits { frames }
+  Habits { letter_meanings: settled_letters(frames), frames }
+}
+
+// Returns what each letter means in the materials that settle it.
+fn settled_letters(frames: Map<Text, Frame>) -> Map<Letter, Set<Property>> {
+  var settled = Map<Letter, Set<Property>>()
+  for _, frame in frames {
+    if not frame.uses_letters() { continue }
+    for letter in frame.letters {
+      property = letters.meaning_among(letter, frame.siblings()) else continue
+      settled.get_or_insert(letter, Set()).add(property)
+    }
+  }
+
+  settled
+}
+
+fn Habits.letter_meaning(self, letter: Letter, siblings: Siblings) -> Property? {
+  if letters.meaning_among(letter, siblings) is some(property) { return property }
+  [usual] = (try @letter_meanings.get(letter)).keys() else return none
+  if letters.leaves_room_for(usual, siblings) { usual } else { none }
+}
+
+// Returns a term for each letter that stands for a property.
+fn Habits.letter_terms(self, name: Name) -> List<Term> {
+  var terms = List<Term>()
+  for at, word in name.stem {
+    letter = Letter.from_name(word.text) else continue
+    frame = @frames.get(frame_key_around(name, at, at + 1)) else panic("the name is from this pack")
+    if not frame.uses_letters() { continue }
+    property = @letter_meaning(letter, frame.siblings()) else fail Doubt.ambiguous_letter
+    terms.push(Term { start: at, end: at + 1, meaning: Meaning { property, is_technical: false } })
+  }
+
+  terms
 }
 
 // Everyday words alone don't show a material, or Rough_Plaster and Smooth_Plaster would be one.
-fn Habits.material_frame(self, key: Str) -> read Frame? {
-  frame = try @frames.get(key)
-  if frame.has_technical_word { frame } else { none }
+fn Habits.has_several_maps(self, key: Str) -> Bool {
+  frame = @frames.get(key) else return false
+  frame.uses_letters() or (frame.has_technical_word and frame.properties.size >= 2)
 }
 
 // How good the case is that a term is the property, weakest first.
@@ -70,10 +129,6 @@ fn clashes(term: Term, other: Term) -> Bool {
   is_part = term.start <= other.start and other.end <= term.end
   touches = other.start <= term.end and term.start <= other.end
   not is_part and (touches or are_opposites(term.meaning.property, other.meaning.property))
-}
-
-fn Habits.has_several_maps(self, key: Str) -> Bool {
-  @material_frame(key) is some(frame) and frame.properties.size >= 2
 }
 
 fn Habits.support(self, name: Name, term: Term, terms: [Term]) -> Support {
@@ -153,7 +208,7 @@ pub fn Habits.describe(self, name: Name) -> Described {
     fail Doubt.preview
   }
 
-  terms = vocabulary.find_terms(name.stem)
+  terms = vocabulary.find_terms(name.stem) + @letter_terms(name)
   if @best_term(name, terms) is some(term) {
     later = terms.filter(other => other.start >= term.end)
     return describe_as(name, term.meaning.property, term.start, term.end, later)

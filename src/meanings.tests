@@ -48,6 +48,31 @@ test "an image that may be its own opposite stays unfiled" {
     == "?several_properties ?several_properties"
 }
 
+test "letters are read by elimination" {
+  expect read_pack("T_Rock_D T_Rock_N T_Rock_R T_Rock_M") == "color normal roughness metalness"
+  expect read_pack("Rock_BC Rock_N Rock_D") == "color normal height"
+  expect read_pack("Rock_N Rock_G Rock_S") == "normal glossiness specular"
+  expect read_pack("Rock_N Rock_Spec Rock_S") == "normal specular glossiness"
+}
+
+test "a letter that the siblings don't settle stays unfiled" {
+  expect read_pack("Rock_D Rock_N Rock_S") == "color normal ?ambiguous_letter"
+  expect read_pack("Rock_A Rock_N Rock_D") == "?ambiguous_letter normal ?ambiguous_letter"
+}
+
+test "one material can settle a letter for the rest of its pack" {
+  expect read_pack("Rock_N Rock_S Moss_N Moss_G Moss_S")
+    == "normal specular normal glossiness specular"
+  expect read_pack("Rock_N Rock_R Moss_N Moss_G Moss_R")
+    == "normal roughness normal glossiness ?ambiguous_letter"
+}
+
+test "a series of letters isn't a material" {
+  expect read_pack(each("Sky_N Sky_E Sky_W", "Leaf_C Leaf_D Leaf_E"))
+    == "?no_property ?no_property ?no_property"
+  expect read_pack("Bricks076C_Color Bricks076D_Color") == "color color"
+}
+
 table Tricky | word: Str {
   oak        | "Oak"
   rough      | "Rough"
@@ -56,6 +81,9 @@ table Tricky | word: Str {
   glossiness | "Glossiness"
   smooth     | "Smooth"
   normal     | "Normal"
+  n          | "N"
+  r          | "R"
+  g          | "G"
   metal      | "Metal"
 }
 
