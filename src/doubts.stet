@@ -7,4 +7,7 @@ pub table Doubt      | reason: Str {
   ambiguous_letter   | "its letter could stand for more than one property"
   inverted           | "its name says that it's inverted, so it may mean the opposite"
   preview            | "it looks like a preview"
+  ambiguous_number   | "a number in its name could be a resolution, a tile or a variant"
+  wrong_size         | "the resolution in its name disagrees with the list of dimensions"
+  several_tiles      | "its name gives more than one tile"
 }

@@ -11,7 +11,7 @@ import ./vocabulary { Meaning, Term }
 import ./words { Word }
 
 // An image's property, and the words of its stem on either side of it.
-pub data Described { property: Property, before: List<Word>, after: List<Word> }
+pub data Described { name: Name, property: Property, before: List<Word>, after: List<Word> }
 
 // What the siblings put in one frame's blank.
 data Frame {
@@ -192,6 +192,7 @@ fn describe_as(name: Name, said: Property, start: Size, end: Size, later: [Term]
   is_inverted =
     ([name.pack, name.stem] + name.folders).any(part => words.has_any(part, inverting_words))
   Described {
+    name,
     property: settle(said, others, is_inverted),
     before: name.stem[..start],
     after: name.stem[end..],

@@ -1,0 +1,170 @@
+// Gathers the evidence about each number in a pack's names, and takes out resolutions and tiles.
+import ./doubts { Doubt }
+import ./meanings { Described }
+import ./roles { Evidence, Role }
+import ./words { Word }
+
+// One number in a name. `part` and `at` find it among the name's parts.
+data Number { part: Size, at: Size, value: Int, column: Text }
+
+// What siblings have in one place of the same pattern, such as the # of robot_*_#.
+data Column {
+  tile_numbers: Set<Int> = Set(),
+  has_sizes: Bool = false,
+  has_run: Bool = false,
+  serial_lengths: Set<Int> = Set(),
+  has_neighbors: Bool = false,         // Two of its tile numbers are side by side on the grid.
+  thousands: Set<Int>? = some(Set()),  // The values, as long as each is its image's size in K.
+}
+
+// Where a pack puts its tile numbers.
+type Place = in_folder | before_property | after_property
+
+pub type Numbering { columns: Map<Text, Column>, tile_places: Set<Place> }
+
+// The name's folders, the words before its property and the words after it.
+fn parts_of(image: Described) -> List<List<Word>> {
+  image.name.folders + [image.before, image.after]
+}
+
+fn place_of(image: Described, number: Number) -> Place {
+  if number.part < image.name.folders.size { return :in_folder }
+  if number.part == image.name.folders.size { :before_property } else { :after_property }
+}
+
+// A number with a letter after it, as in 076C, or too long for an Int, can only be part of a name.
+fn find_numbers(parts: [List<Word>]) -> List<Number> {
+  pattern = parts
+    .map(part => part.map(word => if word.is_number() { "#" } else { word.text }).join("-"))
+    .join("/")
+
+  var found = List<Number>()
+  for part, part_words in parts {
+    for at, word in part_words {
+      if not word.is_number() or part_words.get(at + 1)?.gap == :attached { continue }
+      value = word.text.to_int() else continue
+      found.push(Number { part, at, value, column: "{pattern} {found.size}" })
+    }
+  }
+
+  found
+}
+
+const smallest_resolution = 16
+
+// Neither a resolution nor a tile is ever written with a leading zero.
+fn is_padded(word: Word) -> Bool { word.text.starts_with("0") }
+
+// As in Wood1042. The number in Color1042 is the first word of its part, so it doesn't count.
+fn is_in_word(number: Number, word: Word) -> Bool { number.at > 0 and word.gap is :attached }
+
+fn fits(image: Described, word: Word, value: Int) -> Bool {
+  size = image.name.size else return false
+  not is_padded(word) and value >= smallest_resolution and size.has_side(value)
+}
+
+fn Column.add(edit self, image: Described, word: Word, value: Int) {
+  is_fit = fits(image, word, value)
+  if roles.is_tile_number(value) and not is_padded(word) {
+    @tile_numbers.add(value)
+    if [-10, -1, 1, 10].any(step => @tile_numbers.has(value + step)) { @has_neighbors = true }
+    if not is_fit and not roles.is_usual_size(value) { @has_run = true }
+  } else if is_fit {
+    @has_sizes = true
+  } else if image.name.size is not none and not roles.is_usual_size(value) {
+    @serial_lengths.add(word.text.size)
+  }
+
+  size = image.name.size else return
+  is_thousands = not is_padded(word) and value.checked_mul(1024) == max(size.width, size.height)
+  if not is_thousands { @thousands = none }
+  if edit @thousands is some(values) { values.add(value) }
+}
+
+// Takes the images of one pack.
+pub fn Numbering.learn(pack: [Described]) -> Numbering {
+  var columns = Map<Text, Column>(), first_tiles = Map<Text, Place>()
+  for image in pack {
+    parts = parts_of(image)
+    for number in find_numbers(parts) {
+      word = parts[number.part][number.at]
+      columns.get_or_insert(number.column, Column {}).add(image, word, number.value)
+      if word.text == "1001" and not is_in_word(number, word) {
+        first_tiles[number.column] = place_of(image, number)
+      }
+    }
+  }
+
+  // A 1001 that follows 1000 shows nothing about the rest of the pack.
+  first_tiles.retain((column, _) => not columns[column].serial_lengths.has(4))
+  tile_places = Set.of(first_tiles.values())
+  Numbering { columns, tile_places }
+}
+
+fn Numbering.has_tile_signs(self, image: Described, number: Number, word: Word) -> Bool {
+  place = place_of(image, number)
+  column = @columns[number.column]
+  if column.tile_numbers.has(1001) or @tile_places.has(place) { return true }
+  if word.gap is :dot and image.name.stem.last() == word { return true }
+
+  // Color_1011 and Color_1012 are neighbors on the grid, but Fabric_1011_Color may be a product.
+  place is :after_property
+    and image.after[..number.at].all(other => other.is_number())
+    and column.has_neighbors
+}
+
+fn Numbering.role(self, image: Described, number: Number, word: Word) -> Role {
+  if is_padded(word) { return :variant }
+  column = @columns[number.column]
+
+  // Oak_1, Oak_2 and Oak_4 may count in K. With just the first two, that could be chance.
+  if column.thousands is some(values) and values.size >= 2 {
+    return if values.all(value => value <= 2) { :unsure } else { :resolution }
+  }
+
+  is_in_series = column.serial_lengths.has(word.text.size)
+  roles.role_of(Evidence {
+    value: number.value,
+    fits: fits(image, word, number.value) and not is_in_series,
+    has_size_label: image.name.labels.any(label => label is :size(_)),
+    is_serial: is_in_series or is_in_word(number, word),
+    has_tile_signs: @has_tile_signs(image, number, word),
+    column_has_sizes: column.has_sizes,
+    column_has_run: column.has_run,
+  })
+}
+
+// What's left of a name's parts without its resolution and its tile.
+pub data Stripped { parts: List<List<Word>>, tile: Text? }
+
+pub fn Numbering.strip(self, image: Described) -> Stripped {
+  if image.name.labels.has(:size(false)) and image.name.size is not none { fail Doubt.wrong_size }
+  var parts = parts_of(image)
+  var tiles: List<Text> =
+    image.name.labels.filter_map(label => if label is :tile(tile) { tile } else { none })
+  var unsettled = List<Word>()
+  for _, number in reverse find_numbers(parts_of(image)) {
+    word = parts[number.part][number.at]
+    match @role(image, number, word) {
+      :variant => continue
+      :resolution => {}
+      :tile => tiles.push(word.text)
+      :unsure => unsettled.push(word)
+      :wrong_size => fail Doubt.wrong_size
+    }
+
+    _ = parts[number.part].remove(number.at)
+  }
+
+  if tiles.any(tile => tile != tiles[0]) { fail Doubt.several_tiles }
+
+  // Once the tile is known, another number may repeat it, or be the resolution after all.
+  for word in unsettled {
+    is_resolution = word.text.to_int() is some(value) and fits(image, word, value)
+    if tiles.is_empty() or not (tiles.has(word.text) or is_resolution) {
+      fail Doubt.ambiguous_number
+    }
+  }
+
+  Stripped { parts, tile: tiles.first() }
+}
