@@ -10,4 +10,5 @@ pub table Doubt      | reason: Str {
   ambiguous_number   | "a number in its name could be a resolution, a tile or a variant"
   wrong_size         | "the resolution in its name disagrees with the list of dimensions"
   several_tiles      | "its name gives more than one tile"
+  not_listed         | "the list of dimensions leaves it out"
 }

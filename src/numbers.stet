@@ -135,7 +135,7 @@ fn Numbering.role(self, image: Described, number: Number, word: Word) -> Role {
 }
 
 // What's left of a name's parts without its resolution and its tile.
-pub data Stripped { parts: List<List<Word>>, tile: Text? }
+pub data Stripped { folders: List<List<Word>>, before: List<Word>, after: List<Word>, tile: Text? }
 
 pub fn Numbering.strip(self, image: Described) -> Stripped {
   if image.name.labels.has(:size(false)) and image.name.size is not none { fail Doubt.wrong_size }
@@ -166,5 +166,11 @@ pub fn Numbering.strip(self, image: Described) -> Stripped {
     }
   }
 
-  Stripped { parts, tile: tiles.first() }
+  count = image.name.folders.size
+  Stripped {
+    folders: parts[..count],
+    before: parts[count],
+    after: parts[count + 1],
+    tile: tiles.first(),
+  }
 }

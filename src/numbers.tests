@@ -17,7 +17,7 @@ fn read_pack(entries: Str) -> Text {
 }
 
 fn show(stripped: Stripped) -> Text {
-  name = words.hyphenate(stripped.parts.flat_map(part => part))
+  name = words.hyphenate(stripped.folders.flat_map(part => part) + stripped.before + stripped.after)
   if stripped.tile is some(tile) { "{name}@{tile}" } else { name }
 }
 

@@ -1,0 +1,30 @@
+fn materials_of(stems: Str) -> Text {
+  readings = read_all(stems.words().map(stem => "{stem}.png"), Map(), "Downloads")
+  expect readings.doubts.is_empty()
+  readings.understood.map(image => "{image.material.pack}/{image.material.name}").join(" ")
+}
+
+test "a material is named by its files, its folders or its pack" {
+  expect materials_of("A/WoodFloor01_COL_2K A/wood_floor01_normal")
+    == "a/wood-floor01 a/wood-floor01"
+  expect materials_of("A/Oak/albedo A/Oak/2K/Oak_normal A/A/Oak/ao_oak") == "a/oak a/oak a/oak"
+  expect materials_of("Oak/color Oak/color_2 Elm_Color_Raw") == "oak/oak oak/oak-2 downloads/elm"
+}
+
+test "files of the same name in different folders or packs are different materials" {
+  expect materials_of("A/Red/Brick_color A/Blue/Brick_normal") == "a/red-brick a/blue-brick"
+  expect materials_of("A/Oak_color B/Oak_normal") == "a/oak b/oak"
+}
+
+test "downloads of one pack at two resolutions come together" {
+  expect materials_of("Oak_1K-JPG/Oak_1K-JPG_Color Oak_2K-PNG/Oak_2K-PNG_Color")
+    == "oak/oak oak/oak"
+}
+
+test "one pack's scheme says nothing about another's" {
+  paths: List<Text> = ["A/x_color_1001.png", "A/y_color_1012.png", "B/y_color_1012.png"]
+  dimensions = Map.of(paths, path => (path, Dimensions { width: 64, height: 64 }))
+  readings = read_all(paths, dimensions, "")
+  expect readings.understood.filter_map(image => image.tile) == ["1001", "1012"]
+  expect readings.doubts == Map.of_pairs([("B/y_color_1012.png", Doubt.ambiguous_number)])
+}
