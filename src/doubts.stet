@@ -11,4 +11,7 @@ pub table Doubt      | reason: Str {
   wrong_size         | "the resolution in its name disagrees with the list of dimensions"
   several_tiles      | "its name gives more than one tile"
   not_listed         | "the list of dimensions leaves it out"
+  has_rival          | "another image has the same property, tile and resolution"
+  not_preferred      | "another image in a preferred format takes its place"
+  name_too_long      | "its uniform name would be too long for a disk"
 }

@@ -18,7 +18,16 @@ pub data Name {
 
 const generic_folders: List<Text> = ["", "textures", "texture", "tex", "maps", "images", "regular"]
 
-fn extension_of(path: Str) -> Text { (path.cut_last('.').1 else "").lower_ascii() }
+pub fn uniform_extension(extension: Str) -> Text {
+  lower = extension.lower_ascii()
+  match lower {
+    "jpeg" => "jpg"
+    "tiff" => "tif"
+    else => lower
+  }
+}
+
+fn extension_of(path: Str) -> Text { uniform_extension(path.cut_last('.').1 else "") }
 
 pub fn is_image(path: Str) -> Bool { labels.image_extensions.has(extension_of(path)) }
 

@@ -11,9 +11,9 @@ test "the first folder with a name of its own is the pack" {
 }
 
 test "a folder can give a property or a convention, but not a resolution" {
-  name = parse("Acme_4K/DirectX/Normals/Oak.PNG", none, "")
+  name = parse("Acme_4K/DirectX/Normals/Oak.JPEG", none, "")
   expect name.folder_properties == [:normal] and name.folders.is_empty()
-  expect name.labels == [:convention(:normal_dx)] and name.extension == "png"
+  expect name.labels == [:convention(:normal_dx)] and name.extension == "jpg"
 }
 
 expect is_image("a/b.EXR") and not is_image("a.png/readme") and not is_image("png")
