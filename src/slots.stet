@@ -36,5 +36,6 @@ pub fn Slot.from_file_name(name: Str, material: Str) -> Slot? {
   (stem, _) = (try name.strip_prefix("{material}_")).cut_last('.')
   (label, rest) = stem.cut('_')
   (resolution, tile) = (try rest).cut('.')
+  if tile is some(text) and not text.bytes.any(byte => byte.is_digit()) { return none }
   Slot { property: try Property.from_label(label), size: try parse_resolution(resolution), tile }
 }

@@ -1,0 +1,74 @@
+// Decides what goes into each material's folder, given what the library already has there.
+import ./doubts { Doubt }
+import ./gaps { Gap }
+import ./names
+import ./packs { MaterialId }
+import ./sets { TextureSet }
+import ./slots { Slot }
+
+pub type State =
+  | to_copy
+  | already_filed
+  | taken(by: Text)  // The library has a different image in this slot.
+
+pub data Entry { source: Text, name: Text, slot: Slot, state: State }
+
+pub data Folder {
+  material: MaterialId,
+  entries: List<Entry>,
+  held: Map<Slot, Text>,  // The images that were in the folder before this run.
+  tiles: Set<Text?>,
+}
+
+pub data Plan { folders: List<Folder>, doubts: Map<Text, Doubt>, other_files: Int }
+
+// Case is ignored, as it is on many disks.
+fn held_slots(material: Str, existing: [Text]) -> Map<Slot, Text> {
+  var held = Map<Slot, Text>()
+  for name in existing {
+    if not names.is_image(name) { continue }
+    slot = Slot.from_file_name(name.lower_ascii(), material) else continue
+    held[slot] = name
+  }
+
+  held
+}
+
+fn state_of(slot: Slot, held: Map<Slot, Text>, is_filed: Bool) -> State {
+  // An image in another format fills the slot too, so a free name isn't enough.
+  claim (result is :to_copy) == (not is_filed and not held.has(slot))
+
+  if is_filed { return :already_filed }
+  if held.get(slot) is some(name) { :taken(name) } else { :to_copy }
+}
+
+// `existing` has the names in the material's folder. `is_copy_of` takes one of those and a source's
+// path, and compares their contents.
+pub fn Folder.plan<E>(
+  set: TextureSet,
+  existing: [Text],
+  is_copy_of: fn(Str, Str) -> Bool fails E,
+) -> Folder {
+  held = held_slots(set.material.name, existing)
+  existing_names = Set.of(existing)
+  var entries = List<Entry>()
+  for slot, source in set.images {
+    name = slot.file_name(set.material.name, source.extension)
+    is_filed = existing_names.has(name) and is_copy_of(name, source.path)
+    entries.push(Entry { source: source.path, name, slot, state: state_of(slot, held, is_filed) })
+  }
+
+  entries.sort_by(entry => (entry.slot.size.width, entry.name[..]))
+  Folder { material: set.material, entries, held, tiles: set.tiles }
+}
+
+pub fn Entry.is_filed(self) -> Bool { @state is :to_copy | :already_filed }
+
+// Returns what the folder lacks once this run's images have joined those that it held.
+pub fn Folder.gaps(self) -> List<Gap> {
+  held = @held.keys()
+  filled = Set.of(held + @entries.filter(entry => entry.is_filed()).map(entry => entry.slot))
+  sizes = Set.of((@entries.map(entry => entry.slot) + held).map(slot => slot.size))
+  tiles = @tiles.union(Set.of(held.map(slot => slot.tile)))
+  gaps.find(filled, sizes.keys(), tiles.keys())
+}

@@ -1,0 +1,28 @@
+import ./sizes { Dimensions }
+
+// Plans a folder for these 2K images. An existing file is a copy if it's the color map.
+fn plan_for(files: Str, existing: [Text]) -> Folder {
+  paths: List<Text> = files.words().map(file => "Pack/{file}")
+  dimensions = Map.of(paths, path => (path, Dimensions { width: 2048, height: 2048 }))
+  set = sets.group(packs.read_all(paths, dimensions, ""), []).sets[0]
+  Folder.plan(set, existing, (name, _) => name.contains("color"))
+}
+
+test "an image is only copied into a free slot" {
+  folder = plan_for("oak_ao.png oak_col.png oak_disp.png oak_nrm.png", [
+    "oak_ao_2k.png", "oak_color_2k.png", "oak_height_4k.png", "Oak_Normal_2K.JPG",
+  ])
+  expect folder.entries.map(entry => entry.state)
+    == [:taken("oak_ao_2k.png"), :already_filed, :to_copy, :taken("Oak_Normal_2K.JPG")]
+}
+
+test "a renderer's or an editor's files beside an image are left out of account" {
+  folder = plan_for("oak_ao.png", ["oak_ao_2k.xmp", "oak_ao_2k.png.tx", "oak_ao_2k.png.bak"])
+  expect folder.held.is_empty() and folder.entries[0].state == :to_copy
+}
+
+test "what the library holds counts towards a complete set" {
+  expect plan_for("oak_col.png oak_nrm.png", []).gaps().map(gap => gap.need) == [:finish]
+  expect plan_for("oak_col.png oak_nrm.png", ["oak_roughness_2k.exr"]).gaps().is_empty()
+  expect plan_for("oak_col.png oak_nrm.png oak_rgh.png", ["oak_color_4k.png"]).gaps().size == 2
+}
