@@ -14,4 +14,5 @@ pub table Doubt      | reason: Str {
   has_rival          | "another image has the same property, tile and resolution"
   not_preferred      | "another image in a preferred format takes its place"
   name_too_long      | "its uniform name would be too long for a disk"
+  not_a_file         | "it's a link or a device, and those aren't followed"
 }
