@@ -1,8 +1,9 @@
-// Reads the source folder and the library.
+// Reads the source folder and the library, and copies from one to the other.
+import file_details
 import io
 import ./names
 import ./packs { MaterialId }
-import ./plans { Folder }
+import ./plans { Entry, Folder, Plan, State }
 import ./sets { TextureSet }
 
 pub data Listing {
@@ -68,4 +69,41 @@ pub fn plan_folder(set: TextureSet, source: Path, library: Path) -> Folder {
   folder = material_folder(library, set.material)
   existing = io.list_names(folder) catch io.Error { reason: :missing, .. } { [] }
   Folder.plan(set, existing, (name, path) => is_copy("{folder}/{name}", source_file(source, path)))
+}
+
+// Without this, two runs could each find a slot free, and fill it in different formats.
+pub fn lock_library(library: Path) -> io.Lock {
+  io.make_folders(library)
+  io.lock("{library}/")
+}
+
+// The copy appears whole or not at all, and never replaces a file.
+fn copy_image(entry: Entry, source: Path, folder: Path) {
+  claim if succeeds { file_details.copy_new returned _ }
+
+  io.make_folders(folder)
+  file_details.copy_new(source_file(source, entry.source), "{folder}/{entry.name}")
+}
+
+fn file_image(entry: Entry, source: Path, folder: Path) -> State {
+  claim before copy_image(_, _, _) { entry.state is :to_copy }
+
+  if entry.state is :to_copy {
+    copy_image(entry, source, folder)
+    return :copied
+  }
+
+  // An earlier run may have stopped after it named the copy, but before that reached the disk.
+  if entry.state is :already_filed { io.sync(folder) }
+  entry.state
+}
+
+// One image that can't be copied doesn't hold up the others.
+pub fn carry_out(edit plan: Plan, source: Path, library: Path) {
+  for edit folder in plan.folders {
+    destination = material_folder(library, folder.material)
+    for edit entry in folder.entries {
+      entry.state = file_image(entry, source, destination) catch e { :failed("{e}") }
+    }
+  }
 }

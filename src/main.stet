@@ -1,6 +1,7 @@
-// texlib SOURCE LIBRARY --sizes FILE
+// texlib SOURCE LIBRARY --sizes FILE [--prefer FORMAT]... [--copy]
 import cli
 import csv
+import file_details
 import io
 import system
 import ./disk
@@ -9,8 +10,11 @@ import ./names
 import ./packs
 import ./plans { Plan }
 import ./report
-import ./sets
+import ./sets { Grouping }
 import ./sizes { Dimensions }
+
+// Nothing is ever changed, replaced or removed. All that the program adds is folders and new files.
+claim never uses files except [files.read, io.make_folders, io.lock, io.sync, file_details.copy_new]
 
 type Extension = Text
   where labels.image_extensions.has(it.lower_ascii()), "isn't an image format, such as png"
@@ -22,10 +26,15 @@ data Options {
   library: cli.File,
   sizes: cli.File,          // a CSV file with each image's path in SOURCE, width and height
   prefer: List<Extension>,  // the format to file when an image comes in several; repeat, best first
+  should_copy: Bool,        // copy the images; without this, nothing is written
 }
 
 Options is cli.Cli {
-  source as "SOURCE", library as "LIBRARY", sizes as "--sizes FILE", prefer as "--prefer FORMAT"
+  source as "SOURCE",
+  library as "LIBRARY",
+  sizes as "--sizes FILE",
+  prefer as "--prefer FORMAT",
+  should_copy as "--copy"
 }
 
 const attention_code: u8 = 1
@@ -47,21 +56,37 @@ fn read_sizes(path: Path) -> Map<Text, Dimensions> {
   }
 }
 
-fn make_plan(options: Options) -> Plan {
+fn group_source(options: Options, listing: disk.Listing) -> Grouping {
+  dimensions = read_sizes(options.sizes.path())
+  readings = packs.read_all(listing.images, dimensions, disk.folder_name(options.source.path()))
+  var grouping = sets.group(readings, options.prefer.map(format => names.uniform_extension(format)))
+  for path in listing.specials { grouping.doubts[path] = :not_a_file }
+  grouping
+}
+
+fn run(options: Options) -> Plan {
+  // A preview writes nothing.
+  claim if not options.should_copy {
+    io.make_folders never called and io.lock never called and file_details.copy_new never called
+  }
+
   source = options.source.path()
   library = options.library.path()
-  dimensions = read_sizes(options.sizes.path())
   listing = disk.list_source(source)
   if disk.overlap(source, library) {
     fail BadInput { message: "SOURCE and LIBRARY must be apart, with neither inside the other" }
   }
 
-  readings = packs.read_all(listing.images, dimensions, disk.folder_name(source))
-  grouping = sets.group(readings, options.prefer.map(format => names.uniform_extension(format)))
-  var doubts = grouping.doubts
-  for path in listing.specials { doubts[path] = :not_a_file }
-  folders = grouping.sets.map(set => disk.plan_folder(set, source, library))
-  Plan { folders, doubts, other_files: listing.other_files }
+  grouping = group_source(options, listing)
+  _lock = if options.should_copy { some(disk.lock_library(library)) } else { none }
+  var plan = Plan {
+    folders: grouping.sets.map(set => disk.plan_folder(set, source, library)),
+    doubts: grouping.doubts,
+    other_files: listing.other_files,
+  }
+
+  if options.should_copy { disk.carry_out(edit plan, source, library) }
+  plan
 }
 
 fn complain(code: u8, message: Str) -> u8 {
@@ -70,16 +95,21 @@ fn complain(code: u8, message: Str) -> u8 {
 
 fn main() -> u8 {
   options = cli.read<Options>("texlib") catch e { return cli.report(e) }
-  plan = make_plan(options) catch e {
+  plan = run(options) catch e {
     return match e {
       BadInput(bad) => complain(bad_input_code, bad.message)
       io.Error(error) => complain(bad_input_code, "{error}")
     }
   }
 
-  summary = report.describe(plan)
+  summary = report.describe(plan, is_preview: not options.should_copy)
   io.with_stdout(add => add(summary.text)) catch e {
     return complain(write_failed_code, "the report was lost: {e}")
+  }
+
+  failures = plan.count(state => state is :failed(_))
+  if failures > 0 {
+    return complain(write_failed_code, "{failures.with_noun("image", "images")} couldn't be copied")
   }
 
   if summary.needs_attention { attention_code } else { 0 }

@@ -1,7 +1,10 @@
 // These tests run the real main on a simulated machine.
-import server/scenarios { CommandResult, run_command, write_file }
+import server/scenarios {
+  CommandResult, check_concurrent, main_host, read_file, run_command, write_file,
+}
 
 const preview = "in lib --sizes sizes.csv"
+const file = "in lib --sizes sizes.csv --copy"
 
 // Starts with these 2K images in the folder "in". Each holds its own path, to tell copies apart.
 fn with_images(images: Str, scene: fn()) {
@@ -43,6 +46,7 @@ test "the preview shows a folder for each material, and what needs attention" wi
           Materials: 1 complete, 1 incomplete.
           Images: 6 to copy, 0 already filed, 2 unfiled.
           Other files, ignored: 2.
+          This is a preview. Add --copy to file them.
 
           """,
       }
@@ -80,5 +84,68 @@ test "bad input is refused" with scenarios {
     write_file("sizes.csv", "a.png,1,1\nb.png\n")
     expect run_command(preview)
       == refusal("the list of dimensions, line 2: expected a path, a width and a height")
+  })
+}
+
+const oak_copies: List<(Text, Text)> = [
+  ("lib/a/oak/oak_color_2k.jpg", "A/Oak_COL_2K.jpg"),
+  ("lib/a/oak/oak_glossiness_2k.jpg", "A/Oak_GLOSS_2K.jpg"),
+  ("lib/a/oak/oak_normal_2k.png", "A/Oak_NRM_2K.png"),
+]
+
+test "only --copy writes, and a second run has nothing to do" with scenarios {
+  with_images(oak, () => {
+    expect run_command(preview).exit_code == 0
+    for (path, _) in oak_copies { expect read_file(path) is none }
+
+    expect run_command(file).stdout.ends_with("Images: 3 copied, 0 already filed, 0 unfiled.\n")
+    for (path, original) in oak_copies {
+      expect read_file(path) == original and read_file("in/{original}") == original
+    }
+
+    again = run_command(file)
+    expect again.exit_code == 0
+    expect again.stdout.ends_with("Images: 0 copied, 3 already filed, 0 unfiled.\n")
+  })
+}
+
+test "an image in the library keeps its slot, whatever its format" with scenarios {
+  with_images(oak, () => {
+    write_file("lib/a/oak/oak_color_2k.jpg", "A/Oak_COL_2K.JPG")  // The size is the original's.
+    write_file("lib/a/oak/oak_normal_2k.exr", "mine")
+    result = run_command(file)
+    expect result.exit_code == 1
+    expect result.stdout.contains("(UNFILED: the library has a different image, oak_normal_2k.exr)")
+    expect result.stdout.ends_with("Images: 1 copied, 0 already filed, 2 unfiled.\n")
+    expect read_file("lib/a/oak/oak_color_2k.jpg") == "A/Oak_COL_2K.JPG"
+    expect read_file("lib/a/oak/oak_normal_2k.png") is none
+  })
+}
+
+test "an image that can't be copied leaves its set incomplete" with scenarios {
+  with_images(oak, () => {
+    main_host().edit_disk(disk => { disk.denied = ["lib/a/oak/oak_color_2k.jpg"] })
+    result = run_command(file)
+    expect result.exit_code == 3 and result.stderr == "texlib: 1 image couldn't be copied\n"
+    expect result.stdout.contains("NOT COPIED") and result.stdout.contains("missing at 2k: color")
+    expect read_file("lib/a/oak/oak_normal_2k.png") == "A/Oak_NRM_2K.png"
+  })
+}
+
+test "two runs at once don't fill one slot twice" with scenarios {
+  with_images("A/oak_color.png A/oak_color.jpg", () => {
+    check_concurrent("{file} --prefer png", "{file} --prefer jpg")
+  })
+}
+
+test "whatever fails, no copy is partial, and another run finishes the job" with scenarios {
+  with_images(oak, () => {
+    simulate(() => { _ = run_command(file) })
+    for (path, original) in oak_copies { expect (read_file(path) else original) == original }
+
+    expect run_command(file).exit_code == 0
+    for (path, original) in oak_copies {
+      expect read_file(path) == original and read_file("in/{original}") == original
+    }
   })
 }

@@ -8,6 +8,8 @@ import ./slots { Slot }
 
 pub type State =
   | to_copy
+  | copied
+  | failed(reason: Text)
   | already_filed
   | taken(by: Text)  // The library has a different image in this slot.
 
@@ -62,7 +64,11 @@ pub fn Folder.plan<E>(
   Folder { material: set.material, entries, held, tiles: set.tiles }
 }
 
-pub fn Entry.is_filed(self) -> Bool { @state is :to_copy | :already_filed }
+pub fn Entry.is_filed(self) -> Bool { @state is :to_copy | :copied | :already_filed }
+
+pub fn Plan.count(self, is_counted: fn(State) -> Bool) -> Int {
+  @folders.sum(folder => folder.entries.count(entry => is_counted(entry.state)))
+}
 
 // Returns what the folder lacks once this run's images have joined those that it held.
 pub fn Folder.gaps(self) -> List<Gap> {

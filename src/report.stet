@@ -9,7 +9,8 @@ fn add_line(edit text: Text, line: Str) { text.add("{printf.replace_control_char
 
 fn remark(entry: Entry) -> Text {
   match entry.state {
-    :to_copy => ""
+    :to_copy | :copied => ""
+    :failed(reason) => "  (NOT COPIED: {reason})"
     :already_filed => "  (already filed)"
     :taken(name) => "  (UNFILED: the library has a different image, {name})"
   }
@@ -37,7 +38,7 @@ fn add_folder(edit text: Text, folder: Folder, gaps: [Gap]) {
 
 pub data Report { text: Text, needs_attention: Bool }
 
-pub fn describe(plan: Plan) -> Report {
+pub fn describe(plan: Plan, is_preview: Bool) -> Report {
   var text = "", incomplete = 0
   for folder in plan.folders {
     gaps = folder.gaps()
@@ -54,11 +55,12 @@ pub fn describe(plan: Plan) -> Report {
     text.add("\n")
   }
 
-  states = plan.folders.flat_map(folder => folder.entries.map(entry => entry.state))
-  unfiled = plan.doubts.size + states.count(state => state is :taken(_))
+  unfiled = plan.doubts.size + plan.count(state => state is :taken(_) | :failed(_))
+  new = plan.count(state => state is :to_copy | :copied)
   text.add("Materials: {plan.folders.size - incomplete} complete, {incomplete} incomplete.\n")
-  text.add("Images: {states.count(state => state is :to_copy)} to copy, ")
-  text.add("{states.count(state => state is :already_filed)} already filed, {unfiled} unfiled.\n")
+  text.add("Images: {new} {if is_preview { "to copy" } else { "copied" }}, ")
+  text.add("{plan.count(state => state is :already_filed)} already filed, {unfiled} unfiled.\n")
   if plan.other_files > 0 { text.add("Other files, ignored: {plan.other_files}.\n") }
+  if is_preview and new > 0 { text.add("This is a preview. Add --copy to file them.\n") }
   Report { text, needs_attention: incomplete > 0 or unfiled > 0 }
 }
