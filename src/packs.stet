@@ -15,6 +15,7 @@ pub data Reading {
   path: Text,
   extension: Text,
   material: MaterialId,
+  base: MaterialId,  // The material without the words after the property, such as VAR2.
   property: Property,
   tile: Text?,
   size: Dimensions?,
@@ -39,27 +40,30 @@ fn with_folders(pack: Str, folders: [List<Word>], stem: Str) -> Text {
   name
 }
 
-fn material_name(pack: Str, folders: [List<Word>], before: [Word], after: [Word]) -> Text {
+fn base_name(pack: Str, stripped: Stripped) -> Text {
+  name = with_folders(pack, stripped.folders, words.hyphenate(stripped.before))
+  if name.is_empty() { copy pack } else { name }
+}
+
+fn material_name(pack: Str, stripped: Stripped) -> Text {
+  after = stripped.after.filter(word => not filler_words.has(word.text))
+  if after.is_empty() { return base_name(pack, stripped) }
+
   // Where the property comes first, as in albedo_oak, the name follows it.
-  if before.is_empty() and after.first() is some(first) and not first.is_number() {
-    return with_folders(pack, folders, words.hyphenate(after))
+  if stripped.before.is_empty() and not after[0].is_number() {
+    return with_folders(pack, stripped.folders, words.hyphenate(after))
   }
 
-  own = with_folders(pack, folders, words.hyphenate(before))
-  base = if own.is_empty() { copy pack } else { own }
-  if after.is_empty() { base } else { "{base}-{words.hyphenate(after)}" }
+  "{base_name(pack, stripped)}-{words.hyphenate(after)}"
 }
 
 fn reading_of(image: Described, stripped: Stripped) -> Reading {
   pack = words.hyphenate(image.name.pack)
-  after = stripped.after.filter(word => not filler_words.has(word.text))
   Reading {
     path: image.name.path,
     extension: image.name.extension,
-    material: MaterialId {
-      pack,
-      name: material_name(pack, stripped.folders, stripped.before, after),
-    },
+    material: MaterialId { pack, name: material_name(pack, stripped) },
+    base: MaterialId { pack, name: base_name(pack, stripped) },
     property: image.property,
     tile: stripped.tile,
     size: image.name.size,

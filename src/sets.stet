@@ -2,6 +2,7 @@
 import ./doubts { Doubt }
 import ./packs { MaterialId, Reading, Readings }
 import ./slots { Slot }
+import ./variants
 
 pub data Source { path: Text, extension: Text }
 
@@ -78,7 +79,8 @@ fn build_set(
 // `preferred` lists file extensions, best first. The sets are in order of their names.
 pub fn group(readings: Readings, preferred: [Text]) -> Grouping {
   var doubts = readings.doubts, sets = List<TextureSet>()
-  for material, members in readings.understood.group_by(reading => reading.material) {
+  shared_out = variants.share_images(readings.understood)
+  for material, members in shared_out.group_by(reading => reading.material) {
     set = build_set(material, members, preferred, edit doubts)
     if not set.images.is_empty() { sets.push(set) }
   }

@@ -42,3 +42,18 @@ test "a name that no disk could hold stays unfiled" {
   expect group_files("{"a".repeat(245)}_ao.png").doubts.is_empty()
   expect group_files("{"a".repeat(246)}_ao.png").doubts.values() == [:name_too_long]
 }
+
+test "each color variant gets the shared images" {
+  expect filed(group_files("Oak_COL_VAR1.png Oak_COL_VAR2.png Oak_NRM.png")) == [
+    "oak-var1_color_2k.png", "oak-var1_normal_2k.png",
+    "oak-var2_color_2k.png", "oak-var2_normal_2k.png",
+  ]
+  expect filed(group_files("a_color.png a_color_2.png a_normal.png"))
+    == ["a_color_2k.png", "a_normal_2k.png", "a-2_color_2k.png", "a-2_normal_2k.png"]
+}
+
+test "other variants borrow nothing" {
+  expect filed(group_files("a_ao.png a_color_1.png a_color_2.png a_normal_2.png"))
+    == ["a_ao_2k.png", "a-1_color_2k.png", "a-2_color_2k.png", "a-2_normal_2k.png"]
+  expect filed(group_files("a_normal.png a_2_color.png")) == ["a_normal_2k.png", "a-2_color_2k.png"]
+}
