@@ -7,7 +7,7 @@ pub const image_extensions: List<Text> = [
   "png", "jpg", "jpeg", "tif", "tiff", "exr", "tga", "bmp", "webp", "hdr", "dds", "psd", "tx",
 ]
 
-// These leave out 10K, 14K, 18K and 24K, which are kinds of gold.
+// These are resolutions even when the dimensions disagree. 14K and 24K may be kinds of gold.
 const thousands: List<Text> = ["1", "2", "3", "4", "6", "8", "12", "16", "32"]
 
 pub type Label =
@@ -20,7 +20,7 @@ pub data Labeled { words: List<Word>, labels: List<Label> }
 
 // Sellers call both 2000 and 2048 pixels 2K, and measure either side.
 fn is_about(count: Int, size: Dimensions) -> Bool {
-  [size.width, size.height].any(side => count * 1000 <= side <= count * 1024)
+  [size.width, size.height].any(side => side.ceil_div(1024) <= count <= side / 1000)
 }
 
 // Reads exactly these words as a label that begins with a number.
@@ -28,6 +28,7 @@ fn measure_label(words: [Word], size: Dimensions?) -> Label? {
   number = try words[0].text.to_int()
   match words[1..].map(word => word.text) {
     ["k"] if thousands.has(words[0].text) => :size(size is some(known) and is_about(number, known))
+    ["k"] if size is some(known) and is_about(number, known) => :size(true)
     ["px"] => :size(size is some(known) and known.has_side(number))
     ["bit"] | ["bits"] => :encoding
     ["x", digits] if digits.to_int() is some(height) => {
@@ -42,7 +43,7 @@ fn measure_label(words: [Word], size: Dimensions?) -> Label? {
 
 fn tile_label(words: [Word]) -> Label? {
   match words.map(word => word.text) {
-    ["udim", number] if words[1].is_number() => :tile(number)
+    ["udim", number] if number.to_int() is some(1001..=1999) => :tile(number)
     ["u", u, "v", v] if words[1].is_number() and words[3].is_number() => :tile("u{u}_v{v}")
     else => none
   }

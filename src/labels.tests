@@ -6,6 +6,7 @@ fn of_2k(name: Str) -> (Text, List<Label>) {
 test "a resolution is checked against the dimensions" {
   expect of_2k("Oak{each("_2K", "2k", "-2048px", " 2048x2048")}") == ("oak", [:size(true)])
   expect of_2k("Oak_{each("4K", "512px", "2048x1024")}") == ("oak", [:size(false)])
+  expect separate("5K", Dimensions { width: 5120, height: 5120 }).labels == [:size(true)]
   expect separate("2K", Dimensions { width: 1000, height: 2000 }).labels == [:size(true)]
 }
 
@@ -17,6 +18,7 @@ test "what only looks like a resolution stays in the name" {
 test "a tile keeps its digits" {
   expect of_2k("Robot_U0_V01") == ("robot", [:tile("u0_v01")])
   expect of_2k("Robot_UDIM1024") == ("robot", [:tile("1024")])
+  expect of_2k("Robot_UDIM_2K") == ("robot-udim", [:size(true)])
 }
 
 test "conventions and encodings are taken out" {
