@@ -17,6 +17,7 @@ test "what only looks like a resolution stays in the name" {
 
 test "a tile keeps its digits" {
   expect of_2k("Robot_U0_V01") == ("robot", [:tile("u0_v01")])
+  expect of_2k("Robot_u1v1") == ("robot", [:tile("u1_v1")])
   expect of_2k("Robot_UDIM1024") == ("robot", [:tile("1024")])
   expect of_2k("Robot_UDIM_2K") == ("robot-udim", [:size(true)])
 }

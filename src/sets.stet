@@ -79,8 +79,7 @@ fn build_set(
 // `preferred` lists file extensions, best first. The sets are in order of their names.
 pub fn group(readings: Readings, preferred: [Text]) -> Grouping {
   var doubts = readings.doubts, sets = List<TextureSet>()
-  shared_out = variants.share_images(readings.understood)
-  for material, members in shared_out.group_by(reading => reading.material) {
+  for material, members in variants.by_material(readings.understood) {
     set = build_set(material, members, preferred, edit doubts)
     if not set.images.is_empty() { sets.push(set) }
   }

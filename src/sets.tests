@@ -1,4 +1,5 @@
 import ./sizes { Dimensions }
+import ./words
 
 // Every image is 2K, apart from the BMP files, which are left out of the list.
 fn group_files(files: Str, preferred: [Text] = []) -> Grouping {
@@ -52,8 +53,113 @@ test "each color variant gets the shared images" {
     == ["a_color_2k.png", "a_normal_2k.png", "a-2_color_2k.png", "a-2_normal_2k.png"]
 }
 
+test "a variant doesn't borrow what it has under another kind of name" {
+  grouping = group_files("a_color.png a_normal.png a_color_2.png a_2_normal.png")
+  expect grouping.doubts.is_empty() and filed(grouping).size == 4
+  files = "oak_Color_oak.png oak_DX_Roughness.png u1_v1_oak_Color.png Roughness_oak_oak.png"
+  expect group_files(files).doubts.is_empty()
+}
+
 test "other variants borrow nothing" {
   expect filed(group_files("a_ao.png a_color_1.png a_color_2.png a_normal_2.png"))
     == ["a_ao_2k.png", "a-1_color_2k.png", "a-2_color_2k.png", "a-2_normal_2k.png"]
   expect filed(group_files("a_normal.png a_2_color.png")) == ["a_normal_2k.png", "a-2_color_2k.png"]
+}
+
+// The tests below invent a seller, name some known images that seller's way, and expect to get the
+// images back.
+table Stuff | written: Str     | uniform: Str {
+  oak       | "Oak"            | "oak"
+  metal     | "RoughMetal"     | "rough-metal"
+  paint     | "Gloss_Paint_02" | "gloss-paint-02"
+  arm       | "robot arm"      | "robot-arm"
+}
+
+table Kind   | long: Str        | short: Str | uniform: Str {
+  color      | "BaseColor"      | "COL"      | "color"
+  normal     | "Normal_DirectX" | "nor_dx"   | "normal-dx"
+  roughness  | "Roughness"      | "rough"    | "roughness"
+  glossiness | "Smoothness"     | "GLOSS"    | "glossiness"
+  metalness  | "Metallic"       | "metal"    | "metalness"
+}
+
+type SizeStyle = thousands | pixels | both_sides | folder
+data Seller { abbreviates: Bool, uses_hyphens: Bool, size_style: SizeStyle, has_tiles: Bool }
+type TileNumber = Int where 1001 <= it <= 1100
+
+fn Seller.path(self, stuff: Stuff, kind: Kind, side: Int, tile: Int) -> Text {
+  gap = if @uses_hyphens { "-" } else { "_" }
+  name = "{stuff.written}{gap}{if @abbreviates { kind.short } else { kind.long }}"
+  sized = match @size_style {
+    :thousands => "{name}{gap}{side / 1024}K"
+    :pixels => "{name}{gap}{side}"
+    :both_sides => "{name}{gap}{side}x{side}"
+    :folder => "{side}/{name}"
+  }
+
+  if @has_tiles { "Pack/{sized}.{tile}.png" } else { "Pack/{sized}.png" }
+}
+
+test "any seller's pack is filed as what it is" (
+  seller: Seller,
+  stuffs: Set<Stuff>,
+  extras: Set<Kind>,
+  later_tile: TileNumber,
+) {
+  var dimensions = Map<Text, Dimensions>(), expected = Map<Text, Text>()
+  for stuff in stuffs {
+    for kind in extras.union(Set.of([Kind.color, Kind.normal])) {
+      for (side, tile) in [(1024, 1001), (1024, 1024), (4096, 1001), (4096, Int(later_tile))] {
+        path = seller.path(stuff, kind, side, tile)
+        dimensions[path] = Dimensions { width: side, height: side }
+        suffix = if seller.has_tiles { ".{tile}" } else { "" }
+        expected[path] = "{stuff.uniform}_{kind.uniform}_{side / 1024}k{suffix}.png"
+      }
+    }
+  }
+
+  grouping = group(packs.read_all(dimensions.keys(), dimensions, ""), [])
+  var actual = Map<Text, Text>()
+  for set in grouping.sets {
+    for slot, source in set.images {
+      actual[source.path] = slot.file_name(set.material.name, "png")
+    }
+  }
+
+  expect grouping.doubts.is_empty() and actual == expected
+}
+
+const jumble_words: List<Text> = [
+  "oak", "Color", "Gloss", "Roughness", "Normal", "N", "S", "DX", "2K", "2", "1001", "1002", "1024",
+  "u1_v1", "x/", "é",
+]
+
+// A tile's digits are kept, but u1v1 and U1-V1 both become u1_v1.
+fn without_separators(text: Str) -> Text { words.glue(words.split(text)) }
+
+type JumbleWord = Int where 0 <= it <= 15
+
+test "however jumbled the names, each image is filed or explained, and no name is used twice" (
+  jumbles: List<(JumbleWord, JumbleWord, JumbleWord)>,
+  stray: Text,
+) {
+  stems = jumbles.map(((a, b, c)) => [a, b, c].map(at => jumble_words[at]).join("_"))
+  paths: List<Text> = Set.of((stems + ["{stray}_color"]).map(stem => "Pack/{stem}.png")).keys()
+  dimensions = Map.of(paths, path => (path, Dimensions { width: 2048, height: 2048 }))
+  grouping = group(packs.read_all(paths, dimensions, ""), [])
+
+  var sources = Set<Text>(), destinations = Set<Text>()
+  for set in grouping.sets {
+    for slot, source in set.images {
+      sources.add(source.path)
+      name = slot.file_name(set.material.name, "png")
+      expect destinations.add("{set.material.pack}/{name}")
+      expect Slot.from_file_name(name, set.material.name) == slot
+      expect without_separators(source.path).contains(without_separators(slot.tile else ""))
+      if source.path.ends_with("Gloss.png") { expect slot.property != :roughness }
+      if source.path.ends_with("Roughness.png") { expect slot.property != :glossiness }
+    }
+  }
+
+  expect paths.all(path => sources.has(path) != grouping.doubts.has(path))
 }

@@ -2,29 +2,30 @@
 // Oak_COL_VAR2 and one Oak_NRM. Each color becomes a whole material, with copies of the rest.
 import ./packs { MaterialId, Reading }
 
-// `members` has the images of a material and those of its variants.
-fn share_within(base: MaterialId, members: [Reading]) -> List<Reading> {
-  of_variants = members.filter(reading => reading.material != base)
-
-  // A variant with a normal map of its own isn't just another color, and nor may the rest be.
-  if of_variants.is_empty() or of_variants.any(reading => reading.property != :color) {
-    return copy members
-  }
-
-  of_base = members.filter(reading => reading.material == base)
-  common = of_base.filter(reading => reading.property != :color)
-  var readings = of_variants
-  for material in Set.of(of_variants.map(reading => reading.material)) {
-    readings += common.map(reading => Reading { ..reading, material })
-  }
-
-  // With no color of its own, the base is no material.
-  if common.size < of_base.size { readings + of_base } else { readings }
+fn is_color_of(base: MaterialId, variant: [Reading]?) -> Bool {
+  images = variant else return false
+  images.all(image => image.property == :color and image.base == base)
 }
 
-pub fn share_images(readings: [Reading]) -> List<Reading> {
-  readings
-    .group_by(reading => reading.base)
-    .map((base, members) => share_within(base, members))
-    .flat_map(family => family)
+// Returns each material's images, including those that it shares.
+pub fn by_material(readings: [Reading]) -> Map<MaterialId, List<Reading>> {
+  var materials = readings.group_by(reading => reading.material)
+  of_variants = readings.filter(reading => reading.material != reading.base)
+  for base, members in of_variants.group_by(reading => reading.base) {
+    variants = Set.of(members.map(member => member.material))
+
+    // A variant with a normal map of its own isn't just another color, and nor may the rest be.
+    if not variants.all(variant => is_color_of(base, materials.get(variant))) { continue }
+
+    of_base = copy materials.get(base) else continue
+    common = of_base.filter(image => image.property != :color)
+    for material in variants {
+      materials[material] += common.map(image => Reading { ..image, material })
+    }
+
+    // With no color of its own, the base is no material.
+    if common.size == of_base.size { _ = materials.swap_remove(base) }
+  }
+
+  materials
 }
