@@ -10,8 +10,7 @@ pub data Word { text: Text, gap: Gap }
 pub fn Word.is_number(self) -> Bool { @text.bytes.all(byte => byte.is_digit()) }
 
 fn is_separator(char: Char) -> Bool {
-  if char.is_unsafe_to_print() { return true }
-  Int(char) < 128 and char is not 'a'..='z' | 'A'..='Z' | '0'..='9'
+  char.is_space() or char.is_unsafe_to_print() or unicode.is_punctuation_or_symbol(char)
 }
 
 // Finds the second word of both "BaseColor" and "AOMap".
@@ -63,8 +62,11 @@ pub fn has_any(words: [Word], wanted: [Text]) -> Bool { words.any(word => wanted
 
 expect hyphenate(split("WoodFloor01_AOMap (2).v3")) == "wood-floor01-ao-map-2-v3"
 expect split("CHÊNE") == split("chêne") and split("Che\u{302}ne") == split("chêne")
+expect hyphenate(split("Oak\u{2013}Color\u{a0}2\u{37e}")) == "oak-color-2"
 expect split("a.1001").map(word => word.gap) == [:other, :dot]
 
 test "a uniform name has no separator but the hyphen" (name: Text) {
-  expect hyphenate(split(name)).char_list().all(char => char == '-' or not is_separator(char))
+  expect hyphenate(split(name))
+    .char_list()
+    .all(char => char is '-' | 'a'..='z' | '0'..='9' or Int(char) > 127)
 }
