@@ -5,7 +5,7 @@ import ./roles { Evidence, Role }
 import ./words { Word }
 
 // One number in a name. `part` and `at` find it among the name's parts.
-data Number { part: Size, at: Size, value: Int, column: Text }
+data Number { part: Size, at: Size, word: Word, value: Int, column: Text }
 
 // What siblings have in one place of the same pattern, such as the # of robot_*_#.
 data Column {
@@ -43,7 +43,7 @@ fn find_numbers(parts: [List<Word>]) -> List<Number> {
     for at, word in part_words {
       if not word.is_number() or part_words.get(at + 1)?.gap == :attached { continue }
       value = word.text.to_int() else continue
-      found.push(Number { part, at, value, column: "{pattern} {found.size}" })
+      found.push(Number { part, at, word, value, column: "{pattern} {found.size}" })
     }
   }
 
@@ -56,15 +56,16 @@ const smallest_resolution = 16
 fn is_padded(word: Word) -> Bool { word.text.starts_with("0") }
 
 // As in Wood1042. The number in Color1042 is the first word of its part, so it doesn't count.
-fn is_in_word(number: Number, word: Word) -> Bool { number.at > 0 and word.gap is :attached }
+fn is_in_word(number: Number) -> Bool { number.at > 0 and number.word.gap is :attached }
 
-fn fits(image: Described, word: Word, value: Int) -> Bool {
+fn fits(image: Described, number: Number) -> Bool {
   size = image.name.size else return false
-  not is_padded(word) and value >= smallest_resolution and size.has_side(value)
+  not is_padded(number.word) and number.value >= smallest_resolution and size.has_side(number.value)
 }
 
-fn Column.add(edit self, image: Described, word: Word, value: Int) {
-  is_fit = fits(image, word, value)
+fn Column.add(edit self, image: Described, number: Number) {
+  Number { word, value, .. } = number
+  is_fit = fits(image, number)
   if roles.is_tile_number(value) and not is_padded(word) {
     @tile_numbers.add(value)
     if [-10, -1, 1, 10].any(step => @tile_numbers.has(value + step)) { @has_neighbors = true }
@@ -85,11 +86,9 @@ fn Column.add(edit self, image: Described, word: Word, value: Int) {
 pub fn Numbering.learn(pack: [Described]) -> Numbering {
   var columns = Map<Text, Column>(), first_tiles = Map<Text, Place>()
   for image in pack {
-    parts = parts_of(image)
-    for number in find_numbers(parts) {
-      word = parts[number.part][number.at]
-      columns.get_or_insert(number.column, Column {}).add(image, word, number.value)
-      if word.text == "1001" and not is_in_word(number, word) {
+    for number in find_numbers(parts_of(image)) {
+      columns.get_or_insert(number.column, Column {}).add(image, number)
+      if number.word.text == "1001" and not is_in_word(number) {
         first_tiles[number.column] = place_of(image, number)
       }
     }
@@ -101,11 +100,11 @@ pub fn Numbering.learn(pack: [Described]) -> Numbering {
   Numbering { columns, tile_places }
 }
 
-fn Numbering.has_tile_signs(self, image: Described, number: Number, word: Word) -> Bool {
+fn Numbering.has_tile_signs(self, image: Described, number: Number) -> Bool {
   place = place_of(image, number)
   column = @columns[number.column]
   if column.tile_numbers.has(1001) or @tile_places.has(place) { return true }
-  if word.gap is :dot and image.name.stem.last() == word { return true }
+  if number.word.gap is :dot and image.name.stem.last() == number.word { return true }
 
   // Color_1011 and Color_1012 are neighbors on the grid, but Fabric_1011_Color may be a product.
   place is :after_property
@@ -113,8 +112,13 @@ fn Numbering.has_tile_signs(self, image: Described, number: Number, word: Word) 
     and column.has_neighbors
 }
 
-fn Numbering.role(self, image: Described, number: Number, word: Word) -> Role {
-  if is_padded(word) { return :variant }
+// The 512 of Wood_511 and Wood_512 is a serial number, whatever the image's dimensions.
+fn Numbering.is_in_series(self, number: Number) -> Bool {
+  @columns[number.column].serial_lengths.has(number.word.text.size)
+}
+
+fn Numbering.role(self, image: Described, number: Number) -> Role {
+  if is_padded(number.word) { return :variant }
   column = @columns[number.column]
 
   // Oak_1, Oak_2 and Oak_4 may count in K. With just the first two, that could be chance.
@@ -122,13 +126,12 @@ fn Numbering.role(self, image: Described, number: Number, word: Word) -> Role {
     return if values.all(value => value <= 2) { :unsure } else { :resolution }
   }
 
-  is_in_series = column.serial_lengths.has(word.text.size)
   roles.role_of(Evidence {
     value: number.value,
-    fits: fits(image, word, number.value) and not is_in_series,
+    fits: fits(image, number) and not @is_in_series(number),
     has_size_label: image.name.labels.any(label => label is :size(_)),
-    is_serial: is_in_series or is_in_word(number, word),
-    has_tile_signs: @has_tile_signs(image, number, word),
+    is_serial: @is_in_series(number) or is_in_word(number),
+    has_tile_signs: @has_tile_signs(image, number),
     column_has_sizes: column.has_sizes,
     column_has_run: column.has_run,
   })
@@ -137,32 +140,37 @@ fn Numbering.role(self, image: Described, number: Number, word: Word) -> Role {
 // What's left of a name's parts without its resolution and its tile.
 pub data Stripped { folders: List<List<Word>>, before: List<Word>, after: List<Word>, tile: Text? }
 
+// Once a name's tile is known, a number that was in doubt may be a serial number, a repeat of that
+// tile, or the resolution after all.
+fn Numbering.role_beside_tile(self, image: Described, number: Number, tile: Str) -> Role {
+  if @is_in_series(number) or is_in_word(number) { return :variant }
+  if number.word.text == tile { return :tile }
+  if fits(image, number) { :resolution } else { :unsure }
+}
+
+fn labeled_tiles(image: Described) -> List<Text> {
+  image.name.labels.filter_map(label => if label is :tile(tile) { tile } else { none })
+}
+
 pub fn Numbering.strip(self, image: Described) -> Stripped {
   if image.name.labels.has(:size(false)) and image.name.size is not none { fail Doubt.wrong_size }
   var parts = parts_of(image)
-  var tiles: List<Text> =
-    image.name.labels.filter_map(label => if label is :tile(tile) { tile } else { none })
-  var unsettled = List<Word>()
-  for _, number in reverse find_numbers(parts_of(image)) {
-    word = parts[number.part][number.at]
-    match @role(image, number, word) {
-      :variant => continue
-      :resolution => {}
-      :tile => tiles.push(word.text)
-      :unsure => unsettled.push(word)
-      :wrong_size => fail Doubt.wrong_size
-    }
-
-    _ = parts[number.part].remove(number.at)
-  }
-
+  found = find_numbers(parts)
+  tiles = labeled_tiles(image)
+    + found.filter(number => @role(image, number) is :tile).map(number => number.word.text)
   if tiles.any(tile => tile != tiles[0]) { fail Doubt.several_tiles }
 
-  // Once the tile is known, another number may repeat it, or be the resolution after all.
-  for word in unsettled {
-    is_resolution = word.text.to_int() is some(value) and fits(image, word, value)
-    if tiles.is_empty() or not (tiles.has(word.text) or is_resolution) {
-      fail Doubt.ambiguous_number
+  for _, number in reverse found {
+    var role = @role(image, number)
+    if role is :unsure and tiles.first() is some(tile) {
+      role = @role_beside_tile(image, number, tile)
+    }
+
+    match role {
+      :variant => {}
+      :resolution | :tile => { _ = parts[number.part].remove(number.at) }
+      :unsure => fail Doubt.ambiguous_number
+      :wrong_size => fail Doubt.wrong_size
     }
   }
 

@@ -63,6 +63,11 @@ test "a product number that could be a tile is left alone" {
     == "silk-1000 ?ambiguous_number car-1957"
 }
 
+test "a serial number isn't taken for the tile that follows it" {
+  expect read_pack("silk_1000_color.1001 silk_1001_color.1001 silk_1002_color.1001")
+    == "silk-1000@1001 silk-1001@1001 silk-1002@1001"
+}
+
 test "small numbers are resolutions if they follow the dimensions" {
   expect read_pack("a_color_1:1024 a_color_4:4096") == "a a"
   expect read_pack("a_color_1:4096 a_color_4:4096") == "a-1 a-4"
