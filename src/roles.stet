@@ -55,6 +55,15 @@ pub fn role_of(number: Evidence) -> Role {
   claim if 1001 <= number.value <= 1999 and number.column_has_run { result != :resolution }
   claim if 1001 <= number.value <= 1999 and number.has_tile_signs { result != :variant }
 
+  // The clear cases are decided, even where a tile's number is also the image's resolution.
+  claim if 1001 <= number.value <= 1999 and number.has_tile_signs and number.column_has_run {
+    result == :tile or number.is_serial or number.column_has_sizes
+  }
+
+  claim if number.fits and number.column_has_sizes and not number.column_has_run {
+    result == :resolution
+  }
+
   if is_tile_number(number.value) { return role_in_tile_range(number) }
   if number.is_serial and not number.fits { return :variant }
   if number.fits { return :resolution }
