@@ -6,6 +6,8 @@
   resolutions and tiles.
 - **What does the list of dimensions look like?** Taken to be a CSV file of path, width and height.
   It is trusted: images are never decoded.
+- **Should one of two duplicates be filed?** Neither is, even if their bytes are the same, unless
+  `--prefer` tells them apart.
 
 ## Rules that must always hold
 1. An image is never relabeled as its opposite: my glossiness map never comes out as roughness.
@@ -14,3 +16,44 @@
 4. An ambiguous image stays unfiled, and I'm told why. No image goes unmentioned.
 5. A set that lacks something is never shown as complete.
 6. My originals are never changed, nothing in my library is replaced, and a preview writes nothing.
+
+## Other rules
+Packs and materials
+- Resolution and format labels are dropped from a pack's name, so Oak_1K-JPG and Oak_2K-PNG are one
+  pack. Images outside any pack's folder form a pack that's named after the source folder.
+- Folders such as textures/ and 2K/ don't count as names. Other folders join the material's name, so
+  Red/Brick and Blue/Brick stay apart. A folder such as Roughness/ gives its images' property.
+- Names are lower case with hyphens. `.jpeg` becomes `.jpg` and `.tiff` becomes `.tif`.
+- Words after the property name a variant, which is a material of its own. If a material's variants
+  have only color images, each gets copies of the material's other images.
+- Hidden files, __MACOSX and files that aren't images are ignored. Links are reported, not followed.
+- A folder in the source that can't be read stops the run, since siblings decide what names mean.
+- The source and the library can't be inside one another.
+
+Properties (the spellings are in src/vocabulary.stet)
+- Albedo and diffuse are both color, displacement is height, and reflection is specular.
+- The opposites are roughness and glossiness, opacity and transparency, height and depth, OpenGL and
+  DirectX normals, and metallic-roughness and metallic-smoothness. A set may have both of a pair. A
+  normal map with no stated convention is filed as plain `normal`.
+- An everyday word, such as metal, rough or gloss, is only a property if a sibling has a technical
+  one, such as albedo, in the same place.
+- Single letters count only where the material has an N, and are read by elimination, first within
+  the material and then within its pack (src/letters.stet).
+- A packed image, such as ORM, keeps a packed name, and counts as the set's roughness or glossiness.
+- Previews stay unfiled, and so does any image but a color one whose name says that it's inverted.
+
+Numbers
+- The resolution in a new name comes from the list: `2k` for exactly 2048 by 2048, and otherwise as
+  in `2048x1024`. A file whose own name gives another resolution stays unfiled.
+- A number from 1001 to 1999 is a tile if the pack has a 1001 in that place, if it ends the name after
+  a dot, if it follows the property and has a neighboring tile, or if it follows UDIM. Without such a
+  sign, one up to 1100 stays unfiled unless it's the resolution or one of a series of product numbers.
+- Tiles such as U0-V01 keep their digits, as `u0_v01`. Tiles are compared as written, so `u1_v1`,
+  `u01_v01` and `1001` are three tiles.
+- Bare numbers such as 1, 2 and 4 are resolutions if each is its image's size in K. With only 1 and 2,
+  that could be chance, and the images stay unfiled.
+
+The library
+- An image that's already there, byte for byte, is left as it is. A different one in its slot, in any
+  format, keeps the slot, and the new image stays unfiled.
+- What the library already holds counts towards a complete set.
