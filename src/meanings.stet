@@ -185,15 +185,19 @@ fn agree(first: Property, second: Property) -> Bool {
   first == second or (is_normal(first) and is_normal(second))
 }
 
+// A pack is often named after its seller, who may well be called Flipped or Negative.
+fn says_inverted(name: Name) -> Bool {
+  words.has_any(name.pack, ["inverted"])
+    or (name.folders + [name.stem]).any(part => words.has_any(part, inverting_words))
+}
+
 fn describe_as(name: Name, said: Property, start: Size, end: Size, later: [Term]) -> Described {
   if name.folder_properties.any(folder => not agree(folder, said)) { fail Doubt.several_properties }
   conventions = name.labels.filter_map(label => if label is :convention(c) { c } else { none })
   others = name.folder_properties + conventions + later.map(term => term.meaning.property)
-  is_inverted =
-    ([name.pack, name.stem] + name.folders).any(part => words.has_any(part, inverting_words))
   Described {
     name,
-    property: settle(said, others, is_inverted),
+    property: settle(said, others, says_inverted(name)),
     before: name.stem[..start],
     after: name.stem[end..],
   }

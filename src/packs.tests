@@ -28,3 +28,8 @@ test "one pack's scheme says nothing about another's" {
   expect readings.understood.filter_map(image => image.tile) == ["1001", "1012"]
   expect readings.doubts == Map.of_pairs([("B/y_color_1012.png", Doubt.ambiguous_number)])
 }
+
+test "a seller's name doesn't make its images inverted" {
+  expect materials_of("FlippedPixels/oak_roughness") == "flipped-pixels/oak"
+  expect read_all(["Inverted/oak_roughness.png"], Map(), "").doubts.values() == [:inverted]
+}
