@@ -48,6 +48,8 @@ Numbers
 - A number from 1001 to 1999 is a tile if the pack has a 1001 in that place, if it ends the name after
   a dot, if it follows the property and has a neighboring tile, or if it follows UDIM. Without such a
   sign, one up to 1100 stays unfiled unless it's the resolution or one of a series of product numbers.
+- Where such a number is also the image's size, as 1024 can be, it's a tile among other tiles and a
+  resolution among other resolutions. With signs of both, the image stays unfiled.
 - Tiles such as U0-V01 keep their digits, as `u0_v01`. Tiles are compared as written, so `u1_v1`,
   `u01_v01` and `1001` are three tiles.
 - Bare numbers such as 1, 2 and 4 are resolutions if each is its image's size in K. With only 1 and 2,
