@@ -149,3 +149,110 @@ test "whatever fails, no copy is partial, and another run finishes the job" with
     }
   })
 }
+
+// Each image comes with the side that the list gives it, or none if the list leaves it out.
+fn expect_preview(images: [(Text, Int?)], exit_code: u8, stdout: Str) {
+  scenarios.run(main, autostart: false, () => {
+    var list = ""
+    for (path, listed) in images {
+      write_file("in/{path}", path)
+      if listed is some(side) { list.add("{path},{side},{side}\n") }
+    }
+
+    write_file("sizes.csv", list)
+    expect run_command(preview) == CommandResult { exit_code, stdout }
+  })
+}
+
+test "a tile is missing if the list disagrees with its images" with scenarios {
+  images: List<(Text, Int?)> = [
+    ("Cast/Hero_BaseColor_4K.1001.png", 4096),
+    ("Cast/Hero_BaseColor_4K.1002.png", 2048),
+    ("Cast/Hero_Normal_4K.1001.png", 4096),
+    ("Cast/Hero_Normal_4K.1002.png", 2048),
+    ("Cast/Hero_Roughness_4K.1001.png", 4096),
+    ("Cast/Hero_Roughness_4K.1002.png", 2048),
+  ]
+
+  expect_preview(images, 1, """
+    cast/hero/  INCOMPLETE
+      hero_color_4k.1001.png      <- Cast/Hero_BaseColor_4K.1001.png
+      hero_normal_4k.1001.png     <- Cast/Hero_Normal_4K.1001.png
+      hero_roughness_4k.1001.png  <- Cast/Hero_Roughness_4K.1001.png
+      missing at 4k, tile 1002: color, normal (or bump or height), roughness (or glossiness)
+
+    Unfiled
+      Cast/Hero_BaseColor_4K.1002.png: the resolution in its name disagrees with the list of dimensions
+      Cast/Hero_Normal_4K.1002.png: the resolution in its name disagrees with the list of dimensions
+      Cast/Hero_Roughness_4K.1002.png: the resolution in its name disagrees with the list of dimensions
+
+    Materials: 0 complete, 1 incomplete.
+    Images: 3 to copy, 0 already filed, 3 unfiled.
+    This is a preview. Add --copy to file them.
+
+    """)
+}
+
+test "a tile is missing if the list leaves its images out" with scenarios {
+  images: List<(Text, Int?)> = [
+    ("Cast/Hero_BaseColor_4096.1001.png", 4096),
+    ("Cast/Hero_BaseColor_4096.1002.png", none),
+    ("Cast/Hero_Normal_4096.1001.png", 4096),
+    ("Cast/Hero_Normal_4096.1002.png", none),
+    ("Cast/Hero_Roughness_4096.1001.png", 4096),
+    ("Cast/Hero_Roughness_4096.1002.png", none),
+  ]
+
+  expect_preview(images, 1, """
+    cast/hero/  INCOMPLETE
+      hero_color_4k.1001.png      <- Cast/Hero_BaseColor_4096.1001.png
+      hero_normal_4k.1001.png     <- Cast/Hero_Normal_4096.1001.png
+      hero_roughness_4k.1001.png  <- Cast/Hero_Roughness_4096.1001.png
+      missing at 4k, tile 1002: color, normal (or bump or height), roughness (or glossiness)
+
+    Unfiled
+      Cast/Hero_BaseColor_4096.1002.png: the list of dimensions leaves it out
+      Cast/Hero_Normal_4096.1002.png: the list of dimensions leaves it out
+      Cast/Hero_Roughness_4096.1002.png: the list of dimensions leaves it out
+
+    Materials: 0 complete, 1 incomplete.
+    Images: 3 to copy, 0 already filed, 3 unfiled.
+    This is a preview. Add --copy to file them.
+
+    """)
+}
+
+test "an unfiled image adds its tile to its own set, and no resolution" with scenarios {
+  images: List<(Text, Int?)> = [
+    ("Cast/Hero_BaseColor_4K.1001.png", 4096),
+    ("Cast/Hero_Normal_4K.1001.png", 4096),
+    ("Cast/Hero_Roughness_4K.1001.png", 4096),
+    ("Cast/Hero_AO_4K.1001.png", 2048),
+    ("Cast/Sword_BaseColor_4K.1001.png", 4096),
+    ("Cast/Sword_Normal_4K.1001.png", 4096),
+    ("Cast/Sword_Roughness_4K.1001.png", 4096),
+    ("Cast/Sword_Normal_4K.1011.png", 1024),
+  ]
+
+  expect_preview(images, 1, """
+    cast/hero/  complete
+      hero_color_4k.1001.png      <- Cast/Hero_BaseColor_4K.1001.png
+      hero_normal_4k.1001.png     <- Cast/Hero_Normal_4K.1001.png
+      hero_roughness_4k.1001.png  <- Cast/Hero_Roughness_4K.1001.png
+
+    cast/sword/  INCOMPLETE
+      sword_color_4k.1001.png      <- Cast/Sword_BaseColor_4K.1001.png
+      sword_normal_4k.1001.png     <- Cast/Sword_Normal_4K.1001.png
+      sword_roughness_4k.1001.png  <- Cast/Sword_Roughness_4K.1001.png
+      missing at 4k, tile 1011: color, normal (or bump or height), roughness (or glossiness)
+
+    Unfiled
+      Cast/Hero_AO_4K.1001.png: the resolution in its name disagrees with the list of dimensions
+      Cast/Sword_Normal_4K.1011.png: the resolution in its name disagrees with the list of dimensions
+
+    Materials: 1 complete, 1 incomplete.
+    Images: 6 to copy, 0 already filed, 2 unfiled.
+    This is a preview. Add --copy to file them.
+
+    """)
+}
