@@ -163,3 +163,48 @@ test "however jumbled the names, each image is filed or explained, and no name i
 
   expect paths.all(path => sources.has(path) != grouping.doubts.has(path))
 }
+
+// A way to write a resolution, before or after the property, and the side that it stands for.
+table Resolution | before: Str | after: Str | side: Int {
+  unstated       | ""          | ""         | 2048
+  thousands      | ""          | "_4K"      | 4096
+  odd_thousands  | "_5K"       | ""         | 5120
+  pixels         | ""          | "_4096"    | 4096
+  like_a_tile    | ""          | "_1024"    | 1024
+  early          | "_1024"     | ""         | 1024
+  odd_pixels     | ""          | "_3000"    | 3000
+  attached       | "2048"      | ""         | 2048
+  twice          | "_4K"       | "_4096"    | 4096
+  both_sides     | ""          | "_512x512" | 512
+  small_sides    | ""          | "_64x64"   | 64
+}
+
+type Listed = rightly | wrongly | not_at_all
+type LaterTile = Int where 1002 <= it <= 1004
+data TileImage { stuff: Stuff, kind: Kind, tile: LaterTile, listed: Listed }
+
+test "a set has the tiles that its images name, whatever the list says" (
+  resolution: Resolution,
+  later_images: List<TileImage>,
+) {
+  var images = later_images.map(image => (image.stuff, image.kind, Int(image.tile), image.listed))
+  for stuff in Stuff.all {
+    for kind in [Kind.color, :normal, :roughness] { images.push((stuff, kind, 1001, :rightly)) }
+  }
+
+  var stuffs = Map<Text, Stuff>(), tiles = Map<Stuff, Set<Text?>>()
+  var dimensions = Map<Text, Dimensions>()
+  for (stuff, kind, tile, listed) in images {
+    path = "Pack/{stuff.written}_a{resolution.before}_{kind.long}{resolution.after}.{tile}.png"
+    stuffs[path] = stuff
+    tiles.get_or_insert(stuff, Set()).add("{tile}")
+    side = if listed is :rightly { resolution.side } else { resolution.side * 2 }
+    if listed is not :not_at_all { dimensions[path] = Dimensions { width: side, height: side } }
+  }
+
+  grouping = group(packs.read_all(stuffs.keys(), dimensions, ""), [])
+  expect grouping.sets.size == Stuff.all.size
+  for set in grouping.sets {
+    for _, source in set.images { expect set.tiles == tiles[stuffs[source.path]] }
+  }
+}
