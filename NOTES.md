@@ -14,7 +14,8 @@
 2. A set has at most one image for each property, tile and resolution, however often I run it.
 3. Tile numbers stay exactly as they were.
 4. An ambiguous image stays unfiled, and I'm told why. No image goes unmentioned.
-5. A set that lacks something is never shown as complete.
+5. A set that lacks something is never shown as complete. That includes a tile that its images
+   plainly name, whatever the list of dimensions says or leaves out.
 6. My originals are never changed, nothing in my library is replaced, and a preview writes nothing.
 
 ## Other rules
@@ -45,6 +46,10 @@ Properties (the spellings are in src/vocabulary.stet)
 Numbers
 - The resolution in a new name comes from the list: `2k` for exactly 2048 by 2048, and otherwise as
   in `2048x1024`. A file whose own name gives another resolution stays unfiled.
+- An image that's unfiled only because the list disagrees with its name, or leaves it out, adds its
+  tile to the sets that it would have joined, but no resolution.
+- An unusual resolution, such as 5K, 3000 or 64x64, is part of the name unless the list agrees with
+  it. If the list agrees for one of a material's tiles, it's the resolution in all their names.
 - A number from 1001 to 1999 is a tile if the pack has a 1001 in that place, if it ends the name after
   a dot, if it follows the property and has a neighboring tile, or if it follows UDIM. Without such a
   sign, one up to 1100 stays unfiled unless it's the resolution or one of a series of product numbers.

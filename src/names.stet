@@ -1,6 +1,7 @@
 // Takes an image's path apart, before anything is known about its siblings.
 import ./labels { Label }
 import ./properties { Property }
+import ./roles
 import ./sizes { Dimensions }
 import ./vocabulary
 import ./words { Word }
@@ -67,4 +68,53 @@ pub fn parse(path: Str, size: Dimensions?, source_name: Str) -> Name {
 fn source_pack(source_name: Str) -> List<Word> {
   pack = labels.separate(source_name, none).words
   if pack.is_empty() { words.split("loose") } else { pack }
+}
+
+fn Name.parts(self) -> List<List<Word>> { [@pack] + @folders + [@stem] }
+
+fn is_tile_word(word: Word) -> Bool {
+  word.text.to_int() is some(value) and roles.is_tile_number(value)
+}
+
+// What the tiled images of one material have in common: all but their property and their tile.
+fn Name.family(self) -> Text? {
+  is_tiled = @labels.any(label => label is :tile(_)) or @parts().any(part => part.any(is_tile_word))
+  if not is_tiled { return none }
+
+  var rest = List<Text>()
+  for part in @parts() {
+    terms = vocabulary.find_terms(part)
+    for at, word in part {
+      if is_tile_word(word) or terms.any(term => term.start <= at < term.end) { continue }
+      rest.push(word.text)
+    }
+  }
+
+  rest.join("-")
+}
+
+// 5K and 64x64 are only known for resolutions by an image's size. Once the list confirms that for
+// one of a material's tiles it holds for the rest, or they'd be split off under another name.
+pub fn parse_all(paths: [Text], dimensions: Map<Text, Dimensions>, source_name: Str) -> List<Name> {
+  var all = paths.map(path => parse(path, dimensions.get(path), source_name))
+  if not all.any(name => name.parts().any(part => words.has_any(part, ["k", "x"]))) { return all }
+
+  var confirmed = Map<Text, Dimensions>()  // By the family of a name that still has those words.
+  for name in all {
+    size = name.size else continue
+    unconfirmed = parse(name.path, none, source_name)
+    if unconfirmed.parts() == name.parts() { continue }
+    if unconfirmed.family() is some(family) { confirmed[family] = size }
+  }
+
+  if confirmed.is_empty() { return all }
+  for edit name in all {
+    if name.labels.has(:size(true)) { continue }
+    size = confirmed.get(name.family() else continue) else continue
+    Name { pack, folders, folder_properties, stem, .. } = parse(name.path, size, source_name)
+    if stem != name.stem { name.labels.push(:size(false)) }
+    name = Name { ..name, pack, folders, folder_properties, stem }
+  }
+
+  all
 }

@@ -10,6 +10,7 @@ data Number { part: Size, at: Size, word: Word, value: Int, column: Text }
 // What siblings have in one place of the same pattern, such as the # of robot_*_#.
 data Column {
   tile_numbers: Set<Int> = Set(),
+  sides: Set<Int> = Set(),  // The values that are their image's width or height.
   has_sizes: Bool = false,
   has_run: Bool = false,
   serial_lengths: Set<Int> = Set(),
@@ -66,6 +67,7 @@ fn fits(image: Described, number: Number) -> Bool {
 fn Column.add(edit self, image: Described, number: Number) {
   Number { word, value, .. } = number
   is_fit = fits(image, number)
+  if is_fit and not image.name.labels.has(:size(false)) { @sides.add(value) }
   if roles.is_tile_number(value) and not is_padded(word) {
     @tile_numbers.add(value)
     if [-10, -1, 1, 10].any(step => @tile_numbers.has(value + step)) { @has_neighbors = true }
@@ -117,7 +119,18 @@ fn Numbering.is_in_series(self, number: Number) -> Bool {
   @columns[number.column].serial_lengths.has(number.word.text.size)
 }
 
-fn Numbering.role(self, image: Described, number: Number) -> Role {
+// What a name's resolution is judged by: the image's own entry in the list of dimensions, or the
+// name itself and those of its siblings, as if that entry agreed with them.
+pub type Basis = own_entry | names
+
+fn Numbering.is_side(self, image: Described, number: Number, basis: Basis) -> Bool {
+  match basis {
+    :own_entry => fits(image, number)
+    :names => @columns[number.column].sides.has(number.value)
+  }
+}
+
+fn Numbering.role(self, image: Described, number: Number, basis: Basis) -> Role {
   if is_padded(number.word) { return :variant }
   column = @columns[number.column]
 
@@ -128,7 +141,7 @@ fn Numbering.role(self, image: Described, number: Number) -> Role {
 
   roles.role_of(Evidence {
     value: number.value,
-    fits: fits(image, number) and not @is_in_series(number),
+    fits: @is_side(image, number, basis) and not @is_in_series(number),
     has_size_label: image.name.labels.any(label => label is :size(_)),
     is_serial: @is_in_series(number) or is_in_word(number),
     has_tile_signs: @has_tile_signs(image, number),
@@ -142,35 +155,54 @@ pub data Stripped { folders: List<List<Word>>, before: List<Word>, after: List<W
 
 // Once a name's tile is known, a number that was in doubt may be a serial number, a repeat of that
 // tile, or the resolution after all.
-fn Numbering.role_beside_tile(self, image: Described, number: Number, tile: Str) -> Role {
+fn Numbering.role_beside_tile(
+  self,
+  image: Described,
+  number: Number,
+  tile: Str,
+  basis: Basis,
+) -> Role {
+  role = @role(image, number, basis)
+  if role is not :unsure { return role }
   if @is_in_series(number) or is_in_word(number) { return :variant }
   if number.word.text == tile { return :tile }
-  if fits(image, number) { :resolution } else { :unsure }
+  if @is_side(image, number, basis) { :resolution } else { :unsure }
+}
+
+// A number that's the resolution of a material's other tiles, such as 3000, doesn't split this one
+// off as a variant.
+fn Numbering.role_in_tile(self, image: Described, number: Number, tile: Str, basis: Basis) -> Role {
+  role = @role_beside_tile(image, number, tile, basis)
+  if role is not :variant or image.name.labels.has(:size(true)) { return role }
+  if @role_beside_tile(image, number, tile, :names) is :resolution { :wrong_size } else { role }
 }
 
 fn labeled_tiles(image: Described) -> List<Text> {
   image.name.labels.filter_map(label => if label is :tile(tile) { tile } else { none })
 }
 
-pub fn Numbering.strip(self, image: Described) -> Stripped {
-  if image.name.labels.has(:size(false)) and image.name.size is not none { fail Doubt.wrong_size }
+pub fn Numbering.strip(self, image: Described, basis: Basis = :own_entry) -> Stripped {
+  if basis is :own_entry and image.name.labels.has(:size(false)) and image.name.size is not none {
+    fail Doubt.wrong_size
+  }
+
   var parts = parts_of(image)
   found = find_numbers(parts)
   tiles = labeled_tiles(image)
-    + found.filter(number => @role(image, number) is :tile).map(number => number.word.text)
+    + found.filter(number => @role(image, number, basis) is :tile).map(number => number.word.text)
   if tiles.any(tile => tile != tiles[0]) { fail Doubt.several_tiles }
 
   for _, number in reverse found {
-    var role = @role(image, number)
-    if role is :unsure and tiles.first() is some(tile) {
-      role = @role_beside_tile(image, number, tile)
+    role = match tiles.first() {
+      some(tile) => @role_in_tile(image, number, tile, basis)
+      none => @role(image, number, basis)
     }
 
     match role {
       :variant => {}
-      :resolution | :tile => { _ = parts[number.part].remove(number.at) }
       :unsure => fail Doubt.ambiguous_number
-      :wrong_size => fail Doubt.wrong_size
+      :wrong_size if basis is :own_entry => fail Doubt.wrong_size
+      :resolution | :wrong_size | :tile => { _ = parts[number.part].remove(number.at) }
     }
   }
 

@@ -19,6 +19,7 @@ pub data Reading {
   property: Property,
   tile: Text?,
   size: Dimensions?,
+  is_set_aside: Bool = false,  // It already has a doubt, and only shows that its tile exists.
 }
 
 pub data Readings { understood: List<Reading> = [], doubts: Map<Text, Doubt> = Map() }
@@ -85,6 +86,13 @@ fn Readings.add_pack(edit self, pack: [Name]) {
     stripped = numbering.strip(image) catch doubt {
       // Without the dimensions its numbers couldn't be judged, so that's the thing to mend.
       @doubts[image.name.path] = if image.name.size is none { :not_listed } else { doubt }
+
+      // If only the list is at fault, the image's material still has its tile.
+      as_named = numbering.strip(image, :names) catch _ { continue }
+      if as_named.tile is not none {
+        @understood.push(Reading { ..reading_of(image, as_named), is_set_aside: true })
+      }
+
       continue
     }
 
@@ -93,7 +101,7 @@ fn Readings.add_pack(edit self, pack: [Name]) {
 }
 
 pub fn read_all(paths: [Text], dimensions: Map<Text, Dimensions>, source_name: Str) -> Readings {
-  all_names = paths.map(path => names.parse(path, dimensions.get(path), source_name))
+  all_names = names.parse_all(paths, dimensions, source_name)
   var readings = Readings {}
   for _, pack in all_names.group_by(name => words.hyphenate(name.pack)) { readings.add_pack(pack) }
   readings

@@ -49,6 +49,7 @@ fn build_set(
 ) -> TextureSet {
   var contenders = Map<Slot, List<Source>>()
   for reading in readings {
+    if reading.is_set_aside { continue }
     size = reading.size else {
       doubts[reading.path] = :not_listed
       continue

@@ -66,6 +66,48 @@ test "other variants borrow nothing" {
   expect filed(group_files("a_normal.png a_2_color.png")) == ["a_normal_2k.png", "a-2_color_2k.png"]
 }
 
+// Returns each set's name and tiles, as in oak@1001,1002.
+fn tiles_of(files: Str) -> Text {
+  group_files(files).sets
+    .map(set => "{set.material.name}@{set.tiles.map(tile => tile else "none").sorted().join(",")}")
+    .join(" ")
+}
+
+const two_colors = "a_COL_VAR1.1001.png a_COL_VAR2.1001.png a_NRM.1001.png"
+
+test "an image that the list holds back adds its tile to just the sets that it would have joined" {
+  ending = each("4K.1002.png", "4096.1002.png", "4096.1002.bmp")
+  expect tiles_of("{two_colors} a_NRM_{ending}") == "a-var1@1001,1002 a-var2@1001,1002"
+  expect tiles_of("{two_colors} a_COL_VAR2_{ending}") == "a-var1@1001 a-var2@1001,1002"
+  expect tiles_of("{two_colors} a_NRM_VAR2_{ending}") == "a-var1@1001 a-var2@1001,1002"
+  for other in ["a_COL", "a_COL_VAR3", "a_NRM_VAR3", "b_NRM"] {
+    expect tiles_of("{two_colors} {other}_{ending}") == "a-var1@1001 a-var2@1001"
+  }
+
+  expect tiles_of("a_COL.1001.png a_NRM.1001.png a_COL_VAR2_{ending}") == "a@1001"
+}
+
+test "an image that the list holds back doesn't change what's filed" {
+  other = each("a_COL", "a_NRM", "a_NRM_VAR2", "a_COL_VAR3")
+  grouping = group_files("{two_colors} {other}_4K.1001.png")
+  expect filed(grouping) == filed(group_files(two_colors))
+  expect grouping.doubts.values() == [:wrong_size]
+}
+
+test "nothing is counted for a name that leaves its tile or its material in doubt" {
+  other = each(
+    "a_color_4K.png",
+    "a_color_4K_1002.1003.png",
+    "a_color_1002.1003.bmp",
+    "a_1013_color_4K.1002.png",
+    "a_color_3000.1002.bmp",
+    "a_5K_color.1002.bmp",
+    "a_4K.1002.png",
+    "a_normal_inverted_4K.1002.png",
+  )
+  expect tiles_of("a_color.1001.png {other}") == "a@1001"
+}
+
 // The tests below invent a seller, name some known images that seller's way, and expect to get the
 // images back.
 table Stuff | written: Str     | uniform: Str {

@@ -4,13 +4,15 @@ import ./packs { MaterialId, Reading }
 
 fn is_color_of(base: MaterialId, variant: [Reading]?) -> Bool {
   images = variant else return false
-  images.all(image => image.property == :color and image.base == base)
+  images.all(image => image.is_set_aside or (image.property == :color and image.base == base))
 }
 
-// Returns each material's images, including those that it shares.
+// Returns each material's images, including those that it shares. One that's set aside goes where
+// it would have gone, but has no say in what's shared.
 pub fn by_material(readings: [Reading]) -> Map<MaterialId, List<Reading>> {
   var materials = readings.group_by(reading => reading.material)
-  of_variants = readings.filter(reading => reading.material != reading.base)
+  of_variants =
+    readings.filter(reading => reading.material != reading.base and not reading.is_set_aside)
   for base, members in of_variants.group_by(reading => reading.base) {
     variants = Set.of(members.map(member => member.material))
 
@@ -24,7 +26,9 @@ pub fn by_material(readings: [Reading]) -> Map<MaterialId, List<Reading>> {
     }
 
     // With no color of its own, the base is no material.
-    if common.size == of_base.size { _ = materials.swap_remove(base) }
+    if of_base.all(image => image.property != :color or image.is_set_aside) {
+      _ = materials.swap_remove(base)
+    }
   }
 
   materials
