@@ -256,3 +256,55 @@ test "an unfiled image adds its tile to its own set, and no resolution" with sce
 
     """)
 }
+
+test "a reflection map isn't the color of another material" with scenarios {
+  images: List<(Text, Int?)> = [
+    ("Woods/Oak_Diffuse.png", 2048),
+    ("Woods/Oak_ReflectionGlossiness.png", 2048),
+    ("Woods/Oak_Normal.png", 2048),
+    ("Woods/Oak_ReflectionColor.png", 2048),
+  ]
+
+  expect_preview(images, 0, """
+    woods/oak/  complete
+      oak_color_2k.png       <- Woods/Oak_Diffuse.png
+      oak_glossiness_2k.png  <- Woods/Oak_ReflectionGlossiness.png
+      oak_normal_2k.png      <- Woods/Oak_Normal.png
+      oak_specular_2k.png    <- Woods/Oak_ReflectionColor.png
+
+    Materials: 1 complete, 0 incomplete.
+    Images: 4 to copy, 0 already filed, 0 unfiled.
+    This is a preview. Add --copy to file them.
+
+    """)
+}
+
+test "Specular Color is one property, but Water_Reflection is a material" with scenarios {
+  images: List<(Text, Int?)> = [
+    ("Park/Elm_Base_Color.png", 2048),
+    ("Park/Elm_Normal.png", 2048),
+    ("Park/Elm_Specular_Roughness.png", 2048),
+    ("Park/Elm_Specular_Color.png", 2048),
+    ("Park/Water_Reflection_Color.png", 2048),
+    ("Park/Water_Reflection_Normal.png", 2048),
+    ("Park/Water_Reflection_Roughness.png", 2048),
+  ]
+
+  expect_preview(images, 0, """
+    park/elm/  complete
+      elm_color_2k.png      <- Park/Elm_Base_Color.png
+      elm_normal_2k.png     <- Park/Elm_Normal.png
+      elm_roughness_2k.png  <- Park/Elm_Specular_Roughness.png
+      elm_specular_2k.png   <- Park/Elm_Specular_Color.png
+
+    park/water-reflection/  complete
+      water-reflection_color_2k.png      <- Park/Water_Reflection_Color.png
+      water-reflection_normal_2k.png     <- Park/Water_Reflection_Normal.png
+      water-reflection_roughness_2k.png  <- Park/Water_Reflection_Roughness.png
+
+    Materials: 2 complete, 0 incomplete.
+    Images: 7 to copy, 0 already filed, 0 unfiled.
+    This is a preview. Add --copy to file them.
+
+    """)
+}
