@@ -250,3 +250,95 @@ test "a set has the tiles that its images name, whatever the list says" (
     for _, source in set.images { expect set.tiles == tiles[stuffs[source.path]] }
   }
 }
+
+// Returns where each image lands, as its material and its property.
+fn landings(paths: [Text]) -> Map<Text, Text> {
+  dimensions = Map.of(paths, path => (path, Dimensions { width: 2048, height: 2048 }))
+  grouping = group(packs.read_all(paths, dimensions, ""), [])
+  var landed = Map.of(grouping.doubts.keys(), path => (path, "?{grouping.doubts[path].name}"))
+  for set in grouping.sets {
+    for slot, source in set.images {
+      landed[source.path] = "{set.material.name} {slot.property.label()}"
+    }
+  }
+
+  landed
+}
+
+type Spelling = underscores | spaces | camel | lower | upper
+
+// Takes words with spaces between them.
+fn Spelling.write(self, text: Str) -> Text {
+  match self {
+    :underscores => text.replace(" ", "_")
+    :spaces => text.lower_ascii().replace(" ", " - ")
+    :camel => text.replace(" ", "")
+    :lower => text.replace(" ", "").lower_ascii()
+    :upper => text.replace(" ", "").upper_ascii()
+  }
+}
+
+table Ending | written: Str {
+  bare       | ""
+  label      | "_2K"
+  pixels     | "_2048"
+  tile       | ".1001"
+  both       | "_2048_1001"
+  grid       | "_u1_v1"
+}
+
+table Sheen            | written: Str            | uniform: Str {
+  reflection_color     | "Reflection Color"      | "specular"
+  specular_color       | "Specular Color"        | "specular"
+  reflection_roughness | "Reflection Roughness"  | "roughness"
+  specular_roughness   | "Specular Roughness"    | "roughness"
+  reflection_gloss     | "Reflection Glossiness" | "glossiness"
+  specular_gloss       | "Specular Glossiness"   | "specular-glossiness"
+}
+
+test "a property of two words stays with its material, and a name with one of them is kept" (
+  sheens: List<(Stuff, Sheen, Spelling)>,
+  ending: Ending,
+  has_reflections: Set<Stuff>,
+) {
+  var expected = Map<Text, Text>()
+  for stuff in Stuff.all {
+    for kind in [Kind.color, :normal] {
+      expected["Pack/{stuff.written}_{kind.long}{ending.written}.png"] =
+        "{stuff.uniform} {kind.uniform}"
+    }
+  }
+
+  for (stuff, sheen, spelling) in sheens {
+    landing = "{stuff.uniform} {sheen.uniform}"
+    if has_reflections.has(stuff) or expected.values().has(landing) { continue }
+    expected["Pack/{stuff.written}_{spelling.write(sheen.written)}{ending.written}.png"] = landing
+  }
+
+  for stuff in has_reflections {
+    for property in ["Color", "Normal", "Roughness", "Glossiness"] {
+      expected["Pack/{stuff.written}_Reflection_{property}{ending.written}.png"] =
+        "{stuff.uniform}-reflection {property.lower_ascii()}"
+    }
+  }
+
+  expect landings(expected.keys()) == expected
+}
+
+test "glossiness and roughness never swap, however many words spell them" (
+  names: List<(JumbleWord, Sheen, Spelling)>,
+  normals: List<JumbleWord>,
+) {
+  folder = each("", "Roughness/", "Glossiness/")
+  var sheens = Map<Text, Sheen>()
+  for (word, sheen, spelling) in names {
+    sheens["Pack/{folder}{jumble_words[word]}_{spelling.write(sheen.written)}.png"] = sheen
+  }
+
+  normal_paths = Set.of(normals.map(word => "Pack/{jumble_words[word]}_Normal.png"))
+  landed = landings(sheens.keys() + normal_paths.keys())
+  for path, sheen in sheens {
+    if sheen.written.ends_with("Glossiness") { expect not landed[path].ends_with(" roughness") }
+    if sheen.written.ends_with("Roughness") { expect not landed[path].ends_with(" glossiness") }
+  }
+}
