@@ -2,6 +2,7 @@
 import ./doubts { Doubt }
 import ./meanings { Described, Habits }
 import ./names { Name }
+import ./naming
 import ./numbers { Numbering, Stripped }
 import ./properties { Property }
 import ./sizes { Dimensions }
@@ -24,47 +25,13 @@ pub data Reading {
 
 pub data Readings { understood: List<Reading> = [], doubts: Map<Text, Doubt> = Map() }
 
-// Exporters put these after the property, where they don't name a variant.
-const filler_words: List<Text> = ["raw", "linear", "tile", "udim"]
-
-fn repeats(name: Str, folder: Str) -> Bool { "-{name}-".contains("-{folder}-") }
-
-// Puts the folders before a name, apart from those that it or the pack's name already gives.
-fn with_folders(pack: Str, folders: [List<Word>], stem: Str) -> Text {
-  var name = copy stem
-  for _, folder_words in reverse folders {
-    folder = words.hyphenate(folder_words)
-    if folder.is_empty() or folder == pack or repeats(name, folder) { continue }
-    name = if name.is_empty() { folder } else { "{folder}-{name}" }
-  }
-
-  name
-}
-
-fn base_name(pack: Str, stripped: Stripped) -> Text {
-  name = with_folders(pack, stripped.folders, words.hyphenate(stripped.before))
-  if name.is_empty() { copy pack } else { name }
-}
-
-fn material_name(pack: Str, stripped: Stripped) -> Text {
-  after = stripped.after.filter(word => not filler_words.has(word.text))
-  if after.is_empty() { return base_name(pack, stripped) }
-
-  // Where the property comes first, as in albedo_oak, the name follows it.
-  if stripped.before.is_empty() and not after[0].is_number() {
-    return with_folders(pack, stripped.folders, words.hyphenate(after))
-  }
-
-  "{base_name(pack, stripped)}-{words.hyphenate(after)}"
-}
-
 fn reading_of(image: Described, stripped: Stripped) -> Reading {
   pack = words.hyphenate(image.name.pack)
   Reading {
     path: image.name.path,
     extension: image.name.extension,
-    material: MaterialId { pack, name: material_name(pack, stripped) },
-    base: MaterialId { pack, name: base_name(pack, stripped) },
+    material: MaterialId { pack, name: naming.material_name(pack, stripped) },
+    base: MaterialId { pack, name: naming.base_name(pack, stripped) },
     property: image.property,
     tile: stripped.tile,
     size: image.name.size,
