@@ -36,6 +36,10 @@ Properties (the spellings are in src/vocabulary.stet)
 - The opposites are roughness and glossiness, opacity and transparency, height and depth, OpenGL and
   DirectX normals, and metallic-roughness and metallic-smoothness. A set may have both of a pair. A
   normal map with no stated convention is filed as plain `normal`.
+- Reflection Color and Specular Color are specular, Reflection Roughness and Specular Roughness are
+  roughness, and Reflection Glossiness is glossiness, where the shorter name (Oak) has a normal map
+  and the longer one (Oak_Reflection) has none. A normal map counts even if it stays unfiled.
+  Specular Glossiness is a packed image.
 - An everyday word, such as metal, rough or gloss, is only a property if a sibling has a technical
   one, such as albedo, in the same place.
 - Single letters count only where the material has an N, and are read by elimination, first within

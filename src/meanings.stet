@@ -13,6 +13,11 @@ import ./words { Word }
 // An image's property, and the words of its stem on either side of it.
 pub data Described { name: Name, property: Property, before: List<Word>, after: List<Word> }
 
+// Takes the words from start up to end for the image's property.
+pub fn Described.around(name: Name, property: Property, start: Size, end: Size) -> Described {
+  Described { name, property, before: name.stem[..start], after: name.stem[end..] }
+}
+
 // What the siblings put in one frame's blank.
 data Frame {
   properties: Set<Property> = Set(),
@@ -179,7 +184,7 @@ fn settle(said: Property, others: [Property], is_inverted: Bool) -> Property {
   property
 }
 
-fn is_normal(property: Property) -> Bool { property is :normal | :normal_gl | :normal_dx }
+pub fn is_normal(property: Property) -> Bool { property is :normal | :normal_gl | :normal_dx }
 
 fn agree(first: Property, second: Property) -> Bool {
   first == second or (is_normal(first) and is_normal(second))
@@ -194,19 +199,20 @@ fn says_inverted(name: Name) -> Bool {
 fn describe_as(name: Name, said: Property, start: Size, end: Size, later: [Term]) -> Described {
   if name.folder_properties.any(folder => not agree(folder, said)) { fail Doubt.several_properties }
   conventions = name.labels.filter_map(label => if label is :convention(c) { c } else { none })
-  others = name.folder_properties + conventions + later.map(term => term.meaning.property)
-  Described {
-    name,
-    property: settle(said, others, says_inverted(name)),
-    before: name.stem[..start],
-    after: name.stem[end..],
-  }
+
+  // A phrase that's run into one word, and wasn't taken for the property, has no term.
+  run_together = name.stem.filter_map(word => vocabulary.phrase_meaning(word.text))
+  others =
+    name.folder_properties + conventions + run_together + later.map(term => term.meaning.property)
+  Described.around(name, settle(said, others, says_inverted(name)), start, end)
+}
+
+pub fn says_preview(name: Name) -> Bool {
+  (name.folders + [name.stem]).any(part => words.has_any(part, preview_words))
 }
 
 pub fn Habits.describe(self, name: Name) -> Described {
-  if (name.folders + [name.stem]).any(part => words.has_any(part, preview_words)) {
-    fail Doubt.preview
-  }
+  if says_preview(name) { fail Doubt.preview }
 
   // A picture that's named after a material, such as Paint_Gloss beside Paint_Gloss_Normal.
   if name.folder_properties.is_empty() and @has_several_maps(frame_key(name, name.stem, [])) {

@@ -1,6 +1,6 @@
 // Names a material, by what is left of a path without its property, its resolution and its tile.
-import ./numbers
-import ./words
+import ./numbers { Stripped }
+import ./words { Word }
 
 // Exporters put these after the property, where they don't name a variant.
 const filler_words: List<Text> = ["raw", "linear", "tile", "udim"]
@@ -8,7 +8,7 @@ const filler_words: List<Text> = ["raw", "linear", "tile", "udim"]
 fn repeats(name: Str, folder: Str) -> Bool { "-{name}-".contains("-{folder}-") }
 
 // Puts the folders before a name, apart from those that it or the pack's name already gives.
-fn with_folders(pack: Str, folders: [List<words.Word>], stem: Str) -> Text {
+fn with_folders(pack: Str, folders: [List<Word>], stem: Str) -> Text {
   var name = copy stem
   for _, folder_words in reverse folders {
     folder = words.hyphenate(folder_words)
@@ -19,12 +19,12 @@ fn with_folders(pack: Str, folders: [List<words.Word>], stem: Str) -> Text {
   name
 }
 
-pub fn base_name(pack: Str, stripped: numbers.Stripped) -> Text {
+pub fn base_name(pack: Str, stripped: Stripped) -> Text {
   name = with_folders(pack, stripped.folders, words.hyphenate(stripped.before))
   if name.is_empty() { copy pack } else { name }
 }
 
-pub fn material_name(pack: Str, stripped: numbers.Stripped) -> Text {
+pub fn material_name(pack: Str, stripped: Stripped) -> Text {
   after = stripped.after.filter(word => not filler_words.has(word.text))
   if after.is_empty() { return base_name(pack, stripped) }
 

@@ -4,6 +4,7 @@ import ./meanings { Described, Habits }
 import ./names { Name }
 import ./naming
 import ./numbers { Numbering, Stripped }
+import ./phrases
 import ./properties { Property }
 import ./sizes { Dimensions }
 import ./words { Word }
@@ -38,7 +39,8 @@ fn reading_of(image: Described, stripped: Stripped) -> Reading {
   }
 }
 
-fn Readings.add_pack(edit self, pack: [Name]) {
+fn Readings.add_pack(edit self, take pack: List<Name>) {
+  phrases.respell(edit pack)
   habits = Habits.learn(pack)
   var images = List<Described>()
   for name in pack {
@@ -70,6 +72,9 @@ fn Readings.add_pack(edit self, pack: [Name]) {
 pub fn read_all(paths: [Text], dimensions: Map<Text, Dimensions>, source_name: Str) -> Readings {
   all_names = names.parse_all(paths, dimensions, source_name)
   var readings = Readings {}
-  for _, pack in all_names.group_by(name => words.hyphenate(name.pack)) { readings.add_pack(pack) }
+  for _, pack in take all_names.group_by(name => words.hyphenate(name.pack)) {
+    readings.add_pack(pack)
+  }
+
   readings
 }

@@ -342,3 +342,35 @@ test "glossiness and roughness never swap, however many words spell them" (
     if sheen.written.ends_with("Roughness") { expect not landed[path].ends_with(" glossiness") }
   }
 }
+
+// Returns where the first of these images lands.
+fn landing_of_first(stems: Str) -> Text {
+  paths: List<Text> = stems.words().map(stem => "Pack/{stem}.png")
+  landings(paths)[paths[0]]
+}
+
+test "any kind of normal map shows which of two names is the material" {
+  normal = each("_nor_gl", "_N", "_Normal_4K", "_Normal_Raw", "/Normal", "/Normals/2K")
+  phrase = each("ReflectionColor", "Reflection_Colour_Map")
+  expect landing_of_first("Oak_{phrase} Oak_Diffuse Oak{normal}") == "oak specular"
+
+  others = "Oak_Reflection_Roughness Oak_Normal Oak_Reflection{normal}"
+  expect landing_of_first("Oak_{phrase} {others}") == "oak-reflection color"
+}
+
+test "without a normal map of its own, the shorter name isn't known for a material" {
+  other = each("Oak_2_Bump", "Oak_3_Normal", "Red/Oak_2_Normal", "Oak_2_Normal_Preview")
+  expect landing_of_first("Oak_2_ReflectionColor Oak_2_ReflectionGlossiness {other}")
+    == "oak-2-reflection color"
+}
+
+test landing_of_first {
+  "ReflectionColor_Oak Normal_Oak"                                    => "oak specular"
+  "Oak_ReflectionColor_1013 Oak_Normal_1013 Oak_Color_1001"           => "oak specular"
+  "Oak/ReflectionColor Oak/Normal"                                    => "oak specular"
+  "Rough_Metal_Normal Rough_Metal_ReflectionColor"                    => "rough-metal normal"
+  "Oak_Reflection_Color_AO Oak_Reflection_Color_Normal Oak_Normal"    => "oak-reflection-color ao"
+  "Oak_Specular Oak_Specular_Color Oak_Specular_Roughness Oak_Normal" => "?has_rival"
+  "Oak_R Oak_N Oak_D Oak_ReflectionGlossiness"                        => "?ambiguous_letter"
+  "Oak_ReflectionGlossiness_Inverted Oak_Normal"                      => "?inverted"
+}

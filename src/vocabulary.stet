@@ -67,6 +67,19 @@ pub fn meaning_of(spelling: Str) -> Meaning? {
   Meaning { property: try everyday_meaning(bare), is_technical: bare != spelling }
 }
 
+// These are only properties in some packs, which src/phrases.stet decides.
+pub fn phrase_meaning(spelling: Str) -> Property? {
+  claim if spelling.contains("gloss") or spelling.contains("smooth") { result != :roughness }
+  claim if spelling.contains("rough") { result != :glossiness }
+
+  match spelling.trim_suffix("map") {
+    "reflectioncolor" | "reflectioncolour" | "specularcolor" | "specularcolour" => :specular
+    "reflectionroughness" | "specularroughness" => :roughness
+    "reflectionglossiness" => :glossiness
+    else => none
+  }
+}
+
 // The words from start up to end, which may spell the image's property.
 pub data Term { start: Size, end: Size, meaning: Meaning }
 
