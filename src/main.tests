@@ -308,3 +308,31 @@ test "Specular Color is one property, but Water_Reflection is a material" with s
 
     """)
 }
+
+test "a color space doesn't split a material in two" with scenarios {
+  images: List<(Text, Int?)> = [
+    ("Bots/Robot_BaseColor_ACES - ACEScg.1001.exr", 2048),
+    ("Bots/Robot_Normal_Utility - Raw.1001.exr", 2048),
+    ("Bots/Robot_Roughness_Utility - Raw.1001.exr", 2048),
+    ("Bots/Utility_Pole_BaseColor_Utility - sRGB - Texture.1001.exr", 2048),
+    ("Bots/Utility_Pole_Normal_Utility - Raw.1001.exr", 2048),
+    ("Bots/Utility_Pole_Roughness_Utility - Raw.1001.exr", 2048),
+  ]
+
+  expect_preview(images, 0, """
+    bots/robot/  complete
+      robot_color_2k.1001.exr      <- Bots/Robot_BaseColor_ACES - ACEScg.1001.exr
+      robot_normal_2k.1001.exr     <- Bots/Robot_Normal_Utility - Raw.1001.exr
+      robot_roughness_2k.1001.exr  <- Bots/Robot_Roughness_Utility - Raw.1001.exr
+
+    bots/utility-pole/  complete
+      utility-pole_color_2k.1001.exr      <- Bots/Utility_Pole_BaseColor_Utility - sRGB - Texture.1001.exr
+      utility-pole_normal_2k.1001.exr     <- Bots/Utility_Pole_Normal_Utility - Raw.1001.exr
+      utility-pole_roughness_2k.1001.exr  <- Bots/Utility_Pole_Roughness_Utility - Raw.1001.exr
+
+    Materials: 2 complete, 0 incomplete.
+    Images: 6 to copy, 0 already filed, 0 unfiled.
+    This is a preview. Add --copy to file them.
+
+    """)
+}
