@@ -374,3 +374,30 @@ test landing_of_first {
   "Oak_R Oak_N Oak_D Oak_ReflectionGlossiness"                        => "?ambiguous_letter"
   "Oak_ReflectionGlossiness_Inverted Oak_Normal"                      => "?inverted"
 }
+
+table ColorSpace | written: Str {
+  unstated       | ""
+  aces           | "ACES ACEScg"
+  raw            | "Utility Raw"
+  texture        | "Utility sRGB Texture"
+  linear         | "Utility Linear sRGB"
+}
+
+test "a color space after the property never changes where an image lands" (
+  images: List<(Stuff, Kind, ColorSpace, Spelling)>,
+  abbreviates: Bool,
+  ending: Ending,
+) {
+  variant = each("", "_VAR2", "_B")
+  var plain_paths = Map<Text, Text>()
+  for (stuff, kind, space, spelling) in images {
+    start = "Pack/{stuff.written}_{if abbreviates { kind.short } else { kind.long }}"
+    end = "{if kind is :color { variant } else { "" }}{ending.written}.exr"
+    if plain_paths.values().has("{start}{end}") { continue }
+    plain_paths["{start}_{spelling.write(space.written)}{end}"] = "{start}{end}"
+  }
+
+  landed = landings(plain_paths.keys())
+  expected = landings(plain_paths.values())
+  for path, plain_path in plain_paths { expect landed[path] == expected[plain_path] }
+}
