@@ -27,6 +27,9 @@ Packs and materials
 - Names are lower case with hyphens. `.jpeg` becomes `.jpg` and `.tiff` becomes `.tif`.
 - Words after the property name a variant, which is a material of its own. If a material's variants
   have only color images, each gets copies of the material's other images.
+- After the property, the color spaces `ACES - ACEScg`, `Utility - Raw`, `Utility - sRGB - Texture` and
+  `Utility - Linear - sRGB` name no variant, in any capitals and with any separators. Images that
+  differ only in them compete for one slot. Elsewhere those words are part of the name.
 - Hidden files, __MACOSX and files that aren't images are ignored. Links are reported, not followed.
 - A folder in the source that can't be read stops the run, since siblings decide what names mean.
 - The source and the library can't be inside one another.

@@ -76,9 +76,36 @@ fn leading_label(rest: [Word], size: Dimensions?) -> (Label, Size)? {
   none
 }
 
+// These are ordinary words except after the property, which isn't known yet. So they're only
+// marked.
+const color_spaces: List<Text> = [
+  "acesacescg", "utilityraw", "utilitysrgbtexture", "utilitylinearsrgb",
+]
+
+// Returns how many of the first words make up the spelling, wherever they were split.
+fn count_spelling(rest: [Word], spelling: Str) -> Size? {
+  var left = spelling
+  for at, word in rest {
+    left = try left.strip_prefix(word.text)
+    if left.is_empty() { return at + 1 }
+  }
+
+  none
+}
+
+fn mark_color_spaces(edit all_words: [Word]) {
+  for start in 0..all_words.size {
+    for spelling in color_spaces {
+      count = count_spelling(all_words[start..], spelling) else continue
+      for edit word in all_words[start..start + count] { word.is_in_color_space = true }
+    }
+  }
+}
+
 // Separates a file's or a folder's name into its labels and its other words.
 pub fn separate(name: Str, size: Dimensions?) -> Labeled {
-  all_words = words.split(name)
+  var all_words = words.split(name)
+  mark_color_spaces(edit all_words)
   var labeled = Labeled { words: [], labels: [] }, at = 0
   while at < all_words.size {
     if leading_label(all_words[at..], size) is some((label, count)) {

@@ -13,9 +13,10 @@ import ./words { Word }
 // An image's property, and the words of its stem on either side of it.
 pub data Described { name: Name, property: Property, before: List<Word>, after: List<Word> }
 
-// Takes the words from start up to end for the image's property.
+// Takes the words from start up to end for the image's property. A color space after it is dropped.
 pub fn Described.around(name: Name, property: Property, start: Size, end: Size) -> Described {
-  Described { name, property, before: name.stem[..start], after: name.stem[end..] }
+  after = words.without_color_spaces(name.stem[end..])
+  Described { name, property, before: name.stem[..start], after }
 }
 
 // What the siblings put in one frame's blank.
@@ -38,9 +39,10 @@ fn Frame.siblings(self) -> Siblings { Siblings { letters: @letters, spelled: @pr
 
 fn is_letter(word: Word) -> Bool { word.text.size == 1 and not word.is_number() }
 
-// Numbers are left out, since they differ between tiles and between resolutions.
+// Numbers are left out, since they differ between tiles and between resolutions. So is a color
+// space after the blank, which differs between properties.
 fn frame_key(name: Name, before: [Word], after: [Word]) -> Text {
-  parts = name.folders + [copy before, copy after]
+  parts = name.folders + [copy before, words.without_color_spaces(after)]
   parts.map(part => words.glue(part.filter(word => not word.is_number()))).join("/")
 }
 

@@ -76,7 +76,8 @@ fn is_tile_word(word: Word) -> Bool {
   word.text.to_int() is some(value) and roles.is_tile_number(value)
 }
 
-// What the tiled images of one material have in common: all but their property and their tile.
+// What the tiled images of one material have in common: all but the property, the color space and
+// the tile.
 fn Name.family(self) -> Text? {
   is_tiled = @labels.any(label => label is :tile(_)) or @parts().any(part => part.any(is_tile_word))
   if not is_tiled { return none }
@@ -85,8 +86,8 @@ fn Name.family(self) -> Text? {
   for part in @parts() {
     terms = vocabulary.find_terms(part)
     for at, word in part {
-      if is_tile_word(word) or terms.any(term => term.start <= at < term.end) { continue }
-      rest.push(word.text)
+      is_in_term = terms.any(term => term.start <= at < term.end)
+      if not (is_in_term or word.is_in_color_space or is_tile_word(word)) { rest.push(word.text) }
     }
   }
 

@@ -401,3 +401,19 @@ test "a color space after the property never changes where an image lands" (
   expected = landings(plain_paths.values())
   for path, plain_path in plain_paths { expect landed[path] == expected[plain_path] }
 }
+
+test "a color space only counts whole, and after the property" {
+  expect landing_of_first("Utility_Raw_Color_aCeS.AcEsCg") == "utility-raw color"
+  expect landing_of_first("Metal_Utility_Raw_Color Metal_Albedo") == "metal-utility-raw color"
+  expect landing_of_first("Color_Utility_Pole_Utility-Raw") == "utility-pole color"
+  expect landing_of_first("a_Color_ACES") == "a-aces color"
+  expect landing_of_first("a_Color_Utility_Linear") == "a-utility color"
+  expect landing_of_first("a_Color_Utility_Rawhide") == "a-utility-rawhide color"
+}
+
+test "a color space doesn't hide an image from its siblings" {
+  expect landing_of_first("a_Color_ACES-ACEScg a_Color_Utility-Raw") == "?has_rival"
+  expect landing_of_first("a_D_ACES-ACEScg a_N_Utility-Raw") == "a color"
+  expect landing_of_first("a_Color_ACES-ACEScg_1011 a_Normal_Utility-Raw_1012") == "a color"
+  expect landing_of_first("a_ReflectionColor_ACES-ACEScg a_Normal_Utility-Raw") == "a specular"
+}

@@ -5,7 +5,7 @@ import unicode
 pub type Gap = attached | dot | other
 
 // The text is in lower case, and is either all digits or has none.
-pub data Word { text: Text, gap: Gap }
+pub data Word { text: Text, gap: Gap, is_in_color_space: Bool = false }
 
 pub fn Word.is_number(self) -> Bool { @text.bytes.all(byte => byte.is_digit()) }
 
@@ -57,6 +57,10 @@ pub fn hyphenate(words: [Word]) -> Text {
 
 // Returns the words with nothing between them, so that "Base_Color" and "basecolor" are alike.
 pub fn glue(words: [Word]) -> Text { words.map(word => word.text).join("") }
+
+pub fn without_color_spaces(words: [Word]) -> List<Word> {
+  words.filter(word => not word.is_in_color_space)
+}
 
 pub fn has_any(words: [Word], wanted: [Text]) -> Bool { words.any(word => wanted.has(word.text)) }
 
