@@ -336,3 +336,37 @@ test "a color space doesn't split a material in two" with scenarios {
 
     """)
 }
+
+test "an ID map isn't a color variant" with scenarios {
+  images: List<(Text, Int?)> = [
+    ("Cars/Coupe_BaseColor.png", 2048),
+    ("Cars/Coupe_Normal.png", 2048),
+    ("Cars/Coupe_Roughness.png", 2048),
+    ("Cars/Van_BaseColor.png", 2048),
+    ("Cars/Van_Normal.png", 2048),
+    ("Cars/Van_Roughness.png", 2048),
+    ("Cars/Coupe_ColorID.png", 2048),
+    ("Cars/Van_Color_ID.png", 2048),
+  ]
+
+  expect_preview(images, 1, """
+    cars/coupe/  complete
+      coupe_color_2k.png      <- Cars/Coupe_BaseColor.png
+      coupe_normal_2k.png     <- Cars/Coupe_Normal.png
+      coupe_roughness_2k.png  <- Cars/Coupe_Roughness.png
+
+    cars/van/  complete
+      van_color_2k.png      <- Cars/Van_BaseColor.png
+      van_normal_2k.png     <- Cars/Van_Normal.png
+      van_roughness_2k.png  <- Cars/Van_Roughness.png
+
+    Unfiled
+      Cars/Coupe_ColorID.png: its name gives no known property
+      Cars/Van_Color_ID.png: its name gives no known property
+
+    Materials: 2 complete, 0 incomplete.
+    Images: 6 to copy, 0 already filed, 2 unfiled.
+    This is a preview. Add --copy to file them.
+
+    """)
+}
