@@ -417,3 +417,32 @@ test "a color space doesn't hide an image from its siblings" {
   expect landing_of_first("a_Color_ACES-ACEScg_1011 a_Normal_Utility-Raw_1012") == "a color"
   expect landing_of_first("a_ReflectionColor_ACES-ACEScg a_Normal_Utility-Raw") == "a specular"
 }
+
+table IdMap  | written: Str {
+  color      | "Color ID"
+  colour     | "Colour Id"
+  base_color | "Base Color ID"
+  reflection | "Reflection Color ID"
+  map        | "Color ID Map"
+}
+
+test "an ID map stays unfiled, and changes nothing for the rest of its pack" (
+  images: Set<(Stuff, Kind)>,
+  id_maps: List<(Stuff, IdMap, Spelling, ColorSpace, Ending)>,
+  abbreviates: Bool,
+  ending: Ending,
+) {
+  var paths: List<Text> = ["Pack/Oak_D{ending.written}.png", "Pack/Oak_N{ending.written}.png"]
+  for (stuff, kind) in images {
+    property = if abbreviates { kind.short } else { kind.long }
+    paths.push("Pack/{stuff.written}_{property}{ending.written}.png")
+  }
+
+  var expected = landings(paths)
+  for (stuff, id_map, spelling, space, id_ending) in id_maps {
+    stem = "{stuff.written}_{spelling.write(id_map.written)}_{space.written}{id_ending.written}"
+    expected["Pack/{stem}.png"] = "?no_property"
+  }
+
+  expect landings(expected.keys()) == expected
+}
