@@ -48,6 +48,8 @@ Properties (the spellings are in src/vocabulary.stet)
 - Single letters count only where the material has an N, and are read by elimination, first within
   the material and then within its pack (src/letters.stet).
 - A packed image, such as ORM, keeps a packed name, and counts as the set's roughness or glossiness.
+- A name that ends in Color ID gives no known property, and says nothing about its siblings. A
+  resolution, a tile, a color space or the word Map may follow, and Colour counts as Color.
 - Previews stay unfiled, and so does any image but a color one whose name says that it's inverted.
 
 Numbers

@@ -3,7 +3,7 @@ import ./numbers { Stripped }
 import ./words { Word }
 
 // Exporters put these after the property, where they don't name a variant.
-const filler_words: List<Text> = ["raw", "linear", "tile", "udim"]
+pub const filler_words: List<Text> = ["raw", "linear", "tile", "udim"]
 
 fn repeats(name: Str, folder: Str) -> Bool { "-{name}-".contains("-{folder}-") }
 

@@ -40,7 +40,11 @@ fn reading_of(image: Described, stripped: Stripped) -> Reading {
 }
 
 fn Readings.add_pack(edit self, take pack: List<Name>) {
+  id_maps = phrases.find_id_maps(pack)
+  for path in id_maps { @doubts[path] = :no_property }
+  pack.retain(name => not id_maps.has(name.path))
   phrases.respell(edit pack)
+
   habits = Habits.learn(pack)
   var images = List<Described>()
   for name in pack {

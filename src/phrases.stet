@@ -1,5 +1,9 @@
+// Two words that mean something else together, and have to be read before a pack's scheme is
+// learned.
+//
 // Reflection Color is one property in Oak_Reflection_Color, but Water_Reflection_Color may be the
 // color of a material called Water_Reflection. The pack's normal maps show which materials exist.
+// And Color ID is no property at all, but the flat colors by which an artist selects parts.
 import ./meanings { Described }
 import ./names { Name }
 import ./naming
@@ -88,4 +92,37 @@ pub fn respell(edit pack: [Name]) {
     if not owners(image, shorter).any(name => with_normals.has(name)) { continue }
     pack[at].stem = image.before + [Word { ..qualifier, text: image.property.name }] + image.after
   }
+}
+
+// Takes a spelling such as "basecolorid".
+fn is_color_id(spelling: Str) -> Bool {
+  color = spelling.trim_suffix("map").strip_suffix("id") else return false
+  (color.ends_with("color") or color.ends_with("colour"))
+    and (vocabulary.meaning_of(color) is not none or vocabulary.phrase_meaning(color) is not none)
+}
+
+// If the name ends in Color ID apart from some numbers, returns it with just those after the color.
+fn find_color_id(name: Name) -> Described? {
+  if not name.stem.any(word => word.text.trim_suffix("map").ends_with("id")) { return none }
+  for start in reverse 0..name.stem.size {
+    rest = words.without_color_spaces(name.stem[start..])
+    said = rest.filter(word => not word.is_number() and not naming.filler_words.has(word.text))
+    if not is_color_id(words.glue(said)) { continue }
+    after = rest.filter(word => word.is_number())
+    return Described { name, property: :color, before: name.stem[..start], after }
+  }
+
+  none
+}
+
+// Takes the names of one pack, and returns the paths of its ID maps.
+pub fn find_id_maps(pack: [Name]) -> Set<Text> {
+  candidates = pack.filter_map(find_color_id)
+  if candidates.is_empty() { return Set() }
+  numbering = Numbering.learn(pack.filter_map(sketch) + candidates)
+
+  // Only a number that's known for a variant's, and not a resolution or a tile, ends the name.
+  id_maps =
+    candidates.filter(image => numbering.strip(image, :names).after.is_empty() catch _ { true })
+  Set.of(id_maps.map(image => image.name.path))
 }

@@ -446,3 +446,13 @@ test "an ID map stays unfiled, and changes nothing for the rest of its pack" (
 
   expect landings(expected.keys()) == expected
 }
+
+test "a name has to end in Color ID, apart from its resolution and its tile" {
+  id_map =
+    each("a_ColorID_4K", "a_ColorID_4096", "a_Color_2048_ID", "a_ColorID_1013", "Color/a_ColorID")
+  expect landing_of_first("{id_map} a_Normal") == "?no_property"
+  expect landing_of_first("a_Color_ID_2 a_Normal") == "a-id-2 color"
+  expect landing_of_first("a_Color_Orchid a_Normal") == "a-orchid color"
+  expect landing_of_first("Color_ID_Card_Albedo Color_ID_Card_Normal") == "color-id-card color"
+  expect tiles_of("a_Color.1001.png a_ColorID_4K.1002.png") == "a@1001"
+}
