@@ -8,9 +8,16 @@
   It is trusted: images are never decoded.
 - **Should one of two duplicates be filed?** Neither is, even if their bytes are the same, unless
   `--prefer` tells them apart.
+- **Are shorter spellings meant too,** such as Refl_Gloss and COL_ID? Taken not to be, so COL_ID is a
+  color variant.
+- **Is a color space after the property if a folder gives the property,** as in
+  `Roughness/Robot_Utility - Raw.exr`? Taken not to be, so it stays in the material's name.
+- **Is Water_Specular a material if it has its own normal map?** Its Color beside its Roughness is
+  taken to be ambiguous, and both stay unfiled.
 
 ## Rules that must always hold
-1. An image is never relabeled as its opposite: my glossiness map never comes out as roughness.
+1. An image is never relabeled as its opposite: my glossiness map never comes out as roughness, nor
+   the reverse, however many words spell it.
 2. A set has at most one image for each property, tile and resolution, however often I run it.
 3. Tile numbers stay exactly as they were.
 4. An ambiguous image stays unfiled, and I'm told why. No image goes unmentioned.
