@@ -96,3 +96,10 @@ test "whatever its siblings, a name that ends in one of the pair isn't given the
     if stems[at].2 is :gloss | :glossiness | :smooth { expect answer != "roughness" }
   }
 }
+
+test "a packed image that's spelled as one word isn't filed as the opposite of what it holds" {
+  expect read_pack("Roughness_specularglossiness Color_Specular_Glossiness")
+    == "?several_properties color"
+  expect read_pack("Roughness_metalsmoothness Color_metalsmoothness") == "?several_properties color"
+  expect read_pack("Glossiness/oak_metallicroughness") == "?several_properties"
+}
