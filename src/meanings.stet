@@ -198,14 +198,22 @@ fn says_inverted(name: Name) -> Bool {
     or (name.folders + [name.stem]).any(part => words.has_any(part, inverting_words))
 }
 
+// These name their finish, but have no term for it when they're run into one word.
+table named_finish(packed: Property) -> Property? {
+  :specular_glossiness or :metallic_smoothness => :glossiness
+  :metallic_roughness                          => :roughness
+  else                                         => none
+}
+
 fn describe_as(name: Name, said: Property, start: Size, end: Size, later: [Term]) -> Described {
   if name.folder_properties.any(folder => not agree(folder, said)) { fail Doubt.several_properties }
   conventions = name.labels.filter_map(label => if label is :convention(c) { c } else { none })
 
   // A phrase that's run into one word, and wasn't taken for the property, has no term.
   run_together = name.stem.filter_map(word => vocabulary.phrase_meaning(word.text))
+  spelled = later.map(term => term.meaning.property)
   others =
-    name.folder_properties + conventions + run_together + later.map(term => term.meaning.property)
+    name.folder_properties + conventions + run_together + spelled + spelled.filter_map(named_finish)
   Described.around(name, settle(said, others, says_inverted(name)), start, end)
 }
 
