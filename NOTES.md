@@ -14,6 +14,8 @@
   `Roughness/Robot_Utility - Raw.exr`? Taken not to be, so it stays in the material's name.
 - **Is Water_Specular a material if it has its own normal map?** Its Color beside its Roughness is
   taken to be ambiguous, and both stay unfiled.
+- **Is R always roughness unless there's a plain glossiness map?** Taken to be, and an S beside it to
+  be specular. A seller whose R and S are reflection and smoothness can't be told from the others.
 
 ## Rules that must always hold
 1. An image is never relabeled as its opposite: my glossiness map never comes out as roughness, nor

@@ -1,3 +1,4 @@
+import ./samples { Ending, Spelling, Stuff, landings }
 import ./sizes { Dimensions }
 import ./words
 
@@ -110,13 +111,6 @@ test "nothing is counted for a name that leaves its tile or its material in doub
 
 // The tests below invent a seller, name some known images that seller's way, and expect to get the
 // images back.
-table Stuff | written: Str     | uniform: Str {
-  oak       | "Oak"            | "oak"
-  metal     | "RoughMetal"     | "rough-metal"
-  paint     | "Gloss_Paint_02" | "gloss-paint-02"
-  arm       | "robot arm"      | "robot-arm"
-}
-
 table Kind   | long: Str        | short: Str | uniform: Str {
   color      | "BaseColor"      | "COL"      | "color"
   normal     | "Normal_DirectX" | "nor_dx"   | "normal-dx"
@@ -326,42 +320,6 @@ test "a set has the tiles that its images name, whatever the list says" (
   for set in grouping.sets {
     for _, source in set.images { expect set.tiles == tiles[stuffs[source.path]] }
   }
-}
-
-// Returns where each image lands, as its material and its property.
-fn landings(paths: [Text]) -> Map<Text, Text> {
-  dimensions = Map.of(paths, path => (path, Dimensions { width: 2048, height: 2048 }))
-  grouping = group(packs.read_all(paths, dimensions, ""), [])
-  var landed = Map.of(grouping.doubts.keys(), path => (path, "?{grouping.doubts[path].name}"))
-  for set in grouping.sets {
-    for slot, source in set.images {
-      landed[source.path] = "{set.material.name} {slot.property.label()}"
-    }
-  }
-
-  landed
-}
-
-type Spelling = underscores | spaces | camel | lower | upper
-
-// Takes words with spaces between them.
-fn Spelling.write(self, text: Str) -> Text {
-  match self {
-    :underscores => text.replace(" ", "_")
-    :spaces => text.lower_ascii().replace(" ", " - ")
-    :camel => text.replace(" ", "")
-    :lower => text.replace(" ", "").lower_ascii()
-    :upper => text.replace(" ", "").upper_ascii()
-  }
-}
-
-table Ending | written: Str {
-  bare       | ""
-  label      | "_2K"
-  pixels     | "_2048"
-  tile       | ".1001"
-  both       | "_2048_1001"
-  grid       | "_u1_v1"
 }
 
 table Sheen            | written: Str            | uniform: Str {

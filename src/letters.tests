@@ -1,0 +1,112 @@
+// These tests invent a seller who abbreviates to single letters, so each letter's meaning is known.
+import ./samples { Ending, Stuff, landings }
+
+// What the seller calls each image. It's spelled out unless it's a letter.
+type ColorWord = d | c | a | b | albedo
+type FinishWord = r | g | s | roughness | glossiness
+type HeightWord = h | d | height
+type SpecularWord = s | r | specular
+
+data Scheme { color: ColorWord, finish: FinishWord, height: HeightWord?, specular: SpecularWord? }
+
+// `is_clear` says whether the material's other images rule out the word's other meanings.
+data Image { word: Text, truth: Property, is_clear: Bool = true }
+
+fn Scheme.images(self) -> List<Image> {
+  var images: List<Image> = [
+    Image { word: "n", truth: :normal },
+    Image { word: "e", truth: :emission },
+    Image { word: "o", truth: :ao, is_clear: false },
+    Image { word: "m", truth: :metalness, is_clear: @finish != :s },
+    Image {
+      word: @color.name,
+      truth: :color,
+      is_clear: @color != :b and not (@color == :a and @height == :d),
+    },
+    Image {
+      word: @finish.name,
+      truth: if @finish is :r | :roughness { :roughness } else { :glossiness },
+      is_clear: @finish != :s or @specular == :specular,
+    },
+  ]
+
+  // No seller gives one letter two meanings.
+  if @height is some(word) and word.name != @color.name {
+    is_clear = word != :d or @color is :c | :albedo
+    images.push(Image { word: word.name, truth: :height, is_clear })
+  }
+
+  if @specular is some(word) and word.name != @finish.name {
+    // R is only known for reflection beside a plain glossiness map (see NOTES.md).
+    if word != :r or @finish is :g | :glossiness {
+      images.push(Image { word: word.name, truth: :specular, is_clear: word != :r })
+    }
+  }
+
+  images
+}
+
+fn Image.landing(self, stuff: Stuff) -> Text {
+  if @is_clear { "{stuff.uniform} {@truth.label()}" } else { "?ambiguous_letter" }
+}
+
+test "in every scheme, a letter is filed as what it means if that's clear, and otherwise not" {
+  scheme = Scheme {
+    color: each(ColorWord.all),
+    finish: each(FinishWord.all),
+    height: HeightWord.all.get(each(0..=3)),
+    specular: SpecularWord.all.get(each(0..=3)),
+  }
+
+  expected = Map.of(scheme.images(), image => ("Pack/Oak_{image.word}.png", image.landing(:oak)))
+  expect landings(expected.keys()) == expected
+}
+
+test "letters mean the same whatever the materials, and wherever they stand" (
+  scheme: Scheme,
+  stuffs: Set<Stuff>,
+  ending: Ending,
+  uses_capitals: Bool,
+  comes_first: Bool,
+) {
+  var expected = Map<Text, Text>()
+  for stuff in stuffs {
+    for image in scheme.images() {
+      word = if uses_capitals { image.word.upper_ascii() } else { image.word }
+      stem = if comes_first { "{word}_{stuff.written}" } else { "{stuff.written}_{word}" }
+
+      // G_RoughMetal and R_Gloss_Paint have the opposite word after their property.
+      clashes = comes_first and (stuff, image.truth) is (:metal, :glossiness) | (:paint, :roughness)
+      expected["Pack/{stem}{ending.written}.png"] = if clashes and image.is_clear {
+        "?several_properties"
+      } else {
+        image.landing(stuff)
+      }
+    }
+  }
+
+  expect landings(expected.keys()) == expected
+}
+
+// Takes each material's words, and returns where the S of the first one lands.
+fn landing_of_s(materials: [Str]) -> Text {
+  var paths = List<Text>()
+  for at, written in materials {
+    paths += written.words().map(word => "Pack/{["Oak", "Elm", "Ash"][at]}_{word}.png")
+  }
+
+  landings(paths)["Pack/Oak_S.png"]
+}
+
+test landing_of_s {
+  ["N S", "N S Specular"]            => "oak glossiness"
+  ["N S", "N S R"]                   => "oak specular"
+  ["N S", "N S R", "N S Specular"]   => "?ambiguous_letter"
+  ["N S R Specular", "N S Specular"] => "?ambiguous_letter"
+  ["N S G Specular", "N S R"]        => "?ambiguous_letter"
+}
+
+test "a letter stays unfiled if its usual meanings are spelled out beside it" {
+  paths = ["N", "Albedo", "Height", each("A", "C", "D")].map(word => "Pack/Oak_{word}.png")
+  expect landings(paths)[paths[3]] == "?ambiguous_letter"
+}
