@@ -227,14 +227,17 @@ type JumbleWord = Int where 0 <= it <= 15
 // A tile's word has to come out as the tile, unless it's a serial number in the material's name.
 // No image here is 1024 pixels wide, so that can't be dropped as a resolution.
 fn expect_tiles_kept(path: Str, material: Str, tile: Text?) {
+  spaced = path.replace("/", "_").replace(".", "_")
   for written in ["1001", "1002", "1024", "u1_v1"] {
-    if path.contains(written) and tile != written {
+    if spaced.contains("_{written}_") and tile != written {
       expect without_separators(material).contains(without_separators(written))
     }
 
     if path.ends_with(".{written}.png") { expect tile == written }
   }
 }
+
+expect filed(group_files("u1_v14_color.png")) == ["pack_color_2k.u1_v14.png"]
 
 test "of any two words beside a property, none that's a tile is dropped" {
   first = each(jumble_words)
