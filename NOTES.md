@@ -48,6 +48,8 @@ Properties (the spellings are in src/vocabulary.stet)
 - The opposites are roughness and glossiness, opacity and transparency, height and depth, OpenGL and
   DirectX normals, and metallic-roughness and metallic-smoothness. A set may have both of a pair. A
   normal map with no stated convention is filed as plain `normal`.
+- An image stays unfiled if the opposite of its property follows that property: as a word, at the end of
+  a run-together finish (`Roughness/oak_reflgloss.png`), or as a folder (`Roughness/Gloss/`).
 - Reflection Color and Specular Color are specular, Reflection Roughness and Specular Roughness are
   roughness, and Reflection Glossiness is glossiness, where the shorter name (Oak) has a normal map
   and the longer one (Oak_Reflection) has none. A normal map counts even if it stays unfiled.

@@ -210,7 +210,9 @@ fn describe_as(name: Name, said: Property, start: Size, end: Size, later: [Term]
   conventions = name.labels.filter_map(label => if label is :convention(c) { c } else { none })
 
   // A phrase that's run into one word, and wasn't taken for the property, has no term.
+  following = if start == end { name.stem[..] } else { name.stem[end..] }  // All follow a folder.
   run_together = name.stem.filter_map(word => vocabulary.phrase_meaning(word.text))
+    + following.filter_map(word => vocabulary.final_finish(word.text))
   spelled = later.map(term => term.meaning.property)
   others =
     name.folder_properties + conventions + run_together + spelled + spelled.filter_map(named_finish)

@@ -1,6 +1,6 @@
 // Takes an image's path apart, before anything is known about its siblings.
 import ./labels { Label }
-import ./properties { Property }
+import ./properties { Property, are_opposites }
 import ./roles
 import ./sizes { Dimensions }
 import ./vocabulary
@@ -35,6 +35,14 @@ pub fn is_image(path: Str) -> Bool { labels.image_extensions.has(extension_of(pa
 // A folder's resolution, as in Mega_4K_Pack, often holds for just some of its images.
 fn folder_labels(found: [Label]) -> List<Label> { found.filter(label => label is not :size(_)) }
 
+// Gloss/ may be a material's folder, but inside Roughness/ it leaves the property in doubt.
+fn contradictions(spelling: Str, outer: [Property]) -> List<Property> {
+  if outer.is_empty() { return [] }
+  [vocabulary.meaning_of(spelling)?.property, vocabulary.final_finish(spelling)]
+    .filter_map(hint => hint)
+    .filter(hint => outer.any(property => are_opposites(property, hint)))
+}
+
 // The first folder with a name of its own is the pack. Images outside any such folder belong to a
 // pack that's named after the source folder.
 pub fn parse(path: Str, size: Dimensions?, source_name: Str) -> Name {
@@ -49,6 +57,7 @@ pub fn parse(path: Str, size: Dimensions?, source_name: Str) -> Name {
       folder_properties.push(meaning.property)
     } else if not generic_folders.has(spelling) {
       folders.push(folder.words)
+      folder_properties += contradictions(spelling, folder_properties)
     }
   }
 

@@ -363,11 +363,7 @@ test "a property of two words stays with its material, and a name with one of th
   expect landings(expected.keys()) == expected
 }
 
-test "glossiness and roughness never swap, however many words spell them" (
-  names: List<(JumbleWord, Sheen, Spelling)>,
-  normals: List<JumbleWord>,
-) {
-  folder = each("", "Roughness/", "Glossiness/")
+fn expect_no_swap(folder: Str, names: [(JumbleWord, Sheen, Spelling)], normals: [JumbleWord]) {
   var sheens = Map<Text, Sheen>()
   for (word, sheen, spelling) in names {
     sheens["Pack/{folder}{jumble_words[word]}_{spelling.write(sheen.written)}.png"] = sheen
@@ -378,6 +374,27 @@ test "glossiness and roughness never swap, however many words spell them" (
   for path, sheen in sheens {
     if sheen.written.ends_with("Glossiness") { expect not landed[path].ends_with(" roughness") }
     if sheen.written.ends_with("Roughness") { expect not landed[path].ends_with(" glossiness") }
+  }
+}
+
+test "glossiness and roughness never swap, however many words spell them" (
+  names: List<(JumbleWord, Sheen, Spelling)>,
+  normals: List<JumbleWord>,
+) {
+  expect_no_swap(each("", "Roughness/", "Glossiness/"), names, normals)
+}
+
+// The generated test may not draw the one or two names that a swap needs, so this tries them all.
+test "glossiness and roughness never swap in any two images of one material" {
+  folder = each("", "Roughness/", "Glossiness/")
+  word = JumbleWord(each(0..=15))
+  spelling = each(Spelling.all)
+  for at, first in Sheen.all {
+    for second in Sheen.all[at..] {
+      names = [(word, first, spelling), (word, second, spelling)]
+      expect_no_swap(folder, names, [])
+      expect_no_swap(folder, names, [word])
+    }
   }
 }
 

@@ -80,6 +80,20 @@ pub fn phrase_meaning(spelling: Str) -> Property? {
   }
 }
 
+const finish_words: List<Text> = [
+  "glossiness", "smoothness", "roughness", "gloss", "smooth", "rough",
+]
+
+// Returns the finish that an unknown spelling ends in, such as coatglossiness. An everyday word
+// only counts after a known one, so reflrough has a finish and scarborough has none.
+pub fn final_finish(spelling: Str) -> Property? {
+  bare = spelling.trim_suffix("map")
+  ending = try finish_words.first_where(word => bare.ends_with(word))
+  meaning = try meaning_of(ending)
+  is_known = meaning.is_technical or meaning_of(bare.trim_suffix(ending)) is not none
+  if is_known { meaning.property } else { none }
+}
+
 // The words from start up to end, which may spell the image's property.
 pub data Term { start: Size, end: Size, meaning: Meaning }
 

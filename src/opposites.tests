@@ -1,0 +1,66 @@
+// Opposites are never swapped. A swap takes a rare mix of words, which generated names can miss, so
+// these tests try every mix of theirs on every run.
+import ./samples { Spelling, landings }
+
+// Some ways to spell a property, and how its opposite is spelled and filed.
+table Side      | spellings: Str                                    | opposite: Str          | uniform_opposite: Str {
+  gloss         | "Glossiness,Gloss,Smoothness,Gloss Map,GLS"       | "Roughness"            | "roughness"
+  gloss_phrase  | "Reflection Glossiness,Refl Gloss,Specular Gloss" | "Roughness"            | "roughness"
+  packed_gloss  | "Specular Glossiness,Spec Gloss,Metal Smoothness" | "Roughness"            | "roughness"
+  unknown_gloss | "Metallic Glossiness,Coat Glossiness Map"         | "Roughness"            | "roughness"
+  rough         | "Roughness,Rough,Rough Map,RGH"                   | "Glossiness"           | "glossiness"
+  rough_phrase  | "Reflection Roughness,Specular Roughness"         | "Glossiness"           | "glossiness"
+  other_rough   | "Metallic Roughness,Refl Rough,Coat Roughness"    | "Glossiness"           | "glossiness"
+  opacity       | "Opacity,Alpha,Opac Map"                          | "Transparency"         | "transparency"
+  transparency  | "Transparency"                                    | "Opacity"              | "opacity"
+  height        | "Height,Displacement,Disp16"                      | "DepthMap"             | "depth"
+  depth         | "Depth,Depth Map"                                 | "Height"               | "height"
+  open_gl       | "Normal GL,Nor GL,Normal Open GL"                 | "NormalDX"             | "normal-dx"
+  direct_x      | "Normal DX,Nor DX,Normal Direct X"                | "normalgl"             | "normal-gl"
+  metal_rough   | "Metallic Roughness"                              | "MetalSmoothness"      | "metallic-smoothness"
+  metal_smooth  | "Metallic Smoothness"                             | "MetallicRoughnessMap" | "metallic-roughness"
+}
+
+// The image's own word goes in place of the *, and its opposite in place of the !.
+const layouts: List<Text> = [
+  "Oak_*", "Oak_*_2K.1001", "*_Oak", "*/Oak", "!/Oak_*", "!/*_Oak", "!/*/Oak",
+  "!_*", "Oak_!_*", "!_Oak_*", "Metal_*", "N_*", "S_*", "!/N_*",
+]
+
+// Each of these takes the image's word's place in a sibling.
+const sibling_words: List<Text> = ["", "Color", "Color Normal", "N D", "N R", "N G"]
+
+// Returns the paths in this layout that are filed as their opposite.
+fn swaps(side: Side, layout: Str) -> List<Text> {
+  pattern = "Pack/{layout}.png".replace("!", side.opposite)
+  var swapped = List<Text>()
+  for written in side.spellings.split(',') {
+    for spelling in Spelling.all {
+      path = pattern.replace("*", spelling.write(written))
+      for words in sibling_words {
+        landed = landings([path] + words.words().map(word => pattern.replace("*", word)))
+        if landed[path].ends_with(" {side.uniform_opposite}") { swapped.push_unique(path) }
+      }
+    }
+  }
+
+  swapped
+}
+
+test "no spelling of a property is filed as its opposite, whatever is around it" {
+  expect swaps(each(Side.all), each(layouts)) == []
+}
+
+fn landing(stem: Str) -> Text { landings(["Pack/{stem}.png"]).values()[0] }
+
+test landing {
+  "Roughness/Oak_reflgloss"      => "?several_properties"
+  "Oak_Glossiness_coatroughness" => "?several_properties"
+  "Roughness/Gloss/Oak"          => "?several_properties"
+  "Height/Depth/Oak"             => "?several_properties"
+  "Gloss/Roughness/Oak"          => "gloss-oak roughness"
+  "Roughness/Paint_Gloss/Red"    => "paint-gloss-red roughness"
+  "Glossiness/Scarborough"       => "scarborough glossiness"
+  "Roughness/Oak_reflrough"      => "oak-reflrough roughness"
+  "coatglossiness_Roughness"     => "coatglossiness roughness"
+}
