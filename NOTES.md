@@ -77,6 +77,7 @@ Numbers
   resolution among other resolutions. With signs of both, the image stays unfiled.
 - Tiles such as U0-V01 keep their digits, as `u0_v01`. Tiles are compared as written, so `u1_v1`,
   `u01_v01` and `1001` are three tiles.
+- A tile that may be negative, such as `u-1_v0`, stays unfiled. In `u-1-v-0` the hyphens only separate.
 - Bare numbers such as 1, 2 and 4 are resolutions if each is its image's size in K. With only 1 and 2,
   that could be chance, and the images stay unfiled.
 

@@ -10,6 +10,7 @@ pub table Doubt      | reason: Str {
   ambiguous_number   | "a number in its name could be a resolution, a tile or a variant"
   wrong_size         | "the resolution in its name disagrees with the list of dimensions"
   several_tiles      | "its name gives more than one tile"
+  signed_tile        | "a hyphen in its tile could be a minus sign"
   not_listed         | "the list of dimensions leaves it out"
   has_rival          | "another image has the same property, tile and resolution"
   not_preferred      | "another image in a preferred format takes its place"

@@ -1,5 +1,6 @@
 // Finds the parts of a name that explain themselves, such as 2K, u1_v2 and DirectX.
 import ./properties { Property }
+import ./roles
 import ./sizes { Dimensions }
 import ./words { Word }
 
@@ -13,6 +14,7 @@ const thousands: List<Text> = ["1", "2", "3", "4", "6", "8", "12", "16", "32"]
 pub type Label =
   | size(is_right: Bool)  // whether the list of dimensions agrees
   | tile(Text)
+  | signed_tile           // such as u-1_v0, which no uniform name could keep
   | convention(Property)  // normal_gl or normal_dx
   | encoding              // a file format, a bit depth or a color space
 
@@ -30,7 +32,7 @@ fn measure_label(words: [Word], size: Dimensions?) -> Label? {
     ["k"] if thousands.has(words[0].text) => :size(size is some(known) and is_about(number, known))
     ["k"] if size is some(known) and is_about(number, known) => :size(true)
     ["px"] => :size(size is some(known) and known.has_side(number))
-    ["bit"] | ["bits"] => :encoding
+    ["bit"] | ["bits"] if not roles.is_tile_number(number) => :encoding
     ["x", digits] if digits.to_int() is some(height) => {
       is_right = size is some(known) and known.width == number and known.height == height
 
@@ -41,10 +43,19 @@ fn measure_label(words: [Word], size: Dimensions?) -> Label? {
   }
 }
 
+// Takes the four words of a tile. Its hyphens only separate them if they're between all four.
+fn may_be_signed(tile: [Word]) -> Bool {
+  (tile[1].gap is :hyphen or tile[3].gap is :hyphen) and tile[1..].any(word => word.gap != :hyphen)
+}
+
 fn tile_label(words: [Word]) -> Label? {
   match words.map(word => word.text) {
     ["udim", number] if number.to_int() is some(1001..=1999) => :tile(number)
-    ["u", u, "v", v] if words[1].is_number() and words[3].is_number() => :tile("u{u}_v{v}")
+    ["u", u, "v", v] if words[1].is_number() and words[3].is_number() => if may_be_signed(words) {
+      :signed_tile
+    } else {
+      :tile("u{u}_v{v}")
+    }
     else => none
   }
 }

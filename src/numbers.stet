@@ -186,6 +186,8 @@ pub fn Numbering.strip(self, image: Described, basis: Basis = :own_entry) -> Str
     fail Doubt.wrong_size
   }
 
+  if image.name.labels.has(:signed_tile) { fail Doubt.signed_tile }
+
   var parts = parts_of(image)
   found = find_numbers(parts)
   tiles = labeled_tiles(image)

@@ -109,6 +109,21 @@ test "nothing is counted for a name that leaves its tile or its material in doub
   expect tiles_of("a_color.1001.png {other}") == "a@1001"
 }
 
+test "a tile that may be negative isn't filed as a positive one" {
+  grouping =
+    group_files("a_color_{each("u-1_v1", "u1_v-1", "u-1_v-1", "U1-V-1", "u\u{2212}1v1")}.png")
+  expect filed(grouping) == [] and grouping.doubts.values() == [:signed_tile]
+}
+
+test "hyphens that only separate a tile's words aren't minus signs" {
+  expect filed(group_files("a-color-{each("u1-v1", "u-1-v-1")}.png")) == ["a_color_2k.u1_v1.png"]
+}
+
+test "a tile isn't dropped as a bit depth" {
+  expect filed(group_files("1001_Bit_Color.png 1002_Bit_Normal_16bit.png"))
+    == ["bit_color_2k.1001.png", "bit_normal_2k.1002.png"]
+}
+
 // The tests below invent a seller, name some known images that seller's way, and expect to get the
 // images back.
 table Kind   | long: Str        | short: Str | uniform: Str {

@@ -2,7 +2,7 @@
 import unicode
 
 // What came before a word. A number after a dot is the usual way to write a tile.
-pub type Gap = attached | dot | other
+pub type Gap = attached | dot | hyphen | other
 
 // The text is in lower case, and is either all digits or has none.
 pub data Word { text: Text, gap: Gap, is_in_color_space: Bool = false }
@@ -11,6 +11,12 @@ pub fn Word.is_number(self) -> Bool { @text.bytes.all(byte => byte.is_digit()) }
 
 fn is_separator(char: Char) -> Bool {
   char.is_space() or char.is_unsafe_to_print() or unicode.is_punctuation_or_symbol(char)
+}
+
+table gap_of(separator: Char) -> Gap {
+  '.'               => :dot
+  '-' or '\u{2212}' => :hyphen  // The second is a typeset minus sign.
+  else              => :other
 }
 
 // Finds the second word of both "BaseColor" and "AOMap".
@@ -26,7 +32,7 @@ pub fn split(name: Str) -> List<Word> {
     if is_separator(char) { continue }
     previous = if at == 0 { ' ' } else { chars[at - 1] }
     if is_separator(previous) {
-      words.push(Word { text: "", gap: if previous == '.' { :dot } else { :other } })
+      words.push(Word { text: "", gap: gap_of(previous) })
     } else if previous.is_digit() != char.is_digit() {
       words.push(Word { text: "", gap: :attached })
     } else if starts_camel_word(previous, char, chars.get(at + 1)) {
