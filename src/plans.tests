@@ -21,6 +21,12 @@ test "a renderer's or an editor's files beside an image are left out of account"
   expect folder.held.is_empty() and folder.entries[0].state == :to_copy
 }
 
+test "such files add no tile to a set" {
+  images = "oak_col.1001.png oak_nrm.1001.png oak_rgh.1001.png"
+  beside = each("1001.png.tx", "1001 copy.png", "v2.png", "u1_v1.png.tx", "u1.png")
+  expect plan_for(images, ["oak_color_2k.{beside}"]).gaps() == []
+}
+
 test "what the library holds counts towards a complete set" {
   expect plan_for("oak_col.png oak_nrm.png", []).gaps().map(gap => gap.need) == [:finish]
   expect plan_for("oak_col.png oak_nrm.png", ["oak_roughness_2k.exr"]).gaps().is_empty()

@@ -31,11 +31,22 @@ pub fn Slot.file_name(self, material: Str, extension: Str) -> Text {
   if @tile is some(tile) { "{stem}.{tile}.{extension}" } else { "{stem}.{extension}" }
 }
 
+fn is_digits(text: Str) -> Bool {
+  not text.is_empty() and text.bytes.all(byte => byte.is_digit())
+}
+
+// A renderer's oak_ao_2k.1001.png.tx has no tile called 1001.png.
+fn is_tile(text: Str) -> Bool {
+  grid = text.strip_prefix("u") else return is_digits(text)
+  (u, v) = grid.cut_text("_v")
+  is_digits(u) and is_digits(v else "")
+}
+
 // Returns the slot that a file in a material's folder fills, or none if its name isn't uniform.
 pub fn Slot.from_file_name(name: Str, material: Str) -> Slot? {
   (stem, _) = (try name.strip_prefix("{material}_")).cut_last('.')
   (label, rest) = stem.cut('_')
   (resolution, tile) = (try rest).cut('.')
-  if tile is some(text) and not text.bytes.any(byte => byte.is_digit()) { return none }
+  if tile is some(text) and not is_tile(text) { return none }
   Slot { property: try Property.from_label(label), size: try parse_resolution(resolution), tile }
 }
