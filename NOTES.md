@@ -84,4 +84,5 @@ Numbers
 The library
 - An image that's already there, byte for byte, is left as it is. A different one in its slot, in any
   format, keeps the slot, and the new image stays unfiled.
-- What the library already holds counts towards a complete set.
+- What the library already holds counts towards a complete set. A folder or a broken link with an
+  image's name keeps its slot, but doesn't count. A link that leads out of the library is trusted.

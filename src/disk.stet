@@ -3,7 +3,7 @@ import file_details
 import io
 import ./names
 import ./packs { MaterialId }
-import ./plans { Entry, Folder, Plan, State }
+import ./plans { Entry, Existing, Folder, Plan, State }
 import ./sets { TextureSet }
 
 pub data Listing {
@@ -65,9 +65,17 @@ fn is_copy(filed: Path, original: Path) -> Bool {
   true
 }
 
+// A link that leaves the library can't be followed, and is trusted.
+fn leads_to_file(path: Path) -> Bool {
+  kind = io.stat_no_follow(path)?.kind
+  if kind != :link { return kind == :file }
+  (io.stat(path)?.kind == :file) catch e { e.reason is :denied }
+}
+
 pub fn plan_folder(set: TextureSet, source: Path, library: Path) -> Folder {
   folder = material_folder(library, set.material)
-  existing = io.list_names(folder) catch io.Error { reason: :missing, .. } { [] }
+  listed = io.list_names(folder) catch io.Error { reason: :missing, .. } { [] }
+  existing = listed.map(name => Existing { name, is_file: leads_to_file("{folder}/{name}") })
   Folder.plan(set, existing, (name, path) => is_copy("{folder}/{name}", source_file(source, path)))
 }
 

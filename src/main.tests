@@ -122,6 +122,16 @@ test "an image in the library keeps its slot, whatever its format" with scenario
   })
 }
 
+test "a folder that's named like an image doesn't complete a set" with scenarios {
+  with_images("A/Oak_COL_2K.jpg A/Oak_NRM_2K.png", () => {
+    write_file("lib/a/oak/oak_roughness_2k.png/notes.txt", "")
+    result = run_command(preview)
+    expect result.exit_code == 1 and result.stdout.starts_with("a/oak/  INCOMPLETE")
+    write_file("lib/a/oak/oak_roughness_2k.{each("exr", "tif")}", "mine")
+    expect run_command(preview).exit_code == 0
+  })
+}
+
 test "an image that can't be copied leaves its set incomplete" with scenarios {
   with_images(oak, () => {
     main_host().edit_disk(disk => { disk.denied = ["lib/a/oak/oak_color_2k.jpg"] })
@@ -369,4 +379,132 @@ test "an ID map isn't a color variant" with scenarios {
     This is a preview. Add --copy to file them.
 
     """)
+}
+
+// The rest compares several runs on one library with a plain model. Each run has its own downloads.
+table Kind   | word: Str    | need: Str {
+  color      | "COL"        | "color"
+  normal     | "NRM"        | "bumps"
+  height     | "DISP"       | "bumps"
+  roughness  | "Roughness"  | "finish"
+  glossiness | "Glossiness" | "finish"
+  ao         | "AO"         | ""
+}
+
+type Format = png | jpg
+type OneOrTwo = Int where 1 <= it <= 2
+
+data Spot { kind: Kind, thousands: OneOrTwo, tile: OneOrTwo }
+data Download { spot: Spot, format: Format }
+
+data Run {
+  has_basics: Bool,  // The downloads include a complete set, with one resolution and one tile.
+  extras: Set<Download>,
+  edition: OneOrTwo,  // A later edition has the same names, but other contents.
+  preferred: Format?,
+  should_copy: Bool,
+} where extras.size <= 4
+
+type Runs = List<Run> where it.size <= 4
+
+fn Download.path(self) -> Text {
+  "A/Oak_{@spot.kind.word}_{@spot.thousands}K.100{@spot.tile}.{@format.name}"
+}
+
+fn Download.filed_path(self) -> Text {
+  "lib/a/oak/oak_{@spot.kind.name}_{@spot.thousands}k.100{@spot.tile}.{@format.name}"
+}
+
+fn Run.contents(self, download: Download) -> Text { download.path().repeat(@edition) }
+
+fn Run.downloads(self) -> List<Download> {
+  basics = [Kind.color, :normal, :glossiness].map(kind => Download {
+    spot: Spot { kind, thousands: 1, tile: 1 },
+    format: :png,
+  })
+
+  (if @has_basics { @extras.union(Set.of(basics)) } else { @extras }).keys()
+}
+
+// The downloads that have no rival, or are preferred to it.
+fn Run.chosen(self) -> List<Download> {
+  all = @downloads()
+  all.filter(one => one.format == @preferred or all.count(other => other.spot == one.spot) == 1)
+}
+
+// Each slot's path and contents.
+type ModelLibrary { images: Map<Spot, (Text, Text)> = Map() }
+
+// Returns whether the download is in the library afterwards.
+fn ModelLibrary.offer(edit self, run: Run, download: Download) -> Bool {
+  image = (download.filed_path(), run.contents(download))
+  @images.get_or_insert(download.spot, image) == image
+}
+
+fn ModelLibrary.is_complete(self, downloads: [Download]) -> Bool {
+  spots = @images.keys()
+  for sized in spots {
+    for tiled in spots + downloads.map(download => download.spot) {
+      here = spots.filter(spot => spot.thousands == sized.thousands and spot.tile == tiled.tile)
+      for need in ["color", "bumps", "finish"] {
+        if not here.any(spot => spot.kind.need == need) { return false }
+      }
+    }
+  }
+
+  true
+}
+
+fn Run.perform(self, source: Str) -> CommandResult {
+  write_file("{source}/readme.txt", "")
+  var list = ""
+  for download in @downloads() {
+    write_file("{source}/{download.path()}", @contents(download))
+    side = download.spot.thousands * 1024
+    list.add("{download.path()},{side},{side}\n")
+  }
+
+  write_file("sizes.csv", list)
+  preference = if @preferred is some(format) { " --prefer {format.name}" } else { "" }
+  run_command(
+    "{source} lib --sizes sizes.csv{preference}{if @should_copy { " --copy" } else { "" }}"
+  )
+}
+
+fn library_files() -> Map<Text, Text> {
+  var files = Map<Text, Text>()
+  main_host().edit_disk(
+    disk => for path, contents in disk.files {
+      if path.starts_with("lib/") { files[path] = contents.utf8_lossy() }
+    }
+  )
+  files
+}
+
+test "run after run, the library, the verdict and the exit code are a plain model's" (runs: Runs)
+    with scenarios {
+  scenarios.run(main, autostart: false, () => {
+    var library = ModelLibrary {}
+    for at, run in runs {
+      downloads = run.downloads()
+      var planned = copy library
+      filed_count = run.chosen().count(download => planned.offer(run, download))
+      has_set = not run.chosen().is_empty()
+      is_complete = planned.is_complete(downloads)
+      is_well = filed_count == downloads.size and (is_complete or not has_set)
+
+      result = run.perform("in{at}")
+      expect result.exit_code == if is_well { 0 } else { 1 }
+      expect result.stdout.contains("a/oak/  complete") == (has_set and is_complete)
+      expect result.stdout.contains("a/oak/  INCOMPLETE") == (has_set and not is_complete)
+      expect result.stdout.contains(" {downloads.size - filed_count} unfiled.")
+      for download in downloads {
+        expect result.stdout.count(download.path()) == 1
+        expect read_file("in{at}/{download.path()}") == run.contents(download)
+      }
+
+      if run.should_copy { library = planned }
+      expect library_files() == Map.of_pairs(library.images.values())
+    }
+  })
 }

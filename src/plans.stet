@@ -15,44 +15,47 @@ pub type State =
 
 pub data Entry { source: Text, name: Text, slot: Slot, state: State }
 
+// A name in the library. A folder or a broken link keeps its slot, but gives the set no image.
+pub data Existing { name: Text, is_file: Bool = true }
+
 pub data Folder {
   material: MaterialId,
   entries: List<Entry>,
-  held: Map<Slot, Text>,  // The images that were in the folder before this run.
+  held: Map<Slot, Existing>,  // What was in the folder before this run.
   tiles: Set<Text?>,
 }
 
 pub data Plan { folders: List<Folder>, doubts: Map<Text, Doubt>, other_files: Int }
 
 // Case is ignored, as it is on many disks.
-fn held_slots(material: Str, existing: [Text]) -> Map<Slot, Text> {
-  var held = Map<Slot, Text>()
-  for name in existing {
-    if not names.is_image(name) { continue }
-    slot = Slot.from_file_name(name.lower_ascii(), material) else continue
-    held[slot] = name
+fn held_slots(material: Str, existing: [Existing]) -> Map<Slot, Existing> {
+  var held = Map<Slot, Existing>()
+  for found in existing {
+    if not names.is_image(found.name) { continue }
+    slot = Slot.from_file_name(found.name.lower_ascii(), material) else continue
+    if found.is_file or not held.has(slot) { held[slot] = found }
   }
 
   held
 }
 
-fn state_of(slot: Slot, held: Map<Slot, Text>, is_filed: Bool) -> State {
+fn state_of(slot: Slot, held: Map<Slot, Existing>, is_filed: Bool) -> State {
   // An image in another format fills the slot too, so a free name isn't enough.
   claim (result is :to_copy) == (not is_filed and not held.has(slot))
 
   if is_filed { return :already_filed }
-  if held.get(slot) is some(name) { :taken(name) } else { :to_copy }
+  if held.get(slot) is some(found) { :taken(found.name) } else { :to_copy }
 }
 
 // `existing` has the names in the material's folder. `is_copy_of` takes one of those and a source's
 // path, and compares their contents.
 pub fn Folder.plan<E>(
   set: TextureSet,
-  existing: [Text],
+  existing: [Existing],
   is_copy_of: fn(Str, Str) -> Bool fails E,
 ) -> Folder {
   held = held_slots(set.material.name, existing)
-  existing_names = Set.of(existing)
+  existing_names = Set.of(existing.map(found => found.name))
   var entries = List<Entry>()
   for slot, source in set.images {
     name = slot.file_name(set.material.name, source.extension)
@@ -73,7 +76,8 @@ pub fn Plan.count(self, is_counted: fn(State) -> Bool) -> Int {
 // Returns what the folder lacks once this run's images have joined those that it held.
 pub fn Folder.gaps(self) -> List<Gap> {
   held = @held.keys()
-  filled = Set.of(held + @entries.filter(entry => entry.is_filed()).map(entry => entry.slot))
+  intact = held.filter(slot => @held[slot].is_file)
+  filled = Set.of(intact + @entries.filter(entry => entry.is_filed()).map(entry => entry.slot))
   sizes = Set.of((@entries.map(entry => entry.slot) + held).map(slot => slot.size))
   tiles = @tiles.union(Set.of(held.map(slot => slot.tile)))
   gaps.find(filled, sizes.keys(), tiles.keys())

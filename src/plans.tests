@@ -5,7 +5,7 @@ fn plan_for(files: Str, existing: [Text]) -> Folder {
   paths: List<Text> = files.words().map(file => "Pack/{file}")
   dimensions = Map.of(paths, path => (path, Dimensions { width: 2048, height: 2048 }))
   set = sets.group(packs.read_all(paths, dimensions, ""), []).sets[0]
-  Folder.plan(set, existing, (name, _) => name.contains("color"))
+  Folder.plan(set, existing.map(name => Existing { name }), (name, _) => name.contains("color"))
 }
 
 test "an image is only copied into a free slot" {

@@ -47,6 +47,23 @@ expect_exit 1 "$PROGRAM" in lib --sizes sizes.csv --copy
 expect_text "the library has a different image, oak_normal_2k.png"
 test "$(tail -c 1 lib/acme-inc/oak/oak_normal_2k.png)" = b
 
+# A link in the library counts as the image that it leads to. A broken one doesn't.
+color=lib/acme-inc/oak/oak_color_2k.jpg
+for target in oak_normal_2k.png ../../../sizes.csv; do
+  ln -sf "$target" "$color"
+  expect_exit 1 "$PROGRAM" in lib --sizes sizes.csv --copy
+  expect_text "acme-inc/oak/  complete"
+done
+for target in gone.jpg oak_color_2k.jpg; do
+  rm "$color"
+  ln -s "$target" "$color"
+  expect_exit 1 "$PROGRAM" in lib --sizes sizes.csv --copy
+  expect_text "missing at 2k: color"
+  test "$(readlink "$color")" = "$target"
+done
+rm "$color"
+cp "in/Acme, Inc/2K/Oak_COL.jpeg" "$color"
+
 # Links and pipes are reported and never opened, and a name can't send escapes to the terminal.
 ln -s ../sizes.csv in/elm_color.png
 mkfifo in/elm_normal.png
