@@ -4,6 +4,7 @@ import ./gaps { Gap }
 import ./names
 import ./packs { MaterialId }
 import ./sets { TextureSet }
+import ./sizes { Dimensions }
 import ./slots { Slot }
 
 pub type State =
@@ -73,12 +74,53 @@ pub fn Plan.count(self, is_counted: fn(State) -> Bool) -> Int {
   @folders.sum(folder => folder.entries.count(entry => is_counted(entry.state)))
 }
 
+pub spec fn Folder.has_size(self, size: Dimensions) -> Bool {
+  (any entry in @entries { entry.slot.size == size }) or any slot, _ in @held { slot.size == size }
+}
+
+pub spec fn Folder.has_tile(self, tile: Text?) -> Bool {
+  @tiles.has(tile) or any slot, _ in @held { slot.tile == tile }
+}
+
+// In a preview, an image that would be copied counts too.
+pub spec fn Folder.has_image(self, slot: Slot) -> Bool {
+  (@held.get(slot) is some(found) and found.is_file) or any entry in @entries {
+    entry.slot == slot and entry.state is not :taken(_) | :failed(_)
+  }
+}
+
+pub spec fn Folder.lacks(self, gap: Gap) -> Bool {
+  @has_size(gap.size)
+    and @has_tile(gap.tile)
+    and every slot: Slot { not (@has_image(slot) and gaps.serves(slot, gap)) }
+}
+
+pub spec fn Folder.is_complete(self) -> Bool {
+  every gap: Gap { not @lacks(gap) }
+}
+
 // Returns what the folder lacks once this run's images have joined those that it held.
 pub fn Folder.gaps(self) -> List<Gap> {
+  claim every gap: Gap { result.has(gap) == @lacks(gap) }
+  claim result.is_empty() == @is_complete()
+
   held = @held.keys()
   intact = held.filter(slot => @held[slot].is_file)
   filled = Set.of(intact + @entries.filter(entry => entry.is_filed()).map(entry => entry.slot))
   sizes = Set.of((@entries.map(entry => entry.slot) + held).map(slot => slot.size))
   tiles = @tiles.union(Set.of(held.map(slot => slot.tile)))
-  gaps.find(filled, sizes.keys(), tiles.keys())
+  prove every size: Dimensions { sizes.keys().has(size) == @has_size(size) }
+  prove every tile: Text? { tiles.keys().has(tile) == @has_tile(tile) }
+  prove every slot: Slot { filled.has(slot) == @has_image(slot) }
+  missing = gaps.find(filled, sizes.keys(), tiles.keys())
+  prove every gap in missing { @lacks(gap) }
+  prove every gap: Gap {
+    if @lacks(gap) { missing.has(gap) }
+  } by {
+    prove sizes.keys().has(gap.size) and tiles.keys().has(gap.tile)
+    prove every slot in filled { not gaps.serves(slot, gap) }
+  }
+
+  prove missing.is_empty() or @lacks(missing[0])
+  missing
 }
