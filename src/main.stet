@@ -94,6 +94,21 @@ fn complain(code: u8, message: Str) -> u8 {
 }
 
 fn main() -> u8 {
+  // Once it has started on the job, it exits with 0 just if all is well and the report was printed.
+  claim if run called {
+    (result == 0)
+      == (report.Report.print returned _ and any run(_) returned plan { plan.is_all_well() })
+  }
+
+  // The report is the one for this run's plan.
+  claim before report.describe(described, _) {
+    any run(_) returned plan { identical(plan, described) }
+  }
+
+  claim before report.Report.print(printed) {
+    any report.describe(_, _) returned summary { summary == printed }
+  }
+
   options = cli.read<Options>("texlib") catch e { return cli.report(e) }
   plan = run(options) catch e {
     return match e {
@@ -103,7 +118,7 @@ fn main() -> u8 {
   }
 
   summary = report.describe(plan, is_preview: not options.should_copy)
-  io.with_stdout(add => add(summary.text)) catch e {
+  summary.print() catch e {
     return complain(write_failed_code, "the report was lost: {e}")
   }
 

@@ -124,3 +124,13 @@ pub fn Folder.gaps(self) -> List<Gap> {
   prove missing.is_empty() or @lacks(missing[0])
   missing
 }
+
+pub spec fn Plan.files_everything(self) -> Bool {
+  @doubts.is_empty() and every folder in @folders {
+    every entry in folder.entries { entry.state is :to_copy | :copied | :already_filed }
+  }
+}
+
+pub spec fn Plan.is_all_well(self) -> Bool {
+  @files_everything() and every folder in @folders { folder.is_complete() }
+}
