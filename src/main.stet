@@ -16,7 +16,7 @@ import ./sizes { Dimensions }
 // Nothing is ever changed, replaced or removed. All that the program adds is folders and new files.
 claim never uses files except [files.read, io.make_folders, io.lock, io.sync, file_details.copy_new]
 
-type Extension = Text
+type Format = Text
   where labels.image_extensions.has(it.lower_ascii()), "isn't an image format, such as png"
 
 // Groups the texture images in SOURCE into materials, and shows how they'd be filed in LIBRARY.
@@ -24,9 +24,9 @@ type Extension = Text
 data Options {
   source: cli.File,
   library: cli.File,
-  sizes: cli.File,          // a CSV file with each image's path in SOURCE, width and height
-  prefer: List<Extension>,  // the format to file when an image comes in several; repeat, best first
-  should_copy: Bool,        // copy the images; without this, nothing is written
+  sizes: cli.File,       // a CSV file with each image's path in SOURCE, width and height
+  prefer: List<Format>,  // the format to file when an image comes in several; repeat, best first
+  should_copy: Bool,     // copy the images; without this, nothing is written
 }
 
 Options is cli.Cli {

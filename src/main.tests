@@ -391,17 +391,17 @@ table Kind   | word: Str    | need: Str {
   ao         | "AO"         | ""
 }
 
-type Format = png | jpg
+type FileFormat = png | jpg
 type OneOrTwo = Int where 1 <= it <= 2
 
 data Spot { kind: Kind, thousands: OneOrTwo, tile: OneOrTwo }
-data Download { spot: Spot, format: Format }
+data Download { spot: Spot, format: FileFormat }
 
 data Run {
   has_basics: Bool,  // The downloads include a complete set, with one resolution and one tile.
   extras: Set<Download>,
   edition: OneOrTwo,  // A later edition has the same names, but other contents.
-  preferred: Format?,
+  preferred: FileFormat?,
   should_copy: Bool,
 } where extras.size <= 4
 

@@ -3,6 +3,7 @@ import ./labels { Label }
 import ./properties { Property, are_opposites }
 import ./roles
 import ./sizes { Dimensions }
+import ./slots { Extension }
 import ./vocabulary
 import ./words { Word }
 
@@ -14,7 +15,7 @@ pub data Name {
   folder_properties: List<Property>,  // of folders such as Roughness/
   stem: List<Word>,
   labels: List<Label>,
-  extension: Text,
+  extension: Extension,
 }
 
 const generic_folders: List<Text> = ["", "textures", "texture", "tex", "maps", "images", "regular"]
@@ -70,7 +71,7 @@ pub fn parse(path: Str, size: Dimensions?, source_name: Str) -> Name {
     folder_properties,
     stem: file.words,
     labels: all_labels,
-    extension: extension_of(path),
+    extension: Extension(extension_of(path)),
   }
 }
 

@@ -7,6 +7,7 @@ import ./numbers { Numbering, Stripped }
 import ./phrases
 import ./properties { Property }
 import ./sizes { Dimensions }
+import ./slots { Extension }
 import ./words { Word }
 
 // Two packs may each have an "oak", and their images must not be mixed.
@@ -15,7 +16,7 @@ pub data MaterialId { pack: Text, name: Text }
 // What an image turned out to be.
 pub data Reading {
   path: Text,
-  extension: Text,
+  extension: Extension,
   material: MaterialId,
   base: MaterialId,  // The material without the words after the property, such as VAR2.
   property: Property,

@@ -48,6 +48,39 @@ fn state_of(slot: Slot, held: Map<Slot, Existing>, is_filed: Bool) -> State {
   if held.get(slot) is some(found) { :taken(found.name) } else { :to_copy }
 }
 
+pub spec fn Entry.is_from(self, set: TextureSet) -> Bool {
+  set.images.get(@slot) is some(source)
+    and @source == source.path
+    and @name == @slot.uniform_name(set.material.name, source.extension)
+}
+
+proof fn names_differ(set: TextureSet, a: Entry, b: Entry) {
+  require a.is_from(set), b.is_from(set)
+  claim if a.name == b.name { a.slot == b.slot }
+
+  (first, second) = (set.images[a.slot], set.images[b.slot])
+  slots.names_differ(set.material.name, a.slot, first.extension, b.slot, second.extension)
+}
+
+// The entries are the set's images, each under the name of its slot.
+pub spec fn Folder.is_plan_for(self, set: TextureSet) -> Bool {
+  @material == set.material
+    and @tiles == set.tiles
+    and (every slot, source in set.images {
+      any entry in @entries { entry.slot == slot and entry.source == source.path }
+    })
+    and every entry in @entries { entry.is_from(set) }
+}
+
+// No two entries share a slot or a name, and none is copied into a slot that was held.
+pub spec fn Folder.has_no_clash(self) -> Bool {
+  @entries.all_distinct(entry => entry.slot)
+    and @entries.all_distinct(entry => entry.name)
+    and every entry in @entries {
+      entry.state is not :to_copy | :copied or not @held.has(entry.slot)
+    }
+}
+
 // `existing` has the names in the material's folder. `is_copy_of` takes one of those and a source's
 // path, and compares their contents.
 pub fn Folder.plan<E>(
@@ -55,16 +88,36 @@ pub fn Folder.plan<E>(
   existing: [Existing],
   is_copy_of: fn(Str, Str) -> Bool fails E,
 ) -> Folder {
+  claim if succeeds { result.is_plan_for(set) }
+  claim if succeeds { result.has_no_clash() }
+
   held = held_slots(set.material.name, existing)
   existing_names = Set.of(existing.map(found => found.name))
   var entries = List<Entry>()
   for slot, source in set.images {
+    invariant every entry in entries { not _rest.has(entry.slot) }
+    invariant entries.all_distinct(entry => entry.slot)
+    invariant every entry in entries { entry.is_from(set) }
+    invariant every entry in entries {
+      entry.state is not :to_copy | :copied or not held.has(entry.slot)
+    }
+
     name = slot.file_name(set.material.name, source.extension)
     is_filed = existing_names.has(name) and is_copy_of(name, source.path)
     entries.push(Entry { source: source.path, name, slot, state: state_of(slot, held, is_filed) })
   }
 
   entries.sort_by(entry => (entry.slot.size.width, entry.name[..]))
+  prove entries.all_distinct(entry => entry.slot)
+  prove every entry in entries { entry.is_from(set) }
+  prove every a in entries {
+    every b in entries {
+      if a.name == b.name { a.slot == b.slot }
+    }
+  } by {
+    names_differ(set, a, b)
+  }
+
   Folder { material: set.material, entries, held, tiles: set.tiles }
 }
 

@@ -30,7 +30,28 @@ pub type Property =
   | metallic_smoothness
   | specular_glossiness
 
-pub fn Property.label(self) -> Text { @name.replace("_", "-") }
+pub fn Property.label(self) -> Text {
+  claim result == @word()
+
+  @name.replace("_", "-")
+}
+
+// The label, for the claims.
+pub spec fn Property.word(self) -> [u8] {
+  match self {
+    :normal_gl => "normal-gl"
+    :normal_dx => "normal-dx"
+    :metallic_roughness => "metallic-roughness"
+    :metallic_smoothness => "metallic-smoothness"
+    :specular_glossiness => "specular-glossiness"
+    else => @name.bytes
+  }
+}
+
+pub proof fn words_differ(a: Property, b: Property) {
+  claim not a.word().has('_') and not b.word().has('_')
+  claim if a.word() == b.word() { a == b }
+}
 
 pub fn Property.from_label(label: Str) -> Property? {
   Property.all.first_where(property => property.label() == label)

@@ -1,10 +1,10 @@
 // Groups the images into sets, with at most one in each slot.
 import ./doubts { Doubt }
 import ./packs { MaterialId, Reading, Readings }
-import ./slots { Slot }
+import ./slots { Extension, Slot }
 import ./variants
 
-pub data Source { path: Text, extension: Text }
+pub data Source { path: Text, extension: Extension }
 
 pub data TextureSet {
   material: MaterialId,

@@ -6,8 +6,67 @@ import ./sizes { Dimensions, Pixels }
 // so that no arithmetic can renumber it.
 pub data Slot { property: Property, size: Dimensions, tile: Text? }
 
+// With a dot in it, an extension could pass for a tile.
+pub type Extension = Text where not it.has('.')
+
+// README.md's MATERIAL_PROPERTY_RESOLUTION[.TILE].EXTENSION, for the claims.
+pub spec fn Slot.uniform_name(self, material: Str, extension: Str) -> [u8] {
+  material.bytes
+    + ['_']
+    + (@property.word() + ['_'] + (size_text(@size) + ['.'] + ending(@tile, extension)))
+}
+
+spec fn size_text(size: Dimensions) -> [u8] {
+  if size.width == size.height and size.width % 1024 == 0 {
+    signed_decimal(size.width / 1024) + ['k']
+  } else {
+    signed_decimal(size.width) + ['x'] + signed_decimal(size.height)
+  }
+}
+
+spec fn ending(tile: Text?, extension: Str) -> [u8] {
+  if tile is some(digits) { digits.bytes + ['.'] + extension.bytes } else { extension.bytes }
+}
+
+proof fn sizes_differ(a: Dimensions, b: Dimensions) {
+  claim not size_text(a).has('.') and not size_text(b).has('.')
+  claim if size_text(a) == size_text(b) { a == b }
+
+  distinct_ints_print_differently(a.width / 1024, b.width / 1024)
+  distinct_ints_print_differently(a.width, b.width)
+  distinct_ints_print_differently(a.height, b.height)
+  joined_parts_match(
+    signed_decimal(a.width),
+    signed_decimal(a.height),
+    'x',
+    signed_decimal(b.width),
+    signed_decimal(b.height),
+  )
+}
+
+// Two slots never share a name, whatever their images' formats.
+pub proof fn names_differ(
+  material: Str,
+  a: Slot,
+  a_format: Extension,
+  b: Slot,
+  b_format: Extension,
+) {
+  claim if a.uniform_name(material, a_format) == b.uniform_name(material, b_format) { a == b }
+
+  (a_end, b_end) = (ending(a.tile, a_format), ending(b.tile, b_format))
+  (a_rest, b_rest) = (size_text(a.size) + ['.'] + a_end, size_text(b.size) + ['.'] + b_end)
+  properties.words_differ(a.property, b.property)
+  sizes_differ(a.size, b.size)
+  joined_parts_match(a.property.word(), a_rest, '_', b.property.word(), b_rest)
+  joined_parts_match(size_text(a.size), a_end, '.', size_text(b.size), b_end)
+  prove if a_end == b_end { a.tile == b.tile }
+}
+
 // Only an exact square is called 2k, so that different dimensions never share a label.
 pub fn resolution_label(size: Dimensions) -> Text {
+  claim result == size_text(size)
+
   if size.width == size.height and size.width % 1024 == 0 { return "{size.width / 1024}k" }
   "{size.width}x{size.height}"
 }
@@ -27,6 +86,8 @@ fn parse_resolution(label: Str) -> Dimensions? {
 
 // Returns a name such as oak_color_2k.png or robot_normal-gl_4k.1002.exr.
 pub fn Slot.file_name(self, material: Str, extension: Str) -> Text {
+  claim result == @uniform_name(material, extension)
+
   stem = "{material}_{@property.label()}_{resolution_label(@size)}"
   if @tile is some(tile) { "{stem}.{tile}.{extension}" } else { "{stem}.{extension}" }
 }
