@@ -25,6 +25,16 @@ pub data Reading {
   is_set_aside: Bool = false,  // It already has a doubt, and only shows that its tile exists.
 }
 
+// A shared image has a reading in each variant.
+pub spec fn Reading.is_same_image(self, other: Reading) -> Bool {
+  @path == other.path
+    and @extension == other.extension
+    and @property == other.property
+    and @tile == other.tile
+    and @size == other.size
+    and @is_set_aside == other.is_set_aside
+}
+
 pub data Readings { understood: List<Reading> = [], doubts: Map<Text, Doubt> = Map() }
 
 fn reading_of(image: Described, stripped: Stripped) -> Reading {

@@ -14,6 +14,29 @@ pub data TextureSet {
 
 pub data Grouping { sets: List<TextureSet>, doubts: Map<Text, Doubt> }
 
+// The image is in the slot for its own property, resolution and tile.
+pub spec fn is_placed(reading: Reading, slot: Slot, path: Text) -> Bool {
+  not reading.is_set_aside
+    and path == reading.path
+    and slot.property == reading.property
+    and reading.size == slot.size
+    and slot.tile == reading.tile
+}
+
+pub spec fn TextureSet.has_path(self, path: Text) -> Bool {
+  any _, source in @images { source.path == path }
+}
+
+pub spec fn TextureSet.is_made_of(self, readings: [Reading]) -> Bool {
+  every slot, source in @images {
+    @tiles.has(slot.tile) and any reading in readings { is_placed(reading, slot, source.path) }
+  }
+}
+
+pub spec fn Grouping.accounts_for(self, path: Text) -> Bool {
+  @doubts.has(path) or any set in @sets { set.has_path(path) }
+}
+
 // Lower is better, and all the formats that weren't asked for are equally bad.
 fn rank(source: Source, preferred: [Text]) -> Int {
   preferred.find(source.extension) else preferred.size
@@ -41,12 +64,21 @@ fn fits_on_disk(material: MaterialId, slot: Slot, source: Source) -> Bool {
   max(material.pack.size, slot.file_name(material.name, source.extension).size) <= max_name_bytes
 }
 
-fn build_set(
-  material: MaterialId,
-  readings: [Reading],
-  preferred: [Text],
-  edit doubts: Map<Text, Doubt>,
-) -> TextureSet {
+fn find_contenders(readings: [Reading], edit doubts: Map<Text, Doubt>) -> Map<Slot, List<Source>> {
+  claim every slot, rivals in result {
+    every source in rivals {
+      any reading in readings { is_placed(reading, slot, source.path) }
+    }
+  }
+
+  claim every reading in readings {
+    reading.is_set_aside or doubts.has(reading.path) or any _, rivals in result {
+      any source in rivals { source.path == reading.path }
+    }
+  }
+
+  claim every path, _ in old doubts { doubts.has(path) }
+
   var contenders = Map<Slot, List<Source>>()
   for reading in readings {
     if reading.is_set_aside { continue }
@@ -60,18 +92,62 @@ fn build_set(
     contenders.get_or_insert(slot, []).push(source)
   }
 
+  contenders
+}
+
+// Returns the image to file in a slot, and gives each of the others a doubt.
+fn settle_rivalry(
+  material: MaterialId,
+  slot: Slot,
+  rivals: [Source],
+  preferred: [Text],
+  edit doubts: Map<Text, Doubt>,
+) -> Source? {
+  claim if result is some(source) { rivals.has(source) }
+  claim every source in rivals { result == source or doubts.has(source.path) }
+  claim every path, _ in old doubts { doubts.has(path) }
+
+  chosen = choose(rivals, preferred)
+  for at, source in rivals {
+    if at != chosen {
+      doubts[source.path] = if chosen is none { :has_rival } else { :not_preferred }
+    }
+  }
+
+  winner = rivals[try chosen]
+  if fits_on_disk(material, slot, winner) { return winner }
+  doubts[winner.path] = :name_too_long
+  none
+}
+
+fn build_set(
+  material: MaterialId,
+  readings: [Reading],
+  preferred: [Text],
+  edit doubts: Map<Text, Doubt>,
+) -> TextureSet {
+  claim result.material == material and result.is_made_of(readings)
+  claim every reading in readings { result.tiles.has(reading.tile) }
+  claim every reading in readings {
+    reading.is_set_aside or doubts.has(reading.path) or result.has_path(reading.path)
+  }
+
+  claim every path, _ in old doubts { doubts.has(path) }
+
+  contenders = find_contenders(readings, edit doubts)
   var images = Map<Slot, Source>()
   for slot, rivals in contenders {
-    chosen = choose(rivals, preferred)
-    for at, source in rivals {
-      if at != chosen {
-        doubts[source.path] = if chosen is none { :has_rival } else { :not_preferred }
-      } else if fits_on_disk(material, slot, source) {
-        images[slot] = source
-      } else {
-        doubts[source.path] = :name_too_long
-      }
+    invariant every done, source in images { contenders.get(done) is some(all) and all.has(source) }
+    invariant every done, all in contenders {
+      _rest.has(done)
+        or every source in all { doubts.has(source.path) or images.get(done) == source }
     }
+
+    images[slot] = settle_rivalry(material, slot, rivals, preferred, edit doubts) else continue
+  }
+
+  prove every slot, source in images {
+    any reading in readings { is_placed(reading, slot, source.path) }
   }
 
   TextureSet { material, images, tiles: Set.of(readings.map(reading => reading.tile)) }
@@ -79,10 +155,40 @@ fn build_set(
 
 // `preferred` lists file extensions, best first. The sets are in order of their names.
 pub fn group(readings: Readings, preferred: [Text]) -> Grouping {
+  // Each image is in a set or has a doubt.
+  claim every path, _ in readings.doubts { result.doubts.has(path) }
+  claim every reading in readings.understood {
+    reading.is_set_aside or result.accounts_for(reading.path)
+  }
+
+  // A material has one set, with the tiles of all its images, and each slot has an image that fits.
+  claim result.sets.all_distinct(set => set.material)
+  claim every set in result.sets { set.is_made_of(readings.understood) }
+  claim every set in result.sets {
+    every reading in readings.understood {
+      if reading.material == set.material { set.tiles.has(reading.tile) }
+    }
+  }
+
   var doubts = readings.doubts, sets = List<TextureSet>()
-  for material, members in variants.by_material(readings.understood) {
+  materials = variants.by_material(readings.understood)
+  for material, members in materials {
+    invariant every set in sets { not _rest.has(set.material) }
+    invariant sets.all_distinct(set => set.material)
+    invariant every set in sets { set.is_made_of(readings.understood) }
+    invariant every done, images in materials {
+      _rest.has(done) or every image in images {
+        image.is_set_aside or doubts.has(image.path) or any set in sets { set.has_path(image.path) }
+      }
+    }
+
     set = build_set(material, members, preferred, edit doubts)
+    prove set.is_made_of(readings.understood)
     if not set.images.is_empty() { sets.push(set) }
+  }
+
+  prove every image in readings.understood {
+    image.is_set_aside or doubts.has(image.path) or any set in sets { set.has_path(image.path) }
   }
 
   sets.sort_by(set => (set.material.pack[..], set.material.name[..]))

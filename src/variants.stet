@@ -7,28 +7,95 @@ fn is_color_of(base: MaterialId, variant: [Reading]?) -> Bool {
   images.all(image => image.is_set_aside or (image.property == :color and image.base == base))
 }
 
+pub spec fn is_among(image: Reading, readings: [Reading]) -> Bool {
+  any reading in readings { reading.is_same_image(image) }
+}
+
+pub spec fn is_kept(image: Reading, materials: Map<MaterialId, List<Reading>>) -> Bool {
+  any _, members in materials { is_among(image, members) }
+}
+
+// Gives each variant the base's images, apart from its colors.
+fn share(
+  edit materials: Map<MaterialId, List<Reading>>,
+  base: MaterialId,
+  variants: Set<MaterialId>,
+) {
+  proved require not variants.is_empty() and not variants.has(base)
+  claim every _, images in materials {
+    every image in images { is_kept(image, old materials) }
+  }
+
+  claim every _, images in old materials {
+    every image in images { image.is_set_aside or is_kept(image, materials) }
+  }
+
+  claim every material, images in materials {
+    (old materials).get(material) is some(own) and every image in own { images.has(image) }
+  }
+
+  of_base = copy materials.get(base) else return
+  common = of_base.filter(image => image.property != :color)
+  for material in variants {
+    invariant every _, images in materials {
+      every image in images { is_kept(image, old materials) }
+    }
+
+    invariant every id, images in materials {
+      (old materials).get(id) is some(own) and every image in own { images.has(image) }
+    }
+
+    invariant every id, _ in old materials { materials.has(id) }
+    invariant every done in variants {
+      _rest.has(done)
+        or (materials.get(done) is some(images)
+          and every image in common { is_among(image, images) })
+    }
+
+    materials[material] += common.map(image => Reading { ..image, material })
+  }
+
+  // With no color of its own, the base is no material.
+  if of_base.all(image => image.property != :color or image.is_set_aside) {
+    _ = materials.swap_remove(base)
+    spec heir = variants.keys()[0]
+    prove materials.get(heir) is some(images) and every image in common { is_among(image, images) }
+    prove every image in of_base { image.is_set_aside or is_kept(image, materials) }
+  }
+}
+
 // Returns each material's images, including those that it shares. One that's set aside goes where
 // it would have gone, but has no say in what's shared.
 pub fn by_material(readings: [Reading]) -> Map<MaterialId, List<Reading>> {
+  // Sharing changes no image, and loses none that could be filed.
+  claim every _, members in result {
+    every member in members { is_among(member, readings) }
+  }
+
+  claim every reading in readings { reading.is_set_aside or is_kept(reading, result) }
+  claim every reading in readings {
+    if result.get(reading.material) is some(own) { own.has(reading) }
+  }
+
   var materials = readings.group_by(reading => reading.material)
   of_variants =
     readings.filter(reading => reading.material != reading.base and not reading.is_set_aside)
   for base, members in of_variants.group_by(reading => reading.base) {
+    invariant every _, images in materials {
+      every image in images { is_among(image, readings) }
+    }
+
+    invariant every reading in readings { reading.is_set_aside or is_kept(reading, materials) }
+    invariant every reading in readings {
+      if materials.get(reading.material) is some(own) { own.has(reading) }
+    }
+
     variants = Set.of(members.map(member => member.material))
 
     // A variant with a normal map of its own isn't just another color, and nor may the rest be.
     if not variants.all(variant => is_color_of(base, materials.get(variant))) { continue }
 
-    of_base = copy materials.get(base) else continue
-    common = of_base.filter(image => image.property != :color)
-    for material in variants {
-      materials[material] += common.map(image => Reading { ..image, material })
-    }
-
-    // With no color of its own, the base is no material.
-    if of_base.all(image => image.property != :color or image.is_set_aside) {
-      _ = materials.swap_remove(base)
-    }
+    share(edit materials, base, variants)
   }
 
   materials
