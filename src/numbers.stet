@@ -7,6 +7,14 @@ import ./words { Word }
 // One number in a name. `part` and `at` find it among the name's parts.
 data Number { part: Size, at: Size, word: Word, value: Int, column: Text }
 
+spec fn Number.is_in(self, parts: [List<Word>]) -> Bool {
+  @part < parts.size and @at < parts[@part].size and parts[@part][@at] == @word
+}
+
+spec fn Number.precedes(self, other: Number) -> Bool {
+  @part < other.part or (@part == other.part and @at < other.at)
+}
+
 // What siblings have in one place of the same pattern, such as the # of robot_*_#.
 data Column {
   tile_numbers: Set<Int> = Set(),
@@ -35,6 +43,14 @@ fn place_of(image: Described, number: Number) -> Place {
 
 // A number with a letter after it, as in 076C, or too long for an Int, can only be part of a name.
 fn find_numbers(parts: [List<Word>]) -> List<Number> {
+  claim every number in result {
+    number.is_in(parts) and number.word.text.to_int() == number.value
+  }
+
+  claim every j in 0..result.size {
+    every i in 0..j { result[i].precedes(result[j]) }
+  }
+
   pattern = parts
     .map(part => part.map(word => if word.is_number() { "#" } else { word.text }).join("-"))
     .join("/")
@@ -131,11 +147,17 @@ fn Numbering.is_side(self, image: Described, number: Number, basis: Basis) -> Bo
 }
 
 fn Numbering.role(self, image: Described, number: Number, basis: Basis) -> Role {
+  claim if result == :resolution and basis == :own_entry and 1001 <= number.value <= 1999 {
+    image.name.size is some(size) and size.has_side(number.value)
+  }
+
   if is_padded(number.word) { return :variant }
   column = @columns[number.column]
 
   // Oak_1, Oak_2 and Oak_4 may count in K. With just the first two, that could be chance.
-  if column.thousands is some(values) and values.size >= 2 {
+  if column.thousands is some(values)
+      and values.size >= 2
+      and not roles.is_tile_number(number.value) {
     return if values.all(value => value <= 2) { :unsure } else { :resolution }
   }
 
@@ -181,7 +203,44 @@ fn labeled_tiles(image: Described) -> List<Text> {
   image.name.labels.filter_map(label => if label is :tile(tile) { tile } else { none })
 }
 
+// A word may only leave a name as its tile, or as a number that's the image's size or can't be a
+// tile.
+pub spec fn may_drop(word: Word, image: Described, tile: Text?) -> Bool {
+  tile == word.text
+    or (word.text.to_int() is some(value)
+      and (not (1001 <= value <= 1999)
+        or (image.name.size is some(size) and (size.width == value or size.height == value))))
+}
+
+pub spec fn keeps_words(kept: [Word], part: [Word], image: Described, tile: Text?) -> Bool {
+  every word in part { kept.has(word) or may_drop(word, image, tile) }
+}
+
+pub spec fn Stripped.loses_no_tile(self, image: Described) -> Bool {
+  keeps_words(@before, image.before, image, @tile)
+    and keeps_words(@after, image.after, image, @tile)
+    and @folders.size == image.name.folders.size
+    and every at, folder in image.name.folders { keeps_words(@folders[at], folder, image, @tile) }
+}
+
 pub fn Numbering.strip(self, image: Described, basis: Basis = :own_entry) -> Stripped {
+  // The tile is one that the name has, digit for digit.
+  claim if succeeds and result.tile is some(tile) {
+    image.name.labels.has(:tile(tile))
+      or any part in image.name.folders + [image.before, image.after] {
+        any word in part { word.text == tile }
+      }
+  }
+
+  // No tile is dropped, whether it's labeled or a bare number.
+  claim if succeeds {
+    every label in image.name.labels {
+      if label is :tile(tile) { result.tile == tile }
+    }
+  }
+
+  claim if succeeds and basis == :own_entry { result.loses_no_tile(image) }
+
   if basis is :own_entry and image.name.labels.has(:size(false)) and image.name.size is not none {
     fail Doubt.wrong_size
   }
@@ -194,7 +253,13 @@ pub fn Numbering.strip(self, image: Described, basis: Basis = :own_entry) -> Str
     + found.filter(number => @role(image, number, basis) is :tile).map(number => number.word.text)
   if tiles.any(tile => tile != tiles[0]) { fail Doubt.several_tiles }
 
-  for _, number in reverse found {
+  spec whole = parts
+  for left, number in reverse found {
+    invariant parts.size == whole.size
+    invariant every earlier in found[..left] { earlier.is_in(parts) }
+    invariant basis != :own_entry
+      or every at, part in whole { keeps_words(parts[at], part, image, tiles.first()) }
+
     role = match tiles.first() {
       some(tile) => @role_in_tile(image, number, tile, basis)
       none => @role(image, number, basis)

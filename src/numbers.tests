@@ -74,6 +74,10 @@ test "small numbers are resolutions if they follow the dimensions" {
   expect read_pack("a_color_1:1024 a_color_2:2048") == "?ambiguous_number ?ambiguous_number"
 }
 
+test "a tile is never dropped as a size in K" {
+  expect read_pack("a_color_1001:1025024 a_color_1002:1026048") == "a@1001 a@1002"
+}
+
 test "a name has to agree with the list, and with itself" {
   expect read_pack("a_color_4k b_color_4096") == "?wrong_size ?wrong_size"
   expect read_pack("a_u1_v1_color.1001 1002/b_color.1002") == "?several_tiles b@1002"
