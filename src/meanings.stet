@@ -110,6 +110,10 @@ fn Habits.letter_meaning(self, letter: Letter, siblings: Siblings) -> Property? 
 
 // Returns a term for each letter that stands for a property.
 fn Habits.letter_terms(self, name: Name) -> List<Term> {
+  claim if succeeds {
+    every term in result { term.agrees_with(name.stem) }
+  }
+
   var terms = List<Term>()
   for at, word in name.stem {
     letter = Letter.from_name(word.text) else continue
@@ -150,6 +154,8 @@ fn Habits.support(self, name: Name, term: Term, terms: [Term]) -> Support {
 
 // Returns the one term that has the best support, or none if no term has any.
 fn Habits.best_term(self, name: Name, terms: [Term]) -> Term? {
+  claim if succeeds and result is some(term) { terms.has(term) }
+
   ranks = terms.map(term => Int(@support(name, term, terms)))
   best = try ranks.max()
   if best == Int(Support.unbacked) { return none }
@@ -205,17 +211,48 @@ table named_finish(packed: Property) -> Property? {
   else                                         => none
 }
 
+// Neither a folder nor a word after the property says that the image is the opposite.
+pub spec fn Described.is_uncontradicted(self) -> Bool {
+  (every folder in @name.folder_properties { not are_opposites(@property, folder) })
+    and every word in @after { not vocabulary.contradicts(word.text, @property) }
+}
+
+fn finishes_from(stem: [Word], start: Size) -> List<Property> {
+  claim every at in start..stem.size {
+    (result.has(:glossiness) or not vocabulary.says_glossiness(stem[at].text))
+      and (result.has(:roughness) or not vocabulary.says_roughness(stem[at].text))
+  }
+
+  stem[start..].filter_map(word => vocabulary.final_finish(word.text))
+}
+
 fn describe_as(name: Name, said: Property, start: Size, end: Size, later: [Term]) -> Described {
+  claim if succeeds { result.name == name and result.is_uncontradicted() }
+  claim if succeeds {
+    result.property == said or result.property is :normal_gl | :normal_dx
+  }
+
+  claim if succeeds {
+    every at, word in name.stem {
+      if start == end or at >= end { not vocabulary.contradicts(word.text, result.property) }
+    }
+  }
+
   if name.folder_properties.any(folder => not agree(folder, said)) { fail Doubt.several_properties }
   conventions = name.labels.filter_map(label => if label is :convention(c) { c } else { none })
 
   // A phrase that's run into one word, and wasn't taken for the property, has no term.
-  following = if start == end { name.stem[..] } else { name.stem[end..] }  // All follow a folder.
   run_together = name.stem.filter_map(word => vocabulary.phrase_meaning(word.text))
-    + following.filter_map(word => vocabulary.final_finish(word.text))
+  finishes = finishes_from(name.stem, if start == end { 0 } else { end })  // All follow a folder.
+  spec said_later = finishes
   spelled = later.map(term => term.meaning.property)
-  others =
-    name.folder_properties + conventions + run_together + spelled + spelled.filter_map(named_finish)
+  others = name.folder_properties
+    + conventions
+    + run_together
+    + spelled
+    + spelled.filter_map(named_finish)
+    + finishes
+  prove every finish in said_later { others.has(finish) }
   Described.around(name, settle(said, others, says_inverted(name)), start, end)
 }
 
@@ -224,6 +261,13 @@ pub fn says_preview(name: Name) -> Bool {
 }
 
 pub fn Habits.describe(self, name: Name) -> Described {
+  claim if succeeds { result.name == name and result.is_uncontradicted() }
+
+  // Whatever its siblings, a name that ends in one finish never comes out as the other.
+  claim if succeeds and name.stem.last() is some(word) {
+    not vocabulary.contradicts(word.text, result.property)
+  }
+
   if says_preview(name) { fail Doubt.preview }
 
   // A picture that's named after a material, such as Paint_Gloss beside Paint_Gloss_Normal.

@@ -66,8 +66,20 @@ table is_inverse_of(first: Property, second: Property) -> Bool {
   _                   | _                    => false
 }
 
+spec fn is_pair(a: Property, b: Property, one: Property, other: Property) -> Bool {
+  (a == one and b == other) or (a == other and b == one)
+}
+
 // Whether a renderer that was given one in place of the other would show the material inside out.
 pub fn are_opposites(first: Property, second: Property) -> Bool {
+  // Other claims rely on this function, so here are the pairs again, from NOTES.md.
+  claim result
+    == (is_pair(first, second, :glossiness, :roughness)
+      or is_pair(first, second, :opacity, :transparency)
+      or is_pair(first, second, :height, :depth)
+      or is_pair(first, second, :normal_gl, :normal_dx)
+      or is_pair(first, second, :metallic_roughness, :metallic_smoothness))
+
   is_inverse_of(first, second) or is_inverse_of(second, first)
 }
 

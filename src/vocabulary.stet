@@ -80,6 +80,21 @@ pub fn phrase_meaning(spelling: Str) -> Property? {
   }
 }
 
+// The plainest words for each finish, for the claims.
+pub spec fn says_glossiness(word: Str) -> Bool {
+  word == "gloss"
+    or word == "smooth"
+    or word.ends_with("glossiness")
+    or word.ends_with("smoothness")
+}
+
+pub spec fn says_roughness(word: Str) -> Bool { word == "rough" or word.ends_with("roughness") }
+
+pub spec fn contradicts(word: Str, property: Property) -> Bool {
+  (property == :roughness and says_glossiness(word))
+    or (property == :glossiness and says_roughness(word))
+}
+
 const finish_words: List<Text> = [
   "glossiness", "smoothness", "roughness", "gloss", "smooth", "rough",
 ]
@@ -87,26 +102,45 @@ const finish_words: List<Text> = [
 // Returns the finish that an unknown spelling ends in, such as coatglossiness. An everyday word
 // only counts after a known one, so reflrough has a finish and scarborough has none.
 pub fn final_finish(spelling: Str) -> Property? {
+  claim if says_glossiness(spelling) { result == :glossiness }
+  claim if says_roughness(spelling) { result == :roughness }
+
   bare = spelling.trim_suffix("map")
   ending = try finish_words.first_where(word => bare.ends_with(word))
   meaning = try meaning_of(ending)
-  is_known = meaning.is_technical or meaning_of(bare.trim_suffix(ending)) is not none
+  is_known =
+    meaning.is_technical or bare == ending or meaning_of(bare.trim_suffix(ending)) is not none
   if is_known { meaning.property } else { none }
 }
 
 // The words from start up to end, which may spell the image's property.
 pub data Term { start: Size, end: Size, meaning: Meaning }
 
+// The term is inside the stem, and doesn't end in its own opposite.
+pub spec fn Term.agrees_with(self, stem: [Word]) -> Bool {
+  @start < @end <= stem.size and not contradicts(stem[@end - 1].text, @meaning.property)
+}
+
+proof fn ending_shows(spelling: Str, word: Str) {
+  require spelling.ends_with(word)
+  claim if says_glossiness(word) { spelling.contains("gloss") or spelling.contains("smooth") }
+  claim if says_roughness(word) { spelling.contains("rough") }
+}
+
 const max_term_words = 4  // As in Occlusion_Roughness_Metallic_Map.
 
 // Returns every reading of the words, even those that overlap.
 pub fn find_terms(stem: [Word]) -> List<Term> {
+  claim every term in result { term.agrees_with(stem) }
+
   var terms = List<Term>()
   for start in 0..stem.size {
     for end in start + 1..=min(start + max_term_words, stem.size) {
       // The 16 in DISP16 is a bit depth, but the one in Disp_16 may be anything.
       if stem[end - 1].is_number() and stem[end - 1].gap is not :attached { break }
-      meaning = meaning_of(words.glue(stem[start..end])) else continue
+      spelling = words.glue(stem[start..end])
+      meaning = meaning_of(spelling) else continue
+      proof ending_shows(spelling, stem[end - 1].text)
 
       // "Normal_Map" is one term, and not "Normal" with a word after it.
       terms.retain(term => term.start != start or term.meaning.property != meaning.property)

@@ -62,7 +62,11 @@ pub fn hyphenate(words: [Word]) -> Text {
 }
 
 // Returns the words with nothing between them, so that "Base_Color" and "basecolor" are alike.
-pub fn glue(words: [Word]) -> Text { words.map(word => word.text).join("") }
+pub fn glue(words: [Word]) -> Text {
+  claim if words.last() is some(last) { result.ends_with(last.text) }
+
+  words.map(word => word.text).join("")
+}
 
 pub fn without_color_spaces(words: [Word]) -> List<Word> {
   words.filter(word => not word.is_in_color_space)
