@@ -47,6 +47,8 @@ fn contradictions(spelling: Str, outer: [Property]) -> List<Property> {
 // The first folder with a name of its own is the pack. Images outside any such folder belong to a
 // pack that's named after the source folder.
 pub fn parse(path: Str, size: Dimensions?, source_name: Str) -> Name {
+  claim result.path == path and result.size == size
+
   parts = path.split('/').list()
   file = labels.separate(parts[parts.size - 1].cut_last('.').0, size)
   var folders = List<List<Word>>(), folder_properties = List<Property>(), all_labels = file.labels
@@ -107,6 +109,11 @@ fn Name.family(self) -> Text? {
 // 5K and 64x64 are only known for resolutions by an image's size. Once the list confirms that for
 // one of a material's tiles it holds for the rest, or they'd be split off under another name.
 pub fn parse_all(paths: [Text], dimensions: Map<Text, Dimensions>, source_name: Str) -> List<Name> {
+  claim result.size == paths.size
+  claim every at, name in result {
+    name.path == paths[at] and name.size == dimensions.get(name.path)
+  }
+
   var all = paths.map(path => parse(path, dimensions.get(path), source_name))
   if not all.any(name => name.parts().any(part => words.has_any(part, ["k", "x"]))) { return all }
 

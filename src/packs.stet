@@ -37,7 +37,35 @@ pub spec fn Reading.is_same_image(self, other: Reading) -> Bool {
 
 pub data Readings { understood: List<Reading> = [], doubts: Map<Text, Doubt> = Map() }
 
+pub spec fn Readings.accounts_for(self, path: Text) -> Bool {
+  @doubts.has(path)
+    or any reading in @understood { reading.path == path and not reading.is_set_aside }
+}
+
+// The claims of `describe` and `strip` say what their answers guarantee.
+pub spec fn was_described_as(path: Text, property: Property) -> Bool {
+  any Habits.describe(_, name) returned image { name.path == path and image.property == property }
+}
+
+pub spec fn was_numbered_as(path: Text, size: Dimensions?, tile: Text?) -> Bool {
+  any Numbering.strip(_, image, basis) returned stripped {
+    basis == :own_entry
+      and image.name.path == path
+      and image.name.size == size
+      and stripped.tile == tile
+  }
+}
+
+pub spec fn Reading.is_as_read(self) -> Bool {
+  @is_set_aside or (was_described_as(@path, @property) and was_numbered_as(@path, @size, @tile))
+}
+
 fn reading_of(image: Described, stripped: Stripped) -> Reading {
+  claim result.path == image.name.path and result.size == image.name.size
+  claim result.property == image.property
+    and result.tile == stripped.tile
+    and not result.is_set_aside
+
   pack = words.hyphenate(image.name.pack)
   Reading {
     path: image.name.path,
@@ -50,46 +78,116 @@ fn reading_of(image: Described, stripped: Stripped) -> Reading {
   }
 }
 
-fn Readings.add_pack(edit self, take pack: List<Name>) {
-  id_maps = phrases.find_id_maps(pack)
-  for path in id_maps { @doubts[path] = :no_property }
-  pack.retain(name => not id_maps.has(name.path))
-  phrases.respell(edit pack)
+// Returns the images whose property is clear, and gives each of the others a doubt.
+fn describe_pack(pack: [Name], edit doubts: Map<Text, Doubt>) -> List<Described> {
+  claim every name in pack {
+    doubts.has(name.path) or any image in result { image.name.path == name.path }
+  }
+
+  claim every path, _ in old doubts { doubts.has(path) }
+  claim every image in result { was_described_as(image.name.path, image.property) }
 
   habits = Habits.learn(pack)
   var images = List<Described>()
   for name in pack {
     images.push(habits.describe(name) catch doubt {
-      @doubts[name.path] = doubt
+      doubts[name.path] = doubt
       continue
     })
   }
 
-  numbering = Numbering.learn(images)
-  for image in images {
-    stripped = numbering.strip(image) catch doubt {
-      // Without the dimensions its numbers couldn't be judged, so that's the thing to mend.
-      @doubts[image.name.path] = if image.name.size is none { :not_listed } else { doubt }
+  images
+}
 
-      // If only the list is at fault, the image's material still has its tile.
-      as_named = numbering.strip(image, :names) catch _ { continue }
-      if as_named.tile is not none {
-        @understood.push(Reading { ..reading_of(image, as_named), is_set_aside: true })
-      }
+fn Readings.add_image(edit self, image: Described, numbering: Numbering) {
+  claim @accounts_for(image.name.path)
+  claim every path: Text {
+    if (old self).accounts_for(path) { @accounts_for(path) }
+  }
 
-      continue
+  claim every reading in @understood {
+    reading.is_set_aside
+      or (old @understood).has(reading)
+      or (reading.path == image.name.path
+        and reading.property == image.property
+        and was_numbered_as(reading.path, reading.size, reading.tile))
+  }
+
+  stripped = numbering.strip(image) catch doubt {
+    // Without the dimensions its numbers couldn't be judged, so that's the thing to mend.
+    @doubts[image.name.path] = if image.name.size is none { :not_listed } else { doubt }
+
+    // If only the list is at fault, the image's material still has its tile.
+    as_named = numbering.strip(image, :names) catch _ { return }
+    if as_named.tile is not none {
+      @understood.push(Reading { ..reading_of(image, as_named), is_set_aside: true })
     }
 
-    @understood.push(reading_of(image, stripped))
+    return
+  }
+
+  @understood.push(reading_of(image, stripped))
+}
+
+fn Readings.add_pack(edit self, take pack: List<Name>) {
+  claim every name in old pack { @accounts_for(name.path) }
+  claim every path: Text {
+    if (old self).accounts_for(path) { @accounts_for(path) }
+  }
+
+  claim every reading in @understood { (old @understood).has(reading) or reading.is_as_read() }
+
+  id_maps = phrases.find_id_maps(pack)
+  for path in id_maps { @doubts[path] = :no_property }
+  pack.retain(name => not id_maps.has(name.path))
+  phrases.respell(edit pack)
+  prove every name in old pack {
+    @doubts.has(name.path) or any kept in pack { kept.path == name.path }
+  }
+
+  images = describe_pack(pack, edit @doubts)
+  numbering = Numbering.learn(images)
+  spec described = self
+  for at, image in images {
+    invariant every done in images[..at] { @accounts_for(done.name.path) }
+    invariant every path: Text {
+      if described.accounts_for(path) { @accounts_for(path) }
+    }
+
+    invariant every reading in @understood {
+      (old @understood).has(reading) or reading.is_as_read()
+    }
+
+    @add_image(image, numbering)
+  }
+
+  prove every name in old pack {
+    described.accounts_for(name.path) or any image in images { image.name.path == name.path }
   }
 }
 
 pub fn read_all(paths: [Text], dimensions: Map<Text, Dimensions>, source_name: Str) -> Readings {
+  claim every path in paths { result.accounts_for(path) }
+  claim every reading in result.understood { reading.is_as_read() }
+
   all_names = names.parse_all(paths, dimensions, source_name)
   var readings = Readings {}
-  for _, pack in take all_names.group_by(name => words.hyphenate(name.pack)) {
+  by_pack = all_names.group_by(name => words.hyphenate(name.pack)).into_list()
+  spec groups = by_pack
+  prove every name in all_names {
+    any group in groups { group.1.has(name) }
+  }
+
+  for at, (_, pack) in take by_pack {
+    invariant every done in groups[..at] {
+      every name in done.1 { readings.accounts_for(name.path) }
+    }
+
+    invariant every reading in readings.understood { reading.is_as_read() }
+
     readings.add_pack(pack)
   }
 
+  prove every name in all_names { readings.accounts_for(name.path) }
   readings
 }

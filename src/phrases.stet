@@ -75,6 +75,8 @@ fn materials_with_normals(images: [Described], numbering: Numbering) -> Set<Text
 // Takes the names of one pack, and puts a plain word, such as "specular", in place of each phrase
 // that's a property. That's where the shorter name has a normal map, and the longer one has none.
 pub fn respell(edit pack: [Name]) {
+  claim every at, name in pack { name == Name { ..(old pack)[at], stem: name.stem } }
+
   var phrases = Map<Int, Phrase>()
   for at, name in pack {
     if find_phrase(name) is some(phrase) { phrases[at] = phrase }
