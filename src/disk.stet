@@ -73,6 +73,8 @@ fn leads_to_file(path: Path) -> Bool {
 }
 
 pub fn plan_folder(set: TextureSet, source: Path, library: Path) -> Folder {
+  claim if succeeds { result.is_plan_for(set) and result.has_no_clash() }
+
   folder = material_folder(library, set.material)
   listed = io.list_names(folder) catch io.Error { reason: :missing, .. } { [] }
   existing = listed.map(name => Existing { name, is_file: leads_to_file("{folder}/{name}") })
@@ -95,6 +97,11 @@ fn copy_image(entry: Entry, source: Path, folder: Path) {
 
 fn file_image(entry: Entry, source: Path, folder: Path) -> State {
   claim before copy_image(_, _, _) { entry.state is :to_copy }
+  claim if succeeds {
+    result == if entry.state is :to_copy { :copied } else { entry.state }
+  }
+
+  claim if succeeds and entry.state is :to_copy { file_details.copy_new returned _ }
 
   if entry.state is :to_copy {
     copy_image(entry, source, folder)
@@ -107,11 +114,18 @@ fn file_image(entry: Entry, source: Path, folder: Path) -> State {
 }
 
 // One image that can't be copied doesn't hold up the others.
-pub fn carry_out(edit plan: Plan, source: Path, library: Path) {
-  for edit folder in plan.folders {
-    destination = material_folder(library, folder.material)
-    for edit entry in folder.entries {
-      entry.state = file_image(entry, source, destination) catch e { :failed("{e}") }
-    }
+fn file_folder(edit folder: Folder, source: Path, library: Path) {
+  claim folder.is_outcome_of(old folder)
+
+  destination = material_folder(library, folder.material)
+  for edit entry in folder.entries {
+    entry.state = file_image(entry, source, destination) catch e { :failed("{e}") }
   }
+}
+
+pub fn carry_out(edit plan: Plan, source: Path, library: Path) {
+  claim identical(plan.doubts, old plan.doubts) and plan.folders.size == old plan.folders.size
+  claim every at, folder in plan.folders { folder.is_outcome_of((old plan).folders[at]) }
+
+  for edit folder in plan.folders { file_folder(edit folder, source, library) }
 }

@@ -12,6 +12,7 @@ import ./plans { Plan }
 import ./report
 import ./sets { Grouping }
 import ./sizes { Dimensions }
+import ./slots { Slot }
 
 // Nothing is ever changed, replaced or removed. All that the program adds is folders and new files.
 claim never uses files except [files.read, io.make_folders, io.lock, io.sync, file_details.copy_new]
@@ -56,7 +57,24 @@ fn read_sizes(path: Path) -> Map<Text, Dimensions> {
   }
 }
 
+spec fn was_read_as(path: Text, slot: Slot) -> Bool {
+  packs.was_described_as(path, slot.property) and packs.was_numbered_as(path, slot.size, slot.tile)
+}
+
 fn group_source(options: Options, listing: disk.Listing) -> Grouping {
+  claim if succeeds {
+    every path in listing.images + listing.specials { result.accounts_for(path) }
+  }
+
+  claim if succeeds { result.sets.all_distinct(set => set.material) }
+  claim if succeeds {
+    every set in result.sets {
+      every slot, source in set.images {
+        set.tiles.has(slot.tile) and was_read_as(source.path, slot)
+      }
+    }
+  }
+
   dimensions = read_sizes(options.sizes.path())
   readings = packs.read_all(listing.images, dimensions, disk.folder_name(options.source.path()))
   var grouping = sets.group(readings, options.prefer.map(format => names.uniform_extension(format)))
@@ -64,10 +82,60 @@ fn group_source(options: Options, listing: disk.Listing) -> Grouping {
   grouping
 }
 
+fn file_sets(options: Options, grouping: Grouping, other_files: Int) -> Plan {
+  claim if succeeds { result.is_plan_for(grouping) }
+
+  // A run that copies only looks for free slots once it has locked the library.
+  claim before disk.plan_folder(_, _, _) { not options.should_copy or io.lock returned _ }
+
+  source = options.source.path()
+  library = options.library.path()
+  _lock = if options.should_copy { some(disk.lock_library(library)) } else { none }
+  var plan = Plan {
+    folders: grouping.sets.map(set => disk.plan_folder(set, source, library)),
+    doubts: grouping.doubts,
+    other_files,
+  }
+
+  if options.should_copy {
+    spec planned = plan.folders
+    disk.carry_out(edit plan, source, library)
+    prove every at, folder in plan.folders {
+      folder.is_plan_for(grouping.sets[at]) and folder.has_no_clash()
+    } by {
+      plans.outcome_fits(folder, planned[at], grouping.sets[at])
+    }
+  }
+
+  plan
+}
+
 fn run(options: Options) -> Plan {
   // A preview writes nothing.
   claim if not options.should_copy {
     io.make_folders never called and io.lock never called and file_details.copy_new never called
+  }
+
+  // Each image that was found is filed or explained.
+  claim if succeeds {
+    any disk.list_source(_) returned found {
+      every path in found.images + found.specials { result.accounts_for(path) }
+    }
+  }
+
+  // A material has one folder, in which no two images share a slot or a name.
+  claim if succeeds { result.folders.all_distinct(folder => folder.material) }
+  claim if succeeds {
+    every folder in result.folders { folder.has_no_clash() }
+  }
+
+  // Each new name has the property and the tile that were read from the old one.
+  claim if succeeds {
+    every folder in result.folders {
+      every entry in folder.entries {
+        was_read_as(entry.source, entry.slot) and folder.names_rightly(entry)
+      }
+    }
   }
 
   source = options.source.path()
@@ -77,16 +145,7 @@ fn run(options: Options) -> Plan {
     fail BadInput { message: "SOURCE and LIBRARY must be apart, with neither inside the other" }
   }
 
-  grouping = group_source(options, listing)
-  _lock = if options.should_copy { some(disk.lock_library(library)) } else { none }
-  var plan = Plan {
-    folders: grouping.sets.map(set => disk.plan_folder(set, source, library)),
-    doubts: grouping.doubts,
-    other_files: listing.other_files,
-  }
-
-  if options.should_copy { disk.carry_out(edit plan, source, library) }
-  plan
+  file_sets(options, group_source(options, listing), listing.other_files)
 }
 
 fn complain(code: u8, message: Str) -> u8 {

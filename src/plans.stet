@@ -3,9 +3,9 @@ import ./doubts { Doubt }
 import ./gaps { Gap }
 import ./names
 import ./packs { MaterialId }
-import ./sets { TextureSet }
+import ./sets { Grouping, TextureSet }
 import ./sizes { Dimensions }
-import ./slots { Slot }
+import ./slots { Extension, Slot }
 
 pub type State =
   | to_copy
@@ -186,4 +186,49 @@ pub spec fn Plan.files_everything(self) -> Bool {
 
 pub spec fn Plan.is_all_well(self) -> Bool {
   @files_everything() and every folder in @folders { folder.is_complete() }
+}
+
+// The image has a place in a folder, or a doubt.
+pub spec fn Plan.accounts_for(self, path: Text) -> Bool {
+  @doubts.has(path) or any folder in @folders {
+    any entry in folder.entries { entry.source == path }
+  }
+}
+
+// The new name has the slot's property and resolution, and its tile digit for digit. That tile also
+// counts when the set is judged.
+pub spec fn Folder.names_rightly(self, entry: Entry) -> Bool {
+  @tiles.has(entry.slot.tile) and any extension: Extension {
+    entry.name == entry.slot.uniform_name(@material.name, extension)
+  }
+}
+
+// A copy may be made or fail, and a sync may fail. Nothing else changes.
+pub spec fn Entry.is_outcome_of(self, planned: Entry) -> Bool {
+  @source == planned.source
+    and @name == planned.name
+    and @slot == planned.slot
+    and (@state is :failed(_)
+      or @state == if planned.state is :to_copy { :copied } else { planned.state })
+}
+
+pub spec fn Folder.is_outcome_of(self, planned: Folder) -> Bool {
+  @material == planned.material
+    and identical(@held, planned.held)
+    and identical(@tiles, planned.tiles)
+    and @entries.size == planned.entries.size
+    and every at, entry in @entries { entry.is_outcome_of(planned.entries[at]) }
+}
+
+pub spec fn Plan.is_plan_for(self, grouping: Grouping) -> Bool {
+  identical(@doubts, grouping.doubts)
+    and @folders.size == grouping.sets.size
+    and every at, folder in @folders {
+      folder.is_plan_for(grouping.sets[at]) and folder.has_no_clash()
+    }
+}
+
+pub proof fn outcome_fits(done: Folder, planned: Folder, set: TextureSet) {
+  require done.is_outcome_of(planned), planned.is_plan_for(set), planned.has_no_clash()
+  claim done.is_plan_for(set) and done.has_no_clash()
 }
