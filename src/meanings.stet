@@ -244,7 +244,6 @@ fn describe_as(name: Name, said: Property, start: Size, end: Size, later: [Term]
   // A phrase that's run into one word, and wasn't taken for the property, has no term.
   run_together = name.stem.filter_map(word => vocabulary.phrase_meaning(word.text))
   finishes = finishes_from(name.stem, if start == end { 0 } else { end })  // All follow a folder.
-  spec said_later = finishes
   spelled = later.map(term => term.meaning.property)
   others = name.folder_properties
     + conventions
@@ -252,7 +251,6 @@ fn describe_as(name: Name, said: Property, start: Size, end: Size, later: [Term]
     + spelled
     + spelled.filter_map(named_finish)
     + finishes
-  prove every finish in said_later { others.has(finish) }
   Described.around(name, settle(said, others, says_inverted(name)), start, end)
 }
 

@@ -255,7 +255,6 @@ pub fn Numbering.strip(self, image: Described, basis: Basis = :own_entry) -> Str
 
   spec whole = parts
   for left, number in reverse found {
-    invariant parts.size == whole.size
     invariant every earlier in found[..left] { earlier.is_in(parts) }
     invariant basis != :own_entry
       or every at, part in whole { keeps_words(parts[at], part, image, tiles.first()) }

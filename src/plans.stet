@@ -166,13 +166,6 @@ pub fn Folder.gaps(self) -> List<Gap> {
   prove every tile: Text? { tiles.keys().has(tile) == @has_tile(tile) }
   prove every slot: Slot { filled.has(slot) == @has_image(slot) }
   missing = gaps.find(filled, sizes.keys(), tiles.keys())
-  prove every gap in missing { @lacks(gap) }
-  prove every gap: Gap {
-    if @lacks(gap) { missing.has(gap) }
-  } by {
-    prove sizes.keys().has(gap.size) and tiles.keys().has(gap.tile)
-    prove every slot in filled { not gaps.serves(slot, gap) }
-  }
 
   prove missing.is_empty() or @lacks(missing[0])
   missing

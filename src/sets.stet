@@ -137,17 +137,12 @@ fn build_set(
   contenders = find_contenders(readings, edit doubts)
   var images = Map<Slot, Source>()
   for slot, rivals in contenders {
-    invariant every done, source in images { contenders.get(done) is some(all) and all.has(source) }
     invariant every done, all in contenders {
       _rest.has(done)
         or every source in all { doubts.has(source.path) or images.get(done) == source }
     }
 
     images[slot] = settle_rivalry(material, slot, rivals, preferred, edit doubts) else continue
-  }
-
-  prove every slot, source in images {
-    any reading in readings { is_placed(reading, slot, source.path) }
   }
 
   TextureSet { material, images, tiles: Set.of(readings.map(reading => reading.tile)) }

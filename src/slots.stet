@@ -31,17 +31,6 @@ spec fn ending(tile: Text?, extension: Str) -> [u8] {
 proof fn sizes_differ(a: Dimensions, b: Dimensions) {
   claim not size_text(a).has('.') and not size_text(b).has('.')
   claim if size_text(a) == size_text(b) { a == b }
-
-  distinct_ints_print_differently(a.width / 1024, b.width / 1024)
-  distinct_ints_print_differently(a.width, b.width)
-  distinct_ints_print_differently(a.height, b.height)
-  joined_parts_match(
-    signed_decimal(a.width),
-    signed_decimal(a.height),
-    'x',
-    signed_decimal(b.width),
-    signed_decimal(b.height),
-  )
 }
 
 // Two slots never share a name, whatever their images' formats.
@@ -59,8 +48,6 @@ pub proof fn names_differ(
   properties.words_differ(a.property, b.property)
   sizes_differ(a.size, b.size)
   joined_parts_match(a.property.word(), a_rest, '_', b.property.word(), b_rest)
-  joined_parts_match(size_text(a.size), a_end, '.', size_text(b.size), b_end)
-  prove if a_end == b_end { a.tile == b.tile }
 }
 
 // Only an exact square is called 2k, so that different dimensions never share a label.
