@@ -122,6 +122,15 @@ test "an image in the library keeps its slot, whatever its format" with scenario
   })
 }
 
+test "a shorter or a longer file in the library isn't taken for the copy" with scenarios {
+  with_images(oak, () => {
+    write_file("lib/a/oak/oak_color_2k.jpg", each("", "A/Oak_COL", "A/Oak_COL_2K.jpg and more"))
+    result = run_command(file)
+    expect result.exit_code == 1
+    expect result.stdout.ends_with("Images: 2 copied, 0 already filed, 1 unfiled.\n")
+  })
+}
+
 test "a folder that's named like an image doesn't complete a set" with scenarios {
   with_images("A/Oak_COL_2K.jpg A/Oak_NRM_2K.png", () => {
     write_file("lib/a/oak/oak_roughness_2k.png/notes.txt", "")

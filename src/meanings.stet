@@ -183,6 +183,7 @@ fn settle(said: Property, others: [Property], is_inverted: Bool) -> Property {
 
   claim if succeeds and result == :roughness { not others.has(:glossiness) and not is_inverted }
   claim if succeeds and result == :glossiness { not others.has(:roughness) and not is_inverted }
+  claim if succeeds and is_inverted { result == :color }
   claim if others.is_empty() and not is_inverted { succeeds }
 
   if is_inverted and said != :color { fail Doubt.inverted }

@@ -25,6 +25,12 @@ test "a word that may be part of the name isn't guessed at" {
   expect read_pack("Metal_Plate_Color Oak_BaseColor") == "color color"
 }
 
+test "two words that are backed equally well leave the image unfiled" {
+  expect read_pack("Height_Oak_Color") == "?several_properties"
+  expect read_pack("Height_Oak_Color Height_Oak_Rough Metal_Oak_Color").words().first()
+    == "?several_properties"
+}
+
 test "a preview isn't a map" {
   expect read_pack("Paint_Gloss Paint_Gloss_Color Paint_Gloss_Normal Paint_Color")
     == "?preview color normal color"

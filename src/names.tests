@@ -18,6 +18,13 @@ test "a folder can give a property or a convention, but not a resolution" {
 
 expect is_image("a/b.EXR") and not is_image("a.png/readme") and not is_image("png")
 
+// Any other file is only counted, so losing a format would leave its images unmentioned.
+test "every format is taken for an image" {
+  for format in "png jpg jpeg tif tiff exr tga bmp webp hdr dds psd tx".words() {
+    expect is_image("a.{format}")
+  }
+}
+
 test "a resolution that one tile's size confirms holds for the material's other tiles" {
   paths: List<Text> = [
     "P/a_Color_5K.u1_v1.png", "P/a_AO_5K.u2_v1.png", "P/a_AO_5K.u3_v1.png", "P/a_AO_5K.png",

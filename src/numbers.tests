@@ -49,6 +49,18 @@ test "a pack that has tiles has them throughout" {
   expect read_pack("legs_color_1013") == "?ambiguous_number"
 }
 
+test "tiles that touch on the grid show each other" {
+  expect read_pack("a_color_1012 a_color_1013") == "a@1012 a@1013"
+  expect read_pack("a_color_1012 a_color_1022") == "a@1012 a@1022"
+  expect read_pack("a_color_1022 a_color_1012") == "a@1022 a@1012"
+  expect read_pack("a_color_1012 a_color_1023") == "?ambiguous_number ?ambiguous_number"
+}
+
+test "with no sign of tiles, a number is in doubt up to 1100" {
+  expect read_pack("a_color_1100") == "?ambiguous_number"
+  expect read_pack("a_color_1101") == "a-1101"
+}
+
 test "other numbers stay in the name" {
   expect read_pack("wood_01_color wood_02_color car_1957_color") == "wood-01 wood-02 car-1957"
   expect read_pack("wood_511_color:512 wood_512_color:512") == "wood-511 wood-512"

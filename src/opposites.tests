@@ -1,6 +1,7 @@
 // Opposites are never swapped. A swap takes a rare mix of words, which generated names can miss, so
 // these tests try every mix of theirs on every run.
 import ./samples { Spelling, landings }
+import ./properties
 
 // Some ways to spell a property, and how its opposite is spelled and filed.
 table Side      | spellings: Str                                    | opposite: Str          | uniform_opposite: Str {
@@ -63,4 +64,22 @@ test landing {
   "Glossiness/Scarborough"       => "scarborough glossiness"
   "Roughness/Oak_reflrough"      => "oak-reflrough roughness"
   "coatglossiness_Roughness"     => "coatglossiness roughness"
+}
+
+test "each spelling of a convention is kept, in a name or as a folder" {
+  (written, uniform) =
+    each(("GL", "gl"), ("OGL", "gl"), ("OpenGL", "gl"), ("DX", "dx"), ("DirectX", "dx"))
+  stem = each("a_Normal_{written}", "{written}/a_Normal", "a_normal{written.lower_ascii()}")
+  expect landing(stem) == "a normal-{uniform}"
+}
+
+test "an image that says it's inverted stays unfiled, unless it's a color" {
+  word =
+    each("Inv", "Invert", "Inverted", "Inverse", "Flip", "Flipped", "Reversed", "Negative", "Minus")
+  for property in properties.Property.all {
+    map = "{property.name.replace("_", "")}map"
+    for stem in ["a_{map}_{word}", "a_{word}_{map}", "{word}/a_{map}"] {
+      expect (landing(stem) == "?inverted") == (property != :color)
+    }
+  }
 }

@@ -9,7 +9,7 @@ test "a name gives the material, property, resolution and tile" {
 
 // If it reads back, no other slot can have that name.
 test "a name reads back as its slot" (property: Property, size: Dimensions, is_square: Bool) {
-  tile = each("", "1001", "u0_v01")
+  tile = each("", "1001", "01001", "u0_v01", "u10_v2")
   slot = Slot {
     property,
     size: if is_square { Dimensions { ..size, height: size.width } } else { size },

@@ -52,6 +52,24 @@ table everyday_meaning(spelling: Str) -> Property? {
 
 pub data Meaning { property: Property, is_technical: Bool }
 
+spec fn may_mean(spelling: [u8], property: Property) -> Bool {
+  match property {
+    :roughness =>
+      spelling.ends_with("roughness") or spelling.ends_with("rough") or spelling == "rgh"
+    :glossiness =>
+      spelling.contains("gloss") or spelling.contains("gls") or spelling.contains("smooth")
+    :opacity => spelling.contains("opac") or spelling.contains("alpha")
+    :transparency => spelling.contains("transp")
+    :height => spelling.contains("height") or spelling.contains("hgt") or spelling.contains("disp")
+    :depth => spelling.contains("depth")
+    :normal_gl => spelling.ends_with("gl")
+    :normal_dx => spelling.ends_with("dx") or spelling.ends_with("directx")
+    :metallic_roughness => spelling.ends_with("roughness") or spelling.ends_with("rough")
+    :metallic_smoothness => spelling.ends_with("smoothness") or spelling.contains("gloss")
+    else => true
+  }
+}
+
 // Takes a spelling in lower case, with no separators.
 pub fn meaning_of(spelling: Str) -> Meaning? {
   claim if result is some(meaning) {
@@ -61,6 +79,9 @@ pub fn meaning_of(spelling: Str) -> Meaning? {
   claim if result is some(meaning) and spelling.contains("rough") {
     meaning.property != :glossiness
   }
+
+  // A property that has an opposite is only read from a spelling that names it.
+  claim if result is some(meaning) { may_mean(spelling.trim_suffix("map"), meaning.property) }
 
   bare = spelling.trim_suffix("map")
   if technical_meaning(bare) is some(property) { return Meaning { property, is_technical: true } }
