@@ -16,6 +16,8 @@
   taken to be ambiguous, and both stay unfiled.
 - **Is R always roughness unless there's a plain glossiness map?** Taken to be, and an S beside it to
   be specular. A seller whose R and S are reflection and smoothness can't be told from the others.
+- **How should a negative tile be filed,** such as `u-1_v0`? It stays unfiled, and so does `U-1_V-2`,
+  whose hyphens may only be separators.
 
 ## Rules that must always hold
 1. An image is never relabeled as its opposite: my glossiness map never comes out as roughness, nor
@@ -48,8 +50,8 @@ Properties (the spellings are in src/vocabulary.stet)
 - The opposites are roughness and glossiness, opacity and transparency, height and depth, OpenGL and
   DirectX normals, and metallic-roughness and metallic-smoothness. A set may have both of a pair. A
   normal map with no stated convention is filed as plain `normal`.
-- An image stays unfiled if the opposite of its property follows that property: as a word, at the end of
-  a run-together finish (`Roughness/oak_reflgloss.png`), or as a folder (`Roughness/Gloss/`).
+- An image stays unfiled if the opposite of its property follows that property: as a word, at the end
+  of a run-together finish (`Roughness/oak_reflgloss.png`), or as a folder (`Roughness/Gloss/`).
 - Reflection Color and Specular Color are specular, Reflection Roughness and Specular Roughness are
   roughness, and Reflection Glossiness is glossiness, where the shorter name (Oak) has a normal map
   and the longer one (Oak_Reflection) has none. A normal map counts even if it stays unfiled.
@@ -77,7 +79,7 @@ Numbers
   resolution among other resolutions. With signs of both, the image stays unfiled.
 - Tiles such as U0-V01 keep their digits, as `u0_v01`. Tiles are compared as written, so `u1_v1`,
   `u01_v01` and `1001` are three tiles.
-- A tile that may be negative, such as `u-1_v0`, stays unfiled. In `u-1-v-0` the hyphens only separate.
+- Hyphens between all four parts of a tile, as in `u-1-v-0`, aren't minus signs.
 - Bare numbers such as 1, 2 and 4 are resolutions if each is its image's size in K. With only 1 and 2,
   that could be chance, and the images stay unfiled.
 

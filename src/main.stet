@@ -153,7 +153,8 @@ fn complain(code: u8, message: Str) -> u8 {
 }
 
 fn main() -> u8 {
-  // Once it has started on the job, it exits with 0 just if all is well and the report was printed.
+  // Given a job, it exits with 0 just if all is well and the report was printed.
+  claim after cli.read(_, _, _, _, _) returned _ { run called }
   claim if run called {
     (result == 0)
       == (report.Report.print returned _ and any run(_) returned plan { plan.is_all_well() })

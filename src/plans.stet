@@ -166,7 +166,6 @@ pub fn Folder.gaps(self) -> List<Gap> {
   prove every tile: Text? { tiles.keys().has(tile) == @has_tile(tile) }
   prove every slot: Slot { filled.has(slot) == @has_image(slot) }
   missing = gaps.find(filled, sizes.keys(), tiles.keys())
-
   prove missing.is_empty() or @lacks(missing[0])
   missing
 }
