@@ -390,6 +390,17 @@ test "an ID map isn't a color variant" with scenarios {
     """)
 }
 
+test "a variant's own image is filed once the list is mended" with scenarios {
+  with_images("A/Oak_COL_2K.png A/Oak_NRM_2K.png A/Oak_COL_Wet_2K.png A/Oak_NRM_Wet_2K.png", () => {
+    list = read_file("sizes.csv") else panic("it was just written")
+    write_file("sizes.csv", list.replace("NRM_Wet_2K.png,2048,2048", "NRM_Wet_2K.png,512,512"))
+    _ = run_command(file)
+    write_file("sizes.csv", list)
+    _ = run_command(file)
+    expect read_file("lib/a/oak-wet/oak-wet_normal_2k.png") == "A/Oak_NRM_Wet_2K.png"
+  })
+}
+
 // The rest compares several runs on one library with a plain model. Each run has its own downloads.
 table Kind   | word: Str    | need: Str {
   color      | "COL"        | "color"
