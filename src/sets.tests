@@ -340,6 +340,42 @@ test "a set has the tiles that its images name, whatever the list says" (
   }
 }
 
+test "a variant with a map of its own gets nobody else's, whatever the list says" (
+  resolution: Resolution,
+  is_tiled: Bool,
+  own_maps: Map<(Stuff, Kind), Listed>,
+) {
+  var dimensions = Map<Text, Dimensions>(), paths = List<Text>()
+  for stuff in Stuff.all {
+    var images: List<(Kind, Text, Listed)> = [(:color, "_Wet", :rightly)]
+    for kind in Kind.all {
+      images.push((kind, "", :rightly))
+      if kind != :color and own_maps.get((stuff, kind)) is some(listed) {
+        images.push((kind, "_Wet", listed))
+      }
+    }
+
+    for (kind, variant, listed) in images {
+      stem = "{stuff.written}_a{resolution.before}_{kind.long}{variant}{resolution.after}"
+      path = "Pack/{stem}{if is_tiled { ".1001" } else { "" }}.png"
+      paths.push(path)
+      side = if listed is :rightly { resolution.side } else { resolution.side * 2 }
+      if listed is not :not_at_all { dimensions[path] = Dimensions { width: side, height: side } }
+    }
+  }
+
+  grouping = group(packs.read_all(paths, dimensions, ""), [])
+  for stuff in Stuff.all {
+    wet_color =
+      paths.first_where(path => path.contains(stuff.written) and path.contains("Color_Wet"))
+    wet = grouping.sets.first_where(set => set.images.any((_, source) => source.path == wet_color))
+      else panic("it's rightly listed")
+    has_own = own_maps.keys().any(((owner, kind)) => owner == stuff and kind != :color)
+    borrowed = wet.images.count((_, source) => not source.path.contains("_Wet"))
+    expect borrowed == if has_own { 0 } else { Kind.all.size - 1 }
+  }
+}
+
 table Sheen            | written: Str            | uniform: Str {
   reflection_color     | "Reflection Color"      | "specular"
   specular_color       | "Specular Color"        | "specular"
