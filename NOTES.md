@@ -37,7 +37,8 @@ Packs and materials
   Red/Brick and Blue/Brick stay apart. A folder such as Roughness/ gives its images' property.
 - Names are lower case with hyphens. `.jpeg` becomes `.jpg` and `.tiff` becomes `.tif`.
 - Words after the property name a variant, which is a material of its own. If a material's variants
-  have only color images, each gets copies of the material's other images.
+  have only color images, each gets copies of the material's other images. One whose own map of
+  another property is held back by the list gets none, so that the slot stays free.
 - After the property, the color spaces `ACES - ACEScg`, `Utility - Raw`, `Utility - sRGB - Texture` and
   `Utility - Linear - sRGB` name no variant, in any capitals and with any separators. Images that
   differ only in them compete for one slot. Elsewhere those words are part of the name.
@@ -71,7 +72,7 @@ Numbers
 - An image that's unfiled only because the list disagrees with its name, or leaves it out, adds its
   tile to the sets that it would have joined, but no resolution.
 - An unusual resolution, such as 5K, 3000 or 64x64, is part of the name unless the list agrees with
-  it. If the list agrees for one of a material's tiles, it's the resolution in all their names.
+  it. If the list agrees for one of a material's images, it's the resolution in all their names.
 - A number from 1001 to 1999 is a tile if the pack has a 1001 in that place, if it ends the name after
   a dot, if it follows the property and has a neighboring tile, or if it follows UDIM. Without such a
   sign, one up to 1100 stays unfiled unless it's the resolution or one of a series of product numbers.

@@ -88,12 +88,9 @@ fn is_tile_word(word: Word) -> Bool {
   word.text.to_int() is some(value) and roles.is_tile_number(value)
 }
 
-// What the tiled images of one material have in common: all but the property, the color space and
-// the tile.
-fn Name.family(self) -> Text? {
-  is_tiled = @labels.any(label => label is :tile(_)) or @parts().any(part => part.any(is_tile_word))
-  if not is_tiled { return none }
-
+// What the images of one material have in common: all but the property, the color space and the
+// tile.
+fn Name.family(self) -> Text {
   var rest = List<Text>()
   for part in @parts() {
     terms = vocabulary.find_terms(part)
@@ -107,7 +104,7 @@ fn Name.family(self) -> Text? {
 }
 
 // 5K and 64x64 are only known for resolutions by an image's size. Once the list confirms that for
-// one of a material's tiles it holds for the rest, or they'd be split off under another name.
+// one of a material's images it holds for the rest, or they'd be split off under another name.
 pub fn parse_all(paths: [Text], dimensions: Map<Text, Dimensions>, source_name: Str) -> List<Name> {
   claim result.size == paths.size
   claim every at, name in result {
@@ -122,13 +119,13 @@ pub fn parse_all(paths: [Text], dimensions: Map<Text, Dimensions>, source_name: 
     size = name.size else continue
     unconfirmed = parse(name.path, none, source_name)
     if unconfirmed.parts() == name.parts() { continue }
-    if unconfirmed.family() is some(family) { confirmed[family] = size }
+    confirmed[unconfirmed.family()] = size
   }
 
   if confirmed.is_empty() { return all }
   for edit name in all {
     if name.labels.has(:size(true)) { continue }
-    size = confirmed.get(name.family() else continue) else continue
+    size = confirmed.get(name.family()) else continue
     Name { pack, folders, folder_properties, stem, .. } = parse(name.path, size, source_name)
     if stem != name.stem { name.labels.push(:size(false)) }
     name = Name { ..name, pack, folders, folder_properties, stem }

@@ -181,19 +181,19 @@ fn Numbering.role_beside_tile(
   self,
   image: Described,
   number: Number,
-  tile: Str,
+  tile: Text?,
   basis: Basis,
 ) -> Role {
   role = @role(image, number, basis)
-  if role is not :unsure { return role }
+  if role is not :unsure or tile is none { return role }
   if @is_in_series(number) or is_in_word(number) { return :variant }
   if number.word.text == tile { return :tile }
   if @is_side(image, number, basis) { :resolution } else { :unsure }
 }
 
-// A number that's the resolution of a material's other tiles, such as 3000, doesn't split this one
-// off as a variant.
-fn Numbering.role_in_tile(self, image: Described, number: Number, tile: Str, basis: Basis) -> Role {
+// A number that's the resolution of a material's other images, such as 3000, doesn't split this
+// one off as a variant.
+fn Numbering.final_role(self, image: Described, number: Number, tile: Text?, basis: Basis) -> Role {
   role = @role_beside_tile(image, number, tile, basis)
   if role is not :variant or image.name.labels.has(:size(true)) { return role }
   if @role_beside_tile(image, number, tile, :names) is :resolution { :wrong_size } else { role }
@@ -259,12 +259,7 @@ pub fn Numbering.strip(self, image: Described, basis: Basis = :own_entry) -> Str
     invariant basis != :own_entry
       or every at, part in whole { keeps_words(parts[at], part, image, tiles.first()) }
 
-    role = match tiles.first() {
-      some(tile) => @role_in_tile(image, number, tile, basis)
-      none => @role(image, number, basis)
-    }
-
-    match role {
+    match @final_role(image, number, tiles.first(), basis) {
       :variant => {}
       :unsure => fail Doubt.ambiguous_number
       :wrong_size if basis is :own_entry => fail Doubt.wrong_size

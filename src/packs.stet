@@ -22,8 +22,11 @@ pub data Reading {
   property: Property,
   tile: Text?,
   size: Dimensions?,
-  is_set_aside: Bool = false,  // It already has a doubt, and only shows that its tile exists.
+  is_set_aside: Bool = false,  // It already has a doubt, and only shows what its material has.
 }
+
+// One that's set aside adds a tile to its set if it names one, but never asks for untiled images.
+pub fn Reading.counts_for_tiles(self) -> Bool { not @is_set_aside or @tile is not none }
 
 // A shared image has a reading in each variant.
 pub spec fn Reading.is_same_image(self, other: Reading) -> Bool {
@@ -117,12 +120,9 @@ fn Readings.add_image(edit self, image: Described, numbering: Numbering) {
     // Without the dimensions its numbers couldn't be judged, so that's the thing to mend.
     @doubts[image.name.path] = if image.name.size is none { :not_listed } else { doubt }
 
-    // If only the list is at fault, the image's material still has its tile.
+    // If only the list is at fault, the image's material still has that map and its tile.
     as_named = numbering.strip(image, :names) catch _ { return }
-    if as_named.tile is not none {
-      @understood.push(Reading { ..reading_of(image, as_named), is_set_aside: true })
-    }
-
+    @understood.push(Reading { ..reading_of(image, as_named), is_set_aside: true })
     return
   }
 

@@ -127,7 +127,10 @@ fn build_set(
   edit doubts: Map<Text, Doubt>,
 ) -> TextureSet {
   claim result.material == material and result.is_made_of(readings)
-  claim every reading in readings { result.tiles.has(reading.tile) }
+  claim every reading in readings {
+    if reading.counts_for_tiles() { result.tiles.has(reading.tile) }
+  }
+
   claim every reading in readings {
     reading.is_set_aside or doubts.has(reading.path) or result.has_path(reading.path)
   }
@@ -145,7 +148,8 @@ fn build_set(
     images[slot] = settle_rivalry(material, slot, rivals, preferred, edit doubts) else continue
   }
 
-  TextureSet { material, images, tiles: Set.of(readings.map(reading => reading.tile)) }
+  tiles = readings.filter(reading => reading.counts_for_tiles()).map(reading => reading.tile)
+  TextureSet { material, images, tiles: Set.of(tiles) }
 }
 
 // `preferred` lists file extensions, best first. The sets are in order of their names.
@@ -161,7 +165,9 @@ pub fn group(readings: Readings, preferred: [Text]) -> Grouping {
   claim every set in result.sets { set.is_made_of(readings.understood) }
   claim every set in result.sets {
     every reading in readings.understood {
-      if reading.material == set.material { set.tiles.has(reading.tile) }
+      if reading.material == set.material and reading.counts_for_tiles() {
+        set.tiles.has(reading.tile)
+      }
     }
   }
 

@@ -88,10 +88,11 @@ test "an image that the list holds back adds its tile to just the sets that it w
   expect tiles_of("a_COL.1001.png a_NRM.1001.png a_COL_VAR2_{ending}") == "a@1001"
 }
 
-test "an image that the list holds back doesn't change what's filed" {
+test "an image that the list holds back changes nothing but what its own variant borrows" {
   other = each("a_COL", "a_NRM", "a_NRM_VAR2", "a_COL_VAR3")
   grouping = group_files("{two_colors} {other}_4K.1001.png")
-  expect filed(grouping) == filed(group_files(two_colors))
+  its_slot = if other == "a_NRM_VAR2" { "a-var2_normal_2k.1001.png" } else { "" }
+  expect filed(grouping) == filed(group_files(two_colors)).filter(name => name != its_slot)
   expect grouping.doubts.values() == [:wrong_size]
 }
 

@@ -65,7 +65,7 @@ fn share(
 }
 
 // Returns each material's images, including those that it shares. One that's set aside goes where
-// it would have gone, but has no say in what's shared.
+// it would have gone, and has no say in what other materials get.
 pub fn by_material(readings: [Reading]) -> Map<MaterialId, List<Reading>> {
   // Sharing changes no image, and loses none that could be filed.
   claim every _, members in result {
@@ -95,7 +95,9 @@ pub fn by_material(readings: [Reading]) -> Map<MaterialId, List<Reading>> {
     // A variant with a normal map of its own isn't just another color, and nor may the rest be.
     if not variants.all(variant => is_color_of(base, materials.get(variant))) { continue }
 
-    share(edit materials, base, variants)
+    // A copy would keep a variant's own map out of its slot, even if that's set aside for now.
+    heirs = variants.filter(variant => materials[variant].all(image => image.property == :color))
+    if not heirs.is_empty() { share(edit materials, base, heirs) }
   }
 
   materials
