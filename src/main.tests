@@ -1,4 +1,5 @@
 // These tests run the real main on a simulated machine.
+import file_details
 import server/scenarios {
   CommandResult, check_concurrent, main_host, read_file, run_command, write_file,
 }
@@ -398,6 +399,34 @@ test "a variant's own image is filed once the list is mended" with scenarios {
     write_file("sizes.csv", list)
     _ = run_command(file)
     expect read_file("lib/a/oak-wet/oak-wet_normal_2k.png") == "A/Oak_NRM_Wet_2K.png"
+  })
+}
+
+fn write_link(path: Str, target: Str) {
+  main_host().edit_disk(disk => with Fs, Disk, FileInfo, FileControl = edit disk {
+    file_details.make_symlink(system.any_path(target), system.any_path(path)) catch e {
+      panic("{e}")
+    }
+  })
+}
+
+const hero = "A/Hero_COL.1001.png A/Hero_NRM.1001.png A/Hero_GLOSS.1001.png"
+
+test "a tile is missing if its images are links" with scenarios {
+  with_images(hero, () => {
+    for path in hero.words() { write_link("in/{path.replace("1001", "1002")}", path[2..]) }
+    result = run_command(file)
+    expect result.stdout.starts_with("a/hero/  INCOMPLETE")
+    expect result.stdout.contains("missing at 2k, tile 1002: color, normal")
+    expect result.stdout.ends_with("Images: 3 copied, 0 already filed, 3 unfiled.\n")
+  })
+}
+
+test "a variant whose own map is a link isn't given another in its place" with scenarios {
+  with_images("A/Oak_COL.png A/Oak_NRM.png A/Oak_COL_Wet.png", () => {
+    write_link("in/A/Oak_NRM_Wet.png", "elsewhere.png")
+    expect run_command(file).stdout.contains("A/Oak_NRM_Wet.png: it's a link")
+    expect read_file("lib/a/oak-wet/oak-wet_normal_2k.png") is none
   })
 }
 
