@@ -449,16 +449,17 @@ data Download { spot: Spot, format: FileFormat }
 data Run {
   has_basics: Bool,  // The downloads include a complete set, with one resolution and one tile.
   extras: Set<Download>,
+  links: Set<Spot>,   // These are never filed, and are nobody's rivals.
   edition: OneOrTwo,  // A later edition has the same names, but other contents.
   preferred: FileFormat?,
   should_copy: Bool,
-} where extras.size <= 4
+} where extras.size <= 4, links.size <= 2
 
 type Runs = List<Run> where it.size <= 4
 
-fn Download.path(self) -> Text {
-  "A/Oak_{@spot.kind.word}_{@spot.thousands}K.100{@spot.tile}.{@format.name}"
-}
+fn Spot.stem(self) -> Text { "A/Oak_{@kind.word}_{@thousands}K.100{@tile}" }
+
+fn Download.path(self) -> Text { "{@spot.stem()}.{@format.name}" }
 
 fn Download.filed_path(self) -> Text {
   "lib/a/oak/oak_{@spot.kind.name}_{@spot.thousands}k.100{@spot.tile}.{@format.name}"
@@ -490,10 +491,10 @@ fn ModelLibrary.offer(edit self, run: Run, download: Download) -> Bool {
   @images.get_or_insert(download.spot, image) == image
 }
 
-fn ModelLibrary.is_complete(self, downloads: [Download]) -> Bool {
+fn ModelLibrary.is_complete(self, named: [Spot]) -> Bool {
   spots = @images.keys()
   for sized in spots {
-    for tiled in spots + downloads.map(download => download.spot) {
+    for tiled in spots + named {
       here = spots.filter(spot => spot.thousands == sized.thousands and spot.tile == tiled.tile)
       for need in ["color", "bumps", "finish"] {
         if not here.any(spot => spot.kind.need == need) { return false }
@@ -505,12 +506,17 @@ fn ModelLibrary.is_complete(self, downloads: [Download]) -> Bool {
 }
 
 fn Run.perform(self, source: Str) -> CommandResult {
-  write_file("{source}/readme.txt", "")
   var list = ""
   for download in @downloads() {
     write_file("{source}/{download.path()}", @contents(download))
     side = download.spot.thousands * 1024
     list.add("{download.path()},{side},{side}\n")
+  }
+
+  write_file("{source}/A/readme.txt", "")
+  for spot in @links {
+    write_link("{source}/{spot.stem()}.tif", "readme.txt")
+    if spot.thousands == 1 { list.add("{spot.stem()}.tif,1024,1024\n") }
   }
 
   write_file("sizes.csv", list)
@@ -539,14 +545,15 @@ test "run after run, the library, the verdict and the exit code are a plain mode
       var planned = copy library
       filed_count = run.chosen().count(download => planned.offer(run, download))
       has_set = not run.chosen().is_empty()
-      is_complete = planned.is_complete(downloads)
-      is_well = filed_count == downloads.size and (is_complete or not has_set)
+      is_complete = planned.is_complete(downloads.map(download => download.spot) + run.links.keys())
+      unfiled_count = downloads.size - filed_count + run.links.size
+      is_well = unfiled_count == 0 and (is_complete or not has_set)
 
       result = run.perform("in{at}")
       expect result.exit_code == if is_well { 0 } else { 1 }
       expect result.stdout.contains("a/oak/  complete") == (has_set and is_complete)
       expect result.stdout.contains("a/oak/  INCOMPLETE") == (has_set and not is_complete)
-      expect result.stdout.contains(" {downloads.size - filed_count} unfiled.")
+      expect result.stdout.contains(" {unfiled_count} unfiled.")
       for download in downloads {
         expect result.stdout.count(download.path()) == 1
         expect read_file("in{at}/{download.path()}") == run.contents(download)
