@@ -42,7 +42,8 @@ Packs and materials
 - After the property, the color spaces `ACES - ACEScg`, `Utility - Raw`, `Utility - sRGB - Texture` and
   `Utility - Linear - sRGB` name no variant, in any capitals and with any separators. Images that
   differ only in them compete for one slot. Elsewhere those words are part of the name.
-- Hidden files, __MACOSX and files that aren't images are ignored. Links are reported, not followed.
+- Hidden files, __MACOSX and files that aren't images are ignored. Links are reported, not followed,
+  but their names count as those of images that the list holds back.
 - A folder in the source that can't be read stops the run, since siblings decide what names mean.
 - The source and the library can't be inside one another.
 

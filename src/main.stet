@@ -75,11 +75,20 @@ fn group_source(options: Options, listing: disk.Listing) -> Grouping {
     }
   }
 
+  // A link or a device is never planned, so it's never opened.
+  claim if succeeds {
+    every set in result.sets {
+      every _, source in set.images { not listing.specials.has(source.path) }
+    }
+  }
+
   dimensions = read_sizes(options.sizes.path())
-  readings = packs.read_all(listing.images, dimensions, disk.folder_name(options.source.path()))
-  var grouping = sets.group(readings, options.prefer.map(format => names.uniform_extension(format)))
-  for path in listing.specials { grouping.doubts[path] = :not_a_file }
-  grouping
+
+  // A link's name still shows what its material has.
+  paths = listing.images + listing.specials.filter(path => names.is_image(path))
+  var readings = packs.read_all(paths, dimensions, disk.folder_name(options.source.path()))
+  readings.set_aside(listing.specials, :not_a_file)
+  sets.group(readings, options.prefer.map(format => names.uniform_extension(format)))
 }
 
 fn file_sets(options: Options, grouping: Grouping, other_files: Int) -> Plan {

@@ -166,6 +166,23 @@ fn Readings.add_pack(edit self, take pack: List<Name>) {
   }
 }
 
+pub fn Readings.set_aside(edit self, paths: [Text], doubt: Doubt) {
+  claim every path in paths { @doubts.has(path) }
+  claim every path: Text {
+    if (old self).accounts_for(path) { @accounts_for(path) }
+  }
+
+  claim every reading in @understood {
+    reading.is_set_aside or ((old @understood).has(reading) and not paths.has(reading.path))
+  }
+
+  for path in paths { @doubts[path] = doubt }
+  unfiled = Set.of(paths)
+  for edit reading in @understood {
+    if unfiled.has(reading.path) { reading.is_set_aside = true }
+  }
+}
+
 pub fn read_all(paths: [Text], dimensions: Map<Text, Dimensions>, source_name: Str) -> Readings {
   claim every path in paths { result.accounts_for(path) }
   claim every reading in result.understood { reading.is_as_read() }
