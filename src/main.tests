@@ -430,6 +430,15 @@ test "a variant whose own map is a link isn't given another in its place" with s
   })
 }
 
+test "a broken link to another disk doesn't complete a set" with scenarios {
+  with_images("A/Oak_COL.png A/Oak_NRM.png", () => {
+    write_file("lib/a/oak/notes.txt", "")
+    write_link("lib/a/oak/oak_roughness_2k.png", "/unplugged/oak.png")
+    result = run_command(preview)
+    expect result.exit_code == 1 and result.stdout.starts_with("a/oak/  INCOMPLETE")
+  })
+}
+
 // The rest compares several runs on one library with a plain model. Each run has its own downloads.
 table Kind   | word: Str    | need: Str {
   color      | "COL"        | "color"
