@@ -439,6 +439,36 @@ test "a broken link to another disk doesn't complete a set" with scenarios {
   })
 }
 
+// Where a link in lib/a/oak may lead, and whether that's an image in the library.
+table Target   | path: Str             | is_image: Bool {
+  beside       | "mine.png"            | true
+  in_library   | "../../mine.png"      | true
+  by_link      | "link.png"            | true
+  gone         | "gone.png"            | false
+  under_a_file | "mine.png/gone.png"   | false
+  itself       | "oak_color_2k.jpg"    | false
+  folder       | ".."                  | false
+  gone_outside | "../../../gone.png"   | false
+  other_disk   | "/unplugged/gone.png" | false
+  source       | "../../../in"         | false
+  link_outside | "outward.png"         | false
+  unchecked    | "../../../sizes.csv"  | false
+}
+
+test "a link keeps its slot, and only counts if it's seen to lead to a file" with scenarios {
+  target = each(Target.all)
+  with_images(oak, () => {
+    for path in ["lib/mine.png", "lib/a/oak/mine.png"] { write_file(path, "mine") }
+    write_link("lib/a/oak/link.png", "mine.png")
+    write_link("lib/a/oak/outward.png", "../../../gone.png")
+    write_link("lib/a/oak/oak_color_2k.jpg", target.path)
+    result = run_command(file)
+    expect result.stdout.contains("a/oak/  complete") == target.is_image
+    expect result.stdout.contains("missing at 2k: color") == not target.is_image
+    expect result.stdout.ends_with("Images: 2 copied, 0 already filed, 1 unfiled.\n")
+  })
+}
+
 // The rest compares several runs on one library with a plain model. Each run has its own downloads.
 table Kind   | word: Str    | need: Str {
   color      | "COL"        | "color"
