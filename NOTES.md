@@ -18,6 +18,8 @@
   be specular. A seller whose R and S are reflection and smoothness can't be told from the others.
 - **How should a negative tile be filed,** such as `u-1_v0`? It stays unfiled, and so does `U-1_V-2`,
   whose hyphens may only be separators.
+- **Should a link that leads out of the library count as an image?** Taken not to, since it can't be
+  checked, so its set is INCOMPLETE even if the link works. Checking would need leave to read any file.
 
 ## Rules that must always hold
 1. An image is never relabeled as its opposite: my glossiness map never comes out as roughness, nor
@@ -89,4 +91,4 @@ The library
 - An image that's already there, byte for byte, is left as it is. A different one in its slot, in any
   format, keeps the slot, and the new image stays unfiled.
 - What the library already holds counts towards a complete set. A folder or a broken link with an
-  image's name keeps its slot, but doesn't count. A link that leads out of the library is trusted.
+  image's name keeps its slot, but doesn't count. Nor does a link that leads out of the library.

@@ -65,11 +65,13 @@ fn is_copy(filed: Path, original: Path) -> Bool {
   true
 }
 
-// A link that leaves the library can't be followed, and is trusted.
-fn leads_to_file(path: Path) -> Bool {
+// A link that leaves the library can't be followed, so it may well be broken.
+fn leads_to_file(library: Path, material: MaterialId, name: Str) -> Bool {
+  // A path made from the material's folder would keep links from leading to other materials.
+  path = library.inside("{material.pack}/{material.name}/{name}") else panic("each part is a name")
   kind = io.stat_no_follow(path)?.kind
   if kind != :link { return kind == :file }
-  (io.stat(path)?.kind == :file) catch e { e.reason is :denied }
+  (io.stat(path)?.kind == :file) catch _ { false }
 }
 
 pub fn plan_folder(set: TextureSet, source: Path, library: Path) -> Folder {
@@ -77,7 +79,8 @@ pub fn plan_folder(set: TextureSet, source: Path, library: Path) -> Folder {
 
   folder = material_folder(library, set.material)
   listed = io.list_names(folder) catch io.Error { reason: :missing, .. } { [] }
-  existing = listed.map(name => Existing { name, is_file: leads_to_file("{folder}/{name}") })
+  existing =
+    listed.map(name => Existing { name, is_file: leads_to_file(library, set.material, name) })
   Folder.plan(set, existing, (name, path) => is_copy("{folder}/{name}", source_file(source, path)))
 }
 

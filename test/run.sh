@@ -47,14 +47,14 @@ expect_exit 1 "$PROGRAM" in lib --sizes sizes.csv --copy
 expect_text "the library has a different image, oak_normal_2k.png"
 test "$(tail -c 1 lib/acme-inc/oak/oak_normal_2k.png)" = b
 
-# A link in the library counts as the image that it leads to. A broken one doesn't.
+# A link in the library counts as the image that it leads to, unless it's broken or leads outside.
 color=lib/acme-inc/oak/oak_color_2k.jpg
-for target in oak_normal_2k.png ../../../sizes.csv; do
+for target in oak_normal_2k.png "$PWD/lib/acme-inc/oak/oak_normal_2k.png"; do
   ln -sf "$target" "$color"
   expect_exit 1 "$PROGRAM" in lib --sizes sizes.csv --copy
   expect_text "acme-inc/oak/  complete"
 done
-for target in gone.jpg oak_color_2k.jpg; do
+for target in gone.jpg oak_color_2k.jpg ../../../gone.jpg ../../../sizes.csv; do
   rm "$color"
   ln -s "$target" "$color"
   expect_exit 1 "$PROGRAM" in lib --sizes sizes.csv --copy
