@@ -1,3 +1,5 @@
+import system
+
 fn materials_of(stems: Str) -> Text {
   readings = read_all(stems.words().map(stem => "{stem}.png"), Map(), "Downloads")
   expect readings.doubts.is_empty()
@@ -32,4 +34,10 @@ test "one pack's scheme says nothing about another's" {
 test "a seller's name doesn't make its images inverted" {
   expect materials_of("FlippedPixels/oak_roughness") == "flipped-pixels/oak"
   expect read_all(["Inverted/oak_roughness.png"], Map(), "").doubts.values() == [:inverted]
+}
+
+test "names from an old archive, which aren't UTF-8, are still different materials" {
+  oak = system.decode_file_name([0xc4, 0xf3, 0xe1])  // These are Russian, in Windows-1251.
+  wool = system.decode_file_name([0xd8, 0xe5, 0xf0, 0xf1, 0xf2, 0xfc])
+  expect materials_of("A/{oak}_Color A/{wool}_Normal") == "a/{oak} a/{wool}"
 }
