@@ -41,3 +41,20 @@ test "names from an old archive, which aren't UTF-8, are still different materia
   wool = system.decode_file_name([0xd8, 0xe5, 0xf0, 0xf1, 0xf2, 0xfc])
   expect materials_of("A/{oak}_Color A/{wool}_Normal") == "a/{oak} a/{wool}"
 }
+
+// An old encoding's letters. No run of them is valid UTF-8.
+type OldLetter = u8 where it >= 0xc0
+type OldWord = List<OldLetter> where 1 <= it.size <= 8
+
+test "two words in an old encoding name one material only if they're the same" (
+  first: OldWord,
+  second: OldWord,
+) {
+  layout = each("*/Oak_!", "A/*/Oak_!", "A/*_!", "A/Oak*2_!", "A/!_*", "A/Oak_!_*")
+  stems = [(first, "Color"), (second, "Normal")].map(((word, property)) => {
+    layout.replace("!", property).replace("*", system.decode_file_name(word.map(byte => u8(byte))))
+  })
+
+  materials = Set.of(materials_of(stems.join(" ")).words().list())
+  expect (materials.size == 1) == (first == second)
+}
