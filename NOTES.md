@@ -37,7 +37,8 @@ Packs and materials
   pack. Images outside any pack's folder form a pack that's named after the source folder.
 - Folders such as textures/ and 2K/ don't count as names. Other folders join the material's name, so
   Red/Brick and Blue/Brick stay apart. A folder such as Roughness/ gives its images' property.
-- Names are lower case with hyphens. `.jpeg` becomes `.jpg` and `.tiff` becomes `.tif`.
+- Names are lower case with hyphens. `.jpeg` becomes `.jpg` and `.tiff` becomes `.tif`. Bytes that
+  aren't UTF-8 are kept as they are.
 - Words after the property name a variant, which is a material of its own. If a material's variants
   have only color images, each gets copies of the material's other images. One whose own map of
   another property is held back by the list gets none, so that the slot stays free.

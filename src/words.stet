@@ -9,7 +9,12 @@ pub data Word { text: Text, gap: Gap, is_in_color_space: Bool = false }
 
 pub fn Word.is_number(self) -> Bool { @text.bytes.all(byte => byte.is_digit()) }
 
+// A listing has one of these for each byte that isn't UTF-8, which is a letter in some old
+// encoding.
+fn is_raw_byte(char: Char) -> Bool { char is '\u{10fe80}'..='\u{10feff}' }
+
 fn is_separator(char: Char) -> Bool {
+  if is_raw_byte(char) { return false }
   char.is_space() or char.is_unsafe_to_print() or unicode.is_punctuation_or_symbol(char)
 }
 

@@ -75,6 +75,11 @@ expect_text "elm_normal.png: it's a link or a device"
 expect_text "2 copied"
 if grep -q "$(printf '\033')" out; then echo "an escape was printed"; exit 1; fi
 
+# A name that isn't UTF-8 keeps its bytes, and is found again.
+test -f "$(printf 'lib/in/ch\352ne/ch\352ne_color_2k.png')"
+expect_exit 1 "$PROGRAM" in lib --sizes sizes.csv --copy
+expect_text "0 copied, 4 already filed"
+
 # A link can't hide that the library is inside the source.
 ln -s in alias
 expect_exit 2 "$PROGRAM" in alias/lib --sizes sizes.csv --copy
