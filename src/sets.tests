@@ -563,3 +563,8 @@ test "a name has to end in Color ID, apart from its resolution and its tile" {
   expect landing_of_first("Color_ID_Card_Albedo Color_ID_Card_Normal") == "color-id-card color"
   expect tiles_of("a_Color.1001.png a_ColorID_4K.1002.png") == "a@1001"
 }
+
+test "folders for two sizes of floor tile are two materials" {
+  expect filed(group_files("Slate_300x600/Color.png Slate_600x600/Normal.png"))
+    == ["slate-300x600_color_2k.png", "slate-600x600_normal_2k.png"]
+}
