@@ -568,3 +568,34 @@ test "folders for two sizes of floor tile are two materials" {
   expect filed(group_files("Slate_300x600/Color.png Slate_600x600/Normal.png"))
     == ["slate-300x600_color_2k.png", "slate-600x600_normal_2k.png"]
 }
+
+// NOTES.md's unusual resolutions, and the dimensions with which the list would agree.
+table Measure | written: Str | width: Int | height: Int {
+  thousands   | "5k"         | 5120       | 5120
+  small       | "30x60"      | 30         | 60
+  oblong      | "300x600"    | 300        | 600
+  square      | "600x600"    | 600        | 600
+  half_usual  | "512x768"    | 512        | 768
+  few_pixels  | "16px"       | 16         | 16
+  many_pixels | "3000px"     | 3000       | 3000
+}
+
+test "an unusual measure in a folder's name is only dropped if the list agrees with it" {
+  measure = each(Measure.all)
+  is_agreed = each(false, true)
+  (outer, label) = (each("", "Pack/"), each("", "_2K"))
+  color = "{outer}Slate_{measure.written}/Color.png"
+  normal = "{outer}Slate_{measure.written}/Normal{label}.png"
+  usual = Dimensions { width: 2048, height: 2048 }
+  agreed = Dimensions { width: measure.width, height: measure.height }
+  dimensions = Map.of_pairs([(color, if is_agreed { agreed } else { usual }), (normal, usual)])
+
+  grouping = group(packs.read_all([color, normal], dimensions, ""), [])
+  expect grouping.sets.map(set => (set.material.name, set.images.size))
+    == [(if is_agreed { "slate" } else { "slate-{measure.written}" }, 2)]
+}
+
+test "a usual resolution in a folder's name is dropped, whatever the list says" {
+  expect filed(group_files("Slate_{each("4K", "512px", "4096x1024")}/Color.png"))
+    == ["slate_color_2k.png"]
+}
