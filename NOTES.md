@@ -77,6 +77,7 @@ Numbers
   tile to the sets that it would have joined, but no resolution.
 - An unusual resolution, such as 5K, 3000 or 64x64, is part of the name unless the list agrees with
   it. If the list agrees for one of a material's images, it's the resolution in all their names.
+  But in a file's own name, one such as 300x600 (both 256 or more) or 16px is always a resolution.
 - A number from 1001 to 1999 is a tile if the pack has a 1001 in that place, if it ends the name after
   a dot, if it follows the property and has a neighboring tile, or if it follows UDIM. Without such a
   sign, one up to 1100 stays unfiled unless it's the resolution or one of a series of product numbers.

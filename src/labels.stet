@@ -25,19 +25,29 @@ fn is_about(count: Int, size: Dimensions) -> Bool {
   [size.width, size.height].any(side => side.ceil_div(1024) <= count <= side / 1000)
 }
 
+// A file whose resolution is wrong stays unfiled, but a folder's is dropped unchecked. So that has
+// to be a usual one, or Slate_300x600/ and Slate_600x600/ would be one material.
+pub type Owner = file | folder
+
 // Reads exactly these words as a label that begins with a number.
-fn measure_label(words: [Word], size: Dimensions?) -> Label? {
+fn measure_label(words: [Word], size: Dimensions?, owner: Owner) -> Label? {
   number = try words[0].text.to_int()
   match words[1..].map(word => word.text) {
     ["k"] if thousands.has(words[0].text) => :size(size is some(known) and is_about(number, known))
     ["k"] if size is some(known) and is_about(number, known) => :size(true)
-    ["px"] => :size(size is some(known) and known.has_side(number))
+    ["px"] if size is some(known) and known.has_side(number) => :size(true)
+    ["px"] if owner is :file or roles.is_usual_size(number) => :size(false)
     ["bit"] | ["bits"] if not roles.is_tile_number(number) => :encoding
     ["x", digits] if digits.to_int() is some(height) => {
       is_right = size is some(known) and known.width == number and known.height == height
 
       // Small numbers, as in Tiles_30x60, measure the real thing.
-      if is_right or min(number, height) >= 256 { :size(is_right) } else { none }
+      is_likely = match owner {
+        :file => min(number, height) >= 256
+        :folder => roles.is_usual_size(number) and roles.is_usual_size(height)
+      }
+
+      if is_right or is_likely { :size(is_right) } else { none }
     }
     else => none
   }
@@ -70,7 +80,7 @@ fn word_label(text: Str) -> Label? {
 }
 
 // Returns the label that the words begin with, and how many of them it takes.
-fn leading_label(rest: [Word], size: Dimensions?) -> (Label, Size)? {
+fn leading_label(rest: [Word], size: Dimensions?, owner: Owner) -> (Label, Size)? {
   for count in reverse 1..=min(rest.size, 4) {
     // The 4k in a code such as ab4k7 is no label.
     if rest.get(count)?.gap == :attached
@@ -80,7 +90,7 @@ fn leading_label(rest: [Word], size: Dimensions?) -> (Label, Size)? {
     }
 
     span = rest[..count]
-    label = measure_label(span, size) else tile_label(span) else word_label(words.glue(span))
+    label = measure_label(span, size, owner) else tile_label(span) else word_label(words.glue(span))
     if label is some(found) { return (found, count) }
   }
 
@@ -114,12 +124,12 @@ fn mark_color_spaces(edit all_words: [Word]) {
 }
 
 // Separates a file's or a folder's name into its labels and its other words.
-pub fn separate(name: Str, size: Dimensions?) -> Labeled {
+pub fn separate(name: Str, size: Dimensions?, owner: Owner = :file) -> Labeled {
   var all_words = words.split(name)
   mark_color_spaces(edit all_words)
   var labeled = Labeled { words: [], labels: [] }, at = 0
   while at < all_words.size {
-    if leading_label(all_words[at..], size) is some((label, count)) {
+    if leading_label(all_words[at..], size, owner) is some((label, count)) {
       labeled.labels.push(label)
       at += count
     } else {

@@ -53,7 +53,7 @@ pub fn parse(path: Str, size: Dimensions?, source_name: Str) -> Name {
   file = labels.separate(parts[parts.size - 1].cut_last('.').0, size)
   var folders = List<List<Word>>(), folder_properties = List<Property>(), all_labels = file.labels
   for part in parts[..parts.size - 1] {
-    folder = labels.separate(part, size)
+    folder = labels.separate(part, size, :folder)
     all_labels += folder_labels(folder.labels)
     spelling = words.glue(folder.words)
     if vocabulary.meaning_of(spelling) is some(meaning) and meaning.is_technical {
@@ -78,7 +78,7 @@ pub fn parse(path: Str, size: Dimensions?, source_name: Str) -> Name {
 }
 
 fn source_pack(source_name: Str) -> List<Word> {
-  pack = labels.separate(source_name, none).words
+  pack = labels.separate(source_name, none, :folder).words
   if pack.is_empty() { words.split("loose") } else { pack }
 }
 
@@ -112,7 +112,9 @@ pub fn parse_all(paths: [Text], dimensions: Map<Text, Dimensions>, source_name: 
   }
 
   var all = paths.map(path => parse(path, dimensions.get(path), source_name))
-  if not all.any(name => name.parts().any(part => words.has_any(part, ["k", "x"]))) { return all }
+  if not all.any(name => name.parts().any(part => words.has_any(part, ["k", "x", "px"]))) {
+    return all
+  }
 
   var confirmed = Map<Text, Dimensions>()  // By the family of a name that still has those words.
   for name in all {
@@ -124,10 +126,13 @@ pub fn parse_all(paths: [Text], dimensions: Map<Text, Dimensions>, source_name: 
 
   if confirmed.is_empty() { return all }
   for edit name in all {
-    if name.labels.has(:size(true)) { continue }
     size = confirmed.get(name.family()) else continue
     Name { pack, folders, folder_properties, stem, .. } = parse(name.path, size, source_name)
-    if stem != name.stem { name.labels.push(:size(false)) }
+    if stem != name.stem {
+      if name.labels.has(:size(true)) { continue }
+      name.labels.push(:size(false))
+    }
+
     name = Name { ..name, pack, folders, folder_properties, stem }
   }
 
