@@ -58,3 +58,9 @@ test "two words in an old encoding name one material only if they're the same" (
   materials = Set.of(materials_of(stems.join(" ")).words().list())
   expect (materials.size == 1) == (first == second)
 }
+
+test "a name that follows its property keeps words such as Raw and Tile" {
+  expect materials_of("A/Color_Raw_Concrete A/Normal_Concrete") == "a/raw-concrete a/concrete"
+  expect materials_of("A/Color_Floor_Tile A/Color_Floor A/Color_Tile")
+    == "a/floor-tile a/floor a/tile"
+}
