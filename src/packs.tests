@@ -64,3 +64,16 @@ test "a name that follows its property keeps words such as Raw and Tile" {
   expect materials_of("A/Color_Floor_Tile A/Color_Floor A/Color_Tile")
     == "a/floor-tile a/floor a/tile"
 }
+
+const name_words: List<Text> = ["oak", "raw", "linear", "tile", "udim"]
+
+test "a material has the same name whether its property comes first or last" {
+  name = "{each(name_words)}-{each(name_words)}-{each("slab", "tile", "01")}"
+  ending = each("", "_2K", ".1001", "_Raw", "_Linear.1001", "_Raw_UDIM_u1_v1")
+  expect materials_of("A/{name}_Color{ending} A/Normal_{name}{ending}") == "a/{name} a/{name}"
+}
+
+test "what exporters add names no material, even in a file with no other name" {
+  ending = each("Raw", "Linear_2K", "Tile_1001", "Raw_Tile_u1_v1", "UDIM_u1_v1")
+  expect materials_of("A/Oak/Color_{ending} A/Oak_Normal_{ending}") == "a/oak a/oak"
+}
