@@ -42,6 +42,8 @@ Packs and materials
 - Words after the property name a variant, which is a material of its own. If a material's variants
   have only color images, each gets copies of the material's other images. One whose own map of
   another property is held back by the list gets none, so that the slot stays free.
+- Raw, Linear, Tile and UDIM name no variant. If the property comes first, the words after it are the
+  name, so Tile is only dropped if it stands alone with a tile, and the others only from the end.
 - After the property, the color spaces `ACES - ACEScg`, `Utility - Raw`, `Utility - sRGB - Texture` and
   `Utility - Linear - sRGB` name no variant, in any capitals and with any separators. Images that
   differ only in them compete for one slot. Elsewhere those words are part of the name.

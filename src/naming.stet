@@ -24,8 +24,20 @@ pub fn base_name(pack: Str, stripped: Stripped) -> Text {
   if name.is_empty() { copy pack } else { name }
 }
 
+fn without_fillers(stripped: Stripped) -> List<Word> {
+  after = stripped.after
+  only_marks_tile = stripped.tile is not none and words.glue(after) == "tile"
+  if only_marks_tile or not stripped.before.is_empty() {
+    return after.filter(word => not filler_words.has(word.text))
+  }
+
+  // These words are the name, as in Color_Raw_Concrete and Color_Floor_Tile.
+  last = after.find_last_where(word => word.text == "tile" or not filler_words.has(word.text))
+  if last is some(at) { after[..at + 1] } else { [] }
+}
+
 pub fn material_name(pack: Str, stripped: Stripped) -> Text {
-  after = stripped.after.filter(word => not filler_words.has(word.text))
+  after = without_fillers(stripped)
   if after.is_empty() { return base_name(pack, stripped) }
 
   // Where the property comes first, as in albedo_oak, the name follows it.

@@ -74,6 +74,6 @@ test "a material has the same name whether its property comes first or last" {
 }
 
 test "what exporters add names no material, even in a file with no other name" {
-  ending = each("Raw", "Linear_2K", "Tile_1001", "Raw_Tile_u1_v1", "UDIM_u1_v1")
+  ending = each("Raw", "Linear_2K", "Tile_1001", "Tile_u1_v1", "UDIM_u1_v1")
   expect materials_of("A/Oak/Color_{ending} A/Oak_Normal_{ending}") == "a/oak a/oak"
 }
