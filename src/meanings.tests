@@ -109,3 +109,8 @@ test "a packed image that's spelled as one word isn't filed as the opposite of w
   expect read_pack("Roughness_metalsmoothness Color_metalsmoothness") == "?several_properties color"
   expect read_pack("Glossiness/oak_metallicroughness") == "?several_properties"
 }
+
+test "an unknown map isn't filed under a word of its material's name" {
+  expect read_pack("Body_MTL_BaseColor Body_MTL_Normal Body_MTL_Thickness")
+    == "color normal ?no_property"
+}
