@@ -114,3 +114,20 @@ test "an unknown map isn't filed under a word of its material's name" {
   expect read_pack("Body_MTL_BaseColor Body_MTL_Normal Body_MTL_Thickness")
     == "color normal ?no_property"
 }
+
+test "whatever its material is called, a map of an unknown kind stays unfiled" {
+  word = each("Oak", "MTL", "Color", "Transmission", "Roughness", "Gloss", "Height", "Metal")
+  material = each("{word}_Case", "Gear_{word}", "Gear_{word}_Case_02")
+  layout = each("!_*", "!_*_2K.1001", "*_!").replace("!", material)
+  for unknown in ["Fuzz", "ID", "Flow_Direction"] {
+    stems = [unknown, "Cavity", "Normal"].map(property => layout.replace("*", property))
+    answers = read_pack(stems.join(" ")).words().list()
+    expect answers[0].starts_with("?")
+    expect answers[1..].join(" ") == read_pack(stems[1..].join(" "))
+  }
+}
+
+test "a lone map is still filed beside a material with part of its name" {
+  expect read_pack("Oak_Color Oak_Normal Oak_Bark_Color Oak_AO_Wet") == "color normal color ao"
+  expect read_pack("Color_Oak Normal_Oak Color_Red_Oak") == "color normal color"
+}
