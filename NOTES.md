@@ -65,6 +65,8 @@ Properties (the spellings are in src/vocabulary.stet)
   Specular Glossiness is a packed image.
 - An everyday word, such as metal, rough or gloss, is only a property if a sibling has a technical
   one, such as albedo, in the same place.
+- A word that siblings show to be in a material's name is no property there, so Body_MTL_Thickness
+  stays unfiled beside Body_MTL_Color and Body_MTL_Normal.
 - Single letters count only where the material has an N, and are read by elimination, first within
   the material and then within its pack (src/letters.stet).
 - A packed image, such as ORM, keeps a packed name, and counts as the set's roughness or glossiness.

@@ -152,6 +152,21 @@ fn Habits.support(self, name: Name, term: Term, terms: [Term]) -> Support {
   if stands_alone { :by_itself } else { :unbacked }
 }
 
+// Whether siblings show the term to be part of a material's name, as Body_MTL_Color and
+// Body_MTL_Normal do for the MTL of Body_MTL_Thickness.
+fn Habits.is_in_material_name(self, name: Name, term: Term) -> Bool {
+  if @has_several_maps(frame_key_around(name, term.start, term.end)) { return false }
+  for end in term.end..name.stem.size {
+    if @has_several_maps(frame_key_around(name, end, name.stem.size)) { return true }
+  }
+
+  for start in 1..=term.start {
+    if @has_several_maps(frame_key_around(name, 0, start)) { return true }
+  }
+
+  false
+}
+
 // Returns the one term that has the best support, or none if no term has any.
 fn Habits.best_term(self, name: Name, terms: [Term]) -> Term? {
   claim if succeeds and result is some(term) { terms.has(term) }
@@ -276,6 +291,7 @@ pub fn Habits.describe(self, name: Name) -> Described {
 
   terms = vocabulary.find_terms(name.stem) + @letter_terms(name)
   if @best_term(name, terms) is some(term) {
+    if @is_in_material_name(name, term) { fail Doubt.no_property }
     later = terms.filter(other => other.start >= term.end)
     return describe_as(name, term.meaning.property, term.start, term.end, later)
   }
