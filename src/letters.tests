@@ -110,3 +110,8 @@ test "a letter stays unfiled if its usual meanings are spelled out beside it" {
   paths = ["N", "Albedo", "Height", each("A", "C", "D")].map(word => "Pack/Oak_{word}.png")
   expect landings(paths)[paths[3]] == "?ambiguous_letter"
 }
+
+test "one numbered material's letters aren't read by another's" {
+  paths: List<Text> = "01_D 01_N 02_C 02_N".words().map(end => "Pack/Rock{end}.png")
+  expect landings(paths)["Pack/Rock01_D.png"] == "rock01 color"
+}
