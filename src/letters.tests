@@ -1,5 +1,7 @@
 // These tests invent a seller who abbreviates to single letters, so each letter's meaning is known.
+import ./packs
 import ./samples { Ending, Stuff, landings }
+import ./sizes { Dimensions }
 
 // What the seller calls each image. It's spelled out unless it's a letter.
 type ColorWord = d | c | a | b | albedo
@@ -114,4 +116,51 @@ test "a letter stays unfiled if its usual meanings are spelled out beside it" {
 test "one numbered material's letters aren't read by another's" {
   paths: List<Text> = "01_D 01_N 02_C 02_N".words().map(end => "Pack/Rock{end}.png")
   expect landings(paths)["Pack/Rock01_D.png"] == "rock01 color"
+}
+
+// Ways to tell two materials apart, with the image's own word in place of the *.
+table Pair  | first: Str  | second: Str {
+  words     | "Oak_*"     | "Elm_*"
+  attached  | "Rock01_*"  | "Rock02_*"
+  bare      | "Rock_2_*"  | "Rock_37_*"
+  one_plain | "Rock_*"    | "Rock_001_*"
+  folders   | "01/Rock_*" | "02/Rock_*"
+  leading   | "*_Rock_01" | "*_Rock_02"
+}
+
+// Returns each image's property or doubt.
+fn Pair.read(self, first: Scheme, second: Scheme, ending: Ending) -> List<Text> {
+  paths: List<Text> = [(@first, first), (@second, second)].flat_map(((layout, scheme)) => {
+    scheme.images().map(image => "Pack/{layout.replace("*", image.word)}{ending.written}.png")
+  })
+
+  landed = landings(paths)
+  paths.map(path => landed[path].cut(' ').1 else landed[path])
+}
+
+test "letters are read the same whether materials differ by a word or by a number" (
+  pair: Pair,
+  first: Scheme,
+  second: Scheme,
+  ending: Ending,
+) {
+  expect pair.read(first, second, ending) == Pair.words.read(first, second, ending)
+}
+
+test "a material's letters hold in all its resolutions, tiles and color variants" {
+  ending = each("_4", "_64", "_4096", ".1002", "_02")
+  side = match ending {
+    "_64" => 64
+    "_4" | "_4096" => 4096
+    else => 2048
+  }
+
+  var dimensions = Map<Text, Dimensions>()
+  for word in ["C", "N"] {
+    dimensions["P/Rock01_{word}.png"] = Dimensions { width: 8, height: 8 }
+  }
+
+  dimensions["P/Rock01_D{ending}.png"] = Dimensions { width: side, height: side }
+  readings = packs.read_all(dimensions.keys(), dimensions, "")
+  expect readings.understood.map(image => image.property) == [:color, :normal, :height]
 }
