@@ -68,7 +68,8 @@ Properties (the spellings are in src/vocabulary.stet)
 - A word that siblings show to be in a material's name is no property there, so Body_MTL_Thickness
   stays unfiled beside Body_MTL_Color and Body_MTL_Normal.
 - Single letters count only where the material has an N, and are read by elimination, first within
-  the material and then within its pack (src/letters.stet).
+  the material and then within its pack (src/letters.stet). For this, a number only tells two
+  materials apart if it's below 100 or begins with 0, since another may be a resolution or a tile.
 - A packed image, such as ORM, keeps a packed name, and counts as the set's roughness or glossiness.
 - A name that ends in Color ID gives no known property, and says nothing about its siblings. A
   resolution, a tile, a color space or the word Map may follow, and Colour counts as Color.

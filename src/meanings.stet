@@ -27,7 +27,15 @@ data Frame {
   has_other_letter: Bool = false,
 }
 
-pub type Habits { frames: Map<Text, Frame>, letter_meanings: Map<Letter, Set<Property>> }
+pub type Habits {
+  frames: Map<Text, Frame>,
+  letter_frames: Map<Text, Frame>,  // By material, and empty if the pack has no letters.
+  letter_meanings: Map<Letter, Set<Property>>,
+}
+
+// Rock01_Color shows that the last word of Rock02_Gloss is its property. But a letter is read by
+// what its own material lacks, and there Rock01 says nothing about Rock02.
+type Scope = series | material
 
 // Every such seller has an N. A letter that's no property's shows a series, such as Leaf_A to
 // Leaf_Z or Sky_N, Sky_E, Sky_S and Sky_W.
@@ -39,23 +47,35 @@ fn Frame.siblings(self) -> Siblings { Siblings { letters: @letters, spelled: @pr
 
 fn is_letter(word: Word) -> Bool { word.text.size == 1 and not word.is_number() }
 
-// Numbers are left out, since they differ between tiles and between resolutions. So is a color
-// space after the blank, which differs between properties.
-fn frame_key(name: Name, before: [Word], after: [Word]) -> Text {
-  parts = name.folders + [copy before, words.without_color_spaces(after)]
-  parts.map(part => words.glue(part.filter(word => not word.is_number()))).join("/")
+// Such a number is no tile, and seldom a resolution.
+fn is_serial(word: Word) -> Bool {
+  word.is_number() and (word.text.starts_with("0") or word.text.size <= 2)
 }
 
-fn frame_key_around(name: Name, start: Size, end: Size) -> Text {
-  frame_key(name, name.stem[..start], name.stem[end..])
+// Numbers are left out, since they differ between tiles and between resolutions. So is a color
+// space after the blank, which differs between properties.
+fn frame_key(name: Name, before: [Word], after: [Word], scope: Scope = :series) -> Text {
+  parts = name.folders + [copy before, words.without_color_spaces(after)]
+  key = parts.map(part => words.glue(part.filter(word => not word.is_number()))).join("/")
+  if scope is :series { return key }
+
+  // The 2 of Rock_D_2 is a variant's, and that of D_Rock_2 is the material's.
+  name_follows = before.is_empty() and after.first()?.is_number() == false
+  named = parts[..if name_follows { parts.size } else { parts.size - 1 }]
+  serials = named.flat_map(part => part.filter(is_serial))
+  "{key}/{serials.map(word => word.text).join("-")}"
+}
+
+fn frame_key_around(name: Name, start: Size, end: Size, scope: Scope = :series) -> Text {
+  frame_key(name, name.stem[..start], name.stem[end..], scope)
 }
 
 // Returns the frame that a term would fill without the words after it, if those look like a
 // variant's. So Oak_COL_VAR2 and Oak_NRM back each other.
-fn plain_frame_key(name: Name, term: Term, terms: [Term]) -> Text? {
+fn plain_frame_key(name: Name, term: Term, terms: [Term], scope: Scope = :series) -> Text? {
   is_last = terms.all(other => other.end <= term.end)
   if not (is_last and term.meaning.is_technical and term.start > 0) { return none }
-  frame_key(name, name.stem[..term.start], [])
+  frame_key(name, name.stem[..term.start], [], scope)
 }
 
 fn Frame.add(edit self, meaning: Meaning) {
@@ -63,21 +83,21 @@ fn Frame.add(edit self, meaning: Meaning) {
   if meaning.is_technical { @has_technical_word = true }
 }
 
-// Takes the names of one pack.
-pub fn Habits.learn(pack: [Name]) -> Habits {
+fn find_frames(pack: [Name], scope: Scope) -> Map<Text, Frame> {
   var frames = Map<Text, Frame>()
   for name in pack {
     terms = vocabulary.find_terms(name.stem)
     for term in terms {
-      frames.get_or_insert(frame_key_around(name, term.start, term.end), Frame {}).add(term.meaning)
-      if plain_frame_key(name, term, terms) is some(key) {
+      frames.get_or_insert(frame_key_around(name, term.start, term.end, scope), Frame {})
+        .add(term.meaning)
+      if plain_frame_key(name, term, terms, scope) is some(key) {
         frames.get_or_insert(key, Frame {}).add(term.meaning)
       }
     }
 
     for at, word in name.stem {
       if not is_letter(word) { continue }
-      edit frame = frames.get_or_insert(frame_key_around(name, at, at + 1), Frame {})
+      edit frame = frames.get_or_insert(frame_key_around(name, at, at + 1, scope), Frame {})
       match Letter.from_name(word.text) {
         some(letter) => { _ = frame.letters.add(letter) }
         none => frame.has_other_letter = true
@@ -85,7 +105,18 @@ pub fn Habits.learn(pack: [Name]) -> Habits {
     }
   }
 
-  Habits { letter_meanings: settled_letters(frames), frames }
+  frames
+}
+
+// Takes the names of one pack.
+pub fn Habits.learn(pack: [Name]) -> Habits {
+  has_letters = pack.any(name => name.stem.any(is_letter))
+  letter_frames = if has_letters { find_frames(pack, :material) } else { Map<Text, Frame>() }
+  Habits {
+    frames: find_frames(pack, :series),
+    letter_meanings: settled_letters(letter_frames),
+    letter_frames,
+  }
 }
 
 // Returns what each letter means in the materials that settle it.
@@ -117,7 +148,8 @@ fn Habits.letter_terms(self, name: Name) -> List<Term> {
   var terms = List<Term>()
   for at, word in name.stem {
     letter = Letter.from_name(word.text) else continue
-    frame = @frames.get(frame_key_around(name, at, at + 1)) else panic("the name is from this pack")
+    key = frame_key_around(name, at, at + 1, :material)
+    frame = @letter_frames.get(key) else panic("the name is from this pack")
     if not frame.uses_letters() { continue }
     property = @letter_meaning(letter, frame.siblings()) else fail Doubt.ambiguous_letter
     terms.push(Term { start: at, end: at + 1, meaning: Meaning { property, is_technical: false } })
