@@ -83,3 +83,8 @@ test "an image that says it's inverted stays unfiled, unless it's a color" {
     }
   }
 }
+
+test "a glossiness map in a Roughness folder isn't filed as roughness" {
+  expect landing("Roughness/Glossiness Maps/Oak") == "?several_properties"
+  expect landing("Roughness/oak_invroughness") == "?inverted"
+}
