@@ -26,6 +26,7 @@ table Side      | spellings: Str                                    | opposite: 
 const layouts: List<Text> = [
   "Oak_*", "Oak_*_2K.1001", "*_Oak", "*/Oak", "!/Oak_*", "!/*_Oak", "!/*/Oak",
   "!_*", "Oak_!_*", "!_Oak_*", "Metal_*", "N_*", "S_*", "!/N_*",
+  "!/* Maps/Oak", "!/*textures/Oak", "!/*_Images_2K/Oak",
 ]
 
 // Each of these takes the image's word's place in a sibling.
@@ -87,4 +88,23 @@ test "an image that says it's inverted stays unfiled, unless it's a color" {
 test "a glossiness map in a Roughness folder isn't filed as roughness" {
   expect landing("Roughness/Glossiness Maps/Oak") == "?several_properties"
   expect landing("Roughness/oak_invroughness") == "?inverted"
+}
+
+test "an image stays unfiled however its inverting word is joined to its property" {
+  word = each("Inv", "Inverted", "Inverse", "Flipped", "Reversed", "One Minus")
+  spelling = each(Spelling.all)
+  for property in ["Roughness", "Glossiness", "Height", "Opacity", "Normal"] {
+    for pattern in ["! *", "Oak ! *", "* !"] {
+      if word == "One Minus" and pattern == "* !" { continue }
+      written = spelling.write(pattern.replace("!", word).replace("*", property))
+      for stem in ["{property}/Oak_{written}", "{property}/{written}/Oak", "Oak_{written}"] {
+        expect landing(stem).starts_with("?")
+      }
+    }
+  }
+}
+
+test "a word that only contains an inverting one is an ordinary name" {
+  word = each("inventory", "flipper", "terminus", "invar")
+  expect landing("Roughness/{word}") == "{word} roughness"
 }
