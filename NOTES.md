@@ -58,7 +58,7 @@ Properties (the spellings are in src/vocabulary.stet)
   DirectX normals, and metallic-roughness and metallic-smoothness. A set may have both of a pair. A
   normal map with no stated convention is filed as plain `normal`.
 - An image stays unfiled if the opposite of its property follows that property: as a word, at the end
-  of a run-together finish (`Roughness/oak_reflgloss.png`), or as a folder (`Roughness/Gloss/`).
+  of a run-together finish (`Roughness/oak_reflgloss.png`), or as a folder (`Roughness/Gloss Maps/`).
 - Reflection Color and Specular Color are specular, Reflection Roughness and Specular Roughness are
   roughness, and Reflection Glossiness is glossiness, where the shorter name (Oak) has a normal map
   and the longer one (Oak_Reflection) has none. A normal map counts even if it stays unfiled.
@@ -73,7 +73,8 @@ Properties (the spellings are in src/vocabulary.stet)
 - A packed image, such as ORM, keeps a packed name, and counts as the set's roughness or glossiness.
 - A name that ends in Color ID gives no known property, and says nothing about its siblings. A
   resolution, a tile, a color space or the word Map may follow, and Colour counts as Color.
-- Previews stay unfiled, and so does any image but a color one whose name says that it's inverted.
+- Previews stay unfiled, and so does any image but a color one whose name says that it's inverted,
+  even in one word with a property, as in `invroughness`.
 
 Numbers
 - The resolution in a new name comes from the list: `2k` for exactly 2048 by 2048, and otherwise as

@@ -246,10 +246,19 @@ fn agree(first: Property, second: Property) -> Bool {
   first == second or (is_normal(first) and is_normal(second))
 }
 
+// Finds both "inv" and the one in "invroughness", but not the one in "inventory".
+fn is_inverting(word: Word) -> Bool {
+  inverting_words.any(inverting => {
+    (before, some(after)) = word.text.cut_text(inverting) else return false
+    beside = if after.is_empty() { before } else { after }
+    beside.is_empty() or vocabulary.meaning_of(beside) is not none
+  })
+}
+
 // A pack is often named after its seller, who may well be called Flipped or Negative.
 fn says_inverted(name: Name) -> Bool {
   words.has_any(name.pack, ["inverted"])
-    or (name.folders + [name.stem]).any(part => words.has_any(part, inverting_words))
+    or (name.folders + [name.stem]).any(part => part.any(is_inverting))
 }
 
 // These name their finish, but have no term for it when they're run into one word.

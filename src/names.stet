@@ -36,12 +36,19 @@ pub fn is_image(path: Str) -> Bool { labels.image_extensions.has(extension_of(pa
 // A folder's resolution, as in Mega_4K_Pack, often holds for just some of its images.
 fn folder_labels(found: [Label]) -> List<Label> { found.filter(label => label is not :size(_)) }
 
+// The DX of NormalDX/ is a label, so that folder only gives a plain normal.
+fn may_be_opposites(outer: Property, hint: Property) -> Bool {
+  are_opposites(outer, hint) or (outer == :normal and hint is :normal_gl | :normal_dx)
+}
+
 // Gloss/ may be a material's folder, but inside Roughness/ it leaves the property in doubt.
-fn contradictions(spelling: Str, outer: [Property]) -> List<Property> {
+fn contradictions(folder: Str, outer: [Property]) -> List<Property> {
   if outer.is_empty() { return [] }
+  ending = generic_folders.filter(word => folder.ends_with(word)).max_by(word => word.size) else ""
+  spelling = folder.trim_suffix(ending)  // Gloss Maps/ says as much as Gloss/.
   [vocabulary.meaning_of(spelling)?.property, vocabulary.final_finish(spelling)]
     .filter_map(hint => hint)
-    .filter(hint => outer.any(property => are_opposites(property, hint)))
+    .filter(hint => outer.any(property => may_be_opposites(property, hint)))
 }
 
 // The first folder with a name of its own is the pack. Images outside any such folder belong to a
@@ -61,6 +68,11 @@ pub fn parse(path: Str, size: Dimensions?, source_name: Str) -> Name {
     } else if not generic_folders.has(spelling) {
       folders.push(folder.words)
       folder_properties += contradictions(spelling, folder_properties)
+
+      // The GL of GLSmaps/ only looks like a label.
+      if not folder.labels.is_empty() {
+        folder_properties += contradictions(words.glue(words.split(part)), folder_properties)
+      }
     }
   }
 

@@ -59,6 +59,7 @@ test landing {
   "Roughness/Oak_reflgloss"      => "?several_properties"
   "Oak_Glossiness_coatroughness" => "?several_properties"
   "Roughness/Gloss/Oak"          => "?several_properties"
+  "Roughness/GLStextures/Oak"    => "?several_properties"
   "Height/Depth/Oak"             => "?several_properties"
   "Gloss/Roughness/Oak"          => "gloss-oak roughness"
   "Roughness/Paint_Gloss/Red"    => "paint-gloss-red roughness"
