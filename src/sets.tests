@@ -599,3 +599,7 @@ test "a usual resolution in a folder's name is dropped, whatever the list says" 
   expect filed(group_files("Slate_{each("4K", "512px", "4096x1024")}/Color.png"))
     == ["slate_color_2k.png"]
 }
+
+test "an ID map isn't a color variant where the seller abbreviates" {
+  expect landing_of_first("Oak_COL_ID Oak_COL Oak_NRM Oak_GLOSS") == "?no_property"
+}
