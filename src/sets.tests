@@ -603,3 +603,17 @@ test "a usual resolution in a folder's name is dropped, whatever the list says" 
 test "an ID map isn't a color variant where the seller abbreviates" {
   expect landing_of_first("Oak_COL_ID Oak_COL Oak_NRM Oak_GLOSS") == "?no_property"
 }
+
+const color_words = "Color,Col,Clr,Base Col,Albedo,Alb,Diffuse,Diff,Dif,Diffuse Color"
+
+test "any word for color makes an ID map with ID, and a variant with VAR2" {
+  color = each(color_words.split(',').list())
+  written = each(Spelling.all).write("{color} {each("ID", "ID Map")}")
+  id_map = "Pack/Oak_{written}{each(Ending.all).written}.png"
+  variant = "Pack/Oak_{color}_VAR2.png"
+  others: List<Text> = [variant, "Pack/Oak_{color}.png", "Pack/Oak_NRM.png"]
+  var expected = landings(others)
+  expect expected[variant] == "oak-var2 color"
+  expected[id_map] = "?no_property"
+  expect landings(others + [id_map]) == expected
+}
