@@ -8,8 +8,8 @@
   It is trusted: images are never decoded.
 - **Should one of two duplicates be filed?** Neither is, even if their bytes are the same, unless
   `--prefer` tells them apart.
-- **Are shorter spellings meant too,** such as Refl_Gloss and COL_ID? Taken not to be, so COL_ID is a
-  color variant.
+- **Are shorter spellings of phrases meant too?** Taken not to be, so Oak_Refl_Color and
+  Oak_Refl_Gloss make an incomplete material, oak-refl. They could be read as Reflection's are.
 - **Is a color space after the property if a folder gives the property,** as in
   `Roughness/Robot_Utility - Raw.exr`? Taken not to be, so it stays in the material's name.
 - **Is Water_Specular a material if it has its own normal map?** Its Color beside its Roughness is
@@ -72,7 +72,8 @@ Properties (the spellings are in src/vocabulary.stet)
   materials apart if it's below 100 or begins with 0, since another may be a resolution or a tile.
 - A packed image, such as ORM, keeps a packed name, and counts as the set's roughness or glossiness.
 - A name that ends in Color ID gives no known property, and says nothing about its siblings. A
-  resolution, a tile, a color space or the word Map may follow, and Colour counts as Color.
+  resolution, a tile, a color space or the word Map may follow, and any word for color counts, such as
+  COL or Albedo.
 - Previews stay unfiled, and so does any image but a color one whose name says that it's inverted,
   even in one word with a property, as in `invroughness`.
 

@@ -96,9 +96,10 @@ pub fn respell(edit pack: [Name]) {
   }
 }
 
-// Takes a spelling such as "basecolorid".
+// Takes a spelling such as "basecolorid" or "colid".
 fn is_color_id(spelling: Str) -> Bool {
   color = spelling.trim_suffix("map").strip_suffix("id") else return false
+  if vocabulary.meaning_of(color)?.property == :color { return true }
   (color.ends_with("color") or color.ends_with("colour"))
     and (vocabulary.meaning_of(color) is not none or vocabulary.phrase_meaning(color) is not none)
 }
