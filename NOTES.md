@@ -1,11 +1,25 @@
 # Notes
 
 ## Open questions about the spec
-- **What is a pack?** Taken to be each folder directly inside the source folder.
+- **What is a pack?** Taken to be each folder directly inside the source folder. So if the source is
+  itself one pack, its `1001/` and `1002/` become two packs, whose files have no tile in their names,
+  and its `Previews/` is filed too. Such names could be read as they are further down.
+- **Should a variant borrow maps while a name that may be its own is in doubt?** It does. Beside
+  Oak_Roughness_Wet_Inverted, oak-wet gets oak's roughness, and that copy has to be removed by hand
+  before its own can be filed. Lending nothing while a similar name is unfiled would be safer.
+- **Should a set be complete while an unfiled image may be another of its tiles,** such as `u-1_v0`?
+  It is, though the exit code is 1. The report could have a third verdict.
+- **Is a label always a label?** Taken to be, anywhere in a path. So Civic_DX_Normal is a DirectX map
+  of civic, a pack called GL Studio has OpenGL normals, and 8Bit_Brick is brick. Slate_300x600_Color
+  stays unfiled even if those are millimeters. Labels could count only after the property.
+- **Do symbols tell materials apart?** Taken not to, so Card_♥ and Card_♠ are one material.
+- **Which other exporters' habits should be known?** Oak_AlbedoTransparency stays unfiled. So do
+  Oak_COL_METALNESS and Oak_COL_SPECULAR together. Oak_Normal_Non-Color and Oak_Normal_LOD0 make
+  materials of their own, as does a tile above 1999. GIF, AVIF and JPEG 2000 files are only counted.
 - **What is complete?** Taken to be color, bumps, and roughness or glossiness, at each of the set's
   resolutions and tiles.
 - **What does the list of dimensions look like?** Taken to be a CSV file of path, width and height.
-  It is trusted: images are never decoded.
+  It is trusted: images are never decoded, so even an empty file counts as one.
 - **Should one of two duplicates be filed?** Neither is, even if their bytes are the same, unless
   `--prefer` tells them apart.
 - **Are shorter spellings of phrases meant too?** Taken not to be, so Oak_Refl_Color and
