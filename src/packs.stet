@@ -25,9 +25,6 @@ pub data Reading {
   is_set_aside: Bool = false,  // It already has a doubt, and only shows what its material has.
 }
 
-// One that's set aside adds a tile to its set if it names one, but never asks for untiled images.
-pub fn Reading.counts_for_tiles(self) -> Bool { not @is_set_aside or @tile is not none }
-
 // A shared image has a reading in each variant.
 pub spec fn Reading.is_same_image(self, other: Reading) -> Bool {
   @path == other.path

@@ -23,6 +23,10 @@ pub spec fn is_placed(reading: Reading, slot: Slot, path: Text) -> Bool {
     and slot.tile == reading.tile
 }
 
+pub spec fn is_counted(reading: Reading, tiles: Set<Text?>) -> Bool {
+  tiles.has(reading.tile) or (reading.is_set_aside and reading.tile is none)
+}
+
 pub spec fn TextureSet.has_path(self, path: Text) -> Bool {
   any _, source in @images { source.path == path }
 }
@@ -120,6 +124,14 @@ fn settle_rivalry(
   none
 }
 
+// An image that's set aside adds a tile if it names one, but never asks for untiled images.
+fn known_tiles(readings: [Reading]) -> Set<Text?> {
+  claim every reading in readings { is_counted(reading, result) }
+
+  counted = readings.filter(reading => not reading.is_set_aside or reading.tile is not none)
+  Set.of(counted.map(reading => reading.tile))
+}
+
 fn build_set(
   material: MaterialId,
   readings: [Reading],
@@ -127,10 +139,7 @@ fn build_set(
   edit doubts: Map<Text, Doubt>,
 ) -> TextureSet {
   claim result.material == material and result.is_made_of(readings)
-  claim every reading in readings {
-    if reading.counts_for_tiles() { result.tiles.has(reading.tile) }
-  }
-
+  claim every reading in readings { is_counted(reading, result.tiles) }
   claim every reading in readings {
     reading.is_set_aside or doubts.has(reading.path) or result.has_path(reading.path)
   }
@@ -148,8 +157,7 @@ fn build_set(
     images[slot] = settle_rivalry(material, slot, rivals, preferred, edit doubts) else continue
   }
 
-  tiles = readings.filter(reading => reading.counts_for_tiles()).map(reading => reading.tile)
-  TextureSet { material, images, tiles: Set.of(tiles) }
+  TextureSet { material, images, tiles: known_tiles(readings) }
 }
 
 // `preferred` lists file extensions, best first. The sets are in order of their names.
@@ -165,9 +173,7 @@ pub fn group(readings: Readings, preferred: [Text]) -> Grouping {
   claim every set in result.sets { set.is_made_of(readings.understood) }
   claim every set in result.sets {
     every reading in readings.understood {
-      if reading.material == set.material and reading.counts_for_tiles() {
-        set.tiles.has(reading.tile)
-      }
+      if reading.material == set.material { is_counted(reading, set.tiles) }
     }
   }
 
