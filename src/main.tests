@@ -391,6 +391,84 @@ test "an ID map isn't a color variant" with scenarios {
     """)
 }
 
+test "a variant borrows nothing while its own map is inverted" with scenarios {
+  images: List<(Text, Int?)> = [
+    ("Woods/Oak_Color.png", 2048),
+    ("Woods/Oak_Normal.png", 2048),
+    ("Woods/Oak_Roughness.png", 2048),
+    ("Woods/Oak_Color_Dry.png", 2048),
+    ("Woods/Oak_Color_Wet.png", 2048),
+    ("Woods/Oak_Roughness_Wet_Inverted.png", 2048),
+  ]
+
+  expect_preview(images, 1, """
+    woods/oak/  complete
+      oak_color_2k.png      <- Woods/Oak_Color.png
+      oak_normal_2k.png     <- Woods/Oak_Normal.png
+      oak_roughness_2k.png  <- Woods/Oak_Roughness.png
+
+    woods/oak-dry/  complete
+      oak-dry_color_2k.png      <- Woods/Oak_Color_Dry.png
+      oak-dry_normal_2k.png     <- Woods/Oak_Normal.png
+      oak-dry_roughness_2k.png  <- Woods/Oak_Roughness.png
+
+    woods/oak-wet/  INCOMPLETE
+      oak-wet_color_2k.png  <- Woods/Oak_Color_Wet.png
+      missing at 2k: normal (or bump or height), roughness (or glossiness)
+
+    Unfiled
+      Woods/Oak_Roughness_Wet_Inverted.png: its name says that it's inverted, so it may mean the opposite
+
+    Materials: 2 complete, 1 incomplete.
+    Images: 7 to copy, 0 already filed, 1 unfiled.
+    This is a preview. Add --copy to file them.
+
+    """)
+}
+
+test "only a doubt that may be a variant's own stops it borrowing" with scenarios {
+  images: List<(Text, Int?)> = [
+    ("Woods/Oak_Color.png", 2048),
+    ("Woods/Oak_Normal.png", 2048),
+    ("Woods/Oak_Roughness.png", 2048),
+    ("Woods/Oak_Color_Dry.png", 2048),
+    ("Woods/Oak_Color_Wet.png", 2048),
+    ("Woods/Oak_Roughness_Dry_Gloss.png", 2048),
+    ("Woods/Elm_Roughness_Wet_Inverted.png", 2048),
+    ("Woods/Oak_Preview_Wet.png", 2048),
+    ("Woods/Oak_Thickness_Wet.png", 2048),
+    ("Yard/Oak_Roughness_Wet_Inverted.png", 2048),
+  ]
+
+  expect_preview(images, 1, """
+    woods/oak/  complete
+      oak_color_2k.png      <- Woods/Oak_Color.png
+      oak_normal_2k.png     <- Woods/Oak_Normal.png
+      oak_roughness_2k.png  <- Woods/Oak_Roughness.png
+
+    woods/oak-dry/  INCOMPLETE
+      oak-dry_color_2k.png  <- Woods/Oak_Color_Dry.png
+      missing at 2k: normal (or bump or height), roughness (or glossiness)
+
+    woods/oak-wet/  complete
+      oak-wet_color_2k.png      <- Woods/Oak_Color_Wet.png
+      oak-wet_normal_2k.png     <- Woods/Oak_Normal.png
+      oak-wet_roughness_2k.png  <- Woods/Oak_Roughness.png
+
+    Unfiled
+      Woods/Elm_Roughness_Wet_Inverted.png: its name says that it's inverted, so it may mean the opposite
+      Woods/Oak_Preview_Wet.png: it looks like a preview
+      Woods/Oak_Roughness_Dry_Gloss.png: its name could mean more than one property
+      Woods/Oak_Thickness_Wet.png: its name gives no known property
+      Yard/Oak_Roughness_Wet_Inverted.png: its name says that it's inverted, so it may mean the opposite
+
+    Materials: 2 complete, 1 incomplete.
+    Images: 7 to copy, 0 already filed, 5 unfiled.
+    This is a preview. Add --copy to file them.
+
+    """)
+}
+
 test "a variant's own image is filed once the list is mended" with scenarios {
   with_images("A/Oak_COL_2K.png A/Oak_NRM_2K.png A/Oak_COL_Wet_2K.png A/Oak_NRM_Wet_2K.png", () => {
     list = read_file("sizes.csv") else panic("it was just written")
@@ -399,6 +477,18 @@ test "a variant's own image is filed once the list is mended" with scenarios {
     write_file("sizes.csv", list)
     _ = run_command(file)
     expect read_file("lib/a/oak-wet/oak-wet_normal_2k.png") == "A/Oak_NRM_Wet_2K.png"
+  })
+}
+
+test "a variant's own image is filed once its name is mended" with scenarios {
+  oaks = "A/Oak_COL.png A/Oak_RGH.png A/Oak_COL_Wet.png"
+  with_images("{oaks} A/Oak_RGH_Wet_Inverted.png", () => {
+    _ = run_command(file)
+    mended = "{oaks} A/Oak_RGH_Wet.png"
+    for path in mended.words() { write_file("mended/{path}", path) }
+    write_file("sizes.csv", mended.words().map(path => "{path},2048,2048\n").join(""))
+    _ = run_command("mended lib --sizes sizes.csv --copy")
+    expect read_file("lib/a/oak-wet/oak-wet_roughness_2k.png") == "A/Oak_RGH_Wet.png"
   })
 }
 
