@@ -1,0 +1,128 @@
+import ./doubts { Doubt }
+import ./samples { Stuff }
+import ./sets { Grouping }
+import ./sizes { Dimensions }
+
+// The list gives 2K for each image, apart from the BMP files, which it leaves out.
+fn group_paths(paths: [Text], links: [Text] = []) -> Grouping {
+  listed = paths.filter(path => not path.ends_with(".bmp"))
+  dimensions = Map.of(listed, path => (path, Dimensions { width: 2048, height: 2048 }))
+  var readings = packs.read_all(paths, dimensions, "Downloads")
+  readings.set_aside(links, :not_a_file)
+  sets.group(readings, [])
+}
+
+// Whether the set that has this color has any other image.
+fn has_borrowed(grouping: Grouping, color: Str) -> Bool {
+  set = grouping.sets.first_where(set => set.images.any((_, source) => source.path == color))
+    else panic("the color is filed")
+  set.images.size > 1
+}
+
+// Names that leave an image unfiled. The material goes in place of the !, and its variant in place
+// of the *.
+table Flaw    | stem: Str                 | doubt: Doubt        | holds_slot: Bool {
+  inverted    | "!_Roughness_*_Inverted"  | :inverted           | true
+  in_folders  | "*/!/Flipped/Normal"      | :inverted           | true
+  unbacked    | "*/!/Glow"                | :unbacked_word      | true
+  two_maps    | "!_Roughness_*_Gloss"     | :several_properties | true
+  letter      | "*/!/Old_S"               | :ambiguous_letter   | true
+  number      | "!_Roughness_*_1013"      | :ambiguous_number   | true
+  two_tiles   | "!_Roughness_*_u1v1_u2v1" | :several_tiles      | true
+  signed_tile | "!_Roughness_*_u-1_v0"    | :signed_tile        | true
+  preview     | "!_Roughness_*_Preview"   | :preview            | false
+  unknown_map | "*/!/Thickness"           | :no_property        | false
+}
+
+// A second fault, which the report may give in place of the name's.
+table Cover  | ending: Str {
+  uncovered  | ".png"
+  wrong_size | "_4K.png"
+  not_listed | ".bmp"
+  link       | ".tga"
+}
+
+table Look | written: Str {
+  wet      | "Wet"
+  dry      | "DRY"
+  numbered | "VAR2"
+  long     | "SunBleached"
+}
+
+data Flawed { stuff: Stuff, look: Look, flaw: Flaw, cover: Cover, is_in_pack: Bool }
+
+fn expect_slots_held(images: [Flawed]) {
+  var paths = List<Text>(), links = List<Text>(), reasons = Map<Text, Doubt>()
+  for stuff in Stuff.all {
+    for map in ["Color", "Normal", "Roughness"] { paths.push("Pack/{stuff.written}_{map}.png") }
+    for look in Look.all { paths.push("Pack/{stuff.written}_Color_{look.written}.png") }
+  }
+
+  for image in images {
+    stem = image.flaw.stem.replace("!", image.stuff.written).replace("*", image.look.written)
+    start = "{if image.is_in_pack { "Pack" } else { "Other" }}/{stem}"
+    path = "{start}{image.cover.ending}"
+    paths.push_unique(path)
+    if image.flaw is :letter { paths.push_unique("{start.trim_suffix("S")}N.png") }
+    if image.cover is :link { links.push(path) }
+    if image.cover is :uncovered and image.is_in_pack { reasons[path] = image.flaw.doubt }
+  }
+
+  grouping = group_paths(paths, links)
+  for path, doubt in reasons { expect grouping.doubts[path] == doubt }
+  holders = images.filter(image => image.is_in_pack and image.flaw.holds_slot)
+  for stuff in Stuff.all {
+    for look in Look.all {
+      expect has_borrowed(grouping, "Pack/{stuff.written}_Color_{look.written}.png")
+        != holders.any(image => image.stuff == stuff and image.look == look)
+    }
+  }
+}
+
+test "a variant borrows unless an image that may be its own is in doubt" (images: List<Flawed>) {
+  expect_slots_held(images)
+}
+
+test "each doubt about a name holds the slot, whichever reason the report gives" {
+  flaw = each(Flaw.all)
+  cover = each(Cover.all)
+  expect_slots_held([Flawed { stuff: :oak, look: each(Look.all), flaw, cover, is_in_pack: true }])
+}
+
+test "a variant's own image holds its slot, wherever the words of its name come from" {
+  layout = each(
+    "Pack/Oak/*_2",
+    "Oak/*_2",
+    "*_2",
+    "Pack/Oak_*2",
+    "Pack/Red/Oak2048_*_Wet",
+    "Pack/Oak_2K_01_*_Wet_Raw",
+    "Pack/CHÊNE_*_Mouillé",
+  )
+
+  shared = "{layout.cut('*').0}Normal.png"
+  color = "{layout.replace("*", "Color")}.png"
+  own = "{layout.replace("*", "Normal")}_Inverted.png"
+  expect has_borrowed(group_paths([shared, color]), color)
+  expect not has_borrowed(group_paths([shared, color, own]), color)
+}
+
+test "a name in doubt leaves the same sets as a list that disagrees" {
+  base = each("Oak_NRM", "Oak_NRM Oak_COL")
+  stems = "{base} {each("Oak_COL_Wet", "Oak_COL_Wet Oak_COL_Dry")}"
+  paths: List<Text> = stems.words().map(stem => "Pack/{stem}.png")
+  expect group_paths(paths + ["Pack/Oak_NRM_Wet_Inverted.png"]).sets
+    == group_paths(paths + ["Pack/Oak_NRM_Wet_4K.png"]).sets
+}
+
+test "one image has to have every word of the variant's name, and a label has none" {
+  stems = each(
+    "Oak_AO_Inverted Elm_AO_VAR2_Inverted",
+    "Oaken_AO_VAR2_Inverted",
+    "Oak_AO_VAR22_Inverted",
+    "Oak_AO_VAR1_Inverted_2K_u2_v2",
+  )
+
+  paths: List<Text> = "Oak_COL_VAR2 Oak_NRM {stems}".words().map(stem => "Pack/{stem}.png")
+  expect has_borrowed(group_paths(paths), paths[0])
+}
