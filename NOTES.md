@@ -4,9 +4,6 @@
 - **What is a pack?** Taken to be each folder directly inside the source folder. So if the source is
   itself one pack, its `1001/` and `1002/` become two packs, whose files have no tile in their names,
   and its `Previews/` is filed too. Such names could be read as they are further down.
-- **Should a variant borrow maps while a name that may be its own is in doubt?** It does. Beside
-  Oak_Roughness_Wet_Inverted, oak-wet gets oak's roughness, and that copy has to be removed by hand
-  before its own can be filed. Lending nothing while a similar name is unfiled would be safer.
 - **Should a set be complete while an unfiled image may be another of its tiles,** such as `u-1_v0`?
   It is, though the exit code is 1. The report could have a third verdict.
 - **Is a label always a label?** Taken to be, anywhere in a path. So Civic_DX_Normal is a DirectX map
@@ -44,6 +41,8 @@
 5. A set that lacks something is never shown as complete. That includes a tile that its images
    plainly name, whatever the list of dimensions says or leaves out.
 6. My originals are never changed, nothing in my library is replaced, and a preview writes nothing.
+7. A borrowed copy never takes a slot from an image of the variant's own that's unfiled because it's
+   inverted, or its property, a letter, a number or its tile is in doubt.
 
 ## Other rules
 Packs and materials
@@ -56,6 +55,10 @@ Packs and materials
 - Words after the property name a variant, which is a material of its own. If a material's variants
   have only color images, each gets copies of the material's other images. One whose own map of
   another property is held back by the list gets none, so that the slot stays free.
+- Nor does a variant borrow while an image of its pack, whose name and folders have every word of the
+  variant's name, is inverted or leaves its property, a letter, a number or its tile in doubt. That
+  holds even if the report blames the list or a link. Previews and names that give no known property
+  don't count. The pack's name counts as a folder, VAR2 is two words, and a label such as 2K is none.
 - Raw, Linear, Tile and UDIM name no variant. If the property comes first, the words after it are the
   name, so Tile is only dropped if it stands alone with a tile, and the others only from the end.
 - After the property, the color spaces `ACES - ACEScg`, `Utility - Raw`, `Utility - sRGB - Texture` and

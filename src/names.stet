@@ -94,6 +94,11 @@ fn source_pack(source_name: Str) -> List<Word> {
   if pack.is_empty() { words.split("loose") } else { pack }
 }
 
+// The pack's words and all of the path's, as the seller wrote them. Labels have none.
+pub fn Name.all_words(self) -> List<Word> {
+  @pack + @path.split('/').list().flat_map(part => labels.separate(part, @size, :folder).words)
+}
+
 fn Name.parts(self) -> List<List<Word>> { [@pack] + @folders + [@stem] }
 
 fn is_tile_word(word: Word) -> Bool {

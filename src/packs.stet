@@ -8,6 +8,7 @@ import ./phrases
 import ./properties { Property }
 import ./sizes { Dimensions }
 import ./slots { Extension }
+import ./waiting { Waiting }
 import ./words { Word }
 
 // Two packs may each have an "oak", and their images must not be mixed.
@@ -35,7 +36,11 @@ pub spec fn Reading.is_same_image(self, other: Reading) -> Bool {
     and @is_set_aside == other.is_set_aside
 }
 
-pub data Readings { understood: List<Reading> = [], doubts: Map<Text, Doubt> = Map() }
+pub data Readings {
+  understood: List<Reading> = [],
+  doubts: Map<Text, Doubt> = Map(),
+  waiting: Waiting = Waiting(),
+}
 
 pub spec fn Readings.accounts_for(self, path: Text) -> Bool {
   @doubts.has(path)
@@ -79,7 +84,11 @@ fn reading_of(image: Described, stripped: Stripped) -> Reading {
 }
 
 // Returns the images whose property is clear, and gives each of the others a doubt.
-fn describe_pack(pack: [Name], edit doubts: Map<Text, Doubt>) -> List<Described> {
+fn describe_pack(
+  pack: [Name],
+  edit doubts: Map<Text, Doubt>,
+  edit waiting: Waiting,
+) -> List<Described> {
   claim every name in pack {
     doubts.has(name.path) or any image in result { image.name.path == name.path }
   }
@@ -92,6 +101,7 @@ fn describe_pack(pack: [Name], edit doubts: Map<Text, Doubt>) -> List<Described>
   for name in pack {
     images.push(habits.describe(name) catch doubt {
       doubts[name.path] = doubt
+      waiting.note(name, doubt)
       continue
     })
   }
@@ -115,10 +125,16 @@ fn Readings.add_image(edit self, image: Described, numbering: Numbering) {
 
   stripped = numbering.strip(image) catch doubt {
     // Without the dimensions its numbers couldn't be judged, so that's the thing to mend.
-    @doubts[image.name.path] = if image.name.size is none { :not_listed } else { doubt }
+    reason = if image.name.size is none { Doubt.not_listed } else { doubt }
+    @doubts[image.name.path] = reason
+    @waiting.note(image.name, reason)
 
     // If only the list is at fault, the image's material still has that map and its tile.
-    as_named = numbering.strip(image, :names) catch _ { return }
+    as_named = numbering.strip(image, :names) catch name_doubt {
+      @waiting.note(image.name, name_doubt)
+      return
+    }
+
     @understood.push(Reading { ..reading_of(image, as_named), is_set_aside: true })
     return
   }
@@ -142,7 +158,7 @@ fn Readings.add_pack(edit self, take pack: List<Name>) {
     @doubts.has(name.path) or any kept in pack { kept.path == name.path }
   }
 
-  images = describe_pack(pack, edit @doubts)
+  images = describe_pack(pack, edit @doubts, edit @waiting)
   numbering = Numbering.learn(images)
   spec described = self
   for at, image in images {

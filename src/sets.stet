@@ -178,7 +178,7 @@ pub fn group(readings: Readings, preferred: [Text]) -> Grouping {
   }
 
   var doubts = readings.doubts, sets = List<TextureSet>()
-  materials = variants.by_material(readings.understood)
+  materials = variants.by_material(readings.understood, readings.waiting)
   for material, members in materials {
     invariant every set in sets { not _rest.has(set.material) }
     invariant sets.all_distinct(set => set.material)

@@ -1,6 +1,7 @@
 // Some materials come in several colors that share all their other images: Oak_COL_VAR1,
 // Oak_COL_VAR2 and one Oak_NRM. Each color becomes a whole material, with copies of the rest.
 import ./packs { MaterialId, Reading }
+import ./waiting { Waiting }
 
 fn is_color_of(base: MaterialId, variant: [Reading]?) -> Bool {
   images = variant else return false
@@ -13,6 +14,18 @@ pub spec fn is_among(image: Reading, readings: [Reading]) -> Bool {
 
 pub spec fn is_kept(image: Reading, materials: Map<MaterialId, List<Reading>>) -> Bool {
   any _, members in materials { is_among(image, members) }
+}
+
+spec fn keeps_slots_free(
+  materials: Map<MaterialId, List<Reading>>,
+  readings: [Reading],
+  waiting: Waiting,
+) -> Bool {
+  every material, images in materials {
+    if waiting.has_image_for(material.pack, material.name) {
+      every image in images { image.material == material and readings.has(image) }
+    }
+  }
 }
 
 // Gives each variant the base's images, apart from its colors.
@@ -32,6 +45,10 @@ fn share(
 
   claim every material, images in materials {
     (old materials).get(material) is some(own) and every image in own { images.has(image) }
+  }
+
+  claim every material, images in materials {
+    variants.has(material) or (old materials).get(material) == images
   }
 
   of_base = copy materials.get(base) else return
@@ -66,7 +83,7 @@ fn share(
 
 // Returns each material's images, including those that it shares. One that's set aside goes where
 // it would have gone, and has no say in what other materials get.
-pub fn by_material(readings: [Reading]) -> Map<MaterialId, List<Reading>> {
+pub fn by_material(readings: [Reading], waiting: Waiting) -> Map<MaterialId, List<Reading>> {
   // Sharing changes no image, and loses none that could be filed.
   claim every _, members in result {
     every member in members { is_among(member, readings) }
@@ -76,6 +93,9 @@ pub fn by_material(readings: [Reading]) -> Map<MaterialId, List<Reading>> {
   claim every reading in readings {
     if result.get(reading.material) is some(own) { own.has(reading) }
   }
+
+  // A material that a waiting image may belong to has only its own images.
+  claim keeps_slots_free(result, readings, waiting)
 
   var materials = readings.group_by(reading => reading.material)
   of_variants =
@@ -90,13 +110,19 @@ pub fn by_material(readings: [Reading]) -> Map<MaterialId, List<Reading>> {
       if materials.get(reading.material) is some(own) { own.has(reading) }
     }
 
+    invariant keeps_slots_free(materials, readings, waiting)
+
     variants = Set.of(members.map(member => member.material))
 
     // A variant with a normal map of its own isn't just another color, and nor may the rest be.
     if not variants.all(variant => is_color_of(base, materials.get(variant))) { continue }
 
-    // A copy would keep a variant's own map out of its slot, even if that's set aside for now.
-    heirs = variants.filter(variant => materials[variant].all(image => image.property == :color))
+    // A copy would keep a variant's own map out of its slot, even if that's unfiled for now.
+    heirs = variants.filter(variant => {
+      materials[variant].all(image => image.property == :color)
+        and not waiting.has_image_for(variant.pack, variant.name)
+    })
+
     if not heirs.is_empty() { share(edit materials, base, heirs) }
   }
 

@@ -98,6 +98,7 @@ test "a variant's own image holds its slot, wherever the words of its name come 
     "Pack/Red/Oak2048_*_Wet",
     "Pack/Oak_2K_01_*_Wet_Raw",
     "Pack/CHÊNE_*_Mouillé",
+    "Pack/OAKℝ_*_Wet",
   )
 
   shared = "{layout.cut('*').0}Normal.png"
