@@ -469,6 +469,77 @@ test "only a doubt that may be a variant's own stops it borrowing" with scenario
     """)
 }
 
+test "tiles' folders at the top are tiles of one material" with scenarios {
+  images: List<(Text, Int?)> = [
+    ("1001/Hero_Color.png", 2048),
+    ("1002/Hero_Color.png", 2048),
+    ("1001/Hero_Normal.png", 2048),
+    ("1002/Hero_Normal.png", 2048),
+    ("1001/Hero_Roughness.png", 2048),
+  ]
+
+  expect_preview(images, 1, """
+    in/hero/  INCOMPLETE
+      hero_color_2k.1001.png      <- 1001/Hero_Color.png
+      hero_color_2k.1002.png      <- 1002/Hero_Color.png
+      hero_normal_2k.1001.png     <- 1001/Hero_Normal.png
+      hero_normal_2k.1002.png     <- 1002/Hero_Normal.png
+      hero_roughness_2k.1001.png  <- 1001/Hero_Roughness.png
+      missing at 2k, tile 1002: roughness (or glossiness)
+
+    Materials: 0 complete, 1 incomplete.
+    Images: 5 to copy, 0 already filed, 0 unfiled.
+    This is a preview. Add --copy to file them.
+
+    """)
+}
+
+test "a resolution or Previews is no pack, but 8320 and Free Preview Pack are" with scenarios {
+  images: List<(Text, Int?)> = [
+    ("8320/Brick_Color.png", 2048),
+    ("8320/Brick_Normal.png", 2048),
+    ("8320/Brick_Roughness.png", 2048),
+    ("Free Preview Pack/Oak_Color.png", 2048),
+    ("Free Preview Pack/Oak_Normal.png", 2048),
+    ("Free Preview Pack/Oak_Roughness.png", 2048),
+    ("1024/Hero_Color.png", 1024),
+    ("1024/Hero_Normal.png", 1024),
+    ("1024/Hero_Roughness.png", 1024),
+    ("2048/Hero_Color.png", 2048),
+    ("2048/Hero_Normal.png", 2048),
+    ("2048/Hero_Roughness.png", 2048),
+    ("Previews/Hero_Color.png", 512),
+  ]
+
+  expect_preview(images, 1, """
+    8320/brick/  complete
+      brick_color_2k.png      <- 8320/Brick_Color.png
+      brick_normal_2k.png     <- 8320/Brick_Normal.png
+      brick_roughness_2k.png  <- 8320/Brick_Roughness.png
+
+    free-preview-pack/oak/  complete
+      oak_color_2k.png      <- Free Preview Pack/Oak_Color.png
+      oak_normal_2k.png     <- Free Preview Pack/Oak_Normal.png
+      oak_roughness_2k.png  <- Free Preview Pack/Oak_Roughness.png
+
+    in/hero/  complete
+      hero_color_1k.png      <- 1024/Hero_Color.png
+      hero_normal_1k.png     <- 1024/Hero_Normal.png
+      hero_roughness_1k.png  <- 1024/Hero_Roughness.png
+      hero_color_2k.png      <- 2048/Hero_Color.png
+      hero_normal_2k.png     <- 2048/Hero_Normal.png
+      hero_roughness_2k.png  <- 2048/Hero_Roughness.png
+
+    Unfiled
+      Previews/Hero_Color.png: it looks like a preview
+
+    Materials: 3 complete, 0 incomplete.
+    Images: 12 to copy, 0 already filed, 1 unfiled.
+    This is a preview. Add --copy to file them.
+
+    """)
+}
+
 test "a variant's own image is filed once the list is mended" with scenarios {
   with_images("A/Oak_COL_2K.png A/Oak_NRM_2K.png A/Oak_COL_Wet_2K.png A/Oak_NRM_Wet_2K.png", () => {
     list = read_file("sizes.csv") else panic("it was just written")
