@@ -77,3 +77,59 @@ test "what exporters add names no material, even in a file with no other name" {
   ending = each("Raw", "Linear_2K", "Tile_1001", "Tile_u1_v1", "UDIM_u1_v1")
   expect materials_of("A/Oak/Color_{ending} A/Oak_Normal_{ending}") == "a/oak a/oak"
 }
+
+// Reads 2K images, and returns each one's pack, material, property and tile, or its doubt.
+fn outcomes(paths: [Text], source_name: Str) -> List<Text> {
+  dimensions = Map.of(paths, path => (path, Dimensions { width: 2048, height: 2048 }))
+  readings = read_all(paths, dimensions, source_name)
+  var found = Map.of(readings.understood, image => {
+    MaterialId { pack, name } = image.material
+    (image.path, "{pack}/{name} {image.property.label()} {image.tile else "untiled"}")
+  })
+
+  for path, doubt in readings.doubts { found[path] = "?{doubt.name}" }
+  paths.map(path => found[path])
+}
+
+test "every tile's folder gives that tile, in a pack or directly inside the source" {
+  outer = each("", "Cast/", "Textures/2K/")
+  rest = each("Hero_Color.png", "Hero/Color.png")
+  tiles = List.filled_by(999, at => 1001 + at)
+  expect outcomes(tiles.map(tile => "{outer}{tile}/{rest}"), "Cast")
+    == tiles.map(tile => "cast/hero color {tile}")
+}
+
+const inner_folders: List<Text> = [
+  "1001", "1002", "1024", "1500", "1999", "256", "512", "2048", "4096", "8192", "16384",
+  "Preview", "_previews", "THUMBS", "Thumbnail", "Thumbnails",
+]
+
+test "a source that's itself one pack is read as that pack would be" {
+  layout = each("*/Hero_Color", "*/Hero/Color", "Normal/*/Hero", "4K/*/Red/Hero_AO", "*/1001/AO")
+  first = each(inner_folders)
+  for second in inner_folders {
+    paths = Set.of([first, second].map(folder => "{layout.replace("*", folder)}.png")).keys()
+      + ["Hero_Roughness.png"]
+    expect outcomes(paths, "Cast") == outcomes(paths.map(path => "Cast/{path}"), "Downloads")
+  }
+}
+
+test "any other number is a pack, and so is a longer name" {
+  pack = each(
+    "128",
+    "1000",
+    "2000",
+    "8320",
+    "01001",
+    "0512",
+    "1001-1002",
+    "1001-nights",
+    "hero1001",
+    "free-preview-pack",
+    "previews-2048",
+    "thumb",
+  )
+
+  expect materials_of("{pack}/Oak_Color") == "{pack}/oak"
+  expect materials_of("1042_2K-JPG/Oak_Color") == "1042/oak"
+}
