@@ -1,9 +1,8 @@
 # Notes
 
 ## Open questions about the spec
-- **What is a pack?** Taken to be each folder directly inside the source folder. So if the source is
-  itself one pack, its `1001/` and `1002/` become two packs, whose files have no tile in their names,
-  and its `Previews/` is filed too. Such names could be read as they are further down.
+- **Is a label part of a folder's whole name?** Taken to be, since `1042_2K-JPG/` may be a product.
+  So `1001_4K/` directly inside the source is still a pack, and its images get no tile from it.
 - **Should a set be complete while an unfiled image may be another of its tiles,** such as `u-1_v0`?
   It is, though the exit code is 1. The report could have a third verdict.
 - **Is a label always a label?** Taken to be, anywhere in a path. So Civic_DX_Normal is a DirectX map
@@ -43,11 +42,14 @@
 6. My originals are never changed, nothing in my library is replaced, and a preview writes nothing.
 7. A borrowed copy never takes a slot from an image of the variant's own that's unfiled because it's
    inverted, or its property, a letter, a number or its tile is in doubt.
+8. A tile's folder gives the same tile whether it's directly inside the source or inside a pack.
 
 ## Other rules
 Packs and materials
 - Resolution and format labels are dropped from a pack's name, so Oak_1K-JPG and Oak_2K-PNG are one
   pack. Images outside any pack's folder form a pack that's named after the source folder.
+- Below a folder that's no pack, such as 1001/, no other folder is the pack either. Separators around
+  its name don't count, so _Previews/ is no pack, but a leading zero does, so 0512/ is one.
 - Folders such as textures/ and 2K/ don't count as names. Other folders join the material's name, so
   Red/Brick and Blue/Brick stay apart. A folder such as Roughness/ gives its images' property.
 - Names are lower case with hyphens. `.jpeg` becomes `.jpg` and `.tiff` becomes `.tif`. Bytes that

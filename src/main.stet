@@ -21,7 +21,8 @@ type Format = Text
   where labels.image_extensions.has(it.lower_ascii()), "isn't an image format, such as png"
 
 // Groups the texture images in SOURCE into materials, and shows how they'd be filed in LIBRARY.
-// Each folder directly inside SOURCE is taken for one seller's pack.
+// Each folder directly inside SOURCE is taken for one seller's pack, unless its whole name is a
+// tile, a resolution or a word for previews.
 data Options {
   source: cli.File,
   library: cli.File,

@@ -214,8 +214,6 @@ const inverting_words: List<Text> = [
   "inv", "invert", "inverted", "inverse", "flip", "flipped", "reversed", "negative", "minus",
 ]
 
-const preview_words: List<Text> = ["preview", "previews", "thumbnail", "thumbnails", "thumbs"]
-
 // The last check on a property. `others` has the rest of what the path says about this image: its
 // folders' properties, the words after the property's, and any label such as DirectX.
 fn settle(said: Property, others: [Property], is_inverted: Bool) -> Property {
@@ -312,7 +310,7 @@ fn describe_as(name: Name, said: Property, start: Size, end: Size, later: [Term]
 }
 
 pub fn says_preview(name: Name) -> Bool {
-  (name.folders + [name.stem]).any(part => words.has_any(part, preview_words))
+  (name.folders + [name.stem]).any(part => words.has_any(part, vocabulary.preview_words))
 }
 
 pub fn Habits.describe(self, name: Name) -> Described {

@@ -51,14 +51,23 @@ fn contradictions(folder: Str, outer: [Property]) -> List<Property> {
     .filter(hint => outer.any(property => may_be_opposites(property, hint)))
 }
 
-// The first folder with a name of its own is the pack. Images outside any such folder belong to a
-// pack that's named after the source folder.
+// Whether the whole name is a tile, a usual resolution or a word for previews. Such a folder is
+// only ever part of a pack.
+fn is_inner_folder(name: Str) -> Bool {
+  [word] = words.split(name) else return false
+  number = word.text.to_int() else return vocabulary.preview_words.has(word.text)
+  not word.is_padded() and (roles.is_tile_number(number) or roles.is_usual_size(number))
+}
+
+// The first folder with a name of its own is the pack, unless it's an inner one. Other images
+// belong to a pack that's named after the source folder.
 pub fn parse(path: Str, size: Dimensions?, source_name: Str) -> Name {
   claim result.path == path and result.size == size
 
   parts = path.split('/').list()
   file = labels.separate(parts[parts.size - 1].cut_last('.').0, size)
   var folders = List<List<Word>>(), folder_properties = List<Property>(), all_labels = file.labels
+  var has_pack_folder = false
   for part in parts[..parts.size - 1] {
     folder = labels.separate(part, size, :folder)
     all_labels += folder_labels(folder.labels)
@@ -66,6 +75,7 @@ pub fn parse(path: Str, size: Dimensions?, source_name: Str) -> Name {
     if vocabulary.meaning_of(spelling) is some(meaning) and meaning.is_technical {
       folder_properties.push(meaning.property)
     } else if not generic_folders.has(spelling) {
+      if folders.is_empty() { has_pack_folder = not is_inner_folder(part) }
       folders.push(folder.words)
       folder_properties += contradictions(spelling, folder_properties)
 
@@ -76,7 +86,7 @@ pub fn parse(path: Str, size: Dimensions?, source_name: Str) -> Name {
     }
   }
 
-  pack = if folders.is_empty() { source_pack(source_name) } else { folders.remove(0) }
+  pack = if has_pack_folder { folders.remove(0) } else { source_pack(source_name) }
   Name {
     path,
     size,

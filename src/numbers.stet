@@ -69,22 +69,21 @@ fn find_numbers(parts: [List<Word>]) -> List<Number> {
 
 const smallest_resolution = 16
 
-// Neither a resolution nor a tile is ever written with a leading zero.
-fn is_padded(word: Word) -> Bool { word.text.starts_with("0") }
-
 // As in Wood1042. The number in Color1042 is the first word of its part, so it doesn't count.
 fn is_in_word(number: Number) -> Bool { number.at > 0 and number.word.gap is :attached }
 
 fn fits(image: Described, number: Number) -> Bool {
   size = image.name.size else return false
-  not is_padded(number.word) and number.value >= smallest_resolution and size.has_side(number.value)
+  not number.word.is_padded()
+    and number.value >= smallest_resolution
+    and size.has_side(number.value)
 }
 
 fn Column.add(edit self, image: Described, number: Number) {
   Number { word, value, .. } = number
   is_fit = fits(image, number)
   if is_fit and not image.name.labels.has(:size(false)) { @sides.add(value) }
-  if roles.is_tile_number(value) and not is_padded(word) {
+  if roles.is_tile_number(value) and not word.is_padded() {
     @tile_numbers.add(value)
     if [-10, -1, 1, 10].any(step => @tile_numbers.has(value + step)) { @has_neighbors = true }
     if not is_fit and not roles.is_usual_size(value) { @has_run = true }
@@ -95,7 +94,7 @@ fn Column.add(edit self, image: Described, number: Number) {
   }
 
   size = image.name.size else return
-  is_thousands = not is_padded(word) and value.checked_mul(1024) == max(size.width, size.height)
+  is_thousands = not word.is_padded() and value.checked_mul(1024) == max(size.width, size.height)
   if not is_thousands { @thousands = none }
   if edit @thousands is some(values) { values.add(value) }
 }
@@ -151,7 +150,7 @@ fn Numbering.role(self, image: Described, number: Number, basis: Basis) -> Role 
     image.name.size is some(size) and size.has_side(number.value)
   }
 
-  if is_padded(number.word) { return :variant }
+  if number.word.is_padded() { return :variant }
   column = @columns[number.column]
 
   // Oak_1, Oak_2 and Oak_4 may count in K. With just the first two, that could be chance.

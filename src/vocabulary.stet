@@ -50,6 +50,8 @@ table everyday_meaning(spelling: Str) -> Property? {
   else                            => none
 }
 
+pub const preview_words: List<Text> = ["preview", "previews", "thumbnail", "thumbnails", "thumbs"]
+
 pub data Meaning { property: Property, is_technical: Bool }
 
 spec fn may_mean(spelling: [u8], property: Property) -> Bool {

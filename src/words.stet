@@ -9,6 +9,9 @@ pub data Word { text: Text, gap: Gap, is_in_color_space: Bool = false }
 
 pub fn Word.is_number(self) -> Bool { @text.bytes.all(byte => byte.is_digit()) }
 
+// Neither a resolution nor a tile is ever written with a leading zero.
+pub fn Word.is_padded(self) -> Bool { @text.starts_with("0") }
+
 // A listing has one of these for each byte that isn't UTF-8, which is a letter in some old
 // encoding.
 fn is_raw_byte(char: Char) -> Bool { char is '\u{10fe80}'..='\u{10feff}' }
