@@ -540,6 +540,76 @@ test "a resolution or Previews is no pack, but 8320 and Free Preview Pack are" w
     """)
 }
 
+test "Refl Color is one property, but Water_Refl is a material" with scenarios {
+  images: List<(Text, Int?)> = [
+    ("Woods/Oak_Diffuse.png", 2048),
+    ("Woods/Oak_Refl_Gloss.png", 2048),
+    ("Woods/Oak_Normal.png", 2048),
+    ("Woods/Oak_Refl_Color.png", 2048),
+    ("Woods/Water_Refl_Color.png", 2048),
+    ("Woods/Water_Refl_Gloss.png", 2048),
+    ("Woods/Water_Refl_Normal.png", 2048),
+  ]
+
+  expect_preview(images, 0, """
+    woods/oak/  complete
+      oak_color_2k.png       <- Woods/Oak_Diffuse.png
+      oak_glossiness_2k.png  <- Woods/Oak_Refl_Gloss.png
+      oak_normal_2k.png      <- Woods/Oak_Normal.png
+      oak_specular_2k.png    <- Woods/Oak_Refl_Color.png
+
+    woods/water-refl/  complete
+      water-refl_color_2k.png       <- Woods/Water_Refl_Color.png
+      water-refl_glossiness_2k.png  <- Woods/Water_Refl_Gloss.png
+      water-refl_normal_2k.png      <- Woods/Water_Refl_Normal.png
+
+    Materials: 2 complete, 0 incomplete.
+    Images: 7 to copy, 0 already filed, 0 unfiled.
+    This is a preview. Add --copy to file them.
+
+    """)
+}
+
+test "short spellings mix, and Spec Gloss is still a packed image" with scenarios {
+  images: List<(Text, Int?)> = [
+    ("Park/Ash_Diffuse.png", 2048),
+    ("Park/Ash_Normal.png", 2048),
+    ("Park/Ash_SpecGloss.png", 2048),
+    ("Park/Elm_Diffuse.png", 2048),
+    ("Park/Elm_Normal.png", 2048),
+    ("Park/Elm_Spec_Rough.png", 2048),
+    ("Park/Elm_Spec_Col.png", 2048),
+    ("Park/fir_diffuse.png", 2048),
+    ("Park/fir_reflectiongloss.png", 2048),
+    ("Park/fir_normal.png", 2048),
+    ("Park/fir_reflectcolor.png", 2048),
+  ]
+
+  expect_preview(images, 0, """
+    park/ash/  complete
+      ash_color_2k.png                <- Park/Ash_Diffuse.png
+      ash_normal_2k.png               <- Park/Ash_Normal.png
+      ash_specular-glossiness_2k.png  <- Park/Ash_SpecGloss.png
+
+    park/elm/  complete
+      elm_color_2k.png      <- Park/Elm_Diffuse.png
+      elm_normal_2k.png     <- Park/Elm_Normal.png
+      elm_roughness_2k.png  <- Park/Elm_Spec_Rough.png
+      elm_specular_2k.png   <- Park/Elm_Spec_Col.png
+
+    park/fir/  complete
+      fir_color_2k.png       <- Park/fir_diffuse.png
+      fir_glossiness_2k.png  <- Park/fir_reflectiongloss.png
+      fir_normal_2k.png      <- Park/fir_normal.png
+      fir_specular_2k.png    <- Park/fir_reflectcolor.png
+
+    Materials: 3 complete, 0 incomplete.
+    Images: 11 to copy, 0 already filed, 0 unfiled.
+    This is a preview. Add --copy to file them.
+
+    """)
+}
+
 test "a variant's own image is filed once the list is mended" with scenarios {
   with_images("A/Oak_COL_2K.png A/Oak_NRM_2K.png A/Oak_COL_Wet_2K.png A/Oak_NRM_Wet_2K.png", () => {
     list = read_file("sizes.csv") else panic("it was just written")
