@@ -18,8 +18,6 @@
   It is trusted: images are never decoded, so even an empty file counts as one.
 - **Should one of two duplicates be filed?** Neither is, even if their bytes are the same, unless
   `--prefer` tells them apart.
-- **Are shorter spellings of phrases meant too?** Taken not to be, so Oak_Refl_Color and
-  Oak_Refl_Gloss make an incomplete material, oak-refl. They could be read as Reflection's are.
 - **Is a color space after the property if a folder gives the property,** as in
   `Roughness/Robot_Utility - Raw.exr`? Taken not to be, so it stays in the material's name.
 - **Is Water_Specular a material if it has its own normal map?** Its Color beside its Roughness is
@@ -33,7 +31,7 @@
 
 ## Rules that must always hold
 1. An image is never relabeled as its opposite: my glossiness map never comes out as roughness, nor
-   the reverse, however many words spell it.
+   the reverse, however many words spell it and however short they are.
 2. A set has at most one image for each property, tile and resolution, however often I run it.
 3. Tile numbers stay exactly as they were.
 4. An ambiguous image stays unfiled, and I'm told why. No image goes unmentioned.
@@ -81,7 +79,10 @@ Properties (the spellings are in src/vocabulary.stet)
 - Reflection Color and Specular Color are specular, Reflection Roughness and Specular Roughness are
   roughness, and Reflection Glossiness is glossiness, where the shorter name (Oak) has a normal map
   and the longer one (Oak_Reflection) has none. A normal map counts even if it stays unfiled.
-  Specular Glossiness is a packed image.
+  Specular Glossiness and Spec Gloss are packed images.
+- In those five phrases, Refl and Reflect count for Reflection, Spec for Specular, Col for Color, Rough
+  for Roughness and Gloss for Glossiness, in any mix, spaced or run together. The longer name is taken
+  as it's written, so for Water_Refl_Color it's Water_Refl.
 - An everyday word, such as metal, rough or gloss, is only a property if a sibling has a technical
   one, such as albedo, in the same place.
 - A word that siblings show to be in a material's name is no property there, so Body_MTL_Thickness
@@ -94,7 +95,7 @@ Properties (the spellings are in src/vocabulary.stet)
   resolution, a tile, a color space or the word Map may follow, and any word for color counts, such as
   COL or Albedo.
 - Previews stay unfiled, and so does any image but a color one whose name says that it's inverted,
-  even in one word with a property, as in `invroughness`.
+  even in one word with a property or a phrase, as in `invroughness`.
 
 Numbers
 - The resolution in a new name comes from the list: `2k` for exactly 2048 by 2048, and otherwise as

@@ -249,7 +249,10 @@ fn is_inverting(word: Word) -> Bool {
   inverting_words.any(inverting => {
     (before, some(after)) = word.text.cut_text(inverting) else return false
     beside = if after.is_empty() { before } else { after }
-    beside.is_empty() or vocabulary.meaning_of(beside) is not none
+    beside.is_empty()
+      or vocabulary.meaning_of(beside) is not none
+      or vocabulary.phrase_meaning(beside) is not none
+      or vocabulary.leading_qualifier(beside) == beside
   })
 }
 

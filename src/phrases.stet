@@ -14,12 +14,11 @@ import ./words { Word }
 // An image as it would be if the phrase were its property, and the phrase's first word.
 data Phrase { image: Described, qualifier: Word }
 
-const qualifiers: List<Text> = ["reflection", "specular"]
 const max_phrase_words = 3  // As in Reflection_Color_Map.
 
 fn find_phrase(name: Name) -> Phrase? {
   for start, word in reverse name.stem {
-    qualifier = qualifiers.first_where(text => word.text.starts_with(text)) else continue
+    qualifier = vocabulary.leading_qualifier(word.text) else continue
     for end in reverse start + 1..=min(start + max_phrase_words, name.stem.size) {
       property = vocabulary.phrase_meaning(words.glue(name.stem[start..end])) else continue
 
@@ -100,8 +99,9 @@ pub fn respell(edit pack: [Name]) {
 fn is_color_id(spelling: Str) -> Bool {
   color = spelling.trim_suffix("map").strip_suffix("id") else return false
   if vocabulary.meaning_of(color)?.property == :color { return true }
+  if vocabulary.phrase_meaning(color) == :specular { return true }
   (color.ends_with("color") or color.ends_with("colour"))
-    and (vocabulary.meaning_of(color) is not none or vocabulary.phrase_meaning(color) is not none)
+    and vocabulary.meaning_of(color) is not none
 }
 
 // If the name ends in Color ID apart from some numbers, returns it with just those after the color.

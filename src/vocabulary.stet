@@ -90,15 +90,23 @@ pub fn meaning_of(spelling: Str) -> Meaning? {
   Meaning { property: try everyday_meaning(bare), is_technical: bare != spelling }
 }
 
+// The first word of a phrase such as Reflection Color. Each comes before its own shorter forms.
+const qualifiers: List<Text> = ["reflection", "reflect", "refl", "specular", "spec"]
+
+pub fn leading_qualifier(spelling: Str) -> Text? {
+  qualifiers.first_where(qualifier => spelling.starts_with(qualifier))
+}
+
 // These are only properties in some packs, which src/phrases.stet decides.
 pub fn phrase_meaning(spelling: Str) -> Property? {
   claim if spelling.contains("gloss") or spelling.contains("smooth") { result != :roughness }
   claim if spelling.contains("rough") { result != :glossiness }
 
-  match spelling.trim_suffix("map") {
-    "reflectioncolor" | "reflectioncolour" | "specularcolor" | "specularcolour" => :specular
-    "reflectionroughness" | "specularroughness" => :roughness
-    "reflectionglossiness" => :glossiness
+  qualifier = try leading_qualifier(spelling)
+  match spelling.trim_prefix(qualifier).trim_suffix("map") {
+    "color" | "colour" | "col" => :specular
+    "roughness" | "rough" => :roughness
+    "glossiness" | "gloss" if qualifier.starts_with("refl") => :glossiness  // Spec Gloss is packed.
     else => none
   }
 }
@@ -123,7 +131,7 @@ const finish_words: List<Text> = [
 ]
 
 // Returns the finish that an unknown spelling ends in, such as coatglossiness. An everyday word
-// only counts after a known one, so reflrough has a finish and scarborough has none.
+// only counts after a known one or in a phrase, so reflrough has a finish and scarborough has none.
 pub fn final_finish(spelling: Str) -> Property? {
   claim if says_glossiness(spelling) { result == :glossiness }
   claim if says_roughness(spelling) { result == :roughness }
@@ -131,8 +139,10 @@ pub fn final_finish(spelling: Str) -> Property? {
   bare = spelling.trim_suffix("map")
   ending = try finish_words.first_where(word => bare.ends_with(word))
   meaning = try meaning_of(ending)
-  is_known =
-    meaning.is_technical or bare == ending or meaning_of(bare.trim_suffix(ending)) is not none
+  is_known = meaning.is_technical
+    or bare == ending
+    or meaning_of(bare.trim_suffix(ending)) is not none
+    or phrase_meaning(bare) is not none
   if is_known { meaning.property } else { none }
 }
 
