@@ -610,6 +610,38 @@ test "short spellings mix, and Spec Gloss is still a packed image" with scenario
     """)
 }
 
+test "Non-Color is a color space, and no property" with scenarios {
+  images: List<(Text, Int?)> = [
+    ("Paints/Non_Color_Primer_BaseColor_sRGB.png", 2048),
+    ("Paints/Non_Color_Primer_Normal_NonColor.png", 2048),
+    ("Paints/Non_Color_Primer_Roughness_noncolor.png", 2048),
+    ("Paints/Oak_Color_sRGB.png", 2048),
+    ("Paints/Oak_Normal_Non-Color.png", 2048),
+    ("Paints/Oak_Roughness_Non-Color.png", 2048),
+    ("Paints/Oak_Thickness_Non-Color.png", 2048),
+  ]
+
+  expect_preview(images, 1, """
+    paints/non-color-primer/  complete
+      non-color-primer_color_2k.png      <- Paints/Non_Color_Primer_BaseColor_sRGB.png
+      non-color-primer_normal_2k.png     <- Paints/Non_Color_Primer_Normal_NonColor.png
+      non-color-primer_roughness_2k.png  <- Paints/Non_Color_Primer_Roughness_noncolor.png
+
+    paints/oak/  complete
+      oak_color_2k.png      <- Paints/Oak_Color_sRGB.png
+      oak_normal_2k.png     <- Paints/Oak_Normal_Non-Color.png
+      oak_roughness_2k.png  <- Paints/Oak_Roughness_Non-Color.png
+
+    Unfiled
+      Paints/Oak_Thickness_Non-Color.png: its name gives no known property
+
+    Materials: 2 complete, 0 incomplete.
+    Images: 6 to copy, 0 already filed, 1 unfiled.
+    This is a preview. Add --copy to file them.
+
+    """)
+}
+
 test "a variant's own image is filed once the list is mended" with scenarios {
   with_images("A/Oak_COL_2K.png A/Oak_NRM_2K.png A/Oak_COL_Wet_2K.png A/Oak_NRM_Wet_2K.png", () => {
     list = read_file("sizes.csv") else panic("it was just written")
