@@ -488,6 +488,8 @@ table ColorSpace | written: Str {
   raw            | "Utility Raw"
   texture        | "Utility sRGB Texture"
   linear         | "Utility Linear sRGB"
+  non_color      | "Non Color"
+  non_colour     | "Non Colour"
 }
 
 test "a color space after the property never changes where an image lands" (
@@ -523,6 +525,58 @@ test "a color space doesn't hide an image from its siblings" {
   expect landing_of_first("a_D_ACES-ACEScg a_N_Utility-Raw") == "a color"
   expect landing_of_first("a_Color_ACES-ACEScg_1011 a_Normal_Utility-Raw_1012") == "a color"
   expect landing_of_first("a_ReflectionColor_ACES-ACEScg a_Normal_Utility-Raw") == "a specular"
+}
+
+// A map of each kind that its words could disturb, and where it lands.
+const spaced_maps: List<(Text, Text)> = [
+  ("Oak_Color", "oak color"),
+  ("Oak_Normal", "oak normal"),
+  ("Oak_Metal", "oak metalness"),
+  ("Oak_Refl", "oak specular"),
+  ("Oak_Refl_Gloss", "oak glossiness"),
+  ("Oak_Thickness", "?no_property"),
+  ("Oak", "?no_property"),
+  ("Elm_D", "elm color"),
+  ("Elm_N", "elm normal"),
+  ("Elm", "?no_property"),
+  ("Normal_Fir", "fir normal"),
+]
+
+fn expect_no_effect(space: Str, ending: Ending) {
+  expected =
+    Map.of(spaced_maps, ((stem, landing)) => ("Pack/{stem}_{space}{ending.written}.png", landing))
+  expect landings(expected.keys()) == expected
+}
+
+test "no word of a color space is a property, however it's separated" {
+  written = each(ColorSpace.all[1..]).written.replace(" ", each("-", "_", " ", ".", " - ", ""))
+  for ending in Ending.all { expect_no_effect(written, ending) }
+}
+
+test "no letter of a color space is a property, in any capitals" (
+  capitals: [Bool; 20],
+  ending: Ending,
+) {
+  written = each(ColorSpace.all[1..]).written.replace(" ", each("-", ""))
+  var mixed = ""
+  for at in 0..written.size {
+    letter = written[at..at + 1]
+    mixed.add(if capitals[at] { letter.upper_ascii() } else { letter.lower_ascii() })
+  }
+
+  expect_no_effect(mixed, ending)
+}
+
+test "the N and the R that odd capitals split off aren't letters for properties" {
+  expect_no_effect(each("NoN-Color", "nOnCoLoR"), :bare)
+}
+
+test "Non-Color stays in the name unless it follows the property's word" {
+  expect landing_of_first("Non_Color_Primer_Albedo") == "non-color-primer color"
+  expect landing_of_first("Oak_Non-Color_Normal") == "oak-non-color normal"
+  expect landing_of_first("Normal/Oak_Non-Color") == "oak-non-color normal"
+  expect landing_of_first("Non_Color_Primer_Thickness") == "?no_property"
+  expect landing_of_first("Cannon_Color") == "cannon color"
 }
 
 table IdMap  | written: Str {
