@@ -10,8 +10,8 @@
   stays unfiled even if those are millimeters. Labels could count only after the property.
 - **Do symbols tell materials apart?** Taken not to, so Card_♥ and Card_♠ are one material.
 - **Which other exporters' habits should be known?** Oak_AlbedoTransparency stays unfiled. So do
-  Oak_COL_METALNESS and Oak_COL_SPECULAR together. Oak_Normal_Non-Color and Oak_Normal_LOD0 make
-  materials of their own, as does a tile above 1999. GIF, AVIF and JPEG 2000 files are only counted.
+  Oak_COL_METALNESS and Oak_COL_SPECULAR together. Oak_Normal_LOD0 makes a
+  material of its own, as does a tile above 1999. GIF, AVIF and JPEG 2000 files are only counted.
 - **What is complete?** Taken to be color, bumps, and roughness or glossiness, at each of the set's
   resolutions and tiles.
 - **What does the list of dimensions look like?** Taken to be a CSV file of path, width and height.
@@ -61,9 +61,10 @@ Packs and materials
   don't count. The pack's name counts as a folder, VAR2 is two words, and a label such as 2K is none.
 - Raw, Linear, Tile and UDIM name no variant. If the property comes first, the words after it are the
   name, so Tile is only dropped if it stands alone with a tile, and the others only from the end.
-- After the property, the color spaces `ACES - ACEScg`, `Utility - Raw`, `Utility - sRGB - Texture` and
-  `Utility - Linear - sRGB` name no variant, in any capitals and with any separators. Images that
-  differ only in them compete for one slot. Elsewhere those words are part of the name.
+- After the property, the color spaces `ACES - ACEScg`, `Utility - Raw`, `Utility - sRGB - Texture`,
+  `Utility - Linear - sRGB` and `Non-Color` (or `Non-Colour`) name no variant, in any capitals and with
+  any separators or none. Images that differ only in them compete for one slot. Elsewhere those words
+  are part of the name. None is ever the property, so Oak_Thickness_Non-Color gives no known property.
 - Hidden files, __MACOSX and files that aren't images are ignored. Links are reported, not followed,
   but their names count as those of images that the list holds back.
 - A folder in the source that can't be read stops the run, since siblings decide what names mean.

@@ -97,10 +97,10 @@ fn leading_label(rest: [Word], size: Dimensions?, owner: Owner) -> (Label, Size)
   none
 }
 
-// These are ordinary words except after the property, which isn't known yet. So they're only
-// marked.
+// These are part of a material's name except after the property, which isn't known yet. So they're
+// only marked.
 const color_spaces: List<Text> = [
-  "acesacescg", "utilityraw", "utilitysrgbtexture", "utilitylinearsrgb",
+  "acesacescg", "utilityraw", "utilitysrgbtexture", "utilitylinearsrgb", "noncolor", "noncolour",
 ]
 
 // Returns how many of the first words make up the spelling, wherever they were split.

@@ -45,7 +45,10 @@ fn Frame.uses_letters(self) -> Bool {
 
 fn Frame.siblings(self) -> Siblings { Siblings { letters: @letters, spelled: @properties } }
 
-fn is_letter(word: Word) -> Bool { word.text.size == 1 and not word.is_number() }
+// Odd capitals can split a letter off a color space, as in NoN-Color.
+pub fn is_letter(word: Word) -> Bool {
+  word.text.size == 1 and not word.is_number() and not word.is_in_color_space
+}
 
 // Such a number is no tile, and seldom a resolution.
 fn is_serial(word: Word) -> Bool {
@@ -147,6 +150,7 @@ fn Habits.letter_terms(self, name: Name) -> List<Term> {
 
   var terms = List<Term>()
   for at, word in name.stem {
+    if not is_letter(word) { continue }
     letter = Letter.from_name(word.text) else continue
     key = frame_key_around(name, at, at + 1, :material)
     frame = @letter_frames.get(key) else panic("the name is from this pack")

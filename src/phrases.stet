@@ -39,7 +39,8 @@ fn sketch(name: Name) -> Described? {
   if meanings.says_preview(name) { return none }
   terms = vocabulary.find_terms(name.stem).filter(term => term.meaning.is_technical)
   last = terms.max_by(term => (term.end, -term.start))
-  if name.stem.find_last_where(word => word.text == "n") is some(at) and at >= (last?.end else 0) {
+  last_n = name.stem.find_last_where(word => word.text == "n" and meanings.is_letter(word))
+  if last_n is some(at) and at >= (last?.end else 0) {
     return Described.around(name, :normal, at, at + 1)
   }
 
