@@ -1,4 +1,6 @@
+import ./packs
 import ./samples { Ending, Spelling, Stuff, landings }
+import ./sizes { Dimensions }
 
 // The five phrases, with each way to write their two words.
 table Sheen            | firsts: Str               | seconds: Str       | uniform: Str {
@@ -84,4 +86,14 @@ test "no wording of a finish is filed as its opposite, or at all if it's inverte
 test "any wording of Reflection Color makes an ID map with ID" {
   wording = each(wordings().filter(wording => wording.uniform == "specular"))
   expect landing(["Oak_{wording.write(each(Spelling.all))}_ID", "Oak_Normal"]) == "?no_property"
+}
+
+test "an unusual resolution that a sibling confirms holds for each wording of a phrase" {
+  path = "Pack/Oak_{each(wordings()).write(each(Spelling.all))}_5K.png"
+  dimensions = Map.of_pairs([
+    (path, Dimensions { width: 2048, height: 2048 }),
+    ("Pack/Oak_Normal_5K.png", Dimensions { width: 5120, height: 5120 }),
+  ])
+
+  expect packs.read_all(dimensions.keys(), dimensions, "").doubts.get(path) == :wrong_size
 }
