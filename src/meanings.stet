@@ -255,8 +255,7 @@ fn is_inverting(word: Word) -> Bool {
     beside = if after.is_empty() { before } else { after }
     beside.is_empty()
       or vocabulary.meaning_of(beside) is not none
-      or vocabulary.phrase_meaning(beside) is not none
-      or vocabulary.leading_qualifier(beside) == beside
+      or vocabulary.begins_phrase(beside)
   })
 }
 

@@ -122,7 +122,8 @@ fn Name.family(self) -> Text {
   for part in @parts() {
     terms = vocabulary.find_terms(part)
     for at, word in part {
-      is_in_term = terms.any(term => term.start <= at < term.end)
+      is_in_term =
+        terms.any(term => term.start <= at < term.end) or vocabulary.begins_phrase(word.text)
       if not (is_in_term or word.is_in_color_space or is_tile_word(word)) { rest.push(word.text) }
     }
   }

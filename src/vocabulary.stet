@@ -111,6 +111,11 @@ pub fn phrase_meaning(spelling: Str) -> Property? {
   }
 }
 
+// Whether it's a whole phrase, or the first word of one.
+pub fn begins_phrase(spelling: Str) -> Bool {
+  leading_qualifier(spelling) == spelling or phrase_meaning(spelling) is not none
+}
+
 // The plainest words for each finish, for the claims.
 pub spec fn says_glossiness(word: Str) -> Bool {
   word == "gloss"
