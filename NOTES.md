@@ -3,31 +3,6 @@
 ## Open questions about the spec
 - **Is a label part of a folder's whole name?** Taken to be, since `1042_2K-JPG/` may be a product.
   So `1001_4K/` directly inside the source is still a pack, and its images get no tile from it.
-- **Should a set be complete while an unfiled image may be another of its tiles,** such as `u-1_v0`?
-  It is, though the exit code is 1. The report could have a third verdict.
-- **Is a label always a label?** Taken to be, anywhere in a path. So Civic_DX_Normal is a DirectX map
-  of civic, a pack called GL Studio has OpenGL normals, and 8Bit_Brick is brick. Slate_300x600_Color
-  stays unfiled even if those are millimeters. Labels could count only after the property.
-- **Do symbols tell materials apart?** Taken not to, so Card_♥ and Card_♠ are one material.
-- **Which other exporters' habits should be known?** Oak_AlbedoTransparency stays unfiled. So do
-  Oak_COL_METALNESS and Oak_COL_SPECULAR together. Oak_Normal_LOD0 makes a
-  material of its own, as does a tile above 1999. GIF, AVIF and JPEG 2000 files are only counted.
-- **What is complete?** Taken to be color, bumps, and roughness or glossiness, at each of the set's
-  resolutions and tiles.
-- **What does the list of dimensions look like?** Taken to be a CSV file of path, width and height.
-  It is trusted: images are never decoded, so even an empty file counts as one.
-- **Should one of two duplicates be filed?** Neither is, even if their bytes are the same, unless
-  `--prefer` tells them apart.
-- **Is a color space after the property if a folder gives the property,** as in
-  `Roughness/Robot_Utility - Raw.exr`? Taken not to be, so it stays in the material's name.
-- **Is Water_Specular a material if it has its own normal map?** Its Color beside its Roughness is
-  taken to be ambiguous, and both stay unfiled.
-- **Is R always roughness unless there's a plain glossiness map?** Taken to be, and an S beside it to
-  be specular. A seller whose R and S are reflection and smoothness can't be told from the others.
-- **How should a negative tile be filed,** such as `u-1_v0`? It stays unfiled, and so does `U-1_V-2`,
-  whose hyphens may only be separators.
-- **Should a link that leads out of the library count as an image?** Taken not to, since it can't be
-  checked, so its set is INCOMPLETE even if the link works. Checking would need leave to read any file.
 
 ## Rules that must always hold
 1. An image is never relabeled as its opposite: my glossiness map never comes out as roughness, nor
@@ -65,8 +40,13 @@ Packs and materials
   `Utility - Linear - sRGB` and `Non-Color` (or `Non-Colour`) name no variant, in any capitals and with
   any separators or none. Images that differ only in them compete for one slot. Elsewhere those words
   are part of the name. None is ever the property, so Oak_Thickness_Non-Color gives no known property.
-- Hidden files, __MACOSX and files that aren't images are ignored. Links are reported, not followed,
-  but their names count as those of images that the list holds back.
+- If a folder gives the property, as in `Roughness/Robot_Utility - Raw.exr`, a color space isn't after
+  it, and stays in the material's name.
+- Oak_Normal_LOD0 makes a material of its own, as does a tile above 1999.
+- Hidden files, __MACOSX and files that aren't images are ignored. GIF, AVIF and JPEG 2000 files are
+  only counted. Links are reported, not followed, but their names count as those of images that the
+  list holds back.
+- Duplicates for one slot stay unfiled even if their bytes are the same.
 - A folder in the source that can't be read stops the run, since siblings decide what names mean.
 - The source and the library can't be inside one another.
 
@@ -84,6 +64,9 @@ Properties (the spellings are in src/vocabulary.stet)
 - In those five phrases, Refl and Reflect count for Reflection, Spec for Specular, Col for Color, Rough
   for Roughness and Gloss for Glossiness, in any mix, spaced or run together. The longer name is taken
   as it's written, so for Water_Refl_Color it's Water_Refl.
+- If Water_Specular has its own normal map, its Color beside its Roughness is ambiguous, and both stay
+  unfiled.
+- Oak_AlbedoTransparency stays unfiled. So do Oak_COL_METALNESS and Oak_COL_SPECULAR together.
 - An everyday word, such as metal, rough or gloss, is only a property if a sibling has a technical
   one, such as albedo, in the same place.
 - A word that siblings show to be in a material's name is no property there, so Body_MTL_Thickness
@@ -113,7 +96,8 @@ Numbers
   resolution among other resolutions. With signs of both, the image stays unfiled.
 - Tiles such as U0-V01 keep their digits, as `u0_v01`. Tiles are compared as written, so `u1_v1`,
   `u01_v01` and `1001` are three tiles.
-- Hyphens between all four parts of a tile, as in `u-1-v-0`, aren't minus signs.
+- Hyphens between all four parts of a tile, as in `u-1-v-0`, aren't minus signs. Any other hyphen
+  before its numbers may be one, so `U-1_V-2` stays unfiled.
 - Bare numbers such as 1, 2 and 4 are resolutions if each is its image's size in K. With only 1 and 2,
   that could be chance, and the images stay unfiled.
 
@@ -121,4 +105,5 @@ The library
 - An image that's already there, byte for byte, is left as it is. A different one in its slot, in any
   format, keeps the slot, and the new image stays unfiled.
 - What the library already holds counts towards a complete set. A folder or a broken link with an
-  image's name keeps its slot, but doesn't count. Nor does a link that leads out of the library.
+  image's name keeps its slot, but doesn't count. Nor does a link that leads out of the library, even
+  if it works.
