@@ -1,5 +1,6 @@
 #!/bin/sh
 # Previews one pack of 30,000 images in 2,500 materials, and then copies a tenth as many.
+# Last, previews another 30,000, where half of the variants have an image in doubt.
 set -eu
 
 make_pack() {
@@ -24,3 +25,16 @@ make_pack small 250
 "$PROGRAM" small lib --sizes small.csv --copy > out
 grep -qx "Images: 3000 copied, 0 already filed, 0 unfiled." out
 test -f lib/pack/rough-metal0250/rough-metal0250_glossiness_1k.1024.png
+
+mkdir -p doubts/Pack
+awk 'BEGIN {
+  split("Color Normal_Non-Color Refl_Gloss Color_Dry Color_Wet Roughness_Wet_Inverted", maps)
+  for (material = 1; material <= 5000; material++)
+    for (map = 1; map <= 6; map++)
+      printf "Pack/Oak%05d_%s.png,2048,2048\n", material, maps[map]
+}' > doubts.csv
+cut -d, -f1 doubts.csv | while read -r path; do : > "doubts/$path"; done
+status=0
+"$PROGRAM" doubts lib --sizes doubts.csv > out || status=$?
+test "$status" = 1
+grep -qx "Materials: 10000 complete, 5000 incomplete." out
