@@ -1,8 +1,10 @@
 # Notes
 
 ## Open questions about the spec
-- **Is a label part of a folder's whole name?** Taken to be, since `1042_2K-JPG/` may be a product.
-  So `1001_4K/` directly inside the source is still a pack, and its images get no tile from it.
+- **Can an answer's words be part of a color space?** Taken to be so only for `skip`. So
+  `*,Color,mask` leaves Oak_Normal_Non-Color alone, but `*,Color,skip` skips it.
+- **Does a skipped image with no tile make a tiled set incomplete?** Taken not to, since it has no
+  tile to count. One that's only left out of the list does ask for untiled images.
 
 ## Rules that must always hold
 1. An image is never relabeled as its opposite: my glossiness map never comes out as roughness, nor
@@ -14,8 +16,11 @@
    plainly name, whatever the list of dimensions says or leaves out.
 6. My originals are never changed, nothing in my library is replaced, and a preview writes nothing.
 7. A borrowed copy never takes a slot from an image of the variant's own that's unfiled because it's
-   inverted, or its property, a letter, a number or its tile is in doubt.
+   inverted, its answer is refused, or its property, a letter, a number or its tile is in doubt.
 8. A tile's folder gives the same tile whether it's directly inside the source or inside a pack.
+9. No answer files an image as the opposite of what it's read as without answers.
+10. Skipping an image never changes the property, material or tile that another is read as.
+11. Every image is in the report, as filed, unfiled or skipped, and a skipped one is never copied.
 
 ## Other rules
 Packs and materials
@@ -100,6 +105,25 @@ Numbers
   before its numbers may be one, so `U-1_V-2` stays unfiled.
 - Bare numbers such as 1, 2 and 4 are resolutions if each is its image's size in K. With only 1 and 2,
   that could be chance, and the images stay unfiled.
+
+Answers
+- The header is the first row, in any capitals. Spaces around a meaning don't count, but those around
+  a pattern do. A line of spaces is blank, and `,,` is a row with no pattern.
+- Words that are only separators or symbols match no image. Nor do words match across a number from
+  1001 to 1999, as `10 01` would. An unusual resolution, such as 5K, isn't refused as a label.
+- An answered property counts as a technical word, even if it's bump. It joins the words beside it
+  where together they spell the same property, so with `*,Relief,height`, Oak_Relief_Map is oak's.
+- An answer of `normal` takes its convention from the path. It's refused if that's the opposite of the
+  one in the row's words.
+- A single letter only gives an answer's opposite where the image is read so without answers. Gloss/
+  by itself gives no property, so it refuses no answer.
+- A refused answer is the reason that's reported, unless the image is a link. The image's tile counts
+  if its name is clear without the answer. Unless it has a word for previews, it stops a variant
+  borrowing, as a name in doubt does.
+- If its siblings' answers would turn an image into its opposite, it stays unfiled for the same reason.
+- A skipped image informs its siblings with the first property row that applies to it, but that row
+  doesn't count as used. A link can be skipped only if it's named like an image.
+- If a material's own color is skipped and its variants borrow the rest, it gets no folder.
 
 The library
 - An image that's already there, byte for byte, is left as it is. A different one in its slot, in any
