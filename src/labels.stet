@@ -103,21 +103,10 @@ const color_spaces: List<Text> = [
   "acesacescg", "utilityraw", "utilitysrgbtexture", "utilitylinearsrgb", "noncolor", "noncolour",
 ]
 
-// Returns how many of the first words make up the spelling, wherever they were split.
-fn count_spelling(rest: [Word], spelling: Str) -> Size? {
-  var left = spelling
-  for at, word in rest {
-    left = try left.strip_prefix(word.text)
-    if left.is_empty() { return at + 1 }
-  }
-
-  none
-}
-
 fn mark_color_spaces(edit all_words: [Word]) {
   for start in 0..all_words.size {
     for spelling in color_spaces {
-      count = count_spelling(all_words[start..], spelling) else continue
+      count = words.count_spelling(all_words[start..], spelling) else continue
       for edit word in all_words[start..start + count] { word.is_in_color_space = true }
     }
   }

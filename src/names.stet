@@ -111,8 +111,26 @@ pub fn Name.all_words(self) -> List<Word> {
 
 fn Name.parts(self) -> List<List<Word>> { [@pack] + @folders + [@stem] }
 
-fn is_tile_word(word: Word) -> Bool {
+pub fn is_tile_word(word: Word) -> Bool {
   word.text.to_int() is some(value) and roles.is_tile_number(value)
+}
+
+fn Name.splits_color_space(self, at: Size) -> Bool {
+  0 < at < @stem.size and @stem[at - 1].is_in_color_space and @stem[at].is_in_color_space
+}
+
+// Returns the start and the end of the stem's last run of words that has this spelling. A property
+// can't be just part of a color space, such as the Color of Non-Color.
+pub fn Name.find_last(self, spelling: Str, is_property: Bool) -> (Size, Size)? {
+  for start in reverse 0..@stem.size {
+    count = words.count_spelling(@stem[start..], spelling) else continue
+    end = start + count
+    if @stem[start..end].any(is_tile_word) { continue }  // A row could spell one as "10 01".
+    if is_property and (@splits_color_space(start) or @splits_color_space(end)) { continue }
+    return (start, end)
+  }
+
+  none
 }
 
 // What the images of one material have in common: all but the property, the color space and the

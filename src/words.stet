@@ -76,6 +76,17 @@ pub fn glue(words: [Word]) -> Text {
   words.map(word => word.text).join("")
 }
 
+// Returns how many of the first words make up the spelling, wherever they were split.
+pub fn count_spelling(rest: [Word], spelling: Str) -> Size? {
+  var left = spelling
+  for at, word in rest {
+    left = try left.strip_prefix(word.text)
+    if left.is_empty() { return at + 1 }
+  }
+
+  none
+}
+
 pub fn without_color_spaces(words: [Word]) -> List<Word> {
   words.filter(word => not word.is_in_color_space)
 }

@@ -1,0 +1,69 @@
+// The artist's answers: a CSV file with a pattern, some words and a meaning in each row.
+import csv
+import glob
+import ./labels
+import ./names { Name }
+import ./properties { Property }
+import ./words
+
+pub type Meaning = skip | property(Property)
+
+pub data Row {
+  line: Int,
+  pattern: Text,    // escaped, so that only * is special
+  spelling: Text?,  // the row's words, with nothing between them
+  meaning: Meaning,
+}
+
+pub data BadRow { line: Int, problem: RowProblem }
+
+pub table RowProblem | message: Str {
+  wrong_cell_count   | "expected three cells: images, words and a meaning"
+  no_pattern         | "expected a pattern for the images, such as *"
+  unknown_meaning    | "the meaning must be skip or a property, such as color or normal-gl"
+  label_in_words     | "the words can't hold a label, such as 2K, DX, u1_v1 or PNG"
+  tile_in_words      | "the words can't hold a number from 1001 to 1999"
+}
+
+fn is_header(cells: [Text]) -> Bool {
+  cells.map(cell => cell.trim().lower_ascii()) == ["images", "words", "meaning"]
+}
+
+fn parse_meaning(cell: Str) -> Meaning? {
+  if cell == "skip" { :skip } else { :property(try Property.from_label(cell)) }
+}
+
+fn parse_row(cells: [Text], line: Int) -> Row {
+  [images, written, meaning] = cells else fail RowProblem.wrong_cell_count
+  if images.is_blank() { fail RowProblem.no_pattern }
+  labeled = labels.separate(written, none)
+  if not labeled.labels.is_empty() { fail RowProblem.label_in_words }
+  if labeled.words.any(names.is_tile_word) { fail RowProblem.tile_in_words }
+  Row {
+    line,
+    pattern: images.replace(`\`, `\\`).replace("?", `\?`),
+    spelling: if written.is_blank() { none } else { words.glue(labeled.words) },
+    meaning: parse_meaning(meaning.trim()) else fail RowProblem.unknown_meaning,
+  }
+}
+
+// The header row is optional.
+pub fn parse(text: Str) -> List<Row> {
+  var rows = List<Row>(), reader = csv.reader(text, ','), is_first = true
+  while reader.next() {
+    if reader.row is [cell] and cell.is_blank() { continue }
+    if replace(edit is_first, false) and is_header(reader.row) { continue }
+    line = reader.line
+    rows.push(parse_row(reader.row, line) catch problem { fail BadRow { line, problem } })
+  }
+
+  rows
+}
+
+// `lacks_property` is whether the name, without answers, gives no known property or looks like a
+// preview.
+pub fn Row.applies_to(self, name: Name, lacks_property: Bool) -> Bool {
+  if not glob.matches_wildcard(@pattern, name.path) { return false }
+  spelling = @spelling else return @meaning is :skip or lacks_property
+  name.find_last(spelling, is_property: @meaning is :property(_)) is not none
+}

@@ -1,0 +1,82 @@
+test "reads rows, and counts the header and blank lines" {
+  header = each("", "images,words,meaning", "\u{feff}Images, Words, Meaning\r")
+  expect parse("{header}\nA/*,Base_Map, color\n\n \t\n\"*,*\",,skip") == [
+    Row { line: 2, pattern: "A/*", spelling: "basemap", meaning: :property(:color) },
+    Row { line: 5, pattern: "*,*", spelling: none, meaning: :skip },
+  ]
+}
+
+test "a meaning is spelled as in uniform names" {
+  property = each(Property.all)
+  expect parse("*,,{property.label()}")[0].meaning == :property(property)
+}
+
+fn problem_of(row: Str) -> RowProblem? {
+  _ = parse("images,words,meaning\n\n{row}\n") catch BadRow(bad) {
+    expect bad.line == 3
+    return bad.problem
+  }
+
+  none
+}
+
+test problem_of {
+  "*,color"              => :wrong_cell_count
+  "*,,color,"            => :wrong_cell_count
+  ",Base,color"          => :no_pattern
+  ",,"                   => :no_pattern
+  "*,Base,"              => :unknown_meaning
+  "*,Base,albedo"        => :unknown_meaning
+  "*,Base,Color"         => :unknown_meaning
+  "*,Base,normal_gl"     => :unknown_meaning
+  "images,words,meaning" => :unknown_meaning
+  "*,Base_2K,color"      => :label_in_words
+  "*,NormalDX,skip"      => :label_in_words
+  "*,u1_v1,skip"         => :label_in_words
+  "*,Base.png,color"     => :label_in_words
+  "*,Base.1001,color"    => :tile_in_words
+  "*,Base1999,skip"      => :tile_in_words
+  "*,1000 2000,skip"     => none
+}
+
+fn applies(row: Str, path: Str, lacks_property: Bool = false) -> Bool {
+  parse(row)[0].applies_to(names.parse(path, none, ""), lacks_property)
+}
+
+test applies {
+  "A/*,,skip", "A/B/Oak.png"                 => true
+  "a/*,,skip", "A/Oak.png"                   => false
+  "Oak.png,,skip", "A/Oak.png"               => false
+  "*,,color", "Oak.png"                      => false
+  "*,,color", "Oak.png", true                => true
+  "*,base map,color", "Oak_BASEMAP.png"      => true
+  "*,BASEMAP,color", "Oak-base.map.png"      => true
+  "*,BaseMap,color", "Oak_Base_2K_Map.png"   => true
+  "*,Base,color", "Oak_basemap.png"          => false
+  "*,Base,skip", "A/Base/Oak.png"            => false
+  "*,LOD1,skip", "Oak_LOD10.png"             => false
+  "*,2,skip", "Oak_2K_u2_v2.png"             => false
+  "*,Base 10 01,color", "Oak_Base.1001.png"  => false
+  "*,♥,skip", "Oak.png"                      => false
+  "*,Color,mask", "Oak_Normal_Non-Color.png" => false
+  "*,Non-Color,mask", "Oak_Non-Color.png"    => true
+  "*,Raw,skip", "Oak_AO_Utility - Raw.png"   => true
+}
+
+// The ticket's rule for a pattern, a character at a time.
+fn fits_slowly(pattern: [Char], path: [Char]) -> Bool {
+  first = pattern.first() else return path.is_empty()
+  if first != '*' {
+    return path.first() == first and fits_slowly(pattern[1..], path[1..])
+  }
+
+  fits_slowly(pattern[1..], path) or (not path.is_empty() and fits_slowly(pattern, path[1..]))
+}
+
+test "only a star is special in a pattern" {
+  pieces: List<Text> = ["", "a", "é", "/", "*", "?", `\`, "[a]"]
+  pattern = "{each(pieces)}{each(pieces)}{each(pieces)}.png"
+  for path in pieces.flat_map(first => pieces.map(second => "{first}{second}.png")) {
+    expect applies("{pattern},,skip", path) == fits_slowly(pattern.char_list(), path.char_list())
+  }
+}
