@@ -262,7 +262,7 @@ fn is_inverting(word: Word) -> Bool {
 // A pack is often named after its seller, who may well be called Flipped or Negative.
 fn says_inverted(name: Name) -> Bool {
   words.has_any(name.pack, ["inverted"])
-    or (name.folders + [name.stem]).any(part => part.any(is_inverting))
+    or (name.folders + [name.stem, name.replaced]).any(part => part.any(is_inverting))
 }
 
 // These name their finish, but have no term for it when they're run into one word.
@@ -287,6 +287,15 @@ fn finishes_from(stem: [Word], start: Size) -> List<Property> {
   stem[start..].filter_map(word => vocabulary.final_finish(word.text))
 }
 
+fn conventions(name: Name) -> List<Property> {
+  name.labels.filter_map(label => if label is :convention(c) { c } else { none })
+}
+
+fn properties_of(terms: [Term]) -> List<Property> {
+  spelled = terms.map(term => term.meaning.property)
+  spelled + spelled.filter_map(named_finish)
+}
+
 fn describe_as(name: Name, said: Property, start: Size, end: Size, later: [Term]) -> Described {
   claim if succeeds { result.name == name and result.is_uncontradicted() }
   claim if succeeds {
@@ -299,24 +308,36 @@ fn describe_as(name: Name, said: Property, start: Size, end: Size, later: [Term]
     }
   }
 
-  if name.folder_properties.any(folder => not agree(folder, said)) { fail Doubt.several_properties }
-  conventions = name.labels.filter_map(label => if label is :convention(c) { c } else { none })
+  is_inferred = name.answer is none
+  if is_inferred and name.folder_properties.any(folder => not agree(folder, said)) {
+    fail Doubt.several_properties
+  }
 
   // A phrase that's run into one word, and wasn't taken for the property, has no term.
-  run_together = name.stem.filter_map(word => vocabulary.phrase_meaning(word.text))
+  run_together = name.stem.filter_map(word => if is_inferred {
+    vocabulary.phrase_meaning(word.text)
+  } else {
+    none
+  })
+
   finishes = finishes_from(name.stem, if start == end { 0 } else { end })  // All follow a folder.
-  spelled = later.map(term => term.meaning.property)
-  others = name.folder_properties
-    + conventions
-    + run_together
-    + spelled
-    + spelled.filter_map(named_finish)
-    + finishes
+  others =
+    name.folder_properties + conventions(name) + run_together + properties_of(later) + finishes
   Described.around(name, settle(said, others, says_inverted(name)), start, end)
 }
 
+// An answer needs no support. Siblings only show whether the words before it are part of its term.
+fn Habits.describe_answered(self, name: Name, answer: Property) -> Described {
+  terms = vocabulary.find_terms(name.stem)
+  best = name.answer_terms().max_by(term => (Int(@support(name, term, terms)), term.start))
+    else return describe_as(name, answer, name.stem.size, name.stem.size, terms)
+  describe_as(name, answer, best.start, best.end, terms.filter(term => term.start >= best.end))
+}
+
 pub fn says_preview(name: Name) -> Bool {
-  (name.folders + [name.stem]).any(part => words.has_any(part, vocabulary.preview_words))
+  (name.folders + [name.stem, name.replaced]).any(
+    part => words.has_any(part, vocabulary.preview_words)
+  )
 }
 
 pub fn Habits.describe(self, name: Name) -> Described {
@@ -328,6 +349,7 @@ pub fn Habits.describe(self, name: Name) -> Described {
   }
 
   if says_preview(name) { fail Doubt.preview }
+  if name.answer is some(answer) { return @describe_answered(name, answer) }
 
   // A picture that's named after a material, such as Paint_Gloss beside Paint_Gloss_Normal.
   if name.folder_properties.is_empty() and @has_several_maps(frame_key(name, name.stem, [])) {

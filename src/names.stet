@@ -4,8 +4,11 @@ import ./properties { Property, are_opposites }
 import ./roles
 import ./sizes { Dimensions }
 import ./slots { Extension }
-import ./vocabulary
+import ./vocabulary { Term }
 import ./words { Word }
+
+// What the artist says an image is, and the words of its name that stand for that, if any do.
+pub data Answer { property: Property, spelling: Text? }
 
 pub data Name {
   path: Text,         // relative to the source folder
@@ -16,6 +19,8 @@ pub data Name {
   stem: List<Word>,
   labels: List<Label>,
   extension: Extension,
+  answer: Property? = none,
+  replaced: List<Word> = [],  // the seller's words, where the stem now has the answer
 }
 
 const generic_folders: List<Text> = ["", "textures", "texture", "tex", "maps", "images", "regular"]
@@ -61,7 +66,7 @@ fn is_inner_folder(name: Str) -> Bool {
 
 // The first folder with a name of its own is the pack, unless it's an inner one. Other images
 // belong to a pack that's named after the source folder.
-pub fn parse(path: Str, size: Dimensions?, source_name: Str) -> Name {
+pub fn parse(path: Str, size: Dimensions?, source_name: Str, answer: Answer? = none) -> Name {
   claim result.path == path and result.size == size
 
   parts = path.split('/').list()
@@ -87,7 +92,7 @@ pub fn parse(path: Str, size: Dimensions?, source_name: Str) -> Name {
   }
 
   pack = if has_pack_folder { folders.remove(0) } else { source_pack(source_name) }
-  Name {
+  var name = Name {
     path,
     size,
     pack,
@@ -97,6 +102,9 @@ pub fn parse(path: Str, size: Dimensions?, source_name: Str) -> Name {
     labels: all_labels,
     extension: Extension(extension_of(path)),
   }
+
+  if answer is some(given) { name.apply(given) }
+  name
 }
 
 fn source_pack(source_name: Str) -> List<Word> {
@@ -133,6 +141,25 @@ pub fn Name.find_last(self, spelling: Str, is_property: Bool) -> (Size, Size)? {
   none
 }
 
+// Spells the property out in place of the answer's words, if the stem has them.
+fn Name.apply(edit self, answer: Answer) {
+  if answer.spelling is some(spelling) {
+    (start, end) = @find_last(spelling, is_property: true) else return
+    text = answer.property.name.replace("_", "")
+    @replaced = @stem[start..end]
+    @stem = @stem[..start] + [Word { text, gap: @stem[start].gap, is_answer: true }] + @stem[end..]
+  }
+
+  @answer = answer.property
+}
+
+// The terms that give the answer with its own word, longest first. Base_Color has two.
+pub fn Name.answer_terms(self) -> List<Term> {
+  vocabulary.find_terms(@stem).filter(term => {
+    term.meaning.property == @answer and @stem[term.start..term.end].any(word => word.is_answer)
+  })
+}
+
 // What the images of one material have in common: all but the property, the color space and the
 // tile.
 fn Name.family(self) -> Text {
@@ -151,13 +178,18 @@ fn Name.family(self) -> Text {
 
 // 5K and 64x64 are only known for resolutions by an image's size. Once the list confirms that for
 // one of a material's images it holds for the rest, or they'd be split off under another name.
-pub fn parse_all(paths: [Text], dimensions: Map<Text, Dimensions>, source_name: Str) -> List<Name> {
+pub fn parse_all(
+  paths: [Text],
+  dimensions: Map<Text, Dimensions>,
+  source_name: Str,
+  answers: Map<Text, Answer> = Map(),
+) -> List<Name> {
   claim result.size == paths.size
   claim every at, name in result {
     name.path == paths[at] and name.size == dimensions.get(name.path)
   }
 
-  var all = paths.map(path => parse(path, dimensions.get(path), source_name))
+  var all = paths.map(path => parse(path, dimensions.get(path), source_name, answers.get(path)))
   if not all.any(name => name.parts().any(part => words.has_any(part, ["k", "x", "px"]))) {
     return all
   }
@@ -165,7 +197,7 @@ pub fn parse_all(paths: [Text], dimensions: Map<Text, Dimensions>, source_name: 
   var confirmed = Map<Text, Dimensions>()  // By the family of a name that still has those words.
   for name in all {
     size = name.size else continue
-    unconfirmed = parse(name.path, none, source_name)
+    unconfirmed = parse(name.path, none, source_name, answers.get(name.path))
     if unconfirmed.parts() == name.parts() { continue }
     confirmed[unconfirmed.family()] = size
   }
@@ -173,13 +205,14 @@ pub fn parse_all(paths: [Text], dimensions: Map<Text, Dimensions>, source_name: 
   if confirmed.is_empty() { return all }
   for edit name in all {
     size = confirmed.get(name.family()) else continue
-    Name { pack, folders, folder_properties, stem, .. } = parse(name.path, size, source_name)
+    Name { pack, folders, folder_properties, stem, answer, replaced, .. } =
+      parse(name.path, size, source_name, answers.get(name.path))
     if stem != name.stem {
       if name.labels.has(:size(true)) { continue }
       name.labels.push(:size(false))
     }
 
-    name = Name { ..name, pack, folders, folder_properties, stem }
+    name = Name { ..name, pack, folders, folder_properties, stem, answer, replaced }
   }
 
   all

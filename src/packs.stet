@@ -1,7 +1,7 @@
 // Reads all the images, one pack at a time, since each seller has a scheme of their own.
 import ./doubts { Doubt }
 import ./meanings { Described, Habits }
-import ./names { Name }
+import ./names { Answer, Name }
 import ./naming
 import ./numbers { Numbering, Stripped }
 import ./phrases
@@ -86,6 +86,7 @@ fn reading_of(image: Described, stripped: Stripped) -> Reading {
 // Returns the images whose property is clear, and gives each of the others a doubt.
 fn describe_pack(
   pack: [Name],
+  habits: Habits,
   edit doubts: Map<Text, Doubt>,
   edit waiting: Waiting,
 ) -> List<Described> {
@@ -96,7 +97,6 @@ fn describe_pack(
   claim every path, _ in old doubts { doubts.has(path) }
   claim every image in result { was_described_as(image.name.path, image.property) }
 
-  habits = Habits.learn(pack)
   var images = List<Described>()
   for name in pack {
     images.push(habits.describe(name) catch doubt {
@@ -151,14 +151,21 @@ fn Readings.add_pack(edit self, take pack: List<Name>) {
   claim every reading in @understood { (old @understood).has(reading) or reading.is_as_read() }
 
   id_maps = phrases.find_id_maps(pack)
-  for path in id_maps { @doubts[path] = :no_property }
+  id_names = pack.filter(name => id_maps.has(name.path))
   pack.retain(name => not id_maps.has(name.path))
   phrases.respell(edit pack)
+  habits = Habits.learn(pack)
+
+  // Even with an answer, an ID map mustn't show its siblings a color.
+  for name in id_names {
+    if name.answer is none { @doubts[name.path] = :no_property } else { pack.push(name) }
+  }
+
   prove every name in old pack {
     @doubts.has(name.path) or any kept in pack { kept.path == name.path }
   }
 
-  images = describe_pack(pack, edit @doubts, edit @waiting)
+  images = describe_pack(pack, habits, edit @doubts, edit @waiting)
   numbering = Numbering.learn(images)
   spec described = self
   for at, image in images {
@@ -196,11 +203,16 @@ pub fn Readings.set_aside(edit self, paths: [Text], doubt: Doubt) {
   }
 }
 
-pub fn read_all(paths: [Text], dimensions: Map<Text, Dimensions>, source_name: Str) -> Readings {
+pub fn read_all(
+  paths: [Text],
+  dimensions: Map<Text, Dimensions>,
+  source_name: Str,
+  answers: Map<Text, Answer> = Map(),
+) -> Readings {
   claim every path in paths { result.accounts_for(path) }
   claim every reading in result.understood { reading.is_as_read() }
 
-  all_names = names.parse_all(paths, dimensions, source_name)
+  all_names = names.parse_all(paths, dimensions, source_name, answers)
   var readings = Readings {}
   by_pack = all_names.group_by(name => words.hyphenate(name.pack)).into_list()
   spec groups = by_pack

@@ -1,4 +1,5 @@
 import system
+import ./vocabulary
 
 fn materials_of(stems: Str) -> Text {
   readings = read_all(stems.words().map(stem => "{stem}.png"), Map(), "Downloads")
@@ -79,9 +80,9 @@ test "what exporters add names no material, even in a file with no other name" {
 }
 
 // Reads 2K images, and returns each one's pack, material, property and tile, or its doubt.
-fn outcomes(paths: [Text], source_name: Str) -> List<Text> {
+fn outcomes(paths: [Text], source_name: Str, answers: Map<Text, Answer> = Map()) -> List<Text> {
   dimensions = Map.of(paths, path => (path, Dimensions { width: 2048, height: 2048 }))
-  readings = read_all(paths, dimensions, source_name)
+  readings = read_all(paths, dimensions, source_name, answers)
   var found = Map.of(readings.understood, image => {
     MaterialId { pack, name } = image.material
     (image.path, "{pack}/{name} {image.property.label()} {image.tile else "untiled"}")
@@ -132,4 +133,93 @@ test "any other number is a pack, and so is a longer name" {
 
   expect materials_of("{pack}/Oak_Color") == "{pack}/oak"
   expect materials_of("1042_2K-JPG/Oak_Color") == "1042/oak"
+}
+
+// The answer is for the first of the stems.
+fn outcomes_with(stems: Str, answer: Answer?) -> List<Text> {
+  paths: List<Text> = stems.words().map(stem => "A/{stem}.png")
+  var answers = Map<Text, Answer>()
+  if answer is some(given) { answers[paths[0]] = given }
+  outcomes(paths, "", answers)
+}
+
+// An everyday word, such as bump, needs Map after it to be a property by itself.
+fn spelled_out(property: Property) -> Text {
+  word = property.label().replace("-", "")
+  if vocabulary.meaning_of(word)?.is_technical == true { word } else { "{word}map" }
+}
+
+// The answered words go in place of the *.
+const answered_packs: List<Text> = [
+  "Oak_*",
+  "*_Oak Rough_Oak",
+  "Oak_*_Wet Oak_Gloss Oak",
+  "Rough_Metal_* Rough_Metal_Metal Rough_Metal_Gloss",
+  "Oak_* Oak_N Oak_D Oak_S Oak_R",
+  "Oak_* Oak_Refl_Color",
+  "Oak_*_Non-Color",
+  "Oak_*_Inverted",
+  "Oak_*_1023 Oak_AO_1024",
+  "Oak_*_1013",
+  "Oak_*_4K",
+  "Oak_*_u1_v1",
+  "Previews/Oak_*",
+  "Zed9_Oak_*",
+  "Sky_W_* Sky_N_AO Sky_S_AO",
+]
+
+test "an image and its siblings are read as if its answered words spelled the property" {
+  property = each(Property.all)
+  for pack in answered_packs {
+    expect outcomes_with(pack.replace("*", "Zed_9"), Answer { property, spelling: "zed9" })
+      == outcomes_with(pack.replace("*", spelled_out(property)), none)
+  }
+}
+
+test "an answer with no words is read as a folder would be" {
+  property = each(Property.all)
+  for pack in [
+    "Oak Oak_AO Oak_NRM", "Oak Oak_D Oak_N", "Oak_2K.1001", "2K", "Oak_4K", "Oak_Flipped",
+    "Oak_Preview",
+  ] {
+    expect outcomes_with(pack, Answer { property, spelling: none })
+      == outcomes_with("{spelled_out(property)}/{pack}", none)
+  }
+}
+
+fn answered(stems: Str, spelling: Text?, property: Property) -> Text {
+  outcomes_with(stems, Answer { property, spelling })[0].trim_prefix("a/").trim_suffix(" untiled")
+}
+
+test answered {
+  "Rough_Metal_Zed Rough_Metal_Metal", "zed", :metalness => "rough-metal metalness"
+  "Roughness/Oak_Zed", "zed", :color                     => "oak color"
+  "Oak_Height", "height", :bump                          => "oak bump"
+  "Oak_COL_METALNESS Oak_COL_AO", "col", :color          => "oak-metalness color"
+  "Oak_Zed_Map", "zed", :bump                            => "oak bump"
+  "Oak_Base_Zed", "zed", :color                          => "oak color"
+  "Moon_Base_Zed Moon_Base_AO", "zed", :color            => "moon-base color"
+  "Oak_Refl_Zed Oak_NRM", "zed", :glossiness             => "oak glossiness"
+  "Oak_Refl_Zed Oak_NRM", "zed", :color                  => "oak-refl color"
+  "Oak_Zed_DX", "zed", :normal                           => "oak normal-dx"
+  "Oak_Color_ID", "colorid", :mask                       => "oak mask"
+  "Oak_Preview", "preview", :color                       => "?preview"
+  "Oak_Zed_Inverted", "zedinverted", :height             => "?inverted"
+}
+
+test "an ID map with an answer still shows its siblings no color" {
+  expect outcomes_with("Oak_Color_ID Oak_D Oak_N", Answer { property: :mask, spelling: none })[..2]
+    == ["a/oak-color-id mask untiled", "a/oak color untiled"]
+}
+
+test "an answered image and its siblings share an unusual resolution" {
+  paths: List<Text> = ["A/Oak_Zed_5K.png", "A/Oak_Normal_5K.png"]
+  small = each(paths)
+  dimensions = Map.of(
+    paths,
+    path => (path, Dimensions { width: if path == small { 64 } else { 5120 }, height: 64 }),
+  )
+  answers = Map.of_pairs([(paths[0], Answer { property: :color, spelling: "zed" })])
+  expect read_all(paths, dimensions, "", answers).doubts
+    == Map.of_pairs([(small, Doubt.wrong_size)])
 }

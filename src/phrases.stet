@@ -22,11 +22,15 @@ fn find_phrase(name: Name) -> Phrase? {
     for end in reverse start + 1..=min(start + max_phrase_words, name.stem.size) {
       property = vocabulary.phrase_meaning(words.glue(name.stem[start..end])) else continue
 
+      // An answer can only be part of a phrase that means the same.
+      is_answer = name.answer == property and name.stem[start..end].any(part => part.is_answer)
+      if name.answer is not none and not is_answer { continue }
+
       // In Oak_Reflection_Color_Normal it's all part of the name.
       later = vocabulary.find_terms(name.stem[end..])
       if later.any(term => term.meaning.is_technical) { return none }
       image = Described.around(name, property, start, end)
-      return Phrase { image, qualifier: Word { ..word, text: qualifier } }
+      return Phrase { image, qualifier: Word { ..word, text: qualifier, is_answer } }
     }
   }
 
@@ -37,6 +41,12 @@ fn find_phrase(name: Name) -> Phrase? {
 // enough to find the normal maps, even those that will stay unfiled, and to judge numbers by.
 fn sketch(name: Name) -> Described? {
   if meanings.says_preview(name) { return none }
+  if name.answer is some(answer) {
+    term = name.answer_terms().first()
+      else return Described.around(name, answer, name.stem.size, name.stem.size)
+    return Described.around(name, answer, term.start, term.end)
+  }
+
   terms = vocabulary.find_terms(name.stem).filter(term => term.meaning.is_technical)
   last = terms.max_by(term => (term.end, -term.start))
   last_n = name.stem.find_last_where(word => word.text == "n" and meanings.is_letter(word))
@@ -107,6 +117,7 @@ fn is_color_id(spelling: Str) -> Bool {
 
 // If the name ends in Color ID apart from some numbers, returns it with just those after the color.
 fn find_color_id(name: Name) -> Described? {
+  if not name.replaced.is_empty() { return none }
   if not name.stem.any(word => word.text.trim_suffix("map").ends_with("id")) { return none }
   for start in reverse 0..name.stem.size {
     rest = words.without_color_spaces(name.stem[start..])

@@ -179,7 +179,8 @@ pub fn find_terms(stem: [Word]) -> List<Term> {
       // The 16 in DISP16 is a bit depth, but the one in Disp_16 may be anything.
       if stem[end - 1].is_number() and stem[end - 1].gap is not :attached { break }
       spelling = words.glue(stem[start..end])
-      meaning = meaning_of(spelling) else continue
+      var meaning = meaning_of(spelling) else continue
+      if stem[start].is_answer { meaning.is_technical = true }
       proof ending_shows(spelling, stem[end - 1].text)
 
       // "Normal_Map" is one term, and not "Normal" with a word after it.

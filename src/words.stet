@@ -5,7 +5,12 @@ import unicode
 pub type Gap = attached | dot | hyphen | other
 
 // The text is in lower case, and is either all digits or has none.
-pub data Word { text: Text, gap: Gap, is_in_color_space: Bool = false }
+pub data Word {
+  text: Text,
+  gap: Gap,
+  is_in_color_space: Bool = false,
+  is_answer: Bool = false,  // It's the artist's property, in place of the seller's words.
+}
 
 pub fn Word.is_number(self) -> Bool { @text.bytes.all(byte => byte.is_digit()) }
 
