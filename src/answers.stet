@@ -4,14 +4,15 @@ import glob
 import ./labels
 import ./names { Name }
 import ./properties { Property }
-import ./words
+import ./words { Word }
 
 pub type Meaning = skip | property(Property)
 
 pub data Row {
   line: Int,
-  pattern: Text,    // escaped, so that only * is special
-  spelling: Text?,  // the row's words, with nothing between them
+  pattern: Text,  // escaped, so that only * is special
+  words: List<Word>,
+  spelling: Text?,  // the words with nothing between them, if any were given
   meaning: Meaning,
 }
 
@@ -42,6 +43,7 @@ fn parse_row(cells: [Text], line: Int) -> Row {
   Row {
     line,
     pattern: images.replace(`\`, `\\`).replace("?", `\?`),
+    words: labeled.words,
     spelling: if written.is_blank() { none } else { words.glue(labeled.words) },
     meaning: parse_meaning(meaning.trim()) else fail RowProblem.unknown_meaning,
   }

@@ -1,8 +1,14 @@
 test "reads rows, and counts the header and blank lines" {
   header = each("", "images,words,meaning", "\u{feff}Images, Words, Meaning\r")
   expect parse("{header}\nA/*,Base_Map, color\n\n \t\n\"*,*\",,skip") == [
-    Row { line: 2, pattern: "A/*", spelling: "basemap", meaning: :property(:color) },
-    Row { line: 5, pattern: "*,*", spelling: none, meaning: :skip },
+    Row {
+      line: 2,
+      pattern: "A/*",
+      words: words.split("Base_Map"),
+      spelling: "basemap",
+      meaning: :property(:color),
+    },
+    Row { line: 5, pattern: "*,*", words: [], spelling: none, meaning: :skip },
   ]
 }
 

@@ -6,6 +6,7 @@ pub table Doubt      | reason: Str {
   several_properties | "its name could mean more than one property"
   ambiguous_letter   | "its letter could stand for more than one property"
   inverted           | "its name says that it's inverted, so it may mean the opposite"
+  opposite_answer    | "its answer is the opposite of what its name says"
   preview            | "it looks like a preview"
   ambiguous_number   | "a number in its name could be a resolution, a tile or a variant"
   wrong_size         | "the resolution in its name disagrees with the list of dimensions"

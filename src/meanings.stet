@@ -5,7 +5,7 @@
 // first two, and works just as well for a seller who puts the property first.
 import ./doubts { Doubt }
 import ./letters { Letter, Siblings }
-import ./names { Name }
+import ./names { Answer, Name }
 import ./properties { Property, are_opposites }
 import ./vocabulary { Meaning, Term }
 import ./words { Word }
@@ -218,6 +218,11 @@ const inverting_words: List<Text> = [
   "inv", "invert", "inverted", "inverse", "flip", "flipped", "reversed", "negative", "minus",
 ]
 
+fn with_convention(said: Property, others: [Property]) -> Property {
+  convention = others.first_where(other => other is :normal_gl | :normal_dx)
+  if said == :normal { convention else said } else { said }
+}
+
 // The last check on a property. `others` has the rest of what the path says about this image: its
 // folders' properties, the words after the property's, and any label such as DirectX.
 fn settle(said: Property, others: [Property], is_inverted: Bool) -> Property {
@@ -236,8 +241,7 @@ fn settle(said: Property, others: [Property], is_inverted: Bool) -> Property {
   claim if others.is_empty() and not is_inverted { succeeds }
 
   if is_inverted and said != :color { fail Doubt.inverted }
-  convention = others.first_where(other => other is :normal_gl | :normal_dx)
-  property = if said == :normal { convention else said } else { said }
+  property = with_convention(said, others)
   if others.any(other => are_opposites(property, other)) { fail Doubt.several_properties }
   property
 }
@@ -324,6 +328,26 @@ fn describe_as(name: Name, said: Property, start: Size, end: Size, later: [Term]
   others =
     name.folder_properties + conventions(name) + run_together + properties_of(later) + finishes
   Described.around(name, settle(said, others, says_inverted(name)), start, end)
+}
+
+// Every property that the words from `start` on give, or end a spelling of.
+fn properties_from(stem: [Word], start: Size) -> List<Property> {
+  properties_of(vocabulary.find_terms(stem).filter(term => term.end > start))
+    + finishes_from(stem, start)
+}
+
+// Whether an answer has to be refused. Takes the name and its property as they're read without
+// answers, and the answer's words as its row splits them.
+pub fn opposes(name: Name, answer: Answer, written: [Word], unanswered: Property?) -> Bool {
+  spelling = answer.spelling else ""
+  (start, end) = name.find_last(spelling, is_property: true) else (0, 0)  // All follow a folder.
+  around = name.folder_properties + conventions(name) + properties_from(name.stem, end)
+  var own = properties_from(name.stem[..end], start)
+    + properties_from(written, 0)
+    + properties_from(words.split(spelling), 0)
+  if unanswered is some(property) { own.push(property) }
+  around.any(other => are_opposites(answer.property, other))
+    or own.any(other => are_opposites(with_convention(answer.property, around), other))
 }
 
 // An answer needs no support. Siblings only show whether the words before it are part of its term.

@@ -40,6 +40,14 @@ pub data Readings {
   understood: List<Reading> = [],
   doubts: Map<Text, Doubt> = Map(),
   waiting: Waiting = Waiting(),
+  unnumbered: Map<Text, Property> = Map(),  // The images whose numbers keep them from being read.
+}
+
+// Returns the property of each image whose name gives one, by its path.
+pub fn Readings.properties(self) -> Map<Text, Property> {
+  var properties = @unnumbered
+  for reading in @understood { properties[reading.path] = reading.property }
+  properties
 }
 
 pub spec fn Readings.accounts_for(self, path: Text) -> Bool {
@@ -132,6 +140,7 @@ fn Readings.add_image(edit self, image: Described, numbering: Numbering) {
     // If only the list is at fault, the image's material still has that map and its tile.
     as_named = numbering.strip(image, :names) catch name_doubt {
       @waiting.note(image.name, name_doubt)
+      @unnumbered[image.name.path] = image.property
       return
     }
 
@@ -212,7 +221,13 @@ pub fn read_all(
   claim every path in paths { result.accounts_for(path) }
   claim every reading in result.understood { reading.is_as_read() }
 
-  all_names = names.parse_all(paths, dimensions, source_name, answers)
+  read_names(names.parse_all(paths, dimensions, source_name, answers))
+}
+
+pub fn read_names(all_names: [Name]) -> Readings {
+  claim every name in all_names { result.accounts_for(name.path) }
+  claim every reading in result.understood { reading.is_as_read() }
+
   var readings = Readings {}
   by_pack = all_names.group_by(name => words.hyphenate(name.pack)).into_list()
   spec groups = by_pack
@@ -230,6 +245,5 @@ pub fn read_all(
     readings.add_pack(pack)
   }
 
-  prove every name in all_names { readings.accounts_for(name.path) }
   readings
 }

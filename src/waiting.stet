@@ -12,7 +12,7 @@ pub fn Waiting.new() -> Waiting { Waiting { paths: Map() } }
 table waits_for_name(doubt: Doubt) -> Bool {
   :inverted or :unbacked_word or :several_properties => true
   :ambiguous_letter or :ambiguous_number             => true
-  :several_tiles or :signed_tile                     => true
+  :several_tiles or :signed_tile or :opposite_answer => true
   :no_property or :preview                           => false
   :wrong_size or :not_listed or :not_a_file          => false
   :has_rival or :not_preferred or :name_too_long     => false

@@ -1,0 +1,66 @@
+// Settles doubts by the artist's answers. The images are read without them first, since that shows
+// which rows apply, and which would turn an image into its opposite.
+import ./answers { Row }
+import ./meanings
+import ./names { Answer, Name }
+import ./packs { Readings }
+import ./properties { Property, are_opposites }
+import ./sizes { Dimensions }
+
+// What the rows say about the images, by path.
+data Rulings { accepted: Map<Text, Answer> = Map(), refused: Set<Text> = Set() }
+
+// `unanswered` is the property that the image has without answers.
+fn Rulings.add(edit self, name: Name, rows: [Row], lacks_property: Bool, unanswered: Property?) {
+  for row in rows {
+    if not row.applies_to(name, lacks_property) { continue }
+    :property(property) = row.meaning else continue
+    answer = Answer { property, spelling: row.spelling }
+    if meanings.opposes(name, answer, row.words, unanswered) {
+      @refused.add(name.path)
+    } else {
+      @accepted[name.path] = answer
+    }
+
+    return
+  }
+}
+
+pub fn read_all(
+  paths: [Text],
+  dimensions: Map<Text, Dimensions>,
+  source_name: Str,
+  rows: [Row],
+) -> Readings {
+  claim every path in paths { result.accounts_for(path) }
+  claim every reading in result.understood { reading.is_as_read() }
+
+  if rows.is_empty() { return packs.read_all(paths, dimensions, source_name) }
+  all_names = names.parse_all(paths, dimensions, source_name)
+  plain = packs.read_names(all_names)
+  unanswered = plain.properties()
+  var rulings = Rulings {}
+  for name in all_names {
+    lacks_property = plain.doubts.get(name.path) is some(:no_property | :preview)
+    rulings.add(name, rows, lacks_property, unanswered.get(name.path))
+  }
+
+  var readings = packs.read_all(paths, dimensions, source_name, rulings.accepted)
+
+  // An answer informs its siblings, so it could also turn one of them.
+  for reading in readings.understood {
+    if unanswered.get(reading.path) is some(property)
+        and are_opposites(property, reading.property) {
+      rulings.refused.add(reading.path)
+    }
+  }
+
+  for name in all_names {
+    if rulings.refused.has(name.path) and not meanings.says_preview(name) {
+      readings.waiting.note(name, :opposite_answer)
+    }
+  }
+
+  readings.set_aside(rulings.refused.keys(), :opposite_answer)
+  readings
+}
