@@ -23,7 +23,8 @@ pub data Reading {
   property: Property,
   tile: Text?,
   size: Dimensions?,
-  is_set_aside: Bool = false,  // It already has a doubt, and only shows what its material has.
+  is_set_aside: Bool = false,  // It's in doubt or skipped, and only shows what its material has.
+  is_skipped: Bool = false,
 }
 
 // A shared image has a reading in each variant.
@@ -41,6 +42,8 @@ pub data Readings {
   doubts: Map<Text, Doubt> = Map(),
   waiting: Waiting = Waiting(),
   unnumbered: Map<Text, Property> = Map(),  // The images whose numbers keep them from being read.
+  skipped: Map<Text, Int> = Map(),          // The line of the answers that skips each image.
+  unused_lines: List<Int> = [],             // The answers that no image took.
 }
 
 // Returns the property of each image whose name gives one, by its path.
@@ -52,6 +55,7 @@ pub fn Readings.properties(self) -> Map<Text, Property> {
 
 pub spec fn Readings.accounts_for(self, path: Text) -> Bool {
   @doubts.has(path)
+    or @skipped.has(path)
     or any reading in @understood { reading.path == path and not reading.is_set_aside }
 }
 
@@ -196,7 +200,7 @@ fn Readings.add_pack(edit self, take pack: List<Name>) {
 }
 
 pub fn Readings.set_aside(edit self, paths: [Text], doubt: Doubt) {
-  claim every path in paths { @doubts.has(path) }
+  claim every path in paths { @doubts.has(path) or @skipped.has(path) }
   claim every path: Text {
     if (old self).accounts_for(path) { @accounts_for(path) }
   }
@@ -205,10 +209,25 @@ pub fn Readings.set_aside(edit self, paths: [Text], doubt: Doubt) {
     reading.is_set_aside or ((old @understood).has(reading) and not paths.has(reading.path))
   }
 
-  for path in paths { @doubts[path] = doubt }
+  for path in paths {
+    if not @skipped.has(path) { @doubts[path] = doubt }
+  }
+
   unfiled = Set.of(paths)
   for edit reading in @understood {
     if unfiled.has(reading.path) { reading.is_set_aside = true }
+  }
+}
+
+// Takes the line of the answers that skips each image.
+pub fn Readings.skip(edit self, lines: Map<Text, Int>) {
+  for path, line in lines { @skipped[path] = line }
+  @doubts.retain((path, _) => not lines.has(path))
+  @waiting.forget(path => lines.has(path))
+  for edit reading in @understood {
+    if not lines.has(reading.path) { continue }
+    reading.is_set_aside = true
+    reading.is_skipped = true
   }
 }
 

@@ -8,13 +8,23 @@ import ./properties { Property, are_opposites }
 import ./sizes { Dimensions }
 
 // What the rows say about the images, by path.
-data Rulings { accepted: Map<Text, Answer> = Map(), refused: Set<Text> = Set() }
+data Rulings {
+  accepted: Map<Text, Answer> = Map(),
+  refused: Set<Text> = Set(),
+  skipped: Map<Text, Int> = Map(),
+  used_lines: Set<Int> = Set(),
+}
 
 // `unanswered` is the property that the image has without answers.
 fn Rulings.add(edit self, name: Name, rows: [Row], lacks_property: Bool, unanswered: Property?) {
-  for row in rows {
-    if not row.applies_to(name, lacks_property) { continue }
+  first = rows.find_where(row => row.applies_to(name, lacks_property)) else return
+  @used_lines.add(rows[first].line)
+  if rows[first].meaning is :skip { @skipped[name.path] = rows[first].line }
+
+  // A skipped image informs its siblings with the answer that it would otherwise have taken.
+  for row in rows[first..] {
     :property(property) = row.meaning else continue
+    if not row.applies_to(name, lacks_property) { continue }
     answer = Answer { property, spelling: row.spelling }
     if meanings.opposes(name, answer, row.words, unanswered) {
       @refused.add(name.path)
@@ -62,5 +72,7 @@ pub fn read_all(
   }
 
   readings.set_aside(rulings.refused.keys(), :opposite_answer)
+  readings.skip(rulings.skipped)
+  readings.unused_lines = rows.map(row => row.line).filter(line => not rulings.used_lines.has(line))
   readings
 }

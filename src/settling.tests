@@ -75,3 +75,105 @@ test "answers don't turn a sibling into its opposite" {
   expect outcome(stems, "") == "oak-r glossiness"
   expect outcome(stems, "*,X,color") == "?opposite_answer"
 }
+
+test "a skipped image informs its siblings with its later answer, which is still unused" {
+  rows = "*Zed*,,skip\n*,Zed,color"
+  expect outcome("Oak_D, Oak_N, Oak_Zed", rows) == "oak height"
+  expect read_stems("Oak_D, Oak_N, Oak_Zed", rows).unused_lines == [2]
+}
+
+test "a skipped image isn't lent, has no rival and stops no variant borrowing" {
+  stems = "Oak_Color, Oak_Color_Wet, Oak_Normal"
+  skipped = each(
+    "Oak_AO",
+    "Oak_NRM",
+    "Oak_Normal_Wet",
+    "Oak_Normal_Wet_4K",
+    "Oak_Normal_Wet_Flipped",
+    "Oak_Normal_Wet_1013",
+    "Oak_Glossiness_Wet",
+    "Oak_Color_Dry",
+  )
+  grouping = group_stems("{stems}, {skipped}", "A/{skipped}.png,,skip\n*,Glossiness,roughness")
+  expect grouping.doubts.is_empty() and grouping.sets == group_stems(stems, "").sets
+}
+
+test "a material whose own color is skipped leaves only its variants" {
+  grouping = group_stems("Oak_Color, Oak_Color_Wet, Oak_Normal", "*Color.png,,skip")
+  expect grouping.sets.map(set => set.material.name) == ["oak-wet"]
+}
+
+// There are few of these, so that names and rows often meet.
+type Part =
+  | zed
+  | color
+  | normal
+  | gloss
+  | glossiness
+  | roughness
+  | height
+  | depth
+  | refl
+  | n
+  | d
+  | r
+  | s
+  | g
+
+table Layout   | written: Str {
+  plain        | "Oak_*"
+  variant      | "Oak_*_Wet"
+  after_finish | "Glossiness_Oak_*"
+  in_folder    | "Height/Oak_*"
+  convention   | "Oak_*_DX"
+  first_tile   | "Oak_*_1001"
+  later_tile   | "Oak_*_1013"
+}
+
+type Said = skip | color | normal | normal_gl | roughness | glossiness | specular | depth
+
+data Image { layout: Layout, part: Part }
+data Line { layout: Layout?, part: Part?, said: Said }
+
+fn read_generated(images: [Image], lines: [Line]) -> Readings {
+  stems = images.map(image => image.layout.written.replace("*", image.part.name)) + ["Oak"]
+  rows = lines.map(line => {
+    "A/{line.layout?.written else "*"}.png,{line.part?.name else ""},{line.said.name.replace("_", "-")}"
+  })
+
+  read_stems(stems.join(","), rows.join("\n"))
+}
+
+test "no answers file an image as its opposite, or lose one" (
+  images: List<Image>,
+  lines: List<Line>,
+) {
+  plain = read_generated(images, [])
+  readings = read_generated(images, lines)
+  grouping = sets.group(readings, [])
+  filed = Map.of_pairs(
+    grouping.sets.flat_map(set => set.images.map((slot, source) => (source.path, slot.property)))
+  )
+  for path, property in plain.properties() {
+    expect not (filed.get(path) is some(other) and are_opposites(property, other))
+  }
+
+  for path in plain.doubts.keys() + plain.properties().keys() {
+    expect readings.skipped.has(path) != (filed.has(path) or grouping.doubts.has(path))
+  }
+}
+
+test "skipping changes nothing that an image is read as" (
+  images: List<Image>,
+  lines: List<Line>,
+  skipped: Part,
+) {
+  with_skips = read_generated(images, [Line { layout: none, part: skipped, said: :skip }] + lines)
+  without_skips = read_generated(images, lines.filter(line => line.said != :skip))
+  expect with_skips.understood.map(
+    image => (image.path, image.property, image.material, image.tile)
+  )
+    == without_skips.understood.map(
+      image => (image.path, image.property, image.material, image.tile)
+    )
+}

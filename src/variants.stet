@@ -119,7 +119,7 @@ pub fn by_material(readings: [Reading], waiting: Waiting) -> Map<MaterialId, Lis
 
     // A copy would keep a variant's own map out of its slot, even if that's unfiled for now.
     heirs = variants.filter(variant => {
-      materials[variant].all(image => image.property == :color)
+      materials[variant].all(image => image.property == :color or image.is_skipped)
         and not waiting.has_image_for(variant.pack, variant.name)
     })
 

@@ -29,6 +29,10 @@ pub fn Waiting.note(edit self, name: Name, doubt: Doubt) {
   }
 }
 
+pub fn Waiting.forget(edit self, is_forgotten: fn(Str) -> Bool) {
+  for _, edit paths in @paths { paths.retain(path => not is_forgotten(path)) }
+}
+
 // Whether one image of the pack has every word of the material's name.
 pub fn Waiting.has_image_for(self, pack: Text, material: Str) -> Bool {
   keys = words.split(material).map(word => (pack, word.text))
