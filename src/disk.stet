@@ -127,6 +127,7 @@ fn file_folder(edit folder: Folder, source: Path, library: Path) {
 }
 
 pub fn carry_out(edit plan: Plan, source: Path, library: Path) {
+  claim identical(plan.skipped, old plan.skipped)
   claim identical(plan.doubts, old plan.doubts) and plan.folders.size == old plan.folders.size
   claim every at, folder in plan.folders { folder.is_outcome_of((old plan).folders[at]) }
 

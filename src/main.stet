@@ -1,9 +1,10 @@
-// texlib SOURCE LIBRARY --sizes FILE [--prefer FORMAT]... [--copy]
+// texlib SOURCE LIBRARY --sizes FILE [--answers FILE] [--prefer FORMAT]... [--copy]
 import cli
 import csv
 import file_details
 import io
 import system
+import ./answers { Row }
 import ./disk
 import ./labels
 import ./names
@@ -11,6 +12,7 @@ import ./packs
 import ./plans { Plan }
 import ./report
 import ./sets { Grouping }
+import ./settling
 import ./sizes { Dimensions }
 import ./slots { Slot }
 
@@ -27,6 +29,7 @@ data Options {
   source: cli.File,
   library: cli.File,
   sizes: cli.File,       // a CSV file with each image's path in SOURCE, width and height
+  answers: cli.File?,    // a CSV file that settles doubts, with images, words and a meaning
   prefer: List<Format>,  // the format to file when an image comes in several; repeat, best first
   should_copy: Bool,     // copy the images; without this, nothing is written
 }
@@ -35,6 +38,7 @@ Options is cli.Cli {
   source as "SOURCE",
   library as "LIBRARY",
   sizes as "--sizes FILE",
+  answers as "--answers FILE",
   prefer as "--prefer FORMAT",
   should_copy as "--copy"
 }
@@ -55,6 +59,19 @@ fn read_sizes(path: Path) -> Map<Text, Dimensions> {
     }
 
     fail BadInput { message: "the list of dimensions, {problem}" }
+  }
+}
+
+fn read_answers(file: cli.File?) -> List<Row> {
+  path = file?.path() else return []
+  text = system.decode_file_name(io.read(path))
+  answers.parse(text) catch e {
+    problem = match e {
+      answers.BadRow(row) => "line {row.line}: {row.problem.message}"
+      csv.ParseError(error) => "{error}"
+    }
+
+    fail BadInput { message: "the answers, {problem}" }
   }
 }
 
@@ -84,10 +101,11 @@ fn group_source(options: Options, listing: disk.Listing) -> Grouping {
   }
 
   dimensions = read_sizes(options.sizes.path())
+  rows = read_answers(options.answers)
 
   // A link's name still shows what its material has.
   paths = listing.images + listing.specials.filter(path => names.is_image(path))
-  var readings = packs.read_all(paths, dimensions, disk.folder_name(options.source.path()))
+  var readings = settling.read_all(paths, dimensions, disk.folder_name(options.source.path()), rows)
   readings.set_aside(listing.specials, :not_a_file)
   sets.group(readings, options.prefer.map(format => names.uniform_extension(format)))
 }
@@ -104,6 +122,8 @@ fn file_sets(options: Options, grouping: Grouping, other_files: Int) -> Plan {
   var plan = Plan {
     folders: grouping.sets.map(set => disk.plan_folder(set, source, library)),
     doubts: grouping.doubts,
+    skipped: grouping.skipped,
+    unused_lines: grouping.unused_lines,
     other_files,
   }
 
@@ -126,7 +146,7 @@ fn run(options: Options) -> Plan {
     io.make_folders never called and io.lock never called and file_details.copy_new never called
   }
 
-  // Each image that was found is filed or explained.
+  // Each image that was found is filed, explained or skipped.
   claim if succeeds {
     any disk.list_source(_) returned found {
       every path in found.images + found.specials { result.accounts_for(path) }

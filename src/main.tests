@@ -866,3 +866,45 @@ test "run after run, the library, the verdict and the exit code are a plain mode
     }
   })
 }
+
+test "answered images are copied, and skipped ones never are" with scenarios {
+  with_images("{oak} A/Oak_Relief.png A/Oak_AO.png", () => {
+    write_link("in/A/Elm_AO.png", "Oak_AO.png")
+    write_file("in/A/license.txt", "")
+    write_file("answers.csv", "*,Relief,height\n*,AO,skip\nB/*,,skip\n")
+    result = run_command("{file} --answers answers.csv")
+    expect result.exit_code == 0 and result.stdout.ends_with("""
+      Skipped
+        A/Elm_AO.png: line 2 of the answers
+        A/Oak_AO.png: line 2 of the answers
+
+      Materials: 1 complete, 0 incomplete.
+      Images: 4 copied, 0 already filed, 0 unfiled, 2 skipped.
+      Unused answers, by line: 3.
+      Other files, ignored: 1.
+
+      """)
+    copies = Map.of_pairs(oak_copies + [("lib/a/oak/oak_height_2k.png", "A/Oak_Relief.png")])
+    expect library_files() == copies
+
+    // Changing an answer moves and removes nothing.
+    write_file("answers.csv", "*,Relief,bump\n*,,skip\n")
+    expect run_command("{file} --answers answers.csv").exit_code == 0
+    expect read_file("lib/a/oak/oak_bump_2k.png") == "A/Oak_Relief.png"
+    for path, contents in copies { expect read_file(path) == contents }
+  })
+}
+
+test "bad answers are refused before anything is written" with scenarios {
+  with_images(oak, () => {
+    command = "{file} --answers answers.csv"
+    expect run_command(command) == refusal(`"answers.csv": no such file or folder`)
+    write_file("answers.csv", "*,AO,skip\n\n,,color\n")
+    expect run_command(command)
+      == refusal("the answers, line 3: expected a pattern for the images, such as *")
+    write_file("answers.csv", "*,AO,skip\n\"*,,color\n*,,skip\n")
+    result = run_command(command)
+    expect result.exit_code == 2 and result.stderr.contains("line 2")
+    expect library_files().is_empty()
+  })
+}

@@ -26,7 +26,13 @@ pub data Folder {
   tiles: Set<Text?>,
 }
 
-pub data Plan { folders: List<Folder>, doubts: Map<Text, Doubt>, other_files: Int }
+pub data Plan {
+  folders: List<Folder>,
+  doubts: Map<Text, Doubt>,
+  skipped: Map<Text, Int>,
+  unused_lines: List<Int>,
+  other_files: Int,
+}
 
 // Case is ignored, as it is on many disks.
 fn held_slots(material: Str, existing: [Existing]) -> Map<Slot, Existing> {
@@ -180,9 +186,9 @@ pub spec fn Plan.is_all_well(self) -> Bool {
   @files_everything() and every folder in @folders { folder.is_complete() }
 }
 
-// The image has a place in a folder, or a doubt.
+// The image has a place in a folder or a doubt, or is skipped.
 pub spec fn Plan.accounts_for(self, path: Text) -> Bool {
-  @doubts.has(path) or any folder in @folders {
+  @doubts.has(path) or @skipped.has(path) or any folder in @folders {
     any entry in folder.entries { entry.source == path }
   }
 }
@@ -214,6 +220,7 @@ pub spec fn Folder.is_outcome_of(self, planned: Folder) -> Bool {
 
 pub spec fn Plan.is_plan_for(self, grouping: Grouping) -> Bool {
   identical(@doubts, grouping.doubts)
+    and identical(@skipped, grouping.skipped)
     and @folders.size == grouping.sets.size
     and every at, folder in @folders {
       folder.is_plan_for(grouping.sets[at]) and folder.has_no_clash()

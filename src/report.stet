@@ -67,6 +67,16 @@ fn doubt_lines(doubts: Map<Text, Doubt>) -> List<Text> {
   doubts.keys().sorted().map(path => "  {path}: {doubts[path].reason}")
 }
 
+fn skip_lines(skipped: Map<Text, Int>) -> List<Text> {
+  claim every path, number in skipped {
+    any line in result { line == "  {path}: line {number} of the answers" }
+  }
+
+  claim every line in result { is_indented(line) }
+
+  skipped.keys().sorted().map(path => "  {path}: line {skipped[path]} of the answers")
+}
+
 fn count_unfiled(plan: Plan) -> Int {
   claim (result > 0) == not plan.files_everything()
 
@@ -79,10 +89,15 @@ fn total_lines(plan: Plan, incomplete: Int, is_preview: Bool) -> List<Text> {
   new = plan.count(state => state is :to_copy | :copied)
   already_filed = plan.count(state => state is :already_filed)
   verb = if is_preview { "to copy" } else { "copied" }
+  skipped = if plan.skipped.is_empty() { "" } else { ", {plan.skipped.size} skipped" }
   var lines: List<Text> = [
     "Materials: {plan.folders.size - incomplete} complete, {incomplete} incomplete.",
-    "Images: {new} {verb}, {already_filed} already filed, {count_unfiled(plan)} unfiled.",
+    "Images: {new} {verb}, {already_filed} already filed, {count_unfiled(plan)} unfiled{skipped}.",
   ]
+
+  if not plan.unused_lines.is_empty() {
+    lines.push("Unused answers, by line: {plan.unused_lines.map(line => "{line}").join(", ")}.")
+  }
 
   if plan.other_files > 0 { lines.push("Other files, ignored: {plan.other_files}.") }
   if is_preview and new > 0 { lines.push("This is a preview. Add --copy to file them.") }
@@ -114,6 +129,10 @@ pub fn describe(plan: Plan, is_preview: Bool) -> Report {
     any line in result.lines { line == "  {path}: {doubt.reason}" }
   }
 
+  claim every path, number in plan.skipped {
+    any line in result.lines { line == "  {path}: line {number} of the answers" }
+  }
+
   claim result.needs_attention == not plan.is_all_well()
 
   var lines = List<Text>(), incomplete = 0
@@ -129,6 +148,12 @@ pub fn describe(plan: Plan, is_preview: Bool) -> Report {
   if not plan.doubts.is_empty() {
     lines.push("Unfiled")
     lines += doubt_lines(plan.doubts)
+    lines.push("")
+  }
+
+  if not plan.skipped.is_empty() {
+    lines.push("Skipped")
+    lines += skip_lines(plan.skipped)
     lines.push("")
   }
 

@@ -12,7 +12,12 @@ pub data TextureSet {
   tiles: Set<Text?>,  // All that the material is known to have, even if their images are unfiled.
 }
 
-pub data Grouping { sets: List<TextureSet>, doubts: Map<Text, Doubt> }
+pub data Grouping {
+  sets: List<TextureSet>,
+  doubts: Map<Text, Doubt>,
+  skipped: Map<Text, Int>,
+  unused_lines: List<Int>,
+}
 
 // The image is in the slot for its own property, resolution and tile.
 pub spec fn is_placed(reading: Reading, slot: Slot, path: Text) -> Bool {
@@ -38,7 +43,7 @@ pub spec fn TextureSet.is_made_of(self, readings: [Reading]) -> Bool {
 }
 
 pub spec fn Grouping.accounts_for(self, path: Text) -> Bool {
-  @doubts.has(path) or any set in @sets { set.has_path(path) }
+  @doubts.has(path) or @skipped.has(path) or any set in @sets { set.has_path(path) }
 }
 
 // Lower is better, and all the formats that weren't asked for are equally bad.
@@ -162,7 +167,8 @@ fn build_set(
 
 // `preferred` lists file extensions, best first. The sets are in order of their names.
 pub fn group(readings: Readings, preferred: [Text]) -> Grouping {
-  // Each image is in a set or has a doubt.
+  // Each image is in a set, has a doubt or is skipped.
+  claim identical(result.skipped, readings.skipped)
   claim every path, _ in readings.doubts { result.doubts.has(path) }
   claim every reading in readings.understood {
     reading.is_set_aside or result.accounts_for(reading.path)
@@ -199,5 +205,5 @@ pub fn group(readings: Readings, preferred: [Text]) -> Grouping {
   }
 
   sets.sort_by(set => (set.material.pack[..], set.material.name[..]))
-  Grouping { sets, doubts }
+  Grouping { sets, doubts, skipped: readings.skipped, unused_lines: readings.unused_lines }
 }
