@@ -100,6 +100,12 @@ fn group_source(options: Options, listing: disk.Listing) -> Grouping {
     }
   }
 
+  claim if succeeds {
+    every set in result.sets {
+      every _, source in set.images { not result.skipped.has(source.path) }
+    }
+  }
+
   dimensions = read_sizes(options.sizes.path())
   rows = read_answers(options.answers)
 
@@ -150,6 +156,13 @@ fn run(options: Options) -> Plan {
   claim if succeeds {
     any disk.list_source(_) returned found {
       every path in found.images + found.specials { result.accounts_for(path) }
+    }
+  }
+
+  // A skipped image is never planned, for its own material or for a variant.
+  claim if succeeds {
+    every folder in result.folders {
+      every entry in folder.entries { not result.skipped.has(entry.source) }
     }
   }
 

@@ -48,6 +48,12 @@ pub data Readings {
 
 // Returns the property of each image whose name gives one, by its path.
 pub fn Readings.properties(self) -> Map<Text, Property> {
+  claim every reading in @understood {
+    any same in @understood {
+      same.path == reading.path and result.get(reading.path) == same.property
+    }
+  }
+
   var properties = @unnumbered
   for reading in @understood { properties[reading.path] = reading.property }
   properties
@@ -200,6 +206,7 @@ fn Readings.add_pack(edit self, take pack: List<Name>) {
 }
 
 pub fn Readings.set_aside(edit self, paths: [Text], doubt: Doubt) {
+  claim identical(@skipped, old @skipped)
   claim every path in paths { @doubts.has(path) or @skipped.has(path) }
   claim every path: Text {
     if (old self).accounts_for(path) { @accounts_for(path) }
@@ -221,6 +228,25 @@ pub fn Readings.set_aside(edit self, paths: [Text], doubt: Doubt) {
 
 // Takes the line of the answers that skips each image.
 pub fn Readings.skip(edit self, lines: Map<Text, Int>) {
+  claim every path: Text {
+    @skipped.has(path) == ((old @skipped).has(path) or lines.has(path))
+  }
+
+  claim every path: Text {
+    if (old self).accounts_for(path) { @accounts_for(path) }
+  }
+
+  // Just those images are set aside, and none is read as anything else.
+  claim @understood.size == old @understood.size
+  claim every at, reading in old @understood {
+    @understood[at]
+      == if lines.has(reading.path) {
+        Reading { ..reading, is_set_aside: true, is_skipped: true }
+      } else {
+        reading
+      }
+  }
+
   for path, line in lines { @skipped[path] = line }
   @doubts.retain((path, _) => not lines.has(path))
   @waiting.forget(path => lines.has(path))
@@ -238,6 +264,7 @@ pub fn read_all(
   answers: Map<Text, Answer> = Map(),
 ) -> Readings {
   claim every path in paths { result.accounts_for(path) }
+  claim result.skipped.is_empty()
   claim every reading in result.understood { reading.is_as_read() }
 
   read_names(names.parse_all(paths, dimensions, source_name, answers))
@@ -245,6 +272,7 @@ pub fn read_all(
 
 pub fn read_names(all_names: [Name]) -> Readings {
   claim every name in all_names { result.accounts_for(name.path) }
+  claim result.skipped.is_empty()
   claim every reading in result.understood { reading.is_as_read() }
 
   var readings = Readings {}

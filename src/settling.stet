@@ -3,7 +3,7 @@
 import ./answers { Row }
 import ./meanings
 import ./names { Answer, Name }
-import ./packs { Readings }
+import ./packs { Reading, Readings }
 import ./properties { Property, are_opposites }
 import ./sizes { Dimensions }
 
@@ -36,6 +36,28 @@ fn Rulings.add(edit self, name: Name, rows: [Row], lacks_property: Bool, unanswe
   }
 }
 
+spec fn turns_none(readings: Readings, unanswered: Map<Text, Property>) -> Bool {
+  every reading in readings.understood {
+    if unanswered.get(reading.path) is some(property) {
+      reading.is_set_aside or not are_opposites(property, reading.property)
+    }
+  }
+}
+
+fn find_turned(readings: [Reading], unanswered: Map<Text, Property>) -> List<Text> {
+  claim every reading in readings {
+    if unanswered.get(reading.path) is some(property) {
+      result.has(reading.path) or not are_opposites(property, reading.property)
+    }
+  }
+
+  turned = readings.filter(reading => {
+    unanswered.get(reading.path) is some(property) and are_opposites(property, reading.property)
+  })
+
+  turned.map(reading => reading.path)
+}
+
 pub fn read_all(
   paths: [Text],
   dimensions: Map<Text, Dimensions>,
@@ -44,11 +66,21 @@ pub fn read_all(
 ) -> Readings {
   claim every path in paths { result.accounts_for(path) }
   claim every reading in result.understood { reading.is_as_read() }
+  claim every reading in result.understood {
+    reading.is_set_aside or not result.skipped.has(reading.path)
+  }
+
+  claim if rows.is_empty() { result.skipped.is_empty() }
+
+  // No answer files an image as the opposite of what it's read as without answers.
+  claim rows.is_empty()
+    or turns_none(result, packs.read_all(paths, dimensions, source_name).properties())
 
   if rows.is_empty() { return packs.read_all(paths, dimensions, source_name) }
   all_names = names.parse_all(paths, dimensions, source_name)
   plain = packs.read_names(all_names)
   unanswered = plain.properties()
+  prove identical(unanswered, packs.read_all(paths, dimensions, source_name).properties())
   var rulings = Rulings {}
   for name in all_names {
     lacks_property = plain.doubts.get(name.path) is some(:no_property | :preview)
@@ -58,13 +90,7 @@ pub fn read_all(
   var readings = packs.read_all(paths, dimensions, source_name, rulings.accepted)
 
   // An answer informs its siblings, so it could also turn one of them.
-  for reading in readings.understood {
-    if unanswered.get(reading.path) is some(property)
-        and are_opposites(property, reading.property) {
-      rulings.refused.add(reading.path)
-    }
-  }
-
+  rulings.refused.extend(find_turned(readings.understood, unanswered))
   for name in all_names {
     if rulings.refused.has(name.path) and not meanings.says_preview(name) {
       readings.waiting.note(name, :opposite_answer)
@@ -72,7 +98,9 @@ pub fn read_all(
   }
 
   readings.set_aside(rulings.refused.keys(), :opposite_answer)
+  prove turns_none(readings, unanswered)
   readings.skip(rulings.skipped)
   readings.unused_lines = rows.map(row => row.line).filter(line => not rulings.used_lines.has(line))
+  prove turns_none(readings, unanswered)
   readings
 }
