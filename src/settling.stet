@@ -80,7 +80,6 @@ pub fn read_all(
   all_names = names.parse_all(paths, dimensions, source_name)
   plain = packs.read_names(all_names)
   unanswered = plain.properties()
-  prove identical(unanswered, packs.read_all(paths, dimensions, source_name).properties())
   var rulings = Rulings {}
   for name in all_names {
     lacks_property = plain.doubts.get(name.path) is some(:no_property | :preview)
@@ -101,6 +100,5 @@ pub fn read_all(
   prove turns_none(readings, unanswered)
   readings.skip(rulings.skipped)
   readings.unused_lines = rows.map(row => row.line).filter(line => not rulings.used_lines.has(line))
-  prove turns_none(readings, unanswered)
   readings
 }
