@@ -5,6 +5,8 @@
   `*,Color,mask` leaves Oak_Normal_Non-Color alone, but `*,Color,skip` skips it.
 - **Does a skipped image with no tile make a tiled set incomplete?** Taken not to, since it has no
   tile to count. One that's only left out of the list does ask for untiled images.
+- **Does a material keep its folder if its own color is skipped, and its variants borrow the rest?**
+  Taken not to, as when that color is a link. Its other images are then filed only with the variants.
 
 ## Rules that must always hold
 1. An image is never relabeled as its opposite: my glossiness map never comes out as roughness, nor
@@ -123,7 +125,6 @@ Answers
 - If its siblings' answers would turn an image into its opposite, it stays unfiled for the same reason.
 - A skipped image informs its siblings with the first property row that applies to it, but that row
   doesn't count as used. A link can be skipped only if it's named like an image.
-- If a material's own color is skipped and its variants borrow the rest, it gets no folder.
 
 The library
 - An image that's already there, byte for byte, is left as it is. A different one in its slot, in any
