@@ -1,12 +1,16 @@
 # Notes
 
 ## Open questions about the spec
-- **Can an answer's words be part of a color space?** Taken to be so only for `skip`. So
-  `*,Color,mask` leaves Oak_Normal_Non-Color alone, but `*,Color,skip` skips it.
-- **Does a skipped image with no tile make a tiled set incomplete?** Taken not to, since it has no
-  tile to count. One that's only left out of the list does ask for untiled images.
-- **Does a material keep its folder if its own color is skipped, and its variants borrow the rest?**
-  Taken not to, as when that color is a link. Its other images are then filed only with the variants.
+- **Does a variant still borrow if a rename joins it to an image in doubt?** Taken not to, since rule 7
+  outranks "borrowed ones included". So oak-wte, renamed to oak-wet, borrows nothing beside
+  Oak_Roughness_Wet_Inverted.
+- **When materials are joined, does one's own image beat another's borrowed one?** Taken not to. They're
+  rivals, so the lent image may be listed as unfiled although its own material files it.
+- **Does a rename change who lends to whom?** Taken not to. Oka_Roughness joins oak, but isn't lent to
+  oak-wet. And if oak has no color and lent the rest, renaming oka to oak doesn't bring those back.
+- **Can a row rename a material that has no folder, since none of its images is filed?** Taken to, so
+  that its tiles and rivals count in the set that it joins. If that has no folder either, the row is
+  listed as unused.
 
 ## Rules that must always hold
 1. An image is never relabeled as its opposite: my glossiness map never comes out as roughness, nor
@@ -23,6 +27,7 @@
 9. No answer files an image as the opposite of what it's read as without answers.
 10. Skipping an image never changes the property, material or tile that another is read as.
 11. Every image is in the report, as filed, unfiled or skipped, and a skipped one is never copied.
+12. Renaming never changes an image's pack, property, resolution or tile.
 
 ## Other rules
 Packs and materials
@@ -125,6 +130,16 @@ Answers
 - If its siblings' answers would turn an image into its opposite, it stays unfiled for the same reason.
 - A skipped image informs its siblings with the first property row that applies to it, but that row
   doesn't count as used. A link can be skipped only if it's named like an image.
+- Only a skip's words can be just part of a color space. So `*,Color,mask` leaves Oak_Normal_Non-Color
+  alone, but `*,Color,skip` skips it.
+- A skipped image with no tile doesn't make a tiled set incomplete, though an unlisted one does.
+- A material has no folder if its own color is skipped or a link, and its variants borrow the rest.
+
+Renames
+- An image that reaches a set twice, as when a variant is joined to its lender, counts once.
+- A variant doesn't borrow while an image in doubt has every word of any name that leads to its new
+  folder, unless its lender's name leads there too.
+- A name that's too long for a disk is judged after renaming.
 
 The library
 - An image that's already there, byte for byte, is left as it is. A different one in its slot, in any
