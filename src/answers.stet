@@ -1,12 +1,13 @@
 // The artist's answers: a CSV file with a pattern, some words and a meaning in each row.
 import csv
 import glob
+import unicode
 import ./labels
 import ./names { Name }
 import ./properties { Property }
 import ./words { Word }
 
-pub type Meaning = skip | property(Property)
+pub type Meaning = skip | property(Property) | rename(name: Text)
 
 pub data Row {
   line: Int,
@@ -21,17 +22,31 @@ pub data BadRow { line: Int, problem: RowProblem }
 pub table RowProblem | message: Str {
   wrong_cell_count   | "expected three cells: images, words and a meaning"
   no_pattern         | "expected a pattern for the images, such as *"
-  unknown_meaning    | "the meaning must be skip or a property, such as color or normal-gl"
+  unknown_meaning    | "the meaning must be skip, rename or a property, such as color or normal-gl"
   label_in_words     | "the words can't hold a label, such as 2K, DX, u1_v1 or PNG"
   tile_in_words      | "the words can't hold a number from 1001 to 1999"
+  no_new_name        | "expected a new name in the words, with a letter or a digit"
 }
 
 fn is_header(cells: [Text]) -> Bool {
   cells.map(cell => cell.trim().lower_ascii()) == ["images", "words", "meaning"]
 }
 
-fn parse_meaning(cell: Str) -> Meaning? {
-  if cell == "skip" { :skip } else { :property(try Property.from_label(cell)) }
+fn parse_new_name(given: [Word]) -> Text {
+  name = words.hyphenate(given)
+  if not name.chars.any(char => unicode.is_letter(char) or unicode.is_digit(char)) {
+    fail RowProblem.no_new_name
+  }
+
+  name
+}
+
+fn parse_meaning(cell: Str, given: [Word]) -> Meaning {
+  match cell {
+    "skip" => :skip
+    "rename" => :rename(parse_new_name(given))
+    else => :property(Property.from_label(cell) else fail RowProblem.unknown_meaning)
+  }
 }
 
 fn parse_row(cells: [Text], line: Int) -> Row {
@@ -45,7 +60,7 @@ fn parse_row(cells: [Text], line: Int) -> Row {
     pattern: images.replace(`\`, `\\`).replace("?", `\?`),
     words: labeled.words,
     spelling: if written.is_blank() { none } else { words.glue(labeled.words) },
-    meaning: parse_meaning(meaning.trim()) else fail RowProblem.unknown_meaning,
+    meaning: parse_meaning(meaning.trim(), labeled.words),
   }
 }
 
@@ -65,7 +80,7 @@ pub fn parse(text: Str) -> List<Row> {
 // `lacks_property` is whether the name, without answers, gives no known property or looks like a
 // preview.
 pub fn Row.applies_to(self, name: Name, lacks_property: Bool) -> Bool {
-  if not glob.matches_wildcard(@pattern, name.path) { return false }
+  if @meaning is :rename(_) or not glob.matches_wildcard(@pattern, name.path) { return false }
   spelling = @spelling else return @meaning is :skip or lacks_property
   name.find_last(spelling, is_property: @meaning is :property(_)) is not none
 }

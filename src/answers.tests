@@ -43,6 +43,24 @@ test problem_of {
   "*,Base.1001,color"    => :tile_in_words
   "*,Base1999,skip"      => :tile_in_words
   "*,1000 2000,skip"     => none
+  "*,,rename"            => :no_new_name
+  "*, -/. ,rename"       => :no_new_name
+  "*,♥\u{fe0f},rename"   => :no_new_name
+  ",Oak,rename"          => :no_pattern
+  "*,Oak 2K,rename"      => :label_in_words
+  "*,Oak 1001,rename"    => :tile_in_words
+}
+
+fn renaming_to(written: Str) -> Meaning { parse("*,{written}, rename")[0].meaning }
+
+test renaming_to {
+  "Rock Cliff"        => :rename("rock-cliff")
+  "RockCliff"         => :rename("rock-cliff")
+  "rock_cliff"        => :rename("rock-cliff")
+  "../Rock/Cliff01"   => :rename("rock-cliff01")
+  "Raw Gloss Preview" => :rename("raw-gloss-preview")
+  "2048"              => :rename("2048")
+  "ДУБ"               => :rename("дуб")
 }
 
 fn applies(row: Str, path: Str, lacks_property: Bool = false) -> Bool {
@@ -63,6 +81,7 @@ test applies {
   "*,LOD1,skip", "Oak_LOD10.png"             => false
   "*,2,skip", "Oak_2K_u2_v2.png"             => false
   "*,Base 10 01,color", "Oak_Base.1001.png"  => false
+  "*,Oak,rename", "Oak.png", true            => false
   "*,♥,skip", "Oak.png"                      => false
   "*,Color,mask", "Oak_Normal_Non-Color.png" => false
   "*,Non-Color,mask", "Oak_Non-Color.png"    => true
