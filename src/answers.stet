@@ -84,3 +84,9 @@ pub fn Row.applies_to(self, name: Name, lacks_property: Bool) -> Bool {
   spelling = @spelling else return @meaning is :skip or lacks_property
   name.find_last(spelling, is_property: @meaning is :property(_)) is not none
 }
+
+// The pattern may leave out the folder's last slash.
+pub fn Row.matches_folder(self, folder: Str) -> Bool {
+  glob.matches_wildcard(@pattern, folder)
+    or glob.matches_wildcard(@pattern, folder.trim_suffix("/"))
+}

@@ -10,6 +10,7 @@ import ./labels
 import ./names
 import ./packs
 import ./plans { Plan }
+import ./renames { Renames }
 import ./report
 import ./sets { Grouping }
 import ./settling
@@ -29,7 +30,7 @@ data Options {
   source: cli.File,
   library: cli.File,
   sizes: cli.File,       // a CSV file with each image's path in SOURCE, width and height
-  answers: cli.File?,    // a CSV file that settles doubts, with images, words and a meaning
+  answers: cli.File?,    // a CSV file of images, words and meanings, to settle doubts or rename
   prefer: List<Format>,  // the format to file when an image comes in several; repeat, best first
   should_copy: Bool,     // copy the images; without this, nothing is written
 }
@@ -113,7 +114,8 @@ fn group_source(options: Options, listing: disk.Listing) -> Grouping {
   paths = listing.images + listing.specials.filter(path => names.is_image(path))
   var readings = settling.read_all(paths, dimensions, disk.folder_name(options.source.path()), rows)
   readings.set_aside(listing.specials, :not_a_file)
-  sets.group(readings, options.prefer.map(format => names.uniform_extension(format)))
+  preferred = options.prefer.map(format => names.uniform_extension(format))
+  sets.group(readings, preferred, Renames(rows, readings.understood))
 }
 
 fn file_sets(options: Options, grouping: Grouping, other_files: Int) -> Plan {

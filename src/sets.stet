@@ -1,6 +1,7 @@
 // Groups the images into sets, with at most one in each slot.
 import ./doubts { Doubt }
 import ./packs { MaterialId, Reading, Readings }
+import ./renames { Renames }
 import ./slots { Extension, Slot }
 import ./variants
 
@@ -166,7 +167,11 @@ fn build_set(
 }
 
 // `preferred` lists file extensions, best first. The sets are in order of their names.
-pub fn group(readings: Readings, preferred: [Text]) -> Grouping {
+pub fn group(
+  readings: Readings,
+  preferred: [Text],
+  renames: Renames = Renames([], []),
+) -> Grouping {
   // Each image is in a set, has a doubt or is skipped.
   claim identical(result.skipped, readings.skipped)
   claim every path, _ in readings.doubts { result.doubts.has(path) }
@@ -184,7 +189,8 @@ pub fn group(readings: Readings, preferred: [Text]) -> Grouping {
   }
 
   var doubts = readings.doubts, sets = List<TextureSet>()
-  materials = variants.by_material(readings.understood, readings.waiting)
+  var materials = variants.by_material(readings.understood, readings.waiting)
+  renames.apply(edit materials)
   for material, members in materials {
     invariant every set in sets { not _rest.has(set.material) }
     invariant sets.all_distinct(set => set.material)

@@ -1,0 +1,49 @@
+// Gives materials the names that the answers ask for. That comes after variants have borrowed, and
+// before images compete for slots, so materials that end up with one name make one set.
+import ./answers { Row }
+import ./packs { MaterialId, Reading }
+
+data Rename { name: Text, line: Int }
+
+pub type Renames { by_material: Map<MaterialId, Rename> }
+
+fn first_rename(rows: [Row], material: MaterialId) -> Rename? {
+  folder = "{material.pack}/{material.name}/"
+  for row in rows {
+    if row.meaning is :rename(name) and row.matches_folder(folder) {
+      return Rename { name, line: row.line }
+    }
+  }
+
+  none
+}
+
+pub fn Renames.new(rows: [Row], readings: [Reading]) -> Renames {
+  var by_material = Map<MaterialId, Rename>()
+  if rows.any(row => row.meaning is :rename(_)) {
+    for material in Set.of(readings.map(reading => reading.material)) {
+      by_material[material] = first_rename(rows, material) else continue
+    }
+  }
+
+  Renames { by_material }
+}
+
+pub fn Renames.folder_of(self, material: MaterialId) -> MaterialId {
+  rename = @by_material.get(material) else return material
+  MaterialId { ..material, name: rename.name }
+}
+
+// Moves each material's images to its new name.
+pub fn Renames.apply(self, edit materials: Map<MaterialId, List<Reading>>) {
+  if @by_material.is_empty() { return }
+
+  // An image that several of the joined materials share mustn't be its own rival.
+  var moved = Set<Reading>()
+  for material, images in materials {
+    folder = @folder_of(material)
+    moved.extend(images.map(image => Reading { ..image, material: folder }))
+  }
+
+  materials = moved.keys().group_by(image => image.material)
+}

@@ -1,0 +1,66 @@
+import ./sets { Grouping }
+import ./settling
+import ./sizes { Dimensions }
+
+// The list gives 2K for each image, apart from the BMP files, which it leaves out.
+fn group_paths(paths: [Text], written_rows: Str, preferred: [Text] = []) -> Grouping {
+  listed = paths.filter(path => not path.ends_with(".bmp"))
+  dimensions = Map.of(listed, path => (path, Dimensions { width: 2048, height: 2048 }))
+  rows = answers.parse(written_rows)
+  readings = settling.read_all(paths, dimensions, "", rows)
+  sets.group(readings, preferred, Renames(rows, readings.understood))
+}
+
+// Groups one pack. A file with no extension is a PNG.
+fn group_files(files: Str, rows: Str, preferred: [Text] = []) -> Grouping {
+  paths: List<Text> = files.words().map(file => "A/{file}{if file.has('.') { "" } else { ".png" }}")
+  group_paths(paths, rows, preferred)
+}
+
+// Returns each set's name, and how many images it has.
+fn outline(files: Str, rows: Str) -> Text {
+  group_files(files, rows).sets.map(set => "{set.material.name} {set.images.size}").join(", ")
+}
+
+fn outline_of_woods(rows: Str) -> Text { outline("Elm_AO Oak_AO Oak_Color", rows) }
+
+test outline_of_woods {
+  "a/oak,Ash,rename"                   => "ash 2, elm 1"
+  "a/oak/,Ash,rename"                  => "ash 2, elm 1"
+  "*k,Ash,rename"                      => "ash 2, elm 1"
+  "a/Oak,Ash,rename"                   => "elm 1, oak 2"
+  "oak,Ash,rename"                     => "elm 1, oak 2"
+  "a/oa?,Ash,rename"                   => "elm 1, oak 2"
+  "*,Ash,rename"                       => "ash 1"
+  "a/oak,Oak,rename\n*,Yew,rename"     => "oak 2, yew 1"
+  "a/oak,Ash,rename\na/ash,Yew,rename" => "ash 2, elm 1"
+  "a/oak,Elm,rename\na/elm,Oak,rename" => "elm 2, oak 1"
+}
+
+test "joined materials compete for their slots" {
+  files = "Oak_Color Oak_AO Oka_AO.exr"
+  expect group_files(files, "a/oka,oak,rename").doubts.values() == [:has_rival, :has_rival]
+  expect group_files(files, "a/oka,oak,rename", ["exr"]).doubts.keys() == ["A/Oak_AO.png"]
+}
+
+test "an image that joined materials share isn't its own rival" {
+  files = "Oak_Color_{each("", "Dry_")}u1_v1 Oak_Color_Wet_u2_v1 Oak_Normal_u1_v1"
+  expect outline(files, "*,Ash,rename") == "ash 3"
+}
+
+test "a borrowed image is a rival of a joined material's own" {
+  grouping = group_files("Oak_Color_Wet Oak_AO Elm_AO", "a/elm,Oak Wet,rename")
+  expect grouping.doubts.keys() == ["A/Oak_AO.png", "A/Elm_AO.png"]
+}
+
+test "variants borrow by their old names" {
+  expect outline("Oak_Color Oak_Color_Wet Oka_AO", "a/oka,oak,rename") == "oak 2, oak-wet 1"
+  expect outline("Oka_Color Oak_Color_Wet Oak_AO", "a/oka,oak,rename") == "oak 1, oak-wet 2"
+  expect outline("Oak_Color_Wet Oak_AO Oak_AO_Wet_Inverted", "*wet,Ash,rename") == "ash 1, oak 1"
+}
+
+test "it's the new name that has to fit on a disk" {
+  long = "x".repeat(246)
+  expect outline("{long}_AO", "*,Ash,rename") == "ash 1"
+  expect group_files("Oak_AO", "*,{long},rename").doubts.values() == [:name_too_long]
+}
