@@ -29,6 +29,9 @@ pub fn Renames.new(rows: [Row], readings: [Reading]) -> Renames {
   Renames { by_material }
 }
 
+// The line of the answers that renames the material.
+pub fn Renames.line_of(self, material: MaterialId) -> Int? { @by_material.get(material)?.line }
+
 pub fn Renames.folder_of(self, material: MaterialId) -> MaterialId {
   rename = @by_material.get(material) else return material
   MaterialId { ..material, name: rename.name }

@@ -64,3 +64,16 @@ test "it's the new name that has to fit on a disk" {
   expect outline("{long}_AO", "*,Ash,rename") == "ash 1"
   expect group_files("Oak_AO", "*,{long},rename").doubts.values() == [:name_too_long]
 }
+
+fn unused(files: Str, rows: Str) -> List<Int> { group_files(files, rows).unused_lines }
+
+test unused {
+  "Oak_AO", "b/*,Ash,rename\n*,Oak,rename\n*,Yew,rename"                 => [1, 3]
+  "Oak_Zed", "*,Zed,rename\n*,Elm,skip\n*,Zed,ao"                        => [2]
+  "Oak_AO Oka_AO", "a/oka,oak,rename"                                    => []
+  "Oak_Color Oka_AO.bmp", "a/oka,oak,rename"                             => []
+  "Oka_AO.bmp", "a/oka,oak,rename"                                       => [1]
+  "Oak_AO", "*,Ash,rename\n*,,skip"                                      => [1]
+  "Oak_AO Oak_Color_Wet", "a/oak,Ash,rename\n*,Ash,rename"               => [1]
+  "Oak_AO Oak_Color Oak_Color_Wet", "a/oak,Ash,rename\n*Color.png,,skip" => [1]
+}

@@ -166,6 +166,23 @@ fn build_set(
   TextureSet { material, images, tiles: known_tiles(readings) }
 }
 
+// A rename row is used if its material has a folder in the report, or would have without renames.
+fn used_lines(
+  renames: Renames,
+  renamed: Map<MaterialId, List<Reading>>,
+  sets: [TextureSet],
+  preferred: [Text],
+) -> Set<Int> {
+  folders = Set.of(sets.map(set => set.material))
+  var unreported = Map<Text, Doubt>()
+  shown = renamed.keys().filter(material => {
+    folders.has(renames.folder_of(material))
+      or not build_set(material, renamed[material], preferred, edit unreported).images.is_empty()
+  })
+
+  Set.of(shown.filter_map(material => renames.line_of(material)))
+}
+
 // `preferred` lists file extensions, best first. The sets are in order of their names.
 pub fn group(
   readings: Readings,
@@ -190,6 +207,7 @@ pub fn group(
 
   var doubts = readings.doubts, sets = List<TextureSet>()
   var materials = variants.by_material(readings.understood, readings.waiting)
+  renamed = materials.filter((material, _) => renames.line_of(material) is not none)
   renames.apply(edit materials)
   for material, members in materials {
     invariant every set in sets { not _rest.has(set.material) }
@@ -211,5 +229,7 @@ pub fn group(
   }
 
   sets.sort_by(set => (set.material.pack[..], set.material.name[..]))
-  Grouping { sets, doubts, skipped: readings.skipped, unused_lines: readings.unused_lines }
+  used = used_lines(renames, renamed, sets, preferred)
+  unused_lines = readings.unused_lines.filter(line => not used.has(line))
+  Grouping { sets, doubts, skipped: readings.skipped, unused_lines }
 }
