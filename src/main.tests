@@ -1199,3 +1199,224 @@ test "an answer can't swallow a tile" with scenarios {
     },
   )
 }
+
+test "renamed materials are reported in the order of their new names" with scenarios {
+  images = """
+    Scans/vl4kbfjn_4K_Albedo.jpg Scans/vl4kbfjn_4K_Normal.jpg Scans/vl4kbfjn_4K_Roughness.jpg
+    Scans/Sand_4K_Albedo.jpg Scans/Sand_4K_Normal.jpg Scans/Sand_4K_Roughness.jpg
+    Scans/ujzhahdfa_4K_Albedo.jpg Scans/ujzhahdfa_4K_Normal.jpg Scans/ujzhahdfa_4K_Roughness.jpg
+    """
+  rows = """
+    images,words,meaning
+    */vl4kbfjn,RockCliff,rename
+    scans/ujzhahdfa/,Tree_Stump 02,rename
+    """
+  printed = """
+    scans/rock-cliff/  complete
+      rock-cliff_color_4k.jpg      <- Scans/vl4kbfjn_4K_Albedo.jpg
+      rock-cliff_normal_4k.jpg     <- Scans/vl4kbfjn_4K_Normal.jpg
+      rock-cliff_roughness_4k.jpg  <- Scans/vl4kbfjn_4K_Roughness.jpg
+
+    scans/sand/  complete
+      sand_color_4k.jpg      <- Scans/Sand_4K_Albedo.jpg
+      sand_normal_4k.jpg     <- Scans/Sand_4K_Normal.jpg
+      sand_roughness_4k.jpg  <- Scans/Sand_4K_Roughness.jpg
+
+    scans/tree-stump-02/  complete
+      tree-stump-02_color_4k.jpg      <- Scans/ujzhahdfa_4K_Albedo.jpg
+      tree-stump-02_normal_4k.jpg     <- Scans/ujzhahdfa_4K_Normal.jpg
+      tree-stump-02_roughness_4k.jpg  <- Scans/ujzhahdfa_4K_Roughness.jpg
+
+    Materials: 3 complete, 0 incomplete.
+    Images: 9 to copy, 0 already filed, 0 unfiled.
+    This is a preview. Add --copy to file them.
+
+    """
+  expect_answered(images, rows, 0, printed, side: 4096)
+}
+
+test "a rename joins materials, but only within a pack" with scenarios {
+  images = """
+    Floors/Oka_Albedo.png Floors/Oka_Normal.png Floors/Oka_Roughness.png Woods/Oak_Color.png
+    Woods/Oak_Normal.png Woods/Oka_Roughness.png
+    """
+  rows = """
+    */oka,oak,rename
+    """
+  printed = """
+    floors/oak/  complete
+      oak_color_2k.png      <- Floors/Oka_Albedo.png
+      oak_normal_2k.png     <- Floors/Oka_Normal.png
+      oak_roughness_2k.png  <- Floors/Oka_Roughness.png
+
+    woods/oak/  complete
+      oak_color_2k.png      <- Woods/Oak_Color.png
+      oak_normal_2k.png     <- Woods/Oak_Normal.png
+      oak_roughness_2k.png  <- Woods/Oka_Roughness.png
+
+    Materials: 2 complete, 0 incomplete.
+    Images: 6 to copy, 0 already filed, 0 unfiled.
+    This is a preview. Add --copy to file them.
+
+    """
+  expect_answered(images, rows, 0, printed)
+}
+
+test "a material takes its first rename row once, and an image takes none" with scenarios {
+  images = """
+    Props/Box_BaseMap.png Props/Box_Normal.png Props/Box_Roughness.png
+    """
+  rows = """
+    images,words,meaning
+    Props/*,Barrel,rename
+    *,Wooden Crate,rename
+    props/box,Chest,rename
+    props/wooden-crate,Trunk,rename
+    */Previews/*,,skip
+    Props/*,BaseMap,color
+    """
+  printed = """
+    props/wooden-crate/  complete
+      wooden-crate_color_2k.png      <- Props/Box_BaseMap.png
+      wooden-crate_normal_2k.png     <- Props/Box_Normal.png
+      wooden-crate_roughness_2k.png  <- Props/Box_Roughness.png
+
+    Skipped
+      Props/Previews/Box.png: line 6 of the answers
+
+    Materials: 1 complete, 0 incomplete.
+    Images: 3 to copy, 0 already filed, 0 unfiled, 1 skipped.
+    Unused answers, by line: 2, 4, 5.
+    This is a preview. Add --copy to file them.
+
+    """
+  expect_answered(images, rows, 0, printed, unlisted: "Props/Previews/Box.png")
+}
+
+test "a variant is renamed by itself, with what it borrowed" with scenarios {
+  images = """
+    Acme/Oak_COL_VAR1_1K.png Acme/Oak_NRM_1K.png Acme/Oak_ROUGH_1K.png Acme/Oak_COL_VAR2_1K.png
+    Acme/Oak_COL_1K.png
+    """
+  rows = """
+    acme/oak,Pale Oak,rename
+    acme/oak-var1,Dark Gloss,rename
+    """
+  printed = """
+    acme/dark-gloss/  complete
+      dark-gloss_color_1k.png      <- Acme/Oak_COL_VAR1_1K.png
+      dark-gloss_normal_1k.png     <- Acme/Oak_NRM_1K.png
+      dark-gloss_roughness_1k.png  <- Acme/Oak_ROUGH_1K.png
+
+    acme/oak-var2/  complete
+      oak-var2_color_1k.png      <- Acme/Oak_COL_VAR2_1K.png
+      oak-var2_normal_1k.png     <- Acme/Oak_NRM_1K.png
+      oak-var2_roughness_1k.png  <- Acme/Oak_ROUGH_1K.png
+
+    acme/pale-oak/  complete
+      pale-oak_color_1k.png      <- Acme/Oak_COL_1K.png
+      pale-oak_normal_1k.png     <- Acme/Oak_NRM_1K.png
+      pale-oak_roughness_1k.png  <- Acme/Oak_ROUGH_1K.png
+
+    Materials: 3 complete, 0 incomplete.
+    Images: 9 to copy, 0 already filed, 0 unfiled.
+    This is a preview. Add --copy to file them.
+
+    """
+  expect_answered(images, rows, 0, printed, side: 1024)
+}
+
+test "a renamed set keeps its tiles, and Preview is only a name" with scenarios {
+  images = """
+    Bots/lambert_Albedo.1001.png Bots/lambert_Albedo.1002.png Bots/lambert_Normal.1001.png
+    Bots/lambert_Normal.1002.png Bots/lambert_Roughness.1001.png
+    """
+  rows = """
+    bots/lambert,Preview Robot,rename
+    """
+  printed = """
+    bots/preview-robot/  INCOMPLETE
+      preview-robot_color_2k.1001.png      <- Bots/lambert_Albedo.1001.png
+      preview-robot_color_2k.1002.png      <- Bots/lambert_Albedo.1002.png
+      preview-robot_normal_2k.1001.png     <- Bots/lambert_Normal.1001.png
+      preview-robot_normal_2k.1002.png     <- Bots/lambert_Normal.1002.png
+      preview-robot_roughness_2k.1001.png  <- Bots/lambert_Roughness.1001.png
+      missing at 2k, tile 1002: roughness (or glossiness)
+
+    Materials: 0 complete, 1 incomplete.
+    Images: 5 to copy, 0 already filed, 0 unfiled.
+    This is a preview. Add --copy to file them.
+
+    """
+  expect_answered(images, rows, 1, printed)
+}
+
+const cliff_copies: List<(Text, Text)> = [
+  ("lib/scans/rock-cliff/rock-cliff_color_4k.jpg", "Scans/vl4kbfjn_4K_Albedo.jpg"),
+  ("lib/scans/rock-cliff/rock-cliff_normal_4k.jpg", "Scans/vl4kbfjn_4K_Normal.jpg"),
+  ("lib/scans/rock-cliff/rock-cliff_roughness_4k.jpg", "Scans/vl4kbfjn_4K_Roughness.jpg"),
+]
+
+fn with_cliff(rows: Str, scene: fn()) {
+  paths = cliff_copies.map(((_, path)) => path)
+  with_images(paths.join(" "), () => {
+    write_file("sizes.csv", paths.map(path => "{path},4096,4096\n").join(""))
+    write_file("answers.csv", rows)
+    scene()
+  })
+}
+
+test "a new name needs a letter or a digit" with scenarios {
+  with_cliff("images,words,meaning\n*/vl4kbfjn,Rock Cliff,rename\n*/sand,--,rename\n", () => {
+    expect run_command("{file} --answers answers.csv")
+      == refusal("the answers, line 3: expected a new name in the words, with a letter or a digit")
+    expect library_files().is_empty()
+  })
+}
+
+test "images are copied under the new name, and a second run has nothing to do" with scenarios {
+  first = """
+    scans/rock-cliff/  complete
+      rock-cliff_color_4k.jpg      <- Scans/vl4kbfjn_4K_Albedo.jpg
+      rock-cliff_normal_4k.jpg     <- Scans/vl4kbfjn_4K_Normal.jpg
+      rock-cliff_roughness_4k.jpg  <- Scans/vl4kbfjn_4K_Roughness.jpg
+
+    Materials: 1 complete, 0 incomplete.
+    Images: 3 copied, 0 already filed, 0 unfiled.
+
+    """
+  second = """
+    scans/rock-cliff/  complete
+      rock-cliff_color_4k.jpg      <- Scans/vl4kbfjn_4K_Albedo.jpg  (already filed)
+      rock-cliff_normal_4k.jpg     <- Scans/vl4kbfjn_4K_Normal.jpg  (already filed)
+      rock-cliff_roughness_4k.jpg  <- Scans/vl4kbfjn_4K_Roughness.jpg  (already filed)
+
+    Materials: 1 complete, 0 incomplete.
+    Images: 0 copied, 3 already filed, 0 unfiled.
+
+    """
+  with_cliff("*/vl4kbfjn,Rock Cliff,rename\n", () => {
+    for stdout in [first, second] {
+      expect run_command("{file} --answers answers.csv") == CommandResult { exit_code: 0, stdout }
+      expect library_files() == Map.of_pairs(cliff_copies)
+    }
+  })
+}
+
+test "what was filed under the old name stays, and is copied again" with scenarios {
+  with_cliff("*/vl4kbfjn,Rock Cliff,rename\n", () => {
+    expect run_command(file).exit_code == 0
+    before = library_files().map((path, contents) => (path, contents))
+    expect before.size == 3 and run_command("{file} --answers answers.csv").exit_code == 0
+    expect library_files() == Map.of_pairs(before + cliff_copies)
+  })
+}
+
+test "an image that's filed under the new name keeps its slot" with scenarios {
+  with_cliff("*/vl4kbfjn,Rock Cliff,rename\n", () => {
+    other: (Text, Text) = ("lib/scans/rock-cliff/rock-cliff_color_4k.png", "another cliff")
+    write_file(other.0, other.1)
+    expect run_command("{file} --answers answers.csv").exit_code == 1
+    expect library_files() == Map.of_pairs([other] + cliff_copies[1..])
+  })
+}
