@@ -2,6 +2,7 @@
 // before images compete for slots, so materials that end up with one name make one set.
 import ./answers { Row }
 import ./packs { MaterialId, Reading }
+import ./waiting { Waiting }
 
 data Rename { name: Text, line: Int }
 
@@ -35,6 +36,21 @@ pub fn Renames.line_of(self, material: MaterialId) -> Int? { @by_material.get(ma
 pub fn Renames.folder_of(self, material: MaterialId) -> MaterialId {
   rename = @by_material.get(material) else return material
   MaterialId { ..material, name: rename.name }
+}
+
+// Returns the variants that mustn't borrow, since an image in doubt may belong in their new folder.
+pub fn Renames.barred_variants(self, readings: [Reading], waiting: Waiting) -> Set<MaterialId> {
+  involved = Set.of(@by_material.keys() + @by_material.map((material, _) => @folder_of(material)))
+  in_doubt = involved.filter(material => waiting.has_image_for(material.pack, material.name))
+  awaited = Set.of(in_doubt.map(material => @folder_of(material)))
+
+  // If the lender's name leads to the same folder, its images are that folder's own.
+  barred = readings.filter(reading => {
+    folder = @folder_of(reading.material)
+    awaited.has(folder) and @folder_of(reading.base) != folder
+  })
+
+  Set.of(barred.map(reading => reading.material))
 }
 
 // Moves each material's images to its new name.

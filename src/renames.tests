@@ -77,3 +77,17 @@ test unused {
   "Oak_AO Oak_Color_Wet", "a/oak,Ash,rename\n*,Ash,rename"               => [1]
   "Oak_AO Oak_Color Oak_Color_Wet", "a/oak,Ash,rename\n*Color.png,,skip" => [1]
 }
+
+fn outline_with_doubt(inverted: Str, rows: Str) -> Text {
+  outline("Elm_Normal Oak_AO Oak_Color_Dry Oak_Color_Wte {inverted}_Inverted", rows)
+}
+
+test outline_with_doubt {
+  "Oak_AO_Wet", "*wte,Oak Wet,rename"          => "elm 1, oak-dry 2, oak-wet 1"
+  "Oak_AO_Wet", "*wte,Ash,rename"              => "ash 2, elm 1, oak-dry 2"
+  "Oak_AO_Wet", "*wte,Oak,rename"              => "elm 1, oak 2, oak-dry 2"
+  "Elm_AO", "*elm,Oak Dry,rename"              => "oak-dry 2, oak-wte 2"
+  "Elm_AO", "*wte,Elm,rename"                  => "elm 2, oak-dry 2"
+  "Elm_AO", "*wte,Ash,rename\n*elm,Ash,rename" => "ash 2, oak-dry 2"
+  "Elm_AO", "*wte,Elm,rename\n*elm,Ash,rename" => "ash 1, elm 2, oak-dry 2"
+}

@@ -206,7 +206,8 @@ pub fn group(
   }
 
   var doubts = readings.doubts, sets = List<TextureSet>()
-  var materials = variants.by_material(readings.understood, readings.waiting)
+  barred = renames.barred_variants(readings.understood, readings.waiting)
+  var materials = variants.by_material(readings.understood, readings.waiting, barred)
   renamed = materials.filter((material, _) => renames.line_of(material) is not none)
   renames.apply(edit materials)
   for material, members in materials {

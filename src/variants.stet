@@ -82,8 +82,12 @@ fn share(
 }
 
 // Returns each material's images, including those that it shares. One that's set aside goes where
-// it would have gone, and has no say in what other materials get.
-pub fn by_material(readings: [Reading], waiting: Waiting) -> Map<MaterialId, List<Reading>> {
+// it would have gone, and has no say in what other materials get. `barred` variants borrow nothing.
+pub fn by_material(
+  readings: [Reading],
+  waiting: Waiting,
+  barred: Set<MaterialId>,
+) -> Map<MaterialId, List<Reading>> {
   // Sharing changes no image, and loses none that could be filed.
   claim every _, members in result {
     every member in members { is_among(member, readings) }
@@ -121,6 +125,7 @@ pub fn by_material(readings: [Reading], waiting: Waiting) -> Map<MaterialId, Lis
     heirs = variants.filter(variant => {
       materials[variant].all(image => image.property == :color or image.is_skipped)
         and not waiting.has_image_for(variant.pack, variant.name)
+        and not barred.has(variant)
     })
 
     if not heirs.is_empty() { share(edit materials, base, heirs) }
