@@ -54,7 +54,7 @@ pub fn Renames.barred_variants(self, readings: [Reading], waiting: Waiting) -> S
 }
 
 // Moves each material's images to its new name.
-pub fn Renames.apply(self, edit materials: Map<MaterialId, List<Reading>>) {
+pub fn Renames.apply(self, edit materials: Map<MaterialId, List<Reading>>, readings: [Reading]) {
   if @by_material.is_empty() { return }
 
   // An image that several of the joined materials share mustn't be its own rival.
@@ -62,6 +62,14 @@ pub fn Renames.apply(self, edit materials: Map<MaterialId, List<Reading>>) {
   for material, images in materials {
     folder = @folder_of(material)
     moved.extend(images.map(image => Reading { ..image, material: folder }))
+  }
+
+  // A lender whose colors are all set aside is no material, but their tiles count in one that takes
+  // its place.
+  for image in readings {
+    if image.is_set_aside and image.property == :color {
+      moved.add(Reading { ..image, material: @folder_of(image.material) })
+    }
   }
 
   materials = moved.keys().group_by(image => image.material)

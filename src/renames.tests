@@ -1,6 +1,7 @@
 import ./sets { Grouping }
 import ./settling
 import ./sizes { Dimensions }
+import ./slots { Slot }
 
 // The list gives 2K for each image, apart from the BMP files, which it leaves out.
 fn group_paths(paths: [Text], written_rows: Str, preferred: [Text] = []) -> Grouping {
@@ -90,4 +91,77 @@ test outline_with_doubt {
   "Elm_AO", "*wte,Elm,rename"                  => "elm 2, oak-dry 2"
   "Elm_AO", "*wte,Ash,rename\n*elm,Ash,rename" => "ash 2, oak-dry 2"
   "Elm_AO", "*wte,Elm,rename\n*elm,Ash,rename" => "ash 1, elm 2, oak-dry 2"
+}
+
+test "an image that's held back adds its tile to the set that it would have joined" {
+  held = "{each("Oak", "Oka")}_{each("AO", "Color")}_{each("u2_v1.bmp", "u2_v1_4K", "u2_v1.tga")}"
+  filed = each("Oak_Color_u1_v1", "Oka_Color_u1_v1", "Oak_Color_Wet_u1_v1 Oak_AO_u1_v1")
+  grouping = group_files("{filed} {held}", "a/oka,oak,rename\n*wet,oak,rename\n*.tga,,skip")
+  expect grouping.sets.size == 1 and grouping.sets[0].tiles.has("u2_v1")
+}
+
+// There are few of these, so that materials often meet.
+type Pack = a | b
+type Wood = oak | elm
+type Kind = color | normal | roughness | glossiness
+
+table Ending | written: Str {
+  plain      | ".png"
+  tile       | ".1002.png"
+  wrong_size | "_4K.1001.png"
+  unlisted   | ".bmp"
+}
+
+data Material { wood: Wood, is_wet: Bool }
+data Image { pack: Pack, material: Material, kind: Kind, ending: Ending }
+data Line { pack: Pack?, from: Material?, to: Material }
+
+fn Material.name(self) -> Text { "{@wood.name}{if @is_wet { "-wet" } else { "" }}" }
+
+fn Image.path(self) -> Text {
+  variant = if @material.is_wet { "_wet" } else { "" }
+  "{@pack.name}/{@material.wood.name}_{@kind.name}{variant}{@ending.written}"
+}
+
+fn Line.row(self) -> Text {
+  "{@pack?.name else "*"}/{@from?.name() else "*"},{@to.name()},rename\n"
+}
+
+fn Line.fits(self, material: MaterialId) -> Bool {
+  (@pack is none or @pack?.name == material.pack)
+    and (@from is none or @from?.name() == material.name)
+}
+
+data Place { folder: MaterialId, slot: Slot }
+
+fn placements(grouping: Grouping) -> List<(Place, Text)> {
+  grouping.sets.flat_map(set => {
+    set.images.map((slot, source) => (Place { folder: set.material, slot }, source.path))
+  })
+}
+
+test "renaming moves each image to its pack's new folder, unless two then share a slot" (
+  images: List<Image>,
+  lines: List<Line>,
+) {
+  paths = Set.of(images.map(image => image.path())).keys()
+  var moved = Map<Place, Set<Text>>()
+  for (place, path) in placements(group_paths(paths, "")) {
+    name = lines.first_where(line => line.fits(place.folder))?.to.name() else copy place.folder.name
+    moved.get_or_insert(Place { ..place, folder: MaterialId { ..place.folder, name } }, Set())
+      .add(path)
+  }
+
+  grouping = group_paths(paths, lines.map(line => line.row()).join(""))
+  filed = Map.of_pairs(placements(grouping))
+  expect filed.size == moved.count((_, rivals) => rivals.size == 1)
+  for place, rivals in moved {
+    for path in rivals {
+      expect if rivals.size == 1 {
+        filed.get(place) == path
+      } else {
+        grouping.doubts.get(path) == :has_rival
+      }
+    }
+  }
 }

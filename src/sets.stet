@@ -209,7 +209,7 @@ pub fn group(
   barred = renames.barred_variants(readings.understood, readings.waiting)
   var materials = variants.by_material(readings.understood, readings.waiting, barred)
   renamed = materials.filter((material, _) => renames.line_of(material) is not none)
-  renames.apply(edit materials)
+  renames.apply(edit materials, readings.understood)
   for material, members in materials {
     invariant every set in sets { not _rest.has(set.material) }
     invariant sets.all_distinct(set => set.material)
