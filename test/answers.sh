@@ -1,5 +1,6 @@
 #!/bin/sh
 # Previews 100,000 images with a hundred rows of answers, of which only the last four apply.
+# Then adds a hundred rename rows, the last of which makes rivals of 10,000 materials.
 set -eu
 
 mkdir -p in/Pack/Previews
@@ -19,3 +20,15 @@ awk 'BEGIN {
 grep -qx "Materials: 20000 complete, 0 incomplete." out
 grep -qx "Images: 80000 to copy, 0 already filed, 0 unfiled, 20000 skipped." out
 grep -qx "Unused answers, by line: 1, 2, .*, 95, 96." out
+
+awk 'BEGIN {
+  for (row = 1; row <= 98; row++) printf "*/oak%05d,Elm %d,rename\n", row, row
+  print "pack/oak00001,Ash,rename\npack/oak1*,Yew,rename"
+}' >> answers.csv
+status=0
+"$PROGRAM" in lib --sizes sizes.csv --answers answers.csv > out || status=$?
+test "$status" = 1
+grep -qx "pack/elm-98/  complete" out
+grep -qx "Materials: 10000 complete, 0 incomplete." out
+grep -qx "Images: 40000 to copy, 0 already filed, 40000 unfiled, 20000 skipped." out
+grep -qx "Unused answers, by line: 1, 2, .*, 95, 96, 199." out
