@@ -25,11 +25,12 @@ pub data Reading {
   size: Dimensions?,
   is_set_aside: Bool = false,  // It's in doubt or skipped, and only shows what its material has.
   is_skipped: Bool = false,
-}
+} where base.pack == material.pack
 
 // A shared image has a reading in each variant.
 pub spec fn Reading.is_same_image(self, other: Reading) -> Bool {
   @path == other.path
+    and @material.pack == other.material.pack
     and @extension == other.extension
     and @property == other.property
     and @tile == other.tile

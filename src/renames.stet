@@ -2,6 +2,7 @@
 // before images compete for slots, so materials that end up with one name make one set.
 import ./answers { Row }
 import ./packs { MaterialId, Reading }
+import ./variants { are_under_own_names, is_among, is_kept }
 import ./waiting { Waiting }
 
 data Rename { name: Text, line: Int }
@@ -34,8 +35,17 @@ pub fn Renames.new(rows: [Row], readings: [Reading]) -> Renames {
 pub fn Renames.line_of(self, material: MaterialId) -> Int? { @by_material.get(material)?.line }
 
 pub fn Renames.folder_of(self, material: MaterialId) -> MaterialId {
+  claim result.pack == material.pack
+  claim result == material or @leads_to(result)
+
   rename = @by_material.get(material) else return material
   MaterialId { ..material, name: rename.name }
+}
+
+pub spec fn Renames.leads_to(self, folder: MaterialId) -> Bool {
+  any material, rename in @by_material {
+    material.pack == folder.pack and rename.name == folder.name
+  }
 }
 
 // Returns the variants that mustn't borrow, since an image in doubt may belong in their new folder.
@@ -53,24 +63,60 @@ pub fn Renames.barred_variants(self, readings: [Reading], waiting: Waiting) -> S
   Set.of(barred.map(reading => reading.material))
 }
 
+fn Renames.moved(self, image: Reading) -> Reading {
+  Reading { ..image, material: @folder_of(image.material) }
+}
+
 // Moves each material's images to its new name.
 pub fn Renames.apply(self, edit materials: Map<MaterialId, List<Reading>>, readings: [Reading]) {
-  if @by_material.is_empty() { return }
+  proved require are_under_own_names(materials)
+  claim are_under_own_names(materials)
 
-  // An image that several of the joined materials share mustn't be its own rival.
-  var moved = Set<Reading>()
-  for material, images in materials {
-    folder = @folder_of(material)
-    moved.extend(images.map(image => Reading { ..image, material: folder }))
-  }
-
-  // A lender whose colors are all set aside is no material, but their tiles count in one that takes
-  // its place.
-  for image in readings {
-    if image.is_set_aside and image.property == :color {
-      moved.add(Reading { ..image, material: @folder_of(image.material) })
+  // Each image reaches its material's new folder, and none changes on the way.
+  claim every material, images in old materials {
+    every image in images {
+      materials.get(@folder_of(material)) is some(joined) and is_among(image, joined)
     }
   }
 
-  materials = moved.keys().group_by(image => image.material)
+  claim every _, images in materials {
+    every image in images { is_kept(image, old materials) or is_among(image, readings) }
+  }
+
+  claim every folder, images in materials {
+    every image in images {
+      image.is_set_aside or (old materials).has(folder) or @leads_to(folder)
+    }
+  }
+
+  if @by_material.is_empty() { return }
+
+  // A lender whose colors are all set aside is no material, but their tiles count in one that takes
+  // its place.
+  held_back = readings.filter(image => image.is_set_aside and image.property == :color)
+  all = materials.values().flat_map(images => images) + held_back
+  prove every _, images in materials {
+    every image in images { all.has(image) }
+  }
+
+  prove every image in all {
+    (image.is_set_aside and readings.has(image))
+      or (materials.get(image.material) is some(own) and own.has(image))
+  }
+
+  // An image that several of the joined materials share mustn't be its own rival.
+  moved = Set.of(all.map(image => @moved(image))).keys()
+  prove every image in all { moved.has(@moved(image)) }
+  prove every image in moved {
+    any original in all { image == @moved(original) }
+  }
+
+  materials = moved.group_by(image => image.material)
+  prove every image in moved {
+    materials.get(image.material) is some(joined) and joined.has(image)
+  }
+
+  prove every folder, images in materials {
+    every image in images { moved.has(image) and image.material == folder }
+  }
 }

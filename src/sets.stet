@@ -39,12 +39,29 @@ pub spec fn TextureSet.has_path(self, path: Text) -> Bool {
 
 pub spec fn TextureSet.is_made_of(self, readings: [Reading]) -> Bool {
   every slot, source in @images {
-    @tiles.has(slot.tile) and any reading in readings { is_placed(reading, slot, source.path) }
+    @tiles.has(slot.tile) and any reading in readings {
+      reading.material.pack == @material.pack and is_placed(reading, slot, source.path)
+    }
   }
 }
 
 pub spec fn Grouping.accounts_for(self, path: Text) -> Bool {
   @doubts.has(path) or @skipped.has(path) or any set in @sets { set.has_path(path) }
+}
+
+// A lender that's no longer among the materials doesn't join a set that a rename leads to.
+pub spec fn TextureSet.has_tiles_of(
+  self,
+  readings: [Reading],
+  renames: Renames,
+  materials: Map<MaterialId, List<Reading>>,
+) -> Bool {
+  every reading in readings {
+    if renames.folder_of(reading.material) == @material {
+      is_counted(reading, @tiles)
+        or (renames.leads_to(@material) and not materials.has(reading.material))
+    }
+  }
 }
 
 // Lower is better, and all the formats that weren't asked for are equally bad.
@@ -144,7 +161,8 @@ fn build_set(
   preferred: [Text],
   edit doubts: Map<Text, Doubt>,
 ) -> TextureSet {
-  claim result.material == material and result.is_made_of(readings)
+  claim result.material == material
+  claim if readings.all(reading => reading.material == material) { result.is_made_of(readings) }
   claim every reading in readings { is_counted(reading, result.tiles) }
   claim every reading in readings {
     reading.is_set_aside or doubts.has(reading.path) or result.has_path(reading.path)
@@ -196,24 +214,37 @@ pub fn group(
     reading.is_set_aside or result.accounts_for(reading.path)
   }
 
-  // A material has one set, with the tiles of all its images, and each slot has an image that fits.
+  // A folder has one set. Whatever is renamed, each slot has an image of that pack, which fits it.
   claim result.sets.all_distinct(set => set.material)
   claim every set in result.sets { set.is_made_of(readings.understood) }
-  claim every set in result.sets {
-    every reading in readings.understood {
-      if reading.material == set.material { is_counted(reading, set.tiles) }
-    }
+
+  // A set has the tiles of all its images.
+  claim any variants.by_material(_, _, _) returned remaining {
+    every set in result.sets { set.has_tiles_of(readings.understood, renames, remaining) }
   }
 
   var doubts = readings.doubts, sets = List<TextureSet>()
   barred = renames.barred_variants(readings.understood, readings.waiting)
   var materials = variants.by_material(readings.understood, readings.waiting, barred)
   renamed = materials.filter((material, _) => renames.line_of(material) is not none)
+  spec lent = materials
   renames.apply(edit materials, readings.understood)
+  prove every reading in readings.understood {
+    if lent.has(reading.material) {
+      materials.get(renames.folder_of(reading.material)) is some(joined)
+        and variants.is_among(reading, joined)
+    }
+  }
+
+  prove every reading in readings.understood {
+    reading.is_set_aside or variants.is_kept(reading, materials)
+  }
+
   for material, members in materials {
     invariant every set in sets { not _rest.has(set.material) }
     invariant sets.all_distinct(set => set.material)
     invariant every set in sets { set.is_made_of(readings.understood) }
+    invariant every set in sets { set.has_tiles_of(readings.understood, renames, lent) }
     invariant every done, images in materials {
       _rest.has(done) or every image in images {
         image.is_set_aside or doubts.has(image.path) or any set in sets { set.has_path(image.path) }
@@ -222,6 +253,17 @@ pub fn group(
 
     set = build_set(material, members, preferred, edit doubts)
     prove set.is_made_of(readings.understood)
+    prove set.is_made_of(members)
+    prove set.images.is_empty() or set.images.has(set.images.keys()[0])
+    prove set.images.is_empty() or any member in members { not member.is_set_aside }
+    prove set.images.is_empty() or lent.has(material) or renames.leads_to(material)
+    prove every reading in readings.understood {
+      if lent.has(reading.material) and renames.folder_of(reading.material) == material {
+        is_counted(reading, set.tiles)
+      }
+    }
+
+    prove set.images.is_empty() or set.has_tiles_of(readings.understood, renames, lent)
     if not set.images.is_empty() { sets.push(set) }
   }
 

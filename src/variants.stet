@@ -16,13 +16,20 @@ pub spec fn is_kept(image: Reading, materials: Map<MaterialId, List<Reading>>) -
   any _, members in materials { is_among(image, members) }
 }
 
+pub spec fn are_under_own_names(materials: Map<MaterialId, List<Reading>>) -> Bool {
+  every material, images in materials {
+    every image in images { image.material == material }
+  }
+}
+
 spec fn keeps_slots_free(
   materials: Map<MaterialId, List<Reading>>,
   readings: [Reading],
   waiting: Waiting,
+  barred: Set<MaterialId>,
 ) -> Bool {
   every material, images in materials {
-    if waiting.has_image_for(material.pack, material.name) {
+    if barred.has(material) or waiting.has_image_for(material.pack, material.name) {
       every image in images { image.material == material and readings.has(image) }
     }
   }
@@ -47,6 +54,7 @@ fn share(
     (old materials).get(material) is some(own) and every image in own { images.has(image) }
   }
 
+  claim if are_under_own_names(old materials) { are_under_own_names(materials) }
   claim every material, images in materials {
     variants.has(material) or (old materials).get(material) == images
   }
@@ -99,7 +107,8 @@ pub fn by_material(
   }
 
   // A material that a waiting image may belong to has only its own images.
-  claim keeps_slots_free(result, readings, waiting)
+  claim keeps_slots_free(result, readings, waiting, barred)
+  claim are_under_own_names(result)
 
   var materials = readings.group_by(reading => reading.material)
   of_variants =
@@ -114,7 +123,7 @@ pub fn by_material(
       if materials.get(reading.material) is some(own) { own.has(reading) }
     }
 
-    invariant keeps_slots_free(materials, readings, waiting)
+    invariant keeps_slots_free(materials, readings, waiting, barred)
 
     variants = Set.of(members.map(member => member.material))
 
