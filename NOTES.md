@@ -139,6 +139,8 @@ Renames
 - An image that reaches a set twice, as when a variant is joined to its lender, counts once.
 - A variant doesn't borrow while an image in doubt has every word of any name that leads to its new
   folder, unless its lender's name leads there too.
+- A lender with no color of its own takes no rename row. But the tile of a color that's skipped or held
+  back counts in the set that it would have joined.
 - A name that's too long for a disk is judged after renaming.
 
 The library
