@@ -64,3 +64,88 @@ README.md, NOTES.md or the ticket allows each of these. Each was seen, and could
 - **`Rock_R` and `Rock_S` are filed as roughness and specular** beside `Rock_D` and `Rock_N`, with exit
   code 0, although the seller may have meant reflection and smoothness.
 - **A list that's cut short inside its last number is trusted,** and gives `oak_normal_2048x20.png`.
+
+## 2027-01-08, second review, at df30606
+
+The code is as in the review above, so this one left renames alone. Tried on the built program: names
+that resemble properties, previews or single letters; the property first; a source that's one pack;
+property answers and skips; and copies that are killed or run out of room, which a second run finished.
+4,000 random sources, each read plain, with answers and with a skip, gave no panic and left no image
+unmentioned. No answer gave an opposite, and no skip changed another image's slot. Sources of up to
+32,000 images (many packs, variants, tiles, letters or phrases) took under 2 s, or 6 s with 5,000 skips.
+
+As above, images are PNGs in the pack `W/`, listed as 2048 by 2048, unless it says otherwise.
+
+### Bugs
+
+**1. Where the property comes first, a material gets copies of an unrelated material's maps.**
+- Input: `Color_Brick`, `Normal_Brick`, `Roughness_Brick` and `Color_Graffiti`, in the pack `Brick/`.
+  Run it with `--copy`.
+- Right: graffiti has only its color and is incomplete, as when the pack is called `Walls/` or the
+  property comes last. NOTES.md says that "if the property comes first, the words after it are the
+  name", so graffiti is no variant of brick. Rule 5 applies.
+- It did: copy brick's normal and roughness into `brick/graffiti/`, show that as complete, and exit
+  with 0. When `Normal_Graffiti` and `Roughness_Graffiti` are added, both get "UNFILED: the library has
+  a different image".
+
+**2. A letter in a material's name beats a spelled-out property, and can turn glossiness into roughness.**
+- Input: `Gear_D_Color`, `Gear_N_Color` and `Gear_R_Color`, the three faces of a gear indicator.
+- Right: three color maps, or else unfiled as ambiguous (rule 4).
+- It did: file them as the color, normal and roughness of a complete "gear-color", and exit with 0.
+- With `Gear_Color`, `Gear_Normal`, `Gear_Glossiness_N` and `Gear_Glossiness_R`, the last is copied to
+  `gear-glossiness_roughness_2k.png`, against SPEC.md and rule 1. With P for N, it's glossiness.
+- Likewise, `Wall_N_BaseColor` and `Wall_E_BaseColor`, beside `Wall_Normal` and `Wall_Roughness`, become
+  a normal and an emission map.
+
+**3. Raw after a letter gets a displacement map filed as the color.**
+- Input: `Rock_C_sRGB`, `Rock_D_Raw`, `Rock_N_Raw` and `Rock_R_Raw`.
+- Right: C is color and D is height, as with no suffixes or with `Utility - Raw`. NOTES.md says that Raw
+  names no variant, and that letters are read by elimination within the material.
+- It did: copy `Rock_D_Raw.png` to `rock_color_2k.png` and show rock as complete. The real color stays
+  unfiled, as giving "no known property". Linear does the same.
+
+**4. At an unusual resolution, a tile that the list holds back is forgotten, and the set is complete.**
+- Input: `Hero_D_5K.1001`, `Hero_N_5K.1001` and `Hero_R_5K.1001`, listed as 5120 by 5120, and
+  `Hero_H_5K.1002`, left out of the list.
+- Right: hero is incomplete at tile 1002, and the list gets the blame (rule 5). That's what happens at
+  4K, or with the properties spelled out. The name is clear, since it's filed as height once it's listed.
+- It did: show hero as complete, and say that the last name "gives no known property".
+- With the properties spelled out, `Hero_Height_5K_Raw.1002`, listed as 2048 by 2048, is planned for a
+  new material, hero-5k, and hero is complete. Without Raw it stays unfiled, as NOTES.md requires.
+
+**5. A map is taken for the preview of a material with another number.**
+- Input: `concrete_01_diff`, `concrete_01_nor_gl` and `concrete_01_rough`, and the same three maps of
+  `concrete_rough_02`.
+- Right: two complete sets. No material is called concrete_01_rough, and concrete_01 is complete when
+  it's alone in the pack.
+- It did: leave `concrete_01_rough.png` unfiled, since "it looks like a preview". An answer like
+  README.md's, `W/*,,color`, then copies that roughness map as a color.
+- `Door_01_Metal` goes unfiled in the same way beside the maps of `Door_Metal_02`.
+
+**6. An inverted map is filed as its plain property if the source is itself one pack.**
+- Input: `Color/Oak`, `Normal/Oak` and `Roughness/Inverse/Oak`, directly inside the source.
+- Right: the last stays unfiled, as it does inside `W/`, or if its folder is called `Inverted/`. Inverse
+  roughness is glossiness (rule 1), and by README.md a pack is a folder directly inside the source.
+- It did: copy it to `inverse/oak/oak_roughness_2k.png`. `Roughness/Inv/`, `Roughness/Invert/` and
+  `InvRoughness/Oak_Roughness` are read as roughness too.
+
+### For the owner to decide
+
+README.md or NOTES.md allows each of these, or doesn't rule it out. Each was seen, and could hurt.
+- **Two packs can become one, with exit code 0.** `8-Bit Dungeon/Wall_Color` makes a complete set with
+  the normal and roughness of `16-Bit Dungeon/`. Two sellers' oaks mix in the same way if their sources
+  are both called `Textures`, and are filed one after the other.
+- **An answer for a letter takes every name that has it.** README.md's `S,specular` files all the maps
+  of `Devil's_Rock` or `Pebble_S` as specular, even one that ends in Normal.
+- **Materials numbered from 100 settle each other's letters.** `Rock_101_S` is filed as glossiness
+  because there's a `Rock_102_Specular`, and `Rock_101_D` as height because there's a `Rock_102_C`.
+- **Product numbers can merge materials, with exit code 0.** `Fabric_1001`, `Fabric_1002` and
+  `Fabric_1450` become three tiles of one, and `Brick_2` at 2K and `Brick_4` at 4K two resolutions of one.
+- **A variant's own map can't be filed if it arrives after the variant has borrowed,** as when
+  `Oak_Roughness_Wet` comes in a later download. The borrowed copy has to be deleted by hand.
+- **Some words for inverted aren't known.** `Oak_Roughness_Reverse` and `Oak_Roughness_Neg` are filed
+  as roughness, and `Oak_Normal_DX_flipy` as `normal-dx`, each in a variant of its own.
+- **`Robot_Arm` beside `Robot_Color` and `Robot_Normal` is a packed image,** which completes the set.
+- **A download that's all AVIF files nothing and exits with 0.** The report only counts the files.
+- **Accents in the list and in patterns have to be encoded as on the disk.** Where the disk has ê as two
+  characters, a typed `Chêne/*,,skip` skips nothing, and a listed `Chêne_Color` is said to be left out.
