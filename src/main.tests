@@ -1420,3 +1420,100 @@ test "an image that's filed under the new name keeps its slot" with scenarios {
     expect library_files() == Map.of_pairs([other] + cliff_copies[1..])
   })
 }
+
+test "a letter doesn't beat a technical word, but does beat an everyday one" with scenarios {
+  images: List<(Text, Int?)> = [
+    ("W/Gear_D_Color.png", 2048),
+    ("W/Gear_N_Color.png", 2048),
+    ("W/Gear_R_Color.png", 2048),
+    ("W/Rusty_Metal_D.png", 2048),
+    ("W/Rusty_Metal_N.png", 2048),
+    ("W/Rusty_Metal_R.png", 2048),
+  ]
+
+  expect_preview(images, 1, """
+    w/rusty-metal/  complete
+      rusty-metal_color_2k.png      <- W/Rusty_Metal_D.png
+      rusty-metal_normal_2k.png     <- W/Rusty_Metal_N.png
+      rusty-metal_roughness_2k.png  <- W/Rusty_Metal_R.png
+
+    Unfiled
+      W/Gear_D_Color.png: its name could mean more than one property
+      W/Gear_N_Color.png: its name could mean more than one property
+      W/Gear_R_Color.png: its name could mean more than one property
+
+    Materials: 1 complete, 0 incomplete.
+    Images: 3 to copy, 0 already filed, 3 unfiled.
+    This is a preview. Add --copy to file them.
+
+    """)
+}
+
+test "a letter doesn't turn glossiness into roughness" with scenarios {
+  images: List<(Text, Int?)> = [
+    ("W/Dial_Color.png", 2048),
+    ("W/Dial_Normal.png", 2048),
+    ("W/Dial_Glossiness_N.png", 2048),
+    ("W/Dial_Glossiness_R.png", 2048),
+    ("X/Emissive_Panel_D.png", 2048),
+    ("X/Emissive_Panel_N.png", 2048),
+    ("X/Emissive_Panel_R.png", 2048),
+  ]
+
+  expect_preview(images, 1, """
+    w/dial/  INCOMPLETE
+      dial_color_2k.png   <- W/Dial_Color.png
+      dial_normal_2k.png  <- W/Dial_Normal.png
+      missing at 2k: roughness (or glossiness)
+
+    Unfiled
+      W/Dial_Glossiness_N.png: its name could mean more than one property
+      W/Dial_Glossiness_R.png: its name could mean more than one property
+      X/Emissive_Panel_D.png: its name could mean more than one property
+      X/Emissive_Panel_N.png: its name could mean more than one property
+      X/Emissive_Panel_R.png: its name could mean more than one property
+
+    Materials: 0 complete, 1 incomplete.
+    Images: 2 to copy, 0 already filed, 5 unfiled.
+    This is a preview. Add --copy to file them.
+
+    """)
+}
+
+test "an answer settles a name that has both a letter and a technical word" with scenarios {
+  images = """
+    W/Dial_Color.png W/Dial_Normal.png W/Dial_Glossiness_N.png W/Dial_Glossiness_R.png
+    X/Emissive_Panel_D.png X/Emissive_Panel_N.png X/Emissive_Panel_R.png
+    """
+  rows = """
+    W/*,Glossiness,glossiness
+    X/*,D,color
+    X/*,N,normal
+    X/*,R,roughness
+    """
+  printed = """
+    w/dial/  INCOMPLETE
+      dial_color_2k.png   <- W/Dial_Color.png
+      dial_normal_2k.png  <- W/Dial_Normal.png
+      missing at 2k: roughness (or glossiness)
+
+    w/dial-n/  INCOMPLETE
+      dial-n_glossiness_2k.png  <- W/Dial_Glossiness_N.png
+      missing at 2k: color, normal (or bump or height)
+
+    w/dial-r/  INCOMPLETE
+      dial-r_glossiness_2k.png  <- W/Dial_Glossiness_R.png
+      missing at 2k: color, normal (or bump or height)
+
+    x/emissive-panel/  complete
+      emissive-panel_color_2k.png      <- X/Emissive_Panel_D.png
+      emissive-panel_normal_2k.png     <- X/Emissive_Panel_N.png
+      emissive-panel_roughness_2k.png  <- X/Emissive_Panel_R.png
+
+    Materials: 1 complete, 3 incomplete.
+    Images: 7 to copy, 0 already filed, 0 unfiled.
+    This is a preview. Add --copy to file them.
+
+    """
+  expect_answered(images, rows, 1, printed)
+}
