@@ -1,6 +1,6 @@
 // These tests invent a seller who abbreviates to single letters, so each letter's meaning is known.
 import ./packs
-import ./samples { Ending, Stuff, landings }
+import ./samples { Ending, Spelling, Stuff, landings }
 import ./sizes { Dimensions }
 
 // What the seller calls each image. It's spelled out unless it's a letter.
@@ -163,4 +163,70 @@ test "a material's letters hold in all its resolutions, tiles and color variants
   dimensions["P/Rock01_D{ending}.png"] = Dimensions { width: side, height: side }
   readings = packs.read_all(dimensions.keys(), dimensions, "")
   expect readings.understood.map(image => image.property) == [:color, :normal, :height]
+}
+
+table Technical | written: Str            | uniform: Str {
+  color         | "Base Color"            | "color"
+  short         | "NRM"                   | "normal"
+  roughness     | "Roughness"             | "roughness"
+  glossiness    | "Glossiness"            | "glossiness"
+  with_map      | "Gloss Map"             | "glossiness"
+  phrase        | "Reflection Color"      | "color"
+  finish        | "Reflection Glossiness" | "glossiness"
+  unknown       | "Coat Smoothness"       | "glossiness"
+  emission      | "Emissive"              | "emission"
+}
+
+// A letter goes in place of the *, and another word in place of the !.
+const mixed_layouts: List<Text> = ["Dial_!_*", "Dial_*_!", "!_Dial_*", "*_Dial_!", "Dial/!_*"]
+
+test "a name with a technical word is filed as what that spells, or not at all" (
+  scheme: Scheme,
+  technical: Technical,
+  spelling: Spelling,
+  ending: Ending,
+) {
+  layout = each(mixed_layouts).replace("!", spelling.write(technical.written))
+  used = scheme.images().map(image => image.word).filter(word => word.size == 1)
+  paths: List<Text> = used.map(word => "Pack/{layout.replace("*", word)}{ending.written}.png")
+  for _, landing in landings(paths) {
+    expect landing.starts_with("?") or landing.ends_with(" {technical.uniform}")
+  }
+}
+
+test "an everyday word doesn't keep a letter from being the property" {
+  layout = each(mixed_layouts).replace("!", each("Metal", "Smooth", "Gloss", "Glow", "Spec"))
+  paths: List<Text> = ["D", "N", "H"].map(word => "Pack/{layout.replace("*", word)}.png")
+  landed = landings(paths)
+  expect paths.map(path => landed[path].cut(' ').1 else "") == ["color", "normal", "height"]
+}
+
+table Finish | written: Str     | opposite: Str {
+  glossiness | "Glossiness"     | "roughness"
+  coated     | "coatglossiness" | "roughness"
+  leading    | "GLOSSINESSDIAL" | "roughness"
+  roughness  | "Roughness"      | "glossiness"
+}
+
+const neighbor_words: List<Text> = [
+  "R", "G", "S", "D", "Rough", "Gloss", "Roughness", "Glossiness", "Specular", "Color",
+]
+
+// Replacing a letter by a word that means nothing shows whether a reading rests on it.
+test "no letter, its own or a sibling's, gets an image filed as the opposite of a finish it names" {
+  finish = each(Finish.all)
+  layout = each(mixed_layouts + ["Dial_!_*_Wet"]).replace("!", finish.written)
+  for first in neighbor_words {
+    for second in neighbor_words {
+      used = Set.of([first, second, "N"]).keys()
+      paths: List<Text> = used.map(word => "Pack/{layout.replace("*", word)}.png")
+      unlettered: List<Text> = used.map(word => {
+        "Pack/{layout.replace("*", if word.size == 1 { "{word}xx" } else { word })}.png"
+      })
+
+      if landings(paths)[paths[0]].ends_with(" {finish.opposite}") {
+        expect landings(unlettered)[unlettered[0]].ends_with(" {finish.opposite}")
+      }
+    }
+  }
 }
