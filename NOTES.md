@@ -28,6 +28,8 @@
 10. Skipping an image never changes the property, material or tile that another is read as.
 11. Every image is in the report, as filed, unfiled or skipped, and a skipped one is never copied.
 12. Renaming never changes an image's pack, property, resolution or tile.
+13. An image whose name says Glossiness or Roughness is never filed as the other on the strength of a
+    letter, unless I answer so.
 
 ## Other rules
 Packs and materials
@@ -86,6 +88,10 @@ Properties (the spellings are in src/vocabulary.stet)
 - Single letters count only where the material has an N, and are read by elimination, first within
   the material and then within its pack (src/letters.stet). For this, a number only tells two
   materials apart if it's below 100 or begins with 0, since another may be a resolution or a tile.
+- If a letter would be an image's property, and the file's own name also spells any property in a
+  technical word, the image stays unfiled until it's answered. Gloss Map counts, and so do a phrase or a
+  finish that's run together (`reflcolor`, `coatglossiness`). Its letter still informs its siblings.
+- Dial_Glossiness_Rough stays unfiled too, if only letters such as Dial_Glossiness_N back its last word.
 - A packed image, such as ORM, keeps a packed name, and counts as the set's roughness or glossiness.
 - A name that ends in Color ID gives no known property, and says nothing about its siblings. A
   resolution, a tile, a color space or the word Map may follow, and any word for color counts, such as

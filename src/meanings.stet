@@ -163,9 +163,10 @@ fn Habits.letter_terms(self, name: Name) -> List<Term> {
 }
 
 // Everyday words alone don't show a material, or Rough_Plaster and Smooth_Plaster would be one.
-fn Habits.has_several_maps(self, key: Str) -> Bool {
+fn Habits.has_several_maps(self, key: Str, counts_letters: Bool = true) -> Bool {
   frame = @frames.get(key) else return false
-  frame.uses_letters() or (frame.has_technical_word and frame.properties.size >= 2)
+  (counts_letters and frame.uses_letters())
+    or (frame.has_technical_word and frame.properties.size >= 2)
 }
 
 // How good the case is that a term is the property, weakest first.
@@ -178,9 +179,18 @@ fn clashes(term: Term, other: Term) -> Bool {
   not is_part and (touches or are_opposites(term.meaning.property, other.meaning.property))
 }
 
-fn Habits.support(self, name: Name, term: Term, terms: [Term]) -> Support {
-  if @has_several_maps(frame_key_around(name, term.start, term.end)) { return :by_siblings }
-  if plain_frame_key(name, term, terms) is some(key) and @has_several_maps(key) {
+fn Habits.support(
+  self,
+  name: Name,
+  term: Term,
+  terms: [Term],
+  counts_letters: Bool = true,
+) -> Support {
+  if @has_several_maps(frame_key_around(name, term.start, term.end), counts_letters) {
+    return :by_siblings
+  }
+
+  if plain_frame_key(name, term, terms) is some(key) and @has_several_maps(key, counts_letters) {
     return :as_variant
   }
 
@@ -212,6 +222,20 @@ fn Habits.best_term(self, name: Name, terms: [Term]) -> Term? {
   if best == Int(Support.unbacked) { return none }
   if ranks.count(rank => rank == best) > 1 { fail Doubt.several_properties }
   terms[try ranks.find(best)]
+}
+
+// Whether the term would only beat a technical word on the strength of a letter. It may be one, as
+// in Gear_N_Color, or a finish that only letters back, as Dial_Glossiness_N backs the Rough of
+// Dial_Glossiness_Rough.
+fn Habits.is_overruled(self, name: Name, term: Term, terms: [Term]) -> Bool {
+  if name.stem[term.start..term.end] is [word] and is_letter(word) {
+    return not vocabulary.technical_properties(name.stem).is_empty()
+  }
+
+  property = term.meaning.property
+  property is :roughness | :glossiness
+    and @support(name, term, terms, counts_letters: false) is :unbacked
+    and vocabulary.technical_properties(name.stem).any(other => are_opposites(property, other))
 }
 
 const inverting_words: List<Text> = [
@@ -383,6 +407,7 @@ pub fn Habits.describe(self, name: Name) -> Described {
   terms = vocabulary.find_terms(name.stem) + @letter_terms(name)
   if @best_term(name, terms) is some(term) {
     if @is_in_material_name(name, term) { fail Doubt.no_property }
+    if @is_overruled(name, term, terms) { fail Doubt.several_properties }
     later = terms.filter(other => other.start >= term.end)
     return describe_as(name, term.meaning.property, term.start, term.end, later)
   }

@@ -73,7 +73,12 @@ test "a variant doesn't borrow into the slot of an image whose answer is refused
 test "answers don't turn a sibling into its opposite" {
   stems = "Glossiness_Oak_R, Glossiness_Oak_N, Glossiness_Oak_X"
   expect outcome(stems, "") == "oak-r glossiness"
-  expect outcome(stems, "*,X,color") == "?opposite_answer"
+  expect outcome(stems, "*,X,color") == "?several_properties"
+
+  // One answer takes away what backed the everyday word, and the other backs the letter.
+  everyday = "Gloss_Oak_R, Color_Oak_R, Gloss_Oak_N, Gloss_Oak_X"
+  expect outcome(everyday, "") == "oak-r glossiness"
+  expect outcome(everyday, "*,Color Oak,color\n*,X,color") == "?opposite_answer"
 }
 
 test "a skipped image informs its siblings with its later answer, which is still unused" {

@@ -191,3 +191,15 @@ pub fn find_terms(stem: [Word]) -> List<Term> {
 
   terms
 }
+
+// Returns the properties that the stem spells in technical words. A phrase or a finish counts even
+// if it's run into one word that has no term, such as coatglossiness.
+pub fn technical_properties(stem: [Word]) -> List<Property> {
+  var meanings = find_terms(stem).map(term => term.meaning)
+  for word in stem {
+    meanings += finish_words.filter(finish => word.text.contains(finish)).filter_map(meaning_of)
+  }
+
+  meanings.filter(meaning => meaning.is_technical).map(meaning => meaning.property)
+    + stem.filter_map(word => phrase_meaning(word.text))
+}
