@@ -1517,3 +1517,42 @@ test "an answer settles a name that has both a letter and a technical word" with
     """
   expect_answered(images, rows, 1, printed)
 }
+
+test "a material isn't lent the maps of one that's named like its pack" with scenarios {
+  images: List<(Text, Int?)> = [
+    ("Brick/Color_Brick.png", 2048),
+    ("Brick/Normal_Brick.png", 2048),
+    ("Brick/Roughness_Brick.png", 2048),
+    ("Brick/Color_Graffiti.png", 2048),
+    ("Woods/Oak/COL_VAR1.png", 2048),
+    ("Woods/Oak/COL_VAR2.png", 2048),
+    ("Woods/Oak/Normal.png", 2048),
+    ("Woods/Oak/Roughness.png", 2048),
+  ]
+
+  expect_preview(images, 1, """
+    brick/brick/  complete
+      brick_color_2k.png      <- Brick/Color_Brick.png
+      brick_normal_2k.png     <- Brick/Normal_Brick.png
+      brick_roughness_2k.png  <- Brick/Roughness_Brick.png
+
+    brick/graffiti/  INCOMPLETE
+      graffiti_color_2k.png  <- Brick/Color_Graffiti.png
+      missing at 2k: normal (or bump or height), roughness (or glossiness)
+
+    woods/oak-var1/  complete
+      oak-var1_color_2k.png      <- Woods/Oak/COL_VAR1.png
+      oak-var1_normal_2k.png     <- Woods/Oak/Normal.png
+      oak-var1_roughness_2k.png  <- Woods/Oak/Roughness.png
+
+    woods/oak-var2/  complete
+      oak-var2_color_2k.png      <- Woods/Oak/COL_VAR2.png
+      oak-var2_normal_2k.png     <- Woods/Oak/Normal.png
+      oak-var2_roughness_2k.png  <- Woods/Oak/Roughness.png
+
+    Materials: 3 complete, 1 incomplete.
+    Images: 10 to copy, 0 already filed, 0 unfiled.
+    This is a preview. Add --copy to file them.
+
+    """)
+}
