@@ -127,3 +127,56 @@ test "one image has to have every word of the variant's name, and a label has no
   paths: List<Text> = "Oak_COL_VAR2 Oak_NRM {stems}".words().map(stem => "Pack/{stem}.png")
   expect has_borrowed(group_paths(paths), paths[0])
 }
+
+// The property goes in place of the *. `is_bare` is whether the name has no other word.
+table Lent    | stem: Str          | is_bare: Bool {
+  plain       | "*"                | true
+  labeled     | "2K_*_Map_Raw"     | true
+  in_pixels   | "*_2048_Non-Color" | true
+  name_after  | "*_Brick"          | false
+  name_before | "Brick_*"          | false
+  in_folder   | "*/Brick"          | false
+}
+
+type LentMap = normal | roughness | height
+
+table Place | folders: Str {
+  loose     | ""
+  own_pack  | "Brick/"
+  walls     | "Walls/"
+  subfolder | "Walls/Brick/"
+  repeated  | "Brick/Brick/Textures/"
+}
+
+table Leading | stem: Str {
+  unrelated   | "Color_Graffiti"
+  longer      | "Color_Brick_Wet"
+  variant     | "COL_VAR1"
+  numbered    | "Color_2"
+  after_size  | "2048_BaseColor_Moss"
+}
+
+test "in any folder, a name that begins with its property borrows just those with no other word" (
+  place: Place,
+  maps: Map<LentMap, Lent>,
+  lender_color: Lent?,
+  colors: Set<Leading>,
+) {
+  lent = Map.of(maps.keys(), map => {
+    ("{place.folders}{maps[map].stem.replace("*", map.name)}.png", maps[map].is_bare)
+  })
+
+  borrowers: List<Text> = colors.map(color => "{place.folders}{color.stem}.png")
+  var paths = lent.keys() + borrowers
+  if lender_color is some(color) {
+    paths.push("{place.folders}{color.stem.replace("*", "Color").replace("_Non-Color", "")}.png")
+  }
+
+  grouping = group_paths(paths)
+  filed = grouping.sets.map(set => Set.of(set.images.map((_, source) => source.path)))
+  expect paths.all(path => filed.any(images => images.has(path)))
+  for color in borrowers {
+    expect filed.filter(images => images.has(color))
+      == [Set.of([color] + lent.keys().filter(path => lent[path]))]
+  }
+}
