@@ -44,7 +44,11 @@ Packs and materials
 - Words after the property name a variant, which is a material of its own. If a material's variants
   have only color images, each gets copies of the material's other images. One whose own map of
   another property is held back by the list gets none, so that the slot stays free.
-- Nor does a variant borrow while an image of its pack, whose name and folders have every word of the
+- Whatever its pack and folders are called, an image whose name begins with its property only borrows
+  images whose names have no word but their property. So COL_VAR1 borrows Normal.png, but not Oak_Normal.
+  Labels, tiles, resolutions and the words below that name no variant don't count as words. A lender with
+  no color keeps its folder, and all its images, if one that isn't skipped can't be lent.
+- A variant borrows nothing while an image of its pack, whose name and folders have every word of the
   variant's name, is inverted or leaves its property, a letter, a number or its tile in doubt. That
   holds even if the report blames the list or a link. Previews and names that give no known property
   don't count. The pack's name counts as a folder, VAR2 is two words, and a label such as 2K is none.

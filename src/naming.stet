@@ -36,6 +36,14 @@ fn without_fillers(stripped: Stripped) -> List<Word> {
   if last is some(at) { after[..at + 1] } else { [] }
 }
 
+// Where a file's own name has its property. Resolutions, tiles and fillers don't count as words.
+pub type Wording = name_first | property_first | property_alone
+
+pub fn wording(stripped: Stripped) -> Wording {
+  if not stripped.before.is_empty() { return :name_first }
+  if without_fillers(stripped).is_empty() { :property_alone } else { :property_first }
+}
+
 pub fn material_name(pack: Str, stripped: Stripped) -> Text {
   after = without_fillers(stripped)
   if after.is_empty() { return base_name(pack, stripped) }

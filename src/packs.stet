@@ -2,7 +2,7 @@
 import ./doubts { Doubt }
 import ./meanings { Described, Habits }
 import ./names { Answer, Name }
-import ./naming
+import ./naming { Wording }
 import ./numbers { Numbering, Stripped }
 import ./phrases
 import ./properties { Property }
@@ -20,12 +20,13 @@ pub data Reading {
   extension: Extension,
   material: MaterialId,
   base: MaterialId,  // The material without the words after the property, such as VAR2.
+  wording: Wording,
   property: Property,
   tile: Text?,
   size: Dimensions?,
   is_set_aside: Bool = false,  // It's in doubt or skipped, and only shows what its material has.
   is_skipped: Bool = false,
-} where base.pack == material.pack
+} where base.pack == material.pack and (is_set_aside or not is_skipped)
 
 // A shared image has a reading in each variant.
 pub spec fn Reading.is_same_image(self, other: Reading) -> Bool {
@@ -96,6 +97,7 @@ fn reading_of(image: Described, stripped: Stripped) -> Reading {
     extension: image.name.extension,
     material: MaterialId { pack, name: naming.material_name(pack, stripped) },
     base: MaterialId { pack, name: naming.base_name(pack, stripped) },
+    wording: naming.wording(stripped),
     property: image.property,
     tile: stripped.tile,
     size: image.name.size,

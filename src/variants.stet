@@ -35,7 +35,14 @@ spec fn keeps_slots_free(
   }
 }
 
-// Gives each variant the base's images, apart from its colors.
+// The words after a leading property may name any material, as in Color_Graffiti. Its base is then
+// only its pack or its folder, which needn't make it a variant of Normal_Brick.
+fn may_be_unrelated(variant: [Reading]) -> Bool {
+  variant.any(image => image.wording is not :name_first and not image.is_skipped)
+}
+
+// Gives each variant the base's images, apart from its colors. One that may be unrelated only gets
+// those that name no material.
 fn share(
   edit materials: Map<MaterialId, List<Reading>>,
   base: MaterialId,
@@ -61,6 +68,8 @@ fn share(
 
   of_base = copy materials.get(base) else return
   common = of_base.filter(image => image.property != :color)
+  nameless = common.filter(image => image.wording is :property_alone)
+  related = variants.filter(variant => not may_be_unrelated(materials[variant]))
   for material in variants {
     invariant every _, images in materials {
       every image in images { is_kept(image, old materials) }
@@ -74,17 +83,23 @@ fn share(
     invariant every done in variants {
       _rest.has(done)
         or (materials.get(done) is some(images)
-          and every image in common { is_among(image, images) })
+          and every image in if related.has(done) { common } else { nameless } {
+            is_among(image, images)
+          })
     }
 
-    materials[material] += common.map(image => Reading { ..image, material })
+    lent = if related.has(material) { common } else { nameless }
+    materials[material] += lent.map(image => Reading { ..image, material })
   }
 
-  // With no color of its own, the base is no material.
-  if of_base.all(image => image.property != :color or image.is_set_aside) {
+  // With no color of its own, the base is no material once it has lent the rest.
+  is_all_lent = not related.is_empty()
+    or common.all(image => image.wording is :property_alone or image.is_skipped)
+  if is_all_lent and of_base.all(image => image.property != :color or image.is_set_aside) {
     _ = materials.swap_remove(base)
-    spec heir = variants.keys()[0]
-    prove materials.get(heir) is some(images) and every image in common { is_among(image, images) }
+    spec heir = if related.is_empty() { variants.keys()[0] } else { related.keys()[0] }
+    prove materials.get(heir) is some(images)
+      and every image in common { image.is_skipped or is_among(image, images) }
     prove every image in of_base { image.is_set_aside or is_kept(image, materials) }
   }
 }

@@ -175,8 +175,30 @@ test "in any folder, a name that begins with its property borrows just those wit
   grouping = group_paths(paths)
   filed = grouping.sets.map(set => Set.of(set.images.map((_, source) => source.path)))
   expect paths.all(path => filed.any(images => images.has(path)))
+
+  // Outside Brick/, a name such as Color_Brick makes brick one of the variants. If it has a map of
+  // its own, none of them borrows.
+  is_variant =
+    place is :loose | :walls and (lender_color == :name_after or maps.values().has(:name_after))
+  has_own_map = is_variant and lent.values().has(false)
+  borrowed = lent.keys().filter(path => lent[path] and not has_own_map)
   for color in borrowers {
-    expect filed.filter(images => images.has(color))
-      == [Set.of([color] + lent.keys().filter(path => lent[path]))]
+    expect filed.filter(images => images.has(color)) == [Set.of([color] + borrowed)]
   }
+}
+
+test "a lender with no color keeps its folder for a map that it can't lend" {
+  paths: List<Text> = [
+    "Oak/COL_VAR1.png",
+    "Oak/Normal.png",
+    "Oak/Oak_AO{each("", "_4K", "_2048")}.png",
+  ]
+  var readings = packs.read_all(
+    paths,
+    Map.of(paths[..2], path => (path, Dimensions { width: 8, height: 8 })),
+    "",
+  )
+  expect sets.group(readings, []).sets.map(set => set.material.name) == ["oak", "var1"]
+  readings.skip(Map.of_pairs([(paths[2], 1)]))
+  expect sets.group(readings, []).sets.map(set => set.material.name) == ["var1"]
 }
