@@ -1556,3 +1556,33 @@ test "a material isn't lent the maps of one that's named like its pack" with sce
 
     """)
 }
+
+test "Raw and Linear don't hide a letter from its siblings" with scenarios {
+  images: List<(Text, Int?)> = [
+    ("W/Rock_C_sRGB.png", 2048),
+    ("W/Rock_D_Raw.png", 2048),
+    ("W/Rock_N_Raw.png", 2048),
+    ("W/Rock_R_Raw.png", 2048),
+    ("W/Slate_D_sRGB.png", 2048),
+    ("W/Slate_N_Linear.png", 2048),
+    ("W/Slate_R.png", 2048),
+  ]
+
+  expect_preview(images, 0, """
+    w/rock/  complete
+      rock_color_2k.png      <- W/Rock_C_sRGB.png
+      rock_height_2k.png     <- W/Rock_D_Raw.png
+      rock_normal_2k.png     <- W/Rock_N_Raw.png
+      rock_roughness_2k.png  <- W/Rock_R_Raw.png
+
+    w/slate/  complete
+      slate_color_2k.png      <- W/Slate_D_sRGB.png
+      slate_normal_2k.png     <- W/Slate_N_Linear.png
+      slate_roughness_2k.png  <- W/Slate_R.png
+
+    Materials: 2 complete, 0 incomplete.
+    Images: 7 to copy, 0 already filed, 0 unfiled.
+    This is a preview. Add --copy to file them.
+
+    """)
+}
