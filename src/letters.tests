@@ -230,3 +230,67 @@ test "no letter, its own or a sibling's, gets an image filed as the opposite of 
     }
   }
 }
+
+table Tag | written: Str {
+  bare    | ""
+  raw     | "_Raw"
+  linear  | "_Linear"
+  both    | "_linear-RAW"
+}
+
+// The image's word goes in place of the *, its tag in place of the !, and a tile in place of the #.
+const tagged_layouts: List<Text> = [
+  "Rock_*!", "T_Rock01_*!_2K", "Rock/*!", "*_Rock!", "*_Rock!.#", "*_Metal_Plate!_2048_Non-Color",
+  "Rock_*!_Wet", "Rock_*_Wet!", "Rock_*!_Metal", "Rock_*!_#", "Rock_*.#!", "Rock_*_2048!",
+]
+
+// One more image, with an everyday word, a term of two words or a letter that's no property's.
+type ExtraWord = n | gloss | rough | metal | base_color | w
+
+test "Raw or Linear changes nothing in a material with letters, whichever images have it" (
+  scheme: Scheme,
+  extra: ExtraWord,
+  tags: [Tag; 9],
+) {
+  layout = each(tagged_layouts)
+  used = Set.of(scheme.images().map(image => image.word) + [extra.name]).keys()
+  var plain_paths = Map<Text, Text>()
+  for at, word in used {
+    path = "Pack/{layout.replace("*", word).replace("#", "{1011 + at % 2}")}.png"
+    plain_paths[path.replace("!", tags[at].written)] = path.replace("!", "")
+  }
+
+  landed = landings(plain_paths.keys())
+  expected = landings(plain_paths.values())
+  for path, plain_path in plain_paths { expect landed[path] == expected[plain_path] }
+}
+
+test "Raw doesn't hide that a letter's name is a preview's, or has the wrong resolution" {
+  tag = each(Tag.all).written
+  paths: List<Text> = "D{tag} N D_Color D_Normal".words().map(end => "Pack/Rock_{end}.png")
+  expect landings(paths)[paths[0]] == "?preview"
+
+  var dimensions = Map<Text, Dimensions>()
+  for word in ["D", "N"] {
+    dimensions["P/Rock_{word}_5K.1001.png"] = Dimensions { width: 5120, height: 5120 }
+    dimensions["P/Rock_{word}_5K{tag}.1002.png"] = Dimensions { width: 64, height: 64 }
+  }
+
+  expect packs.read_all(dimensions.keys(), dimensions, "").doubts.values()
+    == [:wrong_size, :wrong_size]
+}
+
+// Returns where each image lands, with commas between them.
+fn landings_of(stems: Str) -> Text {
+  paths: List<Text> = stems.words().map(stem => "Pack/{stem}.png")
+  landed = landings(paths)
+  paths.map(path => landed[path]).join(", ")
+}
+
+test "Raw stays in a name where it's one of the material's words" {
+  expect landings_of("D_Raw_Tin N_Raw_Tin C_Tin N_Tin")
+    == "raw-tin color, raw-tin normal, tin color, tin normal"
+  expect landings_of("D_Tin_Raw_01 N_Tin_Raw_01") == "tin-raw-01 color, tin-raw-01 normal"
+  expect landings_of("T_Raw_Tin_D T_Raw_Tin_N") == "t-raw-tin color, t-raw-tin normal"
+  expect landings_of("Wall_N_Raw_Color Color/Type_A_Raw") == "wall-n-raw color, type-a-raw color"
+}
