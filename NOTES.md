@@ -30,6 +30,7 @@
 12. Renaming never changes an image's pack, property, resolution or tile.
 13. An image whose name says Glossiness or Roughness is never filed as the other on the strength of a
     letter, unless I answer so.
+14. Adding Raw or Linear to a name such as Rock_D never changes what any image is filed as.
 
 ## Other rules
 Packs and materials
@@ -92,6 +93,8 @@ Properties (the spellings are in src/vocabulary.stet)
 - Single letters count only where the material has an N, and are read by elimination, first within
   the material and then within its pack (src/letters.stet). For this, a number only tells two
   materials apart if it's below 100 or begins with 0, since another may be a resolution or a tile.
+- In a material with an N, Raw or Linear after a letter or a property makes no difference to how its
+  images are read, whichever have them. D_Raw_Tin is still another material than D_Tin.
 - If a letter would be an image's property, and the file's own name also spells any property in a
   technical word, the image stays unfiled until it's answered. Gloss Map counts, and so do a phrase or a
   finish that's run together (`reflcolor`, `coatglossiness`). Its letter still informs its siblings.

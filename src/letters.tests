@@ -257,7 +257,12 @@ test "Raw or Linear changes nothing in a material with letters, whichever images
   var plain_paths = Map<Text, Text>()
   for at, word in used {
     path = "Pack/{layout.replace("*", word).replace("#", "{1011 + at % 2}")}.png"
-    plain_paths[path.replace("!", tags[at].written)] = path.replace("!", "")
+
+    // Where W stops letters counting, any word between Roughness and Metal keeps them from
+    // clashing.
+    separates_terms = extra is :w and word.size > 1 and layout.ends_with("!_Metal")
+    plain_paths[path.replace("!", if separates_terms { "" } else { tags[at].written })] =
+      path.replace("!", "")
   }
 
   landed = landings(plain_paths.keys())

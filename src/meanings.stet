@@ -35,7 +35,7 @@ pub type Habits {
 
 // Rock01_Color shows that the last word of Rock02_Gloss is its property. But a letter is read by
 // what its own material lacks, and there Rock01 says nothing about Rock02.
-type Scope = series | material
+pub type Scope = series | material
 
 // Every such seller has an N. A letter that's no property's shows a series, such as Leaf_A to
 // Leaf_Z or Sky_N, Sky_E, Sky_S and Sky_W.
@@ -45,11 +45,6 @@ fn Frame.uses_letters(self) -> Bool {
 
 fn Frame.siblings(self) -> Siblings { Siblings { letters: @letters, spelled: @properties } }
 
-// Odd capitals can split a letter off a color space, as in NoN-Color.
-pub fn is_letter(word: Word) -> Bool {
-  word.text.size == 1 and not word.is_number() and not word.is_in_color_space
-}
-
 // Such a number is no tile, and seldom a resolution.
 fn is_serial(word: Word) -> Bool {
   word.is_number() and (word.text.starts_with("0") or word.text.size <= 2)
@@ -57,7 +52,7 @@ fn is_serial(word: Word) -> Bool {
 
 // Numbers are left out, since they differ between tiles and between resolutions. So is a color
 // space after the blank, which differs between properties.
-fn frame_key(name: Name, before: [Word], after: [Word], scope: Scope = :series) -> Text {
+pub fn frame_key(name: Name, before: [Word], after: [Word], scope: Scope = :series) -> Text {
   parts = name.folders + [copy before, words.without_color_spaces(after)]
   key = parts.map(part => words.glue(part.filter(word => not word.is_number()))).join("/")
   if scope is :series { return key }
@@ -99,7 +94,7 @@ fn find_frames(pack: [Name], scope: Scope) -> Map<Text, Frame> {
     }
 
     for at, word in name.stem {
-      if not is_letter(word) { continue }
+      if not word.is_letter() { continue }
       edit frame = frames.get_or_insert(frame_key_around(name, at, at + 1, scope), Frame {})
       match Letter.from_name(word.text) {
         some(letter) => { _ = frame.letters.add(letter) }
@@ -113,7 +108,7 @@ fn find_frames(pack: [Name], scope: Scope) -> Map<Text, Frame> {
 
 // Takes the names of one pack.
 pub fn Habits.learn(pack: [Name]) -> Habits {
-  has_letters = pack.any(name => name.stem.any(is_letter))
+  has_letters = pack.any(name => name.stem.any(word => word.is_letter()))
   letter_frames = if has_letters { find_frames(pack, :material) } else { Map<Text, Frame>() }
   Habits {
     frames: find_frames(pack, :series),
@@ -150,7 +145,7 @@ fn Habits.letter_terms(self, name: Name) -> List<Term> {
 
   var terms = List<Term>()
   for at, word in name.stem {
-    if not is_letter(word) { continue }
+    if not word.is_letter() { continue }
     letter = Letter.from_name(word.text) else continue
     key = frame_key_around(name, at, at + 1, :material)
     frame = @letter_frames.get(key) else panic("the name is from this pack")
@@ -228,7 +223,7 @@ fn Habits.best_term(self, name: Name, terms: [Term]) -> Term? {
 // in Gear_N_Color, or a finish that only letters back, as Dial_Glossiness_N backs the Rough of
 // Dial_Glossiness_Rough.
 fn Habits.is_overruled(self, name: Name, term: Term, terms: [Term]) -> Bool {
-  if name.stem[term.start..term.end] is [word] and is_letter(word) {
+  if name.stem[term.start..term.end] is [word] and word.is_letter() {
     return not vocabulary.technical_properties(name.stem).is_empty()
   }
 

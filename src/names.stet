@@ -161,7 +161,7 @@ pub fn Name.answer_terms(self) -> List<Term> {
 }
 
 // What the images of one material have in common: all but the property, the color space and the
-// tile.
+// tile. After a letter, Raw and Linear count as color spaces.
 fn Name.family(self) -> Text {
   var rest = List<Text>()
   for part in @parts() {
@@ -169,7 +169,10 @@ fn Name.family(self) -> Text {
     for at, word in part {
       is_in_term =
         terms.any(term => term.start <= at < term.end) or vocabulary.begins_phrase(word.text)
-      if not (is_in_term or word.is_in_color_space or is_tile_word(word)) { rest.push(word.text) }
+      is_tag = word.is_raw_or_linear() and part[..at].any(earlier => earlier.is_letter())
+      if not (is_in_term or is_tag or word.is_in_color_space or is_tile_word(word)) {
+        rest.push(word.text)
+      }
     }
   }
 

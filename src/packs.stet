@@ -8,6 +8,7 @@ import ./phrases
 import ./properties { Property }
 import ./sizes { Dimensions }
 import ./slots { Extension }
+import ./tags
 import ./waiting { Waiting }
 import ./words { Word }
 
@@ -172,6 +173,7 @@ fn Readings.add_pack(edit self, take pack: List<Name>) {
 
   claim every reading in @understood { (old @understood).has(reading) or reading.is_as_read() }
 
+  tags.drop(edit pack)
   id_maps = phrases.find_id_maps(pack)
   id_names = pack.filter(name => id_maps.has(name.path))
   pack.retain(name => not id_maps.has(name.path))

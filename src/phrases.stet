@@ -49,7 +49,7 @@ fn sketch(name: Name) -> Described? {
 
   terms = vocabulary.find_terms(name.stem).filter(term => term.meaning.is_technical)
   last = terms.max_by(term => (term.end, -term.start))
-  last_n = name.stem.find_last_where(word => word.text == "n" and meanings.is_letter(word))
+  last_n = name.stem.find_last_where(word => word.text == "n" and word.is_letter())
   if last_n is some(at) and at >= (last?.end else 0) {
     return Described.around(name, :normal, at, at + 1)
   }

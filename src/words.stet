@@ -17,6 +17,13 @@ pub fn Word.is_number(self) -> Bool { @text.bytes.all(byte => byte.is_digit()) }
 // Neither a resolution nor a tile is ever written with a leading zero.
 pub fn Word.is_padded(self) -> Bool { @text.starts_with("0") }
 
+// Odd capitals can split a letter off a color space, as in NoN-Color.
+pub fn Word.is_letter(self) -> Bool {
+  @text.size == 1 and not @is_number() and not @is_in_color_space
+}
+
+pub fn Word.is_raw_or_linear(self) -> Bool { @text is "raw" | "linear" }
+
 // A listing has one of these for each byte that isn't UTF-8, which is a letter in some old
 // encoding.
 fn is_raw_byte(char: Char) -> Bool { char is '\u{10fe80}'..='\u{10feff}' }
