@@ -917,11 +917,13 @@ fn expect_answered(
   stdout: Text,
   side: Int = 2048,
   unlisted: Str = "",
+  options: Str = "",
 ) {
   with_images("{images} {unlisted}", () => {
     write_file("sizes.csv", images.words().map(path => "{path},{side},{side}\n").join(""))
     write_file("answers.csv", rows)
-    expect run_command("{preview} --answers answers.csv") == CommandResult { exit_code, stdout }
+    expect run_command("{preview} --answers answers.csv {options}")
+      == CommandResult { exit_code, stdout }
   })
 }
 
@@ -1585,4 +1587,55 @@ test "Raw and Linear don't hide a letter from its siblings" with scenarios {
     This is a preview. Add --copy to file them.
 
     """)
+}
+
+test "a variant doesn't borrow if a rename joins it to a map that the list leaves out"
+    with scenarios {
+  images = """
+    W/Oak_Color.png W/Oak_Normal.png W/Oak_Roughness.png W/Oak_Color_Wet.png
+    """
+  rows = "w/oka-wet,Oak Wet,rename"
+  printed = """
+    w/oak/  complete
+      oak_color_2k.png      <- W/Oak_Color.png
+      oak_normal_2k.png     <- W/Oak_Normal.png
+      oak_roughness_2k.png  <- W/Oak_Roughness.png
+
+    w/oak-wet/  INCOMPLETE
+      oak-wet_color_2k.png  <- W/Oak_Color_Wet.png
+      missing at 2k: normal (or bump or height), roughness (or glossiness)
+
+    Unfiled
+      W/Oka_Roughness_Wet.png: the list of dimensions leaves it out
+
+    Materials: 1 complete, 1 incomplete.
+    Images: 4 to copy, 0 already filed, 1 unfiled.
+    This is a preview. Add --copy to file them.
+
+    """
+  expect_answered(images, rows, 1, printed, unlisted: "W/Oka_Roughness_Wet.png")
+}
+
+test "a joined set's own image beats a borrowed one in a preferred format" with scenarios {
+  images = """
+    W/Oak_Color.png W/Oak_Normal.png W/Oak_Roughness.png W/Oak_Color_Wet.png W/Oka_Roughness_Wet.jpg
+    """
+  rows = "w/oka-wet,Oak Wet,rename"
+  printed = """
+    w/oak/  complete
+      oak_color_2k.png      <- W/Oak_Color.png
+      oak_normal_2k.png     <- W/Oak_Normal.png
+      oak_roughness_2k.png  <- W/Oak_Roughness.png
+
+    w/oak-wet/  complete
+      oak-wet_color_2k.png      <- W/Oak_Color_Wet.png
+      oak-wet_normal_2k.png     <- W/Oak_Normal.png
+      oak-wet_roughness_2k.jpg  <- W/Oka_Roughness_Wet.jpg
+
+    Materials: 2 complete, 0 incomplete.
+    Images: 6 to copy, 0 already filed, 0 unfiled.
+    This is a preview. Add --copy to file them.
+
+    """
+  expect_answered(images, rows, 0, printed, options: "--prefer png")
 }
