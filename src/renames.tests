@@ -4,11 +4,17 @@ import ./sizes { Dimensions }
 import ./slots { Slot }
 
 // The list gives 2K for each image, apart from the BMP files, which it leaves out.
-fn group_paths(paths: [Text], written_rows: Str, preferred: [Text] = []) -> Grouping {
+fn group_paths(
+  paths: [Text],
+  written_rows: Str,
+  preferred: [Text] = [],
+  links: [Text] = [],
+) -> Grouping {
   listed = paths.filter(path => not path.ends_with(".bmp"))
   dimensions = Map.of(listed, path => (path, Dimensions { width: 2048, height: 2048 }))
   rows = answers.parse(written_rows)
-  readings = settling.read_all(paths, dimensions, "", rows)
+  var readings = settling.read_all(paths, dimensions, "", rows)
+  readings.set_aside(links, :not_a_file)
   sets.group(readings, preferred, Renames(rows, readings.understood))
 }
 
@@ -162,6 +168,95 @@ test "renaming moves each image to its pack's new folder, unless two then share 
       } else {
         grouping.doubts.get(path) == :has_rival
       }
+    }
+  }
+}
+
+// What becomes of an image. The first two are filed, and PNG is preferred.
+table Fate   | ending: Str {
+  preferred  | ".png"
+  other      | ".jpg"
+  unlisted   | ".bmp"
+  wrong_size | "_4K.png"
+  link       | ".tga"
+  inverted   | "_Inverted.png"
+  skipped    | ".exr"
+}
+
+type Finish = normal | roughness
+data Surface { material: Material, finish: Finish, fate: Fate }
+
+fn Surface.path(self) -> Text {
+  "a/{@material.wood.name}_{@finish.name}{if @material.is_wet { "_wet" } else { "" }}{@fate.ending}"
+}
+
+fn group_fates(paths: [Text], written_rows: Str) -> Grouping {
+  links = paths.filter(path => path.ends_with(Fate.link.ending))
+  group_paths(paths, "*.exr,,skip\n{written_rows}", ["png"], links)
+}
+
+// Oak's wet variant would borrow both maps, unless the other images or the lines keep it from that.
+fn expect_own_slots_kept(colors: Set<Material>, others: [Surface], lines: [Line]) {
+  dry = Material { wood: :oak, is_wet: false }
+  maps = Map.of(
+    Finish.all.map(finish => Surface { material: dry, finish, fate: :preferred }) + others,
+    map => (map.path(), map),
+  )
+
+  colored = colors.union(Set.of([Material { ..dry, is_wet: true }]))
+  paths = maps.keys() + colored.map(material => {
+    Image { pack: :a, material, kind: :color, ending: :plain }.path()
+  })
+
+  // A lender with no color has no folder in the report, and takes no row.
+  shown = group_fates(paths, "").sets.map(set => set.material.name)
+  homes = Map.of(maps.keys(), path => {
+    material = maps[path].material
+    name = material.name()
+    line = lines.first_where(line => line.fits(MaterialId { pack: "a", name }))
+
+    // A name in doubt only leads to a folder by a row that spells it, or with a known material.
+    is_known = colored.has(material)
+      or maps.any((_, map) => map.material == material and map.fate != :inverted)
+    takes_row = (material.is_wet or shown.has(name)) and (is_known or line?.from is not none)
+    (path, if takes_row { line?.to.name() else name } else { name })
+  })
+
+  grouping = group_fates(paths, lines.map(line => line.row()).join(""))
+  filed = placements(grouping)
+  for (place, path) in filed {
+    if not maps.has(path) or homes[path] == place.folder.name { continue }
+    for own, map in maps {
+      is_rival = map.finish == maps[path].finish and map.fate != :skipped
+      expect not (is_rival and map.material.is_wet and homes[own] == place.folder.name)
+    }
+  }
+
+  for path in paths {
+    expect grouping.doubts.has(path)
+      or grouping.skipped.has(path)
+      or filed.any(((_, other)) => other == path)
+  }
+}
+
+test "whatever is renamed, a borrowed copy never takes the slot of a variant's own image" (
+  colors: Set<Material>,
+  others: List<Surface>,
+  lines: List<Line>,
+) {
+  expect_own_slots_kept(colors, others, lines)
+}
+
+// A generated test seldom draws a source that's quiet enough to lend, so this tries the small ones.
+test "no two rows let a borrowed copy take the slot of one more image" {
+  materials = Wood.all.flat_map(wood => [false, true].map(is_wet => Material { wood, is_wet }))
+  own = Surface { material: each(materials), finish: :roughness, fate: each(Fate.all) }
+  colors = Set.of(materials[..each(0, 1, 4)])
+  for to in materials {
+    for from in 0..=materials.size {
+      line = Line { pack: none, from: materials.get(from), to }
+      expect_own_slots_kept(colors, [own], [line])
+      expect_own_slots_kept(colors, [own], [line, Line { ..line, from: own.material }])
     }
   }
 }
