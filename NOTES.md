@@ -1,16 +1,12 @@
 # Notes
 
 ## Open questions about the spec
-- **Does a variant still borrow if a rename joins it to an image in doubt?** Taken not to, since rule 7
-  outranks "borrowed ones included". So oak-wte, renamed to oak-wet, borrows nothing beside
-  Oak_Roughness_Wet_Inverted.
-- **When materials are joined, does one's own image beat another's borrowed one?** Taken not to. They're
-  rivals, so the lent image may be listed as unfiled although its own material files it.
-- **Does a rename change who lends to whom?** Taken not to. Oka_Roughness joins oak, but isn't lent to
-  oak-wet. And if oak has no color and lent the rest, renaming oka to oak doesn't bring those back.
-- **Can a row rename a material that has no folder, since none of its images is filed?** Taken to, so
-  that its tiles and rivals count in the set that it joins. If that has no folder either, the row is
-  listed as unused.
+- **Where does a borrowed image go if it loses its slot in a joined set, and no other set has it?** Its
+  lender has no color, and so no folder. Taken to give the lender its folder back, with all its images.
+  If a rename gives that name to another material, the image is listed as unfiled, since rule 11 outranks
+  "isn't listed as unfiled".
+- **If a variant is renamed to the name of a lender with no color, and can't borrow, are the lender's
+  images that folder's own?** Taken to be. So they're filed there, even where a joined map is waiting.
 
 ## Rules that must always hold
 1. An image is never relabeled as its opposite: my glossiness map never comes out as roughness, nor
@@ -31,6 +27,8 @@
 13. An image whose name says Glossiness or Roughness is never filed as the other on the strength of a
     letter, unless I answer so.
 14. Adding Raw or Linear to a name such as Rock_D never changes what any image is filed as.
+15. Whatever I rename, a borrowed copy never takes a slot from an image of the variant's own, filed or
+    waiting.
 
 ## Other rules
 Packs and materials
@@ -151,9 +149,18 @@ Answers
 Renames
 - An image that reaches a set twice, as when a variant is joined to its lender, counts once.
 - A variant doesn't borrow while an image in doubt has every word of any name that leads to its new
-  folder, unless its lender's name leads there too.
-- A lender with no color of its own takes no rename row. But the tile of a color that's skipped or held
-  back counts in the set that it would have joined.
+  folder, unless its lender's name leads there too. If no material has the name yet, the row has to spell
+  it: `w/oka-wet` and `*oka-wet` wait for Oka_Roughness_Wet_Inverted, but `w/*` doesn't.
+- Nor does it borrow if a rename joins it to a map, other than a color or one of its lender's, that the
+  list holds back or that's a link. One that another variant borrowed counts, and a skipped one doesn't.
+- In a joined set, an image of its own beats a borrowed one for a slot, even if it has a rival itself.
+  Images that are borrowed from two lenders are rivals.
+- A rename doesn't change who lends to whom. Oka_Roughness joins oak, but isn't lent to oak-wet. And if
+  oak has no color and lent the rest, renaming oka to oak doesn't bring those back.
+- A row can rename a material that has no folder, since none of its images is filed, so that its tiles and
+  rivals count in the set that it joins. If that has no folder either, the row is listed as unused.
+- A lender that has no folder without renames takes no rename row, even if it then gets one back. But the
+  tile of a color that's skipped or held back counts in the set that it would have joined.
 - A name that's too long for a disk is judged after renaming.
 
 The library

@@ -90,3 +90,10 @@ pub fn Row.matches_folder(self, folder: Str) -> Bool {
   glob.matches_wildcard(@pattern, folder)
     or glob.matches_wildcard(@pattern, folder.trim_suffix("/"))
 }
+
+// Returns what a rename's pattern spells of a material's name, unless that has no word.
+pub fn Row.spelled_material(self) -> Text? {
+  if @meaning is not :rename(_) { return none }
+  name = (try @pattern.trim_suffix("/").split('/').last()).replace("*", "")
+  if words.split(name).is_empty() { none } else { name }
+}

@@ -7,7 +7,7 @@ import ./numbers { Numbering, Stripped }
 import ./phrases
 import ./properties { Property }
 import ./sizes { Dimensions }
-import ./slots { Extension }
+import ./slots { Extension, Slot }
 import ./tags
 import ./waiting { Waiting }
 import ./words { Word }
@@ -27,7 +27,14 @@ pub data Reading {
   size: Dimensions?,
   is_set_aside: Bool = false,  // It's in doubt or skipped, and only shows what its material has.
   is_skipped: Bool = false,
+  lender: MaterialId? = none,  // Whose image it is, if the material only borrowed it.
 } where base.pack == material.pack and (is_set_aside or not is_skipped)
+
+// The slot that the image competes for.
+pub fn Reading.slot(self) -> Slot? {
+  if @is_set_aside { return none }
+  Slot { property: @property, size: try @size, tile: @tile }
+}
 
 // A shared image has a reading in each variant.
 pub spec fn Reading.is_same_image(self, other: Reading) -> Bool {

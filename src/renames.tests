@@ -1,3 +1,4 @@
+import ./properties
 import ./sets { Grouping }
 import ./settling
 import ./sizes { Dimensions }
@@ -15,7 +16,7 @@ fn group_paths(
   rows = answers.parse(written_rows)
   var readings = settling.read_all(paths, dimensions, "", rows)
   readings.set_aside(links, :not_a_file)
-  sets.group(readings, preferred, Renames(rows, readings.understood))
+  sets.group(readings, preferred, Renames(rows, readings))
 }
 
 // Groups one pack. A file with no extension is a PNG.
@@ -55,9 +56,57 @@ test "an image that joined materials share isn't its own rival" {
   expect outline(files, "*,Ash,rename") == "ash 3"
 }
 
-test "a borrowed image is a rival of a joined material's own" {
-  grouping = group_files("Oak_Color_Wet Oak_AO Elm_AO", "a/elm,Oak Wet,rename")
-  expect grouping.doubts.keys() == ["A/Oak_AO.png", "A/Elm_AO.png"]
+// Returns each set's name and its images, and then the unfiled ones.
+fn contents(files: Str, rows: Str) -> Text {
+  grouping = group_files(files, rows, ["png"])
+  var parts = grouping.sets.map(set => {
+    "{set.material.name}: {set.images.values().map(source => source.path).sorted().join(" ")}"
+  })
+
+  parts += grouping.doubts.map((path, doubt) => "{path} {doubt.name}")
+  parts.join(", ").replace("A/", "").replace(".png", "")
+}
+
+test "a joined set's own image beats a borrowed one, which goes back to a lender with no color" {
+  files = "Oak_Color_Wet Oak_AO Oak_Normal Elm_AO.jpg"
+  expect contents(files, "a/elm,Oak Wet,rename")
+    == "oak: Oak_AO Oak_Normal, oak-wet: Elm_AO.jpg Oak_Color_Wet Oak_Normal"
+  expect contents("{files} Oak_Color_Dry", "a/elm,Oak Wet,rename")
+    == "oak-dry: Oak_AO Oak_Color_Dry Oak_Normal, oak-wet: Elm_AO.jpg Oak_Color_Wet Oak_Normal"
+  expect contents(files, "*,Oak,rename")
+    == "oak: Elm_AO.jpg Oak_Color_Wet Oak_Normal, Oak_AO has_rival"
+}
+
+test "a borrowed image doesn't fill a slot whose own images are rivals" {
+  expect contents("Oak_Color Oak_AO Oak_Color_Wet Elm_AO.jpg Elm_AO.tif", "a/elm,Oak Wet,rename")
+    == "oak: Oak_AO Oak_Color, oak-wet: Oak_Color_Wet, Elm_AO.jpg has_rival, Elm_AO.tif has_rival"
+}
+
+fn outline_with_held_map(held: Str, rows: Str) -> Text {
+  outline("Oak_AO Oak_Color Oak_Color_Wet {held}", rows)
+}
+
+test outline_with_held_map {
+  "Elm_Normal.bmp", "a/elm,Oak Wet,rename"             => "oak 2, oak-wet 1"
+  "Elm_Normal_4K", "*wet,Elm,rename"                   => "elm 1, oak 2"
+  "Elm_Normal.bmp", "*.bmp,,skip\n*elm,Oak Wet,rename" => "oak 2, oak-wet 2"
+  "Elm_Color.bmp", "a/elm,Oak Wet,rename"              => "oak 2, oak-wet 2"
+  "Oak_Normal.bmp Oak_Color_Dry", "*oak-*,Ash,rename"  => "ash 1, oak 2"
+  "Elm_AO.bmp Elm_Color_Dry.jpg", "*-*,Ash,rename"     => "oak 2"
+  "Oka_AO_Wet_Inverted", "a/oka-wet,Oak Wet,rename"    => "oak 2, oak-wet 1"
+  "Oka_AO_Wet_Inverted", "b/oka-wet,Oak Wet,rename"    => "oak 2, oak-wet 2"
+}
+
+test "a lender with no color takes no row, even once a rename keeps its variant from borrowing" {
+  files = "Oak_Color_Wte Oak_Normal Oak_AO Oak_AO_Wet_Inverted"
+  rows = each("a/oak*,Oak Wet,rename", "*wte,Oak Wet,rename\na/oak,Elm,rename")
+  expect outline(files, rows) == "oak 2, oak-wet 1"
+  expect unused(files, rows) == if rows.contains("Elm") { [2] } else { [] }
+}
+
+test "a lender's color that's held back adds its tile to the set that its row leads to" {
+  files = "Oak_Color_4K_u2_v1 Oak_Color_Wet_u1_v1 Oak_AO_u1_v1 Elm_AO_u1_v1"
+  expect group_files(files, "a/oak,Elm,rename").sets.map(set => set.tiles.size) == [2, 1]
 }
 
 test "variants borrow by their old names" {
@@ -146,19 +195,92 @@ fn placements(grouping: Grouping) -> List<(Place, Text)> {
   })
 }
 
-test "renaming moves each image to its pack's new folder, unless two then share a slot" (
-  images: List<Image>,
-  lines: List<Line>,
-) {
-  paths = Set.of(images.map(image => image.path())).keys()
-  var moved = Map<Place, Set<Text>>()
-  for (place, path) in placements(group_paths(paths, "")) {
-    name = lines.first_where(line => line.fits(place.folder))?.to.name() else copy place.folder.name
-    moved.get_or_insert(Place { ..place, folder: MaterialId { ..place.folder, name } }, Set())
-      .add(path)
+// The model: where each image competes, and whether it's borrowed there.
+data Entry { folder: MaterialId, image: Image, is_borrowed: Bool }
+
+fn Image.is_listed(self) -> Bool { @ending is :plain | :tile }
+
+fn Entry.place(self) -> Place {
+  property = properties.Property.from_label(@image.kind.name) else panic("each kind is a property")
+  tile: Text? = if @image.ending is :tile { "1002" } else { none }
+  Place {
+    folder: @folder,
+    slot: Slot { property, size: Dimensions { width: 2048, height: 2048 }, tile },
+  }
+}
+
+fn Entry.gives_way(self, entries: [Entry]) -> Bool {
+  @is_borrowed
+    and entries.any(
+      own => not own.is_borrowed and own.image.is_listed() and own.place() == @place()
+    )
+}
+
+// Takes the images of one pack.
+fn model_entries(pack: Pack, images: [Image], lines: [Line]) -> List<Entry> {
+  var entries = List<Entry>(), colorless = Set<Wood>()
+  for image in images {
+    wood = image.material.wood
+    (dry, wet) = (Material { wood, is_wet: false }, Material { wood, is_wet: true })
+    colored = images
+      .filter(other => other.kind is :color and other.ending is not :wrong_size)
+      .map(other => other.material)
+    lends = colored.has(wet) and images.all(other => other.material != wet or other.kind is :color)
+    if lends and image.material == dry and image.kind is not :color {
+      entries.push(Entry { folder: wet.folder(pack, lines), image, is_borrowed: true })
+    }
+
+    if lends and image.material == dry and not colored.has(dry) {
+      colorless.add(wood)
+    } else {
+      entries.push(Entry { folder: image.material.folder(pack, lines), image, is_borrowed: false })
+    }
   }
 
-  grouping = group_paths(paths, lines.map(line => line.row()).join(""))
+  held = entries.filter(entry => entry.image.kind is not :color and not entry.image.is_listed())
+  barred = entries.filter(entry => {
+    entry.is_borrowed
+      and held.any(map => map.folder == entry.folder and map.image.material != entry.image.material)
+  })
+
+  // A lender with no color gets a folder if its variant can't take its images.
+  var lenders = List<Entry>()
+  for wood in colorless {
+    dry = Material { wood, is_wet: false }
+    folder = dry.folder(pack, [])
+    loses_slot = entries.any(
+      entry => entry.image.material == dry and entry.image.is_listed() and entry.gives_way(entries)
+    )
+    if barred.any(entry => entry.image.material == dry)
+        or (loses_slot and entries.all(entry => entry.folder != folder)) {
+      lenders += images
+        .filter(image => image.material == dry)
+        .map(image => Entry { folder, image, is_borrowed: false })
+    }
+  }
+
+  entries.filter(entry => not barred.has(entry)) + lenders
+}
+
+fn Material.folder(self, pack: Pack, lines: [Line]) -> MaterialId {
+  id = MaterialId { pack: pack.name, name: @name() }
+  MaterialId { ..id, name: lines.first_where(line => line.fits(id))?.to.name() else @name() }
+}
+
+test "renaming moves each image to its pack's new folder, unless two then share a slot" (
+  images: Set<Image>,
+  lines: List<Line>,
+) {
+  entries = Pack.all.flat_map(
+    pack => model_entries(pack, images.keys().filter(image => image.pack == pack), lines)
+  )
+  var moved = Map<Place, Set<Text>>()
+  for entry in entries {
+    if not entry.image.is_listed() or entry.gives_way(entries) { continue }
+    moved.get_or_insert(entry.place(), Set()).add(entry.image.path())
+  }
+
+  grouping = group_paths(images.map(image => image.path()), lines.map(line => line.row()).join(""))
   filed = Map.of_pairs(placements(grouping))
   expect filed.size == moved.count((_, rivals) => rivals.size == 1)
   for place, rivals in moved {
@@ -169,6 +291,12 @@ test "renaming moves each image to its pack's new folder, unless two then share 
         grouping.doubts.get(path) == :has_rival
       }
     }
+  }
+
+  // An image that's alone wherever it competes isn't listed as unfiled.
+  for path, _ in grouping.doubts {
+    contests = moved.values().filter(rivals => rivals.has(path))
+    expect contests.is_empty() or contests.any(rivals => rivals.size > 1)
   }
 }
 

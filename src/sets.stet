@@ -91,7 +91,12 @@ fn fits_on_disk(material: MaterialId, slot: Slot, source: Source) -> Bool {
   max(material.pack.size, slot.file_name(material.name, source.extension).size) <= max_name_bytes
 }
 
-fn find_contenders(readings: [Reading], edit doubts: Map<Text, Doubt>) -> Map<Slot, List<Source>> {
+// A borrowed image doesn't compete with the set's own, and its path goes into `outranked`.
+fn find_contenders(
+  readings: [Reading],
+  edit doubts: Map<Text, Doubt>,
+  edit outranked: Set<Text>,
+) -> Map<Slot, List<Source>> {
   claim every slot, rivals in result {
     every source in rivals {
       any reading in readings { is_placed(reading, slot, source.path) }
@@ -99,22 +104,36 @@ fn find_contenders(readings: [Reading], edit doubts: Map<Text, Doubt>) -> Map<Sl
   }
 
   claim every reading in readings {
-    reading.is_set_aside or doubts.has(reading.path) or any _, rivals in result {
-      any source in rivals { source.path == reading.path }
-    }
+    reading.is_set_aside
+      or doubts.has(reading.path)
+      or outranked.has(reading.path)
+      or any _, rivals in result {
+        any source in rivals { source.path == reading.path }
+      }
   }
 
   claim every path, _ in old doubts { doubts.has(path) }
+  claim every path in old outranked { outranked.has(path) }
 
   var contenders = Map<Slot, List<Source>>()
+  own_slots = Set.of(readings.filter_map(reading => if reading.lender is none {
+    reading.slot()
+  } else {
+    none
+  }))
+
   for reading in readings {
     if reading.is_set_aside { continue }
-    size = reading.size else {
+    slot = reading.slot() else {
       doubts[reading.path] = :not_listed
       continue
     }
 
-    slot = Slot { property: reading.property, size, tile: reading.tile }
+    if reading.lender is not none and own_slots.has(slot) {
+      outranked.add(reading.path)
+      continue
+    }
+
     source = Source { path: reading.path, extension: reading.extension }
     contenders.get_or_insert(slot, []).push(source)
   }
@@ -160,17 +179,22 @@ fn build_set(
   readings: [Reading],
   preferred: [Text],
   edit doubts: Map<Text, Doubt>,
+  edit outranked: Set<Text>,
 ) -> TextureSet {
   claim result.material == material
   claim if readings.all(reading => reading.material == material) { result.is_made_of(readings) }
   claim every reading in readings { is_counted(reading, result.tiles) }
   claim every reading in readings {
-    reading.is_set_aside or doubts.has(reading.path) or result.has_path(reading.path)
+    reading.is_set_aside
+      or doubts.has(reading.path)
+      or outranked.has(reading.path)
+      or result.has_path(reading.path)
   }
 
   claim every path, _ in old doubts { doubts.has(path) }
+  claim every path in old outranked { outranked.has(path) }
 
-  contenders = find_contenders(readings, edit doubts)
+  contenders = find_contenders(readings, edit doubts, edit outranked)
   var images = Map<Slot, Source>()
   for slot, rivals in contenders {
     invariant every done, all in contenders {
@@ -184,6 +208,21 @@ fn build_set(
   TextureSet { material, images, tiles: known_tiles(readings) }
 }
 
+// An image that gave way to a set's own is only listed as unfiled if no other set has it.
+fn report_unplaced(outranked: Set<Text>, sets: [TextureSet], edit doubts: Map<Text, Doubt>) {
+  claim every path in outranked {
+    doubts.has(path) or any set in sets { set.has_path(path) }
+  }
+
+  claim every path, _ in old doubts { doubts.has(path) }
+
+  if outranked.is_empty() { return }
+  filed = Set.of(sets.flat_map(set => set.images.values()).map(source => source.path))
+  for path in outranked {
+    if not filed.has(path) and not doubts.has(path) { doubts[path] = :has_rival }
+  }
+}
+
 // A rename row is used if its material has a folder in the report, or would have without renames.
 fn used_lines(
   renames: Renames,
@@ -192,10 +231,16 @@ fn used_lines(
   preferred: [Text],
 ) -> Set<Int> {
   folders = Set.of(sets.map(set => set.material))
-  var unreported = Map<Text, Doubt>()
+  var unreported = Map<Text, Doubt>(), outranked = Set<Text>()
   shown = renamed.keys().filter(material => {
     folders.has(renames.folder_of(material))
-      or not build_set(material, renamed[material], preferred, edit unreported).images.is_empty()
+      or not build_set(
+        material,
+        renamed[material],
+        preferred,
+        edit unreported,
+        edit outranked,
+      ).images.is_empty()
   })
 
   Set.of(shown.filter_map(material => renames.line_of(material)))
@@ -205,7 +250,7 @@ fn used_lines(
 pub fn group(
   readings: Readings,
   preferred: [Text],
-  renames: Renames = Renames([], []),
+  renames: Renames = Renames([], Readings {}),
 ) -> Grouping {
   // Each image is in a set, has a doubt or is skipped.
   claim identical(result.skipped, readings.skipped)
@@ -219,13 +264,14 @@ pub fn group(
   claim every set in result.sets { set.is_made_of(readings.understood) }
 
   // A set has the tiles of all its images.
-  claim any variants.by_material(_, _, _) returned remaining {
+  claim any variants.by_material(_, _, _, _) returned remaining {
     every set in result.sets { set.has_tiles_of(readings.understood, renames, remaining) }
   }
 
   var doubts = readings.doubts, sets = List<TextureSet>()
-  barred = renames.barred_variants(readings.understood, readings.waiting)
-  var materials = variants.by_material(readings.understood, readings.waiting, barred)
+  var outranked = Set<Text>()
+  var materials =
+    variants.by_material(readings.understood, readings.waiting, renames.barred, renames.kept)
   renamed = materials.filter((material, _) => renames.line_of(material) is not none)
   spec lent = materials
   renames.apply(edit materials, readings.understood)
@@ -247,11 +293,14 @@ pub fn group(
     invariant every set in sets { set.has_tiles_of(readings.understood, renames, lent) }
     invariant every done, images in materials {
       _rest.has(done) or every image in images {
-        image.is_set_aside or doubts.has(image.path) or any set in sets { set.has_path(image.path) }
+        image.is_set_aside
+          or doubts.has(image.path)
+          or outranked.has(image.path)
+          or any set in sets { set.has_path(image.path) }
       }
     }
 
-    set = build_set(material, members, preferred, edit doubts)
+    set = build_set(material, members, preferred, edit doubts, edit outranked)
     prove set.is_made_of(readings.understood)
     prove set.is_made_of(members)
     prove set.images.is_empty() or set.images.has(set.images.keys()[0])
@@ -267,6 +316,7 @@ pub fn group(
     if not set.images.is_empty() { sets.push(set) }
   }
 
+  report_unplaced(outranked, sets, edit doubts)
   prove every image in readings.understood {
     image.is_set_aside or doubts.has(image.path) or any set in sets { set.has_path(image.path) }
   }

@@ -47,6 +47,7 @@ fn share(
   edit materials: Map<MaterialId, List<Reading>>,
   base: MaterialId,
   variants: Set<MaterialId>,
+  keeps_folder: Bool,
 ) {
   proved require not variants.is_empty() and not variants.has(base)
   claim every _, images in materials {
@@ -89,13 +90,19 @@ fn share(
     }
 
     lent = if related.has(material) { common } else { nameless }
-    materials[material] += lent.map(image => Reading { ..image, material })
+    materials[material] += lent.map(image => Reading {
+      ..image,
+      material,
+      lender: image.lender else base,
+    })
   }
 
   // With no color of its own, the base is no material once it has lent the rest.
   is_all_lent = not related.is_empty()
     or common.all(image => image.wording is :property_alone or image.is_skipped)
-  if is_all_lent and of_base.all(image => image.property != :color or image.is_set_aside) {
+  if is_all_lent
+      and not keeps_folder
+      and of_base.all(image => image.property != :color or image.is_set_aside) {
     _ = materials.swap_remove(base)
     spec heir = if related.is_empty() { variants.keys()[0] } else { related.keys()[0] }
     prove materials.get(heir) is some(images)
@@ -105,11 +112,13 @@ fn share(
 }
 
 // Returns each material's images, including those that it shares. One that's set aside goes where
-// it would have gone, and has no say in what other materials get. `barred` variants borrow nothing.
+// it would have gone, and has no say in what other materials get. `barred` variants borrow nothing,
+// and `kept` lenders stay materials even if they have no color.
 pub fn by_material(
   readings: [Reading],
   waiting: Waiting,
-  barred: Set<MaterialId>,
+  barred: Set<MaterialId> = Set(),
+  kept: Set<MaterialId> = Set(),
 ) -> Map<MaterialId, List<Reading>> {
   // Sharing changes no image, and loses none that could be filed.
   claim every _, members in result {
@@ -152,7 +161,7 @@ pub fn by_material(
         and not barred.has(variant)
     })
 
-    if not heirs.is_empty() { share(edit materials, base, heirs) }
+    if not heirs.is_empty() { share(edit materials, base, heirs, kept.has(base)) }
   }
 
   materials
