@@ -1639,3 +1639,38 @@ test "a joined set's own image beats a borrowed one in a preferred format" with 
     """
   expect_answered(images, rows, 0, printed, options: "--prefer png")
 }
+
+test "a folder for inverted maps isn't an ordinary pack, but Flipped Normals is" with scenarios {
+  images: List<(Text, Int?)> = [
+    ("Color/Oak.png", 2048),
+    ("Normal/Oak.png", 2048),
+    ("Roughness/Inverse/Oak.png", 2048),
+    ("Normal/Flipped/Elm.png", 2048),
+    ("InvRoughness/Ash_Roughness.png", 2048),
+    ("Flipped Normals/Rock_Color.png", 2048),
+    ("Flipped Normals/Rock_Normal.png", 2048),
+    ("Flipped Normals/Rock_Roughness.png", 2048),
+  ]
+
+  expect_preview(images, 1, """
+    flipped-normals/rock/  complete
+      rock_color_2k.png      <- Flipped Normals/Rock_Color.png
+      rock_normal_2k.png     <- Flipped Normals/Rock_Normal.png
+      rock_roughness_2k.png  <- Flipped Normals/Rock_Roughness.png
+
+    in/oak/  INCOMPLETE
+      oak_color_2k.png   <- Color/Oak.png
+      oak_normal_2k.png  <- Normal/Oak.png
+      missing at 2k: roughness (or glossiness)
+
+    Unfiled
+      InvRoughness/Ash_Roughness.png: its name says that it's inverted, so it may mean the opposite
+      Normal/Flipped/Elm.png: its name says that it's inverted, so it may mean the opposite
+      Roughness/Inverse/Oak.png: its name says that it's inverted, so it may mean the opposite
+
+    Materials: 1 complete, 1 incomplete.
+    Images: 5 to copy, 0 already filed, 3 unfiled.
+    This is a preview. Add --copy to file them.
+
+    """)
+}
