@@ -1,5 +1,7 @@
 // Opposites are never swapped. A swap takes a rare mix of words, which generated names can miss, so
 // these tests try every mix of theirs on every run.
+import ./doubts { Doubt }
+import ./packs
 import ./samples { Spelling, landings }
 import ./properties
 
@@ -109,3 +111,37 @@ test "a word that only contains an inverting one is an ordinary name" {
   word = each("inventory", "flipper", "terminus", "invar")
   expect landing("Roughness/{word}") == "{word} roughness"
 }
+
+// Returns the image's doubt, in a source of this name.
+fn doubt_in(source_name: Str, stem: Str) -> Doubt? {
+  packs.read_all(["{stem}.png"], Map(), source_name).doubts.values().first()
+}
+
+const plainly_inverting: List<Text> = ["Inv", "Invert", "Inverted", "Inverse"]
+const like_sellers: List<Text> = ["Flip", "Flipped", "Reversed", "Negative", "Minus"]
+
+// The inverting word goes in place of the !, and the property in place of the *.
+test "below a property's folder, an image is as inverted at the top of the source as in a pack" {
+  word = each(plainly_inverting + like_sellers)
+  layout = each("*/!/Oak", "*/Textures/2K/!/Oak", "2K/*/! Maps/Red/Oak", "*/1001/!/Oak", "*/!*/Oak")
+  for property in ["Roughness", "Glossiness", "Normal", "Height", "Opacity", "Color"] {
+    for spelling in Spelling.all {
+      stem = spelling.write(layout.replace("!", word).replace("*", property))
+      expect doubt_in("Cast", stem) == doubt_in("Downloads", "Cast/{stem}")
+    }
+  }
+}
+
+test "a pack's name makes its maps inverted, unless the word may be a seller's" {
+  word = each(plainly_inverting + like_sellers)
+  written = each("!", "! Roughness", "Roughness !", "Acme_!_2K").replace("!", word)
+  expected: Doubt? = if plainly_inverting.has(word) { :inverted } else { none }
+  for pack in Spelling.all.map(spelling => spelling.write(written)) {
+    expect doubt_in("", "{pack}/Oak_Roughness") == expected
+    expect doubt_in("", "{pack}/Roughness/Oak") == expected
+    expect doubt_in(pack, "Roughness/Oak") == expected
+    expect doubt_in("", "{pack}/Oak_Color") is none
+  }
+}
+
+expect doubt_in("", "Inventory/Oak_Roughness") is none
