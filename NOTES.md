@@ -103,6 +103,8 @@ Properties (the spellings are in src/vocabulary.stet)
   COL or Albedo.
 - Previews stay unfiled, and so does any image but a color one whose name says that it's inverted,
   even in one word with a property or a phrase, as in `invroughness`.
+- Inv, Invert, Inverted and Inverse also count in a pack's name, even one that's taken from the source's.
+  Flip, Flipped, Reversed, Negative and Minus only count there if its folder is below a property's.
 
 Numbers
 - The resolution in a new name comes from the list: `2k` for exactly 2048 by 2048, and otherwise as

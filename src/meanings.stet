@@ -233,9 +233,10 @@ fn Habits.is_overruled(self, name: Name, term: Term, terms: [Term]) -> Bool {
     and vocabulary.technical_properties(name.stem).any(other => are_opposites(property, other))
 }
 
-const inverting_words: List<Text> = [
-  "inv", "invert", "inverted", "inverse", "flip", "flipped", "reversed", "negative", "minus",
-]
+const plainly_inverting: List<Text> = ["inv", "invert", "inverted", "inverse"]
+
+const inverting_words: List<Text> =
+  plainly_inverting + ["flip", "flipped", "reversed", "negative", "minus"]
 
 fn with_convention(said: Property, others: [Property]) -> Property {
   convention = others.first_where(other => other is :normal_gl | :normal_dx)
@@ -272,8 +273,8 @@ fn agree(first: Property, second: Property) -> Bool {
 }
 
 // Finds both "inv" and the one in "invroughness", but not the one in "inventory".
-fn is_inverting(word: Word) -> Bool {
-  inverting_words.any(inverting => {
+fn is_inverting(word: Word, counted: [Text]) -> Bool {
+  counted.any(inverting => {
     (before, some(after)) = word.text.cut_text(inverting) else return false
     beside = if after.is_empty() { before } else { after }
     beside.is_empty()
@@ -282,10 +283,14 @@ fn is_inverting(word: Word) -> Bool {
   })
 }
 
-// A pack is often named after its seller, who may well be called Flipped or Negative.
+// A pack is often named after its seller, who may well be called Flipped or Negative. But no
+// seller's folder is inside a property's.
 fn says_inverted(name: Name) -> Bool {
-  words.has_any(name.pack, ["inverted"])
-    or (name.folders + [name.stem, name.replaced]).any(part => part.any(is_inverting))
+  in_pack = if name.is_pack_below_property { inverting_words } else { plainly_inverting }
+  name.pack.any(word => is_inverting(word, in_pack))
+    or (name.folders + [name.stem, name.replaced]).any(
+      part => part.any(word => is_inverting(word, inverting_words))
+    )
 }
 
 // These name their finish, but have no term for it when they're run into one word.

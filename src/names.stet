@@ -14,6 +14,7 @@ pub data Name {
   path: Text,         // relative to the source folder
   size: Dimensions?,  // none if the list of dimensions leaves it out
   pack: List<Word>,
+  is_pack_below_property: Bool,       // as in Roughness/Inverse/
   folders: List<List<Word>>,          // those below the pack's that say something about a material
   folder_properties: List<Property>,  // of folders such as Roughness/
   stem: List<Word>,
@@ -72,7 +73,7 @@ pub fn parse(path: Str, size: Dimensions?, source_name: Str, answer: Answer? = n
   parts = path.split('/').list()
   file = labels.separate(parts[parts.size - 1].cut_last('.').0, size)
   var folders = List<List<Word>>(), folder_properties = List<Property>(), all_labels = file.labels
-  var has_pack_folder = false
+  var has_pack_folder = false, is_pack_below_property = false
   for part in parts[..parts.size - 1] {
     folder = labels.separate(part, size, :folder)
     all_labels += folder_labels(folder.labels)
@@ -80,7 +81,11 @@ pub fn parse(path: Str, size: Dimensions?, source_name: Str, answer: Answer? = n
     if vocabulary.meaning_of(spelling) is some(meaning) and meaning.is_technical {
       folder_properties.push(meaning.property)
     } else if not generic_folders.has(spelling) {
-      if folders.is_empty() { has_pack_folder = not is_inner_folder(part) }
+      if folders.is_empty() and not is_inner_folder(part) {
+        has_pack_folder = true
+        is_pack_below_property = not folder_properties.is_empty()
+      }
+
       folders.push(folder.words)
       folder_properties += contradictions(spelling, folder_properties)
 
@@ -96,6 +101,7 @@ pub fn parse(path: Str, size: Dimensions?, source_name: Str, answer: Answer? = n
     path,
     size,
     pack,
+    is_pack_below_property,
     folders,
     folder_properties,
     stem: file.words,
@@ -208,14 +214,13 @@ pub fn parse_all(
   if confirmed.is_empty() { return all }
   for edit name in all {
     size = confirmed.get(name.family()) else continue
-    Name { pack, folders, folder_properties, stem, answer, replaced, .. } =
-      parse(name.path, size, source_name, answers.get(name.path))
-    if stem != name.stem {
+    reread = parse(name.path, size, source_name, answers.get(name.path))
+    if reread.stem != name.stem {
       if name.labels.has(:size(true)) { continue }
       name.labels.push(:size(false))
     }
 
-    name = Name { ..name, pack, folders, folder_properties, stem, answer, replaced }
+    name = Name { ..reread, size: name.size, labels: name.labels }
   }
 
   all
