@@ -29,6 +29,12 @@ pub spec fn is_placed(reading: Reading, slot: Slot, path: Text) -> Bool {
     and slot.tile == reading.tile
 }
 
+// If one of the set's own images fits the slot, then this is one of them, and not a borrowed one.
+spec fn respects_own(readings: [Reading], slot: Slot, path: Text) -> Bool {
+  (any own in readings { own.lender is none and is_placed(own, slot, path) })
+    or every own in readings { own.lender is not none or not is_placed(own, slot, own.path) }
+}
+
 pub spec fn is_counted(reading: Reading, tiles: Set<Text?>) -> Bool {
   tiles.has(reading.tile) or (reading.is_set_aside and reading.tile is none)
 }
@@ -97,6 +103,10 @@ fn find_contenders(
   edit doubts: Map<Text, Doubt>,
   edit outranked: Set<Text>,
 ) -> Map<Slot, List<Source>> {
+  claim every slot, rivals in result {
+    every source in rivals { respects_own(readings, slot, source.path) }
+  }
+
   claim every slot, rivals in result {
     every source in rivals {
       any reading in readings { is_placed(reading, slot, source.path) }
@@ -182,6 +192,7 @@ fn build_set(
   edit outranked: Set<Text>,
 ) -> TextureSet {
   claim result.material == material
+  claim every slot, source in result.images { respects_own(readings, slot, source.path) }
   claim if readings.all(reading => reading.material == material) { result.is_made_of(readings) }
   claim every reading in readings { is_counted(reading, result.tiles) }
   claim every reading in readings {

@@ -83,10 +83,9 @@ fn share(
     invariant every id, _ in old materials { materials.has(id) }
     invariant every done in variants {
       _rest.has(done)
-        or (materials.get(done) is some(images)
-          and every image in if related.has(done) { common } else { nameless } {
-            is_among(image, images)
-          })
+        or (materials.get(done) is some(images) and every image in common {
+          if related.has(done) or image.wording is :property_alone { is_among(image, images) }
+        })
     }
 
     lent = if related.has(material) { common } else { nameless }
@@ -105,6 +104,9 @@ fn share(
       and of_base.all(image => image.property != :color or image.is_set_aside) {
     _ = materials.swap_remove(base)
     spec heir = if related.is_empty() { variants.keys()[0] } else { related.keys()[0] }
+    prove variants.has(heir)
+    prove related.has(heir)
+      or every image in common { image.wording is :property_alone or image.is_skipped }
     prove materials.get(heir) is some(images)
       and every image in common { image.is_skipped or is_among(image, images) }
     prove every image in of_base { image.is_set_aside or is_kept(image, materials) }
