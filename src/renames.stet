@@ -3,7 +3,6 @@
 import ./answers { Row }
 import ./packs { MaterialId, Reading, Readings }
 import ./variants { are_under_own_names, is_among, is_kept }
-import ./waiting { Waiting }
 
 data Rename { name: Text, line: Int }
 
@@ -29,11 +28,11 @@ fn first_rename(rows: [Row], material: MaterialId) -> Rename? {
 }
 
 // An image in doubt has no material yet, but a row may spell the one that it will have.
-fn awaited_materials(rows: [Row], pack_names: Set<Text>, waiting: Waiting) -> List<MaterialId> {
-  spelled = Set.of(rows.filter_map(row => row.spelled_material()))
-  pack_names.keys()
-    .flat_map(pack => spelled.map(name => MaterialId { pack, name }))
-    .filter(material => waiting.has_image_for(material.pack, material.name))
+fn awaited_materials(rows: [Row], readings: Readings) -> List<MaterialId> {
+  known = Set.of(readings.understood.map(image => image.material))
+  readings.waiting.find_materials(rows.filter_map(row => row.spelled_material()))
+    .map(((pack, name)) => MaterialId { pack, name })
+    .filter(material => not known.has(material))
 }
 
 pub fn Renames.new(rows: [Row], readings: Readings) -> Renames {
@@ -43,11 +42,7 @@ pub fn Renames.new(rows: [Row], readings: Readings) -> Renames {
   // Rows match the materials as they'd be without renames, so a lender with no color takes none.
   materials = variants.by_material(readings.understood, readings.waiting)
   images = materials.values().flat_map(members => members)
-  known = Set.of(readings.understood.map(image => image.material))
-  lending_packs = Set.of(images.filter_map(image => image.lender?.pack))
-  unknown = awaited_materials(rows, lending_packs, readings.waiting)
-    .filter(material => not known.has(material))
-  for material in materials.keys() + unknown {
+  for material in materials.keys() + awaited_materials(rows, readings) {
     renames.by_material[material] = first_rename(rows, material) else continue
   }
 

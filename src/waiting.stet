@@ -40,3 +40,17 @@ pub fn Waiting.has_image_for(self, pack: Text, material: Str) -> Bool {
   rarest = keys.min_by(key => @paths[key].size) else panic("a material's name has a word")
   @paths[rarest].any(path => keys.all(key => @paths[key].has(path)))
 }
+
+// Returns each pack that has an image for one of these materials, with that material.
+pub fn Waiting.find_materials(self, materials: [Text]) -> List<(Text, Text)> {
+  by_first_word = materials.group_by(material => copy words.split(material)[0].text)
+  var found = List<(Text, Text)>()
+  for (pack, word), _ in @paths {
+    candidates = by_first_word.get(word) else continue
+    for material in candidates {
+      if @has_image_for(pack, material) { found.push((pack, material)) }
+    }
+  }
+
+  found
+}
