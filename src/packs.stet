@@ -172,6 +172,32 @@ fn Readings.add_image(edit self, image: Described, numbering: Numbering) {
   @understood.push(reading_of(image, stripped))
 }
 
+// Deals with the words that have to be read before a pack's scheme is learned. Takes out the ID
+// maps, and returns them.
+fn prepare(edit pack: List<Name>) -> List<Name> {
+  claim every name in old pack {
+    (any id in result { id.path == name.path }) or any kept in pack { kept.path == name.path }
+  }
+
+  tags.drop(edit pack)
+  spec untagged = pack
+  prove every name in old pack {
+    any same in untagged { same.path == name.path }
+  }
+
+  id_maps = phrases.find_id_maps(pack)
+  id_names = pack.filter(name => id_maps.has(name.path))
+  pack.retain(name => not id_maps.has(name.path))
+  spec rest = pack
+  prove every name in untagged { id_names.has(name) or rest.has(name) }
+  phrases.respell(edit pack)
+  prove every name in rest {
+    any kept in pack { kept.path == name.path }
+  }
+
+  id_names
+}
+
 fn Readings.add_pack(edit self, take pack: List<Name>) {
   claim every name in old pack { @accounts_for(name.path) }
   claim every path: Text {
@@ -180,15 +206,15 @@ fn Readings.add_pack(edit self, take pack: List<Name>) {
 
   claim every reading in @understood { (old @understood).has(reading) or reading.is_as_read() }
 
-  tags.drop(edit pack)
-  id_maps = phrases.find_id_maps(pack)
-  id_names = pack.filter(name => id_maps.has(name.path))
-  pack.retain(name => not id_maps.has(name.path))
-  phrases.respell(edit pack)
+  id_names = prepare(edit pack)
   habits = Habits.learn(pack)
 
   // Even with an answer, an ID map mustn't show its siblings a color.
-  for name in id_names {
+  spec others = pack
+  for at, name in id_names {
+    invariant every other in others { pack.has(other) }
+    invariant every done in id_names[..at] { @doubts.has(done.path) or pack.has(done) }
+
     if name.answer is none { @doubts[name.path] = :no_property } else { pack.push(name) }
   }
 
