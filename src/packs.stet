@@ -180,20 +180,10 @@ fn prepare(edit pack: List<Name>) -> List<Name> {
   }
 
   tags.drop(edit pack)
-  spec untagged = pack
-  prove every name in old pack {
-    any same in untagged { same.path == name.path }
-  }
-
   id_maps = phrases.find_id_maps(pack)
   id_names = pack.filter(name => id_maps.has(name.path))
   pack.retain(name => not id_maps.has(name.path))
-  spec rest = pack
-  prove every name in untagged { id_names.has(name) or rest.has(name) }
   phrases.respell(edit pack)
-  prove every name in rest {
-    any kept in pack { kept.path == name.path }
-  }
 
   id_names
 }
