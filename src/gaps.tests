@@ -1,5 +1,7 @@
-const small = Dimensions { width: 1024, height: 1024 }
-const large = Dimensions { width: 4096, height: 4096 }
+import ./samples { square }
+
+const small = square(1024)
+const large = square(4096)
 
 fn slots_of(properties: [Property], size: Dimensions, tile: Text?) -> Set<Slot> {
   Set.of(properties.map(property => Slot { property, size, tile }))

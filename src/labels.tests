@@ -1,12 +1,14 @@
+import ./samples { square }
+
 fn of_2k(name: Str) -> (Text, List<Label>) {
-  labeled = separate(name, Dimensions { width: 2048, height: 2048 })
+  labeled = separate(name, square(2048))
   (words.hyphenate(labeled.words), labeled.labels)
 }
 
 test "a resolution is checked against the dimensions" {
   expect of_2k("Oak{each("_2K", "2k", "-2048px", " 2048x2048")}") == ("oak", [:size(true)])
   expect of_2k("Oak_{each("4K", "512px", "2048x1024")}") == ("oak", [:size(false)])
-  expect separate("5K", Dimensions { width: 5120, height: 5120 }).labels == [:size(true)]
+  expect separate("5K", square(5120)).labels == [:size(true)]
   expect separate("2K", Dimensions { width: 1000, height: 2000 }).labels == [:size(true)]
 }
 

@@ -1,6 +1,6 @@
 // These tests invent a seller who abbreviates to single letters, so each letter's meaning is known.
 import ./packs
-import ./samples { Ending, Spelling, Stuff, landings }
+import ./samples { Ending, Spelling, Stuff, landing, landings, pack_paths, square }
 import ./sizes { Dimensions }
 
 // What the seller calls each image. It's spelled out unless it's a letter.
@@ -109,13 +109,11 @@ test landing_of_s {
 }
 
 test "a letter stays unfiled if its usual meanings are spelled out beside it" {
-  paths = ["N", "Albedo", "Height", each("A", "C", "D")].map(word => "Pack/Oak_{word}.png")
-  expect landings(paths)[paths[3]] == "?ambiguous_letter"
+  expect landing("Oak_{each("A", "C", "D")}", "Oak_N Oak_Albedo Oak_Height") == "?ambiguous_letter"
 }
 
 test "one numbered material's letters aren't read by another's" {
-  paths: List<Text> = "01_D 01_N 02_C 02_N".words().map(end => "Pack/Rock{end}.png")
-  expect landings(paths)["Pack/Rock01_D.png"] == "rock01 color"
+  expect landing("Rock01_D", "Rock01_N Rock02_C Rock02_N") == "rock01 color"
 }
 
 // Ways to tell two materials apart, with the image's own word in place of the *.
@@ -156,11 +154,9 @@ test "a material's letters hold in all its resolutions, tiles and color variants
   }
 
   var dimensions = Map<Text, Dimensions>()
-  for word in ["C", "N"] {
-    dimensions["P/Rock01_{word}.png"] = Dimensions { width: 8, height: 8 }
-  }
+  for word in ["C", "N"] { dimensions["P/Rock01_{word}.png"] = square(8) }
 
-  dimensions["P/Rock01_D{ending}.png"] = Dimensions { width: side, height: side }
+  dimensions["P/Rock01_D{ending}.png"] = square(side)
   readings = packs.read_all(dimensions.keys(), dimensions, "")
   expect readings.understood.map(image => image.property) == [:color, :normal, :height]
 }
@@ -189,8 +185,8 @@ test "a name with a technical word is filed as what that spells, or not at all" 
   layout = each(mixed_layouts).replace("!", spelling.write(technical.written))
   used = scheme.images().map(image => image.word).filter(word => word.size == 1)
   paths: List<Text> = used.map(word => "Pack/{layout.replace("*", word)}{ending.written}.png")
-  for _, landing in landings(paths) {
-    expect landing.starts_with("?") or landing.ends_with(" {technical.uniform}")
+  for _, landed in landings(paths) {
+    expect landed.starts_with("?") or landed.ends_with(" {technical.uniform}")
   }
 }
 
@@ -272,30 +268,25 @@ test "Raw or Linear changes nothing in a material with letters, whichever images
 
 test "Raw doesn't hide that a letter's name is a preview's, or has the wrong resolution" {
   tag = each(Tag.all).written
-  paths: List<Text> = "D{tag} N D_Color D_Normal".words().map(end => "Pack/Rock_{end}.png")
-  expect landings(paths)[paths[0]] == "?preview"
+  expect landing("Rock_D{tag}", "Rock_N Rock_D_Color Rock_D_Normal") == "?preview"
 
   var dimensions = Map<Text, Dimensions>()
   for word in ["D", "N"] {
-    dimensions["P/Rock_{word}_5K.1001.png"] = Dimensions { width: 5120, height: 5120 }
-    dimensions["P/Rock_{word}_5K{tag}.1002.png"] = Dimensions { width: 64, height: 64 }
+    dimensions["P/Rock_{word}_5K.1001.png"] = square(5120)
+    dimensions["P/Rock_{word}_5K{tag}.1002.png"] = square(64)
   }
 
   expect packs.read_all(dimensions.keys(), dimensions, "").doubts.values()
     == [:wrong_size, :wrong_size]
 }
 
-// Returns where each image lands, with commas between them.
-fn landings_of(stems: Str) -> Text {
-  paths: List<Text> = stems.words().map(stem => "Pack/{stem}.png")
-  landed = landings(paths)
-  paths.map(path => landed[path]).join(", ")
-}
-
 test "Raw stays in a name where it's one of the material's words" {
-  expect landings_of("D_Raw_Tin N_Raw_Tin C_Tin N_Tin")
-    == "raw-tin color, raw-tin normal, tin color, tin normal"
-  expect landings_of("D_Tin_Raw_01 N_Tin_Raw_01") == "tin-raw-01 color, tin-raw-01 normal"
-  expect landings_of("T_Raw_Tin_D T_Raw_Tin_N") == "t-raw-tin color, t-raw-tin normal"
-  expect landings_of("Wall_N_Raw_Color Color/Type_A_Raw") == "wall-n-raw color, type-a-raw color"
+  expect landings(pack_paths("D_Raw_Tin N_Raw_Tin C_Tin N_Tin")).values()
+    == ["raw-tin color", "raw-tin normal", "tin color", "tin normal"]
+  expect landings(pack_paths("D_Tin_Raw_01 N_Tin_Raw_01")).values()
+    == ["tin-raw-01 color", "tin-raw-01 normal"]
+  expect landings(pack_paths("T_Raw_Tin_D T_Raw_Tin_N")).values()
+    == ["t-raw-tin color", "t-raw-tin normal"]
+  expect landings(pack_paths("Wall_N_Raw_Color Color/Type_A_Raw")).values()
+    == ["wall-n-raw color", "type-a-raw color"]
 }

@@ -1,3 +1,5 @@
+import ./samples { square }
+
 fn outline(path: Str) -> Text {
   name = parse(path, none, "My Downloads")
   ([name.pack] + name.folders + [name.stem]).map(part => words.hyphenate(part)).join("/")
@@ -30,8 +32,8 @@ test "a resolution that one image's size confirms holds for the material's other
     "P/a_Color_5K.u1_v1.png", "P/a_AO_5K.u2_v1.png", "P/a_AO_5K.u3_v1.png", "P/a_AO_5K.png",
     "P/b_AO_5K.u1_v1.png", "Q_5K/a_Color.1001.png", "Q_5K/a_AO.1002.png",
   ]
-  large = Dimensions { width: 5120, height: 5120 }
-  small = Dimensions { width: 2048, height: 2048 }
+  large = square(5120)
+  small = square(2048)
   dimensions = Map.of_pairs([(paths[0], large), (paths[1], small), (paths[5], large)])
   all = parse_all(paths, dimensions, "")
   expect all.map(name => words.hyphenate(name.pack + name.stem)).join(" ")

@@ -1,5 +1,6 @@
 import ./names
-import ./sizes { Dimensions, Pixels }
+import ./samples { square }
+import ./sizes { Pixels }
 
 // Takes entries such as oak_color_1024:1024, which give a stem and the side of its square. Returns
 // the rest of each name and its tile, or the doubt about it.
@@ -7,7 +8,7 @@ fn read_pack(entries: Str) -> Text {
   pack = entries.words().map(entry => {
     (stem, digits) = entry.cut(':')
     side = Pixels((digits else "2048").to_int() else panic("a side is a number"))
-    names.parse("Pack/{stem}.png", Dimensions { width: side, height: side }, "")
+    names.parse("Pack/{stem}.png", square(side), "")
   })
 
   habits = meanings.Habits.learn(pack)

@@ -2,7 +2,7 @@
 // these tests try every mix of theirs on every run.
 import ./doubts { Doubt }
 import ./packs
-import ./samples { Spelling, landings }
+import ./samples { Spelling, landing, landings }
 import ./properties
 
 // Some ways to spell a property, and how its opposite is spelled and filed.
@@ -54,8 +54,6 @@ fn swaps(side: Side, layout: Str) -> List<Text> {
 test "no spelling of a property is filed as its opposite, whatever is around it" {
   expect swaps(each(Side.all), each(layouts)) == []
 }
-
-fn landing(stem: Str) -> Text { landings(["Pack/{stem}.png"]).values()[0] }
 
 test landing {
   "Roughness/Oak_reflgloss"      => "?several_properties"

@@ -1,4 +1,5 @@
 import system
+import ./samples { list_of, square }
 import ./vocabulary
 
 fn materials_of(stems: Str) -> Text {
@@ -26,7 +27,7 @@ test "downloads of one pack at two resolutions come together" {
 
 test "one pack's scheme says nothing about another's" {
   paths: List<Text> = ["A/x_color_1001.png", "A/y_color_1012.png", "B/y_color_1012.png"]
-  dimensions = Map.of(paths, path => (path, Dimensions { width: 64, height: 64 }))
+  dimensions = Map.of(paths, path => (path, square(64)))
   readings = read_all(paths, dimensions, "")
   expect readings.understood.filter_map(image => image.tile) == ["1001", "1012"]
   expect readings.doubts == Map.of_pairs([("B/y_color_1012.png", Doubt.ambiguous_number)])
@@ -81,8 +82,7 @@ test "what exporters add names no material, even in a file with no other name" {
 
 // Reads 2K images, and returns each one's pack, material, property and tile, or its doubt.
 fn outcomes(paths: [Text], source_name: Str, answers: Map<Text, Answer> = Map()) -> List<Text> {
-  dimensions = Map.of(paths, path => (path, Dimensions { width: 2048, height: 2048 }))
-  readings = read_all(paths, dimensions, source_name, answers)
+  readings = read_all(paths, list_of(paths), source_name, answers)
   var found = Map.of(readings.understood, image => {
     MaterialId { pack, name } = image.material
     (image.path, "{pack}/{name} {image.property.label()} {image.tile else "untiled"}")

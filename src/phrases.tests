@@ -1,6 +1,5 @@
 import ./packs
-import ./samples { Ending, Spelling, Stuff, landings }
-import ./sizes { Dimensions }
+import ./samples { Ending, Spelling, Stuff, landing, landings, pack_path, square }
 
 // The five phrases, with each way to write their two words.
 table Sheen            | firsts: Str               | seconds: Str       | uniform: Str {
@@ -26,20 +25,14 @@ fn wordings() -> List<Wording> {
 
 fn Wording.write(self, spelling: Spelling) -> Text { spelling.write("{@first} {@second}") }
 
-// Returns where the first of these images lands.
-fn landing(stems: [Text]) -> Text {
-  paths: List<Text> = stems.map(stem => "Pack/{stem}.png")
-  landings(paths)[paths[0]]
-}
-
 test "each wording of a phrase is a property of the shorter name, if that has the normal map" {
   wording = each(wordings())
   phrase = wording.write(each(Spelling.all))
   for stuff in Stuff.all {
     for ending in Ending.all {
       maps: List<Text> = [phrase, "Diffuse", "Normal"]
-      expect landing(maps.map(map => "{stuff.written}_{map}{ending.written}"))
-        == "{stuff.uniform} {wording.uniform}"
+      paths = maps.map(map => pack_path("{stuff.written}_{map}{ending.written}"))
+      expect landings(paths)[paths[0]] == "{stuff.uniform} {wording.uniform}"
     }
   }
 }
@@ -52,7 +45,7 @@ test "a phrase's first word stays in the name if that has a normal map, or the s
   // These two are properties in their own right, so they tie with the longer name's.
   is_tie = first == "Specular" and (second == "Color" or second == "Roughness")
   has_shorter = others.contains("Oak_Normal")
-  expect landing("Oak_{first}_{second} {others}".words().map(stem => "{stem}"))
+  expect landing("Oak_{first}_{second}", others)
     == if is_tie and has_shorter {
       "?several_properties"
     } else {
@@ -62,12 +55,9 @@ test "a phrase's first word stays in the name if that has a normal map, or the s
 
 test "Spec Gloss is a packed image beside any phrase" {
   spelling = each(Spelling.all)
-  stems: List<Text> = [
-    "Oak_{spelling.write("Spec Gloss")}",
-    "Oak_{each(wordings()).write(spelling)}",
-    "Oak_Normal",
-  ]
-  expect landing(stems) == "oak specular-glossiness"
+  maps: List<Text> = [spelling.write("Spec Gloss"), each(wordings()).write(spelling), "Normal"]
+  paths = maps.map(map => pack_path("Oak_{map}"))
+  expect landings(paths)[paths[0]] == "oak specular-glossiness"
 }
 
 test "no wording of a finish is filed as its opposite, or at all if it's inverted" {
@@ -76,24 +66,21 @@ test "no wording of a finish is filed as its opposite, or at all if it's inverte
   opposite = if wording.uniform == "roughness" { "glossiness" } else { "roughness" }
   for layout in ["!/Oak_*", "!/*_Oak", "!/*/Oak", "!/* Maps/Oak", "Oak_!_*", "!_Oak_*"] {
     stem = layout.replace("!", opposite).replace("*", phrase)
-    expect not landing([stem]).ends_with(" {opposite}")
-    expect not landing([stem, "Oak_Normal"]).ends_with(" {opposite}")
+    expect not landing(stem).ends_with(" {opposite}")
+    expect not landing(stem, "Oak_Normal").ends_with(" {opposite}")
   }
 
-  expect landing(["{wording.uniform}/Oak_inv{phrase}", "Oak_Normal"]).starts_with("?")
+  expect landing("{wording.uniform}/Oak_inv{phrase}", "Oak_Normal").starts_with("?")
 }
 
 test "any wording of Reflection Color makes an ID map with ID" {
   wording = each(wordings().filter(wording => wording.uniform == "specular"))
-  expect landing(["Oak_{wording.write(each(Spelling.all))}_ID", "Oak_Normal"]) == "?no_property"
+  expect landing("Oak_{wording.write(each(Spelling.all))}_ID", "Oak_Normal") == "?no_property"
 }
 
 test "an unusual resolution that a sibling confirms holds for each wording of a phrase" {
   path = "Pack/Oak_{each(wordings()).write(each(Spelling.all))}_5K.png"
-  dimensions = Map.of_pairs([
-    (path, Dimensions { width: 2048, height: 2048 }),
-    ("Pack/Oak_Normal_5K.png", Dimensions { width: 5120, height: 5120 }),
-  ])
+  dimensions = Map.of_pairs([(path, square(2048)), ("Pack/Oak_Normal_5K.png", square(5120))])
 
   expect packs.read_all(dimensions.keys(), dimensions, "").doubts.get(path) == :wrong_size
 }

@@ -1,10 +1,8 @@
-import ./sizes { Dimensions }
+import ./samples { group_files }
 
 // Plans a folder for these 2K images. An existing file is a copy if it's the color map.
 fn plan_for(files: Str, existing: [Text]) -> Folder {
-  paths: List<Text> = files.words().map(file => "Pack/{file}")
-  dimensions = Map.of(paths, path => (path, Dimensions { width: 2048, height: 2048 }))
-  set = sets.group(packs.read_all(paths, dimensions, ""), []).sets[0]
+  set = group_files(files).sets[0]
   Folder.plan(set, existing.map(name => Existing { name }), (name, _) => name.contains("color"))
 }
 

@@ -1,29 +1,7 @@
 import ./properties
+import ./samples { group_files, group_paths, square }
 import ./sets { Grouping }
-import ./settling
-import ./sizes { Dimensions }
 import ./slots { Slot }
-
-// The list gives 2K for each image, apart from the BMP files, which it leaves out.
-fn group_paths(
-  paths: [Text],
-  written_rows: Str,
-  preferred: [Text] = [],
-  links: [Text] = [],
-) -> Grouping {
-  listed = paths.filter(path => not path.ends_with(".bmp"))
-  dimensions = Map.of(listed, path => (path, Dimensions { width: 2048, height: 2048 }))
-  rows = answers.parse(written_rows)
-  var readings = settling.read_all(paths, dimensions, "", rows)
-  readings.set_aside(links, :not_a_file)
-  sets.group(readings, preferred, Renames(rows, readings))
-}
-
-// Groups one pack. A file with no extension is a PNG.
-fn group_files(files: Str, rows: Str, preferred: [Text] = []) -> Grouping {
-  paths: List<Text> = files.words().map(file => "A/{file}{if file.has('.') { "" } else { ".png" }}")
-  group_paths(paths, rows, preferred)
-}
 
 // Returns each set's name, and how many images it has.
 fn outline(files: Str, rows: Str) -> Text {
@@ -33,22 +11,22 @@ fn outline(files: Str, rows: Str) -> Text {
 fn outline_of_woods(rows: Str) -> Text { outline("Elm_AO Oak_AO Oak_Color", rows) }
 
 test outline_of_woods {
-  "a/oak,Ash,rename"                   => "ash 2, elm 1"
-  "a/oak/,Ash,rename"                  => "ash 2, elm 1"
-  "*k,Ash,rename"                      => "ash 2, elm 1"
-  "a/Oak,Ash,rename"                   => "elm 1, oak 2"
-  "oak,Ash,rename"                     => "elm 1, oak 2"
-  "a/oa?,Ash,rename"                   => "elm 1, oak 2"
-  "*,Ash,rename"                       => "ash 1"
-  "a/oak,Oak,rename\n*,Yew,rename"     => "oak 2, yew 1"
-  "a/oak,Ash,rename\na/ash,Yew,rename" => "ash 2, elm 1"
-  "a/oak,Elm,rename\na/elm,Oak,rename" => "elm 2, oak 1"
+  "pack/oak,Ash,rename"                      => "ash 2, elm 1"
+  "pack/oak/,Ash,rename"                     => "ash 2, elm 1"
+  "*k,Ash,rename"                            => "ash 2, elm 1"
+  "pack/Oak,Ash,rename"                      => "elm 1, oak 2"
+  "oak,Ash,rename"                           => "elm 1, oak 2"
+  "pack/oa?,Ash,rename"                      => "elm 1, oak 2"
+  "*,Ash,rename"                             => "ash 1"
+  "pack/oak,Oak,rename\n*,Yew,rename"        => "oak 2, yew 1"
+  "pack/oak,Ash,rename\npack/ash,Yew,rename" => "ash 2, elm 1"
+  "pack/oak,Elm,rename\npack/elm,Oak,rename" => "elm 2, oak 1"
 }
 
 test "joined materials compete for their slots" {
   files = "Oak_Color Oak_AO Oka_AO.exr"
-  expect group_files(files, "a/oka,oak,rename").doubts.values() == [:has_rival, :has_rival]
-  expect group_files(files, "a/oka,oak,rename", ["exr"]).doubts.keys() == ["A/Oak_AO.png"]
+  expect group_files(files, "pack/oka,oak,rename").doubts.values() == [:has_rival, :has_rival]
+  expect group_files(files, "pack/oka,oak,rename", ["exr"]).doubts.keys() == ["Pack/Oak_AO.png"]
 }
 
 test "an image that joined materials share isn't its own rival" {
@@ -64,21 +42,21 @@ fn contents(files: Str, rows: Str) -> Text {
   })
 
   parts += grouping.doubts.map((path, doubt) => "{path} {doubt.name}")
-  parts.join(", ").replace("A/", "").replace(".png", "")
+  parts.join(", ").replace("Pack/", "").replace(".png", "")
 }
 
 test "a joined set's own image beats a borrowed one, which goes back to a lender with no color" {
   files = "Oak_Color_Wet Oak_AO Oak_Normal Elm_AO.jpg"
-  expect contents(files, "a/elm,Oak Wet,rename")
+  expect contents(files, "pack/elm,Oak Wet,rename")
     == "oak: Oak_AO Oak_Normal, oak-wet: Elm_AO.jpg Oak_Color_Wet Oak_Normal"
-  expect contents("{files} Oak_Color_Dry", "a/elm,Oak Wet,rename")
+  expect contents("{files} Oak_Color_Dry", "pack/elm,Oak Wet,rename")
     == "oak-dry: Oak_AO Oak_Color_Dry Oak_Normal, oak-wet: Elm_AO.jpg Oak_Color_Wet Oak_Normal"
   expect contents(files, "*,Oak,rename")
     == "oak: Elm_AO.jpg Oak_Color_Wet Oak_Normal, Oak_AO has_rival"
 }
 
 test "a borrowed image doesn't fill a slot whose own images are rivals" {
-  expect contents("Oak_Color Oak_AO Oak_Color_Wet Elm_AO.jpg Elm_AO.tif", "a/elm,Oak Wet,rename")
+  expect contents("Oak_Color Oak_AO Oak_Color_Wet Elm_AO.jpg Elm_AO.tif", "pack/elm,Oak Wet,rename")
     == "oak: Oak_AO Oak_Color, oak-wet: Oak_Color_Wet, Elm_AO.jpg has_rival, Elm_AO.tif has_rival"
 }
 
@@ -87,31 +65,31 @@ fn outline_with_held_map(held: Str, rows: Str) -> Text {
 }
 
 test outline_with_held_map {
-  "Elm_Normal.bmp", "a/elm,Oak Wet,rename"             => "oak 2, oak-wet 1"
-  "Elm_Normal_4K", "*wet,Elm,rename"                   => "elm 1, oak 2"
-  "Elm_Normal.bmp", "*.bmp,,skip\n*elm,Oak Wet,rename" => "oak 2, oak-wet 2"
-  "Elm_Color.bmp", "a/elm,Oak Wet,rename"              => "oak 2, oak-wet 2"
-  "Oak_Normal.bmp Oak_Color_Dry", "*oak-*,Ash,rename"  => "ash 1, oak 2"
-  "Elm_AO.bmp Elm_Color_Dry.jpg", "*-*,Ash,rename"     => "oak 2"
-  "Oka_AO_Wet_Inverted", "a/oka-wet,Oak Wet,rename"    => "oak 2, oak-wet 1"
-  "Oka_AO_Wet_Inverted", "b/oka-wet,Oak Wet,rename"    => "oak 2, oak-wet 2"
+  "Elm_Normal.bmp", "pack/elm,Oak Wet,rename"           => "oak 2, oak-wet 1"
+  "Elm_Normal_4K", "*wet,Elm,rename"                    => "elm 1, oak 2"
+  "Elm_Normal.bmp", "*.bmp,,skip\n*elm,Oak Wet,rename"  => "oak 2, oak-wet 2"
+  "Elm_Color.bmp", "pack/elm,Oak Wet,rename"            => "oak 2, oak-wet 2"
+  "Oak_Normal.bmp Oak_Color_Dry", "*oak-*,Ash,rename"   => "ash 1, oak 2"
+  "Elm_AO.bmp Elm_Color_Dry.jpg", "*-*,Ash,rename"      => "oak 2"
+  "Oka_AO_Wet_Inverted", "pack/oka-wet,Oak Wet,rename"  => "oak 2, oak-wet 1"
+  "Oka_AO_Wet_Inverted", "other/oka-wet,Oak Wet,rename" => "oak 2, oak-wet 2"
 }
 
 test "a lender with no color takes no row, even once a rename keeps its variant from borrowing" {
   files = "Oak_Color_Wte Oak_Normal Oak_AO Oak_AO_Wet_Inverted"
-  rows = each("a/oak*,Oak Wet,rename", "*wte,Oak Wet,rename\na/oak,Elm,rename")
+  rows = each("pack/oak*,Oak Wet,rename", "*wte,Oak Wet,rename\npack/oak,Elm,rename")
   expect outline(files, rows) == "oak 2, oak-wet 1"
   expect unused(files, rows) == if rows.contains("Elm") { [2] } else { [] }
 }
 
 test "a lender's color that's held back adds its tile to the set that its row leads to" {
   files = "Oak_Color_4K_u2_v1 Oak_Color_Wet_u1_v1 Oak_AO_u1_v1 Elm_AO_u1_v1"
-  expect group_files(files, "a/oak,Elm,rename").sets.map(set => set.tiles.size) == [2, 1]
+  expect group_files(files, "pack/oak,Elm,rename").sets.map(set => set.tiles.size) == [2, 1]
 }
 
 test "variants borrow by their old names" {
-  expect outline("Oak_Color Oak_Color_Wet Oka_AO", "a/oka,oak,rename") == "oak 2, oak-wet 1"
-  expect outline("Oka_Color Oak_Color_Wet Oak_AO", "a/oka,oak,rename") == "oak 1, oak-wet 2"
+  expect outline("Oak_Color Oak_Color_Wet Oka_AO", "pack/oka,oak,rename") == "oak 2, oak-wet 1"
+  expect outline("Oka_Color Oak_Color_Wet Oak_AO", "pack/oka,oak,rename") == "oak 1, oak-wet 2"
   expect outline("Oak_Color_Wet Oak_AO Oak_AO_Wet_Inverted", "*wet,Ash,rename") == "ash 1, oak 1"
 }
 
@@ -124,14 +102,14 @@ test "it's the new name that has to fit on a disk" {
 fn unused(files: Str, rows: Str) -> List<Int> { group_files(files, rows).unused_lines }
 
 test unused {
-  "Oak_AO", "b/*,Ash,rename\n*,Oak,rename\n*,Yew,rename"                 => [1, 3]
-  "Oak_Zed", "*,Zed,rename\n*,Elm,skip\n*,Zed,ao"                        => [2]
-  "Oak_AO Oka_AO", "a/oka,oak,rename"                                    => []
-  "Oak_Color Oka_AO.bmp", "a/oka,oak,rename"                             => []
-  "Oka_AO.bmp", "a/oka,oak,rename"                                       => [1]
-  "Oak_AO", "*,Ash,rename\n*,,skip"                                      => [1]
-  "Oak_AO Oak_Color_Wet", "a/oak,Ash,rename\n*,Ash,rename"               => [1]
-  "Oak_AO Oak_Color Oak_Color_Wet", "a/oak,Ash,rename\n*Color.png,,skip" => [1]
+  "Oak_AO", "other/*,Ash,rename\n*,Oak,rename\n*,Yew,rename"                => [1, 3]
+  "Oak_Zed", "*,Zed,rename\n*,Elm,skip\n*,Zed,ao"                           => [2]
+  "Oak_AO Oka_AO", "pack/oka,oak,rename"                                    => []
+  "Oak_Color Oka_AO.bmp", "pack/oka,oak,rename"                             => []
+  "Oka_AO.bmp", "pack/oka,oak,rename"                                       => [1]
+  "Oak_AO", "*,Ash,rename\n*,,skip"                                         => [1]
+  "Oak_AO Oak_Color_Wet", "pack/oak,Ash,rename\n*,Ash,rename"               => [1]
+  "Oak_AO Oak_Color Oak_Color_Wet", "pack/oak,Ash,rename\n*Color.png,,skip" => [1]
 }
 
 fn outline_with_doubt(inverted: Str, rows: Str) -> Text {
@@ -151,7 +129,7 @@ test outline_with_doubt {
 test "an image that's held back adds its tile to the set that it would have joined" {
   held = "{each("Oak", "Oka")}_{each("AO", "Color")}_{each("u2_v1.bmp", "u2_v1_4K", "u2_v1.tga")}"
   filed = each("Oak_Color_u1_v1", "Oka_Color_u1_v1", "Oak_Color_Wet_u1_v1 Oak_AO_u1_v1")
-  grouping = group_files("{filed} {held}", "a/oka,oak,rename\n*wet,oak,rename\n*.tga,,skip")
+  grouping = group_files("{filed} {held}", "pack/oka,oak,rename\n*wet,oak,rename\n*.tga,,skip")
   expect grouping.sets.size == 1 and grouping.sets[0].tiles.has("u2_v1")
 }
 
@@ -203,10 +181,7 @@ fn Image.is_listed(self) -> Bool { @ending is :plain | :tile }
 fn Entry.place(self) -> Place {
   property = properties.Property.from_label(@image.kind.name) else panic("each kind is a property")
   tile: Text? = if @image.ending is :tile { "1002" } else { none }
-  Place {
-    folder: @folder,
-    slot: Slot { property, size: Dimensions { width: 2048, height: 2048 }, tile },
-  }
+  Place { folder: @folder, slot: Slot { property, size: square(2048), tile } }
 }
 
 fn Entry.gives_way(self, entries: [Entry]) -> Bool {

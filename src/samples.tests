@@ -1,27 +1,72 @@
-// What the tests that invent a pack have in common.
-import ./packs
-import ./sets
-import ./sizes { Dimensions }
+// What the tests that invent a pack have in common. They read names, and never touch a disk.
+import ./answers
+import ./packs { Readings }
+import ./renames { Renames }
+import ./sets { Grouping }
+import ./settling
+import ./sizes { Dimensions, Pixels }
 
-pub table Stuff | written: Str     | uniform: Str {
-  oak           | "Oak"            | "oak"
-  metal         | "RoughMetal"     | "rough-metal"
-  paint         | "Gloss_Paint_02" | "gloss-paint-02"
-  arm           | "robot arm"      | "robot-arm"
+pub fn square(side: Pixels) -> Dimensions { Dimensions { width: side, height: side } }
+
+// The list gives 2K for each image, apart from the BMP files, which it leaves out.
+pub fn list_of(paths: [Text]) -> Map<Text, Dimensions> {
+  Map.of(paths.filter(path => not path.ends_with(".bmp")), path => (path, square(2048)))
 }
 
-// Returns where each image lands, as its material and its property.
-pub fn landings(paths: [Text]) -> Map<Text, Text> {
-  dimensions = Map.of(paths, path => (path, Dimensions { width: 2048, height: 2048 }))
-  grouping = sets.group(packs.read_all(paths, dimensions, ""), [])
+// Puts a file in the pack called Pack. One with no extension is a PNG.
+pub fn pack_path(file: Str) -> Text {
+  has_extension = file.cut_last('.').1 is some("png" | "jpg" | "tif" | "exr" | "tga" | "bmp")
+  if has_extension { "Pack/{file}" } else { "Pack/{file}.png" }
+}
+
+// Takes files with spaces between them.
+pub fn pack_paths(files: Str) -> List<Text> { files.words().map(pack_path) }
+
+// `rows` is the text of the answers.
+pub fn read_paths(paths: [Text], rows: Str = "") -> Readings {
+  settling.read_all(paths, list_of(paths), "Downloads", answers.parse(rows))
+}
+
+pub fn group_paths(
+  paths: [Text],
+  rows: Str = "",
+  preferred: [Text] = [],
+  links: [Text] = [],
+) -> Grouping {
+  var readings = read_paths(paths, rows)
+  readings.set_aside(links, :not_a_file)
+  sets.group(readings, preferred, Renames(answers.parse(rows), readings))
+}
+
+pub fn group_files(files: Str, rows: Str = "", preferred: [Text] = []) -> Grouping {
+  group_paths(pack_paths(files), rows, preferred)
+}
+
+// Returns where each image lands, in order: its material and property, its doubt, or "skipped".
+pub fn landings(paths: [Text], rows: Str = "") -> Map<Text, Text> {
+  grouping = group_paths(paths, rows)
   var landed = Map.of(grouping.doubts.keys(), path => (path, "?{grouping.doubts[path].name}"))
+  for path, _ in grouping.skipped { landed[path] = "skipped" }
   for set in grouping.sets {
     for slot, source in set.images {
       landed[source.path] = "{set.material.name} {slot.property.label()}"
     }
   }
 
-  landed
+  Map.of(paths, path => (path, landed[path]))
+}
+
+// Returns where one file lands. Its name may have spaces, unlike its siblings'.
+pub fn landing(file: Str, siblings: Str = "", rows: Str = "") -> Text {
+  path = pack_path(file)
+  landings([path] + pack_paths(siblings), rows)[path]
+}
+
+pub table Stuff | written: Str     | uniform: Str {
+  oak           | "Oak"            | "oak"
+  metal         | "RoughMetal"     | "rough-metal"
+  paint         | "Gloss_Paint_02" | "gloss-paint-02"
+  arm           | "robot arm"      | "robot-arm"
 }
 
 pub type Spelling = underscores | spaces | camel | lower | upper

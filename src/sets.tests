@@ -1,14 +1,6 @@
-import ./samples { Ending, Spelling, Stuff, landings }
+import ./samples { Ending, Spelling, Stuff, group_files, group_paths, landing, landings, square }
 import ./sizes { Dimensions }
 import ./words
-
-// Every image is 2K, apart from the BMP files, which are left out of the list.
-fn group_files(files: Str, preferred: [Text] = []) -> Grouping {
-  paths: List<Text> = files.words().map(file => "Pack/{file}")
-  listed = paths.filter(path => not path.ends_with(".bmp"))
-  dimensions = Map.of(listed, path => (path, Dimensions { width: 2048, height: 2048 }))
-  group(packs.read_all(paths, dimensions, ""), preferred)
-}
 
 fn filed(grouping: Grouping) -> List<Text> {
   grouping.sets.flat_map(set => {
@@ -23,7 +15,8 @@ test "images for one slot all stay unfiled" {
 }
 
 test "a preferred format settles a rivalry, but not within that format" {
-  grouping = group_files("a_col.png a_diff.png a_col.jpg a_DISP.png a_DISP16.tif", ["tif", "png"])
+  grouping =
+    group_files("a_col.png a_diff.png a_col.jpg a_DISP.png a_DISP16.tif", preferred: ["tif", "png"])
   expect filed(grouping) == ["a_height_2k.tif"]
   expect grouping.doubts["Pack/a_DISP.png"] == :not_preferred
   expect grouping.doubts["Pack/a_col.jpg"] == :has_rival
@@ -191,7 +184,7 @@ fn Seller.expect_filed(self, stuffs: [Stuff], kinds: [Kind], later_tile: Int) {
     for kind in kinds {
       for (side, tile) in [(1024, 1001), (1024, 1024), (4096, 1001), (4096, later_tile)] {
         path = @path(stuff, kind, side, tile)
-        dimensions[path] = Dimensions { width: side, height: side }
+        dimensions[path] = square(side)
         suffix = if @tile_style.spell(tile) is some((_, uniform)) { ".{uniform}" } else { "" }
         expected[path] = "{stuff.uniform}_{kind.uniform}_{side / 1024}k{suffix}.png"
       }
@@ -276,8 +269,7 @@ test "however jumbled the names, each image is filed or explained, and no name i
 ) {
   stems = jumbles.map(((a, b, c)) => [a, b, c].map(at => jumble_words[at]).join("_"))
   paths: List<Text> = Set.of((stems + ["{stray}_color"]).map(stem => "Pack/{stem}.png")).keys()
-  dimensions = Map.of(paths, path => (path, Dimensions { width: 2048, height: 2048 }))
-  grouping = group(packs.read_all(paths, dimensions, ""), [])
+  grouping = group_paths(paths)
 
   var sources = Set<Text>(), destinations = Set<Text>()
   for set in grouping.sets {
@@ -331,7 +323,7 @@ test "a set has the tiles that its images name, whatever the list says" (
     stuffs[path] = stuff
     tiles.get_or_insert(stuff, Set()).add("{tile}")
     side = if listed is :rightly { resolution.side } else { resolution.side * 2 }
-    if listed is not :not_at_all { dimensions[path] = Dimensions { width: side, height: side } }
+    if listed is not :not_at_all { dimensions[path] = square(side) }
   }
 
   grouping = group(packs.read_all(stuffs.keys(), dimensions, ""), [])
@@ -361,7 +353,7 @@ test "a variant with a map of its own gets nobody else's, whatever the list says
       path = "Pack/{stem}{if is_tiled { ".1001" } else { "" }}.png"
       paths.push(path)
       side = if listed is :rightly { resolution.side } else { resolution.side * 2 }
-      if listed is not :not_at_all { dimensions[path] = Dimensions { width: side, height: side } }
+      if listed is not :not_at_all { dimensions[path] = square(side) }
     }
   }
 
@@ -450,36 +442,30 @@ test "glossiness and roughness never swap in any two images of one material" {
   }
 }
 
-// Returns where the first of these images lands.
-fn landing_of_first(stems: Str) -> Text {
-  paths: List<Text> = stems.words().map(stem => "Pack/{stem}.png")
-  landings(paths)[paths[0]]
-}
-
 test "any kind of normal map shows which of two names is the material" {
   normal = each("_nor_gl", "_N", "_Normal_4K", "_Normal_Raw", "/Normal", "/Normals/2K")
   phrase = each("ReflectionColor", "Reflection_Colour_Map")
-  expect landing_of_first("Oak_{phrase} Oak_Diffuse Oak{normal}") == "oak specular"
+  expect landing("Oak_{phrase}", "Oak_Diffuse Oak{normal}") == "oak specular"
 
   others = "Oak_Reflection_Roughness Oak_Normal Oak_Reflection{normal}"
-  expect landing_of_first("Oak_{phrase} {others}") == "oak-reflection color"
+  expect landing("Oak_{phrase}", "{others}") == "oak-reflection color"
 }
 
 test "without a normal map of its own, the shorter name isn't known for a material" {
   other = each("Oak_2_Bump", "Oak_3_Normal", "Red/Oak_2_Normal", "Oak_2_Normal_Preview")
-  expect landing_of_first("Oak_2_ReflectionColor Oak_2_ReflectionGlossiness {other}")
+  expect landing("Oak_2_ReflectionColor", "Oak_2_ReflectionGlossiness {other}")
     == "oak-2-reflection color"
 }
 
-test landing_of_first {
-  "ReflectionColor_Oak Normal_Oak"                                    => "oak specular"
-  "Oak_ReflectionColor_1013 Oak_Normal_1013 Oak_Color_1001"           => "oak specular"
-  "Oak/ReflectionColor Oak/Normal"                                    => "oak specular"
-  "Rough_Metal_Normal Rough_Metal_ReflectionColor"                    => "rough-metal normal"
-  "Oak_Reflection_Color_AO Oak_Reflection_Color_Normal Oak_Normal"    => "oak-reflection-color ao"
-  "Oak_Specular Oak_Specular_Color Oak_Specular_Roughness Oak_Normal" => "?has_rival"
-  "Oak_R Oak_N Oak_D Oak_ReflectionGlossiness"                        => "?ambiguous_letter"
-  "Oak_ReflectionGlossiness_Inverted Oak_Normal"                      => "?inverted"
+test landing {
+  "ReflectionColor_Oak", "Normal_Oak"                                    => "oak specular"
+  "Oak_ReflectionColor_1013", "Oak_Normal_1013 Oak_Color_1001"           => "oak specular"
+  "Oak/ReflectionColor", "Oak/Normal"                                    => "oak specular"
+  "Rough_Metal_Normal", "Rough_Metal_ReflectionColor"                    => "rough-metal normal"
+  "Oak_Reflection_Color_AO", "Oak_Reflection_Color_Normal Oak_Normal"    => "oak-reflection-color ao"
+  "Oak_Specular", "Oak_Specular_Color Oak_Specular_Roughness Oak_Normal" => "?has_rival"
+  "Oak_R", "Oak_N Oak_D Oak_ReflectionGlossiness"                        => "?ambiguous_letter"
+  "Oak_ReflectionGlossiness_Inverted", "Oak_Normal"                      => "?inverted"
 }
 
 table ColorSpace | written: Str {
@@ -512,19 +498,19 @@ test "a color space after the property never changes where an image lands" (
 }
 
 test "a color space only counts whole, and after the property" {
-  expect landing_of_first("Utility_Raw_Color_aCeS.AcEsCg") == "utility-raw color"
-  expect landing_of_first("Metal_Utility_Raw_Color Metal_Albedo") == "metal-utility-raw color"
-  expect landing_of_first("Color_Utility_Pole_Utility-Raw") == "utility-pole color"
-  expect landing_of_first("a_Color_ACES") == "a-aces color"
-  expect landing_of_first("a_Color_Utility_Linear") == "a-utility color"
-  expect landing_of_first("a_Color_Utility_Rawhide") == "a-utility-rawhide color"
+  expect landing("Utility_Raw_Color_aCeS.AcEsCg") == "utility-raw color"
+  expect landing("Metal_Utility_Raw_Color", "Metal_Albedo") == "metal-utility-raw color"
+  expect landing("Color_Utility_Pole_Utility-Raw") == "utility-pole color"
+  expect landing("a_Color_ACES") == "a-aces color"
+  expect landing("a_Color_Utility_Linear") == "a-utility color"
+  expect landing("a_Color_Utility_Rawhide") == "a-utility-rawhide color"
 }
 
 test "a color space doesn't hide an image from its siblings" {
-  expect landing_of_first("a_Color_ACES-ACEScg a_Color_Utility-Raw") == "?has_rival"
-  expect landing_of_first("a_D_ACES-ACEScg a_N_Utility-Raw") == "a color"
-  expect landing_of_first("a_Color_ACES-ACEScg_1011 a_Normal_Utility-Raw_1012") == "a color"
-  expect landing_of_first("a_ReflectionColor_ACES-ACEScg a_Normal_Utility-Raw") == "a specular"
+  expect landing("a_Color_ACES-ACEScg", "a_Color_Utility-Raw") == "?has_rival"
+  expect landing("a_D_ACES-ACEScg", "a_N_Utility-Raw") == "a color"
+  expect landing("a_Color_ACES-ACEScg_1011", "a_Normal_Utility-Raw_1012") == "a color"
+  expect landing("a_ReflectionColor_ACES-ACEScg", "a_Normal_Utility-Raw") == "a specular"
 }
 
 // A map of each kind that its words could disturb, and where it lands.
@@ -572,11 +558,11 @@ test "the N and the R that odd capitals split off aren't letters for properties"
 }
 
 test "Non-Color stays in the name unless it follows the property's word" {
-  expect landing_of_first("Non_Color_Primer_Albedo") == "non-color-primer color"
-  expect landing_of_first("Oak_Non-Color_Normal") == "oak-non-color normal"
-  expect landing_of_first("Normal/Oak_Non-Color") == "oak-non-color normal"
-  expect landing_of_first("Non_Color_Primer_Thickness") == "?no_property"
-  expect landing_of_first("Cannon_Color") == "cannon color"
+  expect landing("Non_Color_Primer_Albedo") == "non-color-primer color"
+  expect landing("Oak_Non-Color_Normal") == "oak-non-color normal"
+  expect landing("Normal/Oak_Non-Color") == "oak-non-color normal"
+  expect landing("Non_Color_Primer_Thickness") == "?no_property"
+  expect landing("Cannon_Color") == "cannon color"
 }
 
 table IdMap  | written: Str {
@@ -611,10 +597,10 @@ test "an ID map stays unfiled, and changes nothing for the rest of its pack" (
 test "a name has to end in Color ID, apart from its resolution and its tile" {
   id_map =
     each("a_ColorID_4K", "a_ColorID_4096", "a_Color_2048_ID", "a_ColorID_1013", "Color/a_ColorID")
-  expect landing_of_first("{id_map} a_Normal") == "?no_property"
-  expect landing_of_first("a_Color_ID_2 a_Normal") == "a-id-2 color"
-  expect landing_of_first("a_Color_Orchid a_Normal") == "a-orchid color"
-  expect landing_of_first("Color_ID_Card_Albedo Color_ID_Card_Normal") == "color-id-card color"
+  expect landing("{id_map}", "a_Normal") == "?no_property"
+  expect landing("a_Color_ID_2", "a_Normal") == "a-id-2 color"
+  expect landing("a_Color_Orchid", "a_Normal") == "a-orchid color"
+  expect landing("Color_ID_Card_Albedo", "Color_ID_Card_Normal") == "color-id-card color"
   expect tiles_of("a_Color.1001.png a_ColorID_4K.1002.png") == "a@1001"
 }
 
@@ -640,7 +626,7 @@ test "an unusual measure in a folder's name is only dropped if the list agrees w
   (outer, label) = (each("", "Pack/"), each("", "_2K"))
   color = "{outer}Slate_{measure.written}/Color.png"
   normal = "{outer}Slate_{measure.written}/Normal{label}.png"
-  usual = Dimensions { width: 2048, height: 2048 }
+  usual = square(2048)
   agreed = Dimensions { width: measure.width, height: measure.height }
   dimensions = Map.of_pairs([(color, if is_agreed { agreed } else { usual }), (normal, usual)])
 
@@ -655,7 +641,7 @@ test "a usual resolution in a folder's name is dropped, whatever the list says" 
 }
 
 test "an ID map isn't a color variant where the seller abbreviates" {
-  expect landing_of_first("Oak_COL_ID Oak_COL Oak_NRM Oak_GLOSS") == "?no_property"
+  expect landing("Oak_COL_ID", "Oak_COL Oak_NRM Oak_GLOSS") == "?no_property"
 }
 
 const color_words = "Color,Col,Clr,Base Col,Albedo,Alb,Diffuse,Diff,Dif,Diffuse Color"

@@ -1,7 +1,8 @@
+import ./samples { square }
+
 test "a name gives the material, property, resolution and tile" {
-  square = Dimensions { width: 2048, height: 2048 }
   wide = Dimensions { width: 2048, height: 1024 }
-  expect Slot { property: :color, size: square, tile: none }.file_name("oak", "png")
+  expect Slot { property: :color, size: square(2048), tile: none }.file_name("oak", "png")
     == "oak_color_2k.png"
   expect Slot { property: :normal_gl, size: wide, tile: "1002" }.file_name("oak", "exr")
     == "oak_normal-gl_2048x1024.1002.exr"

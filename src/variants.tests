@@ -1,16 +1,6 @@
 import ./doubts { Doubt }
-import ./samples { Stuff }
+import ./samples { Stuff, group_files, group_paths, square }
 import ./sets { Grouping }
-import ./sizes { Dimensions }
-
-// The list gives 2K for each image, apart from the BMP files, which it leaves out.
-fn group_paths(paths: [Text], links: [Text] = []) -> Grouping {
-  listed = paths.filter(path => not path.ends_with(".bmp"))
-  dimensions = Map.of(listed, path => (path, Dimensions { width: 2048, height: 2048 }))
-  var readings = packs.read_all(paths, dimensions, "Downloads")
-  readings.set_aside(links, :not_a_file)
-  sets.group(readings, [])
-}
 
 // Whether the set that has this color has any other image.
 fn has_borrowed(grouping: Grouping, color: Str) -> Bool {
@@ -68,7 +58,7 @@ fn expect_slots_held(images: [Flawed]) {
     if image.cover is :uncovered and image.is_in_pack { reasons[path] = image.flaw.doubt }
   }
 
-  grouping = group_paths(paths, links)
+  grouping = group_paths(paths, links: links)
   for path, doubt in reasons { expect grouping.doubts[path] == doubt }
   holders = images.filter(image => image.is_in_pack and image.flaw.holds_slot)
   for stuff in Stuff.all {
@@ -111,9 +101,8 @@ test "a variant's own image holds its slot, wherever the words of its name come 
 test "a name in doubt leaves the same sets as a list that disagrees" {
   base = each("Oak_NRM", "Oak_NRM Oak_COL")
   stems = "{base} {each("Oak_COL_Wet", "Oak_COL_Wet Oak_COL_Dry")}"
-  paths: List<Text> = stems.words().map(stem => "Pack/{stem}.png")
-  expect group_paths(paths + ["Pack/Oak_NRM_Wet_Inverted.png"]).sets
-    == group_paths(paths + ["Pack/Oak_NRM_Wet_4K.png"]).sets
+  expect group_files("{stems} Oak_NRM_Wet_Inverted").sets
+    == group_files("{stems} Oak_NRM_Wet_4K").sets
 }
 
 test "one image has to have every word of the variant's name, and a label has none" {
@@ -124,8 +113,7 @@ test "one image has to have every word of the variant's name, and a label has no
     "Oak_AO_VAR1_Inverted_2K_u2_v2",
   )
 
-  paths: List<Text> = "Oak_COL_VAR2 Oak_NRM {stems}".words().map(stem => "Pack/{stem}.png")
-  expect has_borrowed(group_paths(paths), paths[0])
+  expect has_borrowed(group_files("Oak_COL_VAR2 Oak_NRM {stems}"), "Pack/Oak_COL_VAR2.png")
 }
 
 // The property goes in place of the *. `is_bare` is whether the name has no other word.
@@ -193,11 +181,7 @@ test "a lender with no color keeps its folder for a map that it can't lend" {
     "Oak/Normal.png",
     "Oak/Oak_AO{each("", "_4K", "_2048")}.png",
   ]
-  var readings = packs.read_all(
-    paths,
-    Map.of(paths[..2], path => (path, Dimensions { width: 8, height: 8 })),
-    "",
-  )
+  var readings = packs.read_all(paths, Map.of(paths[..2], path => (path, square(8))), "")
   expect sets.group(readings, []).sets.map(set => set.material.name) == ["oak", "var1"]
   readings.skip(Map.of_pairs([(paths[2], 1)]))
   expect sets.group(readings, []).sets.map(set => set.material.name) == ["var1"]
