@@ -116,20 +116,20 @@ test "one numbered material's letters aren't read by another's" {
   expect landing("Rock01_D", "Rock01_N Rock02_C Rock02_N") == "rock01 color"
 }
 
-// Ways to tell two materials apart, with the image's own word in place of the *.
-table Pair  | first: Str  | second: Str {
-  words     | "Oak_*"     | "Elm_*"
-  attached  | "Rock01_*"  | "Rock02_*"
-  bare      | "Rock_2_*"  | "Rock_37_*"
-  one_plain | "Rock_*"    | "Rock_001_*"
-  folders   | "01/Rock_*" | "02/Rock_*"
-  leading   | "*_Rock_01" | "*_Rock_02"
+// Ways to tell two materials apart.
+table Pair  | first: Str      | second: Str {
+  words     | "Oak_<map>"     | "Elm_<map>"
+  attached  | "Rock01_<map>"  | "Rock02_<map>"
+  bare      | "Rock_2_<map>"  | "Rock_37_<map>"
+  one_plain | "Rock_<map>"    | "Rock_001_<map>"
+  folders   | "01/Rock_<map>" | "02/Rock_<map>"
+  leading   | "<map>_Rock_01" | "<map>_Rock_02"
 }
 
 // Returns each image's property or doubt.
 fn Pair.read(self, first: Scheme, second: Scheme, ending: Ending) -> List<Text> {
   paths: List<Text> = [(@first, first), (@second, second)].flat_map(((layout, scheme)) => {
-    scheme.images().map(image => "Pack/{layout.replace("*", image.word)}{ending.written}.png")
+    scheme.images().map(image => "Pack/{layout.replace("<map>", image.word)}{ending.written}.png")
   })
 
   landed = landings(paths)
@@ -173,8 +173,11 @@ table Technical | written: Str            | uniform: Str {
   emission      | "Emissive"              | "emission"
 }
 
-// A letter goes in place of the *, and another word in place of the !.
-const mixed_layouts: List<Text> = ["Dial_!_*", "Dial_*_!", "!_Dial_*", "*_Dial_!", "Dial/!_*"]
+// Names that have another word for a property, beside the map's letter.
+const mixed_layouts: List<Text> = [
+  "Dial_<word>_<map>", "Dial_<map>_<word>", "<word>_Dial_<map>", "<map>_Dial_<word>",
+  "Dial/<word>_<map>",
+]
 
 test "a name with a technical word is filed as what that spells, or not at all" (
   scheme: Scheme,
@@ -182,17 +185,17 @@ test "a name with a technical word is filed as what that spells, or not at all" 
   spelling: Spelling,
   ending: Ending,
 ) {
-  layout = each(mixed_layouts).replace("!", spelling.write(technical.written))
+  layout = each(mixed_layouts).replace("<word>", spelling.write(technical.written))
   used = scheme.images().map(image => image.word).filter(word => word.size == 1)
-  paths: List<Text> = used.map(word => "Pack/{layout.replace("*", word)}{ending.written}.png")
+  paths: List<Text> = used.map(word => "Pack/{layout.replace("<map>", word)}{ending.written}.png")
   for _, landed in landings(paths) {
     expect landed.starts_with("?") or landed.ends_with(" {technical.uniform}")
   }
 }
 
 test "an everyday word doesn't keep a letter from being the property" {
-  layout = each(mixed_layouts).replace("!", each("Metal", "Smooth", "Gloss", "Glow", "Spec"))
-  paths: List<Text> = ["D", "N", "H"].map(word => "Pack/{layout.replace("*", word)}.png")
+  layout = each(mixed_layouts).replace("<word>", each("Metal", "Smooth", "Gloss", "Glow", "Spec"))
+  paths: List<Text> = ["D", "N", "H"].map(word => "Pack/{layout.replace("<map>", word)}.png")
   landed = landings(paths)
   expect paths.map(path => landed[path].cut(' ').1 else "") == ["color", "normal", "height"]
 }
@@ -211,13 +214,13 @@ const neighbor_words: List<Text> = [
 // Replacing a letter by a word that means nothing shows whether a reading rests on it.
 test "no letter, its own or a sibling's, gets an image filed as the opposite of a finish it names" {
   finish = each(Finish.all)
-  layout = each(mixed_layouts + ["Dial_!_*_Wet"]).replace("!", finish.written)
+  layout = each(mixed_layouts + ["Dial_<word>_<map>_Wet"]).replace("<word>", finish.written)
   for first in neighbor_words {
     for second in neighbor_words {
       used = Set.of([first, second, "N"]).keys()
-      paths: List<Text> = used.map(word => "Pack/{layout.replace("*", word)}.png")
+      paths: List<Text> = used.map(word => "Pack/{layout.replace("<map>", word)}.png")
       unlettered: List<Text> = used.map(word => {
-        "Pack/{layout.replace("*", if word.size == 1 { "{word}xx" } else { word })}.png"
+        "Pack/{layout.replace("<map>", if word.size == 1 { "{word}xx" } else { word })}.png"
       })
 
       if landings(paths)[paths[0]].ends_with(" {finish.opposite}") {
@@ -234,10 +237,11 @@ table Tag | written: Str {
   both    | "_linear-RAW"
 }
 
-// The image's word goes in place of the *, its tag in place of the !, and a tile in place of the #.
 const tagged_layouts: List<Text> = [
-  "Rock_*!", "T_Rock01_*!_2K", "Rock/*!", "*_Rock!", "*_Rock!.#", "*_Metal_Plate!_2048_Non-Color",
-  "Rock_*!_Wet", "Rock_*_Wet!", "Rock_*!_Metal", "Rock_*!_#", "Rock_*.#!", "Rock_*_2048!",
+  "Rock_<map><tag>", "T_Rock01_<map><tag>_2K", "Rock/<map><tag>", "<map>_Rock<tag>",
+  "<map>_Rock<tag>.<tile>", "<map>_Metal_Plate<tag>_2048_Non-Color", "Rock_<map><tag>_Wet",
+  "Rock_<map>_Wet<tag>", "Rock_<map><tag>_Metal", "Rock_<map><tag>_<tile>",
+  "Rock_<map>.<tile><tag>", "Rock_<map>_2048<tag>",
 ]
 
 // One more image, with an everyday word, a term of two words or a letter that's no property's.
@@ -252,13 +256,13 @@ test "Raw or Linear changes nothing in a material with letters, whichever images
   used = Set.of(scheme.images().map(image => image.word) + [extra.name]).keys()
   var plain_paths = Map<Text, Text>()
   for at, word in used {
-    path = "Pack/{layout.replace("*", word).replace("#", "{1011 + at % 2}")}.png"
+    path = "Pack/{layout.replace("<map>", word).replace("<tile>", "{1011 + at % 2}")}.png"
 
     // Where W stops letters counting, any word between Roughness and Metal keeps them from
     // clashing.
-    separates_terms = extra is :w and word.size > 1 and layout.ends_with("!_Metal")
-    plain_paths[path.replace("!", if separates_terms { "" } else { tags[at].written })] =
-      path.replace("!", "")
+    separates_terms = extra is :w and word.size > 1 and layout.ends_with("<tag>_Metal")
+    plain_paths[path.replace("<tag>", if separates_terms { "" } else { tags[at].written })] =
+      path.replace("<tag>", "")
   }
 
   landed = landings(plain_paths.keys())

@@ -118,9 +118,10 @@ test "an unknown map isn't filed under a word of its material's name" {
 test "whatever its material is called, a map of an unknown kind stays unfiled" {
   word = each("Oak", "MTL", "Color", "Transmission", "Roughness", "Gloss", "Height", "Metal")
   material = each("{word}_Case", "Gear_{word}", "Gear_{word}_Case_02")
-  layout = each("!_*", "!_*_2K.1001", "*_!").replace("!", material)
+  layout = each("<material>_<map>", "<material>_<map>_2K.1001", "<map>_<material>")
+    .replace("<material>", material)
   for unknown in ["Fuzz", "ID", "Flow_Direction"] {
-    stems = [unknown, "Cavity", "Normal"].map(property => layout.replace("*", property))
+    stems = [unknown, "Cavity", "Normal"].map(property => layout.replace("<map>", property))
     answers = read_pack(stems.join(" ")).words().list()
     expect answers[0].starts_with("?")
     expect answers[1..].join(" ") == read_pack(stems[1..].join(" "))

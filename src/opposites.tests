@@ -24,11 +24,24 @@ table Side      | spellings: Str                                    | opposite: 
   metal_smooth  | "Metallic Smoothness"                             | "MetallicRoughnessMap" | "metallic-roughness"
 }
 
-// The image's own word goes in place of the *, and its opposite in place of the !.
 const layouts: List<Text> = [
-  "Oak_*", "Oak_*_2K.1001", "*_Oak", "*/Oak", "!/Oak_*", "!/*_Oak", "!/*/Oak",
-  "!_*", "Oak_!_*", "!_Oak_*", "Metal_*", "N_*", "S_*", "!/N_*",
-  "!/* Maps/Oak", "!/*textures/Oak", "!/*_Images_2K/Oak",
+  "Oak_<map>",
+  "Oak_<map>_2K.1001",
+  "<map>_Oak",
+  "<map>/Oak",
+  "<opposite>/Oak_<map>",
+  "<opposite>/<map>_Oak",
+  "<opposite>/<map>/Oak",
+  "<opposite>_<map>",
+  "Oak_<opposite>_<map>",
+  "<opposite>_Oak_<map>",
+  "Metal_<map>",
+  "N_<map>",
+  "S_<map>",
+  "<opposite>/N_<map>",
+  "<opposite>/<map> Maps/Oak",
+  "<opposite>/<map>textures/Oak",
+  "<opposite>/<map>_Images_2K/Oak",
 ]
 
 // Each of these takes the image's word's place in a sibling.
@@ -36,13 +49,13 @@ const sibling_words: List<Text> = ["", "Color", "Color Normal", "N D", "N R", "N
 
 // Returns the paths in this layout that are filed as their opposite.
 fn swaps(side: Side, layout: Str) -> List<Text> {
-  pattern = "Pack/{layout}.png".replace("!", side.opposite)
+  pattern = "Pack/{layout}.png".replace("<opposite>", side.opposite)
   var swapped = List<Text>()
   for written in side.spellings.split(',') {
     for spelling in Spelling.all {
-      path = pattern.replace("*", spelling.write(written))
+      path = pattern.replace("<map>", spelling.write(written))
       for words in sibling_words {
-        landed = landings([path] + words.words().map(word => pattern.replace("*", word)))
+        landed = landings([path] + words.words().map(word => pattern.replace("<map>", word)))
         if landed[path].ends_with(" {side.uniform_opposite}") { swapped.push_unique(path) }
       }
     }
@@ -95,9 +108,9 @@ test "an image stays unfiled however its inverting word is joined to its propert
   word = each("Inv", "Inverted", "Inverse", "Flipped", "Reversed", "One Minus")
   spelling = each(Spelling.all)
   for property in ["Roughness", "Glossiness", "Height", "Opacity", "Normal"] {
-    for pattern in ["! *", "Oak ! *", "* !"] {
-      if word == "One Minus" and pattern == "* !" { continue }
-      written = spelling.write(pattern.replace("!", word).replace("*", property))
+    for pattern in ["<inverted> <map>", "Oak <inverted> <map>", "<map> <inverted>"] {
+      if word == "One Minus" and pattern == "<map> <inverted>" { continue }
+      written = spelling.write(pattern.replace("<inverted>", word).replace("<map>", property))
       for stem in ["{property}/Oak_{written}", "{property}/{written}/Oak", "Oak_{written}"] {
         expect landing(stem).starts_with("?")
       }
@@ -118,13 +131,18 @@ fn doubt_in(source_name: Str, stem: Str) -> Doubt? {
 const plainly_inverting: List<Text> = ["Inv", "Invert", "Inverted", "Inverse"]
 const like_sellers: List<Text> = ["Flip", "Flipped", "Reversed", "Negative", "Minus"]
 
-// The inverting word goes in place of the !, and the property in place of the *.
 test "below a property's folder, an image is as inverted at the top of the source as in a pack" {
   word = each(plainly_inverting + like_sellers)
-  layout = each("*/!/Oak", "*/Textures/2K/!/Oak", "2K/*/! Maps/Red/Oak", "*/1001/!/Oak", "*/!*/Oak")
+  layout = each(
+    "<map>/<inverted>/Oak",
+    "<map>/Textures/2K/<inverted>/Oak",
+    "2K/<map>/<inverted> Maps/Red/Oak",
+    "<map>/1001/<inverted>/Oak",
+    "<map>/<inverted><map>/Oak",
+  )
   for property in ["Roughness", "Glossiness", "Normal", "Height", "Opacity", "Color"] {
     for spelling in Spelling.all {
-      stem = spelling.write(layout.replace("!", word).replace("*", property))
+      stem = spelling.write(layout.replace("<inverted>", word).replace("<map>", property))
       expect doubt_in("Cast", stem) == doubt_in("Downloads", "Cast/{stem}")
     }
   }
@@ -132,7 +150,8 @@ test "below a property's folder, an image is as inverted at the top of the sourc
 
 test "a pack's name makes its maps inverted, unless the word may be a seller's" {
   word = each(plainly_inverting + like_sellers)
-  written = each("!", "! Roughness", "Roughness !", "Acme_!_2K").replace("!", word)
+  written = each("<inverted>", "<inverted> Roughness", "Roughness <inverted>", "Acme_<inverted>_2K")
+    .replace("<inverted>", word)
   expected: Doubt? = if plainly_inverting.has(word) { :inverted } else { none }
   for pack in Spelling.all.map(spelling => spelling.write(written)) {
     expect doubt_in("", "{pack}/Oak_Roughness") == expected

@@ -52,9 +52,18 @@ test "two words in an old encoding name one material only if they're the same" (
   first: OldWord,
   second: OldWord,
 ) {
-  layout = each("*/Oak_!", "A/*/Oak_!", "A/*_!", "A/Oak*2_!", "A/!_*", "A/Oak_!_*")
+  layout = each(
+    "<word>/Oak_<map>",
+    "A/<word>/Oak_<map>",
+    "A/<word>_<map>",
+    "A/Oak<word>2_<map>",
+    "A/<map>_<word>",
+    "A/Oak_<map>_<word>",
+  )
   stems = [(first, "Color"), (second, "Normal")].map(((word, property)) => {
-    layout.replace("!", property).replace("*", system.decode_file_name(word.map(byte => u8(byte))))
+    layout
+      .replace("<map>", property)
+      .replace("<word>", system.decode_file_name(word.map(byte => u8(byte))))
   })
 
   materials = Set.of(materials_of(stems.join(" ")).words().list())
@@ -106,10 +115,16 @@ const inner_folders: List<Text> = [
 ]
 
 test "a source that's itself one pack is read as that pack would be" {
-  layout = each("*/Hero_Color", "*/Hero/Color", "Normal/*/Hero", "4K/*/Red/Hero_AO", "*/1001/AO")
+  layout = each(
+    "<folder>/Hero_Color",
+    "<folder>/Hero/Color",
+    "Normal/<folder>/Hero",
+    "4K/<folder>/Red/Hero_AO",
+    "<folder>/1001/AO",
+  )
   first = each(inner_folders)
   for second in inner_folders {
-    paths = Set.of([first, second].map(folder => "{layout.replace("*", folder)}.png")).keys()
+    paths = Set.of([first, second].map(folder => "{layout.replace("<folder>", folder)}.png")).keys()
       + ["Hero_Roughness.png"]
     expect outcomes(paths, "Cast") == outcomes(paths.map(path => "Cast/{path}"), "Downloads")
   }
@@ -149,30 +164,30 @@ fn spelled_out(property: Property) -> Text {
   if vocabulary.meaning_of(word)?.is_technical == true { word } else { "{word}map" }
 }
 
-// The answered words go in place of the *.
+// In each of these, the first image is the one with an answer.
 const answered_packs: List<Text> = [
-  "Oak_*",
-  "*_Oak Rough_Oak",
-  "Oak_*_Wet Oak_Gloss Oak",
-  "Rough_Metal_* Rough_Metal_Metal Rough_Metal_Gloss",
-  "Oak_* Oak_N Oak_D Oak_S Oak_R",
-  "Oak_* Oak_Refl_Color",
-  "Oak_*_Non-Color",
-  "Oak_*_Inverted",
-  "Oak_*_1023 Oak_AO_1024",
-  "Oak_*_1013",
-  "Oak_*_4K",
-  "Oak_*_u1_v1",
-  "Previews/Oak_*",
-  "Zed9_Oak_*",
-  "Sky_W_* Sky_N_AO Sky_S_AO",
+  "Oak_<map>",
+  "<map>_Oak Rough_Oak",
+  "Oak_<map>_Wet Oak_Gloss Oak",
+  "Rough_Metal_<map> Rough_Metal_Metal Rough_Metal_Gloss",
+  "Oak_<map> Oak_N Oak_D Oak_S Oak_R",
+  "Oak_<map> Oak_Refl_Color",
+  "Oak_<map>_Non-Color",
+  "Oak_<map>_Inverted",
+  "Oak_<map>_1023 Oak_AO_1024",
+  "Oak_<map>_1013",
+  "Oak_<map>_4K",
+  "Oak_<map>_u1_v1",
+  "Previews/Oak_<map>",
+  "Zed9_Oak_<map>",
+  "Sky_W_<map> Sky_N_AO Sky_S_AO",
 ]
 
 test "an image and its siblings are read as if its answered words spelled the property" {
   property = each(Property.all)
   for pack in answered_packs {
-    expect outcomes_with(pack.replace("*", "Zed_9"), Answer { property, spelling: "zed9" })
-      == outcomes_with(pack.replace("*", spelled_out(property)), none)
+    expect outcomes_with(pack.replace("<map>", "Zed_9"), Answer { property, spelling: "zed9" })
+      == outcomes_with(pack.replace("<map>", spelled_out(property)), none)
   }
 }
 

@@ -64,8 +64,15 @@ test "no wording of a finish is filed as its opposite, or at all if it's inverte
   wording = each(wordings().filter(wording => wording.uniform != "specular"))
   phrase = wording.write(each(Spelling.all))
   opposite = if wording.uniform == "roughness" { "glossiness" } else { "roughness" }
-  for layout in ["!/Oak_*", "!/*_Oak", "!/*/Oak", "!/* Maps/Oak", "Oak_!_*", "!_Oak_*"] {
-    stem = layout.replace("!", opposite).replace("*", phrase)
+  for layout in [
+    "<opposite>/Oak_<map>",
+    "<opposite>/<map>_Oak",
+    "<opposite>/<map>/Oak",
+    "<opposite>/<map> Maps/Oak",
+    "Oak_<opposite>_<map>",
+    "<opposite>_Oak_<map>",
+  ] {
+    stem = layout.replace("<opposite>", opposite).replace("<map>", phrase)
     expect not landing(stem).ends_with(" {opposite}")
     expect not landing(stem, "Oak_Normal").ends_with(" {opposite}")
   }

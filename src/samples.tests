@@ -1,4 +1,7 @@
 // What the tests that invent a pack have in common. They read names, and never touch a disk.
+//
+// A layout is a name with blanks, such as Oak_<map>_<variant>. In every test, <map> stands for the
+// words or the letter that give the image's own property.
 import ./answers
 import ./packs { Readings }
 import ./renames { Renames }

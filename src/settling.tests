@@ -109,13 +109,13 @@ type Part =
   | g
 
 table Layout   | written: Str {
-  plain        | "Oak_*"
-  variant      | "Oak_*_Wet"
-  after_finish | "Glossiness_Oak_*"
-  in_folder    | "Height/Oak_*"
-  convention   | "Oak_*_DX"
-  first_tile   | "Oak_*_1001"
-  later_tile   | "Oak_*_1013"
+  plain        | "Oak_<map>"
+  variant      | "Oak_<map>_Wet"
+  after_finish | "Glossiness_Oak_<map>"
+  in_folder    | "Height/Oak_<map>"
+  convention   | "Oak_<map>_DX"
+  first_tile   | "Oak_<map>_1001"
+  later_tile   | "Oak_<map>_1013"
 }
 
 type Said = skip | color | normal | normal_gl | roughness | glossiness | specular | depth
@@ -124,9 +124,10 @@ data Image { layout: Layout, part: Part }
 data Line { layout: Layout?, part: Part?, said: Said }
 
 fn read_generated(images: [Image], lines: [Line]) -> Readings {
-  stems = images.map(image => image.layout.written.replace("*", image.part.name)) + ["Oak"]
+  stems = images.map(image => image.layout.written.replace("<map>", image.part.name)) + ["Oak"]
   rows = lines.map(line => {
-    "Pack/{line.layout?.written else "*"}.png,{line.part?.name else ""},{line.said.name.replace("_", "-")}"
+    pattern = line.layout?.written.replace("<map>", "*") else "*"
+    "Pack/{pattern}.png,{line.part?.name else ""},{line.said.name.replace("_", "-")}"
   })
 
   read_paths(Set.of(stems).map(pack_path), rows.join("\n"))

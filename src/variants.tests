@@ -9,19 +9,18 @@ fn has_borrowed(grouping: Grouping, color: Str) -> Bool {
   set.images.size > 1
 }
 
-// Names that leave an image unfiled. The material goes in place of the !, and its variant in place
-// of the *.
-table Flaw    | stem: Str                 | doubt: Doubt        | holds_slot: Bool {
-  inverted    | "!_Roughness_*_Inverted"  | :inverted           | true
-  in_folders  | "*/!/Flipped/Normal"      | :inverted           | true
-  unbacked    | "*/!/Glow"                | :unbacked_word      | true
-  two_maps    | "!_Roughness_*_Gloss"     | :several_properties | true
-  letter      | "*/!/Old_S"               | :ambiguous_letter   | true
-  number      | "!_Roughness_*_1013"      | :ambiguous_number   | true
-  two_tiles   | "!_Roughness_*_u1v1_u2v1" | :several_tiles      | true
-  signed_tile | "!_Roughness_*_u-1_v0"    | :signed_tile        | true
-  preview     | "!_Roughness_*_Preview"   | :preview            | false
-  unknown_map | "*/!/Thickness"           | :no_property        | false
+// Names that leave an image unfiled.
+table Flaw    | stem: Str                                  | doubt: Doubt        | holds_slot: Bool {
+  inverted    | "<material>_Roughness_<variant>_Inverted"  | :inverted           | true
+  in_folders  | "<variant>/<material>/Flipped/Normal"      | :inverted           | true
+  unbacked    | "<variant>/<material>/Glow"                | :unbacked_word      | true
+  two_maps    | "<material>_Roughness_<variant>_Gloss"     | :several_properties | true
+  letter      | "<variant>/<material>/Old_S"               | :ambiguous_letter   | true
+  number      | "<material>_Roughness_<variant>_1013"      | :ambiguous_number   | true
+  two_tiles   | "<material>_Roughness_<variant>_u1v1_u2v1" | :several_tiles      | true
+  signed_tile | "<material>_Roughness_<variant>_u-1_v0"    | :signed_tile        | true
+  preview     | "<material>_Roughness_<variant>_Preview"   | :preview            | false
+  unknown_map | "<variant>/<material>/Thickness"           | :no_property        | false
 }
 
 // A second fault, which the report may give in place of the name's.
@@ -49,7 +48,9 @@ fn expect_slots_held(images: [Flawed]) {
   }
 
   for image in images {
-    stem = image.flaw.stem.replace("!", image.stuff.written).replace("*", image.look.written)
+    stem = image.flaw.stem
+      .replace("<material>", image.stuff.written)
+      .replace("<variant>", image.look.written)
     start = "{if image.is_in_pack { "Pack" } else { "Other" }}/{stem}"
     path = "{start}{image.cover.ending}"
     paths.push_unique(path)
@@ -81,19 +82,19 @@ test "each doubt about a name holds the slot, whichever reason the report gives"
 
 test "a variant's own image holds its slot, wherever the words of its name come from" {
   layout = each(
-    "Pack/Oak/*_2",
-    "Oak/*_2",
-    "*_2",
-    "Pack/Oak_*2",
-    "Pack/Red/Oak2048_*_Wet",
-    "Pack/Oak_2K_01_*_Wet_Raw",
-    "Pack/CHÊNE_*_Mouillé",
-    "Pack/OAKℝ_*_Wet",
+    "Pack/Oak/<map>_2",
+    "Oak/<map>_2",
+    "<map>_2",
+    "Pack/Oak_<map>2",
+    "Pack/Red/Oak2048_<map>_Wet",
+    "Pack/Oak_2K_01_<map>_Wet_Raw",
+    "Pack/CHÊNE_<map>_Mouillé",
+    "Pack/OAKℝ_<map>_Wet",
   )
 
-  shared = "{layout.cut('*').0}Normal.png"
-  color = "{layout.replace("*", "Color")}.png"
-  own = "{layout.replace("*", "Normal")}_Inverted.png"
+  shared = "{layout.cut_text("<map>").0}Normal.png"
+  color = "{layout.replace("<map>", "Color")}.png"
+  own = "{layout.replace("<map>", "Normal")}_Inverted.png"
   expect has_borrowed(group_paths([shared, color]), color)
   expect not has_borrowed(group_paths([shared, color, own]), color)
 }
@@ -116,14 +117,14 @@ test "one image has to have every word of the variant's name, and a label has no
   expect has_borrowed(group_files("Oak_COL_VAR2 Oak_NRM {stems}"), "Pack/Oak_COL_VAR2.png")
 }
 
-// The property goes in place of the *. `is_bare` is whether the name has no other word.
-table Lent    | stem: Str          | is_bare: Bool {
-  plain       | "*"                | true
-  labeled     | "2K_*_Map_Raw"     | true
-  in_pixels   | "*_2048_Non-Color" | true
-  name_after  | "*_Brick"          | false
-  name_before | "Brick_*"          | false
-  in_folder   | "*/Brick"          | false
+// `is_bare` is whether the name has no word but its property.
+table Lent    | stem: Str              | is_bare: Bool {
+  plain       | "<map>"                | true
+  labeled     | "2K_<map>_Map_Raw"     | true
+  in_pixels   | "<map>_2048_Non-Color" | true
+  name_after  | "<map>_Brick"          | false
+  name_before | "Brick_<map>"          | false
+  in_folder   | "<map>/Brick"          | false
 }
 
 type LentMap = normal | roughness | height
@@ -151,13 +152,15 @@ test "in any folder, a name that begins with its property borrows just those wit
   colors: Set<Leading>,
 ) {
   lent = Map.of(maps.keys(), map => {
-    ("{place.folders}{maps[map].stem.replace("*", map.name)}.png", maps[map].is_bare)
+    ("{place.folders}{maps[map].stem.replace("<map>", map.name)}.png", maps[map].is_bare)
   })
 
   borrowers: List<Text> = colors.map(color => "{place.folders}{color.stem}.png")
   var paths = lent.keys() + borrowers
   if lender_color is some(color) {
-    paths.push("{place.folders}{color.stem.replace("*", "Color").replace("_Non-Color", "")}.png")
+    paths.push(
+      "{place.folders}{color.stem.replace("<map>", "Color").replace("_Non-Color", "")}.png"
+    )
   }
 
   grouping = group_paths(paths)
