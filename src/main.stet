@@ -197,7 +197,7 @@ fn complain(code: u8, message: Str) -> u8 {
   io.report(code, "texlib: {system.unquoted_line(message)}")
 }
 
-fn main() -> u8 {
+pub fn main() -> u8 {
   // Given a job, it exits with 0 just if all is well and the report was printed.
   claim after cli.read(_, _, _, _, _) returned _ { run called }
   claim if run called {

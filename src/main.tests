@@ -1,79 +1,64 @@
-// These tests run the real main on a simulated machine.
-import file_details
 import server/scenarios {
   CommandResult, check_concurrent, main_host, read_file, run_command, write_file,
 }
+import ./runs {
+  Setup, file, library_files, oak, oak_copies, preview, refusal, write_link, write_list,
+}
+import ./samples { square }
 
-const preview = "in lib --sizes sizes.csv"
-const file = "in lib --sizes sizes.csv --copy"
+test "the preview shows a folder for each material, and what needs attention" with scenarios {
+  setup = Setup {
+    images: oak
+      + ["B/bot_color.1001.png", "B/bot_normal.1001.png", "B/bot_color.1002.png", "B/bot.png"],
+  }
 
-// Starts with these 2K images in the folder "in". Each holds its own path, to tell copies apart.
-fn with_images(images: Str, scene: fn()) {
-  scenarios.run(main, autostart: false, () => {
-    for path in images.words() { write_file("in/{path}", path) }
-    write_file("sizes.csv", images.words().map(path => "{path},2048,2048\n").join(""))
-    scene()
+  setup.play(() => {
+    write_file("in/A/license.txt", "")
+    write_file("in/A/._Oak_COL_2K.jpg", "")
+    write_file("in/A/Oak_AO.png", "")
+    expect run_command(preview) == CommandResult {
+      exit_code: 1,
+      stdout: """
+        a/oak/  complete
+          oak_color_2k.jpg       <- A/Oak_COL_2K.jpg
+          oak_glossiness_2k.jpg  <- A/Oak_GLOSS_2K.jpg
+          oak_normal_2k.png      <- A/Oak_NRM_2K.png
+
+        b/bot/  INCOMPLETE
+          bot_color_2k.1001.png   <- B/bot_color.1001.png
+          bot_color_2k.1002.png   <- B/bot_color.1002.png
+          bot_normal_2k.1001.png  <- B/bot_normal.1001.png
+          missing at 2k, tile 1001: roughness (or glossiness)
+          missing at 2k, tile 1002: normal (or bump or height), roughness (or glossiness)
+
+        Unfiled
+          A/Oak_AO.png: the list of dimensions leaves it out
+          B/bot.png: it looks like a preview
+
+        Materials: 1 complete, 1 incomplete.
+        Images: 6 to copy, 0 already filed, 2 unfiled.
+        Other files, ignored: 2.
+        This is a preview. Add --copy to file them.
+
+        """,
+    }
   })
 }
 
-const oak = "A/Oak_COL_2K.jpg A/Oak_GLOSS_2K.jpg A/Oak_NRM_2K.png"
-
-test "the preview shows a folder for each material, and what needs attention" with scenarios {
-  with_images(
-    "{oak} B/bot_color.1001.png B/bot_normal.1001.png B/bot_color.1002.png B/bot.png",
-    () => {
-      write_file("in/A/license.txt", "")
-      write_file("in/A/._Oak_COL_2K.jpg", "")
-      write_file("in/A/Oak_AO.png", "")
-      expect run_command(preview) == CommandResult {
-        exit_code: 1,
-        stdout: """
-          a/oak/  complete
-            oak_color_2k.jpg       <- A/Oak_COL_2K.jpg
-            oak_glossiness_2k.jpg  <- A/Oak_GLOSS_2K.jpg
-            oak_normal_2k.png      <- A/Oak_NRM_2K.png
-
-          b/bot/  INCOMPLETE
-            bot_color_2k.1001.png   <- B/bot_color.1001.png
-            bot_color_2k.1002.png   <- B/bot_color.1002.png
-            bot_normal_2k.1001.png  <- B/bot_normal.1001.png
-            missing at 2k, tile 1001: roughness (or glossiness)
-            missing at 2k, tile 1002: normal (or bump or height), roughness (or glossiness)
-
-          Unfiled
-            A/Oak_AO.png: the list of dimensions leaves it out
-            B/bot.png: it looks like a preview
-
-          Materials: 1 complete, 1 incomplete.
-          Images: 6 to copy, 0 already filed, 2 unfiled.
-          Other files, ignored: 2.
-          This is a preview. Add --copy to file them.
-
-          """,
-      }
-    },
-  )
-}
-
 test "it exits with 0 only when nothing needs attention" with scenarios {
-  with_images("{oak} A/Oak_NRM_2K.tiff", () => {
+  Setup { images: oak + ["A/Oak_NRM_2K.tiff"] }.play(() => {
     expect run_command(preview).exit_code == 1
     expect run_command("{preview} --prefer TIFF").stdout.contains("a/oak/  complete")
-    write_file("more/Oak_COL_2K.jpg", "")
-    write_file("more/Oak_GLOSS_2K.jpg", "")
-    write_file("more/Oak_NRM_2K.png", "")
-    write_file("more.csv", oak.words().map(path => "{path[2..]},2048,2048\n").join(""))
-    result = run_command("more lib --sizes more.csv")
+    loose: List<Text> = oak.map(path => path[2..])
+    for path in loose { write_file("more/{path}", "") }
+    write_list(loose.map(path => (path, square(2048))))
+    result = run_command("more lib --sizes sizes.csv")
     expect result.exit_code == 0 and result.stdout.starts_with("more/oak/  complete")
   })
 }
 
-fn refusal(message: Str) -> CommandResult {
-  CommandResult { exit_code: 2, stderr: "texlib: {message}\n" }
-}
-
 test "bad input is refused" with scenarios {
-  with_images(oak, () => {
+  Setup { images: oak }.play(() => {
     expect run_command("x lib --sizes sizes.csv") == refusal(`"x": no such file or folder`)
     expect run_command("in lib --sizes x") == refusal(`"x": no such file or folder`)
     expect run_command("{preview} --prefer doc").exit_code == 2
@@ -88,14 +73,8 @@ test "bad input is refused" with scenarios {
   })
 }
 
-const oak_copies: List<(Text, Text)> = [
-  ("lib/a/oak/oak_color_2k.jpg", "A/Oak_COL_2K.jpg"),
-  ("lib/a/oak/oak_glossiness_2k.jpg", "A/Oak_GLOSS_2K.jpg"),
-  ("lib/a/oak/oak_normal_2k.png", "A/Oak_NRM_2K.png"),
-]
-
 test "only --copy writes, and a second run has nothing to do" with scenarios {
-  with_images(oak, () => {
+  Setup { images: oak }.play(() => {
     expect run_command(preview).exit_code == 0
     for (path, _) in oak_copies { expect read_file(path) is none }
 
@@ -111,7 +90,7 @@ test "only --copy writes, and a second run has nothing to do" with scenarios {
 }
 
 test "an image in the library keeps its slot, whatever its format" with scenarios {
-  with_images(oak, () => {
+  Setup { images: oak }.play(() => {
     write_file("lib/a/oak/oak_color_2k.jpg", "A/Oak_COL_2K.JPG")  // The size is the original's.
     write_file("lib/a/oak/oak_normal_2k.exr", "mine")
     result = run_command(file)
@@ -124,7 +103,7 @@ test "an image in the library keeps its slot, whatever its format" with scenario
 }
 
 test "a shorter or a longer file in the library isn't taken for the copy" with scenarios {
-  with_images(oak, () => {
+  Setup { images: oak }.play(() => {
     write_file("lib/a/oak/oak_color_2k.jpg", each("", "A/Oak_COL", "A/Oak_COL_2K.jpg and more"))
     result = run_command(file)
     expect result.exit_code == 1
@@ -133,7 +112,7 @@ test "a shorter or a longer file in the library isn't taken for the copy" with s
 }
 
 test "a folder that's named like an image doesn't complete a set" with scenarios {
-  with_images("A/Oak_COL_2K.jpg A/Oak_NRM_2K.png", () => {
+  Setup { images: ["A/Oak_COL_2K.jpg", "A/Oak_NRM_2K.png"] }.play(() => {
     write_file("lib/a/oak/oak_roughness_2k.png/notes.txt", "")
     result = run_command(preview)
     expect result.exit_code == 1 and result.stdout.starts_with("a/oak/  INCOMPLETE")
@@ -143,7 +122,7 @@ test "a folder that's named like an image doesn't complete a set" with scenarios
 }
 
 test "an image that can't be copied leaves its set incomplete" with scenarios {
-  with_images(oak, () => {
+  Setup { images: oak }.play(() => {
     main_host().edit_disk(disk => { disk.denied = ["lib/a/oak/oak_color_2k.jpg"] })
     result = run_command(file)
     expect result.exit_code == 3 and result.stderr == "texlib: 1 image couldn't be copied\n"
@@ -153,13 +132,13 @@ test "an image that can't be copied leaves its set incomplete" with scenarios {
 }
 
 test "two runs at once don't fill one slot twice" with scenarios {
-  with_images("A/oak_color.png A/oak_color.jpg", () => {
+  Setup { images: ["A/oak_color.png", "A/oak_color.jpg"] }.play(() => {
     check_concurrent("{file} --prefer png", "{file} --prefer jpg")
   })
 }
 
 test "whatever fails, no copy is partial, and another run finishes the job" with scenarios {
-  with_images(oak, () => {
+  Setup { images: oak }.play(() => {
     simulate(() => { _ = run_command(file) })
     for (path, original) in oak_copies { expect (read_file(path) else original) == original }
 
@@ -170,31 +149,21 @@ test "whatever fails, no copy is partial, and another run finishes the job" with
   })
 }
 
-// Each image comes with the side that the list gives it, or none if the list leaves it out.
-fn expect_preview(images: [(Text, Int?)], exit_code: u8, stdout: Str) {
-  scenarios.run(main, autostart: false, () => {
-    var list = ""
-    for (path, listed) in images {
-      write_file("in/{path}", path)
-      if listed is some(side) { list.add("{path},{side},{side}\n") }
-    }
-
-    write_file("sizes.csv", list)
-    expect run_command(preview) == CommandResult { exit_code, stdout }
-  })
-}
-
 test "a tile is missing if the list disagrees with its images" with scenarios {
-  images: List<(Text, Int?)> = [
-    ("Cast/Hero_BaseColor_4K.1001.png", 4096),
-    ("Cast/Hero_BaseColor_4K.1002.png", 2048),
-    ("Cast/Hero_Normal_4K.1001.png", 4096),
-    ("Cast/Hero_Normal_4K.1002.png", 2048),
-    ("Cast/Hero_Roughness_4K.1001.png", 4096),
-    ("Cast/Hero_Roughness_4K.1002.png", 2048),
-  ]
+  setup = Setup {
+    images: [
+      "Cast/Hero_BaseColor_4K.1001.png", "Cast/Hero_Normal_4K.1001.png",
+      "Cast/Hero_Roughness_4K.1001.png",
+    ],
+    size: square(4096),
+    other_sizes: [
+      ("Cast/Hero_BaseColor_4K.1002.png", square(2048)),
+      ("Cast/Hero_Normal_4K.1002.png", square(2048)),
+      ("Cast/Hero_Roughness_4K.1002.png", square(2048)),
+    ],
+  }
 
-  expect_preview(images, 1, """
+  setup.expect_preview(1, """
     cast/hero/  INCOMPLETE
       hero_color_4k.1001.png      <- Cast/Hero_BaseColor_4K.1001.png
       hero_normal_4k.1001.png     <- Cast/Hero_Normal_4K.1001.png
@@ -214,16 +183,19 @@ test "a tile is missing if the list disagrees with its images" with scenarios {
 }
 
 test "a tile is missing if the list leaves its images out" with scenarios {
-  images: List<(Text, Int?)> = [
-    ("Cast/Hero_BaseColor_4096.1001.png", 4096),
-    ("Cast/Hero_BaseColor_4096.1002.png", none),
-    ("Cast/Hero_Normal_4096.1001.png", 4096),
-    ("Cast/Hero_Normal_4096.1002.png", none),
-    ("Cast/Hero_Roughness_4096.1001.png", 4096),
-    ("Cast/Hero_Roughness_4096.1002.png", none),
-  ]
+  setup = Setup {
+    images: [
+      "Cast/Hero_BaseColor_4096.1001.png", "Cast/Hero_Normal_4096.1001.png",
+      "Cast/Hero_Roughness_4096.1001.png",
+    ],
+    size: square(4096),
+    unlisted: [
+      "Cast/Hero_BaseColor_4096.1002.png", "Cast/Hero_Normal_4096.1002.png",
+      "Cast/Hero_Roughness_4096.1002.png",
+    ],
+  }
 
-  expect_preview(images, 1, """
+  setup.expect_preview(1, """
     cast/hero/  INCOMPLETE
       hero_color_4k.1001.png      <- Cast/Hero_BaseColor_4096.1001.png
       hero_normal_4k.1001.png     <- Cast/Hero_Normal_4096.1001.png
@@ -243,18 +215,20 @@ test "a tile is missing if the list leaves its images out" with scenarios {
 }
 
 test "an unfiled image adds its tile to its own set, and no resolution" with scenarios {
-  images: List<(Text, Int?)> = [
-    ("Cast/Hero_BaseColor_4K.1001.png", 4096),
-    ("Cast/Hero_Normal_4K.1001.png", 4096),
-    ("Cast/Hero_Roughness_4K.1001.png", 4096),
-    ("Cast/Hero_AO_4K.1001.png", 2048),
-    ("Cast/Sword_BaseColor_4K.1001.png", 4096),
-    ("Cast/Sword_Normal_4K.1001.png", 4096),
-    ("Cast/Sword_Roughness_4K.1001.png", 4096),
-    ("Cast/Sword_Normal_4K.1011.png", 1024),
-  ]
+  setup = Setup {
+    images: [
+      "Cast/Hero_BaseColor_4K.1001.png", "Cast/Hero_Normal_4K.1001.png",
+      "Cast/Hero_Roughness_4K.1001.png", "Cast/Sword_BaseColor_4K.1001.png",
+      "Cast/Sword_Normal_4K.1001.png", "Cast/Sword_Roughness_4K.1001.png",
+    ],
+    size: square(4096),
+    other_sizes: [
+      ("Cast/Hero_AO_4K.1001.png", square(2048)),
+      ("Cast/Sword_Normal_4K.1011.png", square(1024)),
+    ],
+  }
 
-  expect_preview(images, 1, """
+  setup.expect_preview(1, """
     cast/hero/  complete
       hero_color_4k.1001.png      <- Cast/Hero_BaseColor_4K.1001.png
       hero_normal_4k.1001.png     <- Cast/Hero_Normal_4K.1001.png
@@ -278,14 +252,14 @@ test "an unfiled image adds its tile to its own set, and no resolution" with sce
 }
 
 test "a reflection map isn't the color of another material" with scenarios {
-  images: List<(Text, Int?)> = [
-    ("Woods/Oak_Diffuse.png", 2048),
-    ("Woods/Oak_ReflectionGlossiness.png", 2048),
-    ("Woods/Oak_Normal.png", 2048),
-    ("Woods/Oak_ReflectionColor.png", 2048),
-  ]
+  setup = Setup {
+    images: [
+      "Woods/Oak_Diffuse.png", "Woods/Oak_ReflectionGlossiness.png", "Woods/Oak_Normal.png",
+      "Woods/Oak_ReflectionColor.png",
+    ],
+  }
 
-  expect_preview(images, 0, """
+  setup.expect_preview(0, """
     woods/oak/  complete
       oak_color_2k.png       <- Woods/Oak_Diffuse.png
       oak_glossiness_2k.png  <- Woods/Oak_ReflectionGlossiness.png
@@ -300,17 +274,15 @@ test "a reflection map isn't the color of another material" with scenarios {
 }
 
 test "Specular Color is one property, but Water_Reflection is a material" with scenarios {
-  images: List<(Text, Int?)> = [
-    ("Park/Elm_Base_Color.png", 2048),
-    ("Park/Elm_Normal.png", 2048),
-    ("Park/Elm_Specular_Roughness.png", 2048),
-    ("Park/Elm_Specular_Color.png", 2048),
-    ("Park/Water_Reflection_Color.png", 2048),
-    ("Park/Water_Reflection_Normal.png", 2048),
-    ("Park/Water_Reflection_Roughness.png", 2048),
-  ]
+  setup = Setup {
+    images: [
+      "Park/Elm_Base_Color.png", "Park/Elm_Normal.png", "Park/Elm_Specular_Roughness.png",
+      "Park/Elm_Specular_Color.png", "Park/Water_Reflection_Color.png",
+      "Park/Water_Reflection_Normal.png", "Park/Water_Reflection_Roughness.png",
+    ],
+  }
 
-  expect_preview(images, 0, """
+  setup.expect_preview(0, """
     park/elm/  complete
       elm_color_2k.png      <- Park/Elm_Base_Color.png
       elm_normal_2k.png     <- Park/Elm_Normal.png
@@ -330,16 +302,18 @@ test "Specular Color is one property, but Water_Reflection is a material" with s
 }
 
 test "a color space doesn't split a material in two" with scenarios {
-  images: List<(Text, Int?)> = [
-    ("Bots/Robot_BaseColor_ACES - ACEScg.1001.exr", 2048),
-    ("Bots/Robot_Normal_Utility - Raw.1001.exr", 2048),
-    ("Bots/Robot_Roughness_Utility - Raw.1001.exr", 2048),
-    ("Bots/Utility_Pole_BaseColor_Utility - sRGB - Texture.1001.exr", 2048),
-    ("Bots/Utility_Pole_Normal_Utility - Raw.1001.exr", 2048),
-    ("Bots/Utility_Pole_Roughness_Utility - Raw.1001.exr", 2048),
-  ]
+  setup = Setup {
+    images: [
+      "Bots/Robot_BaseColor_ACES - ACEScg.1001.exr",
+      "Bots/Robot_Normal_Utility - Raw.1001.exr",
+      "Bots/Robot_Roughness_Utility - Raw.1001.exr",
+      "Bots/Utility_Pole_BaseColor_Utility - sRGB - Texture.1001.exr",
+      "Bots/Utility_Pole_Normal_Utility - Raw.1001.exr",
+      "Bots/Utility_Pole_Roughness_Utility - Raw.1001.exr",
+    ],
+  }
 
-  expect_preview(images, 0, """
+  setup.expect_preview(0, """
     bots/robot/  complete
       robot_color_2k.1001.exr      <- Bots/Robot_BaseColor_ACES - ACEScg.1001.exr
       robot_normal_2k.1001.exr     <- Bots/Robot_Normal_Utility - Raw.1001.exr
@@ -358,18 +332,15 @@ test "a color space doesn't split a material in two" with scenarios {
 }
 
 test "an ID map isn't a color variant" with scenarios {
-  images: List<(Text, Int?)> = [
-    ("Cars/Coupe_BaseColor.png", 2048),
-    ("Cars/Coupe_Normal.png", 2048),
-    ("Cars/Coupe_Roughness.png", 2048),
-    ("Cars/Van_BaseColor.png", 2048),
-    ("Cars/Van_Normal.png", 2048),
-    ("Cars/Van_Roughness.png", 2048),
-    ("Cars/Coupe_ColorID.png", 2048),
-    ("Cars/Van_Color_ID.png", 2048),
-  ]
+  setup = Setup {
+    images: [
+      "Cars/Coupe_BaseColor.png", "Cars/Coupe_Normal.png", "Cars/Coupe_Roughness.png",
+      "Cars/Van_BaseColor.png", "Cars/Van_Normal.png", "Cars/Van_Roughness.png",
+      "Cars/Coupe_ColorID.png", "Cars/Van_Color_ID.png",
+    ],
+  }
 
-  expect_preview(images, 1, """
+  setup.expect_preview(1, """
     cars/coupe/  complete
       coupe_color_2k.png      <- Cars/Coupe_BaseColor.png
       coupe_normal_2k.png     <- Cars/Coupe_Normal.png
@@ -392,16 +363,14 @@ test "an ID map isn't a color variant" with scenarios {
 }
 
 test "a variant borrows nothing while its own map is inverted" with scenarios {
-  images: List<(Text, Int?)> = [
-    ("Woods/Oak_Color.png", 2048),
-    ("Woods/Oak_Normal.png", 2048),
-    ("Woods/Oak_Roughness.png", 2048),
-    ("Woods/Oak_Color_Dry.png", 2048),
-    ("Woods/Oak_Color_Wet.png", 2048),
-    ("Woods/Oak_Roughness_Wet_Inverted.png", 2048),
-  ]
+  setup = Setup {
+    images: [
+      "Woods/Oak_Color.png", "Woods/Oak_Normal.png", "Woods/Oak_Roughness.png",
+      "Woods/Oak_Color_Dry.png", "Woods/Oak_Color_Wet.png", "Woods/Oak_Roughness_Wet_Inverted.png",
+    ],
+  }
 
-  expect_preview(images, 1, """
+  setup.expect_preview(1, """
     woods/oak/  complete
       oak_color_2k.png      <- Woods/Oak_Color.png
       oak_normal_2k.png     <- Woods/Oak_Normal.png
@@ -427,20 +396,16 @@ test "a variant borrows nothing while its own map is inverted" with scenarios {
 }
 
 test "only a doubt that may be a variant's own stops it borrowing" with scenarios {
-  images: List<(Text, Int?)> = [
-    ("Woods/Oak_Color.png", 2048),
-    ("Woods/Oak_Normal.png", 2048),
-    ("Woods/Oak_Roughness.png", 2048),
-    ("Woods/Oak_Color_Dry.png", 2048),
-    ("Woods/Oak_Color_Wet.png", 2048),
-    ("Woods/Oak_Roughness_Dry_Gloss.png", 2048),
-    ("Woods/Elm_Roughness_Wet_Inverted.png", 2048),
-    ("Woods/Oak_Preview_Wet.png", 2048),
-    ("Woods/Oak_Thickness_Wet.png", 2048),
-    ("Yard/Oak_Roughness_Wet_Inverted.png", 2048),
-  ]
+  setup = Setup {
+    images: [
+      "Woods/Oak_Color.png", "Woods/Oak_Normal.png", "Woods/Oak_Roughness.png",
+      "Woods/Oak_Color_Dry.png", "Woods/Oak_Color_Wet.png", "Woods/Oak_Roughness_Dry_Gloss.png",
+      "Woods/Elm_Roughness_Wet_Inverted.png", "Woods/Oak_Preview_Wet.png",
+      "Woods/Oak_Thickness_Wet.png", "Yard/Oak_Roughness_Wet_Inverted.png",
+    ],
+  }
 
-  expect_preview(images, 1, """
+  setup.expect_preview(1, """
     woods/oak/  complete
       oak_color_2k.png      <- Woods/Oak_Color.png
       oak_normal_2k.png     <- Woods/Oak_Normal.png
@@ -470,15 +435,14 @@ test "only a doubt that may be a variant's own stops it borrowing" with scenario
 }
 
 test "tiles' folders at the top are tiles of one material" with scenarios {
-  images: List<(Text, Int?)> = [
-    ("1001/Hero_Color.png", 2048),
-    ("1002/Hero_Color.png", 2048),
-    ("1001/Hero_Normal.png", 2048),
-    ("1002/Hero_Normal.png", 2048),
-    ("1001/Hero_Roughness.png", 2048),
-  ]
+  setup = Setup {
+    images: [
+      "1001/Hero_Color.png", "1002/Hero_Color.png", "1001/Hero_Normal.png", "1002/Hero_Normal.png",
+      "1001/Hero_Roughness.png",
+    ],
+  }
 
-  expect_preview(images, 1, """
+  setup.expect_preview(1, """
     in/hero/  INCOMPLETE
       hero_color_2k.1001.png      <- 1001/Hero_Color.png
       hero_color_2k.1002.png      <- 1002/Hero_Color.png
@@ -495,23 +459,27 @@ test "tiles' folders at the top are tiles of one material" with scenarios {
 }
 
 test "a resolution or Previews is no pack, but 8320 and Free Preview Pack are" with scenarios {
-  images: List<(Text, Int?)> = [
-    ("8320/Brick_Color.png", 2048),
-    ("8320/Brick_Normal.png", 2048),
-    ("8320/Brick_Roughness.png", 2048),
-    ("Free Preview Pack/Oak_Color.png", 2048),
-    ("Free Preview Pack/Oak_Normal.png", 2048),
-    ("Free Preview Pack/Oak_Roughness.png", 2048),
-    ("1024/Hero_Color.png", 1024),
-    ("1024/Hero_Normal.png", 1024),
-    ("1024/Hero_Roughness.png", 1024),
-    ("2048/Hero_Color.png", 2048),
-    ("2048/Hero_Normal.png", 2048),
-    ("2048/Hero_Roughness.png", 2048),
-    ("Previews/Hero_Color.png", 512),
-  ]
+  setup = Setup {
+    images: [
+      "8320/Brick_Color.png",
+      "8320/Brick_Normal.png",
+      "8320/Brick_Roughness.png",
+      "Free Preview Pack/Oak_Color.png",
+      "Free Preview Pack/Oak_Normal.png",
+      "Free Preview Pack/Oak_Roughness.png",
+      "2048/Hero_Color.png",
+      "2048/Hero_Normal.png",
+      "2048/Hero_Roughness.png",
+    ],
+    other_sizes: [
+      ("1024/Hero_Color.png", square(1024)),
+      ("1024/Hero_Normal.png", square(1024)),
+      ("1024/Hero_Roughness.png", square(1024)),
+      ("Previews/Hero_Color.png", square(512)),
+    ],
+  }
 
-  expect_preview(images, 1, """
+  setup.expect_preview(1, """
     8320/brick/  complete
       brick_color_2k.png      <- 8320/Brick_Color.png
       brick_normal_2k.png     <- 8320/Brick_Normal.png
@@ -541,17 +509,15 @@ test "a resolution or Previews is no pack, but 8320 and Free Preview Pack are" w
 }
 
 test "Refl Color is one property, but Water_Refl is a material" with scenarios {
-  images: List<(Text, Int?)> = [
-    ("Woods/Oak_Diffuse.png", 2048),
-    ("Woods/Oak_Refl_Gloss.png", 2048),
-    ("Woods/Oak_Normal.png", 2048),
-    ("Woods/Oak_Refl_Color.png", 2048),
-    ("Woods/Water_Refl_Color.png", 2048),
-    ("Woods/Water_Refl_Gloss.png", 2048),
-    ("Woods/Water_Refl_Normal.png", 2048),
-  ]
+  setup = Setup {
+    images: [
+      "Woods/Oak_Diffuse.png", "Woods/Oak_Refl_Gloss.png", "Woods/Oak_Normal.png",
+      "Woods/Oak_Refl_Color.png", "Woods/Water_Refl_Color.png", "Woods/Water_Refl_Gloss.png",
+      "Woods/Water_Refl_Normal.png",
+    ],
+  }
 
-  expect_preview(images, 0, """
+  setup.expect_preview(0, """
     woods/oak/  complete
       oak_color_2k.png       <- Woods/Oak_Diffuse.png
       oak_glossiness_2k.png  <- Woods/Oak_Refl_Gloss.png
@@ -571,21 +537,16 @@ test "Refl Color is one property, but Water_Refl is a material" with scenarios {
 }
 
 test "short spellings mix, and Spec Gloss is still a packed image" with scenarios {
-  images: List<(Text, Int?)> = [
-    ("Park/Ash_Diffuse.png", 2048),
-    ("Park/Ash_Normal.png", 2048),
-    ("Park/Ash_SpecGloss.png", 2048),
-    ("Park/Elm_Diffuse.png", 2048),
-    ("Park/Elm_Normal.png", 2048),
-    ("Park/Elm_Spec_Rough.png", 2048),
-    ("Park/Elm_Spec_Col.png", 2048),
-    ("Park/fir_diffuse.png", 2048),
-    ("Park/fir_reflectiongloss.png", 2048),
-    ("Park/fir_normal.png", 2048),
-    ("Park/fir_reflectcolor.png", 2048),
-  ]
+  setup = Setup {
+    images: [
+      "Park/Ash_Diffuse.png", "Park/Ash_Normal.png", "Park/Ash_SpecGloss.png",
+      "Park/Elm_Diffuse.png", "Park/Elm_Normal.png", "Park/Elm_Spec_Rough.png",
+      "Park/Elm_Spec_Col.png", "Park/fir_diffuse.png", "Park/fir_reflectiongloss.png",
+      "Park/fir_normal.png", "Park/fir_reflectcolor.png",
+    ],
+  }
 
-  expect_preview(images, 0, """
+  setup.expect_preview(0, """
     park/ash/  complete
       ash_color_2k.png                <- Park/Ash_Diffuse.png
       ash_normal_2k.png               <- Park/Ash_Normal.png
@@ -611,17 +572,16 @@ test "short spellings mix, and Spec Gloss is still a packed image" with scenario
 }
 
 test "Non-Color is a color space, and no property" with scenarios {
-  images: List<(Text, Int?)> = [
-    ("Paints/Non_Color_Primer_BaseColor_sRGB.png", 2048),
-    ("Paints/Non_Color_Primer_Normal_NonColor.png", 2048),
-    ("Paints/Non_Color_Primer_Roughness_noncolor.png", 2048),
-    ("Paints/Oak_Color_sRGB.png", 2048),
-    ("Paints/Oak_Normal_Non-Color.png", 2048),
-    ("Paints/Oak_Roughness_Non-Color.png", 2048),
-    ("Paints/Oak_Thickness_Non-Color.png", 2048),
-  ]
+  setup = Setup {
+    images: [
+      "Paints/Non_Color_Primer_BaseColor_sRGB.png", "Paints/Non_Color_Primer_Normal_NonColor.png",
+      "Paints/Non_Color_Primer_Roughness_noncolor.png", "Paints/Oak_Color_sRGB.png",
+      "Paints/Oak_Normal_Non-Color.png", "Paints/Oak_Roughness_Non-Color.png",
+      "Paints/Oak_Thickness_Non-Color.png",
+    ],
+  }
 
-  expect_preview(images, 1, """
+  setup.expect_preview(1, """
     paints/non-color-primer/  complete
       non-color-primer_color_2k.png      <- Paints/Non_Color_Primer_BaseColor_sRGB.png
       non-color-primer_normal_2k.png     <- Paints/Non_Color_Primer_Normal_NonColor.png
@@ -643,7 +603,13 @@ test "Non-Color is a color space, and no property" with scenarios {
 }
 
 test "a variant's own image is filed once the list is mended" with scenarios {
-  with_images("A/Oak_COL_2K.png A/Oak_NRM_2K.png A/Oak_COL_Wet_2K.png A/Oak_NRM_Wet_2K.png", () => {
+  setup = Setup {
+    images: [
+      "A/Oak_COL_2K.png", "A/Oak_NRM_2K.png", "A/Oak_COL_Wet_2K.png", "A/Oak_NRM_Wet_2K.png",
+    ],
+  }
+
+  setup.play(() => {
     list = read_file("sizes.csv") else panic("it was just written")
     write_file("sizes.csv", list.replace("NRM_Wet_2K.png,2048,2048", "NRM_Wet_2K.png,512,512"))
     _ = run_command(file)
@@ -654,30 +620,22 @@ test "a variant's own image is filed once the list is mended" with scenarios {
 }
 
 test "a variant's own image is filed once its name is mended" with scenarios {
-  oaks = "A/Oak_COL.png A/Oak_RGH.png A/Oak_COL_Wet.png"
-  with_images("{oaks} A/Oak_RGH_Wet_Inverted.png", () => {
+  oaks: List<Text> = ["A/Oak_COL.png", "A/Oak_RGH.png", "A/Oak_COL_Wet.png"]
+  Setup { images: oaks + ["A/Oak_RGH_Wet_Inverted.png"] }.play(() => {
     _ = run_command(file)
-    mended = "{oaks} A/Oak_RGH_Wet.png"
-    for path in mended.words() { write_file("mended/{path}", path) }
-    write_file("sizes.csv", mended.words().map(path => "{path},2048,2048\n").join(""))
+    mended = oaks + ["A/Oak_RGH_Wet.png"]
+    for path in mended { write_file("mended/{path}", path) }
+    write_list(mended.map(path => (path, square(2048))))
     _ = run_command("mended lib --sizes sizes.csv --copy")
     expect read_file("lib/a/oak-wet/oak-wet_roughness_2k.png") == "A/Oak_RGH_Wet.png"
   })
 }
 
-fn write_link(path: Str, target: Str) {
-  main_host().edit_disk(disk => with Fs, Disk, FileInfo, FileControl = edit disk {
-    file_details.make_symlink(system.any_path(target), system.any_path(path)) catch e {
-      panic("{e}")
-    }
-  })
-}
-
-const hero = "A/Hero_COL.1001.png A/Hero_NRM.1001.png A/Hero_GLOSS.1001.png"
+const hero: List<Text> = ["A/Hero_COL.1001.png", "A/Hero_NRM.1001.png", "A/Hero_GLOSS.1001.png"]
 
 test "a tile is missing if its images are links" with scenarios {
-  with_images(hero, () => {
-    for path in hero.words() { write_link("in/{path.replace("1001", "1002")}", path[2..]) }
+  Setup { images: hero }.play(() => {
+    for path in hero { write_link("in/{path.replace("1001", "1002")}", path[2..]) }
     result = run_command(file)
     expect result.stdout.starts_with("a/hero/  INCOMPLETE")
     expect result.stdout.contains("missing at 2k, tile 1002: color, normal")
@@ -686,7 +644,7 @@ test "a tile is missing if its images are links" with scenarios {
 }
 
 test "a variant whose own map is a link isn't given another in its place" with scenarios {
-  with_images("A/Oak_COL.png A/Oak_NRM.png A/Oak_COL_Wet.png", () => {
+  Setup { images: ["A/Oak_COL.png", "A/Oak_NRM.png", "A/Oak_COL_Wet.png"] }.play(() => {
     write_link("in/A/Oak_NRM_Wet.png", "elsewhere.png")
     expect run_command(file).stdout.contains("A/Oak_NRM_Wet.png: it's a link")
     expect read_file("lib/a/oak-wet/oak-wet_normal_2k.png") is none
@@ -694,7 +652,7 @@ test "a variant whose own map is a link isn't given another in its place" with s
 }
 
 test "a broken link to another disk doesn't complete a set" with scenarios {
-  with_images("A/Oak_COL.png A/Oak_NRM.png", () => {
+  Setup { images: ["A/Oak_COL.png", "A/Oak_NRM.png"] }.play(() => {
     write_file("lib/a/oak/notes.txt", "")
     write_link("lib/a/oak/oak_roughness_2k.png", "/unplugged/oak.png")
     result = run_command(preview)
@@ -720,7 +678,7 @@ table Target   | path: Str             | is_image: Bool {
 
 test "a link keeps its slot, and only counts if it's seen to lead to a file" with scenarios {
   target = each(Target.all)
-  with_images(oak, () => {
+  Setup { images: oak }.play(() => {
     for path in ["lib/mine.png", "lib/a/oak/mine.png"] { write_file(path, "mine") }
     write_link("lib/a/oak/link.png", "mine.png")
     write_link("lib/a/oak/outward.png", "../../../gone.png")
@@ -828,21 +786,11 @@ fn Run.perform(self, source: Str) -> CommandResult {
   )
 }
 
-fn library_files() -> Map<Text, Text> {
-  var files = Map<Text, Text>()
-  main_host().edit_disk(
-    disk => for path, contents in disk.files {
-      if path.starts_with("lib/") { files[path] = contents.utf8_lossy() }
-    }
-  )
-  files
-}
-
-test "run after run, the library, the verdict and the exit code are a plain model's" (runs: Runs)
+test "run after run, the library, the verdict and the exit code are a plain model's" (history: Runs)
     with scenarios {
   scenarios.run(main, autostart: false, () => {
     var library = ModelLibrary {}
-    for at, run in runs {
+    for at, run in history {
       downloads = run.downloads()
       var planned = copy library
       filed_count = run.chosen().count(download => planned.offer(run, download))
@@ -868,7 +816,7 @@ test "run after run, the library, the verdict and the exit code are a plain mode
 }
 
 test "answered images are copied, and skipped ones never are" with scenarios {
-  with_images("{oak} A/Oak_Relief.png A/Oak_AO.png", () => {
+  Setup { images: oak + ["A/Oak_Relief.png", "A/Oak_AO.png"] }.play(() => {
     write_link("in/A/Elm_AO.png", "Oak_AO.png")
     write_file("in/A/license.txt", "")
     write_file("answers.csv", "*,Relief,height\n*,AO,skip\nB/*,,skip\n")
@@ -896,7 +844,7 @@ test "answered images are copied, and skipped ones never are" with scenarios {
 }
 
 test "bad answers are refused before anything is written" with scenarios {
-  with_images(oak, () => {
+  Setup { images: oak }.play(() => {
     command = "{file} --answers answers.csv"
     expect run_command(command) == refusal(`"answers.csv": no such file or folder`)
     write_file("answers.csv", "*,AO,skip\n\n,,color\n")
@@ -909,40 +857,25 @@ test "bad answers are refused before anything is written" with scenarios {
   })
 }
 
-// Previews square images of one size, with these answers.
-fn expect_answered(
-  images: Str,
-  rows: Str,
-  exit_code: u8,
-  stdout: Text,
-  side: Int = 2048,
-  unlisted: Str = "",
-  options: Str = "",
-) {
-  with_images("{images} {unlisted}", () => {
-    write_file("sizes.csv", images.words().map(path => "{path},{side},{side}\n").join(""))
-    write_file("answers.csv", rows)
-    expect run_command("{preview} --answers answers.csv {options}")
-      == CommandResult { exit_code, stdout }
-  })
-}
-
 test "words settle a property in the images that a row names" with scenarios {
-  images = """
-    Other/Keg_BaseMap.png Other/Keg_Normal.png Other/Keg_Roughness.png Props/Barrel_Normal_2K.png
-    Props/Barrel_Roughness_2K.png Props/Barrel_base_map_2K.png
-    Props/textures/Crate_AlbedoTransparency.1001.png
-    Props/textures/Crate_AlbedoTransparency.1002.png
-    Props/textures/Crate_MetallicSmoothness.1001.png
-    Props/textures/Crate_MetallicSmoothness.1002.png Props/textures/Crate_Normal.1001.png
-    Props/textures/Crate_Normal.1002.png
-    """
-  rows = """
-    images,words,meaning
-    Props/*,BaseMap,color
-    Props/*,Albedo Transparency,color
-    """
-  printed = """
+  setup = Setup {
+    images: [
+      "Other/Keg_BaseMap.png", "Other/Keg_Normal.png", "Other/Keg_Roughness.png",
+      "Props/Barrel_Normal_2K.png", "Props/Barrel_Roughness_2K.png", "Props/Barrel_base_map_2K.png",
+      "Props/textures/Crate_AlbedoTransparency.1001.png",
+      "Props/textures/Crate_AlbedoTransparency.1002.png",
+      "Props/textures/Crate_MetallicSmoothness.1001.png",
+      "Props/textures/Crate_MetallicSmoothness.1002.png", "Props/textures/Crate_Normal.1001.png",
+      "Props/textures/Crate_Normal.1002.png",
+    ],
+    answers: """
+      images,words,meaning
+      Props/*,BaseMap,color
+      Props/*,Albedo Transparency,color
+      """,
+  }
+
+  setup.expect_preview(1, """
     other/keg/  INCOMPLETE
       keg_normal_2k.png     <- Other/Keg_Normal.png
       keg_roughness_2k.png  <- Other/Keg_Roughness.png
@@ -968,21 +901,21 @@ test "words settle a property in the images that a row names" with scenarios {
     Images: 11 to copy, 0 already filed, 1 unfiled.
     This is a preview. Add --copy to file them.
 
-    """
-  expect_answered(images, rows, 1, printed)
+    """)
 }
 
 test "a row with no words settles names that give no property" with scenarios {
-  images = """
-    Walls/Previews/brick.png Walls/brick.png Walls/brick_4K.png Walls/brick_normal.png
-    Walls/brick_roughness.png Walls/tower_2K.1001.png Walls/tower_2K.1002.png
-    Walls/tower_normal_2K.1001.png Walls/tower_normal_2K.1002.png
-    Walls/tower_roughness_2K.1001.png Walls/tower_roughness_2K.1002.png
-    """
-  rows = """
-    Walls/*,,color
-    """
-  printed = """
+  setup = Setup {
+    images: [
+      "Walls/Previews/brick.png", "Walls/brick.png", "Walls/brick_4K.png", "Walls/brick_normal.png",
+      "Walls/brick_roughness.png", "Walls/tower_2K.1001.png", "Walls/tower_2K.1002.png",
+      "Walls/tower_normal_2K.1001.png", "Walls/tower_normal_2K.1002.png",
+      "Walls/tower_roughness_2K.1001.png", "Walls/tower_roughness_2K.1002.png",
+    ],
+    answers: "Walls/*,,color",
+  }
+
+  setup.expect_preview(1, """
     walls/brick/  complete
       brick_color_2k.png      <- Walls/brick.png
       brick_normal_2k.png     <- Walls/brick_normal.png
@@ -1004,22 +937,25 @@ test "a row with no words settles names that give no property" with scenarios {
     Images: 9 to copy, 0 already filed, 2 unfiled.
     This is a preview. Add --copy to file them.
 
-    """
-  expect_answered(images, rows, 1, printed)
+    """)
 }
 
 test "answers settle codes and letters, and inform their siblings" with scenarios {
-  images = """
-    Floors/concrete-019_b030.png Floors/concrete-019_d100.png Floors/concrete-019_g100.png
-    Rocks/Rock_D.png Rocks/Rock_N.png Rocks/Rock_R.png Rocks/Rock_S.png
-    """
-  rows = """
-    Rocks/*,R,specular
-    *,d100,color
-    *,b030,bump
-    *,g100,glossiness
-    """
-  printed = """
+  setup = Setup {
+    images: [
+      "Floors/concrete-019_b030.png", "Floors/concrete-019_d100.png",
+      "Floors/concrete-019_g100.png", "Rocks/Rock_D.png", "Rocks/Rock_N.png", "Rocks/Rock_R.png",
+      "Rocks/Rock_S.png",
+    ],
+    answers: """
+      Rocks/*,R,specular
+      *,d100,color
+      *,b030,bump
+      *,g100,glossiness
+      """,
+  }
+
+  setup.expect_preview(0, """
     floors/concrete-019/  complete
       concrete-019_bump_2k.png        <- Floors/concrete-019_b030.png
       concrete-019_color_2k.png       <- Floors/concrete-019_d100.png
@@ -1035,26 +971,31 @@ test "answers settle codes and letters, and inform their siblings" with scenario
     Images: 7 to copy, 0 already filed, 0 unfiled.
     This is a preview. Add --copy to file them.
 
-    """
-  expect_answered(images, rows, 0, printed)
+    """)
 }
 
 test "skipped images and unused rows are reported, and need no attention" with scenarios {
-  images = """
-    Stump/Bark_4K_Albedo.jpg Stump/Bark_4K_Displacement.exr Stump/Bark_4K_Displacement.jpg
-    Stump/Bark_4K_Normal_LOD1.jpg Stump/Bark_4K_Normal_LOD10.jpg Stump/Bark_4K_Roughness.jpg
-    """
-  rows = """
-    images,words,meaning
-    stump/*,,skip
-    *,Normal_LOD1,normal
+  setup = Setup {
+    images: [
+      "Stump/Bark_4K_Albedo.jpg", "Stump/Bark_4K_Displacement.exr",
+      "Stump/Bark_4K_Displacement.jpg", "Stump/Bark_4K_Normal_LOD1.jpg",
+      "Stump/Bark_4K_Normal_LOD10.jpg", "Stump/Bark_4K_Roughness.jpg",
+    ],
+    size: square(4096),
+    unlisted: ["Stump/Thumbs/Bark.png"],
+    answers: """
+      images,words,meaning
+      stump/*,,skip
+      *,Normal_LOD1,normal
 
-    *,LOD,skip
-    *Displacement.jpg,,skip
-    */Thumbs/*,,skip
-    *LOD10*,,skip
-    """
-  printed = """
+      *,LOD,skip
+      *Displacement.jpg,,skip
+      */Thumbs/*,,skip
+      *LOD10*,,skip
+      """,
+  }
+
+  setup.expect_preview(0, """
     stump/bark/  complete
       bark_color_4k.jpg      <- Stump/Bark_4K_Albedo.jpg
       bark_height_4k.exr     <- Stump/Bark_4K_Displacement.exr
@@ -1071,22 +1012,25 @@ test "skipped images and unused rows are reported, and need no attention" with s
     Unused answers, by line: 2, 8.
     This is a preview. Add --copy to file them.
 
-    """
-  expect_answered(images, rows, 0, printed, side: 4096, unlisted: "Stump/Thumbs/Bark.png")
+    """)
 }
 
 test "no answer files an opposite or an inverted image" with scenarios {
-  images = """
-    Rocks/Rock_D.png Rocks/Rock_G.png Rocks/Rock_N.png Woods/Oak_Color.png Woods/Oak_Gloss.png
-    Woods/Oak_Height_Inverted.png Woods/Oak_Normal.png Woods/Oak_Normal_DX.png
-    """
-  rows = """
-    *,Gloss,roughness
-    *,Normal,normal-gl
-    *,G,roughness
-    *,Height_Inverted,bump
-    """
-  printed = """
+  setup = Setup {
+    images: [
+      "Rocks/Rock_D.png", "Rocks/Rock_G.png", "Rocks/Rock_N.png", "Woods/Oak_Color.png",
+      "Woods/Oak_Gloss.png", "Woods/Oak_Height_Inverted.png", "Woods/Oak_Normal.png",
+      "Woods/Oak_Normal_DX.png",
+    ],
+    answers: """
+      *,Gloss,roughness
+      *,Normal,normal-gl
+      *,G,roughness
+      *,Height_Inverted,bump
+      """,
+  }
+
+  setup.expect_preview(1, """
     rocks/rock/  INCOMPLETE
       rock_color_2k.png   <- Rocks/Rock_D.png
       rock_normal_2k.png  <- Rocks/Rock_N.png
@@ -1107,21 +1051,24 @@ test "no answer files an opposite or an inverted image" with scenarios {
     Images: 4 to copy, 0 already filed, 4 unfiled.
     This is a preview. Add --copy to file them.
 
-    """
-  expect_answered(images, rows, 1, printed)
+    """)
 }
 
 test "a skipped image still informs its siblings, and its tile counts" with scenarios {
-  images = """
-    Bots/Hero_Color_1023.png Bots/Hero_Color_1024.png Bots/Hero_Normal_1023.png
-    Bots/Hero_Normal_1024.png Bots/Hero_Roughness_1023.png Bots/Hero_Roughness_1024.png
-    Rocks/Rock_C.png Rocks/Rock_D.png Rocks/Rock_N.png Rocks/Rock_R.png
-    """
-  rows = """
-    *_1023.png,,skip
-    Rocks/Rock_C.png,,skip
-    """
-  printed = """
+  setup = Setup {
+    images: [
+      "Bots/Hero_Color_1023.png", "Bots/Hero_Color_1024.png", "Bots/Hero_Normal_1023.png",
+      "Bots/Hero_Normal_1024.png", "Bots/Hero_Roughness_1023.png", "Bots/Hero_Roughness_1024.png",
+      "Rocks/Rock_C.png", "Rocks/Rock_D.png", "Rocks/Rock_N.png", "Rocks/Rock_R.png",
+    ],
+    size: square(1024),
+    answers: """
+      *_1023.png,,skip
+      Rocks/Rock_C.png,,skip
+      """,
+  }
+
+  setup.expect_preview(1, """
     bots/hero/  INCOMPLETE
       hero_color_1k.1024.png      <- Bots/Hero_Color_1024.png
       hero_normal_1k.1024.png     <- Bots/Hero_Normal_1024.png
@@ -1144,22 +1091,24 @@ test "a skipped image still informs its siblings, and its tile counts" with scen
     Images: 6 to copy, 0 already filed, 0 unfiled, 4 skipped.
     This is a preview. Add --copy to file them.
 
-    """
-  expect_answered(images, rows, 1, printed, side: 1024)
+    """)
 }
 
 test "an answered image is lent, and has rivals, like any other" with scenarios {
-  images = """
-    Woods/Elm_BaseMap.png Woods/Elm_Color.png Woods/Elm_Relief.png Woods/Elm_Roughness.png
-    Woods/Oak_BaseMap.png Woods/Oak_BaseMap_Wet.png Woods/Oak_Relief.png Woods/Oak_Roughness.png
-    Woods/Oak_Roughness_Wet_Inverted.png
-    """
-  rows = """
-    *,Inverted,skip
-    *,Relief,height
-    *,BaseMap,color
-    """
-  printed = """
+  setup = Setup {
+    images: [
+      "Woods/Elm_BaseMap.png", "Woods/Elm_Color.png", "Woods/Elm_Relief.png",
+      "Woods/Elm_Roughness.png", "Woods/Oak_BaseMap.png", "Woods/Oak_BaseMap_Wet.png",
+      "Woods/Oak_Relief.png", "Woods/Oak_Roughness.png", "Woods/Oak_Roughness_Wet_Inverted.png",
+    ],
+    answers: """
+      *,Inverted,skip
+      *,Relief,height
+      *,BaseMap,color
+      """,
+  }
+
+  setup.expect_preview(1, """
     woods/elm/  INCOMPLETE
       elm_height_2k.png     <- Woods/Elm_Relief.png
       elm_roughness_2k.png  <- Woods/Elm_Roughness.png
@@ -1186,34 +1135,41 @@ test "an answered image is lent, and has rivals, like any other" with scenarios 
     Images: 8 to copy, 0 already filed, 2 unfiled, 1 skipped.
     This is a preview. Add --copy to file them.
 
-    """
-  expect_answered(images, rows, 1, printed)
+    """)
 }
 
 test "an answer can't swallow a tile" with scenarios {
-  with_images(
-    "Woods/Oak_BaseMap.1001.png Woods/Oak_Normal.1001.png Woods/Oak_Roughness.1001.png",
-    () => {
-      write_file("answers.csv", "images,words,meaning\n*,Relief,height\n*,BaseMap.1001,color\n")
-      expect run_command("{file} --answers answers.csv")
-        == refusal("the answers, line 3: the words can't hold a number from 1001 to 1999")
-      expect library_files().is_empty()
-    },
-  )
+  setup = Setup {
+    images: [
+      "Woods/Oak_BaseMap.1001.png", "Woods/Oak_Normal.1001.png", "Woods/Oak_Roughness.1001.png",
+    ],
+  }
+
+  setup.play(() => {
+    write_file("answers.csv", "images,words,meaning\n*,Relief,height\n*,BaseMap.1001,color\n")
+    expect run_command("{file} --answers answers.csv")
+      == refusal("the answers, line 3: the words can't hold a number from 1001 to 1999")
+    expect library_files().is_empty()
+  })
 }
 
 test "renamed materials are reported in the order of their new names" with scenarios {
-  images = """
-    Scans/vl4kbfjn_4K_Albedo.jpg Scans/vl4kbfjn_4K_Normal.jpg Scans/vl4kbfjn_4K_Roughness.jpg
-    Scans/Sand_4K_Albedo.jpg Scans/Sand_4K_Normal.jpg Scans/Sand_4K_Roughness.jpg
-    Scans/ujzhahdfa_4K_Albedo.jpg Scans/ujzhahdfa_4K_Normal.jpg Scans/ujzhahdfa_4K_Roughness.jpg
-    """
-  rows = """
-    images,words,meaning
-    */vl4kbfjn,RockCliff,rename
-    scans/ujzhahdfa/,Tree_Stump 02,rename
-    """
-  printed = """
+  setup = Setup {
+    images: [
+      "Scans/vl4kbfjn_4K_Albedo.jpg", "Scans/vl4kbfjn_4K_Normal.jpg",
+      "Scans/vl4kbfjn_4K_Roughness.jpg", "Scans/Sand_4K_Albedo.jpg", "Scans/Sand_4K_Normal.jpg",
+      "Scans/Sand_4K_Roughness.jpg", "Scans/ujzhahdfa_4K_Albedo.jpg",
+      "Scans/ujzhahdfa_4K_Normal.jpg", "Scans/ujzhahdfa_4K_Roughness.jpg",
+    ],
+    size: square(4096),
+    answers: """
+      images,words,meaning
+      */vl4kbfjn,RockCliff,rename
+      scans/ujzhahdfa/,Tree_Stump 02,rename
+      """,
+  }
+
+  setup.expect_preview(0, """
     scans/rock-cliff/  complete
       rock-cliff_color_4k.jpg      <- Scans/vl4kbfjn_4K_Albedo.jpg
       rock-cliff_normal_4k.jpg     <- Scans/vl4kbfjn_4K_Normal.jpg
@@ -1233,19 +1189,19 @@ test "renamed materials are reported in the order of their new names" with scena
     Images: 9 to copy, 0 already filed, 0 unfiled.
     This is a preview. Add --copy to file them.
 
-    """
-  expect_answered(images, rows, 0, printed, side: 4096)
+    """)
 }
 
 test "a rename joins materials, but only within a pack" with scenarios {
-  images = """
-    Floors/Oka_Albedo.png Floors/Oka_Normal.png Floors/Oka_Roughness.png Woods/Oak_Color.png
-    Woods/Oak_Normal.png Woods/Oka_Roughness.png
-    """
-  rows = """
-    */oka,oak,rename
-    """
-  printed = """
+  setup = Setup {
+    images: [
+      "Floors/Oka_Albedo.png", "Floors/Oka_Normal.png", "Floors/Oka_Roughness.png",
+      "Woods/Oak_Color.png", "Woods/Oak_Normal.png", "Woods/Oka_Roughness.png",
+    ],
+    answers: "*/oka,oak,rename",
+  }
+
+  setup.expect_preview(0, """
     floors/oak/  complete
       oak_color_2k.png      <- Floors/Oka_Albedo.png
       oak_normal_2k.png     <- Floors/Oka_Normal.png
@@ -1260,24 +1216,25 @@ test "a rename joins materials, but only within a pack" with scenarios {
     Images: 6 to copy, 0 already filed, 0 unfiled.
     This is a preview. Add --copy to file them.
 
-    """
-  expect_answered(images, rows, 0, printed)
+    """)
 }
 
 test "a material takes its first rename row once, and an image takes none" with scenarios {
-  images = """
-    Props/Box_BaseMap.png Props/Box_Normal.png Props/Box_Roughness.png
-    """
-  rows = """
-    images,words,meaning
-    Props/*,Barrel,rename
-    *,Wooden Crate,rename
-    props/box,Chest,rename
-    props/wooden-crate,Trunk,rename
-    */Previews/*,,skip
-    Props/*,BaseMap,color
-    """
-  printed = """
+  setup = Setup {
+    images: ["Props/Box_BaseMap.png", "Props/Box_Normal.png", "Props/Box_Roughness.png"],
+    unlisted: ["Props/Previews/Box.png"],
+    answers: """
+      images,words,meaning
+      Props/*,Barrel,rename
+      *,Wooden Crate,rename
+      props/box,Chest,rename
+      props/wooden-crate,Trunk,rename
+      */Previews/*,,skip
+      Props/*,BaseMap,color
+      """,
+  }
+
+  setup.expect_preview(0, """
     props/wooden-crate/  complete
       wooden-crate_color_2k.png      <- Props/Box_BaseMap.png
       wooden-crate_normal_2k.png     <- Props/Box_Normal.png
@@ -1291,20 +1248,23 @@ test "a material takes its first rename row once, and an image takes none" with 
     Unused answers, by line: 2, 4, 5.
     This is a preview. Add --copy to file them.
 
-    """
-  expect_answered(images, rows, 0, printed, unlisted: "Props/Previews/Box.png")
+    """)
 }
 
 test "a variant is renamed by itself, with what it borrowed" with scenarios {
-  images = """
-    Acme/Oak_COL_VAR1_1K.png Acme/Oak_NRM_1K.png Acme/Oak_ROUGH_1K.png Acme/Oak_COL_VAR2_1K.png
-    Acme/Oak_COL_1K.png
-    """
-  rows = """
-    acme/oak,Pale Oak,rename
-    acme/oak-var1,Dark Gloss,rename
-    """
-  printed = """
+  setup = Setup {
+    images: [
+      "Acme/Oak_COL_VAR1_1K.png", "Acme/Oak_NRM_1K.png", "Acme/Oak_ROUGH_1K.png",
+      "Acme/Oak_COL_VAR2_1K.png", "Acme/Oak_COL_1K.png",
+    ],
+    size: square(1024),
+    answers: """
+      acme/oak,Pale Oak,rename
+      acme/oak-var1,Dark Gloss,rename
+      """,
+  }
+
+  setup.expect_preview(0, """
     acme/dark-gloss/  complete
       dark-gloss_color_1k.png      <- Acme/Oak_COL_VAR1_1K.png
       dark-gloss_normal_1k.png     <- Acme/Oak_NRM_1K.png
@@ -1324,19 +1284,20 @@ test "a variant is renamed by itself, with what it borrowed" with scenarios {
     Images: 9 to copy, 0 already filed, 0 unfiled.
     This is a preview. Add --copy to file them.
 
-    """
-  expect_answered(images, rows, 0, printed, side: 1024)
+    """)
 }
 
 test "a renamed set keeps its tiles, and Preview is only a name" with scenarios {
-  images = """
-    Bots/lambert_Albedo.1001.png Bots/lambert_Albedo.1002.png Bots/lambert_Normal.1001.png
-    Bots/lambert_Normal.1002.png Bots/lambert_Roughness.1001.png
-    """
-  rows = """
-    bots/lambert,Preview Robot,rename
-    """
-  printed = """
+  setup = Setup {
+    images: [
+      "Bots/lambert_Albedo.1001.png", "Bots/lambert_Albedo.1002.png",
+      "Bots/lambert_Normal.1001.png", "Bots/lambert_Normal.1002.png",
+      "Bots/lambert_Roughness.1001.png",
+    ],
+    answers: "bots/lambert,Preview Robot,rename",
+  }
+
+  setup.expect_preview(1, """
     bots/preview-robot/  INCOMPLETE
       preview-robot_color_2k.1001.png      <- Bots/lambert_Albedo.1001.png
       preview-robot_color_2k.1002.png      <- Bots/lambert_Albedo.1002.png
@@ -1349,8 +1310,7 @@ test "a renamed set keeps its tiles, and Preview is only a name" with scenarios 
     Images: 5 to copy, 0 already filed, 0 unfiled.
     This is a preview. Add --copy to file them.
 
-    """
-  expect_answered(images, rows, 1, printed)
+    """)
 }
 
 const cliff_copies: List<(Text, Text)> = [
@@ -1359,17 +1319,15 @@ const cliff_copies: List<(Text, Text)> = [
   ("lib/scans/rock-cliff/rock-cliff_roughness_4k.jpg", "Scans/vl4kbfjn_4K_Roughness.jpg"),
 ]
 
-fn with_cliff(rows: Str, scene: fn()) {
-  paths = cliff_copies.map(((_, path)) => path)
-  with_images(paths.join(" "), () => {
-    write_file("sizes.csv", paths.map(path => "{path},4096,4096\n").join(""))
-    write_file("answers.csv", rows)
-    scene()
-  })
+const cliff = Setup {
+  images: cliff_copies.map(((_, path)) => path),
+  size: square(4096),
+  answers: "*/vl4kbfjn,Rock Cliff,rename\n",
 }
 
 test "a new name needs a letter or a digit" with scenarios {
-  with_cliff("images,words,meaning\n*/vl4kbfjn,Rock Cliff,rename\n*/sand,--,rename\n", () => {
+  rows = "images,words,meaning\n*/vl4kbfjn,Rock Cliff,rename\n*/sand,--,rename\n"
+  Setup { ..cliff, answers: rows }.play(() => {
     expect run_command("{file} --answers answers.csv")
       == refusal("the answers, line 3: expected a new name in the words, with a letter or a digit")
     expect library_files().is_empty()
@@ -1397,7 +1355,7 @@ test "images are copied under the new name, and a second run has nothing to do" 
     Images: 0 copied, 3 already filed, 0 unfiled.
 
     """
-  with_cliff("*/vl4kbfjn,Rock Cliff,rename\n", () => {
+  cliff.play(() => {
     for stdout in [first, second] {
       expect run_command("{file} --answers answers.csv") == CommandResult { exit_code: 0, stdout }
       expect library_files() == Map.of_pairs(cliff_copies)
@@ -1406,7 +1364,7 @@ test "images are copied under the new name, and a second run has nothing to do" 
 }
 
 test "what was filed under the old name stays, and is copied again" with scenarios {
-  with_cliff("*/vl4kbfjn,Rock Cliff,rename\n", () => {
+  cliff.play(() => {
     expect run_command(file).exit_code == 0
     before = library_files().map((path, contents) => (path, contents))
     expect before.size == 3 and run_command("{file} --answers answers.csv").exit_code == 0
@@ -1415,7 +1373,7 @@ test "what was filed under the old name stays, and is copied again" with scenari
 }
 
 test "an image that's filed under the new name keeps its slot" with scenarios {
-  with_cliff("*/vl4kbfjn,Rock Cliff,rename\n", () => {
+  cliff.play(() => {
     other: (Text, Text) = ("lib/scans/rock-cliff/rock-cliff_color_4k.png", "another cliff")
     write_file(other.0, other.1)
     expect run_command("{file} --answers answers.csv").exit_code == 1
@@ -1424,16 +1382,14 @@ test "an image that's filed under the new name keeps its slot" with scenarios {
 }
 
 test "a letter doesn't beat a technical word, but does beat an everyday one" with scenarios {
-  images: List<(Text, Int?)> = [
-    ("W/Gear_D_Color.png", 2048),
-    ("W/Gear_N_Color.png", 2048),
-    ("W/Gear_R_Color.png", 2048),
-    ("W/Rusty_Metal_D.png", 2048),
-    ("W/Rusty_Metal_N.png", 2048),
-    ("W/Rusty_Metal_R.png", 2048),
-  ]
+  setup = Setup {
+    images: [
+      "W/Gear_D_Color.png", "W/Gear_N_Color.png", "W/Gear_R_Color.png", "W/Rusty_Metal_D.png",
+      "W/Rusty_Metal_N.png", "W/Rusty_Metal_R.png",
+    ],
+  }
 
-  expect_preview(images, 1, """
+  setup.expect_preview(1, """
     w/rusty-metal/  complete
       rusty-metal_color_2k.png      <- W/Rusty_Metal_D.png
       rusty-metal_normal_2k.png     <- W/Rusty_Metal_N.png
@@ -1452,17 +1408,14 @@ test "a letter doesn't beat a technical word, but does beat an everyday one" wit
 }
 
 test "a letter doesn't turn glossiness into roughness" with scenarios {
-  images: List<(Text, Int?)> = [
-    ("W/Dial_Color.png", 2048),
-    ("W/Dial_Normal.png", 2048),
-    ("W/Dial_Glossiness_N.png", 2048),
-    ("W/Dial_Glossiness_R.png", 2048),
-    ("X/Emissive_Panel_D.png", 2048),
-    ("X/Emissive_Panel_N.png", 2048),
-    ("X/Emissive_Panel_R.png", 2048),
-  ]
+  setup = Setup {
+    images: [
+      "W/Dial_Color.png", "W/Dial_Normal.png", "W/Dial_Glossiness_N.png", "W/Dial_Glossiness_R.png",
+      "X/Emissive_Panel_D.png", "X/Emissive_Panel_N.png", "X/Emissive_Panel_R.png",
+    ],
+  }
 
-  expect_preview(images, 1, """
+  setup.expect_preview(1, """
     w/dial/  INCOMPLETE
       dial_color_2k.png   <- W/Dial_Color.png
       dial_normal_2k.png  <- W/Dial_Normal.png
@@ -1483,17 +1436,20 @@ test "a letter doesn't turn glossiness into roughness" with scenarios {
 }
 
 test "an answer settles a name that has both a letter and a technical word" with scenarios {
-  images = """
-    W/Dial_Color.png W/Dial_Normal.png W/Dial_Glossiness_N.png W/Dial_Glossiness_R.png
-    X/Emissive_Panel_D.png X/Emissive_Panel_N.png X/Emissive_Panel_R.png
-    """
-  rows = """
-    W/*,Glossiness,glossiness
-    X/*,D,color
-    X/*,N,normal
-    X/*,R,roughness
-    """
-  printed = """
+  setup = Setup {
+    images: [
+      "W/Dial_Color.png", "W/Dial_Normal.png", "W/Dial_Glossiness_N.png", "W/Dial_Glossiness_R.png",
+      "X/Emissive_Panel_D.png", "X/Emissive_Panel_N.png", "X/Emissive_Panel_R.png",
+    ],
+    answers: """
+      W/*,Glossiness,glossiness
+      X/*,D,color
+      X/*,N,normal
+      X/*,R,roughness
+      """,
+  }
+
+  setup.expect_preview(1, """
     w/dial/  INCOMPLETE
       dial_color_2k.png   <- W/Dial_Color.png
       dial_normal_2k.png  <- W/Dial_Normal.png
@@ -1516,23 +1472,19 @@ test "an answer settles a name that has both a letter and a technical word" with
     Images: 7 to copy, 0 already filed, 0 unfiled.
     This is a preview. Add --copy to file them.
 
-    """
-  expect_answered(images, rows, 1, printed)
+    """)
 }
 
 test "a material isn't lent the maps of one that's named like its pack" with scenarios {
-  images: List<(Text, Int?)> = [
-    ("Brick/Color_Brick.png", 2048),
-    ("Brick/Normal_Brick.png", 2048),
-    ("Brick/Roughness_Brick.png", 2048),
-    ("Brick/Color_Graffiti.png", 2048),
-    ("Woods/Oak/COL_VAR1.png", 2048),
-    ("Woods/Oak/COL_VAR2.png", 2048),
-    ("Woods/Oak/Normal.png", 2048),
-    ("Woods/Oak/Roughness.png", 2048),
-  ]
+  setup = Setup {
+    images: [
+      "Brick/Color_Brick.png", "Brick/Normal_Brick.png", "Brick/Roughness_Brick.png",
+      "Brick/Color_Graffiti.png", "Woods/Oak/COL_VAR1.png", "Woods/Oak/COL_VAR2.png",
+      "Woods/Oak/Normal.png", "Woods/Oak/Roughness.png",
+    ],
+  }
 
-  expect_preview(images, 1, """
+  setup.expect_preview(1, """
     brick/brick/  complete
       brick_color_2k.png      <- Brick/Color_Brick.png
       brick_normal_2k.png     <- Brick/Normal_Brick.png
@@ -1560,17 +1512,14 @@ test "a material isn't lent the maps of one that's named like its pack" with sce
 }
 
 test "Raw and Linear don't hide a letter from its siblings" with scenarios {
-  images: List<(Text, Int?)> = [
-    ("W/Rock_C_sRGB.png", 2048),
-    ("W/Rock_D_Raw.png", 2048),
-    ("W/Rock_N_Raw.png", 2048),
-    ("W/Rock_R_Raw.png", 2048),
-    ("W/Slate_D_sRGB.png", 2048),
-    ("W/Slate_N_Linear.png", 2048),
-    ("W/Slate_R.png", 2048),
-  ]
+  setup = Setup {
+    images: [
+      "W/Rock_C_sRGB.png", "W/Rock_D_Raw.png", "W/Rock_N_Raw.png", "W/Rock_R_Raw.png",
+      "W/Slate_D_sRGB.png", "W/Slate_N_Linear.png", "W/Slate_R.png",
+    ],
+  }
 
-  expect_preview(images, 0, """
+  setup.expect_preview(0, """
     w/rock/  complete
       rock_color_2k.png      <- W/Rock_C_sRGB.png
       rock_height_2k.png     <- W/Rock_D_Raw.png
@@ -1591,11 +1540,13 @@ test "Raw and Linear don't hide a letter from its siblings" with scenarios {
 
 test "a variant doesn't borrow if a rename joins it to a map that the list leaves out"
     with scenarios {
-  images = """
-    W/Oak_Color.png W/Oak_Normal.png W/Oak_Roughness.png W/Oak_Color_Wet.png
-    """
-  rows = "w/oka-wet,Oak Wet,rename"
-  printed = """
+  setup = Setup {
+    images: ["W/Oak_Color.png", "W/Oak_Normal.png", "W/Oak_Roughness.png", "W/Oak_Color_Wet.png"],
+    unlisted: ["W/Oka_Roughness_Wet.png"],
+    answers: "w/oka-wet,Oak Wet,rename",
+  }
+
+  setup.expect_preview(1, """
     w/oak/  complete
       oak_color_2k.png      <- W/Oak_Color.png
       oak_normal_2k.png     <- W/Oak_Normal.png
@@ -1612,47 +1563,55 @@ test "a variant doesn't borrow if a rename joins it to a map that the list leave
     Images: 4 to copy, 0 already filed, 1 unfiled.
     This is a preview. Add --copy to file them.
 
-    """
-  expect_answered(images, rows, 1, printed, unlisted: "W/Oka_Roughness_Wet.png")
+    """)
 }
 
 test "a joined set's own image beats a borrowed one in a preferred format" with scenarios {
-  images = """
-    W/Oak_Color.png W/Oak_Normal.png W/Oak_Roughness.png W/Oak_Color_Wet.png W/Oka_Roughness_Wet.jpg
+  setup = Setup {
+    images: [
+      "W/Oak_Color.png", "W/Oak_Normal.png", "W/Oak_Roughness.png", "W/Oak_Color_Wet.png",
+      "W/Oka_Roughness_Wet.jpg",
+    ],
+    answers: "w/oka-wet,Oak Wet,rename",
+  }
+
+  setup.expect_preview(
+    0,
     """
-  rows = "w/oka-wet,Oak Wet,rename"
-  printed = """
-    w/oak/  complete
-      oak_color_2k.png      <- W/Oak_Color.png
-      oak_normal_2k.png     <- W/Oak_Normal.png
-      oak_roughness_2k.png  <- W/Oak_Roughness.png
+      w/oak/  complete
+        oak_color_2k.png      <- W/Oak_Color.png
+        oak_normal_2k.png     <- W/Oak_Normal.png
+        oak_roughness_2k.png  <- W/Oak_Roughness.png
 
-    w/oak-wet/  complete
-      oak-wet_color_2k.png      <- W/Oak_Color_Wet.png
-      oak-wet_normal_2k.png     <- W/Oak_Normal.png
-      oak-wet_roughness_2k.jpg  <- W/Oka_Roughness_Wet.jpg
+      w/oak-wet/  complete
+        oak-wet_color_2k.png      <- W/Oak_Color_Wet.png
+        oak-wet_normal_2k.png     <- W/Oak_Normal.png
+        oak-wet_roughness_2k.jpg  <- W/Oka_Roughness_Wet.jpg
 
-    Materials: 2 complete, 0 incomplete.
-    Images: 6 to copy, 0 already filed, 0 unfiled.
-    This is a preview. Add --copy to file them.
+      Materials: 2 complete, 0 incomplete.
+      Images: 6 to copy, 0 already filed, 0 unfiled.
+      This is a preview. Add --copy to file them.
 
-    """
-  expect_answered(images, rows, 0, printed, options: "--prefer png")
+      """,
+    options: "--prefer png",
+  )
 }
 
 test "a folder for inverted maps isn't an ordinary pack, but Flipped Normals is" with scenarios {
-  images: List<(Text, Int?)> = [
-    ("Color/Oak.png", 2048),
-    ("Normal/Oak.png", 2048),
-    ("Roughness/Inverse/Oak.png", 2048),
-    ("Normal/Flipped/Elm.png", 2048),
-    ("InvRoughness/Ash_Roughness.png", 2048),
-    ("Flipped Normals/Rock_Color.png", 2048),
-    ("Flipped Normals/Rock_Normal.png", 2048),
-    ("Flipped Normals/Rock_Roughness.png", 2048),
-  ]
+  setup = Setup {
+    images: [
+      "Color/Oak.png",
+      "Normal/Oak.png",
+      "Roughness/Inverse/Oak.png",
+      "Normal/Flipped/Elm.png",
+      "InvRoughness/Ash_Roughness.png",
+      "Flipped Normals/Rock_Color.png",
+      "Flipped Normals/Rock_Normal.png",
+      "Flipped Normals/Rock_Roughness.png",
+    ],
+  }
 
-  expect_preview(images, 1, """
+  setup.expect_preview(1, """
     flipped-normals/rock/  complete
       rock_color_2k.png      <- Flipped Normals/Rock_Color.png
       rock_normal_2k.png     <- Flipped Normals/Rock_Normal.png
