@@ -1,6 +1,5 @@
-import server/scenarios {
-  CommandResult, check_concurrent, main_host, read_file, run_command, write_file,
-}
+// The report, the exit code and bad input. Other whole runs are tested under their subjects.
+import server/scenarios { CommandResult, read_file, run_command, write_file }
 import ./runs {
   Setup, file, library_files, oak, oak_copies, preview, refusal, write_link, write_list,
 }
@@ -70,82 +69,6 @@ test "bad input is refused" with scenarios {
     write_file("sizes.csv", "a.png,1,1\nb.png\n")
     expect run_command(preview)
       == refusal("the list of dimensions, line 2: expected a path, a width and a height")
-  })
-}
-
-test "only --copy writes, and a second run has nothing to do" with scenarios {
-  Setup { images: oak }.play(() => {
-    expect run_command(preview).exit_code == 0
-    for (path, _) in oak_copies { expect read_file(path) is none }
-
-    expect run_command(file).stdout.ends_with("Images: 3 copied, 0 already filed, 0 unfiled.\n")
-    for (path, original) in oak_copies {
-      expect read_file(path) == original and read_file("in/{original}") == original
-    }
-
-    again = run_command(file)
-    expect again.exit_code == 0
-    expect again.stdout.ends_with("Images: 0 copied, 3 already filed, 0 unfiled.\n")
-  })
-}
-
-test "an image in the library keeps its slot, whatever its format" with scenarios {
-  Setup { images: oak }.play(() => {
-    write_file("lib/a/oak/oak_color_2k.jpg", "A/Oak_COL_2K.JPG")  // The size is the original's.
-    write_file("lib/a/oak/oak_normal_2k.exr", "mine")
-    result = run_command(file)
-    expect result.exit_code == 1
-    expect result.stdout.contains("(UNFILED: the library has a different image, oak_normal_2k.exr)")
-    expect result.stdout.ends_with("Images: 1 copied, 0 already filed, 2 unfiled.\n")
-    expect read_file("lib/a/oak/oak_color_2k.jpg") == "A/Oak_COL_2K.JPG"
-    expect read_file("lib/a/oak/oak_normal_2k.png") is none
-  })
-}
-
-test "a shorter or a longer file in the library isn't taken for the copy" with scenarios {
-  Setup { images: oak }.play(() => {
-    write_file("lib/a/oak/oak_color_2k.jpg", each("", "A/Oak_COL", "A/Oak_COL_2K.jpg and more"))
-    result = run_command(file)
-    expect result.exit_code == 1
-    expect result.stdout.ends_with("Images: 2 copied, 0 already filed, 1 unfiled.\n")
-  })
-}
-
-test "a folder that's named like an image doesn't complete a set" with scenarios {
-  Setup { images: ["A/Oak_COL_2K.jpg", "A/Oak_NRM_2K.png"] }.play(() => {
-    write_file("lib/a/oak/oak_roughness_2k.png/notes.txt", "")
-    result = run_command(preview)
-    expect result.exit_code == 1 and result.stdout.starts_with("a/oak/  INCOMPLETE")
-    write_file("lib/a/oak/oak_roughness_2k.{each("exr", "tif")}", "mine")
-    expect run_command(preview).exit_code == 0
-  })
-}
-
-test "an image that can't be copied leaves its set incomplete" with scenarios {
-  Setup { images: oak }.play(() => {
-    main_host().edit_disk(disk => { disk.denied = ["lib/a/oak/oak_color_2k.jpg"] })
-    result = run_command(file)
-    expect result.exit_code == 3 and result.stderr == "texlib: 1 image couldn't be copied\n"
-    expect result.stdout.contains("NOT COPIED") and result.stdout.contains("missing at 2k: color")
-    expect read_file("lib/a/oak/oak_normal_2k.png") == "A/Oak_NRM_2K.png"
-  })
-}
-
-test "two runs at once don't fill one slot twice" with scenarios {
-  Setup { images: ["A/oak_color.png", "A/oak_color.jpg"] }.play(() => {
-    check_concurrent("{file} --prefer png", "{file} --prefer jpg")
-  })
-}
-
-test "whatever fails, no copy is partial, and another run finishes the job" with scenarios {
-  Setup { images: oak }.play(() => {
-    simulate(() => { _ = run_command(file) })
-    for (path, original) in oak_copies { expect (read_file(path) else original) == original }
-
-    expect run_command(file).exit_code == 0
-    for (path, original) in oak_copies {
-      expect read_file(path) == original and read_file("in/{original}") == original
-    }
   })
 }
 
@@ -648,170 +571,6 @@ test "a variant whose own map is a link isn't given another in its place" with s
     write_link("in/A/Oak_NRM_Wet.png", "elsewhere.png")
     expect run_command(file).stdout.contains("A/Oak_NRM_Wet.png: it's a link")
     expect read_file("lib/a/oak-wet/oak-wet_normal_2k.png") is none
-  })
-}
-
-test "a broken link to another disk doesn't complete a set" with scenarios {
-  Setup { images: ["A/Oak_COL.png", "A/Oak_NRM.png"] }.play(() => {
-    write_file("lib/a/oak/notes.txt", "")
-    write_link("lib/a/oak/oak_roughness_2k.png", "/unplugged/oak.png")
-    result = run_command(preview)
-    expect result.exit_code == 1 and result.stdout.starts_with("a/oak/  INCOMPLETE")
-  })
-}
-
-// Where a link in lib/a/oak may lead, and whether that's an image in the library.
-table Target   | path: Str             | is_image: Bool {
-  beside       | "mine.png"            | true
-  in_library   | "../../mine.png"      | true
-  by_link      | "link.png"            | true
-  gone         | "gone.png"            | false
-  under_a_file | "mine.png/gone.png"   | false
-  itself       | "oak_color_2k.jpg"    | false
-  folder       | ".."                  | false
-  gone_outside | "../../../gone.png"   | false
-  other_disk   | "/unplugged/gone.png" | false
-  source       | "../../../in"         | false
-  link_outside | "outward.png"         | false
-  unchecked    | "../../../sizes.csv"  | false
-}
-
-test "a link keeps its slot, and only counts if it's seen to lead to a file" with scenarios {
-  target = each(Target.all)
-  Setup { images: oak }.play(() => {
-    for path in ["lib/mine.png", "lib/a/oak/mine.png"] { write_file(path, "mine") }
-    write_link("lib/a/oak/link.png", "mine.png")
-    write_link("lib/a/oak/outward.png", "../../../gone.png")
-    write_link("lib/a/oak/oak_color_2k.jpg", target.path)
-    result = run_command(file)
-    expect result.stdout.contains("a/oak/  complete") == target.is_image
-    expect result.stdout.contains("missing at 2k: color") == not target.is_image
-    expect result.stdout.ends_with("Images: 2 copied, 0 already filed, 1 unfiled.\n")
-  })
-}
-
-// The rest compares several runs on one library with a plain model. Each run has its own downloads.
-table Kind   | word: Str    | need: Str {
-  color      | "COL"        | "color"
-  normal     | "NRM"        | "bumps"
-  height     | "DISP"       | "bumps"
-  roughness  | "Roughness"  | "finish"
-  glossiness | "Glossiness" | "finish"
-  ao         | "AO"         | ""
-}
-
-type FileFormat = png | jpg
-type OneOrTwo = Int where 1 <= it <= 2
-
-data Spot { kind: Kind, thousands: OneOrTwo, tile: OneOrTwo }
-data Download { spot: Spot, format: FileFormat }
-
-data Run {
-  has_basics: Bool,  // The downloads include a complete set, with one resolution and one tile.
-  extras: Set<Download>,
-  links: Set<Spot>,   // These are never filed, and are nobody's rivals.
-  edition: OneOrTwo,  // A later edition has the same names, but other contents.
-  preferred: FileFormat?,
-  should_copy: Bool,
-} where extras.size <= 4, links.size <= 2
-
-type Runs = List<Run> where it.size <= 4
-
-fn Spot.stem(self) -> Text { "A/Oak_{@kind.word}_{@thousands}K.100{@tile}" }
-
-fn Download.path(self) -> Text { "{@spot.stem()}.{@format.name}" }
-
-fn Download.filed_path(self) -> Text {
-  "lib/a/oak/oak_{@spot.kind.name}_{@spot.thousands}k.100{@spot.tile}.{@format.name}"
-}
-
-fn Run.contents(self, download: Download) -> Text { download.path().repeat(@edition) }
-
-fn Run.downloads(self) -> List<Download> {
-  basics = [Kind.color, :normal, :glossiness].map(kind => Download {
-    spot: Spot { kind, thousands: 1, tile: 1 },
-    format: :png,
-  })
-
-  (if @has_basics { @extras.union(Set.of(basics)) } else { @extras }).keys()
-}
-
-// The downloads that have no rival, or are preferred to it.
-fn Run.chosen(self) -> List<Download> {
-  all = @downloads()
-  all.filter(one => one.format == @preferred or all.count(other => other.spot == one.spot) == 1)
-}
-
-// Each slot's path and contents.
-type ModelLibrary { images: Map<Spot, (Text, Text)> = Map() }
-
-// Returns whether the download is in the library afterwards.
-fn ModelLibrary.offer(edit self, run: Run, download: Download) -> Bool {
-  image = (download.filed_path(), run.contents(download))
-  @images.get_or_insert(download.spot, image) == image
-}
-
-fn ModelLibrary.is_complete(self, named: [Spot]) -> Bool {
-  spots = @images.keys()
-  for sized in spots {
-    for tiled in spots + named {
-      here = spots.filter(spot => spot.thousands == sized.thousands and spot.tile == tiled.tile)
-      for need in ["color", "bumps", "finish"] {
-        if not here.any(spot => spot.kind.need == need) { return false }
-      }
-    }
-  }
-
-  true
-}
-
-fn Run.perform(self, source: Str) -> CommandResult {
-  var list = ""
-  for download in @downloads() {
-    write_file("{source}/{download.path()}", @contents(download))
-    side = download.spot.thousands * 1024
-    list.add("{download.path()},{side},{side}\n")
-  }
-
-  write_file("{source}/A/readme.txt", "")
-  for spot in @links {
-    write_link("{source}/{spot.stem()}.tif", "readme.txt")
-    if spot.thousands == 1 { list.add("{spot.stem()}.tif,1024,1024\n") }
-  }
-
-  write_file("sizes.csv", list)
-  preference = if @preferred is some(format) { " --prefer {format.name}" } else { "" }
-  run_command(
-    "{source} lib --sizes sizes.csv{preference}{if @should_copy { " --copy" } else { "" }}"
-  )
-}
-
-test "run after run, the library, the verdict and the exit code are a plain model's" (history: Runs)
-    with scenarios {
-  scenarios.run(main, autostart: false, () => {
-    var library = ModelLibrary {}
-    for at, run in history {
-      downloads = run.downloads()
-      var planned = copy library
-      filed_count = run.chosen().count(download => planned.offer(run, download))
-      has_set = not run.chosen().is_empty()
-      is_complete = planned.is_complete(downloads.map(download => download.spot) + run.links.keys())
-      unfiled_count = downloads.size - filed_count + run.links.size
-      is_well = unfiled_count == 0 and (is_complete or not has_set)
-
-      result = run.perform("in{at}")
-      expect result.exit_code == if is_well { 0 } else { 1 }
-      expect result.stdout.contains("a/oak/  complete") == (has_set and is_complete)
-      expect result.stdout.contains("a/oak/  INCOMPLETE") == (has_set and not is_complete)
-      expect result.stdout.contains(" {unfiled_count} unfiled.")
-      for download in downloads {
-        expect result.stdout.count(download.path()) == 1
-        expect read_file("in{at}/{download.path()}") == run.contents(download)
-      }
-
-      if run.should_copy { library = planned }
-      expect library_files() == Map.of_pairs(library.images.values())
-    }
   })
 }
 

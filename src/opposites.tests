@@ -2,8 +2,8 @@
 // these tests try every mix of theirs on every run.
 import ./doubts { Doubt }
 import ./packs
-import ./samples { Spelling, landing, landings }
 import ./properties
+import ./samples { Spelling, landing, landings }
 
 // Some ways to spell a property, and how its opposite is spelled and filed.
 table Side      | spellings: Str                                    | opposite: Str          | uniform_opposite: Str {
