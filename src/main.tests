@@ -72,108 +72,6 @@ test "bad input is refused" with scenarios {
   })
 }
 
-test "a tile is missing if the list disagrees with its images" with scenarios {
-  setup = Setup {
-    images: [
-      "Cast/Hero_BaseColor_4K.1001.png", "Cast/Hero_Normal_4K.1001.png",
-      "Cast/Hero_Roughness_4K.1001.png",
-    ],
-    size: square(4096),
-    other_sizes: [
-      ("Cast/Hero_BaseColor_4K.1002.png", square(2048)),
-      ("Cast/Hero_Normal_4K.1002.png", square(2048)),
-      ("Cast/Hero_Roughness_4K.1002.png", square(2048)),
-    ],
-  }
-
-  setup.expect_preview(1, """
-    cast/hero/  INCOMPLETE
-      hero_color_4k.1001.png      <- Cast/Hero_BaseColor_4K.1001.png
-      hero_normal_4k.1001.png     <- Cast/Hero_Normal_4K.1001.png
-      hero_roughness_4k.1001.png  <- Cast/Hero_Roughness_4K.1001.png
-      missing at 4k, tile 1002: color, normal (or bump or height), roughness (or glossiness)
-
-    Unfiled
-      Cast/Hero_BaseColor_4K.1002.png: the resolution in its name disagrees with the list of dimensions
-      Cast/Hero_Normal_4K.1002.png: the resolution in its name disagrees with the list of dimensions
-      Cast/Hero_Roughness_4K.1002.png: the resolution in its name disagrees with the list of dimensions
-
-    Materials: 0 complete, 1 incomplete.
-    Images: 3 to copy, 0 already filed, 3 unfiled.
-    This is a preview. Add --copy to file them.
-
-    """)
-}
-
-test "a tile is missing if the list leaves its images out" with scenarios {
-  setup = Setup {
-    images: [
-      "Cast/Hero_BaseColor_4096.1001.png", "Cast/Hero_Normal_4096.1001.png",
-      "Cast/Hero_Roughness_4096.1001.png",
-    ],
-    size: square(4096),
-    unlisted: [
-      "Cast/Hero_BaseColor_4096.1002.png", "Cast/Hero_Normal_4096.1002.png",
-      "Cast/Hero_Roughness_4096.1002.png",
-    ],
-  }
-
-  setup.expect_preview(1, """
-    cast/hero/  INCOMPLETE
-      hero_color_4k.1001.png      <- Cast/Hero_BaseColor_4096.1001.png
-      hero_normal_4k.1001.png     <- Cast/Hero_Normal_4096.1001.png
-      hero_roughness_4k.1001.png  <- Cast/Hero_Roughness_4096.1001.png
-      missing at 4k, tile 1002: color, normal (or bump or height), roughness (or glossiness)
-
-    Unfiled
-      Cast/Hero_BaseColor_4096.1002.png: the list of dimensions leaves it out
-      Cast/Hero_Normal_4096.1002.png: the list of dimensions leaves it out
-      Cast/Hero_Roughness_4096.1002.png: the list of dimensions leaves it out
-
-    Materials: 0 complete, 1 incomplete.
-    Images: 3 to copy, 0 already filed, 3 unfiled.
-    This is a preview. Add --copy to file them.
-
-    """)
-}
-
-test "an unfiled image adds its tile to its own set, and no resolution" with scenarios {
-  setup = Setup {
-    images: [
-      "Cast/Hero_BaseColor_4K.1001.png", "Cast/Hero_Normal_4K.1001.png",
-      "Cast/Hero_Roughness_4K.1001.png", "Cast/Sword_BaseColor_4K.1001.png",
-      "Cast/Sword_Normal_4K.1001.png", "Cast/Sword_Roughness_4K.1001.png",
-    ],
-    size: square(4096),
-    other_sizes: [
-      ("Cast/Hero_AO_4K.1001.png", square(2048)),
-      ("Cast/Sword_Normal_4K.1011.png", square(1024)),
-    ],
-  }
-
-  setup.expect_preview(1, """
-    cast/hero/  complete
-      hero_color_4k.1001.png      <- Cast/Hero_BaseColor_4K.1001.png
-      hero_normal_4k.1001.png     <- Cast/Hero_Normal_4K.1001.png
-      hero_roughness_4k.1001.png  <- Cast/Hero_Roughness_4K.1001.png
-
-    cast/sword/  INCOMPLETE
-      sword_color_4k.1001.png      <- Cast/Sword_BaseColor_4K.1001.png
-      sword_normal_4k.1001.png     <- Cast/Sword_Normal_4K.1001.png
-      sword_roughness_4k.1001.png  <- Cast/Sword_Roughness_4K.1001.png
-      missing at 4k, tile 1011: color, normal (or bump or height), roughness (or glossiness)
-
-    Unfiled
-      Cast/Hero_AO_4K.1001.png: the resolution in its name disagrees with the list of dimensions
-      Cast/Sword_Normal_4K.1011.png: the resolution in its name disagrees with the list of dimensions
-
-    Materials: 1 complete, 1 incomplete.
-    Images: 6 to copy, 0 already filed, 2 unfiled.
-    This is a preview. Add --copy to file them.
-
-    """)
-}
-
 test "a reflection map isn't the color of another material" with scenarios {
   setup = Setup {
     images: [
@@ -357,80 +255,6 @@ test "only a doubt that may be a variant's own stops it borrowing" with scenario
     """)
 }
 
-test "tiles' folders at the top are tiles of one material" with scenarios {
-  setup = Setup {
-    images: [
-      "1001/Hero_Color.png", "1002/Hero_Color.png", "1001/Hero_Normal.png", "1002/Hero_Normal.png",
-      "1001/Hero_Roughness.png",
-    ],
-  }
-
-  setup.expect_preview(1, """
-    in/hero/  INCOMPLETE
-      hero_color_2k.1001.png      <- 1001/Hero_Color.png
-      hero_color_2k.1002.png      <- 1002/Hero_Color.png
-      hero_normal_2k.1001.png     <- 1001/Hero_Normal.png
-      hero_normal_2k.1002.png     <- 1002/Hero_Normal.png
-      hero_roughness_2k.1001.png  <- 1001/Hero_Roughness.png
-      missing at 2k, tile 1002: roughness (or glossiness)
-
-    Materials: 0 complete, 1 incomplete.
-    Images: 5 to copy, 0 already filed, 0 unfiled.
-    This is a preview. Add --copy to file them.
-
-    """)
-}
-
-test "a resolution or Previews is no pack, but 8320 and Free Preview Pack are" with scenarios {
-  setup = Setup {
-    images: [
-      "8320/Brick_Color.png",
-      "8320/Brick_Normal.png",
-      "8320/Brick_Roughness.png",
-      "Free Preview Pack/Oak_Color.png",
-      "Free Preview Pack/Oak_Normal.png",
-      "Free Preview Pack/Oak_Roughness.png",
-      "2048/Hero_Color.png",
-      "2048/Hero_Normal.png",
-      "2048/Hero_Roughness.png",
-    ],
-    other_sizes: [
-      ("1024/Hero_Color.png", square(1024)),
-      ("1024/Hero_Normal.png", square(1024)),
-      ("1024/Hero_Roughness.png", square(1024)),
-      ("Previews/Hero_Color.png", square(512)),
-    ],
-  }
-
-  setup.expect_preview(1, """
-    8320/brick/  complete
-      brick_color_2k.png      <- 8320/Brick_Color.png
-      brick_normal_2k.png     <- 8320/Brick_Normal.png
-      brick_roughness_2k.png  <- 8320/Brick_Roughness.png
-
-    free-preview-pack/oak/  complete
-      oak_color_2k.png      <- Free Preview Pack/Oak_Color.png
-      oak_normal_2k.png     <- Free Preview Pack/Oak_Normal.png
-      oak_roughness_2k.png  <- Free Preview Pack/Oak_Roughness.png
-
-    in/hero/  complete
-      hero_color_1k.png      <- 1024/Hero_Color.png
-      hero_normal_1k.png     <- 1024/Hero_Normal.png
-      hero_roughness_1k.png  <- 1024/Hero_Roughness.png
-      hero_color_2k.png      <- 2048/Hero_Color.png
-      hero_normal_2k.png     <- 2048/Hero_Normal.png
-      hero_roughness_2k.png  <- 2048/Hero_Roughness.png
-
-    Unfiled
-      Previews/Hero_Color.png: it looks like a preview
-
-    Materials: 3 complete, 0 incomplete.
-    Images: 12 to copy, 0 already filed, 1 unfiled.
-    This is a preview. Add --copy to file them.
-
-    """)
-}
-
 test "Refl Color is one property, but Water_Refl is a material" with scenarios {
   setup = Setup {
     images: [
@@ -551,18 +375,6 @@ test "a variant's own image is filed once its name is mended" with scenarios {
     write_list(mended.map(path => (path, square(2048))))
     _ = run_command("mended lib --sizes sizes.csv --copy")
     expect read_file("lib/a/oak-wet/oak-wet_roughness_2k.png") == "A/Oak_RGH_Wet.png"
-  })
-}
-
-const hero: List<Text> = ["A/Hero_COL.1001.png", "A/Hero_NRM.1001.png", "A/Hero_GLOSS.1001.png"]
-
-test "a tile is missing if its images are links" with scenarios {
-  Setup { images: hero }.play(() => {
-    for path in hero { write_link("in/{path.replace("1001", "1002")}", path[2..]) }
-    result = run_command(file)
-    expect result.stdout.starts_with("a/hero/  INCOMPLETE")
-    expect result.stdout.contains("missing at 2k, tile 1002: color, normal")
-    expect result.stdout.ends_with("Images: 3 copied, 0 already filed, 3 unfiled.\n")
   })
 }
 

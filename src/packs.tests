@@ -1,4 +1,6 @@
 import system
+import server/scenarios
+import ./runs { Setup }
 import ./samples { list_of, square }
 import ./vocabulary
 
@@ -150,6 +152,80 @@ test "any other number is a pack, and so is a longer name" {
   expect materials_of("1042_2K-JPG/Oak_Color") == "1042/oak"
 }
 
+test "tiles' folders at the top are tiles of one material" with scenarios {
+  setup = Setup {
+    images: [
+      "1001/Hero_Color.png", "1002/Hero_Color.png", "1001/Hero_Normal.png", "1002/Hero_Normal.png",
+      "1001/Hero_Roughness.png",
+    ],
+  }
+
+  setup.expect_preview(1, """
+    in/hero/  INCOMPLETE
+      hero_color_2k.1001.png      <- 1001/Hero_Color.png
+      hero_color_2k.1002.png      <- 1002/Hero_Color.png
+      hero_normal_2k.1001.png     <- 1001/Hero_Normal.png
+      hero_normal_2k.1002.png     <- 1002/Hero_Normal.png
+      hero_roughness_2k.1001.png  <- 1001/Hero_Roughness.png
+      missing at 2k, tile 1002: roughness (or glossiness)
+
+    Materials: 0 complete, 1 incomplete.
+    Images: 5 to copy, 0 already filed, 0 unfiled.
+    This is a preview. Add --copy to file them.
+
+    """)
+}
+
+test "a resolution or Previews is no pack, but 8320 and Free Preview Pack are" with scenarios {
+  setup = Setup {
+    images: [
+      "8320/Brick_Color.png",
+      "8320/Brick_Normal.png",
+      "8320/Brick_Roughness.png",
+      "Free Preview Pack/Oak_Color.png",
+      "Free Preview Pack/Oak_Normal.png",
+      "Free Preview Pack/Oak_Roughness.png",
+      "2048/Hero_Color.png",
+      "2048/Hero_Normal.png",
+      "2048/Hero_Roughness.png",
+    ],
+    other_sizes: [
+      ("1024/Hero_Color.png", square(1024)),
+      ("1024/Hero_Normal.png", square(1024)),
+      ("1024/Hero_Roughness.png", square(1024)),
+      ("Previews/Hero_Color.png", square(512)),
+    ],
+  }
+
+  setup.expect_preview(1, """
+    8320/brick/  complete
+      brick_color_2k.png      <- 8320/Brick_Color.png
+      brick_normal_2k.png     <- 8320/Brick_Normal.png
+      brick_roughness_2k.png  <- 8320/Brick_Roughness.png
+
+    free-preview-pack/oak/  complete
+      oak_color_2k.png      <- Free Preview Pack/Oak_Color.png
+      oak_normal_2k.png     <- Free Preview Pack/Oak_Normal.png
+      oak_roughness_2k.png  <- Free Preview Pack/Oak_Roughness.png
+
+    in/hero/  complete
+      hero_color_1k.png      <- 1024/Hero_Color.png
+      hero_normal_1k.png     <- 1024/Hero_Normal.png
+      hero_roughness_1k.png  <- 1024/Hero_Roughness.png
+      hero_color_2k.png      <- 2048/Hero_Color.png
+      hero_normal_2k.png     <- 2048/Hero_Normal.png
+      hero_roughness_2k.png  <- 2048/Hero_Roughness.png
+
+    Unfiled
+      Previews/Hero_Color.png: it looks like a preview
+
+    Materials: 3 complete, 0 incomplete.
+    Images: 12 to copy, 0 already filed, 1 unfiled.
+    This is a preview. Add --copy to file them.
+
+    """)
+}
+
 // The answer is for the first of the stems.
 fn outcomes_with(stems: Str, answer: Answer?) -> List<Text> {
   paths: List<Text> = stems.words().map(stem => "A/{stem}.png")
@@ -225,16 +301,4 @@ test answered {
 test "an ID map with an answer still shows its siblings no color" {
   expect outcomes_with("Oak_Color_ID Oak_D Oak_N", Answer { property: :mask, spelling: none })[..2]
     == ["a/oak-color-id mask untiled", "a/oak color untiled"]
-}
-
-test "an answered image and its siblings share an unusual resolution" {
-  paths: List<Text> = ["A/Oak_Zed_5K.png", "A/Oak_Normal_5K.png"]
-  small = each(paths)
-  dimensions = Map.of(
-    paths,
-    path => (path, Dimensions { width: if path == small { 64 } else { 5120 }, height: 64 }),
-  )
-  answers = Map.of_pairs([(paths[0], Answer { property: :color, spelling: "zed" })])
-  expect read_all(paths, dimensions, "", answers).doubts
-    == Map.of_pairs([(small, Doubt.wrong_size)])
 }

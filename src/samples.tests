@@ -45,6 +45,24 @@ pub fn group_files(files: Str, rows: Str = "", preferred: [Text] = []) -> Groupi
   group_paths(pack_paths(files), rows, preferred)
 }
 
+// For a test that has its own list of dimensions.
+pub fn group_listed(paths: [Text], dimensions: Map<Text, Dimensions>) -> Grouping {
+  sets.group(packs.read_all(paths, dimensions, "Downloads"), [])
+}
+
+pub fn new_names(grouping: Grouping) -> List<Text> {
+  grouping.sets.flat_map(set => {
+    set.images.map((slot, source) => slot.file_name(set.material.name, source.extension))
+  })
+}
+
+// Returns each set's name and tiles, as in oak@1001,1002.
+pub fn tiles_of(files: Str) -> Text {
+  group_files(files).sets
+    .map(set => "{set.material.name}@{set.tiles.map(tile => tile else "none").sorted().join(",")}")
+    .join(" ")
+}
+
 // Returns where each image lands, in order: its material and property, its doubt, or "skipped".
 pub fn landings(paths: [Text], rows: Str = "") -> Map<Text, Text> {
   grouping = group_paths(paths, rows)
@@ -72,6 +90,14 @@ pub table Stuff | written: Str     | uniform: Str {
   arm           | "robot arm"      | "robot-arm"
 }
 
+pub table Kind | long: Str        | short: Str | uniform: Str {
+  color        | "BaseColor"      | "COL"      | "color"
+  normal       | "Normal_DirectX" | "nor_dx"   | "normal-dx"
+  roughness    | "Roughness"      | "rough"    | "roughness"
+  glossiness   | "Smoothness"     | "GLOSS"    | "glossiness"
+  metalness    | "Metallic"       | "metal"    | "metalness"
+}
+
 pub type Spelling = underscores | spaces | camel | lower | upper
 
 // Takes words with spaces between them.
@@ -93,3 +119,27 @@ pub table Ending | written: Str {
   both           | "_2048_1001"
   grid           | "_u1_v1"
 }
+
+// A way to write a resolution, before or after the property, and the side that it stands for.
+pub table Resolution | before: Str | after: Str | side: Int {
+  unstated           | ""          | ""         | 2048
+  thousands          | ""          | "_4K"      | 4096
+  odd_thousands      | "_5K"       | ""         | 5120
+  pixels             | ""          | "_4096"    | 4096
+  like_a_tile        | ""          | "_1024"    | 1024
+  early              | "_1024"     | ""         | 1024
+  odd_pixels         | ""          | "_3000"    | 3000
+  attached           | "2048"      | ""         | 2048
+  twice              | "_4K"       | "_4096"    | 4096
+  both_sides         | ""          | "_512x512" | 512
+  small_sides        | ""          | "_64x64"   | 64
+}
+
+pub type Listed = rightly | wrongly | not_at_all
+
+pub const jumble_words: List<Text> = [
+  "oak", "Color", "Gloss", "Roughness", "Normal", "N", "S", "DX", "2K", "2", "1001", "1002", "1024",
+  "u1_v1", "x/", "é",
+]
+
+pub type JumbleWord = Int where 0 <= it <= 15
