@@ -72,117 +72,6 @@ test "bad input is refused" with scenarios {
   })
 }
 
-test "a reflection map isn't the color of another material" with scenarios {
-  setup = Setup {
-    images: [
-      "Woods/Oak_Diffuse.png", "Woods/Oak_ReflectionGlossiness.png", "Woods/Oak_Normal.png",
-      "Woods/Oak_ReflectionColor.png",
-    ],
-  }
-
-  setup.expect_preview(0, """
-    woods/oak/  complete
-      oak_color_2k.png       <- Woods/Oak_Diffuse.png
-      oak_glossiness_2k.png  <- Woods/Oak_ReflectionGlossiness.png
-      oak_normal_2k.png      <- Woods/Oak_Normal.png
-      oak_specular_2k.png    <- Woods/Oak_ReflectionColor.png
-
-    Materials: 1 complete, 0 incomplete.
-    Images: 4 to copy, 0 already filed, 0 unfiled.
-    This is a preview. Add --copy to file them.
-
-    """)
-}
-
-test "Specular Color is one property, but Water_Reflection is a material" with scenarios {
-  setup = Setup {
-    images: [
-      "Park/Elm_Base_Color.png", "Park/Elm_Normal.png", "Park/Elm_Specular_Roughness.png",
-      "Park/Elm_Specular_Color.png", "Park/Water_Reflection_Color.png",
-      "Park/Water_Reflection_Normal.png", "Park/Water_Reflection_Roughness.png",
-    ],
-  }
-
-  setup.expect_preview(0, """
-    park/elm/  complete
-      elm_color_2k.png      <- Park/Elm_Base_Color.png
-      elm_normal_2k.png     <- Park/Elm_Normal.png
-      elm_roughness_2k.png  <- Park/Elm_Specular_Roughness.png
-      elm_specular_2k.png   <- Park/Elm_Specular_Color.png
-
-    park/water-reflection/  complete
-      water-reflection_color_2k.png      <- Park/Water_Reflection_Color.png
-      water-reflection_normal_2k.png     <- Park/Water_Reflection_Normal.png
-      water-reflection_roughness_2k.png  <- Park/Water_Reflection_Roughness.png
-
-    Materials: 2 complete, 0 incomplete.
-    Images: 7 to copy, 0 already filed, 0 unfiled.
-    This is a preview. Add --copy to file them.
-
-    """)
-}
-
-test "a color space doesn't split a material in two" with scenarios {
-  setup = Setup {
-    images: [
-      "Bots/Robot_BaseColor_ACES - ACEScg.1001.exr",
-      "Bots/Robot_Normal_Utility - Raw.1001.exr",
-      "Bots/Robot_Roughness_Utility - Raw.1001.exr",
-      "Bots/Utility_Pole_BaseColor_Utility - sRGB - Texture.1001.exr",
-      "Bots/Utility_Pole_Normal_Utility - Raw.1001.exr",
-      "Bots/Utility_Pole_Roughness_Utility - Raw.1001.exr",
-    ],
-  }
-
-  setup.expect_preview(0, """
-    bots/robot/  complete
-      robot_color_2k.1001.exr      <- Bots/Robot_BaseColor_ACES - ACEScg.1001.exr
-      robot_normal_2k.1001.exr     <- Bots/Robot_Normal_Utility - Raw.1001.exr
-      robot_roughness_2k.1001.exr  <- Bots/Robot_Roughness_Utility - Raw.1001.exr
-
-    bots/utility-pole/  complete
-      utility-pole_color_2k.1001.exr      <- Bots/Utility_Pole_BaseColor_Utility - sRGB - Texture.1001.exr
-      utility-pole_normal_2k.1001.exr     <- Bots/Utility_Pole_Normal_Utility - Raw.1001.exr
-      utility-pole_roughness_2k.1001.exr  <- Bots/Utility_Pole_Roughness_Utility - Raw.1001.exr
-
-    Materials: 2 complete, 0 incomplete.
-    Images: 6 to copy, 0 already filed, 0 unfiled.
-    This is a preview. Add --copy to file them.
-
-    """)
-}
-
-test "an ID map isn't a color variant" with scenarios {
-  setup = Setup {
-    images: [
-      "Cars/Coupe_BaseColor.png", "Cars/Coupe_Normal.png", "Cars/Coupe_Roughness.png",
-      "Cars/Van_BaseColor.png", "Cars/Van_Normal.png", "Cars/Van_Roughness.png",
-      "Cars/Coupe_ColorID.png", "Cars/Van_Color_ID.png",
-    ],
-  }
-
-  setup.expect_preview(1, """
-    cars/coupe/  complete
-      coupe_color_2k.png      <- Cars/Coupe_BaseColor.png
-      coupe_normal_2k.png     <- Cars/Coupe_Normal.png
-      coupe_roughness_2k.png  <- Cars/Coupe_Roughness.png
-
-    cars/van/  complete
-      van_color_2k.png      <- Cars/Van_BaseColor.png
-      van_normal_2k.png     <- Cars/Van_Normal.png
-      van_roughness_2k.png  <- Cars/Van_Roughness.png
-
-    Unfiled
-      Cars/Coupe_ColorID.png: its name gives no known property
-      Cars/Van_Color_ID.png: its name gives no known property
-
-    Materials: 2 complete, 0 incomplete.
-    Images: 6 to copy, 0 already filed, 2 unfiled.
-    This is a preview. Add --copy to file them.
-
-    """)
-}
-
 test "a variant borrows nothing while its own map is inverted" with scenarios {
   setup = Setup {
     images: [
@@ -250,100 +139,6 @@ test "only a doubt that may be a variant's own stops it borrowing" with scenario
 
     Materials: 2 complete, 1 incomplete.
     Images: 7 to copy, 0 already filed, 5 unfiled.
-    This is a preview. Add --copy to file them.
-
-    """)
-}
-
-test "Refl Color is one property, but Water_Refl is a material" with scenarios {
-  setup = Setup {
-    images: [
-      "Woods/Oak_Diffuse.png", "Woods/Oak_Refl_Gloss.png", "Woods/Oak_Normal.png",
-      "Woods/Oak_Refl_Color.png", "Woods/Water_Refl_Color.png", "Woods/Water_Refl_Gloss.png",
-      "Woods/Water_Refl_Normal.png",
-    ],
-  }
-
-  setup.expect_preview(0, """
-    woods/oak/  complete
-      oak_color_2k.png       <- Woods/Oak_Diffuse.png
-      oak_glossiness_2k.png  <- Woods/Oak_Refl_Gloss.png
-      oak_normal_2k.png      <- Woods/Oak_Normal.png
-      oak_specular_2k.png    <- Woods/Oak_Refl_Color.png
-
-    woods/water-refl/  complete
-      water-refl_color_2k.png       <- Woods/Water_Refl_Color.png
-      water-refl_glossiness_2k.png  <- Woods/Water_Refl_Gloss.png
-      water-refl_normal_2k.png      <- Woods/Water_Refl_Normal.png
-
-    Materials: 2 complete, 0 incomplete.
-    Images: 7 to copy, 0 already filed, 0 unfiled.
-    This is a preview. Add --copy to file them.
-
-    """)
-}
-
-test "short spellings mix, and Spec Gloss is still a packed image" with scenarios {
-  setup = Setup {
-    images: [
-      "Park/Ash_Diffuse.png", "Park/Ash_Normal.png", "Park/Ash_SpecGloss.png",
-      "Park/Elm_Diffuse.png", "Park/Elm_Normal.png", "Park/Elm_Spec_Rough.png",
-      "Park/Elm_Spec_Col.png", "Park/fir_diffuse.png", "Park/fir_reflectiongloss.png",
-      "Park/fir_normal.png", "Park/fir_reflectcolor.png",
-    ],
-  }
-
-  setup.expect_preview(0, """
-    park/ash/  complete
-      ash_color_2k.png                <- Park/Ash_Diffuse.png
-      ash_normal_2k.png               <- Park/Ash_Normal.png
-      ash_specular-glossiness_2k.png  <- Park/Ash_SpecGloss.png
-
-    park/elm/  complete
-      elm_color_2k.png      <- Park/Elm_Diffuse.png
-      elm_normal_2k.png     <- Park/Elm_Normal.png
-      elm_roughness_2k.png  <- Park/Elm_Spec_Rough.png
-      elm_specular_2k.png   <- Park/Elm_Spec_Col.png
-
-    park/fir/  complete
-      fir_color_2k.png       <- Park/fir_diffuse.png
-      fir_glossiness_2k.png  <- Park/fir_reflectiongloss.png
-      fir_normal_2k.png      <- Park/fir_normal.png
-      fir_specular_2k.png    <- Park/fir_reflectcolor.png
-
-    Materials: 3 complete, 0 incomplete.
-    Images: 11 to copy, 0 already filed, 0 unfiled.
-    This is a preview. Add --copy to file them.
-
-    """)
-}
-
-test "Non-Color is a color space, and no property" with scenarios {
-  setup = Setup {
-    images: [
-      "Paints/Non_Color_Primer_BaseColor_sRGB.png", "Paints/Non_Color_Primer_Normal_NonColor.png",
-      "Paints/Non_Color_Primer_Roughness_noncolor.png", "Paints/Oak_Color_sRGB.png",
-      "Paints/Oak_Normal_Non-Color.png", "Paints/Oak_Roughness_Non-Color.png",
-      "Paints/Oak_Thickness_Non-Color.png",
-    ],
-  }
-
-  setup.expect_preview(1, """
-    paints/non-color-primer/  complete
-      non-color-primer_color_2k.png      <- Paints/Non_Color_Primer_BaseColor_sRGB.png
-      non-color-primer_normal_2k.png     <- Paints/Non_Color_Primer_Normal_NonColor.png
-      non-color-primer_roughness_2k.png  <- Paints/Non_Color_Primer_Roughness_noncolor.png
-
-    paints/oak/  complete
-      oak_color_2k.png      <- Paints/Oak_Color_sRGB.png
-      oak_normal_2k.png     <- Paints/Oak_Normal_Non-Color.png
-      oak_roughness_2k.png  <- Paints/Oak_Roughness_Non-Color.png
-
-    Unfiled
-      Paints/Oak_Thickness_Non-Color.png: its name gives no known property
-
-    Materials: 2 complete, 0 incomplete.
-    Images: 6 to copy, 0 already filed, 1 unfiled.
     This is a preview. Add --copy to file them.
 
     """)

@@ -120,6 +120,16 @@ pub table Ending | written: Str {
   grid           | "_u1_v1"
 }
 
+pub table ColorSpace | written: Str {
+  unstated           | ""
+  aces               | "ACES ACEScg"
+  raw                | "Utility Raw"
+  texture            | "Utility sRGB Texture"
+  linear             | "Utility Linear sRGB"
+  non_color          | "Non Color"
+  non_colour         | "Non Colour"
+}
+
 // A way to write a resolution, before or after the property, and the side that it stands for.
 pub table Resolution | before: Str | after: Str | side: Int {
   unstated           | ""          | ""         | 2048
