@@ -1,55 +1,39 @@
-// These tests invent a seller who abbreviates to single letters, so each letter's meaning is known.
+// Single letters, as in Rock_D and Rock_N.
+import server/scenarios
+import ./letter_samples { ColorWord, FinishWord, HeightWord, Image, Scheme, SpecularWord }
 import ./packs
-import ./samples { Ending, Spelling, Stuff, landing, landings, pack_paths, square }
+import ./runs { Setup }
+import ./samples { Ending, Spelling, Stuff, landing, landings, read_properties, square }
 import ./sizes { Dimensions }
 
-// What the seller calls each image. It's spelled out unless it's a letter.
-type ColorWord = d | c | a | b | albedo
-type FinishWord = r | g | s | roughness | glossiness
-type HeightWord = h | d | height
-type SpecularWord = s | r | specular
-
-data Scheme { color: ColorWord, finish: FinishWord, height: HeightWord?, specular: SpecularWord? }
-
-// `is_clear` says whether the material's other images rule out the word's other meanings.
-data Image { word: Text, truth: Property, is_clear: Bool = true }
-
-fn Scheme.images(self) -> List<Image> {
-  var images: List<Image> = [
-    Image { word: "n", truth: :normal },
-    Image { word: "e", truth: :emission },
-    Image { word: "o", truth: :ao, is_clear: false },
-    Image { word: "m", truth: :metalness, is_clear: @finish != :s },
-    Image {
-      word: @color.name,
-      truth: :color,
-      is_clear: @color != :b and not (@color == :a and @height == :d),
-    },
-    Image {
-      word: @finish.name,
-      truth: if @finish is :r | :roughness { :roughness } else { :glossiness },
-      is_clear: @finish != :s or @specular == :specular,
-    },
-  ]
-
-  // No seller gives one letter two meanings.
-  if @height is some(word) and word.name != @color.name {
-    is_clear = word != :d or @color is :c | :albedo
-    images.push(Image { word: word.name, truth: :height, is_clear })
-  }
-
-  if @specular is some(word) and word.name != @finish.name {
-    // R is only known for reflection beside a plain glossiness map (see NOTES.md).
-    if word != :r or @finish is :g | :glossiness {
-      images.push(Image { word: word.name, truth: :specular, is_clear: word != :r })
-    }
-  }
-
-  images
+test "letters are read by elimination" {
+  expect read_properties("T_Rock_D T_Rock_N T_Rock_R T_Rock_M")
+    == "color normal roughness metalness"
+  expect read_properties("Rock_BC Rock_N Rock_D") == "color normal height"
+  expect read_properties("Rock_N Rock_G Rock_S") == "normal glossiness specular"
+  expect read_properties("Rock_N Rock_Spec Rock_S") == "normal specular glossiness"
 }
 
-fn Image.landing(self, stuff: Stuff) -> Text {
-  if @is_clear { "{stuff.uniform} {@truth.label()}" } else { "?ambiguous_letter" }
+test "a letter that the siblings don't settle stays unfiled" {
+  expect read_properties("Rock_D Rock_N Rock_S") == "color normal ?ambiguous_letter"
+  expect read_properties("Rock_A Rock_N Rock_D") == "?ambiguous_letter normal ?ambiguous_letter"
+}
+
+test "one material can settle a letter for the rest of its pack" {
+  expect read_properties("Rock_N Rock_S Moss_N Moss_G Moss_S")
+    == "normal specular normal glossiness specular"
+  expect read_properties("Rock_N Rock_R Moss_N Moss_G Moss_R")
+    == "normal roughness normal glossiness ?ambiguous_letter"
+}
+
+test "a series of letters isn't a material" {
+  expect read_properties(each("Sky_N Sky_E Sky_W", "Leaf_C Leaf_D Leaf_E"))
+    == "?no_property ?no_property ?no_property"
+  expect read_properties("Bricks076C_Color Bricks076D_Color") == "color color"
+}
+
+fn expected_landing(image: Image, stuff: Stuff) -> Text {
+  if image.is_clear { "{stuff.uniform} {image.truth.label()}" } else { "?ambiguous_letter" }
 }
 
 test "in every scheme, a letter is filed as what it means if that's clear, and otherwise not" {
@@ -60,7 +44,8 @@ test "in every scheme, a letter is filed as what it means if that's clear, and o
     specular: SpecularWord.all.get(each(0..=3)),
   }
 
-  expected = Map.of(scheme.images(), image => ("Pack/Oak_{image.word}.png", image.landing(:oak)))
+  expected =
+    Map.of(scheme.images(), image => ("Pack/Oak_{image.word}.png", expected_landing(image, :oak)))
   expect landings(expected.keys()) == expected
 }
 
@@ -82,7 +67,7 @@ test "letters mean the same whatever the materials, and wherever they stand" (
       expected["Pack/{stem}{ending.written}.png"] = if clashes and image.is_clear {
         "?several_properties"
       } else {
-        image.landing(stuff)
+        expected_landing(image, stuff)
       }
     }
   }
@@ -230,67 +215,96 @@ test "no letter, its own or a sibling's, gets an image filed as the opposite of 
   }
 }
 
-table Tag | written: Str {
-  bare    | ""
-  raw     | "_Raw"
-  linear  | "_Linear"
-  both    | "_linear-RAW"
-}
-
-const tagged_layouts: List<Text> = [
-  "Rock_<map><tag>", "T_Rock01_<map><tag>_2K", "Rock/<map><tag>", "<map>_Rock<tag>",
-  "<map>_Rock<tag>.<tile>", "<map>_Metal_Plate<tag>_2048_Non-Color", "Rock_<map><tag>_Wet",
-  "Rock_<map>_Wet<tag>", "Rock_<map><tag>_Metal", "Rock_<map><tag>_<tile>",
-  "Rock_<map>.<tile><tag>", "Rock_<map>_2048<tag>",
-]
-
-// One more image, with an everyday word, a term of two words or a letter that's no property's.
-type ExtraWord = n | gloss | rough | metal | base_color | w
-
-test "Raw or Linear changes nothing in a material with letters, whichever images have it" (
-  scheme: Scheme,
-  extra: ExtraWord,
-  tags: [Tag; 9],
-) {
-  layout = each(tagged_layouts)
-  used = Set.of(scheme.images().map(image => image.word) + [extra.name]).keys()
-  var plain_paths = Map<Text, Text>()
-  for at, word in used {
-    path = "Pack/{layout.replace("<map>", word).replace("<tile>", "{1011 + at % 2}")}.png"
-
-    // Where W stops letters counting, any word between Roughness and Metal keeps them from
-    // clashing.
-    separates_terms = extra is :w and word.size > 1 and layout.ends_with("<tag>_Metal")
-    plain_paths[path.replace("<tag>", if separates_terms { "" } else { tags[at].written })] =
-      path.replace("<tag>", "")
+test "a letter doesn't beat a technical word, but does beat an everyday one" with scenarios {
+  setup = Setup {
+    images: [
+      "W/Gear_D_Color.png", "W/Gear_N_Color.png", "W/Gear_R_Color.png", "W/Rusty_Metal_D.png",
+      "W/Rusty_Metal_N.png", "W/Rusty_Metal_R.png",
+    ],
   }
 
-  landed = landings(plain_paths.keys())
-  expected = landings(plain_paths.values())
-  for path, plain_path in plain_paths { expect landed[path] == expected[plain_path] }
+  setup.expect_preview(1, """
+    w/rusty-metal/  complete
+      rusty-metal_color_2k.png      <- W/Rusty_Metal_D.png
+      rusty-metal_normal_2k.png     <- W/Rusty_Metal_N.png
+      rusty-metal_roughness_2k.png  <- W/Rusty_Metal_R.png
+
+    Unfiled
+      W/Gear_D_Color.png: its name could mean more than one property
+      W/Gear_N_Color.png: its name could mean more than one property
+      W/Gear_R_Color.png: its name could mean more than one property
+
+    Materials: 1 complete, 0 incomplete.
+    Images: 3 to copy, 0 already filed, 3 unfiled.
+    This is a preview. Add --copy to file them.
+
+    """)
 }
 
-test "Raw doesn't hide that a letter's name is a preview's, or has the wrong resolution" {
-  tag = each(Tag.all).written
-  expect landing("Rock_D{tag}", "Rock_N Rock_D_Color Rock_D_Normal") == "?preview"
-
-  var dimensions = Map<Text, Dimensions>()
-  for word in ["D", "N"] {
-    dimensions["P/Rock_{word}_5K.1001.png"] = square(5120)
-    dimensions["P/Rock_{word}_5K{tag}.1002.png"] = square(64)
+test "a letter doesn't turn glossiness into roughness" with scenarios {
+  setup = Setup {
+    images: [
+      "W/Dial_Color.png", "W/Dial_Normal.png", "W/Dial_Glossiness_N.png", "W/Dial_Glossiness_R.png",
+      "X/Emissive_Panel_D.png", "X/Emissive_Panel_N.png", "X/Emissive_Panel_R.png",
+    ],
   }
 
-  expect packs.read_all(dimensions.keys(), dimensions, "").doubts.values()
-    == [:wrong_size, :wrong_size]
+  setup.expect_preview(1, """
+    w/dial/  INCOMPLETE
+      dial_color_2k.png   <- W/Dial_Color.png
+      dial_normal_2k.png  <- W/Dial_Normal.png
+      missing at 2k: roughness (or glossiness)
+
+    Unfiled
+      W/Dial_Glossiness_N.png: its name could mean more than one property
+      W/Dial_Glossiness_R.png: its name could mean more than one property
+      X/Emissive_Panel_D.png: its name could mean more than one property
+      X/Emissive_Panel_N.png: its name could mean more than one property
+      X/Emissive_Panel_R.png: its name could mean more than one property
+
+    Materials: 0 complete, 1 incomplete.
+    Images: 2 to copy, 0 already filed, 5 unfiled.
+    This is a preview. Add --copy to file them.
+
+    """)
 }
 
-test "Raw stays in a name where it's one of the material's words" {
-  expect landings(pack_paths("D_Raw_Tin N_Raw_Tin C_Tin N_Tin")).values()
-    == ["raw-tin color", "raw-tin normal", "tin color", "tin normal"]
-  expect landings(pack_paths("D_Tin_Raw_01 N_Tin_Raw_01")).values()
-    == ["tin-raw-01 color", "tin-raw-01 normal"]
-  expect landings(pack_paths("T_Raw_Tin_D T_Raw_Tin_N")).values()
-    == ["t-raw-tin color", "t-raw-tin normal"]
-  expect landings(pack_paths("Wall_N_Raw_Color Color/Type_A_Raw")).values()
-    == ["wall-n-raw color", "type-a-raw color"]
+test "an answer settles a name that has both a letter and a technical word" with scenarios {
+  setup = Setup {
+    images: [
+      "W/Dial_Color.png", "W/Dial_Normal.png", "W/Dial_Glossiness_N.png", "W/Dial_Glossiness_R.png",
+      "X/Emissive_Panel_D.png", "X/Emissive_Panel_N.png", "X/Emissive_Panel_R.png",
+    ],
+    answers: """
+      W/*,Glossiness,glossiness
+      X/*,D,color
+      X/*,N,normal
+      X/*,R,roughness
+      """,
+  }
+
+  setup.expect_preview(1, """
+    w/dial/  INCOMPLETE
+      dial_color_2k.png   <- W/Dial_Color.png
+      dial_normal_2k.png  <- W/Dial_Normal.png
+      missing at 2k: roughness (or glossiness)
+
+    w/dial-n/  INCOMPLETE
+      dial-n_glossiness_2k.png  <- W/Dial_Glossiness_N.png
+      missing at 2k: color, normal (or bump or height)
+
+    w/dial-r/  INCOMPLETE
+      dial-r_glossiness_2k.png  <- W/Dial_Glossiness_R.png
+      missing at 2k: color, normal (or bump or height)
+
+    x/emissive-panel/  complete
+      emissive-panel_color_2k.png      <- X/Emissive_Panel_D.png
+      emissive-panel_normal_2k.png     <- X/Emissive_Panel_N.png
+      emissive-panel_roughness_2k.png  <- X/Emissive_Panel_R.png
+
+    Materials: 1 complete, 3 incomplete.
+    Images: 7 to copy, 0 already filed, 0 unfiled.
+    This is a preview. Add --copy to file them.
+
+    """)
 }

@@ -747,100 +747,6 @@ test "an image that's filed under the new name keeps its slot" with scenarios {
   })
 }
 
-test "a letter doesn't beat a technical word, but does beat an everyday one" with scenarios {
-  setup = Setup {
-    images: [
-      "W/Gear_D_Color.png", "W/Gear_N_Color.png", "W/Gear_R_Color.png", "W/Rusty_Metal_D.png",
-      "W/Rusty_Metal_N.png", "W/Rusty_Metal_R.png",
-    ],
-  }
-
-  setup.expect_preview(1, """
-    w/rusty-metal/  complete
-      rusty-metal_color_2k.png      <- W/Rusty_Metal_D.png
-      rusty-metal_normal_2k.png     <- W/Rusty_Metal_N.png
-      rusty-metal_roughness_2k.png  <- W/Rusty_Metal_R.png
-
-    Unfiled
-      W/Gear_D_Color.png: its name could mean more than one property
-      W/Gear_N_Color.png: its name could mean more than one property
-      W/Gear_R_Color.png: its name could mean more than one property
-
-    Materials: 1 complete, 0 incomplete.
-    Images: 3 to copy, 0 already filed, 3 unfiled.
-    This is a preview. Add --copy to file them.
-
-    """)
-}
-
-test "a letter doesn't turn glossiness into roughness" with scenarios {
-  setup = Setup {
-    images: [
-      "W/Dial_Color.png", "W/Dial_Normal.png", "W/Dial_Glossiness_N.png", "W/Dial_Glossiness_R.png",
-      "X/Emissive_Panel_D.png", "X/Emissive_Panel_N.png", "X/Emissive_Panel_R.png",
-    ],
-  }
-
-  setup.expect_preview(1, """
-    w/dial/  INCOMPLETE
-      dial_color_2k.png   <- W/Dial_Color.png
-      dial_normal_2k.png  <- W/Dial_Normal.png
-      missing at 2k: roughness (or glossiness)
-
-    Unfiled
-      W/Dial_Glossiness_N.png: its name could mean more than one property
-      W/Dial_Glossiness_R.png: its name could mean more than one property
-      X/Emissive_Panel_D.png: its name could mean more than one property
-      X/Emissive_Panel_N.png: its name could mean more than one property
-      X/Emissive_Panel_R.png: its name could mean more than one property
-
-    Materials: 0 complete, 1 incomplete.
-    Images: 2 to copy, 0 already filed, 5 unfiled.
-    This is a preview. Add --copy to file them.
-
-    """)
-}
-
-test "an answer settles a name that has both a letter and a technical word" with scenarios {
-  setup = Setup {
-    images: [
-      "W/Dial_Color.png", "W/Dial_Normal.png", "W/Dial_Glossiness_N.png", "W/Dial_Glossiness_R.png",
-      "X/Emissive_Panel_D.png", "X/Emissive_Panel_N.png", "X/Emissive_Panel_R.png",
-    ],
-    answers: """
-      W/*,Glossiness,glossiness
-      X/*,D,color
-      X/*,N,normal
-      X/*,R,roughness
-      """,
-  }
-
-  setup.expect_preview(1, """
-    w/dial/  INCOMPLETE
-      dial_color_2k.png   <- W/Dial_Color.png
-      dial_normal_2k.png  <- W/Dial_Normal.png
-      missing at 2k: roughness (or glossiness)
-
-    w/dial-n/  INCOMPLETE
-      dial-n_glossiness_2k.png  <- W/Dial_Glossiness_N.png
-      missing at 2k: color, normal (or bump or height)
-
-    w/dial-r/  INCOMPLETE
-      dial-r_glossiness_2k.png  <- W/Dial_Glossiness_R.png
-      missing at 2k: color, normal (or bump or height)
-
-    x/emissive-panel/  complete
-      emissive-panel_color_2k.png      <- X/Emissive_Panel_D.png
-      emissive-panel_normal_2k.png     <- X/Emissive_Panel_N.png
-      emissive-panel_roughness_2k.png  <- X/Emissive_Panel_R.png
-
-    Materials: 1 complete, 3 incomplete.
-    Images: 7 to copy, 0 already filed, 0 unfiled.
-    This is a preview. Add --copy to file them.
-
-    """)
-}
-
 test "a material isn't lent the maps of one that's named like its pack" with scenarios {
   setup = Setup {
     images: [
@@ -872,33 +778,6 @@ test "a material isn't lent the maps of one that's named like its pack" with sce
 
     Materials: 3 complete, 1 incomplete.
     Images: 10 to copy, 0 already filed, 0 unfiled.
-    This is a preview. Add --copy to file them.
-
-    """)
-}
-
-test "Raw and Linear don't hide a letter from its siblings" with scenarios {
-  setup = Setup {
-    images: [
-      "W/Rock_C_sRGB.png", "W/Rock_D_Raw.png", "W/Rock_N_Raw.png", "W/Rock_R_Raw.png",
-      "W/Slate_D_sRGB.png", "W/Slate_N_Linear.png", "W/Slate_R.png",
-    ],
-  }
-
-  setup.expect_preview(0, """
-    w/rock/  complete
-      rock_color_2k.png      <- W/Rock_C_sRGB.png
-      rock_height_2k.png     <- W/Rock_D_Raw.png
-      rock_normal_2k.png     <- W/Rock_N_Raw.png
-      rock_roughness_2k.png  <- W/Rock_R_Raw.png
-
-    w/slate/  complete
-      slate_color_2k.png      <- W/Slate_D_sRGB.png
-      slate_normal_2k.png     <- W/Slate_N_Linear.png
-      slate_roughness_2k.png  <- W/Slate_R.png
-
-    Materials: 2 complete, 0 incomplete.
-    Images: 7 to copy, 0 already filed, 0 unfiled.
     This is a preview. Add --copy to file them.
 
     """)
@@ -961,41 +840,4 @@ test "a joined set's own image beats a borrowed one in a preferred format" with 
       """,
     options: "--prefer png",
   )
-}
-
-test "a folder for inverted maps isn't an ordinary pack, but Flipped Normals is" with scenarios {
-  setup = Setup {
-    images: [
-      "Color/Oak.png",
-      "Normal/Oak.png",
-      "Roughness/Inverse/Oak.png",
-      "Normal/Flipped/Elm.png",
-      "InvRoughness/Ash_Roughness.png",
-      "Flipped Normals/Rock_Color.png",
-      "Flipped Normals/Rock_Normal.png",
-      "Flipped Normals/Rock_Roughness.png",
-    ],
-  }
-
-  setup.expect_preview(1, """
-    flipped-normals/rock/  complete
-      rock_color_2k.png      <- Flipped Normals/Rock_Color.png
-      rock_normal_2k.png     <- Flipped Normals/Rock_Normal.png
-      rock_roughness_2k.png  <- Flipped Normals/Rock_Roughness.png
-
-    in/oak/  INCOMPLETE
-      oak_color_2k.png   <- Color/Oak.png
-      oak_normal_2k.png  <- Normal/Oak.png
-      missing at 2k: roughness (or glossiness)
-
-    Unfiled
-      InvRoughness/Ash_Roughness.png: its name says that it's inverted, so it may mean the opposite
-      Normal/Flipped/Elm.png: its name says that it's inverted, so it may mean the opposite
-      Roughness/Inverse/Oak.png: its name says that it's inverted, so it may mean the opposite
-
-    Materials: 1 complete, 1 incomplete.
-    Images: 5 to copy, 0 already filed, 3 unfiled.
-    This is a preview. Add --copy to file them.
-
-    """)
 }

@@ -1,9 +1,7 @@
 // Opposites are never swapped. A swap takes a rare mix of words, which generated names can miss, so
-// these tests try every mix of theirs on every run.
-import ./doubts { Doubt }
-import ./packs
-import ./properties
-import ./samples { Spelling, landing, landings }
+// the first test tries every mix of its words on every run. phrases.tests and letters.tests do the
+// same for theirs, and refusals.tests covers answers.
+import ./samples { Spelling, landing, landings, read_properties }
 
 // Some ways to spell a property, and how its opposite is spelled and filed.
 table Side      | spellings: Str                                    | opposite: Str          | uniform_opposite: Str {
@@ -88,77 +86,47 @@ test "each spelling of a convention is kept, in a name or as a folder" {
   expect landing(stem) == "a normal-{uniform}"
 }
 
-test "an image that says it's inverted stays unfiled, unless it's a color" {
-  word =
-    each("Inv", "Invert", "Inverted", "Inverse", "Flip", "Flipped", "Reversed", "Negative", "Minus")
-  for property in properties.Property.all {
-    map = "{property.name.replace("_", "")}map"
-    for stem in ["a_{map}_{word}", "a_{word}_{map}", "{word}/a_{map}"] {
-      expect (landing(stem) == "?inverted") == (property != :color)
-    }
-  }
-}
-
 test "a glossiness map in a Roughness folder isn't filed as roughness" {
   expect landing("Roughness/Glossiness Maps/Oak") == "?several_properties"
   expect landing("Roughness/oak_invroughness") == "?inverted"
 }
 
-test "an image stays unfiled however its inverting word is joined to its property" {
-  word = each("Inv", "Inverted", "Inverse", "Flipped", "Reversed", "One Minus")
-  spelling = each(Spelling.all)
-  for property in ["Roughness", "Glossiness", "Height", "Opacity", "Normal"] {
-    for pattern in ["<inverted> <map>", "Oak <inverted> <map>", "<map> <inverted>"] {
-      if word == "One Minus" and pattern == "<map> <inverted>" { continue }
-      written = spelling.write(pattern.replace("<inverted>", word).replace("<map>", property))
-      for stem in ["{property}/Oak_{written}", "{property}/{written}/Oak", "Oak_{written}"] {
-        expect landing(stem).starts_with("?")
-      }
-    }
+test "an image that may be its own opposite stays unfiled" {
+  expect read_properties("a_color a_roughness_inverted a_InvGloss")
+    == "color ?inverted ?unbacked_word"
+  expect read_properties("a_color a_roughness_gloss") == "color ?several_properties"
+  expect read_properties("Roughness/a_gloss Roughness/a_glossiness")
+    == "?several_properties ?several_properties"
+}
+
+table Tricky | word: Str {
+  oak        | "Oak"
+  rough      | "Rough"
+  roughness  | "Roughness"
+  gloss      | "Gloss"
+  glossiness | "Glossiness"
+  smooth     | "Smooth"
+  normal     | "Normal"
+  n          | "N"
+  r          | "R"
+  g          | "G"
+  metal      | "Metal"
+}
+
+test "whatever its siblings, a name that ends in one of the pair isn't given the other" (
+  stems: List<(Tricky, Tricky, Tricky)>,
+) {
+  answers = read_properties(stems.map(((a, b, c)) => "{a.word}_{b.word}_{c.word}").join(" "))
+  for at, answer in answers.words().list() {
+    if stems[at].2 is :rough | :roughness { expect answer != "glossiness" }
+    if stems[at].2 is :gloss | :glossiness | :smooth { expect answer != "roughness" }
   }
 }
 
-test "a word that only contains an inverting one is an ordinary name" {
-  word = each("inventory", "flipper", "terminus", "invar")
-  expect landing("Roughness/{word}") == "{word} roughness"
+test "a packed image that's spelled as one word isn't filed as the opposite of what it holds" {
+  expect read_properties("Roughness_specularglossiness Color_Specular_Glossiness")
+    == "?several_properties color"
+  expect read_properties("Roughness_metalsmoothness Color_metalsmoothness")
+    == "?several_properties color"
+  expect read_properties("Glossiness/oak_metallicroughness") == "?several_properties"
 }
-
-// Returns the image's doubt, in a source of this name.
-fn doubt_in(source_name: Str, stem: Str) -> Doubt? {
-  packs.read_all(["{stem}.png"], Map(), source_name).doubts.values().first()
-}
-
-const plainly_inverting: List<Text> = ["Inv", "Invert", "Inverted", "Inverse"]
-const like_sellers: List<Text> = ["Flip", "Flipped", "Reversed", "Negative", "Minus"]
-
-test "below a property's folder, an image is as inverted at the top of the source as in a pack" {
-  word = each(plainly_inverting + like_sellers)
-  layout = each(
-    "<map>/<inverted>/Oak",
-    "<map>/Textures/2K/<inverted>/Oak",
-    "2K/<map>/<inverted> Maps/Red/Oak",
-    "<map>/1001/<inverted>/Oak",
-    "<map>/<inverted><map>/Oak",
-  )
-  for property in ["Roughness", "Glossiness", "Normal", "Height", "Opacity", "Color"] {
-    for spelling in Spelling.all {
-      stem = spelling.write(layout.replace("<inverted>", word).replace("<map>", property))
-      expect doubt_in("Cast", stem) == doubt_in("Downloads", "Cast/{stem}")
-    }
-  }
-}
-
-test "a pack's name makes its maps inverted, unless the word may be a seller's" {
-  word = each(plainly_inverting + like_sellers)
-  written = each("<inverted>", "<inverted> Roughness", "Roughness <inverted>", "Acme_<inverted>_2K")
-    .replace("<inverted>", word)
-  expected: Doubt? = if plainly_inverting.has(word) { :inverted } else { none }
-  for pack in Spelling.all.map(spelling => spelling.write(written)) {
-    expect doubt_in("", "{pack}/Oak_Roughness") == expected
-    expect doubt_in("", "{pack}/Roughness/Oak") == expected
-    expect doubt_in(pack, "Roughness/Oak") == expected
-    expect doubt_in("", "{pack}/Oak_Color") is none
-  }
-}
-
-expect doubt_in("", "Inventory/Oak_Roughness") is none

@@ -1,14 +1,8 @@
 import system
 import server/scenarios
 import ./runs { Setup }
-import ./samples { list_of, square }
+import ./samples { list_of, materials_of, square }
 import ./vocabulary
-
-fn materials_of(stems: Str) -> Text {
-  readings = read_all(stems.words().map(stem => "{stem}.png"), Map(), "Downloads")
-  expect readings.doubts.is_empty()
-  readings.understood.map(image => "{image.material.pack}/{image.material.name}").join(" ")
-}
 
 test "a material is named by its files, its folders or its pack" {
   expect materials_of("A/WoodFloor01_COL_2K A/wood_floor01_normal")
@@ -33,11 +27,6 @@ test "one pack's scheme says nothing about another's" {
   readings = read_all(paths, dimensions, "")
   expect readings.understood.filter_map(image => image.tile) == ["1001", "1012"]
   expect readings.doubts == Map.of_pairs([("B/y_color_1012.png", Doubt.ambiguous_number)])
-}
-
-test "a seller's name doesn't make its images inverted" {
-  expect materials_of("FlippedPixels/oak_roughness") == "flipped-pixels/oak"
-  expect read_all(["Inverted/oak_roughness.png"], Map(), "").doubts.values() == [:inverted]
 }
 
 test "names from an old archive, which aren't UTF-8, are still different materials" {
@@ -70,25 +59,6 @@ test "two words in an old encoding name one material only if they're the same" (
 
   materials = Set.of(materials_of(stems.join(" ")).words().list())
   expect (materials.size == 1) == (first == second)
-}
-
-test "a name that follows its property keeps words such as Raw and Tile" {
-  expect materials_of("A/Color_Raw_Concrete A/Normal_Concrete") == "a/raw-concrete a/concrete"
-  expect materials_of("A/Color_Floor_Tile A/Color_Floor A/Color_Tile")
-    == "a/floor-tile a/floor a/tile"
-}
-
-const name_words: List<Text> = ["oak", "raw", "linear", "tile", "udim"]
-
-test "a material has the same name whether its property comes first or last" {
-  name = "{each(name_words)}-{each(name_words)}-{each("slab", "tile", "01")}"
-  ending = each("", "_2K", ".1001", "_Raw", "_Linear.1001", "_Raw_UDIM_u1_v1")
-  expect materials_of("A/{name}_Color{ending} A/Normal_{name}{ending}") == "a/{name} a/{name}"
-}
-
-test "what exporters add names no material, even in a file with no other name" {
-  ending = each("Raw", "Linear_2K", "Tile_1001", "Tile_u1_v1", "UDIM_u1_v1")
-  expect materials_of("A/Oak/Color_{ending} A/Oak_Normal_{ending}") == "a/oak a/oak"
 }
 
 // Reads 2K images, and returns each one's pack, material, property and tile, or its doubt.

@@ -3,6 +3,8 @@
 // A layout is a name with blanks, such as Oak_<map>_<variant>. In every test, <map> stands for the
 // words or the letter that give the image's own property.
 import ./answers
+import ./meanings { Habits }
+import ./names
 import ./packs { Readings }
 import ./renames { Renames }
 import ./sets { Grouping }
@@ -28,6 +30,20 @@ pub fn pack_paths(files: Str) -> List<Text> { files.words().map(pack_path) }
 // `rows` is the text of the answers.
 pub fn read_paths(paths: [Text], rows: Str = "") -> Readings {
   settling.read_all(paths, list_of(paths), "Downloads", answers.parse(rows))
+}
+
+// Returns each image's property, or the doubt about it, with spaces between them.
+pub fn read_properties(stems: Str) -> Text {
+  pack = stems.words().map(stem => names.parse("Pack/{stem}.png", none, ""))
+  habits = Habits.learn(pack)
+  pack.map(name => habits.describe(name).property.label() catch doubt { "?{doubt.name}" }).join(" ")
+}
+
+// Takes paths with no extension, and returns each one's folder in the library.
+pub fn materials_of(stems: Str) -> Text {
+  readings = packs.read_all(stems.words().map(stem => "{stem}.png"), Map(), "Downloads")
+  expect readings.doubts.is_empty()
+  readings.understood.map(image => "{image.material.pack}/{image.material.name}").join(" ")
 }
 
 pub fn group_paths(
