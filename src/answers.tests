@@ -1,3 +1,6 @@
+import server/scenarios { run_command, write_file }
+import ./runs { Setup, file, library_files, oak, refusal }
+
 test "reads rows, and counts the header and blank lines" {
   header = each("", "images,words,meaning", "\u{feff}Images, Words, Meaning\r")
   expect parse("{header}\nA/*,Base_Map, color\n\n \t\n\"*,*\",,skip") == [
@@ -51,6 +54,35 @@ test problem_of {
   "*,Oak 1001,rename"    => :tile_in_words
 }
 
+test "bad answers are refused before anything is written" with scenarios {
+  Setup { images: oak }.play(() => {
+    command = "{file} --answers answers.csv"
+    expect run_command(command) == refusal(`"answers.csv": no such file or folder`)
+    write_file("answers.csv", "*,AO,skip\n\n,,color\n")
+    expect run_command(command)
+      == refusal("the answers, line 3: expected a pattern for the images, such as *")
+    write_file("answers.csv", "*,AO,skip\n\"*,,color\n*,,skip\n")
+    result = run_command(command)
+    expect result.exit_code == 2 and result.stderr.contains("line 2")
+    expect library_files().is_empty()
+  })
+}
+
+test "an answer can't swallow a tile" with scenarios {
+  setup = Setup {
+    images: [
+      "Woods/Oak_BaseMap.1001.png", "Woods/Oak_Normal.1001.png", "Woods/Oak_Roughness.1001.png",
+    ],
+  }
+
+  setup.play(() => {
+    write_file("answers.csv", "images,words,meaning\n*,Relief,height\n*,BaseMap.1001,color\n")
+    expect run_command("{file} --answers answers.csv")
+      == refusal("the answers, line 3: the words can't hold a number from 1001 to 1999")
+    expect library_files().is_empty()
+  })
+}
+
 fn renaming_to(written: Str) -> Meaning { parse("*,{written}, rename")[0].meaning }
 
 test renaming_to {
@@ -88,7 +120,7 @@ test applies {
   "*,Raw,skip", "Oak_AO_Utility - Raw.png"   => true
 }
 
-// The ticket's rule for a pattern, a character at a time.
+// README.md's rule for a pattern, a character at a time.
 fn fits_slowly(pattern: [Char], path: [Char]) -> Bool {
   first = pattern.first() else return path.is_empty()
   if first != '*' {

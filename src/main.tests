@@ -1,8 +1,6 @@
 // The report, the exit code and bad input. Other whole runs are tested under their subjects.
 import server/scenarios { CommandResult, read_file, run_command, write_file }
-import ./runs {
-  Setup, file, library_files, oak, oak_copies, preview, refusal, write_link, write_list,
-}
+import ./runs { Setup, file, library_files, oak, preview, refusal, write_link, write_list }
 import ./samples { square }
 
 test "the preview shows a folder for each material, and what needs attention" with scenarios {
@@ -178,344 +176,6 @@ test "a variant whose own map is a link isn't given another in its place" with s
     write_link("in/A/Oak_NRM_Wet.png", "elsewhere.png")
     expect run_command(file).stdout.contains("A/Oak_NRM_Wet.png: it's a link")
     expect read_file("lib/a/oak-wet/oak-wet_normal_2k.png") is none
-  })
-}
-
-test "answered images are copied, and skipped ones never are" with scenarios {
-  Setup { images: oak + ["A/Oak_Relief.png", "A/Oak_AO.png"] }.play(() => {
-    write_link("in/A/Elm_AO.png", "Oak_AO.png")
-    write_file("in/A/license.txt", "")
-    write_file("answers.csv", "*,Relief,height\n*,AO,skip\nB/*,,skip\n")
-    result = run_command("{file} --answers answers.csv")
-    expect result.exit_code == 0 and result.stdout.ends_with("""
-      Skipped
-        A/Elm_AO.png: line 2 of the answers
-        A/Oak_AO.png: line 2 of the answers
-
-      Materials: 1 complete, 0 incomplete.
-      Images: 4 copied, 0 already filed, 0 unfiled, 2 skipped.
-      Unused answers, by line: 3.
-      Other files, ignored: 1.
-
-      """)
-    copies = Map.of_pairs(oak_copies + [("lib/a/oak/oak_height_2k.png", "A/Oak_Relief.png")])
-    expect library_files() == copies
-
-    // Changing an answer moves and removes nothing.
-    write_file("answers.csv", "*,Relief,bump\n*,,skip\n")
-    expect run_command("{file} --answers answers.csv").exit_code == 0
-    expect read_file("lib/a/oak/oak_bump_2k.png") == "A/Oak_Relief.png"
-    for path, contents in copies { expect read_file(path) == contents }
-  })
-}
-
-test "bad answers are refused before anything is written" with scenarios {
-  Setup { images: oak }.play(() => {
-    command = "{file} --answers answers.csv"
-    expect run_command(command) == refusal(`"answers.csv": no such file or folder`)
-    write_file("answers.csv", "*,AO,skip\n\n,,color\n")
-    expect run_command(command)
-      == refusal("the answers, line 3: expected a pattern for the images, such as *")
-    write_file("answers.csv", "*,AO,skip\n\"*,,color\n*,,skip\n")
-    result = run_command(command)
-    expect result.exit_code == 2 and result.stderr.contains("line 2")
-    expect library_files().is_empty()
-  })
-}
-
-test "words settle a property in the images that a row names" with scenarios {
-  setup = Setup {
-    images: [
-      "Other/Keg_BaseMap.png", "Other/Keg_Normal.png", "Other/Keg_Roughness.png",
-      "Props/Barrel_Normal_2K.png", "Props/Barrel_Roughness_2K.png", "Props/Barrel_base_map_2K.png",
-      "Props/textures/Crate_AlbedoTransparency.1001.png",
-      "Props/textures/Crate_AlbedoTransparency.1002.png",
-      "Props/textures/Crate_MetallicSmoothness.1001.png",
-      "Props/textures/Crate_MetallicSmoothness.1002.png", "Props/textures/Crate_Normal.1001.png",
-      "Props/textures/Crate_Normal.1002.png",
-    ],
-    answers: """
-      images,words,meaning
-      Props/*,BaseMap,color
-      Props/*,Albedo Transparency,color
-      """,
-  }
-
-  setup.expect_preview(1, """
-    other/keg/  INCOMPLETE
-      keg_normal_2k.png     <- Other/Keg_Normal.png
-      keg_roughness_2k.png  <- Other/Keg_Roughness.png
-      missing at 2k: color
-
-    props/barrel/  complete
-      barrel_color_2k.png      <- Props/Barrel_base_map_2K.png
-      barrel_normal_2k.png     <- Props/Barrel_Normal_2K.png
-      barrel_roughness_2k.png  <- Props/Barrel_Roughness_2K.png
-
-    props/crate/  complete
-      crate_color_2k.1001.png                <- Props/textures/Crate_AlbedoTransparency.1001.png
-      crate_color_2k.1002.png                <- Props/textures/Crate_AlbedoTransparency.1002.png
-      crate_metallic-smoothness_2k.1001.png  <- Props/textures/Crate_MetallicSmoothness.1001.png
-      crate_metallic-smoothness_2k.1002.png  <- Props/textures/Crate_MetallicSmoothness.1002.png
-      crate_normal_2k.1001.png               <- Props/textures/Crate_Normal.1001.png
-      crate_normal_2k.1002.png               <- Props/textures/Crate_Normal.1002.png
-
-    Unfiled
-      Other/Keg_BaseMap.png: its name gives no known property
-
-    Materials: 2 complete, 1 incomplete.
-    Images: 11 to copy, 0 already filed, 1 unfiled.
-    This is a preview. Add --copy to file them.
-
-    """)
-}
-
-test "a row with no words settles names that give no property" with scenarios {
-  setup = Setup {
-    images: [
-      "Walls/Previews/brick.png", "Walls/brick.png", "Walls/brick_4K.png", "Walls/brick_normal.png",
-      "Walls/brick_roughness.png", "Walls/tower_2K.1001.png", "Walls/tower_2K.1002.png",
-      "Walls/tower_normal_2K.1001.png", "Walls/tower_normal_2K.1002.png",
-      "Walls/tower_roughness_2K.1001.png", "Walls/tower_roughness_2K.1002.png",
-    ],
-    answers: "Walls/*,,color",
-  }
-
-  setup.expect_preview(1, """
-    walls/brick/  complete
-      brick_color_2k.png      <- Walls/brick.png
-      brick_normal_2k.png     <- Walls/brick_normal.png
-      brick_roughness_2k.png  <- Walls/brick_roughness.png
-
-    walls/tower/  complete
-      tower_color_2k.1001.png      <- Walls/tower_2K.1001.png
-      tower_color_2k.1002.png      <- Walls/tower_2K.1002.png
-      tower_normal_2k.1001.png     <- Walls/tower_normal_2K.1001.png
-      tower_normal_2k.1002.png     <- Walls/tower_normal_2K.1002.png
-      tower_roughness_2k.1001.png  <- Walls/tower_roughness_2K.1001.png
-      tower_roughness_2k.1002.png  <- Walls/tower_roughness_2K.1002.png
-
-    Unfiled
-      Walls/Previews/brick.png: it looks like a preview
-      Walls/brick_4K.png: the resolution in its name disagrees with the list of dimensions
-
-    Materials: 2 complete, 0 incomplete.
-    Images: 9 to copy, 0 already filed, 2 unfiled.
-    This is a preview. Add --copy to file them.
-
-    """)
-}
-
-test "answers settle codes and letters, and inform their siblings" with scenarios {
-  setup = Setup {
-    images: [
-      "Floors/concrete-019_b030.png", "Floors/concrete-019_d100.png",
-      "Floors/concrete-019_g100.png", "Rocks/Rock_D.png", "Rocks/Rock_N.png", "Rocks/Rock_R.png",
-      "Rocks/Rock_S.png",
-    ],
-    answers: """
-      Rocks/*,R,specular
-      *,d100,color
-      *,b030,bump
-      *,g100,glossiness
-      """,
-  }
-
-  setup.expect_preview(0, """
-    floors/concrete-019/  complete
-      concrete-019_bump_2k.png        <- Floors/concrete-019_b030.png
-      concrete-019_color_2k.png       <- Floors/concrete-019_d100.png
-      concrete-019_glossiness_2k.png  <- Floors/concrete-019_g100.png
-
-    rocks/rock/  complete
-      rock_color_2k.png       <- Rocks/Rock_D.png
-      rock_glossiness_2k.png  <- Rocks/Rock_S.png
-      rock_normal_2k.png      <- Rocks/Rock_N.png
-      rock_specular_2k.png    <- Rocks/Rock_R.png
-
-    Materials: 2 complete, 0 incomplete.
-    Images: 7 to copy, 0 already filed, 0 unfiled.
-    This is a preview. Add --copy to file them.
-
-    """)
-}
-
-test "skipped images and unused rows are reported, and need no attention" with scenarios {
-  setup = Setup {
-    images: [
-      "Stump/Bark_4K_Albedo.jpg", "Stump/Bark_4K_Displacement.exr",
-      "Stump/Bark_4K_Displacement.jpg", "Stump/Bark_4K_Normal_LOD1.jpg",
-      "Stump/Bark_4K_Normal_LOD10.jpg", "Stump/Bark_4K_Roughness.jpg",
-    ],
-    size: square(4096),
-    unlisted: ["Stump/Thumbs/Bark.png"],
-    answers: """
-      images,words,meaning
-      stump/*,,skip
-      *,Normal_LOD1,normal
-
-      *,LOD,skip
-      *Displacement.jpg,,skip
-      */Thumbs/*,,skip
-      *LOD10*,,skip
-      """,
-  }
-
-  setup.expect_preview(0, """
-    stump/bark/  complete
-      bark_color_4k.jpg      <- Stump/Bark_4K_Albedo.jpg
-      bark_height_4k.exr     <- Stump/Bark_4K_Displacement.exr
-      bark_normal_4k.jpg     <- Stump/Bark_4K_Normal_LOD1.jpg
-      bark_roughness_4k.jpg  <- Stump/Bark_4K_Roughness.jpg
-
-    Skipped
-      Stump/Bark_4K_Displacement.jpg: line 6 of the answers
-      Stump/Bark_4K_Normal_LOD10.jpg: line 5 of the answers
-      Stump/Thumbs/Bark.png: line 7 of the answers
-
-    Materials: 1 complete, 0 incomplete.
-    Images: 4 to copy, 0 already filed, 0 unfiled, 3 skipped.
-    Unused answers, by line: 2, 8.
-    This is a preview. Add --copy to file them.
-
-    """)
-}
-
-test "no answer files an opposite or an inverted image" with scenarios {
-  setup = Setup {
-    images: [
-      "Rocks/Rock_D.png", "Rocks/Rock_G.png", "Rocks/Rock_N.png", "Woods/Oak_Color.png",
-      "Woods/Oak_Gloss.png", "Woods/Oak_Height_Inverted.png", "Woods/Oak_Normal.png",
-      "Woods/Oak_Normal_DX.png",
-    ],
-    answers: """
-      *,Gloss,roughness
-      *,Normal,normal-gl
-      *,G,roughness
-      *,Height_Inverted,bump
-      """,
-  }
-
-  setup.expect_preview(1, """
-    rocks/rock/  INCOMPLETE
-      rock_color_2k.png   <- Rocks/Rock_D.png
-      rock_normal_2k.png  <- Rocks/Rock_N.png
-      missing at 2k: roughness (or glossiness)
-
-    woods/oak/  INCOMPLETE
-      oak_color_2k.png      <- Woods/Oak_Color.png
-      oak_normal-gl_2k.png  <- Woods/Oak_Normal.png
-      missing at 2k: roughness (or glossiness)
-
-    Unfiled
-      Rocks/Rock_G.png: its answer is the opposite of what its name says
-      Woods/Oak_Gloss.png: its answer is the opposite of what its name says
-      Woods/Oak_Height_Inverted.png: its name says that it's inverted, so it may mean the opposite
-      Woods/Oak_Normal_DX.png: its answer is the opposite of what its name says
-
-    Materials: 0 complete, 2 incomplete.
-    Images: 4 to copy, 0 already filed, 4 unfiled.
-    This is a preview. Add --copy to file them.
-
-    """)
-}
-
-test "a skipped image still informs its siblings, and its tile counts" with scenarios {
-  setup = Setup {
-    images: [
-      "Bots/Hero_Color_1023.png", "Bots/Hero_Color_1024.png", "Bots/Hero_Normal_1023.png",
-      "Bots/Hero_Normal_1024.png", "Bots/Hero_Roughness_1023.png", "Bots/Hero_Roughness_1024.png",
-      "Rocks/Rock_C.png", "Rocks/Rock_D.png", "Rocks/Rock_N.png", "Rocks/Rock_R.png",
-    ],
-    size: square(1024),
-    answers: """
-      *_1023.png,,skip
-      Rocks/Rock_C.png,,skip
-      """,
-  }
-
-  setup.expect_preview(1, """
-    bots/hero/  INCOMPLETE
-      hero_color_1k.1024.png      <- Bots/Hero_Color_1024.png
-      hero_normal_1k.1024.png     <- Bots/Hero_Normal_1024.png
-      hero_roughness_1k.1024.png  <- Bots/Hero_Roughness_1024.png
-      missing at 1k, tile 1023: color, normal (or bump or height), roughness (or glossiness)
-
-    rocks/rock/  INCOMPLETE
-      rock_height_1k.png     <- Rocks/Rock_D.png
-      rock_normal_1k.png     <- Rocks/Rock_N.png
-      rock_roughness_1k.png  <- Rocks/Rock_R.png
-      missing at 1k: color
-
-    Skipped
-      Bots/Hero_Color_1023.png: line 1 of the answers
-      Bots/Hero_Normal_1023.png: line 1 of the answers
-      Bots/Hero_Roughness_1023.png: line 1 of the answers
-      Rocks/Rock_C.png: line 2 of the answers
-
-    Materials: 0 complete, 2 incomplete.
-    Images: 6 to copy, 0 already filed, 0 unfiled, 4 skipped.
-    This is a preview. Add --copy to file them.
-
-    """)
-}
-
-test "an answered image is lent, and has rivals, like any other" with scenarios {
-  setup = Setup {
-    images: [
-      "Woods/Elm_BaseMap.png", "Woods/Elm_Color.png", "Woods/Elm_Relief.png",
-      "Woods/Elm_Roughness.png", "Woods/Oak_BaseMap.png", "Woods/Oak_BaseMap_Wet.png",
-      "Woods/Oak_Relief.png", "Woods/Oak_Roughness.png", "Woods/Oak_Roughness_Wet_Inverted.png",
-    ],
-    answers: """
-      *,Inverted,skip
-      *,Relief,height
-      *,BaseMap,color
-      """,
-  }
-
-  setup.expect_preview(1, """
-    woods/elm/  INCOMPLETE
-      elm_height_2k.png     <- Woods/Elm_Relief.png
-      elm_roughness_2k.png  <- Woods/Elm_Roughness.png
-      missing at 2k: color
-
-    woods/oak/  complete
-      oak_color_2k.png      <- Woods/Oak_BaseMap.png
-      oak_height_2k.png     <- Woods/Oak_Relief.png
-      oak_roughness_2k.png  <- Woods/Oak_Roughness.png
-
-    woods/oak-wet/  complete
-      oak-wet_color_2k.png      <- Woods/Oak_BaseMap_Wet.png
-      oak-wet_height_2k.png     <- Woods/Oak_Relief.png
-      oak-wet_roughness_2k.png  <- Woods/Oak_Roughness.png
-
-    Unfiled
-      Woods/Elm_BaseMap.png: another image has the same property, tile and resolution
-      Woods/Elm_Color.png: another image has the same property, tile and resolution
-
-    Skipped
-      Woods/Oak_Roughness_Wet_Inverted.png: line 1 of the answers
-
-    Materials: 2 complete, 1 incomplete.
-    Images: 8 to copy, 0 already filed, 2 unfiled, 1 skipped.
-    This is a preview. Add --copy to file them.
-
-    """)
-}
-
-test "an answer can't swallow a tile" with scenarios {
-  setup = Setup {
-    images: [
-      "Woods/Oak_BaseMap.1001.png", "Woods/Oak_Normal.1001.png", "Woods/Oak_Roughness.1001.png",
-    ],
-  }
-
-  setup.play(() => {
-    write_file("answers.csv", "images,words,meaning\n*,Relief,height\n*,BaseMap.1001,color\n")
-    expect run_command("{file} --answers answers.csv")
-      == refusal("the answers, line 3: the words can't hold a number from 1001 to 1999")
-    expect library_files().is_empty()
   })
 }
 

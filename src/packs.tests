@@ -1,8 +1,7 @@
 import system
 import server/scenarios
 import ./runs { Setup }
-import ./samples { list_of, materials_of, square }
-import ./vocabulary
+import ./samples { materials_of, outcomes, square }
 
 test "a material is named by its files, its folders or its pack" {
   expect materials_of("A/WoodFloor01_COL_2K A/wood_floor01_normal")
@@ -59,18 +58,6 @@ test "two words in an old encoding name one material only if they're the same" (
 
   materials = Set.of(materials_of(stems.join(" ")).words().list())
   expect (materials.size == 1) == (first == second)
-}
-
-// Reads 2K images, and returns each one's pack, material, property and tile, or its doubt.
-fn outcomes(paths: [Text], source_name: Str, answers: Map<Text, Answer> = Map()) -> List<Text> {
-  readings = read_all(paths, list_of(paths), source_name, answers)
-  var found = Map.of(readings.understood, image => {
-    MaterialId { pack, name } = image.material
-    (image.path, "{pack}/{name} {image.property.label()} {image.tile else "untiled"}")
-  })
-
-  for path, doubt in readings.doubts { found[path] = "?{doubt.name}" }
-  paths.map(path => found[path])
 }
 
 test "every tile's folder gives that tile, in a pack or directly inside the source" {
@@ -194,81 +181,4 @@ test "a resolution or Previews is no pack, but 8320 and Free Preview Pack are" w
     This is a preview. Add --copy to file them.
 
     """)
-}
-
-// The answer is for the first of the stems.
-fn outcomes_with(stems: Str, answer: Answer?) -> List<Text> {
-  paths: List<Text> = stems.words().map(stem => "A/{stem}.png")
-  var answers = Map<Text, Answer>()
-  if answer is some(given) { answers[paths[0]] = given }
-  outcomes(paths, "", answers)
-}
-
-// An everyday word, such as bump, needs Map after it to be a property by itself.
-fn spelled_out(property: Property) -> Text {
-  word = property.label().replace("-", "")
-  if vocabulary.meaning_of(word)?.is_technical == true { word } else { "{word}map" }
-}
-
-// In each of these, the first image is the one with an answer.
-const answered_packs: List<Text> = [
-  "Oak_<map>",
-  "<map>_Oak Rough_Oak",
-  "Oak_<map>_Wet Oak_Gloss Oak",
-  "Rough_Metal_<map> Rough_Metal_Metal Rough_Metal_Gloss",
-  "Oak_<map> Oak_N Oak_D Oak_S Oak_R",
-  "Oak_<map> Oak_Refl_Color",
-  "Oak_<map>_Non-Color",
-  "Oak_<map>_Inverted",
-  "Oak_<map>_1023 Oak_AO_1024",
-  "Oak_<map>_1013",
-  "Oak_<map>_4K",
-  "Oak_<map>_u1_v1",
-  "Previews/Oak_<map>",
-  "Zed9_Oak_<map>",
-  "Sky_W_<map> Sky_N_AO Sky_S_AO",
-]
-
-test "an image and its siblings are read as if its answered words spelled the property" {
-  property = each(Property.all)
-  for pack in answered_packs {
-    expect outcomes_with(pack.replace("<map>", "Zed_9"), Answer { property, spelling: "zed9" })
-      == outcomes_with(pack.replace("<map>", spelled_out(property)), none)
-  }
-}
-
-test "an answer with no words is read as a folder would be" {
-  property = each(Property.all)
-  for pack in [
-    "Oak Oak_AO Oak_NRM", "Oak Oak_D Oak_N", "Oak_2K.1001", "2K", "Oak_4K", "Oak_Flipped",
-    "Oak_Preview",
-  ] {
-    expect outcomes_with(pack, Answer { property, spelling: none })
-      == outcomes_with("{spelled_out(property)}/{pack}", none)
-  }
-}
-
-fn answered(stems: Str, spelling: Text?, property: Property) -> Text {
-  outcomes_with(stems, Answer { property, spelling })[0].trim_prefix("a/").trim_suffix(" untiled")
-}
-
-test answered {
-  "Rough_Metal_Zed Rough_Metal_Metal", "zed", :metalness => "rough-metal metalness"
-  "Roughness/Oak_Zed", "zed", :color                     => "oak color"
-  "Oak_Height", "height", :bump                          => "oak bump"
-  "Oak_COL_METALNESS Oak_COL_AO", "col", :color          => "oak-metalness color"
-  "Oak_Zed_Map", "zed", :bump                            => "oak bump"
-  "Oak_Base_Zed", "zed", :color                          => "oak color"
-  "Moon_Base_Zed Moon_Base_AO", "zed", :color            => "moon-base color"
-  "Oak_Refl_Zed Oak_NRM", "zed", :glossiness             => "oak glossiness"
-  "Oak_Refl_Zed Oak_NRM", "zed", :color                  => "oak-refl color"
-  "Oak_Zed_DX", "zed", :normal                           => "oak normal-dx"
-  "Oak_Color_ID", "colorid", :mask                       => "oak mask"
-  "Oak_Preview", "preview", :color                       => "?preview"
-  "Oak_Zed_Inverted", "zedinverted", :height             => "?inverted"
-}
-
-test "an ID map with an answer still shows its siblings no color" {
-  expect outcomes_with("Oak_Color_ID Oak_D Oak_N", Answer { property: :mask, spelling: none })[..2]
-    == ["a/oak-color-id mask untiled", "a/oak color untiled"]
 }

@@ -4,8 +4,8 @@
 // words or the letter that give the image's own property.
 import ./answers
 import ./meanings { Habits }
-import ./names
-import ./packs { Readings }
+import ./names { Answer }
+import ./packs { MaterialId, Readings }
 import ./renames { Renames }
 import ./sets { Grouping }
 import ./settling
@@ -44,6 +44,18 @@ pub fn materials_of(stems: Str) -> Text {
   readings = packs.read_all(stems.words().map(stem => "{stem}.png"), Map(), "Downloads")
   expect readings.doubts.is_empty()
   readings.understood.map(image => "{image.material.pack}/{image.material.name}").join(" ")
+}
+
+// Reads 2K images, and returns each one's pack, material, property and tile, or its doubt.
+pub fn outcomes(paths: [Text], source_name: Str, answers: Map<Text, Answer> = Map()) -> List<Text> {
+  readings = packs.read_all(paths, list_of(paths), source_name, answers)
+  var found = Map.of(readings.understood, image => {
+    MaterialId { pack, name } = image.material
+    (image.path, "{pack}/{name} {image.property.label()} {image.tile else "untiled"}")
+  })
+
+  for path, doubt in readings.doubts { found[path] = "?{doubt.name}" }
+  paths.map(path => found[path])
 }
 
 pub fn group_paths(
