@@ -1,12 +1,12 @@
-fn outline(path: Str) -> Text {
+fn parts_of(path: Str) -> Text {
   name = parse(path, none, "My Downloads")
   ([name.pack] + name.folders + [name.stem]).map(part => words.hyphenate(part)).join("/")
 }
 
 test "the first folder with a name of its own is the pack" {
-  expect outline("Acme/Wood/Oak_COL.png") == "acme/wood/oak-col"
-  expect outline("Bricks076_2K-JPG/Textures/4K/Color.jpg") == "bricks076/color"
-  expect outline("{each("", "2K/", "textures/")}Oak.png") == "my-downloads/oak"
+  expect parts_of("Acme/Wood/Oak_COL.png") == "acme/wood/oak-col"
+  expect parts_of("Bricks076_2K-JPG/Textures/4K/Color.jpg") == "bricks076/color"
+  expect parts_of("{each("", "2K/", "textures/")}Oak.png") == "my-downloads/oak"
   expect words.hyphenate(parse("Oak.png", none, "4K").pack) == "loose"
 }
 

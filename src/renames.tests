@@ -1,12 +1,7 @@
-import ./properties
-import ./samples { group_files, group_paths, square }
-import ./sets { Grouping }
-import ./slots { Slot }
-
-// Returns each set's name, and how many images it has.
-fn outline(files: Str, rows: Str) -> Text {
-  group_files(files, rows).sets.map(set => "{set.material.name} {set.images.size}").join(", ")
-}
+// Renaming and joining materials. renamed_variants.tests covers what that does to borrowing.
+import server/scenarios { CommandResult, run_command, write_file }
+import ./runs { Setup, file, library_files, refusal }
+import ./samples { group_files, outline, square }
 
 fn outline_of_woods(rows: Str) -> Text { outline("Elm_AO Oak_AO Oak_Color", rows) }
 
@@ -29,70 +24,6 @@ test "joined materials compete for their slots" {
   expect group_files(files, "pack/oka,oak,rename", ["exr"]).doubts.keys() == ["Pack/Oak_AO.png"]
 }
 
-test "an image that joined materials share isn't its own rival" {
-  files = "Oak_Color_{each("", "Dry_")}u1_v1 Oak_Color_Wet_u2_v1 Oak_Normal_u1_v1"
-  expect outline(files, "*,Ash,rename") == "ash 3"
-}
-
-// Returns each set's name and its images, and then the unfiled ones.
-fn contents(files: Str, rows: Str) -> Text {
-  grouping = group_files(files, rows, ["png"])
-  var parts = grouping.sets.map(set => {
-    "{set.material.name}: {set.images.values().map(source => source.path).sorted().join(" ")}"
-  })
-
-  parts += grouping.doubts.map((path, doubt) => "{path} {doubt.name}")
-  parts.join(", ").replace("Pack/", "").replace(".png", "")
-}
-
-test "a joined set's own image beats a borrowed one, which goes back to a lender with no color" {
-  files = "Oak_Color_Wet Oak_AO Oak_Normal Elm_AO.jpg"
-  expect contents(files, "pack/elm,Oak Wet,rename")
-    == "oak: Oak_AO Oak_Normal, oak-wet: Elm_AO.jpg Oak_Color_Wet Oak_Normal"
-  expect contents("{files} Oak_Color_Dry", "pack/elm,Oak Wet,rename")
-    == "oak-dry: Oak_AO Oak_Color_Dry Oak_Normal, oak-wet: Elm_AO.jpg Oak_Color_Wet Oak_Normal"
-  expect contents(files, "*,Oak,rename")
-    == "oak: Elm_AO.jpg Oak_Color_Wet Oak_Normal, Oak_AO has_rival"
-}
-
-test "a borrowed image doesn't fill a slot whose own images are rivals" {
-  expect contents("Oak_Color Oak_AO Oak_Color_Wet Elm_AO.jpg Elm_AO.tif", "pack/elm,Oak Wet,rename")
-    == "oak: Oak_AO Oak_Color, oak-wet: Oak_Color_Wet, Elm_AO.jpg has_rival, Elm_AO.tif has_rival"
-}
-
-fn outline_with_held_map(held: Str, rows: Str) -> Text {
-  outline("Oak_AO Oak_Color Oak_Color_Wet {held}", rows)
-}
-
-test outline_with_held_map {
-  "Elm_Normal.bmp", "pack/elm,Oak Wet,rename"           => "oak 2, oak-wet 1"
-  "Elm_Normal_4K", "*wet,Elm,rename"                    => "elm 1, oak 2"
-  "Elm_Normal.bmp", "*.bmp,,skip\n*elm,Oak Wet,rename"  => "oak 2, oak-wet 2"
-  "Elm_Color.bmp", "pack/elm,Oak Wet,rename"            => "oak 2, oak-wet 2"
-  "Oak_Normal.bmp Oak_Color_Dry", "*oak-*,Ash,rename"   => "ash 1, oak 2"
-  "Elm_AO.bmp Elm_Color_Dry.jpg", "*-*,Ash,rename"      => "oak 2"
-  "Oka_AO_Wet_Inverted", "pack/oka-wet,Oak Wet,rename"  => "oak 2, oak-wet 1"
-  "Oka_AO_Wet_Inverted", "other/oka-wet,Oak Wet,rename" => "oak 2, oak-wet 2"
-}
-
-test "a lender with no color takes no row, even once a rename keeps its variant from borrowing" {
-  files = "Oak_Color_Wte Oak_Normal Oak_AO Oak_AO_Wet_Inverted"
-  rows = each("pack/oak*,Oak Wet,rename", "*wte,Oak Wet,rename\npack/oak,Elm,rename")
-  expect outline(files, rows) == "oak 2, oak-wet 1"
-  expect unused(files, rows) == if rows.contains("Elm") { [2] } else { [] }
-}
-
-test "a lender's color that's held back adds its tile to the set that its row leads to" {
-  files = "Oak_Color_4K_u2_v1 Oak_Color_Wet_u1_v1 Oak_AO_u1_v1 Elm_AO_u1_v1"
-  expect group_files(files, "pack/oak,Elm,rename").sets.map(set => set.tiles.size) == [2, 1]
-}
-
-test "variants borrow by their old names" {
-  expect outline("Oak_Color Oak_Color_Wet Oka_AO", "pack/oka,oak,rename") == "oak 2, oak-wet 1"
-  expect outline("Oka_Color Oak_Color_Wet Oak_AO", "pack/oka,oak,rename") == "oak 1, oak-wet 2"
-  expect outline("Oak_Color_Wet Oak_AO Oak_AO_Wet_Inverted", "*wet,Ash,rename") == "ash 1, oak 1"
-}
-
 test "it's the new name that has to fit on a disk" {
   long = "x".repeat(246)
   expect outline("{long}_AO", "*,Ash,rename") == "ash 1"
@@ -112,20 +43,6 @@ test unused {
   "Oak_AO Oak_Color Oak_Color_Wet", "pack/oak,Ash,rename\n*Color.png,,skip" => [1]
 }
 
-fn outline_with_doubt(inverted: Str, rows: Str) -> Text {
-  outline("Elm_Normal Oak_AO Oak_Color_Dry Oak_Color_Wte {inverted}_Inverted", rows)
-}
-
-test outline_with_doubt {
-  "Oak_AO_Wet", "*wte,Oak Wet,rename"          => "elm 1, oak-dry 2, oak-wet 1"
-  "Oak_AO_Wet", "*wte,Ash,rename"              => "ash 2, elm 1, oak-dry 2"
-  "Oak_AO_Wet", "*wte,Oak,rename"              => "elm 1, oak 2, oak-dry 2"
-  "Elm_AO", "*elm,Oak Dry,rename"              => "oak-dry 2, oak-wte 2"
-  "Elm_AO", "*wte,Elm,rename"                  => "elm 2, oak-dry 2"
-  "Elm_AO", "*wte,Ash,rename\n*elm,Ash,rename" => "ash 2, oak-dry 2"
-  "Elm_AO", "*wte,Elm,rename\n*elm,Ash,rename" => "ash 1, elm 2, oak-dry 2"
-}
-
 test "an image that's held back adds its tile to the set that it would have joined" {
   held = "{each("Oak", "Oka")}_{each("AO", "Color")}_{each("u2_v1.bmp", "u2_v1_4K", "u2_v1.tga")}"
   filed = each("Oak_Color_u1_v1", "Oka_Color_u1_v1", "Oak_Color_Wet_u1_v1 Oak_AO_u1_v1")
@@ -133,233 +50,194 @@ test "an image that's held back adds its tile to the set that it would have join
   expect grouping.sets.size == 1 and grouping.sets[0].tiles.has("u2_v1")
 }
 
-// There are few of these, so that materials often meet.
-type Pack = a | b
-type Wood = oak | elm
-type Kind = color | normal | roughness | glossiness
+test "renamed materials are reported in the order of their new names" with scenarios {
+  setup = Setup {
+    images: [
+      "Scans/vl4kbfjn_4K_Albedo.jpg", "Scans/vl4kbfjn_4K_Normal.jpg",
+      "Scans/vl4kbfjn_4K_Roughness.jpg", "Scans/Sand_4K_Albedo.jpg", "Scans/Sand_4K_Normal.jpg",
+      "Scans/Sand_4K_Roughness.jpg", "Scans/ujzhahdfa_4K_Albedo.jpg",
+      "Scans/ujzhahdfa_4K_Normal.jpg", "Scans/ujzhahdfa_4K_Roughness.jpg",
+    ],
+    size: square(4096),
+    answers: """
+      images,words,meaning
+      */vl4kbfjn,RockCliff,rename
+      scans/ujzhahdfa/,Tree_Stump 02,rename
+      """,
+  }
 
-table Ending | written: Str {
-  plain      | ".png"
-  tile       | ".1002.png"
-  wrong_size | "_4K.1001.png"
-  unlisted   | ".bmp"
+  setup.expect_preview(0, """
+    scans/rock-cliff/  complete
+      rock-cliff_color_4k.jpg      <- Scans/vl4kbfjn_4K_Albedo.jpg
+      rock-cliff_normal_4k.jpg     <- Scans/vl4kbfjn_4K_Normal.jpg
+      rock-cliff_roughness_4k.jpg  <- Scans/vl4kbfjn_4K_Roughness.jpg
+
+    scans/sand/  complete
+      sand_color_4k.jpg      <- Scans/Sand_4K_Albedo.jpg
+      sand_normal_4k.jpg     <- Scans/Sand_4K_Normal.jpg
+      sand_roughness_4k.jpg  <- Scans/Sand_4K_Roughness.jpg
+
+    scans/tree-stump-02/  complete
+      tree-stump-02_color_4k.jpg      <- Scans/ujzhahdfa_4K_Albedo.jpg
+      tree-stump-02_normal_4k.jpg     <- Scans/ujzhahdfa_4K_Normal.jpg
+      tree-stump-02_roughness_4k.jpg  <- Scans/ujzhahdfa_4K_Roughness.jpg
+
+    Materials: 3 complete, 0 incomplete.
+    Images: 9 to copy, 0 already filed, 0 unfiled.
+    This is a preview. Add --copy to file them.
+
+    """)
 }
 
-data Material { wood: Wood, is_wet: Bool }
-data Image { pack: Pack, material: Material, kind: Kind, ending: Ending }
-data Line { pack: Pack?, from: Material?, to: Material }
+test "a rename joins materials, but only within a pack" with scenarios {
+  setup = Setup {
+    images: [
+      "Floors/Oka_Albedo.png", "Floors/Oka_Normal.png", "Floors/Oka_Roughness.png",
+      "Woods/Oak_Color.png", "Woods/Oak_Normal.png", "Woods/Oka_Roughness.png",
+    ],
+    answers: "*/oka,oak,rename",
+  }
 
-fn Material.name(self) -> Text { "{@wood.name}{if @is_wet { "-wet" } else { "" }}" }
+  setup.expect_preview(0, """
+    floors/oak/  complete
+      oak_color_2k.png      <- Floors/Oka_Albedo.png
+      oak_normal_2k.png     <- Floors/Oka_Normal.png
+      oak_roughness_2k.png  <- Floors/Oka_Roughness.png
 
-fn Image.path(self) -> Text {
-  variant = if @material.is_wet { "_wet" } else { "" }
-  "{@pack.name}/{@material.wood.name}_{@kind.name}{variant}{@ending.written}"
+    woods/oak/  complete
+      oak_color_2k.png      <- Woods/Oak_Color.png
+      oak_normal_2k.png     <- Woods/Oak_Normal.png
+      oak_roughness_2k.png  <- Woods/Oka_Roughness.png
+
+    Materials: 2 complete, 0 incomplete.
+    Images: 6 to copy, 0 already filed, 0 unfiled.
+    This is a preview. Add --copy to file them.
+
+    """)
 }
 
-fn Line.row(self) -> Text {
-  "{@pack?.name else "*"}/{@from?.name() else "*"},{@to.name()},rename\n"
+test "a material takes its first rename row once, and an image takes none" with scenarios {
+  setup = Setup {
+    images: ["Props/Box_BaseMap.png", "Props/Box_Normal.png", "Props/Box_Roughness.png"],
+    unlisted: ["Props/Previews/Box.png"],
+    answers: """
+      images,words,meaning
+      Props/*,Barrel,rename
+      *,Wooden Crate,rename
+      props/box,Chest,rename
+      props/wooden-crate,Trunk,rename
+      */Previews/*,,skip
+      Props/*,BaseMap,color
+      """,
+  }
+
+  setup.expect_preview(0, """
+    props/wooden-crate/  complete
+      wooden-crate_color_2k.png      <- Props/Box_BaseMap.png
+      wooden-crate_normal_2k.png     <- Props/Box_Normal.png
+      wooden-crate_roughness_2k.png  <- Props/Box_Roughness.png
+
+    Skipped
+      Props/Previews/Box.png: line 6 of the answers
+
+    Materials: 1 complete, 0 incomplete.
+    Images: 3 to copy, 0 already filed, 0 unfiled, 1 skipped.
+    Unused answers, by line: 2, 4, 5.
+    This is a preview. Add --copy to file them.
+
+    """)
 }
 
-fn Line.fits(self, material: MaterialId) -> Bool {
-  (@pack is none or @pack?.name == material.pack)
-    and (@from is none or @from?.name() == material.name)
+test "a renamed set keeps its tiles, and Preview is only a name" with scenarios {
+  setup = Setup {
+    images: [
+      "Bots/lambert_Albedo.1001.png", "Bots/lambert_Albedo.1002.png",
+      "Bots/lambert_Normal.1001.png", "Bots/lambert_Normal.1002.png",
+      "Bots/lambert_Roughness.1001.png",
+    ],
+    answers: "bots/lambert,Preview Robot,rename",
+  }
+
+  setup.expect_preview(1, """
+    bots/preview-robot/  INCOMPLETE
+      preview-robot_color_2k.1001.png      <- Bots/lambert_Albedo.1001.png
+      preview-robot_color_2k.1002.png      <- Bots/lambert_Albedo.1002.png
+      preview-robot_normal_2k.1001.png     <- Bots/lambert_Normal.1001.png
+      preview-robot_normal_2k.1002.png     <- Bots/lambert_Normal.1002.png
+      preview-robot_roughness_2k.1001.png  <- Bots/lambert_Roughness.1001.png
+      missing at 2k, tile 1002: roughness (or glossiness)
+
+    Materials: 0 complete, 1 incomplete.
+    Images: 5 to copy, 0 already filed, 0 unfiled.
+    This is a preview. Add --copy to file them.
+
+    """)
 }
 
-data Place { folder: MaterialId, slot: Slot }
+const cliff_copies: List<(Text, Text)> = [
+  ("lib/scans/rock-cliff/rock-cliff_color_4k.jpg", "Scans/vl4kbfjn_4K_Albedo.jpg"),
+  ("lib/scans/rock-cliff/rock-cliff_normal_4k.jpg", "Scans/vl4kbfjn_4K_Normal.jpg"),
+  ("lib/scans/rock-cliff/rock-cliff_roughness_4k.jpg", "Scans/vl4kbfjn_4K_Roughness.jpg"),
+]
 
-fn placements(grouping: Grouping) -> List<(Place, Text)> {
-  grouping.sets.flat_map(set => {
-    set.images.map((slot, source) => (Place { folder: set.material, slot }, source.path))
+const cliff = Setup {
+  images: cliff_copies.map(((_, path)) => path),
+  size: square(4096),
+  answers: "*/vl4kbfjn,Rock Cliff,rename\n",
+}
+
+test "a new name needs a letter or a digit" with scenarios {
+  rows = "images,words,meaning\n*/vl4kbfjn,Rock Cliff,rename\n*/sand,--,rename\n"
+  Setup { ..cliff, answers: rows }.play(() => {
+    expect run_command("{file} --answers answers.csv")
+      == refusal("the answers, line 3: expected a new name in the words, with a letter or a digit")
+    expect library_files().is_empty()
   })
 }
 
-// The model: where each image competes, and whether it's borrowed there.
-data Entry { folder: MaterialId, image: Image, is_borrowed: Bool }
+test "images are copied under the new name, and a second run has nothing to do" with scenarios {
+  first = """
+    scans/rock-cliff/  complete
+      rock-cliff_color_4k.jpg      <- Scans/vl4kbfjn_4K_Albedo.jpg
+      rock-cliff_normal_4k.jpg     <- Scans/vl4kbfjn_4K_Normal.jpg
+      rock-cliff_roughness_4k.jpg  <- Scans/vl4kbfjn_4K_Roughness.jpg
 
-fn Image.is_listed(self) -> Bool { @ending is :plain | :tile }
+    Materials: 1 complete, 0 incomplete.
+    Images: 3 copied, 0 already filed, 0 unfiled.
 
-fn Entry.place(self) -> Place {
-  property = properties.Property.from_label(@image.kind.name) else panic("each kind is a property")
-  tile: Text? = if @image.ending is :tile { "1002" } else { none }
-  Place { folder: @folder, slot: Slot { property, size: square(2048), tile } }
-}
+    """
+  second = """
+    scans/rock-cliff/  complete
+      rock-cliff_color_4k.jpg      <- Scans/vl4kbfjn_4K_Albedo.jpg  (already filed)
+      rock-cliff_normal_4k.jpg     <- Scans/vl4kbfjn_4K_Normal.jpg  (already filed)
+      rock-cliff_roughness_4k.jpg  <- Scans/vl4kbfjn_4K_Roughness.jpg  (already filed)
 
-fn Entry.gives_way(self, entries: [Entry]) -> Bool {
-  @is_borrowed
-    and entries.any(
-      own => not own.is_borrowed and own.image.is_listed() and own.place() == @place()
-    )
-}
+    Materials: 1 complete, 0 incomplete.
+    Images: 0 copied, 3 already filed, 0 unfiled.
 
-// Takes the images of one pack.
-fn model_entries(pack: Pack, images: [Image], lines: [Line]) -> List<Entry> {
-  var entries = List<Entry>(), colorless = Set<Wood>()
-  for image in images {
-    wood = image.material.wood
-    (dry, wet) = (Material { wood, is_wet: false }, Material { wood, is_wet: true })
-    colored = images
-      .filter(other => other.kind is :color and other.ending is not :wrong_size)
-      .map(other => other.material)
-    lends = colored.has(wet) and images.all(other => other.material != wet or other.kind is :color)
-    if lends and image.material == dry and image.kind is not :color {
-      entries.push(Entry { folder: wet.folder(pack, lines), image, is_borrowed: true })
+    """
+  cliff.play(() => {
+    for stdout in [first, second] {
+      expect run_command("{file} --answers answers.csv") == CommandResult { exit_code: 0, stdout }
+      expect library_files() == Map.of_pairs(cliff_copies)
     }
-
-    if lends and image.material == dry and not colored.has(dry) {
-      colorless.add(wood)
-    } else {
-      entries.push(Entry { folder: image.material.folder(pack, lines), image, is_borrowed: false })
-    }
-  }
-
-  held = entries.filter(entry => entry.image.kind is not :color and not entry.image.is_listed())
-  barred = entries.filter(entry => {
-    entry.is_borrowed
-      and held.any(map => map.folder == entry.folder and map.image.material != entry.image.material)
   })
-
-  // A lender with no color gets a folder if its variant can't take its images.
-  var lenders = List<Entry>()
-  for wood in colorless {
-    dry = Material { wood, is_wet: false }
-    folder = dry.folder(pack, [])
-    loses_slot = entries.any(
-      entry => entry.image.material == dry and entry.image.is_listed() and entry.gives_way(entries)
-    )
-    if barred.any(entry => entry.image.material == dry)
-        or (loses_slot and entries.all(entry => entry.folder != folder)) {
-      lenders += images
-        .filter(image => image.material == dry)
-        .map(image => Entry { folder, image, is_borrowed: false })
-    }
-  }
-
-  entries.filter(entry => not barred.has(entry)) + lenders
 }
 
-fn Material.folder(self, pack: Pack, lines: [Line]) -> MaterialId {
-  id = MaterialId { pack: pack.name, name: @name() }
-  MaterialId { ..id, name: lines.first_where(line => line.fits(id))?.to.name() else @name() }
-}
-
-test "renaming moves each image to its pack's new folder, unless two then share a slot" (
-  images: Set<Image>,
-  lines: List<Line>,
-) {
-  entries = Pack.all.flat_map(
-    pack => model_entries(pack, images.keys().filter(image => image.pack == pack), lines)
-  )
-  var moved = Map<Place, Set<Text>>()
-  for entry in entries {
-    if not entry.image.is_listed() or entry.gives_way(entries) { continue }
-    moved.get_or_insert(entry.place(), Set()).add(entry.image.path())
-  }
-
-  grouping = group_paths(images.map(image => image.path()), lines.map(line => line.row()).join(""))
-  filed = Map.of_pairs(placements(grouping))
-  expect filed.size == moved.count((_, rivals) => rivals.size == 1)
-  for place, rivals in moved {
-    for path in rivals {
-      expect if rivals.size == 1 {
-        filed.get(place) == path
-      } else {
-        grouping.doubts.get(path) == :has_rival
-      }
-    }
-  }
-
-  // An image that's alone wherever it competes isn't listed as unfiled.
-  for path, _ in grouping.doubts {
-    contests = moved.values().filter(rivals => rivals.has(path))
-    expect contests.is_empty() or contests.any(rivals => rivals.size > 1)
-  }
-}
-
-// What becomes of an image. The first two are filed, and PNG is preferred.
-table Fate   | ending: Str {
-  preferred  | ".png"
-  other      | ".jpg"
-  unlisted   | ".bmp"
-  wrong_size | "_4K.png"
-  link       | ".tga"
-  inverted   | "_Inverted.png"
-  skipped    | ".exr"
-}
-
-type Finish = normal | roughness
-data Surface { material: Material, finish: Finish, fate: Fate }
-
-fn Surface.path(self) -> Text {
-  "a/{@material.wood.name}_{@finish.name}{if @material.is_wet { "_wet" } else { "" }}{@fate.ending}"
-}
-
-fn group_fates(paths: [Text], written_rows: Str) -> Grouping {
-  links = paths.filter(path => path.ends_with(Fate.link.ending))
-  group_paths(paths, "*.exr,,skip\n{written_rows}", ["png"], links)
-}
-
-// Oak's wet variant would borrow both maps, unless the other images or the lines keep it from that.
-fn expect_own_slots_kept(colors: Set<Material>, others: [Surface], lines: [Line]) {
-  dry = Material { wood: :oak, is_wet: false }
-  maps = Map.of(
-    Finish.all.map(finish => Surface { material: dry, finish, fate: :preferred }) + others,
-    map => (map.path(), map),
-  )
-
-  colored = colors.union(Set.of([Material { ..dry, is_wet: true }]))
-  paths = maps.keys() + colored.map(material => {
-    Image { pack: :a, material, kind: :color, ending: :plain }.path()
+test "what was filed under the old name stays, and is copied again" with scenarios {
+  cliff.play(() => {
+    expect run_command(file).exit_code == 0
+    before = library_files().map((path, contents) => (path, contents))
+    expect before.size == 3 and run_command("{file} --answers answers.csv").exit_code == 0
+    expect library_files() == Map.of_pairs(before + cliff_copies)
   })
+}
 
-  // A lender with no color has no folder in the report, and takes no row.
-  shown = group_fates(paths, "").sets.map(set => set.material.name)
-  homes = Map.of(maps.keys(), path => {
-    material = maps[path].material
-    name = material.name()
-    line = lines.first_where(line => line.fits(MaterialId { pack: "a", name }))
-
-    // A name in doubt only leads to a folder by a row that spells it, or with a known material.
-    is_known = colored.has(material)
-      or maps.any((_, map) => map.material == material and map.fate != :inverted)
-    takes_row = (material.is_wet or shown.has(name)) and (is_known or line?.from is not none)
-    (path, if takes_row { line?.to.name() else name } else { name })
+test "an image that's filed under the new name keeps its slot" with scenarios {
+  cliff.play(() => {
+    other: (Text, Text) = ("lib/scans/rock-cliff/rock-cliff_color_4k.png", "another cliff")
+    write_file(other.0, other.1)
+    expect run_command("{file} --answers answers.csv").exit_code == 1
+    expect library_files() == Map.of_pairs([other] + cliff_copies[1..])
   })
-
-  grouping = group_fates(paths, lines.map(line => line.row()).join(""))
-  filed = placements(grouping)
-  for (place, path) in filed {
-    if not maps.has(path) or homes[path] == place.folder.name { continue }
-    for own, map in maps {
-      is_rival = map.finish == maps[path].finish and map.fate != :skipped
-      expect not (is_rival and map.material.is_wet and homes[own] == place.folder.name)
-    }
-  }
-
-  for path in paths {
-    expect grouping.doubts.has(path)
-      or grouping.skipped.has(path)
-      or filed.any(((_, other)) => other == path)
-  }
-}
-
-test "whatever is renamed, a borrowed copy never takes the slot of a variant's own image" (
-  colors: Set<Material>,
-  others: List<Surface>,
-  lines: List<Line>,
-) {
-  expect_own_slots_kept(colors, others, lines)
-}
-
-// A generated test seldom draws a source that's quiet enough to lend, so this tries the small ones.
-test "no two rows let a borrowed copy take the slot of one more image" {
-  materials = Wood.all.flat_map(wood => [false, true].map(is_wet => Material { wood, is_wet }))
-  own = Surface { material: each(materials), finish: :roughness, fate: each(Fate.all) }
-  colors = Set.of(materials[..each(0, 1, 4)])
-  for to in materials {
-    for from in 0..=materials.size {
-      line = Line { pack: none, from: materials.get(from), to }
-      expect_own_slots_kept(colors, [own], [line])
-      expect_own_slots_kept(colors, [own], [line, Line { ..line, from: own.material }])
-    }
-  }
 }

@@ -84,6 +84,11 @@ pub fn new_names(grouping: Grouping) -> List<Text> {
   })
 }
 
+// Returns each set's name, and how many images it has.
+pub fn outline(files: Str, rows: Str) -> Text {
+  group_files(files, rows).sets.map(set => "{set.material.name} {set.images.size}").join(", ")
+}
+
 // Returns each set's name and tiles, as in oak@1001,1002.
 pub fn tiles_of(files: Str) -> Text {
   group_files(files).sets

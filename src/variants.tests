@@ -1,6 +1,71 @@
+// Borrowing without renames. renamed_variants.tests has the rest.
+import server/scenarios { read_file, run_command, write_file }
 import ./doubts { Doubt }
-import ./samples { Stuff, group_files, group_paths, square }
+import ./runs { Setup, file, write_link, write_list }
+import ./samples {
+  Kind, Listed, Resolution, Stuff, group_files, group_listed, group_paths, new_names, square,
+}
 import ./sets { Grouping }
+import ./sizes { Dimensions }
+
+test "each color variant gets the shared images" {
+  expect new_names(group_files("Oak_COL_VAR1.png Oak_COL_VAR2.png Oak_NRM.png")) == [
+    "oak-var1_color_2k.png", "oak-var1_normal_2k.png",
+    "oak-var2_color_2k.png", "oak-var2_normal_2k.png",
+  ]
+  expect new_names(group_files("a_color.png a_color_2.png a_normal.png"))
+    == ["a_color_2k.png", "a_normal_2k.png", "a-2_color_2k.png", "a-2_normal_2k.png"]
+}
+
+test "a variant doesn't borrow what it has under another kind of name" {
+  grouping = group_files("a_color.png a_normal.png a_color_2.png a_2_normal.png")
+  expect grouping.doubts.is_empty() and new_names(grouping).size == 4
+  files = "oak_Color_oak.png oak_DX_Roughness.png u1_v1_oak_Color.png Roughness_oak_oak.png"
+  expect group_files(files).doubts.is_empty()
+}
+
+test "other variants borrow nothing" {
+  expect new_names(group_files("a_ao.png a_color_1.png a_color_2.png a_normal_2.png"))
+    == ["a_ao_2k.png", "a-1_color_2k.png", "a-2_color_2k.png", "a-2_normal_2k.png"]
+  expect new_names(group_files("a_normal.png a_2_color.png"))
+    == ["a_normal_2k.png", "a-2_color_2k.png"]
+}
+
+test "a variant with a map of its own gets nobody else's, whatever the list says" (
+  resolution: Resolution,
+  is_tiled: Bool,
+  own_maps: Map<(Stuff, Kind), Listed>,
+) {
+  var dimensions = Map<Text, Dimensions>(), paths = List<Text>()
+  for stuff in Stuff.all {
+    var images: List<(Kind, Text, Listed)> = [(:color, "_Wet", :rightly)]
+    for kind in Kind.all {
+      images.push((kind, "", :rightly))
+      if kind != :color and own_maps.get((stuff, kind)) is some(listed) {
+        images.push((kind, "_Wet", listed))
+      }
+    }
+
+    for (kind, variant, listed) in images {
+      stem = "{stuff.written}_a{resolution.before}_{kind.long}{variant}{resolution.after}"
+      path = "Pack/{stem}{if is_tiled { ".1001" } else { "" }}.png"
+      paths.push(path)
+      side = if listed is :rightly { resolution.side } else { resolution.side * 2 }
+      if listed is not :not_at_all { dimensions[path] = square(side) }
+    }
+  }
+
+  grouping = group_listed(paths, dimensions)
+  for stuff in Stuff.all {
+    wet_color =
+      paths.first_where(path => path.contains(stuff.written) and path.contains("Color_Wet"))
+    wet = grouping.sets.first_where(set => set.images.any((_, source) => source.path == wet_color))
+      else panic("it's rightly listed")
+    has_own = own_maps.keys().any(((owner, kind)) => owner == stuff and kind != :color)
+    borrowed = wet.images.count((_, source) => not source.path.contains("_Wet"))
+    expect borrowed == if has_own { 0 } else { Kind.all.size - 1 }
+  }
+}
 
 // Whether the set that has this color has any other image.
 fn has_borrowed(grouping: Grouping, color: Str) -> Bool {
@@ -117,6 +182,115 @@ test "one image has to have every word of the variant's name, and a label has no
   expect has_borrowed(group_files("Oak_COL_VAR2 Oak_NRM {stems}"), "Pack/Oak_COL_VAR2.png")
 }
 
+test "a variant borrows nothing while its own map is inverted" with scenarios {
+  setup = Setup {
+    images: [
+      "Woods/Oak_Color.png", "Woods/Oak_Normal.png", "Woods/Oak_Roughness.png",
+      "Woods/Oak_Color_Dry.png", "Woods/Oak_Color_Wet.png", "Woods/Oak_Roughness_Wet_Inverted.png",
+    ],
+  }
+
+  setup.expect_preview(1, """
+    woods/oak/  complete
+      oak_color_2k.png      <- Woods/Oak_Color.png
+      oak_normal_2k.png     <- Woods/Oak_Normal.png
+      oak_roughness_2k.png  <- Woods/Oak_Roughness.png
+
+    woods/oak-dry/  complete
+      oak-dry_color_2k.png      <- Woods/Oak_Color_Dry.png
+      oak-dry_normal_2k.png     <- Woods/Oak_Normal.png
+      oak-dry_roughness_2k.png  <- Woods/Oak_Roughness.png
+
+    woods/oak-wet/  INCOMPLETE
+      oak-wet_color_2k.png  <- Woods/Oak_Color_Wet.png
+      missing at 2k: normal (or bump or height), roughness (or glossiness)
+
+    Unfiled
+      Woods/Oak_Roughness_Wet_Inverted.png: its name says that it's inverted, so it may mean the opposite
+
+    Materials: 2 complete, 1 incomplete.
+    Images: 7 to copy, 0 already filed, 1 unfiled.
+    This is a preview. Add --copy to file them.
+
+    """)
+}
+
+test "only a doubt that may be a variant's own stops it borrowing" with scenarios {
+  setup = Setup {
+    images: [
+      "Woods/Oak_Color.png", "Woods/Oak_Normal.png", "Woods/Oak_Roughness.png",
+      "Woods/Oak_Color_Dry.png", "Woods/Oak_Color_Wet.png", "Woods/Oak_Roughness_Dry_Gloss.png",
+      "Woods/Elm_Roughness_Wet_Inverted.png", "Woods/Oak_Preview_Wet.png",
+      "Woods/Oak_Thickness_Wet.png", "Yard/Oak_Roughness_Wet_Inverted.png",
+    ],
+  }
+
+  setup.expect_preview(1, """
+    woods/oak/  complete
+      oak_color_2k.png      <- Woods/Oak_Color.png
+      oak_normal_2k.png     <- Woods/Oak_Normal.png
+      oak_roughness_2k.png  <- Woods/Oak_Roughness.png
+
+    woods/oak-dry/  INCOMPLETE
+      oak-dry_color_2k.png  <- Woods/Oak_Color_Dry.png
+      missing at 2k: normal (or bump or height), roughness (or glossiness)
+
+    woods/oak-wet/  complete
+      oak-wet_color_2k.png      <- Woods/Oak_Color_Wet.png
+      oak-wet_normal_2k.png     <- Woods/Oak_Normal.png
+      oak-wet_roughness_2k.png  <- Woods/Oak_Roughness.png
+
+    Unfiled
+      Woods/Elm_Roughness_Wet_Inverted.png: its name says that it's inverted, so it may mean the opposite
+      Woods/Oak_Preview_Wet.png: it looks like a preview
+      Woods/Oak_Roughness_Dry_Gloss.png: its name could mean more than one property
+      Woods/Oak_Thickness_Wet.png: its name gives no known property
+      Yard/Oak_Roughness_Wet_Inverted.png: its name says that it's inverted, so it may mean the opposite
+
+    Materials: 2 complete, 1 incomplete.
+    Images: 7 to copy, 0 already filed, 5 unfiled.
+    This is a preview. Add --copy to file them.
+
+    """)
+}
+
+test "a variant's own image is filed once the list is mended" with scenarios {
+  setup = Setup {
+    images: [
+      "A/Oak_COL_2K.png", "A/Oak_NRM_2K.png", "A/Oak_COL_Wet_2K.png", "A/Oak_NRM_Wet_2K.png",
+    ],
+  }
+
+  setup.play(() => {
+    list = read_file("sizes.csv") else panic("it was just written")
+    write_file("sizes.csv", list.replace("NRM_Wet_2K.png,2048,2048", "NRM_Wet_2K.png,512,512"))
+    _ = run_command(file)
+    write_file("sizes.csv", list)
+    _ = run_command(file)
+    expect read_file("lib/a/oak-wet/oak-wet_normal_2k.png") == "A/Oak_NRM_Wet_2K.png"
+  })
+}
+
+test "a variant's own image is filed once its name is mended" with scenarios {
+  oaks: List<Text> = ["A/Oak_COL.png", "A/Oak_RGH.png", "A/Oak_COL_Wet.png"]
+  Setup { images: oaks + ["A/Oak_RGH_Wet_Inverted.png"] }.play(() => {
+    _ = run_command(file)
+    mended = oaks + ["A/Oak_RGH_Wet.png"]
+    for path in mended { write_file("mended/{path}", path) }
+    write_list(mended.map(path => (path, square(2048))))
+    _ = run_command("mended lib --sizes sizes.csv --copy")
+    expect read_file("lib/a/oak-wet/oak-wet_roughness_2k.png") == "A/Oak_RGH_Wet.png"
+  })
+}
+
+test "a variant whose own map is a link isn't given another in its place" with scenarios {
+  Setup { images: ["A/Oak_COL.png", "A/Oak_NRM.png", "A/Oak_COL_Wet.png"] }.play(() => {
+    write_link("in/A/Oak_NRM_Wet.png", "elsewhere.png")
+    expect run_command(file).stdout.contains("A/Oak_NRM_Wet.png: it's a link")
+    expect read_file("lib/a/oak-wet/oak-wet_normal_2k.png") is none
+  })
+}
+
 // `is_bare` is whether the name has no word but its property.
 table Lent    | stem: Str              | is_bare: Bool {
   plain       | "<map>"                | true
@@ -188,4 +362,40 @@ test "a lender with no color keeps its folder for a map that it can't lend" {
   expect sets.group(readings, []).sets.map(set => set.material.name) == ["oak", "var1"]
   readings.skip(Map.of_pairs([(paths[2], 1)]))
   expect sets.group(readings, []).sets.map(set => set.material.name) == ["var1"]
+}
+
+test "a material isn't lent the maps of one that's named like its pack" with scenarios {
+  setup = Setup {
+    images: [
+      "Brick/Color_Brick.png", "Brick/Normal_Brick.png", "Brick/Roughness_Brick.png",
+      "Brick/Color_Graffiti.png", "Woods/Oak/COL_VAR1.png", "Woods/Oak/COL_VAR2.png",
+      "Woods/Oak/Normal.png", "Woods/Oak/Roughness.png",
+    ],
+  }
+
+  setup.expect_preview(1, """
+    brick/brick/  complete
+      brick_color_2k.png      <- Brick/Color_Brick.png
+      brick_normal_2k.png     <- Brick/Normal_Brick.png
+      brick_roughness_2k.png  <- Brick/Roughness_Brick.png
+
+    brick/graffiti/  INCOMPLETE
+      graffiti_color_2k.png  <- Brick/Color_Graffiti.png
+      missing at 2k: normal (or bump or height), roughness (or glossiness)
+
+    woods/oak-var1/  complete
+      oak-var1_color_2k.png      <- Woods/Oak/COL_VAR1.png
+      oak-var1_normal_2k.png     <- Woods/Oak/Normal.png
+      oak-var1_roughness_2k.png  <- Woods/Oak/Roughness.png
+
+    woods/oak-var2/  complete
+      oak-var2_color_2k.png      <- Woods/Oak/COL_VAR2.png
+      oak-var2_normal_2k.png     <- Woods/Oak/Normal.png
+      oak-var2_roughness_2k.png  <- Woods/Oak/Roughness.png
+
+    Materials: 3 complete, 1 incomplete.
+    Images: 10 to copy, 0 already filed, 0 unfiled.
+    This is a preview. Add --copy to file them.
+
+    """)
 }
