@@ -1,6 +1,8 @@
 // Copying, and what the library already has in a slot.
-import server/scenarios { check_concurrent, main_host, read_file, run_command, write_file }
-import ./runs { Setup, file, oak, oak_copies, preview, write_link }
+import server/scenarios {
+  CommandResult, check_concurrent, main_host, read_file, run_command, write_file,
+}
+import ./runs { Setup, file, library_files, oak, oak_copies, preview, write_link }
 
 test "only --copy writes, and a second run has nothing to do" with scenarios {
   Setup { images: oak }.play(() => {
@@ -56,6 +58,31 @@ test "an image in the library keeps its slot, whatever its format" with scenario
     expect result.stdout.ends_with("Images: 1 copied, 0 already filed, 2 unfiled.\n")
     expect read_file("lib/a/oak/oak_color_2k.jpg") == "A/Oak_COL_2K.JPG"
     expect read_file("lib/a/oak/oak_normal_2k.png") is none
+  })
+}
+
+test "the library's own images complete a set, and stay as they are" with scenarios {
+  mine: List<(Text, Text)> = [
+    ("lib/w/oak/oak_normal_2k.exr", "mine"),
+    ("lib/w/oak/oak_roughness_2k.exr", "mine too"),
+  ]
+
+  stdout = """
+    w/oak/  complete
+      oak_color_2k.png   <- W/Oak_Color.png
+      oak_normal_2k.png  <- W/Oak_Normal.png  (UNFILED: the library has a different image, oak_normal_2k.exr)
+
+    Materials: 1 complete, 0 incomplete.
+    Images: 1 copied, 0 already filed, 1 unfiled.
+    Other files, ignored: 1.
+
+    """
+  Setup { images: ["W/Oak_Color.png", "W/Oak_Normal.png"] }.play(() => {
+    for (path, contents) in mine { write_file(path, contents) }
+    write_file("in/W/license.txt", "terms")
+    expect run_command(file) == CommandResult { exit_code: 1, stdout }
+    expect library_files()
+      == Map.of_pairs(mine + [("lib/w/oak/oak_color_2k.png", "W/Oak_Color.png")])
   })
 }
 

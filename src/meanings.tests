@@ -1,3 +1,5 @@
+import server/scenarios
+import ./runs { Setup }
 import ./samples { read_properties }
 
 test "siblings tell a property from a material's name" {
@@ -64,4 +66,37 @@ test "a lone map is still filed beside a material with part of its name" {
   expect read_properties("Oak_Color Oak_Normal Oak_Bark_Color Oak_AO_Wet")
     == "color normal color ao"
   expect read_properties("Color_Oak Normal_Oak Color_Red_Oak") == "color normal color"
+}
+
+test "each kind of doubt about a property has its own reason in the report" with scenarios {
+  setup = Setup {
+    images: [
+      "W/Dial_Glossiness_Rough.png", "W/Dial_Glossiness_N.png", "W/Rough_Plaster.png",
+      "W/Body_MTL_Color.png", "W/Body_MTL_Normal.png", "W/Body_MTL_Gloss.png",
+      "W/Body_MTL_Thickness.png", "W/Roughness/oak_invroughness.png", "W/Roughness/inventory.png",
+    ],
+  }
+
+  setup.expect_preview(1, """
+    w/body-mtl/  complete
+      body-mtl_color_2k.png       <- W/Body_MTL_Color.png
+      body-mtl_glossiness_2k.png  <- W/Body_MTL_Gloss.png
+      body-mtl_normal_2k.png      <- W/Body_MTL_Normal.png
+
+    w/inventory/  INCOMPLETE
+      inventory_roughness_2k.png  <- W/Roughness/inventory.png
+      missing at 2k: color, normal (or bump or height)
+
+    Unfiled
+      W/Body_MTL_Thickness.png: its name gives no known property
+      W/Dial_Glossiness_N.png: its name could mean more than one property
+      W/Dial_Glossiness_Rough.png: its name could mean more than one property
+      W/Rough_Plaster.png: no sibling shows whether a word is its property or part of its name
+      W/Roughness/oak_invroughness.png: its name says that it's inverted, so it may mean the opposite
+
+    Materials: 1 complete, 1 incomplete.
+    Images: 4 to copy, 0 already filed, 5 unfiled.
+    This is a preview. Add --copy to file them.
+
+    """)
 }

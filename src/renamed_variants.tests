@@ -180,6 +180,83 @@ test "a lender's color that's held back adds its tile to the set that its row le
   expect group_files(files, "pack/oak,Elm,rename").sets.map(set => set.tiles.size) == [2, 1]
 }
 
+test "a lender gets its folder back for an image with no slot, if its name is free" with scenarios {
+  setup = Setup {
+    images: [
+      "W/Oak_Color_Wet.png", "W/Oak_Normal.png", "W/Oak_Roughness.png", "W/Oka_Roughness_Wet.png",
+      "X/Oak_Color_Wet.png", "X/Oak_Normal.png", "X/Oak_Roughness.png", "X/Oka_Roughness_Wet.png",
+      "X/Elm_Color.png",
+    ],
+    answers: "*/oka-wet,Oak Wet,rename\nx/elm,Oak,rename\n",
+  }
+
+  setup.expect_preview(1, """
+    w/oak/  INCOMPLETE
+      oak_normal_2k.png     <- W/Oak_Normal.png
+      oak_roughness_2k.png  <- W/Oak_Roughness.png
+      missing at 2k: color
+
+    w/oak-wet/  complete
+      oak-wet_color_2k.png      <- W/Oak_Color_Wet.png
+      oak-wet_normal_2k.png     <- W/Oak_Normal.png
+      oak-wet_roughness_2k.png  <- W/Oka_Roughness_Wet.png
+
+    x/oak/  INCOMPLETE
+      oak_color_2k.png  <- X/Elm_Color.png
+      missing at 2k: normal (or bump or height), roughness (or glossiness)
+
+    x/oak-wet/  complete
+      oak-wet_color_2k.png      <- X/Oak_Color_Wet.png
+      oak-wet_normal_2k.png     <- X/Oak_Normal.png
+      oak-wet_roughness_2k.png  <- X/Oka_Roughness_Wet.png
+
+    Unfiled
+      X/Oak_Roughness.png: another image has the same property, tile and resolution
+
+    Materials: 2 complete, 2 incomplete.
+    Images: 9 to copy, 0 already filed, 1 unfiled.
+    This is a preview. Add --copy to file them.
+
+    """)
+}
+
+test "a lender keeps its images if its variant can't borrow, even under its name" with scenarios {
+  setup = Setup {
+    images: [
+      "W/Oak_Color_Wte.png", "W/Oak_Normal.png", "W/Oak_Roughness.png",
+      "W/Oak_Roughness_Wet_Inverted.png", "X/Elm_Color_Wet.png", "X/Elm_Normal.png",
+      "X/Elm_Roughness.png",
+    ],
+    unlisted: ["X/Eml_Roughness_Wet.png"],
+    answers: "w/oak*,Oak Wet,rename\nx/*-wet,Elm,rename\n",
+  }
+
+  setup.expect_preview(1, """
+    w/oak/  INCOMPLETE
+      oak_normal_2k.png     <- W/Oak_Normal.png
+      oak_roughness_2k.png  <- W/Oak_Roughness.png
+      missing at 2k: color
+
+    w/oak-wet/  INCOMPLETE
+      oak-wet_color_2k.png  <- W/Oak_Color_Wte.png
+      missing at 2k: normal (or bump or height), roughness (or glossiness)
+
+    x/elm/  complete
+      elm_color_2k.png      <- X/Elm_Color_Wet.png
+      elm_normal_2k.png     <- X/Elm_Normal.png
+      elm_roughness_2k.png  <- X/Elm_Roughness.png
+
+    Unfiled
+      W/Oak_Roughness_Wet_Inverted.png: its name says that it's inverted, so it may mean the opposite
+      X/Eml_Roughness_Wet.png: the list of dimensions leaves it out
+
+    Materials: 1 complete, 2 incomplete.
+    Images: 6 to copy, 0 already filed, 2 unfiled.
+    This is a preview. Add --copy to file them.
+
+    """)
+}
+
 // There are few of these, so that materials often meet.
 type Pack = a | b
 type Wood = oak | elm

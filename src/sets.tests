@@ -1,4 +1,7 @@
+import server/scenarios
+import ./runs { Setup }
 import ./samples { group_files, new_names }
+import ./sizes { Dimensions }
 
 test "images for one slot all stay unfiled" {
   grouping = group_files("oak_albedo.png oak_diffuse.png oak_ao.png oak_ao.jpg oak_nrm.png")
@@ -12,6 +15,38 @@ test "a preferred format settles a rivalry, but not within that format" {
   expect new_names(grouping) == ["a_height_2k.tif"]
   expect grouping.doubts["Pack/a_DISP.png"] == :not_preferred
   expect grouping.doubts["Pack/a_col.jpg"] == :has_rival
+}
+
+test "the first preferred format that a rival has wins its slot" with scenarios {
+  setup = Setup {
+    images: [
+      "W/Plank_COL.jpeg", "W/Plank_COL.png", "W/Plank_NRM.tiff", "W/Plank_NRM.jpg",
+      "W/Plank_GLOSS.png", "W/Plank_AO.png", "W/Plank_AO.exr",
+    ],
+    size: Dimensions { width: 2048, height: 1024 },
+  }
+
+  setup.expect_preview(
+    1,
+    """
+      w/plank/  complete
+        plank_color_2048x1024.jpg       <- W/Plank_COL.jpeg
+        plank_glossiness_2048x1024.png  <- W/Plank_GLOSS.png
+        plank_normal_2048x1024.tif      <- W/Plank_NRM.tiff
+
+      Unfiled
+        W/Plank_AO.exr: another image has the same property, tile and resolution
+        W/Plank_AO.png: another image has the same property, tile and resolution
+        W/Plank_COL.png: another image in a preferred format takes its place
+        W/Plank_NRM.jpg: another image in a preferred format takes its place
+
+      Materials: 1 complete, 0 incomplete.
+      Images: 3 to copy, 0 already filed, 4 unfiled.
+      This is a preview. Add --copy to file them.
+
+      """,
+    options: "--prefer tif --prefer jpg",
+  )
 }
 
 test "opposites aren't rivals" {

@@ -116,3 +116,41 @@ test "Raw and Linear don't hide a letter from its siblings" with scenarios {
 
     """)
 }
+
+test "where the property comes first, Raw is only dropped from the end" with scenarios {
+  setup = Setup {
+    images: [
+      "W/D_Raw_Tin.png", "W/N_Raw_Tin.png", "W/R_Raw_Tin.png", "W/C_Tin.png", "W/D_Tin_Raw.png",
+      "W/N_Tin_Linear.png", "W/R_Tin.png", "X/Color_Raw_Concrete.png",
+      "X/Normal_Raw_Concrete_Raw.png", "X/Roughness_Raw_Concrete_Linear.png",
+      "X/Color_Floor_Tile.png",
+    ],
+  }
+
+  setup.expect_preview(1, """
+    w/raw-tin/  complete
+      raw-tin_color_2k.png      <- W/D_Raw_Tin.png
+      raw-tin_normal_2k.png     <- W/N_Raw_Tin.png
+      raw-tin_roughness_2k.png  <- W/R_Raw_Tin.png
+
+    w/tin/  complete
+      tin_color_2k.png      <- W/C_Tin.png
+      tin_height_2k.png     <- W/D_Tin_Raw.png
+      tin_normal_2k.png     <- W/N_Tin_Linear.png
+      tin_roughness_2k.png  <- W/R_Tin.png
+
+    x/floor-tile/  INCOMPLETE
+      floor-tile_color_2k.png  <- X/Color_Floor_Tile.png
+      missing at 2k: normal (or bump or height), roughness (or glossiness)
+
+    x/raw-concrete/  complete
+      raw-concrete_color_2k.png      <- X/Color_Raw_Concrete.png
+      raw-concrete_normal_2k.png     <- X/Normal_Raw_Concrete_Raw.png
+      raw-concrete_roughness_2k.png  <- X/Roughness_Raw_Concrete_Linear.png
+
+    Materials: 3 complete, 1 incomplete.
+    Images: 11 to copy, 0 already filed, 0 unfiled.
+    This is a preview. Add --copy to file them.
+
+    """)
+}

@@ -191,3 +191,45 @@ test "a tile is missing if its images are links" with scenarios {
     expect result.stdout.ends_with("Images: 3 copied, 0 already filed, 3 unfiled.\n")
   })
 }
+
+test "a tile counts at an unusual resolution, and one in doubt stays unfiled" with scenarios {
+  setup = Setup {
+    images: [
+      "W/Hero_Color_5K.1001.png", "W/Hero_Normal_5K.1001.png", "W/Hero_Roughness_5K.1001.png",
+    ],
+    size: square(5120),
+    other_sizes: [
+      ("W/Hero_Height_5K_Raw.1002.png", square(2048)),
+      ("X/Bot_Color_U0-V01.png", square(2048)),
+      ("X/Bot_Normal_U0-V01.png", square(2048)),
+      ("X/Bot_Roughness_U0-V01.png", square(2048)),
+      ("X/Cart_Color_u-1_v0.png", square(2048)),
+      ("X/Drone_Color_u1_v1_u2_v1.png", square(2048)),
+      ("X/Legs_Color_1013.png", square(2048)),
+    ],
+  }
+
+  setup.expect_preview(1, """
+    w/hero/  INCOMPLETE
+      hero_color_5k.1001.png      <- W/Hero_Color_5K.1001.png
+      hero_normal_5k.1001.png     <- W/Hero_Normal_5K.1001.png
+      hero_roughness_5k.1001.png  <- W/Hero_Roughness_5K.1001.png
+      missing at 5k, tile 1002: color, normal (or bump or height), roughness (or glossiness)
+
+    x/bot/  complete
+      bot_color_2k.u0_v01.png      <- X/Bot_Color_U0-V01.png
+      bot_normal_2k.u0_v01.png     <- X/Bot_Normal_U0-V01.png
+      bot_roughness_2k.u0_v01.png  <- X/Bot_Roughness_U0-V01.png
+
+    Unfiled
+      W/Hero_Height_5K_Raw.1002.png: the resolution in its name disagrees with the list of dimensions
+      X/Cart_Color_u-1_v0.png: a hyphen in its tile could be a minus sign
+      X/Drone_Color_u1_v1_u2_v1.png: its name gives more than one tile
+      X/Legs_Color_1013.png: a number in its name could be a resolution, a tile or a variant
+
+    Materials: 1 complete, 1 incomplete.
+    Images: 6 to copy, 0 already filed, 4 unfiled.
+    This is a preview. Add --copy to file them.
+
+    """)
+}
