@@ -41,11 +41,11 @@ fn doubt_in(source_name: Str, stem: Str) -> Doubt? {
   packs.read_all(["{stem}.png"], Map(), source_name).doubts.values().first()
 }
 
-const plainly_inverting: List<Text> = ["Inv", "Invert", "Inverted", "Inverse"]
+const plain_words: List<Text> = ["Inv", "Invert", "Inverted", "Inverse"]
 const like_sellers: List<Text> = ["Flip", "Flipped", "Reversed", "Negative", "Minus"]
 
 test "below a property's folder, an image is as inverted at the top of the source as in a pack" {
-  word = each(plainly_inverting + like_sellers)
+  word = each(plain_words + like_sellers)
   layout = each(
     "<map>/<inverted>/Oak",
     "<map>/Textures/2K/<inverted>/Oak",
@@ -62,10 +62,10 @@ test "below a property's folder, an image is as inverted at the top of the sourc
 }
 
 test "a pack's name makes its maps inverted, unless the word may be a seller's" {
-  word = each(plainly_inverting + like_sellers)
+  word = each(plain_words + like_sellers)
   written = each("<inverted>", "<inverted> Roughness", "Roughness <inverted>", "Acme_<inverted>_2K")
     .replace("<inverted>", word)
-  expected: Doubt? = if plainly_inverting.has(word) { :inverted } else { none }
+  expected: Doubt? = if plain_words.has(word) { :inverted } else { none }
   for pack in Spelling.all.map(spelling => spelling.write(written)) {
     expect doubt_in("", "{pack}/Oak_Roughness") == expected
     expect doubt_in("", "{pack}/Roughness/Oak") == expected

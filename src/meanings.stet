@@ -4,8 +4,10 @@
 // put other properties in the same blank. That tells the last word of Rough_Metal_Gloss from the
 // first two, and works just as well for a seller who puts the property first.
 import ./doubts { Doubt }
+import ./inversion
 import ./letters { Letter, Siblings }
-import ./names { Answer, Name }
+import ./names { Name }
+import ./opposites { conventions, finishes_from, properties_of }
 import ./properties { Property, are_opposites }
 import ./vocabulary { Meaning, Term }
 import ./words { Word }
@@ -233,95 +235,16 @@ fn Habits.is_overruled(self, name: Name, term: Term, terms: [Term]) -> Bool {
     and vocabulary.technical_properties(name.stem).any(other => are_opposites(property, other))
 }
 
-const plainly_inverting: List<Text> = ["inv", "invert", "inverted", "inverse"]
-
-const inverting_words: List<Text> =
-  plainly_inverting + ["flip", "flipped", "reversed", "negative", "minus"]
-
-fn with_convention(said: Property, others: [Property]) -> Property {
-  convention = others.first_where(other => other is :normal_gl | :normal_dx)
-  if said == :normal { convention else said } else { said }
-}
-
-// The last check on a property. `others` has the rest of what the path says about this image: its
-// folders' properties, the words after the property's, and any label such as DirectX.
-fn settle(said: Property, others: [Property], is_inverted: Bool) -> Property {
-  // The property is the one that the seller gave, though a normal map may gain its convention.
-  claim if succeeds {
-    result == said or (said == :normal and result is :normal_gl | :normal_dx and others.has(result))
-  }
-
-  claim if succeeds {
-    every other in others { not are_opposites(result, other) }
-  }
-
-  claim if succeeds and result == :roughness { not others.has(:glossiness) and not is_inverted }
-  claim if succeeds and result == :glossiness { not others.has(:roughness) and not is_inverted }
-  claim if succeeds and is_inverted { result == :color }
-  claim if others.is_empty() and not is_inverted { succeeds }
-
-  if is_inverted and said != :color { fail Doubt.inverted }
-  property = with_convention(said, others)
-  if others.any(other => are_opposites(property, other)) { fail Doubt.several_properties }
-  property
-}
-
 pub fn is_normal(property: Property) -> Bool { property is :normal | :normal_gl | :normal_dx }
 
 fn agree(first: Property, second: Property) -> Bool {
   first == second or (is_normal(first) and is_normal(second))
 }
 
-// Finds both "inv" and the one in "invroughness", but not the one in "inventory".
-fn is_inverting(word: Word, counted: [Text]) -> Bool {
-  counted.any(inverting => {
-    (before, some(after)) = word.text.cut_text(inverting) else return false
-    beside = if after.is_empty() { before } else { after }
-    beside.is_empty()
-      or vocabulary.meaning_of(beside) is not none
-      or vocabulary.begins_phrase(beside)
-  })
-}
-
-// A pack is often named after its seller, who may well be called Flipped or Negative. But no
-// seller's folder is inside a property's.
-fn says_inverted(name: Name) -> Bool {
-  in_pack = if name.is_pack_below_property { inverting_words } else { plainly_inverting }
-  name.pack.any(word => is_inverting(word, in_pack))
-    or (name.folders + [name.stem, name.replaced]).any(
-      part => part.any(word => is_inverting(word, inverting_words))
-    )
-}
-
-// These name their finish, but have no term for it when they're run into one word.
-table named_finish(packed: Property) -> Property? {
-  :specular_glossiness or :metallic_smoothness => :glossiness
-  :metallic_roughness                          => :roughness
-  else                                         => none
-}
-
 // Neither a folder nor a word after the property says that the image is the opposite.
 pub spec fn Described.is_uncontradicted(self) -> Bool {
   (every folder in @name.folder_properties { not are_opposites(@property, folder) })
     and every word in @after { not vocabulary.contradicts(word.text, @property) }
-}
-
-fn finishes_from(stem: [Word], start: Size) -> List<Property> {
-  claim every at in start..stem.size {
-    (result.has(:glossiness) or not vocabulary.says_glossiness(stem[at].text))
-      and (result.has(:roughness) or not vocabulary.says_roughness(stem[at].text))
-  }
-
-  stem[start..].filter_map(word => vocabulary.final_finish(word.text))
-}
-
-fn conventions(name: Name) -> List<Property> {
-  name.labels.filter_map(label => if label is :convention(c) { c } else { none })
-}
-
-fn properties_of(terms: [Term]) -> List<Property> {
-  spelled = terms.map(term => term.meaning.property)
-  spelled + spelled.filter_map(named_finish)
 }
 
 fn describe_as(name: Name, said: Property, start: Size, end: Size, later: [Term]) -> Described {
@@ -351,27 +274,8 @@ fn describe_as(name: Name, said: Property, start: Size, end: Size, later: [Term]
   finishes = finishes_from(name.stem, if start == end { 0 } else { end })  // All follow a folder.
   others =
     name.folder_properties + conventions(name) + run_together + properties_of(later) + finishes
-  Described.around(name, settle(said, others, says_inverted(name)), start, end)
-}
-
-// Every property that the words from `start` on give, or end a spelling of.
-fn properties_from(stem: [Word], start: Size) -> List<Property> {
-  properties_of(vocabulary.find_terms(stem).filter(term => term.end > start))
-    + finishes_from(stem, start)
-}
-
-// Whether an answer has to be refused. Takes the name and its property as they're read without
-// answers, and the answer's words as its row splits them.
-pub fn opposes(name: Name, answer: Answer, written: [Word], unanswered: Property?) -> Bool {
-  spelling = answer.spelling else ""
-  (start, end) = name.find_last(spelling, is_property: true) else (0, 0)  // All follow a folder.
-  around = name.folder_properties + conventions(name) + properties_from(name.stem, end)
-  var own = properties_from(name.stem[..end], start)
-    + properties_from(written, 0)
-    + properties_from(words.split(spelling), 0)
-  if unanswered is some(property) { own.push(property) }
-  around.any(other => are_opposites(answer.property, other))
-    or own.any(other => are_opposites(with_convention(answer.property, around), other))
+  property = opposites.confirm(said, others, inversion.says_inverted(name))
+  Described.around(name, property, start, end)
 }
 
 // An answer needs no support. Siblings only show whether the words before it are part of its term.

@@ -1,7 +1,6 @@
 // An answer is refused if it would file an image as the opposite of what its name says.
 import server/scenarios
 import ./answer_samples { DrawnImage, DrawnRow, read_generated }
-import ./properties { Property, are_opposites }
 import ./runs { Setup }
 import ./samples { Spelling, group_files, landing }
 import ./sets

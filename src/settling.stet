@@ -5,6 +5,7 @@ import ./meanings
 import ./names { Answer, Name }
 import ./packs { Reading, Readings }
 import ./properties { Property, are_opposites }
+import ./refusals
 import ./sizes { Dimensions }
 
 // What the rows say about the images, by path.
@@ -26,7 +27,7 @@ fn Rulings.add(edit self, name: Name, rows: [Row], lacks_property: Bool, unanswe
     :property(property) = row.meaning else continue
     if not row.applies_to(name, lacks_property) { continue }
     answer = Answer { property, spelling: row.spelling }
-    if meanings.opposes(name, answer, row.words, unanswered) {
+    if refusals.is_refused(name, answer, row.words, unanswered) {
       @refused.add(name.path)
     } else {
       @accepted[name.path] = answer
