@@ -1,15 +1,13 @@
-// Works out which words of each name give its property, by comparing it with its siblings.
-//
-// A frame is a name with a blank in it, such as rough_metal_*. A word is a property when siblings
-// put other properties in the same blank. That tells the last word of Rough_Metal_Gloss from the
-// first two, and works just as well for a seller who puts the property first.
+// Works out which words of each name give its property. Of the terms that could, it takes the one
+// that the name's siblings support best.
 import ./doubts { Doubt }
+import ./frames { Frame, find_frames, frame_key, frame_key_around, plain_frame_key }
 import ./inversion
-import ./letters { Letter, Siblings }
+import ./lettering { Lettering }
 import ./names { Name }
 import ./opposites { conventions, finishes_from, properties_of }
 import ./properties { Property, are_opposites }
-import ./vocabulary { Meaning, Term }
+import ./vocabulary { Term }
 import ./words { Word }
 
 // An image's property, and the words of its stem on either side of it.
@@ -21,149 +19,16 @@ pub fn Described.around(name: Name, property: Property, start: Size, end: Size) 
   Described { name, property, before: name.stem[..start], after }
 }
 
-// What the siblings put in one frame's blank.
-data Frame {
-  properties: Set<Property> = Set(),
-  has_technical_word: Bool = false,
-  letters: Set<Letter> = Set(),
-  has_other_letter: Bool = false,
-}
-
-pub type Habits {
-  frames: Map<Text, Frame>,
-  letter_frames: Map<Text, Frame>,  // By material, and empty if the pack has no letters.
-  letter_meanings: Map<Letter, Set<Property>>,
-}
-
-// Rock01_Color shows that the last word of Rock02_Gloss is its property. But a letter is read by
-// what its own material lacks, and there Rock01 says nothing about Rock02.
-pub type Scope = series | material
-
-// Every such seller has an N. A letter that's no property's shows a series, such as Leaf_A to
-// Leaf_Z or Sky_N, Sky_E, Sky_S and Sky_W.
-fn Frame.uses_letters(self) -> Bool {
-  @letters.has(:n) and @letters.size + @properties.size >= 2 and not @has_other_letter
-}
-
-fn Frame.siblings(self) -> Siblings { Siblings { letters: @letters, spelled: @properties } }
-
-// Such a number is no tile, and seldom a resolution.
-fn is_serial(word: Word) -> Bool {
-  word.is_number() and (word.text.starts_with("0") or word.text.size <= 2)
-}
-
-// Numbers are left out, since they differ between tiles and between resolutions. So is a color
-// space after the blank, which differs between properties.
-pub fn frame_key(name: Name, before: [Word], after: [Word], scope: Scope = :series) -> Text {
-  parts = name.folders + [copy before, words.without_color_spaces(after)]
-  key = parts.map(part => words.glue(part.filter(word => not word.is_number()))).join("/")
-  if scope is :series { return key }
-
-  // The 2 of Rock_D_2 is a variant's, and that of D_Rock_2 is the material's.
-  name_follows = before.is_empty() and after.first()?.is_number() == false
-  named = parts[..if name_follows { parts.size } else { parts.size - 1 }]
-  serials = named.flat_map(part => part.filter(is_serial))
-  "{key}/{serials.map(word => word.text).join("-")}"
-}
-
-fn frame_key_around(name: Name, start: Size, end: Size, scope: Scope = :series) -> Text {
-  frame_key(name, name.stem[..start], name.stem[end..], scope)
-}
-
-// Returns the frame that a term would fill without the words after it, if those look like a
-// variant's. So Oak_COL_VAR2 and Oak_NRM back each other.
-fn plain_frame_key(name: Name, term: Term, terms: [Term], scope: Scope = :series) -> Text? {
-  is_last = terms.all(other => other.end <= term.end)
-  if not (is_last and term.meaning.is_technical and term.start > 0) { return none }
-  frame_key(name, name.stem[..term.start], [], scope)
-}
-
-fn Frame.add(edit self, meaning: Meaning) {
-  @properties.add(meaning.property)
-  if meaning.is_technical { @has_technical_word = true }
-}
-
-fn find_frames(pack: [Name], scope: Scope) -> Map<Text, Frame> {
-  var frames = Map<Text, Frame>()
-  for name in pack {
-    terms = vocabulary.find_terms(name.stem)
-    for term in terms {
-      frames.get_or_insert(frame_key_around(name, term.start, term.end, scope), Frame {})
-        .add(term.meaning)
-      if plain_frame_key(name, term, terms, scope) is some(key) {
-        frames.get_or_insert(key, Frame {}).add(term.meaning)
-      }
-    }
-
-    for at, word in name.stem {
-      if not word.is_letter() { continue }
-      edit frame = frames.get_or_insert(frame_key_around(name, at, at + 1, scope), Frame {})
-      match Letter.from_name(word.text) {
-        some(letter) => { _ = frame.letters.add(letter) }
-        none => frame.has_other_letter = true
-      }
-    }
-  }
-
-  frames
-}
+pub type Habits { frames: Map<Text, Frame>, lettering: Lettering }
 
 // Takes the names of one pack.
 pub fn Habits.learn(pack: [Name]) -> Habits {
-  has_letters = pack.any(name => name.stem.any(word => word.is_letter()))
-  letter_frames = if has_letters { find_frames(pack, :material) } else { Map<Text, Frame>() }
-  Habits {
-    frames: find_frames(pack, :series),
-    letter_meanings: settled_letters(letter_frames),
-    letter_frames,
-  }
+  Habits { frames: find_frames(pack, :series), lettering: Lettering.learn(pack) }
 }
 
-// Returns what each letter means in the materials that settle it.
-fn settled_letters(frames: Map<Text, Frame>) -> Map<Letter, Set<Property>> {
-  var settled = Map<Letter, Set<Property>>()
-  for _, frame in frames {
-    if not frame.uses_letters() { continue }
-    for letter in frame.letters {
-      property = letters.meaning_among(letter, frame.siblings()) else continue
-      settled.get_or_insert(letter, Set()).add(property)
-    }
-  }
-
-  settled
-}
-
-fn Habits.letter_meaning(self, letter: Letter, siblings: Siblings) -> Property? {
-  if letters.meaning_among(letter, siblings) is some(property) { return property }
-  [usual] = (try @letter_meanings.get(letter)).keys() else return none
-  if letters.leaves_room_for(usual, siblings) { usual } else { none }
-}
-
-// Returns a term for each letter that stands for a property.
-fn Habits.letter_terms(self, name: Name) -> List<Term> {
-  claim if succeeds {
-    every term in result { term.agrees_with(name.stem) }
-  }
-
-  var terms = List<Term>()
-  for at, word in name.stem {
-    if not word.is_letter() { continue }
-    letter = Letter.from_name(word.text) else continue
-    key = frame_key_around(name, at, at + 1, :material)
-    frame = @letter_frames.get(key) else panic("the name is from this pack")
-    if not frame.uses_letters() { continue }
-    property = @letter_meaning(letter, frame.siblings()) else fail Doubt.ambiguous_letter
-    terms.push(Term { start: at, end: at + 1, meaning: Meaning { property, is_technical: false } })
-  }
-
-  terms
-}
-
-// Everyday words alone don't show a material, or Rough_Plaster and Smooth_Plaster would be one.
-fn Habits.has_several_maps(self, key: Str, counts_letters: Bool = true) -> Bool {
+fn Habits.has_several_maps(self, key: Str) -> Bool {
   frame = @frames.get(key) else return false
-  (counts_letters and frame.uses_letters())
-    or (frame.has_technical_word and frame.properties.size >= 2)
+  frame.spells_several_maps() or frame.uses_letters()
 }
 
 // How good the case is that a term is the property, weakest first.
@@ -176,23 +41,24 @@ fn clashes(term: Term, other: Term) -> Bool {
   not is_part and (touches or are_opposites(term.meaning.property, other.meaning.property))
 }
 
-fn Habits.support(
-  self,
-  name: Name,
-  term: Term,
-  terms: [Term],
-  counts_letters: Bool = true,
-) -> Support {
-  if @has_several_maps(frame_key_around(name, term.start, term.end), counts_letters) {
-    return :by_siblings
-  }
+fn stands_alone(term: Term, terms: [Term]) -> Bool {
+  term.meaning.is_technical and not terms.any(other => clashes(term, other))
+}
 
-  if plain_frame_key(name, term, terms) is some(key) and @has_several_maps(key, counts_letters) {
+fn Habits.support(self, name: Name, term: Term, terms: [Term]) -> Support {
+  if @has_several_maps(frame_key_around(name, term.start, term.end)) { return :by_siblings }
+  if plain_frame_key(name, term, terms) is some(key) and @has_several_maps(key) {
     return :as_variant
   }
 
-  stands_alone = term.meaning.is_technical and not terms.any(other => clashes(term, other))
-  if stands_alone { :by_itself } else { :unbacked }
+  if stands_alone(term, terms) { :by_itself } else { :unbacked }
+}
+
+// Whether the term would have any support if no sibling used letters.
+fn Habits.is_backed_by_words(self, name: Name, term: Term, terms: [Term]) -> Bool {
+  if stands_alone(term, terms) { return true }
+  keys = [some(frame_key_around(name, term.start, term.end)), plain_frame_key(name, term, terms)]
+  keys.any(key => key is some(known) and @frames.get(known)?.spells_several_maps() == true)
 }
 
 // Whether siblings show the term to be part of a material's name, as Body_MTL_Color and
@@ -231,7 +97,7 @@ fn Habits.is_overruled(self, name: Name, term: Term, terms: [Term]) -> Bool {
 
   property = term.meaning.property
   property is :roughness | :glossiness
-    and @support(name, term, terms, counts_letters: false) is :unbacked
+    and not @is_backed_by_words(name, term, terms)
     and vocabulary.technical_properties(name.stem).any(other => are_opposites(property, other))
 }
 
@@ -308,7 +174,7 @@ pub fn Habits.describe(self, name: Name) -> Described {
     fail Doubt.preview
   }
 
-  terms = vocabulary.find_terms(name.stem) + @letter_terms(name)
+  terms = vocabulary.find_terms(name.stem) + @lettering.terms(name)
   if @best_term(name, terms) is some(term) {
     if @is_in_material_name(name, term) { fail Doubt.no_property }
     if @is_overruled(name, term, terms) { fail Doubt.several_properties }

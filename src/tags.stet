@@ -1,7 +1,7 @@
 // Some sellers tag their data maps Raw or Linear, as in Rock_C_sRGB, Rock_D_Raw and Rock_N_Raw. A
 // letter is only read among siblings whose names are otherwise alike, so in a material with letters
 // those tags are taken for color spaces before the pack's scheme is learned.
-import ./meanings
+import ./frames
 import ./names { Name }
 import ./roles
 import ./vocabulary
@@ -44,7 +44,7 @@ fn untagged(name: Name, start: Size, end: Size) -> List<Word> {
 }
 
 fn frame_key(name: Name, start: Size, end: Size) -> Text {
-  meanings.frame_key(name, name.stem[..start], untagged(name, start, end)[end..])
+  frames.frame_key(name, name.stem[..start], untagged(name, start, end)[end..])
 }
 
 // Takes the names of one pack.
