@@ -1,11 +1,8 @@
 // An unusual resolution, such as 5K, counts once the list confirms it for one of a material's
 // images.
 import ./doubts { Doubt }
-import ./names { Answer }
 import ./packs
 import ./samples { group_files, group_listed, new_names, square }
-import ./sizes { Dimensions }
-import ./words
 
 test "a resolution that one image's size confirms holds for the material's other images" {
   paths: List<Text> = [
@@ -15,7 +12,7 @@ test "a resolution that one image's size confirms holds for the material's other
   large = square(5120)
   small = square(2048)
   dimensions = Map.of_pairs([(paths[0], large), (paths[1], small), (paths[5], large)])
-  all = names.parse_all(paths, dimensions, "")
+  all = parse_all(paths, dimensions, "")
   expect all.map(name => words.hyphenate(name.pack + name.stem)).join(" ")
     == "p-a-color p-a-ao p-a-ao p-a-ao p-b-ao-5k q-a-color-1001 q-a-ao-1002"
   expect all[1].labels.has(:size(false)) and all[1].size == small and all[2].size is none

@@ -123,7 +123,7 @@ pub fn Name.all_words(self) -> List<Word> {
   @pack + @path.split('/').list().flat_map(part => labels.separate(part, @size, :folder).words)
 }
 
-fn Name.parts(self) -> List<List<Word>> { [@pack] + @folders + [@stem] }
+pub fn Name.parts(self) -> List<List<Word>> { [@pack] + @folders + [@stem] }
 
 pub fn is_tile_word(word: Word) -> Bool {
   word.text.to_int() is some(value) and roles.is_tile_number(value)
@@ -164,64 +164,4 @@ pub fn Name.answer_terms(self) -> List<Term> {
   vocabulary.find_terms(@stem).filter(term => {
     term.meaning.property == @answer and @stem[term.start..term.end].any(word => word.is_answer)
   })
-}
-
-// What the images of one material have in common: all but the property, the color space and the
-// tile. After a letter, Raw and Linear count as color spaces.
-fn Name.family(self) -> Text {
-  var rest = List<Text>()
-  for part in @parts() {
-    terms = vocabulary.find_terms(part)
-    for at, word in part {
-      is_in_term =
-        terms.any(term => term.start <= at < term.end) or vocabulary.begins_phrase(word.text)
-      is_tag = word.is_raw_or_linear() and part[..at].any(earlier => earlier.is_letter())
-      if not (is_in_term or is_tag or word.is_in_color_space or is_tile_word(word)) {
-        rest.push(word.text)
-      }
-    }
-  }
-
-  rest.join("-")
-}
-
-// 5K and 64x64 are only known for resolutions by an image's size. Once the list confirms that for
-// one of a material's images it holds for the rest, or they'd be split off under another name.
-pub fn parse_all(
-  paths: [Text],
-  dimensions: Map<Text, Dimensions>,
-  source_name: Str,
-  answers: Map<Text, Answer> = Map(),
-) -> List<Name> {
-  claim result.size == paths.size
-  claim every at, name in result {
-    name.path == paths[at] and name.size == dimensions.get(name.path)
-  }
-
-  var all = paths.map(path => parse(path, dimensions.get(path), source_name, answers.get(path)))
-  if not all.any(name => name.parts().any(part => words.has_any(part, ["k", "x", "px"]))) {
-    return all
-  }
-
-  var confirmed = Map<Text, Dimensions>()  // By the family of a name that still has those words.
-  for name in all {
-    size = name.size else continue
-    unconfirmed = parse(name.path, none, source_name, answers.get(name.path))
-    if unconfirmed.parts() == name.parts() { continue }
-    confirmed[unconfirmed.family()] = size
-  }
-
-  if confirmed.is_empty() { return all }
-  for edit name in all {
-    size = confirmed.get(name.family()) else continue
-    reread = parse(name.path, size, source_name, answers.get(name.path))
-    if reread.stem != name.stem {
-      if name.labels.has(:size(true)) { continue }
-      name.labels.push(:size(false))
-    }
-
-    name = Name { ..reread, size: name.size, labels: name.labels }
-  }
-
-  all
 }

@@ -1,5 +1,6 @@
 // Reads all the images, one pack at a time, since each seller has a scheme of their own.
 import ./doubts { Doubt }
+import ./families
 import ./meanings { Described, Habits }
 import ./names { Answer, Name }
 import ./naming { Wording }
@@ -295,7 +296,7 @@ pub fn read_all(
   claim result.skipped.is_empty()
   claim every reading in result.understood { reading.is_as_read() }
 
-  read_names(names.parse_all(paths, dimensions, source_name, answers))
+  read_names(families.parse_all(paths, dimensions, source_name, answers))
 }
 
 pub fn read_names(all_names: [Name]) -> Readings {

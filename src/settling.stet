@@ -1,6 +1,7 @@
 // Settles doubts by the artist's answers. The images are read without them first, since that shows
 // which rows apply, and which would turn an image into its opposite.
 import ./answers { Row }
+import ./families
 import ./meanings
 import ./names { Answer, Name }
 import ./packs { Reading, Readings }
@@ -78,7 +79,7 @@ pub fn read_all(
     or turns_none(result, packs.read_all(paths, dimensions, source_name).properties())
 
   if rows.is_empty() { return packs.read_all(paths, dimensions, source_name) }
-  all_names = names.parse_all(paths, dimensions, source_name)
+  all_names = families.parse_all(paths, dimensions, source_name)
   plain = packs.read_names(all_names)
   unanswered = plain.properties()
   var rulings = Rulings {}
