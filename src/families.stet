@@ -1,11 +1,12 @@
 // Parses all the paths together, so that a material's images agree on an unusual resolution.
 import ./names { Answer, Name, is_tile_word, parse }
 import ./sizes { Dimensions }
+import ./tags
 import ./vocabulary
 import ./words
 
-// What the images of one material have in common: all but the property, the color space and the
-// tile. After a letter, Raw and Linear count as color spaces.
+// What the images of one material have in common: all but the property, the color space, the tile
+// and a tag after a letter.
 fn family(name: Name) -> Text {
   var rest = List<Text>()
   for part in name.parts() {
@@ -13,10 +14,8 @@ fn family(name: Name) -> Text {
     for at, word in part {
       is_in_term =
         terms.any(term => term.start <= at < term.end) or vocabulary.begins_phrase(word.text)
-      is_tag = word.is_raw_or_linear() and part[..at].any(earlier => earlier.is_letter())
-      if not (is_in_term or is_tag or word.is_in_color_space or is_tile_word(word)) {
-        rest.push(word.text)
-      }
+      is_extra = tags.follows_letter(part, at) or word.is_in_color_space() or is_tile_word(word)
+      if not (is_in_term or is_extra) { rest.push(word.text) }
     }
   }
 

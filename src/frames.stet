@@ -34,9 +34,9 @@ fn is_serial(word: Word) -> Bool {
 }
 
 // Numbers are left out, since they differ between tiles and between resolutions. So is a color
-// space after the blank, which differs between properties.
+// space or a marked tag after the blank, which differs between properties.
 pub fn frame_key(name: Name, before: [Word], after: [Word], scope: Scope = :series) -> Text {
-  parts = name.folders + [copy before, words.without_color_spaces(after)]
+  parts = name.folders + [copy before, words.unmarked(after)]
   key = parts.map(part => words.glue(part.filter(word => not word.is_number()))).join("/")
   if scope is :series { return key }
 

@@ -16,7 +16,7 @@ pub type Label =
   | tile(Text)
   | signed_tile           // such as u-1_v0, which no uniform name could keep
   | convention(Property)  // normal_gl or normal_dx
-  | encoding              // a file format, a bit depth or a color space
+  | encoding              // a file format, a bit depth, sRGB or ACEScg
 
 pub data Labeled { words: List<Word>, labels: List<Label> }
 
@@ -107,7 +107,7 @@ fn mark_color_spaces(edit all_words: [Word]) {
   for start in 0..all_words.size {
     for spelling in color_spaces {
       count = words.count_spelling(all_words[start..], spelling) else continue
-      for edit word in all_words[start..start + count] { word.is_in_color_space = true }
+      for edit word in all_words[start..start + count] { word.mark = :color_space }
     }
   }
 }

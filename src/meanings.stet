@@ -13,9 +13,9 @@ import ./words { Word }
 // An image's property, and the words of its stem on either side of it.
 pub data Described { name: Name, property: Property, before: List<Word>, after: List<Word> }
 
-// Takes the words from start up to end for the image's property. A color space after it is dropped.
+// Takes the words from start up to end for the image's property, and drops marked words after it.
 pub fn Described.around(name: Name, property: Property, start: Size, end: Size) -> Described {
-  after = words.without_color_spaces(name.stem[end..])
+  after = words.unmarked(name.stem[end..])
   Described { name, property, before: name.stem[..start], after }
 }
 

@@ -130,7 +130,7 @@ pub fn is_tile_word(word: Word) -> Bool {
 }
 
 fn Name.splits_color_space(self, at: Size) -> Bool {
-  0 < at < @stem.size and @stem[at - 1].is_in_color_space and @stem[at].is_in_color_space
+  0 < at < @stem.size and @stem[at - 1].is_in_color_space() and @stem[at].is_in_color_space()
 }
 
 // Returns the start and the end of the stem's last run of words that has this spelling. A property

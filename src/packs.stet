@@ -180,7 +180,7 @@ fn prepare(edit pack: List<Name>) -> List<Name> {
     (any id in result { id.path == name.path }) or any kept in pack { kept.path == name.path }
   }
 
-  tags.drop(edit pack)
+  tags.hide_beside_letters(edit pack)
   id_maps = phrases.find_id_maps(pack)
   id_names = pack.filter(name => id_maps.has(name.path))
   pack.retain(name => not id_maps.has(name.path))

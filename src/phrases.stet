@@ -8,6 +8,7 @@ import ./meanings { Described }
 import ./names { Name }
 import ./naming
 import ./numbers { Numbering, Stripped }
+import ./tags
 import ./vocabulary
 import ./words { Word }
 
@@ -120,8 +121,8 @@ fn find_color_id(name: Name) -> Described? {
   if not name.replaced.is_empty() { return none }
   if not name.stem.any(word => word.text.trim_suffix("map").ends_with("id")) { return none }
   for start in reverse 0..name.stem.size {
-    rest = words.without_color_spaces(name.stem[start..])
-    said = rest.filter(word => not word.is_number() and not naming.filler_words.has(word.text))
+    rest = words.unmarked(name.stem[start..])
+    said = rest.filter(word => not word.is_number() and not tags.is_tag_or_filler(word))
     if not is_color_id(words.glue(said)) { continue }
     after = rest.filter(word => word.is_number())
     return Described { name, property: :color, before: name.stem[..start], after }

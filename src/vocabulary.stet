@@ -174,7 +174,7 @@ pub fn find_terms(stem: [Word]) -> List<Term> {
   var terms = List<Term>()
   for start in 0..stem.size {
     for end in start + 1..=min(start + max_term_words, stem.size) {
-      if stem[end - 1].is_in_color_space { break }  // The Color of Non-Color is no property.
+      if stem[end - 1].is_in_color_space() { break }  // The Color of Non-Color is no property.
 
       // The 16 in DISP16 is a bit depth, but the one in Disp_16 may be anything.
       if stem[end - 1].is_number() and stem[end - 1].gap is not :attached { break }

@@ -4,11 +4,15 @@ import unicode
 // What came before a word. A number after a dot is the usual way to write a tile.
 pub type Gap = attached | dot | hyphen | other
 
+// A marked word is dropped if it turns out to follow the property, and is otherwise part of the
+// material's name. labels.stet marks color spaces, and tags.stet marks tags.
+pub type Mark = color_space | tag
+
 // The text is in lower case, and is either all digits or has none.
 pub data Word {
   text: Text,
   gap: Gap,
-  is_in_color_space: Bool = false,
+  mark: Mark? = none,
   is_answer: Bool = false,  // It's the artist's property, in place of the seller's words.
 }
 
@@ -17,12 +21,12 @@ pub fn Word.is_number(self) -> Bool { @text.bytes.all(byte => byte.is_digit()) }
 // Neither a resolution nor a tile is ever written with a leading zero.
 pub fn Word.is_padded(self) -> Bool { @text.starts_with("0") }
 
+pub fn Word.is_in_color_space(self) -> Bool { @mark == :color_space }
+
 // Odd capitals can split a letter off a color space, as in NoN-Color.
 pub fn Word.is_letter(self) -> Bool {
-  @text.size == 1 and not @is_number() and not @is_in_color_space
+  @text.size == 1 and not @is_number() and not @is_in_color_space()
 }
-
-pub fn Word.is_raw_or_linear(self) -> Bool { @text is "raw" | "linear" }
 
 // A listing has one of these for each byte that isn't UTF-8, which is a letter in some old
 // encoding.
@@ -99,9 +103,7 @@ pub fn count_spelling(rest: [Word], spelling: Str) -> Size? {
   none
 }
 
-pub fn without_color_spaces(words: [Word]) -> List<Word> {
-  words.filter(word => not word.is_in_color_space)
-}
+pub fn unmarked(words: [Word]) -> List<Word> { words.filter(word => word.mark is none) }
 
 pub fn has_any(words: [Word], wanted: [Text]) -> Bool { words.any(word => wanted.has(word.text)) }
 
