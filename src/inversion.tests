@@ -4,7 +4,7 @@ import ./doubts { Doubt }
 import ./packs
 import ./properties
 import ./runs { Setup }
-import ./samples { Spelling, landing, materials_of }
+import ./samples { Spelling, landing, list_of, materials_of }
 
 test "an image that says it's inverted stays unfiled, unless it's a color" {
   word =
@@ -38,7 +38,8 @@ test "a word that only contains an inverting one is an ordinary name" {
 
 // Returns the image's doubt, in a source of this name.
 fn doubt_in(source_name: Str, stem: Str) -> Doubt? {
-  packs.read_all(["{stem}.png"], Map(), source_name).doubts.values().first()
+  paths: List<Text> = ["{stem}.png"]
+  packs.read_all(paths, list_of(paths), source_name).doubts.values().first()
 }
 
 const plain_words: List<Text> = ["Inv", "Invert", "Inverted", "Inverse"]

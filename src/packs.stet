@@ -16,6 +16,13 @@ import ./words { Word }
 // Two packs may each have an "oak", and their images must not be mixed.
 pub data MaterialId { pack: Text, name: Text }
 
+// Whether an image may be filed. One that may not still shows what its material has.
+pub type Status =
+  | ready(size: Dimensions)
+  | unlisted  // It only lacks its entry in the list, which its name doesn't depend on.
+  | suspect   // The list doesn't confirm its name, or it's a link, or its answer is refused.
+  | skipped
+
 // What an image turned out to be.
 pub data Reading {
   path: Text,
@@ -25,16 +32,27 @@ pub data Reading {
   wording: Wording,
   property: Property,
   tile: Text?,
-  size: Dimensions?,
-  is_set_aside: Bool = false,  // It's in doubt or skipped, and only shows what its material has.
-  is_skipped: Bool = false,
+  status: Status,
   lender: MaterialId? = none,  // Whose image it is, if the material only borrowed it.
-} where base.pack == material.pack and (is_set_aside or not is_skipped)
+} where base.pack == material.pack
 
 // The slot that the image competes for.
 pub fn Reading.slot(self) -> Slot? {
-  if @is_set_aside { return none }
-  Slot { property: @property, size: try @size, tile: @tile }
+  :ready(size) = @status else return none
+  Slot { property: @property, size, tile: @tile }
+}
+
+// Whether it may compete in a later run, so that a borrowed copy mustn't take its place.
+pub fn Reading.awaits_slot(self) -> Bool { @status is :unlisted | :suspect }
+
+// Such an image has no say in which materials exist. It makes no variant, isn't a lender's color,
+// and doesn't show that its set has untiled images. An unlisted one does all of that.
+pub fn Reading.is_set_aside(self) -> Bool { @status is :suspect | :skipped }
+
+pub spec fn Reading.is_ready(self) -> Bool { @status is :ready(_) }
+
+pub spec fn Reading.size(self) -> Dimensions? {
+  if @status is :ready(size) { size } else { none }
 }
 
 // A shared image has a reading in each variant.
@@ -44,10 +62,11 @@ pub spec fn Reading.is_same_image(self, other: Reading) -> Bool {
     and @extension == other.extension
     and @property == other.property
     and @tile == other.tile
-    and @size == other.size
-    and @is_set_aside == other.is_set_aside
+    and @status == other.status
 }
 
+// `understood` has each image whose name could be read, whatever its status. `doubts` and `skipped`
+// have what the report says of each image that isn't ready, whether or not it's understood.
 pub data Readings {
   understood: List<Reading> = [],
   doubts: Map<Text, Doubt> = Map(),
@@ -73,7 +92,7 @@ pub fn Readings.properties(self) -> Map<Text, Property> {
 pub spec fn Readings.accounts_for(self, path: Text) -> Bool {
   @doubts.has(path)
     or @skipped.has(path)
-    or any reading in @understood { reading.path == path and not reading.is_set_aside }
+    or any reading in @understood { reading.path == path and reading.is_ready() }
 }
 
 // The claims of `describe` and `strip` say what their answers guarantee.
@@ -91,14 +110,12 @@ pub spec fn was_numbered_as(path: Text, size: Dimensions?, tile: Text?) -> Bool 
 }
 
 pub spec fn Reading.is_as_read(self) -> Bool {
-  @is_set_aside or (was_described_as(@path, @property) and was_numbered_as(@path, @size, @tile))
+  @is_set_aside() or (was_described_as(@path, @property) and was_numbered_as(@path, @size(), @tile))
 }
 
-fn reading_of(image: Described, stripped: Stripped) -> Reading {
-  claim result.path == image.name.path and result.size == image.name.size
-  claim result.property == image.property
-    and result.tile == stripped.tile
-    and not result.is_set_aside
+fn reading_of(image: Described, stripped: Stripped, status: Status) -> Reading {
+  claim result.path == image.name.path and result.status == status
+  claim result.property == image.property and result.tile == stripped.tile
 
   pack = words.hyphenate(image.name.pack)
   Reading {
@@ -109,7 +126,7 @@ fn reading_of(image: Described, stripped: Stripped) -> Reading {
     wording: naming.wording(stripped),
     property: image.property,
     tile: stripped.tile,
-    size: image.name.size,
+    status,
   }
 }
 
@@ -146,18 +163,21 @@ fn Readings.add_image(edit self, image: Described, numbering: Numbering) {
   }
 
   claim every reading in @understood {
-    reading.is_set_aside
+    reading.is_set_aside()
       or (old @understood).has(reading)
       or (reading.path == image.name.path
         and reading.property == image.property
-        and was_numbered_as(reading.path, reading.size, reading.tile))
+        and was_numbered_as(reading.path, reading.size(), reading.tile))
   }
 
+  // Whatever else is in doubt, numbers can't be judged without dimensions, so those come first.
+  if image.name.size is none { @doubts[image.name.path] = :not_listed }
+
   stripped = numbering.strip(image) catch doubt {
-    // Without the dimensions its numbers couldn't be judged, so that's the thing to mend.
-    reason = if image.name.size is none { Doubt.not_listed } else { doubt }
-    @doubts[image.name.path] = reason
-    @waiting.note(image.name, reason)
+    if image.name.size is not none {
+      @doubts[image.name.path] = doubt
+      @waiting.note(image.name, doubt)
+    }
 
     // If only the list is at fault, the image's material still has that map and its tile.
     as_named = numbering.strip(image, :names) catch name_doubt {
@@ -166,11 +186,12 @@ fn Readings.add_image(edit self, image: Described, numbering: Numbering) {
       return
     }
 
-    @understood.push(Reading { ..reading_of(image, as_named), is_set_aside: true })
+    @understood.push(reading_of(image, as_named, :suspect))
     return
   }
 
-  @understood.push(reading_of(image, stripped))
+  status: Status = if image.name.size is some(size) { :ready(size) } else { :unlisted }
+  @understood.push(reading_of(image, stripped, status))
 }
 
 // Deals with the words that have to be read before a pack's scheme is learned. Takes out the ID
@@ -242,7 +263,7 @@ pub fn Readings.set_aside(edit self, paths: [Text], doubt: Doubt) {
   }
 
   claim every reading in @understood {
-    reading.is_set_aside or ((old @understood).has(reading) and not paths.has(reading.path))
+    reading.is_set_aside() or ((old @understood).has(reading) and not paths.has(reading.path))
   }
 
   for path in paths {
@@ -251,7 +272,7 @@ pub fn Readings.set_aside(edit self, paths: [Text], doubt: Doubt) {
 
   unfiled = Set.of(paths)
   for edit reading in @understood {
-    if unfiled.has(reading.path) { reading.is_set_aside = true }
+    if unfiled.has(reading.path) and not reading.is_set_aside() { reading.status = :suspect }
   }
 }
 
@@ -269,20 +290,14 @@ pub fn Readings.skip(edit self, lines: Map<Text, Int>) {
   claim @understood.size == old @understood.size
   claim every at, reading in old @understood {
     @understood[at]
-      == if lines.has(reading.path) {
-        Reading { ..reading, is_set_aside: true, is_skipped: true }
-      } else {
-        reading
-      }
+      == if lines.has(reading.path) { Reading { ..reading, status: :skipped } } else { reading }
   }
 
   for path, line in lines { @skipped[path] = line }
   @doubts.retain((path, _) => not lines.has(path))
   @waiting.forget(path => lines.has(path))
   for edit reading in @understood {
-    if not lines.has(reading.path) { continue }
-    reading.is_set_aside = true
-    reading.is_skipped = true
+    if lines.has(reading.path) { reading.status = :skipped }
   }
 }
 

@@ -99,7 +99,7 @@ fn Renames.variants_beside_held_maps(self, images: [Reading]) -> Set<MaterialId>
   var lenders = Map<MaterialId, Set<MaterialId>>()  // by variant
   for image in images {
     if image.lender is some(lender) { lenders.get_or_insert(image.material, Set()).add(lender) }
-    if image.slot() is none and image.property != :color and not image.is_skipped {
+    if image.property != :color and image.awaits_slot() {
       owners.get_or_insert(@folder_of(image.material), Set()).add(image.lender else image.material)
     }
   }
@@ -148,13 +148,13 @@ pub fn Renames.apply(self, edit materials: Map<MaterialId, List<Reading>>, readi
 
   claim every folder, images in materials {
     every image in images {
-      image.is_set_aside or (old materials).has(folder) or @leads_to(folder)
+      image.is_set_aside() or (old materials).has(folder) or @leads_to(folder)
     }
   }
 
   if @by_material.is_empty() and @leftovers.is_empty() { return }
 
-  held_back = readings.filter(image => image.is_set_aside).filter_map(image => {
+  held_back = readings.filter(image => image.is_set_aside()).filter_map(image => {
     Reading {
       ..image,
       material: MaterialId { ..image.material, name: try @leftovers.get(image.path) },
@@ -171,7 +171,7 @@ pub fn Renames.apply(self, edit materials: Map<MaterialId, List<Reading>>, readi
   }
 
   spec unlent = held_back
-  prove every image in unlent { image.is_set_aside and is_among(image, readings) }
+  prove every image in unlent { image.is_set_aside() and is_among(image, readings) }
 
   // An image that several of the joined materials share mustn't be its own rival.
   moved = Set.of(all.map(image => @moved(image)) + held_back).keys()

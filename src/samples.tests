@@ -39,10 +39,12 @@ pub fn read_properties(stems: Str) -> Text {
   pack.map(name => habits.describe(name).property.label() catch doubt { "?{doubt.name}" }).join(" ")
 }
 
-// Takes paths with no extension, and returns each one's folder in the library.
+// Takes paths with no extension, and returns each one's folder in the library. Their names have to
+// be clear without the list.
 pub fn materials_of(stems: Str) -> Text {
-  readings = packs.read_all(stems.words().map(stem => "{stem}.png"), Map(), "Downloads")
-  expect readings.doubts.is_empty()
+  paths: List<Text> = stems.words().map(stem => "{stem}.png")
+  readings = packs.read_all(paths, Map(), "Downloads")
+  expect readings.understood.count(image => image.status is :unlisted) == paths.size
   readings.understood.map(image => "{image.material.pack}/{image.material.name}").join(" ")
 }
 

@@ -22,10 +22,9 @@ pub data Grouping {
 
 // The image is in the slot for its own property, resolution and tile.
 pub spec fn is_placed(reading: Reading, slot: Slot, path: Text) -> Bool {
-  not reading.is_set_aside
-    and path == reading.path
+  path == reading.path
     and slot.property == reading.property
-    and reading.size == slot.size
+    and reading.status == :ready(slot.size)
     and slot.tile == reading.tile
 }
 
@@ -36,7 +35,7 @@ spec fn respects_own(readings: [Reading], slot: Slot, path: Text) -> Bool {
 }
 
 pub spec fn is_counted(reading: Reading, tiles: Set<Text?>) -> Bool {
-  tiles.has(reading.tile) or (reading.is_set_aside and reading.tile is none)
+  tiles.has(reading.tile) or (reading.is_set_aside() and reading.tile is none)
 }
 
 pub spec fn TextureSet.has_path(self, path: Text) -> Bool {
@@ -98,11 +97,7 @@ fn fits_on_disk(material: MaterialId, slot: Slot, source: Source) -> Bool {
 }
 
 // A borrowed image doesn't compete with the set's own, and its path goes into `outranked`.
-fn find_contenders(
-  readings: [Reading],
-  edit doubts: Map<Text, Doubt>,
-  edit outranked: Set<Text>,
-) -> Map<Slot, List<Source>> {
+fn find_contenders(readings: [Reading], edit outranked: Set<Text>) -> Map<Slot, List<Source>> {
   claim every slot, rivals in result {
     every source in rivals { respects_own(readings, slot, source.path) }
   }
@@ -114,15 +109,11 @@ fn find_contenders(
   }
 
   claim every reading in readings {
-    reading.is_set_aside
-      or doubts.has(reading.path)
-      or outranked.has(reading.path)
-      or any _, rivals in result {
-        any source in rivals { source.path == reading.path }
-      }
+    not reading.is_ready() or outranked.has(reading.path) or any _, rivals in result {
+      any source in rivals { source.path == reading.path }
+    }
   }
 
-  claim every path, _ in old doubts { doubts.has(path) }
   claim every path in old outranked { outranked.has(path) }
 
   var contenders = Map<Slot, List<Source>>()
@@ -133,12 +124,7 @@ fn find_contenders(
   }))
 
   for reading in readings {
-    if reading.is_set_aside { continue }
-    slot = reading.slot() else {
-      doubts[reading.path] = :not_listed
-      continue
-    }
-
+    slot = reading.slot() else continue
     if reading.lender is not none and own_slots.has(slot) {
       outranked.add(reading.path)
       continue
@@ -180,7 +166,7 @@ fn settle_rivalry(
 fn known_tiles(readings: [Reading]) -> Set<Text?> {
   claim every reading in readings { is_counted(reading, result) }
 
-  counted = readings.filter(reading => not reading.is_set_aside or reading.tile is not none)
+  counted = readings.filter(reading => not reading.is_set_aside() or reading.tile is not none)
   Set.of(counted.map(reading => reading.tile))
 }
 
@@ -196,7 +182,7 @@ fn build_set(
   claim if readings.all(reading => reading.material == material) { result.is_made_of(readings) }
   claim every reading in readings { is_counted(reading, result.tiles) }
   claim every reading in readings {
-    reading.is_set_aside
+    not reading.is_ready()
       or doubts.has(reading.path)
       or outranked.has(reading.path)
       or result.has_path(reading.path)
@@ -205,7 +191,7 @@ fn build_set(
   claim every path, _ in old doubts { doubts.has(path) }
   claim every path in old outranked { outranked.has(path) }
 
-  contenders = find_contenders(readings, edit doubts, edit outranked)
+  contenders = find_contenders(readings, edit outranked)
   var images = Map<Slot, Source>()
   for slot, rivals in contenders {
     invariant every done, all in contenders {
@@ -267,7 +253,7 @@ pub fn group(
   claim identical(result.skipped, readings.skipped)
   claim every path, _ in readings.doubts { result.doubts.has(path) }
   claim every reading in readings.understood {
-    reading.is_set_aside or result.accounts_for(reading.path)
+    not reading.is_ready() or result.accounts_for(reading.path)
   }
 
   // A folder has one set. Whatever is renamed, each slot has an image of that pack, which fits it.
@@ -294,7 +280,7 @@ pub fn group(
   }
 
   prove every reading in readings.understood {
-    reading.is_set_aside or variants.is_kept(reading, materials)
+    reading.is_set_aside() or variants.is_kept(reading, materials)
   }
 
   for material, members in materials {
@@ -304,7 +290,7 @@ pub fn group(
     invariant every set in sets { set.has_tiles_of(readings.understood, renames, lent) }
     invariant every done, images in materials {
       _rest.has(done) or every image in images {
-        image.is_set_aside
+        not image.is_ready()
           or doubts.has(image.path)
           or outranked.has(image.path)
           or any set in sets { set.has_path(image.path) }
@@ -315,7 +301,7 @@ pub fn group(
     prove set.is_made_of(readings.understood)
     prove set.is_made_of(members)
     prove set.images.is_empty() or set.images.has(set.images.keys()[0])
-    prove set.images.is_empty() or any member in members { not member.is_set_aside }
+    prove set.images.is_empty() or any member in members { not member.is_set_aside() }
     prove set.images.is_empty() or lent.has(material) or renames.leads_to(material)
     prove every reading in readings.understood {
       if lent.has(reading.material) and renames.folder_of(reading.material) == material {
@@ -329,7 +315,7 @@ pub fn group(
 
   report_unplaced(outranked, sets, edit doubts)
   prove every image in readings.understood {
-    image.is_set_aside or doubts.has(image.path) or any set in sets { set.has_path(image.path) }
+    not image.is_ready() or doubts.has(image.path) or any set in sets { set.has_path(image.path) }
   }
 
   sets.sort_by(set => (set.material.pack[..], set.material.name[..]))

@@ -41,7 +41,7 @@ fn Rulings.add(edit self, name: Name, rows: [Row], lacks_property: Bool, unanswe
 spec fn turns_none(readings: Readings, unanswered: Map<Text, Property>) -> Bool {
   every reading in readings.understood {
     if unanswered.get(reading.path) is some(property) {
-      reading.is_set_aside or not are_opposites(property, reading.property)
+      reading.is_set_aside() or not are_opposites(property, reading.property)
     }
   }
 }
@@ -69,7 +69,7 @@ pub fn read_all(
   claim every path in paths { result.accounts_for(path) }
   claim every reading in result.understood { reading.is_as_read() }
   claim every reading in result.understood {
-    reading.is_set_aside or not result.skipped.has(reading.path)
+    reading.is_set_aside() or not result.skipped.has(reading.path)
   }
 
   claim if rows.is_empty() { result.skipped.is_empty() }

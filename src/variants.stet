@@ -5,7 +5,7 @@ import ./waiting { Waiting }
 
 fn is_color_of(base: MaterialId, variant: [Reading]?) -> Bool {
   images = variant else return false
-  images.all(image => image.is_set_aside or (image.property == :color and image.base == base))
+  images.all(image => image.is_set_aside() or (image.property == :color and image.base == base))
 }
 
 pub spec fn is_among(image: Reading, readings: [Reading]) -> Bool {
@@ -38,7 +38,7 @@ spec fn keeps_slots_free(
 // The words after a leading property may name any material, as in Color_Graffiti. Its base is then
 // only its pack or its folder, which needn't make it a variant of Normal_Brick.
 fn may_be_unrelated(variant: [Reading]) -> Bool {
-  variant.any(image => image.wording is not :name_first and not image.is_skipped)
+  variant.any(image => image.wording is not :name_first and image.status is not :skipped)
 }
 
 // Gives each variant the base's images, apart from its colors. One that may be unrelated only gets
@@ -55,7 +55,7 @@ fn share(
   }
 
   claim every _, images in old materials {
-    every image in images { image.is_set_aside or is_kept(image, materials) }
+    every image in images { image.is_set_aside() or is_kept(image, materials) }
   }
 
   claim every material, images in materials {
@@ -98,18 +98,18 @@ fn share(
 
   // With no color of its own, the base is no material once it has lent the rest.
   is_all_lent = not related.is_empty()
-    or common.all(image => image.wording is :property_alone or image.is_skipped)
+    or common.all(image => image.wording is :property_alone or image.status is :skipped)
   if is_all_lent
       and not keeps_folder
-      and of_base.all(image => image.property != :color or image.is_set_aside) {
+      and of_base.all(image => image.property != :color or image.is_set_aside()) {
     _ = materials.swap_remove(base)
     spec heir = if related.is_empty() { variants.keys()[0] } else { related.keys()[0] }
     prove variants.has(heir)
     prove related.has(heir)
-      or every image in common { image.wording is :property_alone or image.is_skipped }
+      or every image in common { image.wording is :property_alone or image.status is :skipped }
     prove materials.get(heir) is some(images)
-      and every image in common { image.is_skipped or is_among(image, images) }
-    prove every image in of_base { image.is_set_aside or is_kept(image, materials) }
+      and every image in common { image.status is :skipped or is_among(image, images) }
+    prove every image in of_base { image.is_set_aside() or is_kept(image, materials) }
   }
 }
 
@@ -127,7 +127,7 @@ pub fn by_material(
     every member in members { is_among(member, readings) }
   }
 
-  claim every reading in readings { reading.is_set_aside or is_kept(reading, result) }
+  claim every reading in readings { reading.is_set_aside() or is_kept(reading, result) }
   claim every reading in readings {
     if result.get(reading.material) is some(own) { own.has(reading) }
   }
@@ -138,13 +138,13 @@ pub fn by_material(
 
   var materials = readings.group_by(reading => reading.material)
   of_variants =
-    readings.filter(reading => reading.material != reading.base and not reading.is_set_aside)
+    readings.filter(reading => reading.material != reading.base and not reading.is_set_aside())
   for base, members in of_variants.group_by(reading => reading.base) {
     invariant every _, images in materials {
       every image in images { is_among(image, readings) }
     }
 
-    invariant every reading in readings { reading.is_set_aside or is_kept(reading, materials) }
+    invariant every reading in readings { reading.is_set_aside() or is_kept(reading, materials) }
     invariant every reading in readings {
       if materials.get(reading.material) is some(own) { own.has(reading) }
     }
@@ -158,7 +158,7 @@ pub fn by_material(
 
     // A copy would keep a variant's own map out of its slot, even if that's unfiled for now.
     heirs = variants.filter(variant => {
-      materials[variant].all(image => image.property == :color or image.is_skipped)
+      not materials[variant].any(image => image.property != :color and image.awaits_slot())
         and not waiting.has_image_for(variant.pack, variant.name)
         and not barred.has(variant)
     })
