@@ -7,6 +7,8 @@ import ./variants
 
 pub data Source { path: Text, extension: Extension }
 
+fn source_of(image: Reading) -> Source { Source { path: image.path, extension: image.extension } }
+
 pub data TextureSet {
   material: MaterialId,
   images: Map<Slot, Source>,
@@ -130,15 +132,14 @@ fn find_contenders(readings: [Reading], edit outranked: Set<Text>) -> Map<Slot, 
       continue
     }
 
-    source = Source { path: reading.path, extension: reading.extension }
-    contenders.get_or_insert(slot, []).push(source)
+    contenders.get_or_insert(slot, []).push(source_of(reading))
   }
 
   contenders
 }
 
 // Returns the image to file in a slot, and gives each of the others a doubt.
-fn settle_rivalry(
+fn pick_winner(
   material: MaterialId,
   slot: Slot,
   rivals: [Source],
@@ -199,7 +200,7 @@ fn build_set(
         or every source in all { doubts.has(source.path) or images.get(done) == source }
     }
 
-    images[slot] = settle_rivalry(material, slot, rivals, preferred, edit doubts) else continue
+    images[slot] = pick_winner(material, slot, rivals, preferred, edit doubts) else continue
   }
 
   TextureSet { material, images, tiles: known_tiles(readings) }
@@ -220,6 +221,16 @@ fn report_unplaced(outranked: Set<Text>, sets: [TextureSet], edit doubts: Map<Te
   }
 }
 
+// Takes a material that's joined to no other, so that no borrowed image gives way to one of its
+// own.
+fn has_image_to_file(material: MaterialId, images: [Reading], preferred: [Text]) -> Bool {
+  images.group_by(image => image.slot()).any((place, members) => {
+    slot = place else return false
+    rivals = members.map(source_of)
+    choose(rivals, preferred) is some(chosen) and fits_on_disk(material, slot, rivals[chosen])
+  })
+}
+
 // A rename row is used if its material has a folder in the report, or would have without renames.
 fn used_lines(
   renames: Renames,
@@ -228,16 +239,9 @@ fn used_lines(
   preferred: [Text],
 ) -> Set<Int> {
   folders = Set.of(sets.map(set => set.material))
-  var unreported = Map<Text, Doubt>(), outranked = Set<Text>()
   shown = renamed.keys().filter(material => {
     folders.has(renames.folder_of(material))
-      or not build_set(
-        material,
-        renamed[material],
-        preferred,
-        edit unreported,
-        edit outranked,
-      ).images.is_empty()
+      or has_image_to_file(material, renamed[material], preferred)
   })
 
   Set.of(shown.filter_map(material => renames.line_of(material)))
