@@ -10,7 +10,6 @@ import ./labels
 import ./names
 import ./packs
 import ./plans { Plan }
-import ./renames { Renames }
 import ./report
 import ./sets { Grouping }
 import ./settling
@@ -115,7 +114,7 @@ fn group_source(options: Options, listing: disk.Listing) -> Grouping {
   var readings = settling.read_all(paths, dimensions, disk.folder_name(options.source.path()), rows)
   readings.set_aside(listing.specials, :not_a_file)
   preferred = options.prefer.map(format => names.uniform_extension(format))
-  sets.group(readings, preferred, Renames(rows, readings))
+  sets.group(readings, preferred, rows)
 }
 
 fn file_sets(options: Options, grouping: Grouping, other_files: Int) -> Plan {

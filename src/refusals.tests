@@ -61,7 +61,7 @@ test "no answers file an image as its opposite, or lose one" (
 ) {
   plain = read_generated(images, [])
   readings = read_generated(images, lines)
-  grouping = sets.group(readings, [])
+  grouping = sets.group(readings, [], [])
   filed = Map.of_pairs(
     grouping.sets.flat_map(set => set.images.map((slot, source) => (source.path, slot.property)))
   )

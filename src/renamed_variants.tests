@@ -126,6 +126,11 @@ test outline_with_held_map {
   "Oka_AO_Wet_Inverted", "other/oka-wet,Oak Wet,rename" => "oak 2, oak-wet 2"
 }
 
+test "a variant that can't borrow has nothing to pass on" {
+  files = "Oak_AO Oak_Color_Wet Oak_Wet_Color_Old Elm_AO.bmp"
+  expect outline(files, "pack/elm,Oak Wet,rename") == "oak 1, oak-wet 1, oak-wet-old 1"
+}
+
 test "a variant doesn't borrow if a rename joins it to a map that the list leaves out"
     with scenarios {
   setup = Setup {

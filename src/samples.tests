@@ -6,7 +6,6 @@ import ./answers
 import ./meanings { Habits }
 import ./names { Answer }
 import ./packs { MaterialId, Readings }
-import ./renames { Renames }
 import ./sets { Grouping }
 import ./settling
 import ./sizes { Dimensions, Pixels }
@@ -68,7 +67,7 @@ pub fn group_paths(
 ) -> Grouping {
   var readings = read_paths(paths, rows)
   readings.set_aside(links, :not_a_file)
-  sets.group(readings, preferred, Renames(answers.parse(rows), readings))
+  sets.group(readings, preferred, answers.parse(rows))
 }
 
 pub fn group_files(files: Str, rows: Str = "", preferred: [Text] = []) -> Grouping {
@@ -77,7 +76,7 @@ pub fn group_files(files: Str, rows: Str = "", preferred: [Text] = []) -> Groupi
 
 // For a test that has its own list of dimensions.
 pub fn group_listed(paths: [Text], dimensions: Map<Text, Dimensions>) -> Grouping {
-  sets.group(packs.read_all(paths, dimensions, "Downloads"), [])
+  sets.group(packs.read_all(paths, dimensions, "Downloads"), [], [])
 }
 
 pub fn new_names(grouping: Grouping) -> List<Text> {
@@ -87,7 +86,7 @@ pub fn new_names(grouping: Grouping) -> List<Text> {
 }
 
 // Returns each set's name, and how many images it has.
-pub fn outline(files: Str, rows: Str) -> Text {
+pub fn outline(files: Str, rows: Str = "") -> Text {
   group_files(files, rows).sets.map(set => "{set.material.name} {set.images.size}").join(", ")
 }
 

@@ -1,5 +1,7 @@
 // Groups the images into sets, with at most one in each slot.
+import ./answers { Row }
 import ./doubts { Doubt }
+import ./materials { Materials, is_among, is_kept }
 import ./packs { MaterialId, Reading, Readings }
 import ./renames { Renames }
 import ./slots { Extension, Slot }
@@ -61,7 +63,7 @@ pub spec fn TextureSet.has_tiles_of(
   self,
   readings: [Reading],
   renames: Renames,
-  materials: Map<MaterialId, List<Reading>>,
+  materials: Materials,
 ) -> Bool {
   every reading in readings {
     if renames.folder_of(reading.material) == @material {
@@ -174,6 +176,7 @@ fn known_tiles(readings: [Reading]) -> Set<Text?> {
 fn build_set(
   material: MaterialId,
   readings: [Reading],
+  more_tiles: [Text?],
   preferred: [Text],
   edit doubts: Map<Text, Doubt>,
   edit outranked: Set<Text>,
@@ -203,7 +206,9 @@ fn build_set(
     images[slot] = pick_winner(material, slot, rivals, preferred, edit doubts) else continue
   }
 
-  TextureSet { material, images, tiles: known_tiles(readings) }
+  var tiles = known_tiles(readings)
+  tiles.extend(more_tiles)
+  TextureSet { material, images, tiles }
 }
 
 // An image that gave way to a set's own is only listed as unfiled if no other set has it.
@@ -234,7 +239,7 @@ fn has_image_to_file(material: MaterialId, images: [Reading], preferred: [Text])
 // A rename row is used if its material has a folder in the report, or would have without renames.
 fn used_lines(
   renames: Renames,
-  renamed: Map<MaterialId, List<Reading>>,
+  renamed: Materials,
   sets: [TextureSet],
   preferred: [Text],
 ) -> Set<Int> {
@@ -248,11 +253,7 @@ fn used_lines(
 }
 
 // `preferred` lists file extensions, best first. The sets are in order of their names.
-pub fn group(
-  readings: Readings,
-  preferred: [Text],
-  renames: Renames = Renames([], Readings {}),
-) -> Grouping {
+pub fn group(readings: Readings, preferred: [Text], rows: [Row]) -> Grouping {
   // Each image is in a set, has a doubt or is skipped.
   claim identical(result.skipped, readings.skipped)
   claim every path, _ in readings.doubts { result.doubts.has(path) }
@@ -265,26 +266,29 @@ pub fn group(
   claim every set in result.sets { set.is_made_of(readings.understood) }
 
   // A set has the tiles of all its images.
-  claim any variants.by_material(_, _, _, _) returned remaining {
-    every set in result.sets { set.has_tiles_of(readings.understood, renames, remaining) }
+  claim any variants.share(_, _) returned shares {
+    every set in result.sets {
+      set.has_tiles_of(readings.understood, shares.renames, shares.materials)
+    }
   }
 
   var doubts = readings.doubts, sets = List<TextureSet>()
   var outranked = Set<Text>()
-  var materials =
-    variants.by_material(readings.understood, readings.waiting, renames.barred, renames.kept)
+  shares = variants.share(readings, rows)
+  renames = shares.renames
+  var materials = take shares.materials
   renamed = materials.filter((material, _) => renames.line_of(material) is not none)
   spec lent = materials
-  renames.apply(edit materials, readings.understood)
+  renames.apply(edit materials)
   prove every reading in readings.understood {
     if lent.has(reading.material) {
       materials.get(renames.folder_of(reading.material)) is some(joined)
-        and variants.is_among(reading, joined)
+        and is_among(reading, joined)
     }
   }
 
   prove every reading in readings.understood {
-    reading.is_set_aside() or variants.is_kept(reading, materials)
+    reading.is_set_aside() or is_kept(reading, materials)
   }
 
   for material, members in materials {
@@ -301,7 +305,8 @@ pub fn group(
       }
     }
 
-    set = build_set(material, members, preferred, edit doubts, edit outranked)
+    more_tiles = shares.unlent_tiles.get(material) else []
+    set = build_set(material, members, more_tiles, preferred, edit doubts, edit outranked)
     prove set.is_made_of(readings.understood)
     prove set.is_made_of(members)
     prove set.images.is_empty() or set.images.has(set.images.keys()[0])

@@ -1,29 +1,288 @@
 // Some materials come in several colors that share all their other images: Oak_COL_VAR1,
 // Oak_COL_VAR2 and one Oak_NRM. Each color becomes a whole material, with copies of the rest.
-import ./packs { MaterialId, Reading }
+//
+// This file alone decides who borrows, and which lenders have a folder. The sellers' names give the
+// loans. A rename can then only bar a variant from its loans, or make a lender keep its folder.
+// `share`, at the end, has those steps in order.
+import ./answers { Row }
+import ./materials { Materials, are_under_own_names, is_among, is_kept }
+import ./packs { MaterialId, Reading, Readings }
+import ./renames { Renames, folder_by_rows }
+import ./slots { Slot }
 import ./waiting { Waiting }
 
-fn is_color_of(base: MaterialId, variant: [Reading]?) -> Bool {
-  images = variant else return false
-  images.all(image => image.is_set_aside() or (image.property == :color and image.base == base))
+// A variant's right to copies of a lender's own images.
+data Loan {
+  lender: MaterialId,
+  variant: MaterialId,
+  is_related: Bool,            // The names show that it's a variant of this lender.
+  via: List<MaterialId> = [],  // Those that pass the images on, as oak-wet does to oak-wet-old.
 }
 
-pub spec fn is_among(image: Reading, readings: [Reading]) -> Bool {
-  any reading in readings { reading.is_same_image(image) }
+// A variant that may be unrelated only gets the images that name no material.
+fn Loan.covers(self, image: Reading) -> Bool {
+  image.property != :color and (@is_related or image.wording is :property_alone)
 }
 
-pub spec fn is_kept(image: Reading, materials: Map<MaterialId, List<Reading>>) -> Bool {
-  any _, members in materials { is_among(image, members) }
+// Whether the lender has no color, and nothing else that needs a folder once it has lent this.
+fn Loan.empties_lender(self, own: Materials) -> Bool {
+  own[@lender].all(image => {
+    @covers(image)
+      or image.status is :skipped
+      or (image.property == :color and image.is_set_aside())
+  })
 }
 
-pub spec fn are_under_own_names(materials: Map<MaterialId, List<Reading>>) -> Bool {
-  every material, images in materials {
-    every image in images { image.material == material }
+fn emptied_lenders(own: Materials, loans: [Loan]) -> Set<MaterialId> {
+  claim every lender in result {
+    any loan in loans { loan.lender == lender and loan.lends_all(own) }
+  }
+
+  var emptied = Set<MaterialId>()
+  for loan in loans {
+    if loan.empties_lender(own) { emptied.add(loan.lender) }
+  }
+
+  emptied
+}
+
+spec fn Loan.lends_all(self, own: Materials) -> Bool {
+  own.get(@lender) is some(images)
+    and every image in images { image.is_set_aside() or @covers(image) }
+}
+
+// So the variant is never emptied itself.
+spec fn Loan.is_to_color(self, own: Materials) -> Bool {
+  own.get(@variant) is some(images)
+    and any image in images { image.property == :color and not image.is_set_aside() }
+}
+
+fn variants_by_base(images: [Reading]) -> Map<MaterialId, Set<MaterialId>> {
+  var variants = Map<MaterialId, Set<MaterialId>>()
+  for image in images {
+    if image.material == image.base or image.is_set_aside() { continue }
+    variants.get_or_insert(image.base, Set()).add(image.material)
+  }
+
+  variants
+}
+
+fn is_color_of(base: MaterialId, variant: [Reading]) -> Bool {
+  variant.any(image => not image.is_set_aside())
+    and variant.all(
+      image => image.is_set_aside() or (image.property == :color and image.base == base)
+    )
+}
+
+// A copy would keep such a map out of its slot, even though it's unfiled for now.
+fn is_awaited_map(image: Reading) -> Bool { image.property != :color and image.awaits_slot() }
+
+// The words after a leading property may name any material, as in Color_Graffiti. Its base is then
+// only its pack or its folder, which needn't make it a variant of Normal_Brick.
+fn names_its_base(variant: [Reading]) -> Bool {
+  variant.all(image => image.wording is :name_first or image.status is :skipped)
+}
+
+fn find_loans(readings: Readings, own: Materials) -> List<Loan> {
+  claim every loan in result {
+    loan.is_to_color(own)
+      and not readings.waiting.has_image_for(loan.variant.pack, loan.variant.name)
+  }
+
+  var by_variant = Map<MaterialId, List<Loan>>()
+  for lender, variants in variants_by_base(readings.understood) {
+    if not own.has(lender) { continue }
+
+    // A variant with a normal map of its own isn't just another color, and nor may the rest be.
+    if not variants.all(variant => is_color_of(lender, own[variant])) { continue }
+
+    received = copy by_variant.get(lender) else []
+    for variant in variants {
+      if own[variant].any(is_awaited_map) { continue }
+      if readings.waiting.has_image_for(variant.pack, variant.name) { continue }
+
+      is_related = names_its_base(own[variant])
+      passed_on = received.map(loan => Loan {
+        lender: loan.lender,
+        variant,
+        is_related: is_related and loan.is_related,
+        via: loan.via + [lender],
+      })
+
+      by_variant[variant] = [Loan { lender, variant, is_related }] + passed_on
+    }
+  }
+
+  by_variant.values().flat_map(loans => loans)
+}
+
+// How things stand without renames.
+data Lending {
+  own: Materials,
+  loans: List<Loan>,
+  emptied: Set<MaterialId>,  // The lenders that have no folder.
+}
+
+// Returns the variants in whose new folder an image in doubt may belong.
+fn variants_beside_doubts(readings: Readings, renames: Renames) -> Set<MaterialId> {
+  in_doubt = renames.old_and_new_names()
+    .filter(material => readings.waiting.has_image_for(material.pack, material.name))
+  awaited = Set.of(in_doubt.map(material => renames.folder_of(material)))
+
+  // If the lender's name leads to the same folder, its images are that folder's own.
+  barred = readings.understood.filter(image => {
+    folder = renames.folder_of(image.material)
+    awaited.has(folder) and renames.folder_of(image.base) != folder
+  })
+
+  Set.of(barred.map(image => image.material))
+}
+
+// Returns the variants whose new folder awaits a map that isn't their lender's.
+fn Lending.variants_beside_awaited_maps(self, renames: Renames) -> Set<MaterialId> {
+  // of awaited maps, by the folder that awaits them
+  var owners = Map<MaterialId, Set<MaterialId>>()
+  for material, images in @own {
+    if @emptied.has(material) or not images.any(is_awaited_map) { continue }
+    owners.get_or_insert(renames.folder_of(material), Set()).add(material)
+  }
+
+  var lenders = Map<MaterialId, Set<MaterialId>>()  // by variant
+  for loan in @loans {
+    images = @own[loan.lender]
+    if not images.any(image => loan.covers(image)) { continue }
+    lenders.get_or_insert(loan.variant, Set()).add(loan.lender)
+    if images.any(image => loan.covers(image) and is_awaited_map(image)) {
+      owners.get_or_insert(renames.folder_of(loan.variant), Set()).add(loan.lender)
+    }
+  }
+
+  Set.of(lenders.keys().filter(variant => {
+    owners.get(renames.folder_of(variant)) is some(awaited)
+      and not lenders[variant].has_all(awaited)
+  }))
+}
+
+// Returns the variants that the renames keep from borrowing.
+fn Lending.barred_variants(self, readings: Readings, renames: Renames) -> Set<MaterialId> {
+  if renames.is_empty() { return Set() }
+  variants_beside_doubts(readings, renames).union(@variants_beside_awaited_maps(renames))
+}
+
+// Returns the emptied lenders that keep their folder, for an image that loses its slot to a set's
+// own wherever it's borrowed. One can't if a rename has taken its name, since its images would be
+// own ones there.
+fn Lending.kept_lenders(self, renames: Renames, barred: Set<MaterialId>) -> Set<MaterialId> {
+  if renames.is_empty() or @emptied.is_empty() { return Set() }
+
+  var own_slots = Map<MaterialId, Set<Slot>>()  // by folder
+  for material, images in @own {
+    if @emptied.has(material) { continue }
+    own_slots.get_or_insert(renames.folder_of(material), Set())
+      .extend(images.filter_map(image => image.slot()))
+  }
+
+  var wanted = Set<Text>()
+  for loan in @loans {
+    if barred.has(loan.variant) { continue }
+    taken = own_slots[renames.folder_of(loan.variant)]
+    for image in @own[loan.lender] {
+      slot = image.slot() else continue
+      if loan.covers(image) and not taken.has(slot) { wanted.add(image.path) }
+    }
+  }
+
+  @emptied.filter(lender => {
+    not own_slots.has(lender)
+      and @own[lender].any(image => image.status is :ready(_) and not wanted.has(image.path))
+  })
+}
+
+// An emptied lender may have images that are set aside and not lent, such as a skipped color.
+// Returns their tiles, by the folder that they would have joined.
+fn Lending.unlent_tiles(self, images: [Reading], rows: [Row]) -> Map<MaterialId, List<Text?>> {
+  var tiles = Map<MaterialId, List<Text?>>()
+  set_aside = images.filter(image => image.is_set_aside() and @emptied.has(image.material))
+  if set_aside.is_empty() { return tiles }
+
+  by_lender = @loans.group_by(loan => loan.lender)
+  for image in set_aside {
+    if image.tile is none or by_lender[image.material].any(loan => loan.covers(image)) { continue }
+    tiles.get_or_insert(folder_by_rows(rows, image.material), []).push(image.tile)
+  }
+
+  tiles
+}
+
+fn Loan.copies(self, own: Materials) -> List<Reading> {
+  claim every image in result { image.material == @variant and is_kept(image, own) }
+  claim own.get(@lender) is some(images) and every image in images {
+    if @covers(image) { is_among(image, result) }
+  }
+
+  var copies = List<Reading>()
+  for image in own[@lender] {
+    if @covers(image) {
+      copies.push(Reading { ..image, material: @variant, lender: @lender })
+    }
+  }
+
+  copies
+}
+
+fn lend(edit materials: Materials, loans: [Loan]) {
+  claim every material, own in old materials {
+    materials.get(material) is some(images) and every image in own { images.has(image) }
+  }
+
+  claim every material, images in materials {
+    (old materials).get(material) is some(own) and every image in images {
+      own.has(image)
+        or (image.material == material
+          and is_kept(image, old materials)
+          and any loan in loans { loan.variant == material })
+    }
+  }
+
+  claim every loan in loans {
+    (old materials).get(loan.lender) is some(own) and every image in own {
+      if loan.covers(image) {
+        materials.get(loan.variant) is some(images) and is_among(image, images)
+      }
+    }
+  }
+
+  borrowed = loans.flat_map(loan => loan.copies(materials))
+  for image in take borrowed { materials[image.material].push(image) }
+}
+
+// Makes the loans, and removes the lenders that they empty, apart from the `kept` ones.
+fn carry_out(edit materials: Materials, loans: [Loan], kept: Set<MaterialId>) {
+  proved require every loan in loans { loan.is_to_color(materials) }
+  claim every _, own in old materials {
+    every image in own { image.is_set_aside() or is_kept(image, materials) }
+  }
+
+  claim every material, images in materials {
+    (old materials).get(material) is some(own)
+      and (every image in own { images.has(image) })
+      and every image in images {
+        own.has(image)
+          or (image.material == material
+            and is_kept(image, old materials)
+            and any loan in loans { loan.variant == material })
+      }
+  }
+
+  emptied = emptied_lenders(materials, loans)
+  lend(edit materials, loans)
+  for lender in emptied {
+    if not kept.has(lender) { _ = materials.swap_remove(lender) }
   }
 }
 
 spec fn keeps_slots_free(
-  materials: Map<MaterialId, List<Reading>>,
+  materials: Materials,
   readings: [Reading],
   waiting: Waiting,
   barred: Set<MaterialId>,
@@ -35,136 +294,48 @@ spec fn keeps_slots_free(
   }
 }
 
-// The words after a leading property may name any material, as in Color_Graffiti. Its base is then
-// only its pack or its folder, which needn't make it a variant of Normal_Brick.
-fn may_be_unrelated(variant: [Reading]) -> Bool {
-  variant.any(image => image.wording is not :name_first and image.status is not :skipped)
+pub data Shares {
+  materials: Materials,  // with what they borrowed, but still under their old names
+  renames: Renames,
+  unlent_tiles: Map<MaterialId, List<Text?>>,  // that count in a folder, beside its images' own
 }
 
-// Gives each variant the base's images, apart from its colors. One that may be unrelated only gets
-// those that name no material.
-fn share(
-  edit materials: Map<MaterialId, List<Reading>>,
-  base: MaterialId,
-  variants: Set<MaterialId>,
-  keeps_folder: Bool,
-) {
-  proved require not variants.is_empty() and not variants.has(base)
-  claim every _, images in materials {
-    every image in images { is_kept(image, old materials) }
-  }
-
-  claim every _, images in old materials {
-    every image in images { image.is_set_aside() or is_kept(image, materials) }
-  }
-
-  claim every material, images in materials {
-    (old materials).get(material) is some(own) and every image in own { images.has(image) }
-  }
-
-  claim if are_under_own_names(old materials) { are_under_own_names(materials) }
-  claim every material, images in materials {
-    variants.has(material) or (old materials).get(material) == images
-  }
-
-  of_base = copy materials.get(base) else return
-  common = of_base.filter(image => image.property != :color)
-  nameless = common.filter(image => image.wording is :property_alone)
-  related = variants.filter(variant => not may_be_unrelated(materials[variant]))
-  for material in variants {
-    invariant every _, images in materials {
-      every image in images { is_kept(image, old materials) }
-    }
-
-    invariant every id, images in materials {
-      (old materials).get(id) is some(own) and every image in own { images.has(image) }
-    }
-
-    invariant every id, _ in old materials { materials.has(id) }
-    invariant every done in variants {
-      _rest.has(done)
-        or (materials.get(done) is some(images) and every image in common {
-          if related.has(done) or image.wording is :property_alone { is_among(image, images) }
-        })
-    }
-
-    lent = if related.has(material) { common } else { nameless }
-    materials[material] += lent.map(image => Reading {
-      ..image,
-      material,
-      lender: image.lender else base,
-    })
-  }
-
-  // With no color of its own, the base is no material once it has lent the rest.
-  is_all_lent = not related.is_empty()
-    or common.all(image => image.wording is :property_alone or image.status is :skipped)
-  if is_all_lent
-      and not keeps_folder
-      and of_base.all(image => image.property != :color or image.is_set_aside()) {
-    _ = materials.swap_remove(base)
-    spec heir = if related.is_empty() { variants.keys()[0] } else { related.keys()[0] }
-    prove variants.has(heir)
-    prove related.has(heir)
-      or every image in common { image.wording is :property_alone or image.status is :skipped }
-    prove materials.get(heir) is some(images)
-      and every image in common { image.status is :skipped or is_among(image, images) }
-    prove every image in of_base { image.is_set_aside() or is_kept(image, materials) }
-  }
-}
-
-// Returns each material's images, including those that it shares. One that's set aside goes where
-// it would have gone, and has no say in what other materials get. `barred` variants borrow nothing,
-// and `kept` lenders stay materials even if they have no color.
-pub fn by_material(
-  readings: [Reading],
-  waiting: Waiting,
-  barred: Set<MaterialId> = Set(),
-  kept: Set<MaterialId> = Set(),
-) -> Map<MaterialId, List<Reading>> {
+// An image that's set aside goes where it would have gone, so that its tile counts there.
+pub fn share(readings: Readings, rows: [Row]) -> Shares {
   // Sharing changes no image, and loses none that could be filed.
-  claim every _, members in result {
-    every member in members { is_among(member, readings) }
+  claim every _, members in result.materials {
+    every member in members { is_among(member, readings.understood) }
   }
 
-  claim every reading in readings { reading.is_set_aside() or is_kept(reading, result) }
-  claim every reading in readings {
-    if result.get(reading.material) is some(own) { own.has(reading) }
+  claim every reading in readings.understood {
+    reading.is_set_aside() or is_kept(reading, result.materials)
   }
 
-  // A material that a waiting image may belong to has only its own images.
-  claim keeps_slots_free(result, readings, waiting, barred)
-  claim are_under_own_names(result)
-
-  var materials = readings.group_by(reading => reading.material)
-  of_variants =
-    readings.filter(reading => reading.material != reading.base and not reading.is_set_aside())
-  for base, members in of_variants.group_by(reading => reading.base) {
-    invariant every _, images in materials {
-      every image in images { is_among(image, readings) }
-    }
-
-    invariant every reading in readings { reading.is_set_aside() or is_kept(reading, materials) }
-    invariant every reading in readings {
-      if materials.get(reading.material) is some(own) { own.has(reading) }
-    }
-
-    invariant keeps_slots_free(materials, readings, waiting, barred)
-
-    variants = Set.of(members.map(member => member.material))
-
-    // A variant with a normal map of its own isn't just another color, and nor may the rest be.
-    if not variants.all(variant => is_color_of(base, materials.get(variant))) { continue }
-
-    // A copy would keep a variant's own map out of its slot, even if that's unfiled for now.
-    heirs = variants.filter(variant => {
-      not materials[variant].any(image => image.property != :color and image.awaits_slot())
-        and not waiting.has_image_for(variant.pack, variant.name)
-        and not barred.has(variant)
-    })
-
-    if not heirs.is_empty() { share(edit materials, base, heirs, kept.has(base)) }
+  claim every reading in readings.understood {
+    if result.materials.get(reading.material) is some(own) { own.has(reading) }
   }
 
-  materials
+  // A material that's barred, or that a waiting image may belong to, has only its own images.
+  claim any Lending.barred_variants(_, _, _) returned barred {
+    keeps_slots_free(result.materials, readings.understood, readings.waiting, barred)
+  }
+
+  claim are_under_own_names(result.materials)
+
+  own = readings.understood.group_by(reading => reading.material)
+  loans = find_loans(readings, own)
+  emptied = emptied_lenders(own, loans)
+  renames = Renames(rows, own, emptied, readings.waiting)
+  lending = Lending { own, loans, emptied }
+
+  barred = lending.barred_variants(readings, renames)
+  kept = lending.kept_lenders(renames, barred)
+  allowed = lending.loans.filter(
+    loan => not barred.has(loan.variant) and not loan.via.any(variant => barred.has(variant))
+  )
+  unlent_tiles = lending.unlent_tiles(readings.understood, rows)
+
+  var materials = take lending.own
+  carry_out(edit materials, allowed, kept)
+  Shares { materials, renames, unlent_tiles }
 }

@@ -3,7 +3,8 @@ import server/scenarios { read_file, run_command, write_file }
 import ./doubts { Doubt }
 import ./runs { Setup, file, write_link, write_list }
 import ./samples {
-  Kind, Listed, Resolution, Stuff, group_files, group_listed, group_paths, new_names, square,
+  Kind, Listed, Resolution, Stuff, group_files, group_listed, group_paths, new_names, outline,
+  square,
 }
 import ./sets { Grouping }
 import ./sizes { Dimensions }
@@ -15,6 +16,10 @@ test "each color variant gets the shared images" {
   ]
   expect new_names(group_files("a_color.png a_color_2.png a_normal.png"))
     == ["a_color_2k.png", "a_normal_2k.png", "a-2_color_2k.png", "a-2_normal_2k.png"]
+}
+
+test "a variant passes on what it borrowed to its own variants" {
+  expect outline("Oak_AO Oak_Color_Wet Oak_Wet_Color_Old") == "oak-wet 2, oak-wet-old 2"
 }
 
 test "a variant doesn't borrow what it has under another kind of name" {
@@ -359,9 +364,9 @@ test "a lender with no color keeps its folder for a map that it can't lend" {
     "Oak/Oak_AO{each("", "_4K", "_2048")}.png",
   ]
   var readings = packs.read_all(paths, Map.of(paths[..2], path => (path, square(8))), "")
-  expect sets.group(readings, []).sets.map(set => set.material.name) == ["oak", "var1"]
+  expect sets.group(readings, [], []).sets.map(set => set.material.name) == ["oak", "var1"]
   readings.skip(Map.of_pairs([(paths[2], 1)]))
-  expect sets.group(readings, []).sets.map(set => set.material.name) == ["var1"]
+  expect sets.group(readings, [], []).sets.map(set => set.material.name) == ["var1"]
 }
 
 test "a material isn't lent the maps of one that's named like its pack" with scenarios {
