@@ -51,12 +51,6 @@ spec fn Loan.lends_all(self, own: Materials) -> Bool {
     and every image in images { image.is_set_aside() or @covers(image) }
 }
 
-// So the variant is never emptied itself.
-spec fn Loan.is_to_color(self, own: Materials) -> Bool {
-  own.get(@variant) is some(images)
-    and any image in images { image.property == :color and not image.is_set_aside() }
-}
-
 fn variants_by_base(images: [Reading]) -> Map<MaterialId, Set<MaterialId>> {
   var variants = Map<MaterialId, Set<MaterialId>>()
   for image in images {
@@ -83,33 +77,69 @@ fn names_its_base(variant: [Reading]) -> Bool {
   variant.all(image => image.wording is :name_first or image.status is :skipped)
 }
 
+// Such a material is never emptied.
+spec fn has_color(own: Materials, material: MaterialId) -> Bool {
+  own.get(material) is some(images)
+    and any image in images { image.property == :color and not image.is_set_aside() }
+}
+
+spec fn may_borrow(variant: MaterialId, own: Materials, waiting: Waiting) -> Bool {
+  has_color(own, variant) and not waiting.has_image_for(variant.pack, variant.name)
+}
+
+// Returns those of a lender's variants that borrow.
+fn find_borrowers(
+  lender: MaterialId,
+  variants: Set<MaterialId>,
+  own: Materials,
+  waiting: Waiting,
+) -> Set<MaterialId> {
+  claim every variant in result { may_borrow(variant, own, waiting) }
+
+  // A variant with a normal map of its own isn't just another color, and nor may the rest be.
+  if not variants.all(variant => is_color_of(lender, own[variant])) { return Set() }
+
+  variants.filter(variant => {
+    not own[variant].any(is_awaited_map) and not waiting.has_image_for(variant.pack, variant.name)
+  })
+}
+
+// `received` has the loans that were made to the lender, if it's a variant itself.
+fn loans_to(
+  variant: MaterialId,
+  lender: MaterialId,
+  is_related: Bool,
+  received: [Loan],
+) -> List<Loan> {
+  claim every loan in result { loan.variant == variant }
+
+  passed_on = received.map(loan => Loan {
+    lender: loan.lender,
+    variant,
+    is_related: is_related and loan.is_related,
+    via: loan.via + [lender],
+  })
+
+  [Loan { lender, variant, is_related }] + passed_on
+}
+
 fn find_loans(readings: Readings, own: Materials) -> List<Loan> {
-  claim every loan in result {
-    loan.is_to_color(own)
-      and not readings.waiting.has_image_for(loan.variant.pack, loan.variant.name)
-  }
+  claim every loan in result { may_borrow(loan.variant, own, readings.waiting) }
 
   var by_variant = Map<MaterialId, List<Loan>>()
   for lender, variants in variants_by_base(readings.understood) {
+    invariant every _, loans in by_variant {
+      every loan in loans { may_borrow(loan.variant, own, readings.waiting) }
+    }
+
     if not own.has(lender) { continue }
-
-    // A variant with a normal map of its own isn't just another color, and nor may the rest be.
-    if not variants.all(variant => is_color_of(lender, own[variant])) { continue }
-
     received = copy by_variant.get(lender) else []
-    for variant in variants {
-      if own[variant].any(is_awaited_map) { continue }
-      if readings.waiting.has_image_for(variant.pack, variant.name) { continue }
+    for variant in find_borrowers(lender, variants, own, readings.waiting) {
+      invariant every _, loans in by_variant {
+        every loan in loans { may_borrow(loan.variant, own, readings.waiting) }
+      }
 
-      is_related = names_its_base(own[variant])
-      passed_on = received.map(loan => Loan {
-        lender: loan.lender,
-        variant,
-        is_related: is_related and loan.is_related,
-        via: loan.via + [lender],
-      })
-
-      by_variant[variant] = [Loan { lender, variant, is_related }] + passed_on
+      by_variant[variant] = loans_to(variant, lender, names_its_base(own[variant]), received)
     }
   }
 
@@ -253,12 +283,27 @@ fn lend(edit materials: Materials, loans: [Loan]) {
   }
 
   borrowed = loans.flat_map(loan => loan.copies(materials))
-  for image in take borrowed { materials[image.material].push(image) }
+  prove every loan in loans {
+    materials.get(loan.lender) is some(own) and every image in own {
+      if loan.covers(image) {
+        any lent in borrowed { lent.material == loan.variant and lent.is_same_image(image) }
+      }
+    }
+  }
+
+  spec copies = borrowed
+  for at, image in take borrowed {
+    invariant every done in copies[..at] {
+      materials.get(done.material) is some(images) and images.has(done)
+    }
+
+    materials[image.material].push(image)
+  }
 }
 
 // Makes the loans, and removes the lenders that they empty, apart from the `kept` ones.
 fn carry_out(edit materials: Materials, loans: [Loan], kept: Set<MaterialId>) {
-  proved require every loan in loans { loan.is_to_color(materials) }
+  proved require every loan in loans { has_color(materials, loan.variant) }
   claim every _, own in old materials {
     every image in own { image.is_set_aside() or is_kept(image, materials) }
   }
@@ -276,7 +321,22 @@ fn carry_out(edit materials: Materials, loans: [Loan], kept: Set<MaterialId>) {
 
   emptied = emptied_lenders(materials, loans)
   lend(edit materials, loans)
+  spec lent = materials
+  prove every loan in loans { not emptied.has(loan.variant) }
+  prove every _, own in old materials {
+    every image in own {
+      image.is_set_aside()
+        or any material, images in lent { not emptied.has(material) and is_among(image, images) }
+    }
+  }
+
   for lender in emptied {
+    invariant every material, images in lent {
+      emptied.has(material) or materials.get(material) == images
+    }
+
+    invariant every material, images in materials { lent.get(material) == images }
+
     if not kept.has(lender) { _ = materials.swap_remove(lender) }
   }
 }
