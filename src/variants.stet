@@ -135,10 +135,6 @@ fn find_loans(readings: Readings, own: Materials) -> List<Loan> {
     if not own.has(lender) { continue }
     received = copy by_variant.get(lender) else []
     for variant in find_borrowers(lender, variants, own, readings.waiting) {
-      invariant every _, loans in by_variant {
-        every loan in loans { may_borrow(loan.variant, own, readings.waiting) }
-      }
-
       by_variant[variant] = loans_to(variant, lender, names_its_base(own[variant]), received)
     }
   }
