@@ -3,13 +3,70 @@
 //
 // This file alone decides who borrows, and which lenders have a folder. The sellers' names give the
 // loans. A rename can then only bar a variant from its loans, or make a lender keep its folder.
-// `share`, at the end, has those steps in order.
 import ./answers { Row }
 import ./materials { Materials, are_under_own_names, is_among, is_kept }
 import ./packs { MaterialId, Reading, Readings }
 import ./renames { Renames, folder_by_rows }
 import ./slots { Slot }
 import ./waiting { Waiting }
+
+pub data Shares {
+  materials: Materials,  // with what they borrowed, but still under their old names
+  renames: Renames,
+  unlent_tiles: Map<MaterialId, List<Text?>>,  // that count in a folder, beside its images' own
+}
+
+// An image that's set aside goes where it would have gone, so that its tile counts there.
+pub fn share(readings: Readings, rows: [Row]) -> Shares {
+  // Sharing changes no image, and loses none that could be filed.
+  claim every _, members in result.materials {
+    every member in members { is_among(member, readings.understood) }
+  }
+
+  claim every reading in readings.understood {
+    reading.is_set_aside() or is_kept(reading, result.materials)
+  }
+
+  claim every reading in readings.understood {
+    if result.materials.get(reading.material) is some(own) { own.has(reading) }
+  }
+
+  // A material that's barred, or that a waiting image may belong to, has only its own images.
+  claim any Lending.barred_variants(_, _, _) returned barred {
+    keeps_slots_free(result.materials, readings.understood, readings.waiting, barred)
+  }
+
+  claim are_under_own_names(result.materials)
+
+  // Rename rows match the folders that these loans would leave.
+  own = readings.understood.group_by(reading => reading.material)
+  loans = find_loans(readings, own)
+  emptied = emptied_lenders(own, loans)
+  renames = Renames(rows, own, emptied, readings.waiting)
+  lending = Lending { own, loans, emptied }
+
+  barred = lending.barred_variants(readings, renames)
+  kept = lending.kept_lenders(renames, barred)
+  allowed = lending.loans.filter(loan => not loan.is_barred(barred))
+  unlent_tiles = lending.unlent_tiles(readings.understood, rows)
+
+  var materials = take lending.own
+  carry_out(edit materials, allowed, kept)
+  Shares { materials, renames, unlent_tiles }
+}
+
+spec fn keeps_slots_free(
+  materials: Materials,
+  readings: [Reading],
+  waiting: Waiting,
+  barred: Set<MaterialId>,
+) -> Bool {
+  every material, images in materials {
+    if barred.has(material) or waiting.has_image_for(material.pack, material.name) {
+      every image in images { image.material == material and readings.has(image) }
+    }
+  }
+}
 
 // A variant's right to copies of a lender's own images.
 data Loan {
@@ -195,6 +252,11 @@ fn Lending.barred_variants(self, readings: Readings, renames: Renames) -> Set<Ma
   variants_beside_doubts(readings, renames).union(@variants_beside_awaited_maps(renames))
 }
 
+// A variant that can't borrow has nothing to pass on.
+fn Loan.is_barred(self, barred: Set<MaterialId>) -> Bool {
+  barred.has(@variant) or @via.any(variant => barred.has(variant))
+}
+
 // Returns the emptied lenders that keep their folder, for an image that loses its slot to a set's
 // own wherever it's borrowed. One can't if a rename has taken its name, since its images would be
 // own ones there.
@@ -335,63 +397,4 @@ fn carry_out(edit materials: Materials, loans: [Loan], kept: Set<MaterialId>) {
 
     if not kept.has(lender) { _ = materials.swap_remove(lender) }
   }
-}
-
-spec fn keeps_slots_free(
-  materials: Materials,
-  readings: [Reading],
-  waiting: Waiting,
-  barred: Set<MaterialId>,
-) -> Bool {
-  every material, images in materials {
-    if barred.has(material) or waiting.has_image_for(material.pack, material.name) {
-      every image in images { image.material == material and readings.has(image) }
-    }
-  }
-}
-
-pub data Shares {
-  materials: Materials,  // with what they borrowed, but still under their old names
-  renames: Renames,
-  unlent_tiles: Map<MaterialId, List<Text?>>,  // that count in a folder, beside its images' own
-}
-
-// An image that's set aside goes where it would have gone, so that its tile counts there.
-pub fn share(readings: Readings, rows: [Row]) -> Shares {
-  // Sharing changes no image, and loses none that could be filed.
-  claim every _, members in result.materials {
-    every member in members { is_among(member, readings.understood) }
-  }
-
-  claim every reading in readings.understood {
-    reading.is_set_aside() or is_kept(reading, result.materials)
-  }
-
-  claim every reading in readings.understood {
-    if result.materials.get(reading.material) is some(own) { own.has(reading) }
-  }
-
-  // A material that's barred, or that a waiting image may belong to, has only its own images.
-  claim any Lending.barred_variants(_, _, _) returned barred {
-    keeps_slots_free(result.materials, readings.understood, readings.waiting, barred)
-  }
-
-  claim are_under_own_names(result.materials)
-
-  own = readings.understood.group_by(reading => reading.material)
-  loans = find_loans(readings, own)
-  emptied = emptied_lenders(own, loans)
-  renames = Renames(rows, own, emptied, readings.waiting)
-  lending = Lending { own, loans, emptied }
-
-  barred = lending.barred_variants(readings, renames)
-  kept = lending.kept_lenders(renames, barred)
-  allowed = lending.loans.filter(
-    loan => not barred.has(loan.variant) and not loan.via.any(variant => barred.has(variant))
-  )
-  unlent_tiles = lending.unlent_tiles(readings.understood, rows)
-
-  var materials = take lending.own
-  carry_out(edit materials, allowed, kept)
-  Shares { materials, renames, unlent_tiles }
 }
