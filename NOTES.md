@@ -25,6 +25,7 @@ README.md explains the terms, and gives most of the rules that a user needs.
 10. Adding Raw or Linear to a name such as Rock_D never changes what any image is filed as.
 
 [properties]: README.md#an-image-can-get-the-wrong-property
+[unfiled]: README.md#a-clear-name-can-stay-unfiled
 [materials]: README.md#different-materials-can-be-mixed
 [tiles]: README.md#a-missing-tile-can-go-unnoticed
 [borrowing]: README.md#a-variant-can-borrow-too-much-or-too-little
@@ -38,7 +39,7 @@ README.md explains the terms, and gives most of the rules that a user needs.
 - A folder in the source that can't be read stops the run, since siblings decide what names mean.
 - The source and the library can't be inside one another.
 - Resolution and format labels are dropped from a pack's name, so Oak_1K-JPG and Oak_2K-PNG are one
-  pack.
+  pack. That [can merge different packs][materials].
 - Below a folder that's no pack, such as 1001/, no other folder is the pack either. Separators around
   its name don't count, so _Previews/ is no pack, but a leading zero does, so 0512/ is one.
 
@@ -65,7 +66,7 @@ README.md explains the terms, and gives most of the rules that a user needs.
 - A word that siblings show to be in a material's name is no property there, so Body_MTL_Thickness
   stays unfiled beside Body_MTL_Color and Body_MTL_Normal.
 - Oak_AlbedoTransparency stays unfiled. So do Oak_COL_METALNESS and Oak_COL_SPECULAR together, and so
-  do previews.
+  do previews. README.md gives [a map that passes for one][unfiled].
 - A name that ends in Color ID gives no known property, and says nothing about its siblings. A
   resolution, a tile, a color space or the word Map may follow, and any word for color counts, such as
   COL or Albedo.
@@ -80,6 +81,7 @@ README.md explains the terms, and gives most of the rules that a user needs.
   property or a phrase, as in `invroughness`.
 - Inv, Invert, Inverted and Inverse also count in a pack's name, even one that's taken from the source's.
   Flip, Flipped, Reversed, Negative and Minus only count there if its folder is below a property's.
+  README.md gives [the inverted images that are missed][properties].
 
 ### Phrases
 - Reflection Color and Specular Color are specular, Reflection Roughness and Specular Roughness are
@@ -95,15 +97,14 @@ README.md explains the terms, and gives most of the rules that a user needs.
 ### Single letters
 - Letters count only where the material has an N, and are read by elimination, first within the
   material and then within its pack (src/letters.stet). For this, a number only tells two materials
-  apart if it's below 100 or begins with 0, since another may be a resolution or a tile.
+  apart if it's below 100 or begins with 0, since another may be a resolution or a tile. README.md gives
+  [the letters that this reads wrongly][properties].
 - In a material with an N, Raw or Linear after a letter or a property makes no difference to how its
   images are read, whichever have them. D_Raw_Tin is still another material than D_Tin.
 - Among the technical words that [keep a letter from being the property][unfiled] are Gloss Map, and a
   phrase or a finish that's run together (`reflcolor`, `coatglossiness`). The letter still informs its
   siblings. Dial_Glossiness_Rough stays unfiled too, if only letters such as Dial_Glossiness_N back its
   last word.
-
-[unfiled]: README.md#a-clear-name-can-stay-unfiled
 
 ### Resolutions and tiles
 - The resolution in a new name comes from the list: `2k` for exactly 2048 by 2048, and otherwise as
@@ -117,6 +118,7 @@ README.md explains the terms, and gives most of the rules that a user needs.
 - A number from 1001 to 1999 is a tile if the pack has a 1001 in that place, if it ends the name after
   a dot, if it follows the property and has a neighboring tile, or if it follows UDIM. Without such a
   sign, one up to 1100 stays unfiled unless it's the resolution or one of a series of product numbers.
+  README.md gives [the product numbers that pass for tiles or resolutions][materials].
 - Where such a number is also the image's size, as 1024 can be, it's a tile among other tiles and a
   resolution among other resolutions. With signs of both, the image stays unfiled.
 - Tiles such as U0-V01 keep their digits, as `u0_v01`. Tiles are compared as written, so `u1_v1`,
@@ -145,14 +147,15 @@ A variant borrows nothing in these two cases, so that a slot stays free:
   counts too, unless its lender's name leads there. If no material has such a name yet,
   [the row has to spell it][borrowing], as `w/oka-wet` and `*oka-wet` do for Oka_Roughness_Wet_Inverted.
 
-A lender has no color, and so no folder, even if it has one that's skipped, is a link or disagrees with
-the list. That color's tile counts in the set that it would have joined, by a rename row or by its own
-name. Such a lender does have a folder, with all its images, in these cases:
+A color that's skipped, is a link or disagrees with the list doesn't get a lender a folder. But its tile
+counts in the set that it would have joined, by a rename row or by its own name. A lender with no color
+does have a folder, with all its images, in these cases:
 - One of its images, other than a skipped one, can't be lent.
 - Renames keep its variants from borrowing. If one of them is renamed to the lender's name, the lender's
   images are that folder's own, and are filed there even where a joined map is waiting.
 - One of its images loses its slot in a joined set, and no other set has it. But if a rename gives the
   lender's name to another material, the lender gets no folder, and that image is listed as unfiled.
+  [README.md's limit on a variant of a variant][borrowing] applies.
 
 ### Answers
 - The header is the first row, in any capitals. Spaces around a meaning don't count, but those around
