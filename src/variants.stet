@@ -41,16 +41,16 @@ pub fn share(readings: Readings, rows: [Row]) -> Shares {
   // Rename rows match the folders that these loans would leave.
   own = readings.understood.group_by(reading => reading.material)
   loans = find_loans(readings, own)
-  emptied = emptied_lenders(own, loans)
+  emptied = emptied_lenders(loans)
   renames = Renames(rows, own, emptied, readings.waiting)
   lending = Lending { own, loans, emptied }
 
   barred = lending.barred_variants(readings, renames)
   kept = lending.kept_lenders(renames, barred)
-  allowed = lending.loans.filter(loan => not loan.is_barred(barred))
   unlent_tiles = lending.unlent_tiles(readings.understood, rows)
 
-  var materials = take lending.own
+  var materials = take lending.own, allowed = take lending.loans
+  allowed.retain(loan => not loan.is_barred(barred))
   carry_out(edit materials, allowed, kept)
   Shares { materials, renames, unlent_tiles }
 }
@@ -68,44 +68,66 @@ spec fn keeps_slots_free(
   }
 }
 
-// A variant's right to copies of a lender's own images.
-data Loan {
-  lender: MaterialId,
-  variant: MaterialId,
-  is_related: Bool,            // The names show that it's a variant of this lender.
-  via: List<MaterialId> = [],  // Those that pass the images on, as oak-wet does to oak-wet-old.
+// What a lender gives to a variant.
+data Offer {
+  images: List<Reading>,
+  empties_lender: Bool,  // It has no color, and nothing else that still needs a folder.
 }
 
-// A variant that may be unrelated only gets the images that name no material.
-fn Loan.covers(self, image: Reading) -> Bool {
-  image.property != :color and (@is_related or image.wording is :property_alone)
+// A variant that may be unrelated to the lender only gets the images that name no material.
+fn is_lent(image: Reading, is_related: Bool) -> Bool {
+  image.property != :color and (is_related or image.wording is :property_alone)
 }
 
-// Whether the lender has no color, and nothing else that needs a folder once it has lent this.
-fn Loan.empties_lender(self, own: Materials) -> Bool {
-  own[@lender].all(image => {
-    @covers(image)
+fn Offer.new(own: [Reading], is_related: Bool) -> Offer {
+  claim result.is_from(own)
+
+  empties_lender = own.all(image => {
+    is_lent(image, is_related)
       or image.status is :skipped
       or (image.property == :color and image.is_set_aside())
   })
+
+  Offer { images: own.filter(image => is_lent(image, is_related)), empties_lender }
 }
 
-fn emptied_lenders(own: Materials, loans: [Loan]) -> Set<MaterialId> {
+spec fn Offer.is_from(self, own: [Reading]) -> Bool {
+  (every image in @images { own.has(image) and image.property != :color })
+    and (not @empties_lender or every image in own { image.is_set_aside() or @images.has(image) })
+}
+
+data Loan {
+  lender: MaterialId,
+  variant: MaterialId,
+  offer: Frozen<Offer>,
+  via: List<MaterialId> = [],  // Those that pass the images on, as oak-wet does to oak-wet-old.
+}
+
+spec fn Loan.is_from(self, own: Materials) -> Bool {
+  own.get(@lender) is some(images) and @offer.is_from(images)
+}
+
+// Returns the loan by which one of the variant's own variants gets the same images.
+fn Loan.passed_on(self, variant: MaterialId, is_related: Bool) -> Loan {
+  claim result.variant == variant and result.lender == @lender and not result.offer.empties_lender
+  claim every image in result.offer.images { @offer.images.has(image) }
+
+  images = @offer.images.filter(image => is_lent(image, is_related))
+  offer = Frozen.of(Offer { images, empties_lender: false })
+  Loan { lender: @lender, variant, offer, via: @via + [@variant] }
+}
+
+fn emptied_lenders(loans: [Loan]) -> Set<MaterialId> {
   claim every lender in result {
-    any loan in loans { loan.lender == lender and loan.lends_all(own) }
+    any loan in loans { loan.lender == lender and loan.offer.empties_lender }
   }
 
   var emptied = Set<MaterialId>()
   for loan in loans {
-    if loan.empties_lender(own) { emptied.add(loan.lender) }
+    if loan.offer.empties_lender { emptied.add(loan.lender) }
   }
 
   emptied
-}
-
-spec fn Loan.lends_all(self, own: Materials) -> Bool {
-  own.get(@lender) is some(images)
-    and every image in images { image.is_set_aside() or @covers(image) }
 }
 
 fn variants_by_base(images: [Reading]) -> Map<MaterialId, Set<MaterialId>> {
@@ -162,38 +184,44 @@ fn find_borrowers(
 }
 
 // `received` has the loans that were made to the lender, if it's a variant itself.
-fn loans_to(
-  variant: MaterialId,
+fn loans_from(
   lender: MaterialId,
-  is_related: Bool,
+  borrowers: Set<MaterialId>,
+  own: Materials,
   received: [Loan],
 ) -> List<Loan> {
-  claim every loan in result { loan.variant == variant }
+  proved require every loan in received { loan.is_from(own) }
+  claim every loan in result { borrowers.has(loan.variant) and loan.is_from(own) }
 
-  passed_on = received.map(loan => Loan {
-    lender: loan.lender,
-    variant,
-    is_related: is_related and loan.is_related,
-    via: loan.via + [lender],
-  })
+  to_related = Frozen.of(Offer(own[lender], is_related: true))
+  to_others = Frozen.of(Offer(own[lender], is_related: false))
+  var loans = List<Loan>()
+  for variant in borrowers {
+    is_related = names_its_base(own[variant])
+    loans.push(Loan { lender, variant, offer: if is_related { to_related } else { to_others } })
+    for loan in received { loans.push(loan.passed_on(variant, is_related)) }
+  }
 
-  [Loan { lender, variant, is_related }] + passed_on
+  loans
 }
 
 fn find_loans(readings: Readings, own: Materials) -> List<Loan> {
-  claim every loan in result { may_borrow(loan.variant, own, readings.waiting) }
+  claim every loan in result {
+    may_borrow(loan.variant, own, readings.waiting) and loan.is_from(own)
+  }
 
   var by_variant = Map<MaterialId, List<Loan>>()
   for lender, variants in variants_by_base(readings.understood) {
     invariant every _, loans in by_variant {
-      every loan in loans { may_borrow(loan.variant, own, readings.waiting) }
+      every loan in loans {
+        may_borrow(loan.variant, own, readings.waiting) and loan.is_from(own)
+      }
     }
 
     if not own.has(lender) { continue }
-    received = copy by_variant.get(lender) else []
-    for variant in find_borrowers(lender, variants, own, readings.waiting) {
-      by_variant[variant] = loans_to(variant, lender, names_its_base(own[variant]), received)
-    }
+    borrowers = find_borrowers(lender, variants, own, readings.waiting)
+    made = loans_from(lender, borrowers, own, by_variant.get(lender) else [])
+    for loan in take made { by_variant.get_or_insert(loan.variant, []).push(loan) }
   }
 
   by_variant.values().flat_map(loans => loans)
@@ -232,10 +260,9 @@ fn Lending.variants_beside_awaited_maps(self, renames: Renames) -> Set<MaterialI
 
   var lenders = Map<MaterialId, Set<MaterialId>>()  // by variant
   for loan in @loans {
-    images = @own[loan.lender]
-    if not images.any(image => loan.covers(image)) { continue }
+    if loan.offer.images.is_empty() { continue }
     lenders.get_or_insert(loan.variant, Set()).add(loan.lender)
-    if images.any(image => loan.covers(image) and is_awaited_map(image)) {
+    if loan.offer.images.any(is_awaited_map) {
       owners.get_or_insert(renames.folder_of(loan.variant), Set()).add(loan.lender)
     }
   }
@@ -274,9 +301,8 @@ fn Lending.kept_lenders(self, renames: Renames, barred: Set<MaterialId>) -> Set<
   for loan in @loans {
     if barred.has(loan.variant) { continue }
     taken = own_slots[renames.folder_of(loan.variant)]
-    for image in @own[loan.lender] {
-      slot = image.slot() else continue
-      if loan.covers(image) and not taken.has(slot) { wanted.add(image.path) }
+    for image in loan.offer.images {
+      if image.slot() is some(slot) and not taken.has(slot) { wanted.add(image.path) }
     }
   }
 
@@ -293,32 +319,27 @@ fn Lending.unlent_tiles(self, images: [Reading], rows: [Row]) -> Map<MaterialId,
   set_aside = images.filter(image => image.is_set_aside() and @emptied.has(image.material))
   if set_aside.is_empty() { return tiles }
 
-  by_lender = @loans.group_by(loan => loan.lender)
+  lent = Set.of(@loans.flat_map(loan => loan.offer.images.filter(image => image.is_set_aside())))
   for image in set_aside {
-    if image.tile is none or by_lender[image.material].any(loan => loan.covers(image)) { continue }
+    if image.tile is none or lent.has(image) { continue }
     tiles.get_or_insert(folder_by_rows(rows, image.material), []).push(image.tile)
   }
 
   tiles
 }
 
-fn Loan.copies(self, own: Materials) -> List<Reading> {
-  claim every image in result { image.material == @variant and is_kept(image, own) }
-  claim own.get(@lender) is some(images) and every image in images {
-    if @covers(image) { is_among(image, result) }
+fn Loan.copies(self) -> List<Reading> {
+  claim every image in result {
+    image.material == @variant and is_among(image, @offer.images)
   }
 
-  var copies = List<Reading>()
-  for image in own[@lender] {
-    if @covers(image) {
-      copies.push(Reading { ..image, material: @variant, lender: @lender })
-    }
-  }
+  claim every image in @offer.images { is_among(image, result) }
 
-  copies
+  @offer.images.map(image => Reading { ..image, material: @variant, lender: @lender })
 }
 
 fn lend(edit materials: Materials, loans: [Loan]) {
+  proved require every loan in loans { loan.is_from(materials) }
   claim every material, own in old materials {
     materials.get(material) is some(images) and every image in own { images.has(image) }
   }
@@ -333,35 +354,26 @@ fn lend(edit materials: Materials, loans: [Loan]) {
   }
 
   claim every loan in loans {
-    (old materials).get(loan.lender) is some(own) and every image in own {
-      if loan.covers(image) {
-        materials.get(loan.variant) is some(images) and is_among(image, images)
-      }
-    }
+    materials.get(loan.variant) is some(images)
+      and every image in loan.offer.images { is_among(image, images) }
   }
 
-  borrowed = loans.flat_map(loan => loan.copies(materials))
-  prove every loan in loans {
-    materials.get(loan.lender) is some(own) and every image in own {
-      if loan.covers(image) {
-        any lent in borrowed { lent.material == loan.variant and lent.is_same_image(image) }
-      }
-    }
-  }
-
-  spec copies = borrowed
-  for at, image in take borrowed {
-    invariant every done in copies[..at] {
-      materials.get(done.material) is some(images) and images.has(done)
+  for at, loan in loans {
+    invariant every done in loans[..at] {
+      materials.get(done.variant) is some(images)
+        and every image in done.offer.images { is_among(image, images) }
     }
 
-    materials[image.material].push(image)
+    materials[loan.variant] += loan.copies()
   }
 }
 
 // Makes the loans, and removes the lenders that they empty, apart from the `kept` ones.
 fn carry_out(edit materials: Materials, loans: [Loan], kept: Set<MaterialId>) {
-  proved require every loan in loans { has_color(materials, loan.variant) }
+  proved require every loan in loans {
+    has_color(materials, loan.variant) and loan.is_from(materials)
+  }
+
   claim every _, own in old materials {
     every image in own { image.is_set_aside() or is_kept(image, materials) }
   }
@@ -377,7 +389,7 @@ fn carry_out(edit materials: Materials, loans: [Loan], kept: Set<MaterialId>) {
       }
   }
 
-  emptied = emptied_lenders(materials, loans)
+  emptied = emptied_lenders(loans)
   lend(edit materials, loans)
   spec lent = materials
   prove every loan in loans { not emptied.has(loan.variant) }
