@@ -33,16 +33,26 @@ fn is_serial(word: Word) -> Bool {
   word.is_number() and (word.text.starts_with("0") or word.text.size <= 2)
 }
 
+fn glue_without_numbers(part: [Word]) -> Text {
+  var text = ""
+  for word in part {
+    if not word.is_number() { text.add(word.text) }
+  }
+
+  text
+}
+
 // Numbers are left out, since they differ between tiles and between resolutions. So is a color
 // space or a marked tag after the blank, which differs between properties.
 pub fn frame_key(name: Name, before: [Word], after: [Word], scope: Scope = :series) -> Text {
-  parts = name.folders + [copy before, words.unmarked(after)]
-  key = parts.map(part => words.glue(part.filter(word => not word.is_number()))).join("/")
+  rest = words.unmarked(after)
+  around = [glue_without_numbers(before), glue_without_numbers(rest)]
+  key = (name.folders.map(folder => glue_without_numbers(folder)) + around).join("/")
   if scope is :series { return key }
 
   // The 2 of Rock_D_2 is a variant's, and that of D_Rock_2 is the material's.
   name_follows = before.is_empty() and after.first()?.is_number() == false
-  named = parts[..if name_follows { parts.size } else { parts.size - 1 }]
+  named = name.folders + [copy before, if name_follows { rest } else { [] }]
   serials = named.flat_map(part => part.filter(is_serial))
   "{key}/{serials.map(word => word.text).join("-")}"
 }
